@@ -1,0 +1,50 @@
+# Notes
+
+## Open questions
+The brief is silent on these. Each says what the app does today.
+
+- **What is a percentage a percentage of?** Of the price that the broker was offered, since they mustn't learn the captain's. It's rounded to the nearest coin, a half goes up, and it's never less than one coin.
+- **Which coin?** Dirhams, of 100 fils. The currency is named once, in share/money.stet.
+- **Who wins a tie for the best price?** The contact who sent the offer to that person first.
+- **How does a trader find the boat, if they can't be shown the captain?** Neighbors in a deal write to each other, and pass on what they choose to. An offer has no field for the boat's name. The app can't stop someone from typing a name in a description or a message.
+- **Can part of the space be taken?** No. An offer is taken whole, and a captain who wants to split a hold posts several.
+
+## Rules that always hold
+Anyone who has joined can be the captain of one offer, a broker of another and the trader of a third.
+
+**Money**
+1. The captain's price plus all the commissions is exactly what the trader pays, to the coin.
+2. Each broker gets the commission that they asked for, and the captain gets their own price.
+3. Someone who is reached along several paths sees the offer once, at the lowest price of any path.
+4. A trader pays the price that they saw, to the contact that they saw. If either has changed, they're asked again.
+
+**Accepting**
+
+5. An offer is accepted only once, and a deal never changes afterward.
+6. An offer that's been withdrawn or taken back, or whose boat has sailed, can't be accepted, whatever an old screen shows.
+7. Only someone that an offer has reached can accept it or pass it on, and only in their own name. A captain can't accept their own.
+
+**Who sees what**
+
+8. Nobody is shown anyone in a chain but the contact before them and those that they sent it to.
+9. Nobody is shown another's commission, the length of a chain, or whether their contact is the captain.
+10. Nobody sees another's contacts, or an offer that was never sent to them. That goes for staff and admins too, who only manage accounts.
+11. Only two neighbors in a deal can read what they write to each other.
+
+**Who changes what**
+
+12. Two people become contacts only when both have agreed, and an offer is only sent to a contact.
+13. Only the captain changes an offer's price or withdraws it. Nobody changes its destination, space or sailing time.
+14. Only a broker sets their own commission.
+15. Only the person who is owed a payment can mark it as received.
+
+## Other rules
+- A contact is asked for by email address. The asker isn't told whether that address has an account, and someone who joins later finds the request waiting. A request that's declined just disappears. Each person can have 50 requests waiting.
+- Prices follow the best path as it changes. If a broker is offered a lower price, or their cheapest source is taken back, their contacts' prices move too, with the same commission on top.
+- Sending an offer to the same contact again replaces the commission, and keeps its place in a tie.
+- An offer can't be passed back to the contact who is offering it to you. Passing it to anyone else who has it, even the captain, looks like any other pass, since a refusal would give them away.
+- Someone whose last path is taken back sees "Withdrawn", just as if the captain had withdrawn it. If it reaches them again, what they had passed on is live again too.
+- Removing a contact takes back the open offers between the two, both ways. Their deals stay. Disabling an account takes back all that it has sent.
+- No price can be over 999,999,999.99, and a path that would cost more isn't offered. A commission is at least one coin, and a percentage at most 100.
+- A boat has to sail within a year. An offer stays listed until a week after its sailing time, and a deal for good.
+- Each person can write 200 messages to a neighbor in one deal.
