@@ -1,0 +1,37 @@
+// The frame around the screens that need an account.
+import avatar { Avatar }
+import icons { Icon }
+import router
+import ../../src/account
+import ./layout { Layout }
+
+pub view Shell(children: view()) in Layout {
+  live name = await Server.account.my_name()
+
+  // Prices move and offers go while a screen is open.
+  task live { await Server.follow_changes() }
+
+  <div class="shell">
+    <header>
+      <a class="brand" href="/"><Icon name={icons.sailboat}/>"Quayside"</a>
+      <nav>
+        <a href="/" aria-current={if_current("")}>
+          <Icon name={icons.book_user}/>
+          "Contacts"
+        </a>
+      </nav>
+      <div class="row">
+        <a class="me" href="/account" aria-label="Your account">
+          <Avatar name={@name}/>
+          <span class="wide-only">{@name}</span>
+        </a>
+        <button class="ghost small" on.click={Server.sign_out("/")}>"Sign out"</button>
+      </div>
+    </header>
+    <main class="flow">children()</main>
+  </div>
+}
+
+fn if_current(section: Str) -> Literal? {
+  if (router.segments().first() else "") == section { "page" } else { none }
+}
