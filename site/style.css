@@ -20,3 +20,8 @@
 .sign-in-again > .row { order: -1 }
 .sign-in-again::backdrop { background: var(--background) }
 fieldset[name=code] { display: contents }
+.notable { border-color: var(--teak) }
+
+.with-aside { display: grid; gap: 1.25rem; align-items: start }
+.with-aside > * { min-width: 0 }
+@media (min-width: 56rem) { .with-aside { grid-template-columns: 1fr 23rem } }

@@ -1,9 +1,16 @@
-import test_tabs { open_tab }
-import server/scenarios { anonymous }
-import ./account { join_by_form }
+import test_tabs { css, open_tab }
+import server/scenarios { TestClient, anonymous, becomes_true, wait }
+import ./account { join_by_form, joined }
 import ./main { play }
+import ./wharf { address_of, arrives, introduce }
 
-test "a newcomer has no contacts, and a sign-out clears every tab" with scenarios, test_tabs {
+with scenarios
+
+fn names_known_to(person: TestClient) -> List<Text> {
+  person.send(Server.contacts.list()).map(contact => copy contact.name)
+}
+
+test "a newcomer has no contacts, and a sign-out clears every tab" with test_tabs {
   play(() => {
     tab = open_tab("/")
     join_by_form(tab, "ann")
@@ -11,5 +18,65 @@ test "a newcomer has no contacts, and a sign-out clears every tab" with scenario
     open_tab("/").click("Sign out")
     expect tab.is_visible("Sign in") and not tab.is_visible("No contacts yet")
     expect anonymous().send(Server.contacts.list()) fails e and e.kind is :signed_out
+  })
+}
+
+test "one person asks, the other accepts, and either can end it" with test_tabs {
+  play(() => {
+    ann = joined("ann").open_tab("/")
+    ann.type("Their email", "Bo@Example.com")
+    ann.click("Ask")
+    expect ann.texts(css(".asked li div")) == ["bo@example.com"]
+
+    // Bo only joins now, and finds the request waiting.
+    bo = joined("bo").open_tab("/")
+    bo.click("Accept ann")
+    expect bo.texts(css(".contacts small")) == ["ann@example.com"]
+    expect becomes_true(2s, () => ann.texts(css(".contacts small")) == ["bo@example.com"])
+    expect ann.count(css(".asked li")) == 0
+
+    wait(1s)
+    bo.click("Remove ann")
+    bo.click("Remove contact")
+    expect becomes_true(2s, () => ann.is_visible("No contacts yet"))
+  })
+}
+
+test "a request that's been declined or canceled can't be accepted" {
+  play(() => {
+    (ann, bo) = (joined("ann"), joined("bo"))
+    ann.send(Server.contacts.ask(address_of("bo")))
+    ann_id = copy bo.send(Server.contacts.requests()).received[0].id
+    if each(true, false) {
+      bo.send(Server.contacts.decline(ann_id))
+    } else {
+      ann.send(Server.contacts.cancel("bo@example.com"))
+    }
+
+    expect bo.send(Server.contacts.accept(ann_id)) fails e
+      and e.message == "That request is no longer waiting."
+    expect names_known_to(ann).is_empty() and ann.send(Server.contacts.requests()).sent.is_empty()
+  })
+}
+
+test "two people who ask each other become contacts, and are listed by name" {
+  play(() => {
+    (ann, bo, cy) = (arrives("ann"), arrives("bo"), arrives("Cy"))
+    introduce(ann, cy)
+    introduce(bo, ann)
+    expect names_known_to(ann.client) == ["bo", "Cy"] and names_known_to(bo.client) == ["ann"]
+    expect ann.client.send(Server.contacts.ask(address_of("bo"))) fails e
+      and e.message == "They're already one of your contacts."
+    expect ann.client.send(Server.contacts.ask(address_of("ann"))) fails e
+      and e.message == "That's your own address."
+  })
+}
+
+test "nobody has more than 50 requests waiting" {
+  play(() => {
+    ann = joined("ann")
+    for number in 1..=50 { ann.send(Server.contacts.ask(address_of("friend{number}"))) }
+    ann.send(Server.contacts.ask(address_of("friend50")))
+    expect ann.send(Server.contacts.ask(address_of("bo"))) fails e and e.message.contains("50")
   })
 }

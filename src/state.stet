@@ -4,6 +4,7 @@
 part access
 part rules
 
+import calls
 import unicode
 import server/backend { User }
 import server/members
@@ -15,14 +16,18 @@ import ./roles { Role }
 pub type UserName = Text
   where not it.is_blank() and it.char_count() <= 100, "Enter a name of up to 100 characters."
 
+// The address is kept in lower case, as an `Email` is, so that the two can be compared.
 pub data Profile { name: UserName, email: Text }
 
 pub fn Profile.new(name: UserName, email: Str) -> Profile {
-  Profile { name, email: plain_address(email) }
+  Profile { name, email: unicode.lower(email) }
 }
 
-// Addresses that differ only in case belong to the same account.
-pub fn plain_address(email: Str) -> Text { unicode.lower(unicode.trim(email)) }
+pub data RequestIndexes { asked: store.Index<Text> }
+
+pub RequestIndexes is store.Indexes<(Text, Text), Moment> {
+  fn add_keys(edit self, key: (Text, Text), _at: Moment) { @asked.add(key.1) }
+}
 
 // Here even a row's key can be a secret, so only this module's parts can reach most of the tables.
 pub type State {
@@ -30,9 +35,17 @@ pub type State {
 
   // When two people became contacts. Each pair is saved both ways round.
   contacts: store.Table<(Text, Text), Moment> = store.Table(),
+
+  // When someone asked to become a contact, by their id and the email address that they asked. It
+  // makes no difference here whether that address has an account, so the asker can't tell.
+  requests: store.Table<(Text, Text), Moment, store.InMemory, RequestIndexes> = store.Table(),
 }
 
 pub State is store.Tables
+
+pub fn State.profile(self, id: Str) -> Profile {
+  @profiles.get(id) else panic("joining saves a profile")
+}
 
 pub const database = saved_state.Database<State>.new()
 

@@ -1,7 +1,9 @@
 // The frame around the screens that a visitor can see.
 import ./layout { Layout }
 
-pub view Porch(children: view()) in Layout {
+pub view PorchLayout(children: view()) in Layout { <Porch>children()</Porch> }
+
+pub view Porch(children: view()) {
   <div class="porch">
     <aside>
       <div>
