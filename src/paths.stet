@@ -1,0 +1,96 @@
+// The paths by which an offer spreads from its captain, and the cheapest one to each person.
+import ../share/money { Commission, Money, Price }
+
+// One person has sent the offer to another. A captain adds no commission.
+pub data Pass { sender_id: Text, recipient_id: Text, commission: Commission?, sent_at: Moment }
+
+// What the sender earns by this pass, if the offer costs them `cost`.
+pub fn Pass.fee(self, cost: Price) -> Money {
+  if @commission is some(commission) { commission.fee(cost) } else { 0 }
+}
+
+// What the recipient is asked, or none if that's more than a price can be.
+pub fn Pass.price(self, cost: Price) -> Price? { Price.of(cost + @fee(cost)) }
+
+// A price for each person that an offer reaches, by their id.
+pub type Prices = Map<Text, Price>
+
+// What a pass asks of its recipient, or none if the offer doesn't get through that way.
+pub fn asking_price(prices: Prices, pass: Pass) -> Price? {
+  pass.price(try prices.get(pass.sender_id))
+}
+
+// Finds everyone's lowest price, by going over the passes until none of them lowers one. Passes
+// come in the order they were sent, so that usually takes two rounds.
+pub fn best_prices(captain_id: Str, captain_price: Price, passes: [Pass]) -> Prices {
+  claim every pass in passes { not undercuts(result, pass) }
+  claim are_real(result, captain_id, captain_price, passes)
+
+  var prices = Prices()
+  prices[captain_id] = captain_price
+  while passes.any(pass => undercuts(prices, pass)) {
+    invariant are_real(prices, captain_id, captain_price, passes)
+
+    for pass in passes {
+      invariant are_real(prices, captain_id, captain_price, passes)
+
+      if undercuts(prices, pass) and asking_price(prices, pass) is some(asked) {
+        prices[pass.recipient_id] = asked
+      }
+    }
+  }
+
+  prices
+}
+
+// Whether the captain has their own price, and everyone else's is one that some pass gives them.
+spec fn are_real(prices: Prices, captain_id: Str, captain_price: Price, passes: [Pass]) -> Bool {
+  prices.get(captain_id) == some(captain_price) and every person_id, price in prices {
+    price >= captain_price
+      and (person_id == captain_id or any pass in passes {
+        pass.recipient_id == person_id
+          and asking_price(prices, pass) is some(asked)
+          and asked <= price
+      })
+  }
+}
+
+fn undercuts(prices: Prices, pass: Pass) -> Bool {
+  asked = asking_price(prices, pass) else return false
+  if prices.get(pass.recipient_id) is some(best) { asked < best } else { true }
+}
+
+// The pass that brings someone their best price. Of several, it's the one that was sent first.
+pub fn best_pass(prices: Prices, passes: [Pass], person_id: Str) -> Pass? {
+  best = try prices.get(person_id)
+  passes.first_where(pass => pass.recipient_id == person_id and asking_price(prices, pass) == best)
+}
+
+// ## No path is cheaper
+
+// What the last person on a path would pay, or none if it isn't a path from the captain.
+spec fn price_along(captain_id: Str, captain_price: Price, path: [Pass]) -> Price? {
+  last = path.last() else return captain_price
+  earlier = path[..path.size - 1]
+  if last.sender_id != end_of(captain_id, earlier) { return none }
+  last.price(try price_along(captain_id, captain_price, earlier))
+}
+
+spec fn end_of(captain_id: Str, path: [Pass]) -> Text { path.last()?.recipient_id else captain_id }
+
+pub proof fn no_path_is_cheaper(
+  captain_id: Str,
+  captain_price: Price,
+  passes: [Pass],
+  path: [Pass],
+) {
+  require every pass in path { passes.has(pass) }
+  claim if price_along(captain_id, captain_price, path) is some(price) {
+    best_prices(captain_id, captain_price, passes).get(end_of(captain_id, path)) is some(best)
+      and best <= price
+  }
+
+  if path.size > 0 {
+    no_path_is_cheaper(captain_id, captain_price, passes, path[..path.size - 1])
+  }
+}
