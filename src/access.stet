@@ -42,3 +42,52 @@ pub fn State.remove_contact(edit self, tx: Tx, contact_id: Str) {
   @contacts.remove((tx.user_id, contact_id))
   @contacts.remove((contact_id, tx.user_id))
 }
+
+pub fn State.check_recipients(self, tx: Tx, recipient_ids: [Text]) {
+  if recipient_ids.is_empty() {
+    fail calls.invalid("Choose at least one contact.", field: "to")
+  }
+
+  if not recipient_ids.all(id => @contacts.has((tx.user_id, id))) {
+    fail calls.invalid("You can only send an offer to your own contacts.", field: "to")
+  }
+}
+
+// ## Offers
+// A saved offer has the whole chain in it, so a query only gets one person's listing of it.
+
+// To anyone who was never sent it, an offer looks like one that doesn't exist.
+fn State.offer_for(self, person_id: Str, id: Str) -> Offer {
+  claim if succeeds { result.audience.has(person_id) }
+
+  if @offers.get(id) is some(stored)
+      and stored.read(private_rows.read_as(id)) is some(saved)
+      and saved.audience.has(person_id) {
+    return saved
+  }
+
+  fail calls.not_found("There's no such offer on your board.")
+}
+
+fn State.offer_ids(self, person_id: Str, sailing_from: Moment) -> List<Text> {
+  @offers.all_by(it => it.audience).under(person_id).from((person_id, sailing_from)).keys()
+}
+
+pub fn State.listing(self, user: User, id: Str, now: Moment) -> Listing {
+  listing.listing_for(user.id, id, @offer_for(user.id, id), now, other => @profile(other).name)
+}
+
+pub fn State.listings(self, user: User, sailing_from: Moment, now: Moment) -> List<Listing> {
+  @offer_ids(user.id, sailing_from).map(id => @listing(user, id, now))
+}
+
+// Only a mutation has a Tx, so no query can call this.
+pub fn State.offer_to_change(self, tx: Tx, id: Str) -> Offer { @offer_for(tx.user_id, id) }
+
+pub fn State.add_offer(edit self, id: Str, take posted: Offer) {
+  @offers.insert(id, Private(id, posted))
+}
+
+pub fn State.save_offer(edit self, id: Str, take changed: Offer) {
+  @offers.put(id, Private(id, changed))
+}

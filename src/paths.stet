@@ -4,6 +4,10 @@ import ../share/money { Commission, Money, Price }
 // One person has sent the offer to another. A captain adds no commission.
 pub data Pass { sender_id: Text, recipient_id: Text, commission: Commission?, sent_at: Moment }
 
+pub fn Pass.is_between(self, sender_id: Str, recipient_id: Str) -> Bool {
+  @sender_id == sender_id and @recipient_id == recipient_id
+}
+
 // What the sender earns by this pass, if the offer costs them `cost`.
 pub fn Pass.fee(self, cost: Price) -> Money {
   if @commission is some(commission) { commission.fee(cost) } else { 0 }

@@ -9,7 +9,7 @@ pub State is saved_state.Stored {
 
   fn rules(before: State, after: State, edit tx: Tx) {
     // A new table won't compile until it's listed here.
-    State { profiles, contacts, requests } = after
+    State { profiles, contacts, requests, offers: _ } = after
     is_staff = tx.role >= Role.staff.rank()
 
     only_own_profile = profiles.all_changes(before.profiles, (id, _, _) => id == tx.user_id)

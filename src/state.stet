@@ -8,8 +8,11 @@ import calls
 import unicode
 import server/backend { User }
 import server/members
+import server/private_rows { Private }
 import server/saved_state { Tx }
 import server/store
+import ./listing { Listing }
+import ./offer { Offer }
 import ./roles { Role }
 
 // A form shows the message that follows each `where`.
@@ -29,6 +32,16 @@ pub RequestIndexes is store.Indexes<(Text, Text), Moment> {
   fn add_keys(edit self, key: (Text, Text), _at: Moment) { @asked.add(key.1) }
 }
 
+// Finds the offers that someone has posted or been sent, by their id and the sailing time.
+pub data OfferIndexes { audience: store.Index<(Text, Moment)> }
+
+pub OfferIndexes is store.Indexes<Text, Private<Offer>> {
+  fn add_keys(edit self, _id: Text, stored: Private<Offer>) {
+    saved = stored.read_for_index(@audience)
+    for person_id in saved.audience { @audience.add((person_id, saved.space.sails_at)) }
+  }
+}
+
 // Here even a row's key can be a secret, so only this module's parts can reach most of the tables.
 pub type State {
   pub profiles: store.Table<Text, Profile> = store.Table(),  // by user id
@@ -39,6 +52,9 @@ pub type State {
   // When someone asked to become a contact, by their id and the email address that they asked. It
   // makes no difference here whether that address has an account, so the asker can't tell.
   requests: store.Table<(Text, Text), Moment, store.InMemory, RequestIndexes> = store.Table(),
+
+  // By id. Many people share an offer, so its id is also its owner.
+  offers: store.Table<Text, Private<Offer>, store.InMemory, OfferIndexes> = store.Table(),
 }
 
 pub State is store.Tables

@@ -1,7 +1,12 @@
-// What the scenes share: people who have joined, and who knows whom.
+// What the scenes share: people who have joined, who knows whom, and the offers that they send.
 import email { Email }
+import time
 import server/scenarios { TestClient }
+import ../share/money { Commission, Price }
 import ./account { joined }
+import ./listing { Listing, Quote }
+import ./offer { Space }
+import ./offers
 import ./contacts
 
 pub fn address_of(name: Str) -> Email { Email.read("{name}@example.com") else panic("it's valid") }
@@ -20,3 +25,41 @@ pub fn Hand.id_of(self, other: Hand) -> Text {
   known = @client.send(Server.contacts.list())
   copy (known.first_where(it => it.name == other.name) else panic("they aren't contacts")).id
 }
+
+// Makes these people contacts, if they aren't yet, and returns their ids.
+fn Hand.reach(self, others: [Hand]) -> List<Text> {
+  known = @client.send(Server.contacts.list())
+  for other in others {
+    if not known.any(it => it.name == other.name) { introduce(self, other) }
+  }
+
+  others.map(other => @id_of(other))
+}
+
+// A scene starts on 1 March 2027, just after 09:00 UTC.
+pub fn space_to(destination: Str, sails_at: Str = "2027-03-04T06:00:00Z") -> Space {
+  Space {
+    destination,
+    tonnes: 40,
+    sails_at: time.parse(sails_at) else panic("a time"),
+    details: "",
+  }
+}
+
+pub fn Hand.posts(self, price: Price, to: [Hand], space: Space = space_to("Berbera")) -> Text {
+  @client.send(Server.offers.post(space, price, @reach(to)))
+}
+
+pub fn Hand.passes(self, id: Str, commission: Commission?, to: [Hand]) {
+  @client.send(Server.offers.send(id, commission, @reach(to)))
+}
+
+pub fn Hand.sees(self, id: Str) -> Listing { @client.send(Server.offers.one(id)) }
+
+pub fn Hand.quote(self, id: Str) -> Quote {
+  :offered(quote) = @sees(id).standing else panic("it isn't on offer to them")
+  quote
+}
+
+// As in "1050.00 from bo".
+pub fn Hand.is_asked(self, id: Str) -> Text { "{@quote(id).price} from {@quote(id).seller.name}" }

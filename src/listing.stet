@@ -1,0 +1,55 @@
+// An offer as one person sees it. It has their own price and their immediate contacts, and looks
+// the same whether it came straight from the captain or through ten brokers.
+import ../share/money { Commission, Money, Price }
+import ./offer { Ending, Offer, Space }
+import ./paths { Pass }
+
+pub data Neighbor { id: Text, name: Text }
+
+// What someone would agree to by accepting an offer.
+pub data Quote { offer_id: Text, seller: Neighbor, price: Price }
+
+pub type Standing = selling(Price) | offered(Quote) | gone(Ending)
+
+// One of this person's own passes. `price` is what they ask, and says nothing of whether their
+// contact has a better one. It's none if it would be more than a price can be.
+pub data Sent { to: Neighbor, commission: Commission?, fee: Money, price: Price? }
+
+pub data Listing {
+  key id: Text,
+  space: Space,
+  is_own: Bool,
+  standing: Standing,
+  received_at: Moment? = none,
+  sent: List<Sent> = [],
+}
+
+pub fn listing_for(
+  person_id: Str,
+  id: Str,
+  offer: Offer,
+  now: Moment,
+  name_of: fn(Str) -> Text,
+) -> Listing {
+  (space, is_own, prices) = (offer.space, person_id == offer.captain_id, offer.prices())
+  if offer.ending_for(prices, person_id, now) is some(ending) {
+    return Listing { id, space, is_own, standing: :gone(ending) }
+  }
+
+  cost = prices.get(person_id) else panic("an offer is only open to those that it reaches")
+  own_passes = offer.passes.filter(pass => pass.sender_id == person_id)
+  sent = own_passes.map(pass => as_sent(pass, cost, name_of(pass.recipient_id)))
+  if is_own {
+    return Listing { id, space, is_own, standing: :selling(cost), sent }
+  }
+
+  source = paths.best_pass(prices, offer.passes, person_id) else panic("a pass gave that price")
+  seller = Neighbor { id: source.sender_id, name: name_of(source.sender_id) }
+  standing = Standing.offered(Quote { offer_id: id, seller, price: cost })
+  Listing { id, space, is_own, standing, received_at: source.sent_at, sent }
+}
+
+fn as_sent(pass: Pass, cost: Price, name: Str) -> Sent {
+  to = Neighbor { id: pass.recipient_id, name }
+  Sent { to, commission: pass.commission, fee: pass.fee(cost), price: pass.price(cost) }
+}

@@ -1,0 +1,101 @@
+// An offer as it's saved, with everyone that it has passed through, and what can be done to it.
+// It's never sent to a page. listing.stet makes the part that one person may see.
+import calls
+import ../share/money { Commission, Price }
+import ./paths { Pass, Prices }
+
+// A form shows the message that follows each `where`.
+pub type Destination = Text
+  where not it.is_blank() and it.char_count() <= 60, "Enter a destination of up to 60 characters."
+
+pub type Tonnes = Int where 1 <= it <= 99_999, "Enter a whole number of tonnes, from 1 to 99,999."
+pub type Details = Text where it.char_count() <= 500, "Keep the details to 500 characters."
+
+// What's on offer. Everyone down the chain sees this, so it has nothing that names the boat.
+pub data Space { destination: Destination, tonnes: Tonnes, sails_at: Moment, details: Details }
+
+pub type Stage = open | withdrawn
+
+pub data Offer {
+  captain_id: Text,
+  space: Space,
+  price: Price,
+  passes: List<Pass> = [],  // those that haven't been taken back, oldest first
+  audience: Set<Text>,      // the captain, and everyone that it was ever sent to
+  stage: Stage = :open,
+}
+
+pub fn Offer.new(captain_id: Str, space: Space, price: Price) -> Offer {
+  Offer { captain_id, space, price, audience: Set.of([Text(captain_id)]) }
+}
+
+pub fn Offer.prices(self) -> Prices { paths.best_prices(@captain_id, @price, @passes) }
+
+pub type Ending = withdrawn | sailed
+
+// Why this person can no longer act on the offer, or none if they can. Someone who has been cut
+// off is told just what they would be if the captain had withdrawn it.
+pub fn Offer.ending_for(self, prices: Prices, person_id: Str, now: Moment) -> Ending? {
+  if not prices.has(person_id) { return :withdrawn }
+  match @stage {
+    :withdrawn => :withdrawn
+    :open => if now < @space.sails_at { none } else { :sailed }
+  }
+}
+
+table Ending.message(self) -> Str {
+  :withdrawn => "This offer has been withdrawn."
+  :sailed    => "This boat has sailed."
+}
+
+fn Offer.check_open_to(self, prices: Prices, person_id: Str, now: Moment) {
+  if @ending_for(prices, person_id, now) is some(ending) { fail calls.invalid(ending.message()) }
+}
+
+// Sends the offer on. It makes no difference whether a recipient has it already, or is even the
+// captain, since a refusal would tell the sender who else is in the chain.
+pub fn Offer.send(
+  edit self,
+  sender_id: Str,
+  recipient_ids: [Text],
+  commission: Commission?,
+  now: Moment,
+) {
+  prices = @prices()
+  @check_open_to(prices, sender_id, now)
+  @check_commission(prices, sender_id, commission)
+  source = paths.best_pass(prices, @passes, sender_id)
+  if source is some(pass) and recipient_ids.has(pass.sender_id) {
+    fail calls.invalid(
+      "You can't pass an offer back to whoever is offering it to you.",
+      field: "to",
+    )
+  }
+
+  for recipient_id in recipient_ids {
+    @add_pass(Pass { sender_id, recipient_id, commission, sent_at: now })
+  }
+}
+
+fn Offer.check_commission(self, prices: Prices, sender_id: Str, commission: Commission?) {
+  if sender_id == @captain_id {
+    if commission is none { return }
+    fail calls.invalid("It's your own offer, so it goes out at your price.")
+  }
+
+  added = commission else fail calls.invalid("Add your commission.")
+  if prices.get(sender_id) is some(cost) and added.added_to(cost) is none {
+    fail calls.invalid("With that commission, the price would be too high.")
+  }
+}
+
+// Sending it to the same person again only changes the commission.
+fn Offer.add_pass(edit self, pass: Pass) {
+  if @passes.find_where(it => it.is_between(pass.sender_id, pass.recipient_id)) is some(at) {
+    @passes[at].commission = pass.commission
+  } else {
+    @passes.push(pass)
+  }
+
+  @audience.add(pass.recipient_id)
+}

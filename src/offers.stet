@@ -1,0 +1,54 @@
+// Posting offers, passing them on, and the board that shows them.
+import calls
+import server/backend { Now, Tx, User }
+import ../share/money { Commission, Price }
+import ./listing { Listing }
+import ./offer { Offer, Space }
+import ./state { State }
+
+const week = 24h * 7
+const year = 24h * 366
+
+// The user's own offers and those that were sent to them, until a week after each boat sails. The
+// first to sail come first.
+export query board(user: User, db: State, now: Now) -> List<Listing> {
+  db.listings(user, sailing_from: now - week, now: now)
+}
+
+export query one(user: User, db: State, now: Now, id: Text) -> Listing { db.listing(user, id, now) }
+
+// Returns the offer's id.
+export mutation post(
+  edit db: State,
+  edit tx: Tx,
+  space: Space,
+  price: Price,
+  to: List<Text>,
+) -> Text {
+  if not (tx.now < space.sails_at < tx.now + year) {
+    fail calls.invalid("Choose a time that's still to come, within a year.", field: "sails_at")
+  }
+
+  db.check_recipients(tx, to)
+  var posted = Offer(tx.user_id, space, price)
+  posted.send(tx.user_id, to, none, tx.now)
+
+  // A new id begins with its time, by which a contact could tell that they had heard first-hand.
+  id = Text(tx.new_id()[14..])
+  db.add_offer(id, posted)
+  id
+}
+
+// A broker gives their commission, and the captain gives none.
+export mutation send(
+  edit db: State,
+  edit tx: Tx,
+  id: Text,
+  commission: Commission?,
+  to: List<Text>,
+) {
+  var changed = db.offer_to_change(tx, id)
+  db.check_recipients(tx, to)
+  changed.send(tx.user_id, to, commission, tx.now)
+  db.save_offer(id, changed)
+}
