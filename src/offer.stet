@@ -24,6 +24,8 @@ pub data Offer {
   audience: Set<Text>,      // the captain, and everyone that it was ever sent to
   stage: Stage = :open,
 }
+  // Only the captain sends an offer with no commission.
+  where passes.all(pass => (pass.commission is none) == (pass.sender_id == captain_id))
 
 pub fn Offer.new(captain_id: Str, space: Space, price: Price) -> Offer {
   Offer { captain_id, space, price, audience: Set.of([Text(captain_id)]) }

@@ -9,26 +9,57 @@ pub State is saved_state.Stored {
 
   fn rules(before: State, after: State, edit tx: Tx) {
     // A new table won't compile until it's listed here.
-    State { profiles, contacts, requests, offers: _ } = after
+    State { profiles, contacts, requests, offers } = after
     is_staff = tx.role >= Role.staff.rank()
 
     only_own_profile = profiles.all_changes(before.profiles, (id, _, _) => id == tx.user_id)
     tx.guard_rule("only staff can set someone else's name", only_own_profile or is_staff)
 
-    my_email = before.profiles.get(tx.user_id)?.email
     only_own_requests = requests.all_changes(before.requests, ((asker, asked), _, request) => {
-      asker == tx.user_id or (request is none and some(copy asked) == my_email)
+      asker == tx.user_id or (request is none and before.has_email(tx.user_id, asked))
     })
 
     tx.guard_rule("nobody asks or answers in another's name", only_own_requests)
 
     both_agreed = contacts.all_changes(before.contacts, ((one, other), _, since) => {
       them = if one == tx.user_id { other } else { one }
-      was_asked = my_email is some(email) and before.requests.has((them, email))
-      (one == tx.user_id or other == tx.user_id) and (since is none or was_asked)
+      (one == tx.user_id or other == tx.user_id)
+        and (since is none or before.has_asked(them, tx.user_id))
     })
 
     tx.guard_rule("two people become contacts only when both have agreed", both_agreed)
+
+    stays_closed = offers.all_changes(before.offers, (_, old_row, new_row) => {
+      was = inside(old_row) else return true
+      was.stage is :open and new_row is not none
+    })
+
+    tx.guard_rule("no offer is removed, and one that's closed never changes", stays_closed)
+
+    captain_decides = offers.all_changes(before.offers, (_, old_row, new_row) => {
+      offer = inside(new_row) else return true
+      was = inside(old_row) else return offer.captain_id == tx.user_id
+      are_terms_kept = offer.captain_id == was.captain_id and offer.space == was.space
+      is_captains_part = offer.price != was.price or offer.stage is :withdrawn
+      are_terms_kept and (was.captain_id == tx.user_id or not is_captains_part)
+    })
+
+    tx.guard_rule("only its captain posts, prices or withdraws an offer", captain_decides)
+
+    sent_to_contacts = offers.all_changes(before.offers, (_, old_row, new_row) => {
+      offer = inside(new_row) else return true
+      was = inside(old_row) else Offer(tx.user_id, offer.space, offer.price)
+      before.may_add_passes(tx.user_id, was, offer)
+    })
+
+    tx.guard_rule("you only send an offer that has reached you, to contacts", sent_to_contacts)
+
+    only_own_passes = offers.all_changes(before.offers, (_, old_row, new_row) => {
+      (some(was), some(offer)) = (inside(old_row), inside(new_row)) else return true
+      passes_missing(of: was, from: offer).all(pass => pass.sender_id == tx.user_id)
+    })
+
+    tx.guard_rule("nobody changes another's commission, or cuts them out", only_own_passes)
   }
 
   fn invariants(before: State, after: State, edit checks: saved_state.Checks) {
@@ -38,4 +69,32 @@ pub State is saved_state.Stored {
 
     checks.guard_rule("your contacts have you as a contact", is_mutual)
   }
+}
+
+fn State.has_email(self, person_id: Str, email: Str) -> Bool {
+  @profiles.get(person_id) is some(profile) and profile.email == email
+}
+
+fn State.has_asked(self, asker_id: Str, person_id: Str) -> Bool {
+  @profiles.get(person_id) is some(profile) and @requests.has((asker_id, profile.email))
+}
+
+// The rules judge every offer, whoever it was sent to.
+fn inside(row: Private<Offer>?) -> Offer? {
+  stored = try row
+  stored.read(private_rows.read_as(stored.owner))
+}
+
+// The passes of one offer that the other lacks.
+fn passes_missing(of: Offer, from: Offer) -> List<Pass> {
+  present = Set.of(from.passes)
+  of.passes.filter(pass => not present.has(pass))
+}
+
+fn State.may_add_passes(self, user_id: Str, was: Offer, offer: Offer) -> Bool {
+  added = passes_missing(of: offer, from: was)
+  newcomers = offer.audience.keys().filter(id => not was.audience.has(id))
+  (added.is_empty() or was.prices().has(user_id))
+    and added.all(pass => pass.sender_id == user_id and @contacts.has((user_id, pass.recipient_id)))
+    and newcomers.all(id => added.any(pass => pass.recipient_id == id))
 }

@@ -13,6 +13,7 @@ import server/saved_state { Tx }
 import server/store
 import ./listing { Listing }
 import ./offer { Offer }
+import ./paths { Pass }
 import ./roles { Role }
 
 // A form shows the message that follows each `where`.

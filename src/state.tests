@@ -1,15 +1,42 @@
 // These tests break each rule in rules.stet on purpose. The mutations never do, so nothing else
 // would notice if a rule were weakened or removed.
 
+import ../share/money
+
 const start = Moment.epoch()
 
-// Ann has asked Bo to be her contact, and Cy and Di are contacts already.
+// Ann has asked Bo to be her contact. Ann knows Cy, who knows Di, who knows Bo. Ann's offer has
+// gone to Cy, and on to Di.
 fn sample_state() -> State {
   var db = State {}
   for id in ["ann", "bo", "cy", "di"] { db.profiles.put(id, Profile(id, "{id}@example.com")) }
   db.requests.put(("ann", "bo@example.com"), start)
-  connect(edit db, "cy", "di")
+  for (one, other) in [("ann", "cy"), ("cy", "di"), ("di", "bo")] { connect(edit db, one, other) }
+  db.add_offer("open", sample_offer())
+  db.add_offer("withdrawn", Offer { ..sample_offer(), stage: :withdrawn })
   db
+}
+
+fn sample_offer() -> Offer {
+  space = offer.Space { destination: "Sur", tonnes: 40, sails_at: start + 24h, details: "" }
+  var sample = Offer("ann", space, 1_000)
+  force_pass(edit sample, "ann", "cy")
+  force_pass(edit sample, "cy", "di")
+  sample
+}
+
+// Adds a pass without any of the checks that sending makes.
+fn force_pass(edit changed: Offer, sender_id: Str, recipient_id: Str) {
+  commission: money.Commission? = if sender_id == "ann" { none } else { :fixed(50) }
+  changed.passes.push(Pass { sender_id, recipient_id, commission, sent_at: start })
+  changed.audience.add(recipient_id)
+}
+
+// Returns whether the rules let `user_id` make this edit to the open offer.
+fn may_change(user_id: Str, role: Role = :member, make_edit: fn(edit Offer)) -> Bool {
+  var changed = sample_offer()
+  make_edit(edit changed)
+  is_allowed(user_id, role, db => db.save_offer("open", changed))
 }
 
 fn connect(edit db: State, one: Str, other: Str) {
@@ -43,7 +70,7 @@ test "nobody asks or answers in another's name" {
 test "two people become contacts only when both have agreed" {
   expect is_allowed("bo", db => connect(edit db, "ann", "bo"))
   expect not is_allowed(each("ann", "cy"), db => connect(edit db, "ann", "bo"))
-  expect not is_allowed("cy", db => connect(edit db, "ann", "cy"))
+  expect not is_allowed("cy", db => connect(edit db, "bo", "cy"))
   expect not is_allowed("bo", db => {
     db.contacts.remove(("cy", "di"))
     db.contacts.remove(("di", "cy"))
@@ -53,4 +80,33 @@ test "two people become contacts only when both have agreed" {
 test "your contacts have you as a contact" {
   expect not is_allowed("bo", db => db.contacts.put(("bo", "ann"), start))
   expect not is_allowed("cy", db => db.contacts.remove(("cy", "di")))
+}
+
+test "no offer is removed, and one that's closed never changes" {
+  expect not is_allowed("ann", db => db.offers.remove(each("open", "withdrawn")))
+  expect not is_allowed("ann", db => db.save_offer("withdrawn", sample_offer()))
+}
+
+test "only its captain posts, prices or withdraws an offer" {
+  posted = Offer("ann", sample_offer().space, 900)
+  user_id = each("ann", "cy")
+  expect is_allowed(user_id, db => db.add_offer("new", posted)) == (user_id == "ann")
+  expect may_change(user_id, changed => { changed.price = 900 }) == (user_id == "ann")
+  expect may_change(user_id, changed => { changed.stage = :withdrawn }) == (user_id == "ann")
+  expect not may_change(user_id, changed => { changed.space.destination = "Bosaso" })
+}
+
+test "you only send an offer that has reached you, to contacts" {
+  expect may_change("di", changed => force_pass(edit changed, "di", "bo"))
+  expect not may_change("cy", changed => force_pass(edit changed, "di", "bo"))
+  expect not may_change("cy", changed => force_pass(edit changed, "cy", "bo"))
+  expect not may_change("bo", changed => force_pass(edit changed, "bo", "di"))
+  expect not may_change("bo", changed => { changed.audience.add("bo") })
+}
+
+test "nobody changes another's commission, or cuts them out" {
+  user_id = each("ann", "cy", "di")
+  expect may_change(user_id, changed => { changed.passes[1].commission = :fixed(1) })
+    == (user_id == "cy")
+  expect may_change(user_id, changed => changed.passes.truncate(1)) == (user_id == "cy")
 }
