@@ -25,3 +25,19 @@ fieldset[name=code] { display: contents }
 .with-aside { display: grid; gap: 1.25rem; align-items: start }
 .with-aside > * { min-width: 0 }
 @media (min-width: 56rem) { .with-aside { grid-template-columns: 1fr 23rem } }
+
+.amount { font-weight: 600; font-variant-numeric: tabular-nums; white-space: nowrap }
+.amount small { font-size: max(.6em, .7rem); font-weight: 500; color: inherit }
+.details { max-width: 65ch; white-space: pre-line; overflow-wrap: anywhere }
+
+.toolbar { flex-wrap: nowrap }
+.toolbar input { max-width: 20rem }
+.toolbar select { width: auto }
+.tickets {
+  display: grid; gap: 1rem; grid-template-columns: repeat(auto-fill, minmax(min(19rem, 100%), 1fr));
+  padding: 0; list-style: none;
+}
+
+.long-form { max-width: 44rem }
+.pair { display: grid; gap: 1rem; grid-template-columns: repeat(auto-fit, minmax(min(15rem, 100%), 1fr)) }
+.picker { display: grid; gap: .4rem; padding: 0; border: 0 }

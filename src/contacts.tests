@@ -12,10 +12,10 @@ fn names_known_to(person: TestClient) -> List<Text> {
 
 test "a newcomer has no contacts, and a sign-out clears every tab" with test_tabs {
   play(() => {
-    tab = open_tab("/")
+    tab = open_tab("/contacts")
     join_by_form(tab, "ann")
     expect tab.is_visible("No contacts yet")
-    open_tab("/").click("Sign out")
+    open_tab("/contacts").click("Sign out")
     expect tab.is_visible("Sign in") and not tab.is_visible("No contacts yet")
     expect anonymous().send(Server.contacts.list()) fails e and e.kind is :signed_out
   })
@@ -23,13 +23,13 @@ test "a newcomer has no contacts, and a sign-out clears every tab" with test_tab
 
 test "one person asks, the other accepts, and either can end it" with test_tabs {
   play(() => {
-    ann = joined("ann").open_tab("/")
+    ann = joined("ann").open_tab("/contacts")
     ann.type("Their email", "Bo@Example.com")
     ann.click("Ask")
     expect ann.texts(css(".asked li div")) == ["bo@example.com"]
 
     // Bo only joins now, and finds the request waiting.
-    bo = joined("bo").open_tab("/")
+    bo = joined("bo").open_tab("/contacts")
     bo.click("Accept ann")
     expect bo.texts(css(".contacts small")) == ["ann@example.com"]
     expect becomes_true(2s, () => ann.texts(css(".contacts small")) == ["bo@example.com"])

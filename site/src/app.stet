@@ -4,8 +4,11 @@ import site
 import ./layout { Layout }
 import ./porch { Porch }
 import ./account_screen
+import ./board_screen
 import ./contacts_screen
+import ./offer_screen
 import ./people_screen
+import ./post_screen
 import ./reset_screens
 import ./sign_in { SignInForm }
 

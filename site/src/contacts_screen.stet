@@ -5,7 +5,7 @@ import ../../src/contacts { Contact }
 import ./layout { Empty, Field }
 import ./shell { Shell }
 
-view ContactsScreen() at "/" in Shell {
+view ContactsScreen() at "/contacts" in Shell {
   live everyone = await Server.contacts.list()
   live requests = await Server.contacts.requests()
 

@@ -15,7 +15,8 @@ pub view Shell(children: view()) in Layout {
     <header>
       <a class="brand" href="/"><Icon name={icons.sailboat}/>"Quayside"</a>
       <nav>
-        <a href="/" aria-current={if_current("")}>
+        <a href="/" aria-current={if_current("")}><Icon name={icons.layout_grid}/>"Board"</a>
+        <a href="/contacts" aria-current={if_current("contacts")}>
           <Icon name={icons.book_user}/>
           "Contacts"
         </a>

@@ -1,0 +1,111 @@
+// The board: what's on offer to this person, what they're offering, and what has lately closed.
+import icons { Icon }
+import text_search
+import widgets/tabs
+import ../../src/listing { Listing }
+import ../../src/offers
+import ./layout { Empty }
+import ./shell { Shell }
+import ./ticket { Ticket }
+
+table Shelf | label: Str {
+  offered   | "Offered to you"
+  own       | "Your offers"
+  closed    | "Closed"
+}
+
+table Order | label: Str {
+  sailing   | "Sailing soonest"
+  price     | "Lowest price"
+}
+
+view Board(
+  edit shelf: Shelf = :offered,
+  edit search: Text = "",
+  edit order: Order = :sailing,
+) at "/" in Shell {
+  live listings = await Server.offers.board()
+  live shelved = @listings.filter(listing => shelf_of(listing) == @shelf)
+  live shown = in_order(@shelved.filter(listing => is_match(listing, @search)), @order)
+
+  <title>"The board"</title>
+  <header>
+    <hgroup>
+      <h1>"The board"</h1>
+      <p>"Each offer is here once, at the best price that reaches you."</p>
+    </hgroup>
+    <a class="button primary" href="/post"><Icon name={icons.plus}/>"Post an offer"</a>
+  </header>
+  <tabs.Tabs
+    id="shelves"
+    aria-label="Offers"
+    items={Shelf.all}
+    selected={@shelf}
+    on.select={@shelf = value}
+  >
+    view label(tab) {
+      "{tab.label} ({@listings.count(listing => shelf_of(listing) == tab)})"
+    }
+  </tabs.Tabs>
+  <tabs.Panel id="shelves" class="stack">
+    if @shelved.is_empty() {
+      <EmptyShelf shelf={@shelf}/>
+    } else {
+      <div class="row toolbar">
+        <input
+          type="search"
+          aria-label="Search"
+          placeholder="Port or contact"
+          value={edit @search}
+        />
+        <select aria-label="Order" value={edit @order}>
+          for choice in Order.all {
+            <option value={choice.name}>{choice.label}</option>
+          }
+        </select>
+      </div>
+      if @shown.is_empty() { <Empty title="Nothing matches that search"></Empty> }
+      <ul class="tickets">
+        for listing in @shown { <Ticket listing={listing}/> }
+      </ul>
+    }
+  </tabs.Panel>
+}
+
+view EmptyShelf(shelf: Shelf) {
+  match shelf {
+    :offered => <Empty title="Nothing is on offer to you">
+      <p>"Offers arrive here when one of your contacts sends them."</p>
+      <a href="/contacts">"Add your contacts"</a>
+    </Empty>
+    :own => <Empty title="You have no open offers">
+      <p>"If your boat has space, post an offer and choose who hears of it."</p>
+    </Empty>
+    :closed => <Empty title="Nothing has closed lately">
+      <p>"A closed offer stays here until a week after its boat sails."</p>
+    </Empty>
+  }
+}
+
+fn shelf_of(listing: Listing) -> Shelf {
+  match listing.standing {
+    :offered(_) => :offered
+    :selling(_) => :own
+    else => :closed
+  }
+}
+
+fn is_match(listing: Listing, search: Str) -> Bool {
+  seller = if listing.standing is :offered(quote) { Str(quote.seller.name) } else { "" }
+  text_search.contains("{listing.space.destination} {seller} {listing.space.details}", search)
+}
+
+// The server sends them in order of sailing.
+fn in_order(listings: [Listing], order: Order) -> List<Listing> {
+  if order is :sailing { return listings }
+  listings.sorted_by(listing => match listing.standing {
+    :offered(quote) => quote.price.units
+    :selling(price) => price.units
+    else => 0
+  })
+}

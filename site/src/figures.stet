@@ -1,0 +1,30 @@
+// How amounts and times are written, wherever they're shown.
+import locale
+import ../../share/money { currency, Commission, Money }
+import ../../src/offer { Ending, Space }
+
+pub fn amount(value: Money) -> Text { "{currency} {locale.number(value, decimals: 2)}" }
+
+pub view Amount(value: Money) {
+  <span class="amount"><small>"{currency} "</small>{locale.number(value, decimals: 2)}</span>
+}
+
+pub fn rate(commission: Commission) -> Text {
+  match commission {
+    :fixed(_) => "fixed"
+    :percent(percent) => "{locale.number(percent)}%"
+  }
+}
+
+pub fn headline(space: Space) -> Text { "{tonnes(space)} to {space.destination}" }
+
+pub fn tonnes(space: Space) -> Text { space.tonnes.with_noun("tonne", "tonnes") }
+
+pub fn per_tonne(price: Money, space: Space) -> Text {
+  "{amount(price.div(space.tonnes, :half_up))} a tonne"
+}
+
+pub table ending_label(ending: Ending) -> Str {
+  :withdrawn => "Withdrawn"
+  :sailed    => "Sailed"
+}

@@ -1,0 +1,48 @@
+// One offer's card on the board.
+import avatar { Avatar }
+import locale
+import widgets/relative_time { RelativeTime }
+import ../../share/money { Price }
+import ../../src/listing { Listing }
+import ../../src/offer { Space }
+import ./figures { Amount }
+
+pub view Ticket(listing: Listing) {
+  live space = listing.space
+
+  <li class="card ticket" class.closed={listing.standing is :gone(_)}>
+    <div class="voyage">
+      <h2><a href="/offers/{listing.id}">{@space.destination}</a></h2>
+      <span class="badge">{figures.tonnes(@space)}</span>
+      <p class="muted">
+        "{locale.date_time(@space.sails_at)} · "
+        <RelativeTime at={@space.sails_at}/>
+      </p>
+    </div>
+    match listing.standing {
+      :offered(quote) => {
+        <Fare price={quote.price} space={@space}/>
+        <footer>
+          <Avatar name={quote.seller.name}/>
+          <span class="source">"From {quote.seller.name}"</span>
+          if not listing.sent.is_empty() {
+            <span class="badge primary end">"Passed to {listing.sent.size}"</span>
+          }
+        </footer>
+      }
+      :selling(price) => {
+        <Fare price={price} space={@space}/>
+        <footer>
+          <span class="source">"Sent to {listing.sent.size.with_noun("contact", "contacts")}"</span>
+        </footer>
+      }
+      :gone(ending) => <footer><span class="status">{figures.ending_label(ending)}</span></footer>
+    }
+  </li>
+}
+
+view Fare(price: Price, space: Space) {
+  <p class="fare">
+    <Amount value={price}/><span class="muted">{figures.per_tonne(price, space)}</span>
+  </p>
+}
