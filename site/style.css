@@ -24,7 +24,10 @@ fieldset[name=code] { display: contents }
 
 .with-aside { display: grid; gap: 1.25rem; align-items: start }
 .with-aside > * { min-width: 0 }
-@media (min-width: 56rem) { .with-aside { grid-template-columns: 1fr 23rem } }
+@media (min-width: 56rem) {
+  .with-aside { grid-template-columns: 1fr 23rem }
+  .aside-first > :first-child { order: 1 }
+}
 
 .amount { font-weight: 600; font-variant-numeric: tabular-nums; white-space: nowrap }
 .amount small { font-size: max(.6em, .7rem); font-weight: 500; color: inherit }
@@ -41,3 +44,14 @@ fieldset[name=code] { display: contents }
 .long-form { max-width: 44rem }
 .pair { display: grid; gap: 1rem; grid-template-columns: repeat(auto-fit, minmax(min(15rem, 100%), 1fr)) }
 .picker { display: grid; gap: .4rem; padding: 0; border: 0 }
+
+.big-price { display: grid; gap: .1rem }
+.big-price h2 { font: 500 1em var(--font-sans); color: var(--muted-foreground); letter-spacing: normal }
+.big-price .amount { font-size: 2rem; color: var(--teak) }
+
+.commission { display: grid; grid-template-columns: 1fr auto; gap: .75rem; align-items: start }
+.commission .segmented { margin-top: 1.75em }
+
+.reckoning { display: flex; flex-wrap: wrap; gap: .5rem 2.5rem; padding: .75rem 1rem; border-radius: var(--radius); background: var(--muted) }
+.reckoning dt { font-size: .85em; color: var(--muted-foreground) }
+.reckoning dd { margin: 0; font-size: 1.1em }

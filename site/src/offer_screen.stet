@@ -3,18 +3,40 @@ import icons { Icon }
 import locale
 import widgets/relative_time { RelativeTime }
 import ../../src/offer { Space }
-import ./figures { Amount }
+import ./figures
+import ./layout { Empty }
+import ./price_cards { CaptainCard, QuoteCard }
+import ./sending { PassOnCard, SendToMoreCard, SentCard }
 import ./shell { Shell }
 import ../../src/offers
+import ../../src/contacts
 
 view OfferScreen(id: Text) at "/offers/{id}" in Shell {
   live listing = await Server.offers.one(id)
+  live contacts = await Server.contacts.list()
 
   <Heading space={@listing.space}/>
   match @listing.standing {
-    :selling(price) => <Amount value={price}/>
-    :offered(quote) => <Amount value={quote.price}/>
-    :gone(ending) => <p>{figures.ending_label(ending)}</p>
+    :selling(price) => <div class="with-aside aside-first">
+      <CaptainCard listing={@listing} price={price}/>
+      <div class="stack">
+        <SentCard listing={@listing}/>
+        <SendToMoreCard listing={@listing} contacts={@contacts}/>
+      </div>
+    </div>
+    :offered(quote) => <div class="with-aside aside-first">
+      <QuoteCard quote={quote} space={@listing.space}/>
+      <div class="stack">
+        <PassOnCard quote={quote} contacts={@contacts}/>
+        <SentCard listing={@listing}/>
+      </div>
+    </div>
+    :gone(ending) => <div class="card">
+      <Empty title={figures.ending_label(ending)}>
+        <p>"This offer can no longer be accepted or passed on."</p>
+        <a href="/">"Back to the board"</a>
+      </Empty>
+    </div>
   }
 }
 

@@ -28,6 +28,7 @@ view PostScreen() at "/post" in Shell {
     <form
       class="card long-form"
       on.submit={
+        // allow(unchecked-edit): The form starts blank, and shows nothing that is saved.
         id = await Server.offers.post(form)
         router.push("/offers/{id}")
       }

@@ -1,0 +1,149 @@
+// Sending an offer on, and the list of those that it's been sent to.
+import avatar { Avatar }
+import widgets/combobox { Option }
+import widgets/toasts
+import ../../share/money { currency, Commission, Price }
+import ../../src/contacts { Contact }
+import ../../src/listing { Listing, Quote, Sent }
+import ../../src/offers
+import ./contact_picker { ContactPicker }
+import ./figures { Amount }
+
+// A broker's form.
+pub view PassOnCard(quote: Quote, contacts: [Contact]) {
+  live others = contacts.filter(contact => contact.id != quote.seller.id)
+
+  <section class="card stack">
+    <hgroup>
+      <h2>"Pass it on"</h2>
+      <p>
+        "Your contacts see one price, from you. They never see {quote.seller.name} or your commission."
+      </p>
+    </hgroup>
+    if @others.is_empty() {
+      <p>"You have nobody else to pass it to. " <a href="/contacts">"Add a contact"</a></p>
+    } else {
+      <PassOnForm id={quote.offer_id} cost={quote.price} contacts={@others}/>
+    }
+  </section>
+}
+
+view PassOnForm(id: Str, cost: Price, contacts: [Contact]) {
+  var is_fixed = false
+  var amount: Price? = none
+  var rate: money.Percent? = none
+  var chosen: List<Option> = []
+  live typed = if @is_fixed {
+    @amount.map(it => Commission.fixed(it))
+  } else {
+    @rate.map(it => Commission.percent(it))
+  }
+
+  <form
+    on.submit={
+      // allow(unchecked-edit): The form starts blank, and shows nothing that is saved.
+      await Server.offers.send(id, form)
+      toasts.show("Passed on.", kind: :success)
+      @chosen = []
+    }
+  >
+    <input type="hidden" name="commission" value={if @is_fixed { "fixed" } else { "percent" }}/>
+    <div class="commission">
+      if @is_fixed {
+        <div>
+          <label>
+            "Your commission, in {currency}"
+            <input name="commission.fixed" inputmode="decimal" value={edit @amount} required/>
+          </label>
+        </div>
+      } else {
+        <div>
+          <label>
+            "Your commission, in percent"
+            <input name="commission.percent" inputmode="decimal" value={edit @rate} required/>
+          </label>
+        </div>
+      }
+      <div class="segmented" role="group" aria-label="Kind of commission">
+        <button type="button" aria-pressed={not @is_fixed} on.click={@is_fixed = false}>
+          "Percent"
+        </button>
+        <button type="button" aria-pressed={@is_fixed} on.click={@is_fixed = true}>"Fixed"</button>
+      </div>
+    </div>
+    <Reckoning cost={cost} commission={@typed}/>
+    <ContactPicker contacts={contacts} chosen={edit @chosen}/>
+    <button>"Pass it on"</button>
+  </form>
+}
+
+view Reckoning(cost: Price, commission: Commission?) {
+  <dl class="reckoning" aria-live="polite">
+    <div><dt>"Offered to you"</dt><dd><Amount value={cost}/></dd></div>
+    <div>
+      <dt>"You earn"</dt>
+      <dd>
+        if commission is some(added) { <Amount value={added.fee(cost)}/> } else { "–" }
+      </dd>
+    </div>
+    <div>
+      <dt>"They're asked"</dt>
+      <dd>
+        if commission?.added_to(cost) is some(price) { <Amount value={price}/> } else { "–" }
+      </dd>
+    </div>
+  </dl>
+}
+
+// A captain's form, which has no commission.
+pub view SendToMoreCard(listing: Listing, contacts: [Contact]) {
+  var chosen: List<Option> = []
+  live others = contacts.filter(contact => not listing.sent.any(sent => sent.to.id == contact.id))
+
+  if not @others.is_empty() {
+    <form
+      class="card"
+      on.submit={
+        // allow(unchecked-edit): The form starts blank, and shows nothing that is saved.
+        await Server.offers.send(listing.id, none, form)
+        toasts.show("Sent.", kind: :success)
+        @chosen = []
+      }
+    >
+      <h2>"Tell more people"</h2>
+      <ContactPicker contacts={@others} chosen={edit @chosen}/>
+      <button>"Send"</button>
+    </form>
+  }
+}
+
+pub view SentCard(listing: Listing) {
+  if not listing.sent.is_empty() {
+    <section class="card stack">
+      <h2>"You've sent it to"</h2>
+      <ul class="list sent">
+        for sent in listing.sent key sent.to.id { <SentRow sent={sent}/> }
+      </ul>
+      if not listing.is_own {
+        <small class="muted">"To change a commission, pass it to that contact again."</small>
+      }
+    </section>
+  }
+}
+
+view SentRow(sent: Sent) {
+  <li>
+    <Avatar name={sent.to.name}/>
+    <div>
+      <span class="who">{sent.to.name}</span>
+      if sent.commission is some(commission) {
+        <small>"You earn {figures.amount(sent.fee)} ({figures.rate(commission)})"</small>
+      }
+    </div>
+    if sent.price is some(price) {
+      <Amount value={price}/>
+    } else {
+      <span class="badge warning">"Too high to offer"</span>
+    }
+  </li>
+}
