@@ -9,7 +9,8 @@ pub data Neighbor { id: Text, name: Text }
 // What someone would agree to by accepting an offer.
 pub data Quote { offer_id: Text, seller: Neighbor, price: Price }
 
-pub type Standing = selling(Price) | offered(Quote) | gone(Ending)
+// It's `dealt` for those in the chain that was accepted, and `gone` for everyone else.
+pub type Standing = selling(Price) | offered(Quote) | dealt | gone(Ending)
 
 // One of this person's own passes. `price` is what they ask, and says nothing of whether their
 // contact has a better one. It's none if it would be more than a price can be.
@@ -32,6 +33,10 @@ pub fn listing_for(
   name_of: fn(Str) -> Text,
 ) -> Listing {
   (space, is_own, prices) = (offer.space, person_id == offer.captain_id, offer.prices())
+  if offer.stage is :sold(deal) and deal.includes(person_id) {
+    return Listing { id, space, is_own, standing: :dealt }
+  }
+
   if offer.ending_for(prices, person_id, now) is some(ending) {
     return Listing { id, space, is_own, standing: :gone(ending) }
   }

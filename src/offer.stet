@@ -2,6 +2,7 @@
 // It's never sent to a page. listing.stet makes the part that one person may see.
 import calls
 import ../share/money { Commission, Price }
+import ./deal { Deal }
 import ./paths { Pass, Prices }
 
 // A form shows the message that follows each `where`.
@@ -14,7 +15,7 @@ pub type Details = Text where it.char_count() <= 500, "Keep the details to 500 c
 // What's on offer. Everyone down the chain sees this, so it has nothing that names the boat.
 pub data Space { destination: Destination, tonnes: Tonnes, sails_at: Moment, details: Details }
 
-pub type Stage = open | withdrawn
+pub type Stage = open | withdrawn | sold(Deal)
 
 pub data Offer {
   captain_id: Text,
@@ -33,7 +34,7 @@ pub fn Offer.new(captain_id: Str, space: Space, price: Price) -> Offer {
 
 pub fn Offer.prices(self) -> Prices { paths.best_prices(@captain_id, @price, @passes) }
 
-pub type Ending = withdrawn | sailed
+pub type Ending = withdrawn | taken | sailed
 
 // Why this person can no longer act on the offer, or none if they can. Someone who has been cut
 // off is told just what they would be if the captain had withdrawn it.
@@ -41,12 +42,14 @@ pub fn Offer.ending_for(self, prices: Prices, person_id: Str, now: Moment) -> En
   if not prices.has(person_id) { return :withdrawn }
   match @stage {
     :withdrawn => :withdrawn
+    :sold(_) => :taken
     :open => if now < @space.sails_at { none } else { :sailed }
   }
 }
 
 table Ending.message(self) -> Str {
   :withdrawn => "This offer has been withdrawn."
+  :taken     => "This offer has already been accepted."
   :sailed    => "This boat has sailed."
 }
 
@@ -100,4 +103,19 @@ fn Offer.add_pass(edit self, pass: Pass) {
   }
 
   @audience.add(pass.recipient_id)
+}
+
+// The deal that this person would make by accepting, if the offer reaches them.
+pub fn Offer.deal_for(self, trader_id: Str, now: Moment) -> Deal? {
+  prices = @prices()
+  trader_price = try prices.get(trader_id)
+  if trader_id == @captain_id { return none }
+  links = deal.links_to(prices, @passes, @captain_id, trader_id)
+  Deal { captain_price: @price, links, trader_price, made_at: now }
+}
+
+pub fn Offer.accept(edit self, trader_id: Str, now: Moment) {
+  @check_open_to(@prices(), trader_id, now)
+  made = @deal_for(trader_id, now) else fail calls.invalid("You can't accept your own offer.")
+  @stage = :sold(made)
 }

@@ -1,8 +1,8 @@
 // Posting offers, passing them on, and the board that shows them.
-import calls
+import calls { Seen }
 import server/backend { Now, Tx, User }
 import ../share/money { Commission, Price }
-import ./listing { Listing }
+import ./listing { Listing, Quote }
 import ./offer { Offer, Space }
 import ./state { State }
 
@@ -50,5 +50,18 @@ export mutation send(
   var changed = db.offer_to_change(tx, id)
   db.check_recipients(tx, to)
   changed.send(tx.user_id, to, commission, tx.now)
+  db.save_offer(id, changed)
+}
+
+// `seen` comes from the browser, so it's only compared with what the user would be shown now. If
+// the offer is no longer open to them, `accept` says why.
+export mutation accept(user: User, edit db: State, edit tx: Tx, seen: Seen<Quote>) {
+  id = seen.value.offer_id
+  if db.listing(user, id, tx.now).standing is :offered(quote) {
+    seen.check_unchanged(quote, message: "The price or the seller has changed. Look again first.")
+  }
+
+  var changed = db.offer_to_change(tx, id)
+  changed.accept(tx.user_id, tx.now)
   db.save_offer(id, changed)
 }

@@ -60,6 +60,14 @@ pub State is saved_state.Stored {
     })
 
     tx.guard_rule("nobody changes another's commission, or cuts them out", only_own_passes)
+
+    fairly_sold = offers.all_changes(before.offers, (_, old_row, new_row) => {
+      some(:sold(deal)) = inside(new_row)?.stage else return true
+      was = inside(old_row) else return false
+      tx.now < was.space.sails_at and was.deal_for(tx.user_id, tx.now) == some(deal)
+    })
+
+    tx.guard_rule("you accept for yourself, at your best price, before it sails", fairly_sold)
   }
 
   fn invariants(before: State, after: State, edit checks: saved_state.Checks) {

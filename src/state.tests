@@ -14,6 +14,7 @@ fn sample_state() -> State {
   for (one, other) in [("ann", "cy"), ("cy", "di"), ("di", "bo")] { connect(edit db, one, other) }
   db.add_offer("open", sample_offer())
   db.add_offer("withdrawn", Offer { ..sample_offer(), stage: :withdrawn })
+  db.add_offer("sold", sold_to("di"))
   db
 }
 
@@ -23,6 +24,12 @@ fn sample_offer() -> Offer {
   force_pass(edit sample, "ann", "cy")
   force_pass(edit sample, "cy", "di")
   sample
+}
+
+fn sold_to(trader_id: Str) -> Offer {
+  var sold = sample_offer()
+  sold.stage = :sold(sold.deal_for(trader_id, start) else panic("it reaches them"))
+  sold
 }
 
 // Adds a pass without any of the checks that sending makes.
@@ -45,9 +52,14 @@ fn connect(edit db: State, one: Str, other: Str) {
 }
 
 // Returns whether the rules let `user_id` make this edit to the sample.
-fn is_allowed(user_id: Str, role: Role = :member, make_edit: fn(edit State)) -> Bool {
+fn is_allowed(
+  user_id: Str,
+  role: Role = :member,
+  now: Moment = start,
+  make_edit: fn(edit State),
+) -> Bool {
   before = sample_state()
-  var after = copy before, tx = saved_state.fake_tx(user_id, start, role.rank())
+  var after = copy before, tx = saved_state.fake_tx(user_id, now, role.rank())
   make_edit(edit after)
   saved_state.run_rules(before, after, edit tx)
   tx.broken_rule is none
@@ -84,7 +96,8 @@ test "your contacts have you as a contact" {
 
 test "no offer is removed, and one that's closed never changes" {
   expect not is_allowed("ann", db => db.offers.remove(each("open", "withdrawn")))
-  expect not is_allowed("ann", db => db.save_offer("withdrawn", sample_offer()))
+  expect not is_allowed("ann", db => db.save_offer(each("withdrawn", "sold"), sample_offer()))
+  expect not is_allowed("cy", db => db.save_offer(each("withdrawn", "sold"), sold_to("cy")))
 }
 
 test "only its captain posts, prices or withdraws an offer" {
@@ -109,4 +122,17 @@ test "nobody changes another's commission, or cuts them out" {
   expect may_change(user_id, changed => { changed.passes[1].commission = :fixed(1) })
     == (user_id == "cy")
   expect may_change(user_id, changed => changed.passes.truncate(1)) == (user_id == "cy")
+}
+
+test "you accept for yourself, at your best price, before it sails" {
+  expect is_allowed("di", db => db.save_offer("open", sold_to("di")))
+  expect not is_allowed(each("ann", "bo", "cy"), db => db.save_offer("open", sold_to("di")))
+
+  cheaper = Offer { ..sample_offer(), price: 900 }.deal_for("di", start) else panic("it reaches Di")
+  expect not may_change("di", changed => { changed.stage = :sold(cheaper) })
+
+  sailing = start + 24h
+  late = sample_offer().deal_for("di", sailing) else panic("it reaches Di")
+  too_late = Offer { ..sample_offer(), stage: :sold(late) }
+  expect not is_allowed("di", now: sailing, db => db.save_offer("open", too_late))
 }

@@ -1,4 +1,5 @@
 // What the scenes share: people who have joined, who knows whom, and the offers that they send.
+import calls { Seen }
 import email { Email }
 import time
 import server/scenarios { TestClient }
@@ -63,3 +64,5 @@ pub fn Hand.quote(self, id: Str) -> Quote {
 
 // As in "1050.00 from bo".
 pub fn Hand.is_asked(self, id: Str) -> Text { "{@quote(id).price} from {@quote(id).seller.name}" }
+
+pub fn Hand.accepts(self, quote: Quote) { @client.send(Server.offers.accept(Seen.of(quote))) }

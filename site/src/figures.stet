@@ -26,5 +26,6 @@ pub fn per_tonne(price: Money, space: Space) -> Text {
 
 pub table ending_label(ending: Ending) -> Str {
   :withdrawn => "Withdrawn"
+  :taken     => "Taken"
   :sailed    => "Sailed"
 }

@@ -31,6 +31,7 @@ view OfferScreen(id: Text) at "/offers/{id}" in Shell {
         <SentCard listing={@listing}/>
       </div>
     </div>
+    :dealt => <p class="alert success">"You're part of this deal."</p>
     :gone(ending) => <div class="card">
       <Empty title={figures.ending_label(ending)}>
         <p>"This offer can no longer be accepted or passed on."</p>
