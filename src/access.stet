@@ -84,6 +84,12 @@ pub fn State.listings(self, user: User, sailing_from: Moment, now: Moment) -> Li
 // Only a mutation has a Tx, so no query can call this.
 pub fn State.offer_to_change(self, tx: Tx, id: Str) -> Offer { @offer_for(tx.user_id, id) }
 
+pub fn State.own_offer_to_change(self, tx: Tx, id: Str) -> Offer {
+  saved = @offer_for(tx.user_id, id)
+  if saved.captain_id != tx.user_id { fail calls.forbidden("Only its captain can do that.") }
+  saved
+}
+
 pub fn State.add_offer(edit self, id: Str, take posted: Offer) {
   @offers.insert(id, Private(id, posted))
 }

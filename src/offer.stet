@@ -105,6 +105,22 @@ fn Offer.add_pass(edit self, pass: Pass) {
   @audience.add(pass.recipient_id)
 }
 
+// Whoever is then left with no path to the captain can no longer accept.
+pub fn Offer.take_back(edit self, sender_id: Str, recipient_id: Str, now: Moment) {
+  @check_open_to(@prices(), sender_id, now)
+  @passes.retain(pass => not pass.is_between(sender_id, recipient_id))
+}
+
+pub fn Offer.set_price(edit self, price: Price, now: Moment) {
+  @check_open_to(@prices(), @captain_id, now)
+  @price = price
+}
+
+pub fn Offer.withdraw(edit self, now: Moment) {
+  @check_open_to(@prices(), @captain_id, now)
+  @stage = :withdrawn
+}
+
 // The deal that this person would make by accepting, if the offer reaches them.
 pub fn Offer.deal_for(self, trader_id: Str, now: Moment) -> Deal? {
   prices = @prices()

@@ -1,5 +1,5 @@
 // Posting offers, passing them on, and the board that shows them.
-import calls { Seen }
+import calls { Edit, Seen }
 import server/backend { Now, Tx, User }
 import ../share/money { Commission, Price }
 import ./listing { Listing, Quote }
@@ -50,6 +50,26 @@ export mutation send(
   var changed = db.offer_to_change(tx, id)
   db.check_recipients(tx, to)
   changed.send(tx.user_id, to, commission, tx.now)
+  db.save_offer(id, changed)
+}
+
+export mutation take_back(edit db: State, edit tx: Tx, id: Text, contact_id: Text) {
+  var changed = db.offer_to_change(tx, id)
+  changed.take_back(tx.user_id, contact_id, tx.now)
+  db.save_offer(id, changed)
+}
+
+export mutation set_price(edit db: State, edit tx: Tx, id: Text, price: Edit<Price>) -> Price {
+  var changed = db.own_offer_to_change(tx, id)
+  new_price = price.over(changed.price)
+  changed.set_price(new_price, tx.now)
+  db.save_offer(id, changed)
+  new_price
+}
+
+export mutation withdraw(edit db: State, edit tx: Tx, id: Text) {
+  var changed = db.own_offer_to_change(tx, id)
+  changed.withdraw(tx.now)
   db.save_offer(id, changed)
 }
 

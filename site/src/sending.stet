@@ -1,6 +1,7 @@
 // Sending an offer on, and the list of those that it's been sent to.
 import avatar { Avatar }
 import widgets/combobox { Option }
+import widgets/dialog
 import widgets/toasts
 import ../../share/money { currency, Commission, Price }
 import ../../src/contacts { Contact }
@@ -122,7 +123,7 @@ pub view SentCard(listing: Listing) {
     <section class="card stack">
       <h2>"You've sent it to"</h2>
       <ul class="list sent">
-        for sent in listing.sent key sent.to.id { <SentRow sent={sent}/> }
+        for sent in listing.sent key sent.to.id { <SentRow id={listing.id} sent={sent}/> }
       </ul>
       if not listing.is_own {
         <small class="muted">"To change a commission, pass it to that contact again."</small>
@@ -131,7 +132,17 @@ pub view SentCard(listing: Listing) {
   }
 }
 
-view SentRow(sent: Sent) {
+view SentRow(id: Str, sent: Sent) {
+  fn take_back() {
+    is_sure = await dialog.confirm(
+      "Take it back from {sent.to.name}?",
+      detail: "Neither they nor their contacts will be able to accept it through you.",
+      accept: "Take it back",
+    )
+
+    if is_sure { await Server.offers.take_back(id, sent.to.id) }
+  }
+
   <li>
     <Avatar name={sent.to.name}/>
     <div>
@@ -145,5 +156,12 @@ view SentRow(sent: Sent) {
     } else {
       <span class="badge warning">"Too high to offer"</span>
     }
+    <button
+      class="ghost small"
+      aria-label="Take back from {sent.to.name}"
+      on.click={await take_back()}
+    >
+      "Take back"
+    </button>
   </li>
 }

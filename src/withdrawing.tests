@@ -1,0 +1,108 @@
+// Withdrawing an offer, taking it back from someone, and changing its price.
+import calls { Edit, Seen }
+import tasks
+import test_tabs { css }
+import server/scenarios { becomes_true, wait }
+import ./main { play }
+import ./offers
+import ./wharf { arrives }
+
+with scenarios
+
+test "a withdrawn offer can't be accepted from an old screen" with test_tabs {
+  play(() => {
+    (ann, bo, cy) = (arrives("ann"), arrives("bo"), arrives("cy"))
+    id = ann.posts(1_000, [bo])
+    bo.passes(id, :fixed(50), [cy])
+    (tab, cys) = (ann.client.open_tab("/offers/{id}"), cy.client.open_tab("/offers/{id}"))
+    cys.click("Accept this offer")
+    cys.set_network(:offline)
+    tab.click("Withdraw")
+    tab.click("Withdraw it")
+    expect tab.is_visible("Withdrawn")
+
+    cys.click("Accept")
+    cys.set_network(:ok)
+    expect becomes_true(30s, () => cys.is_visible("This offer has been withdrawn."))
+    expect [ann, bo, cy].all(person => person.sees(id).standing == :gone(:withdrawn))
+  })
+}
+
+test "if a withdrawal and an acceptance cross, exactly one of them happens" {
+  play(() => {
+    simulate(only: [], () => {
+      (ann, bo) = (arrives("ann"), arrives("bo"))
+      id = ann.posts(1_000, [bo])
+      moves = [
+        (ann.client, Server.offers.withdraw(id)),
+        (bo.client, Server.offers.accept(Seen.of(bo.quote(id)))),
+      ]
+      worked = tasks.map_index(2, i => moves[i].0.post_call(moves[i].1).status() == 200)
+      expect worked[0] != worked[1]
+      expect bo.sees(id).standing == if worked[1] { :dealt } else { :gone(:withdrawn) }
+    })
+  })
+}
+
+test "only the captain withdraws an offer or sets its price, and only while it's open" {
+  play(() => {
+    (ann, bo, cy) = (arrives("ann"), arrives("bo"), arrives("cy"))
+    id = ann.posts(1_000, [bo])
+    (withdraw, reprice) =
+      (Server.offers.withdraw(id), Server.offers.set_price(id, Edit.of(1_000, 1)))
+    expect bo.client.send(withdraw) fails e and e.message == "Only its captain can do that."
+    expect bo.client.send(reprice) fails e and e.kind is :forbidden
+    expect cy.client.send(withdraw) fails e and e.kind is :not_found
+
+    bo.accepts(bo.quote(id))
+    for call in [withdraw, Server.offers.take_back(id, ann.id_of(bo))] {
+      expect ann.client.send(call) fails e and e.message.contains("already been accepted")
+    }
+
+    expect ann.client.send(reprice) fails e and e.message.contains("already been accepted")
+  })
+}
+
+test "a broker takes an offer back, and the next best path takes over" with test_tabs {
+  play(() => {
+    (ann, bo, cy) = (arrives("ann"), arrives("bo"), arrives("cy"))
+    (di, ed) = (arrives("di"), arrives("ed"))
+    id = ann.posts(1_000, [bo, cy])
+    bo.passes(id, :fixed(10), [di])
+    cy.passes(id, :fixed(100), [di])
+    di.passes(id, :percent(10), [ed])
+    as_it_was = ed.quote(id)
+
+    tab = bo.client.open_tab("/offers/{id}")
+    tab.click("Take back from di")
+    tab.click("Take it back")
+    expect tab.count(css(".sent li")) == 0 and ed.is_asked(id) == "1210.00 from di"
+    expect ed.accepts(as_it_was) fails e and e.code == "changed_elsewhere"
+
+    // With the last path gone, it's withdrawn for everyone downstream, until it's sent again.
+    ann.client.send(Server.offers.take_back(id, ann.id_of(cy)))
+    expect ed.accepts(as_it_was) fails e and e.message == "This offer has been withdrawn."
+    ann.passes(id, none, [di])
+    expect ed.is_asked(id) == "1100.00 from di"
+  })
+}
+
+test "the captain changes the price, and every price down the chain follows" with test_tabs {
+  play(() => {
+    (ann, bo, cy) = (arrives("ann"), arrives("bo"), arrives("cy"))
+    id = ann.posts(1_000, [bo])
+    bo.passes(id, :percent(10), [cy])
+    tab = ann.client.open_tab("/offers/{id}")
+    tab.click("Change price")
+    tab.type("New price, in AED", "800")
+    tab.click("Save")
+    expect tab.texts(css(".big-price .amount")) == ["AED 800.00"]
+    expect cy.is_asked(id) == "880.00 from bo"
+    expect ann.client.send(Server.offers.set_price(id, Edit.of(1_000, 900))) fails _
+
+    // A path that would cost more than a price can be isn't offered.
+    _ = ann.client.send(Server.offers.set_price(id, Edit.of(800, 999_999_999)))
+    expect cy.sees(id).standing == :gone(:withdrawn)
+    expect bo.client.open_tab("/offers/{id}").is_visible("Too high to offer")
+  })
+}
