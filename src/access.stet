@@ -41,6 +41,9 @@ pub fn State.accept_request(edit self, tx: Tx, asker_id: Str) {
 pub fn State.remove_contact(edit self, tx: Tx, contact_id: Str) {
   @contacts.remove((tx.user_id, contact_id))
   @contacts.remove((contact_id, tx.user_id))
+  @drop_passes(tx.user_id, tx.now, pass => {
+    pass.is_between(tx.user_id, contact_id) or pass.is_between(contact_id, tx.user_id)
+  })
 }
 
 pub fn State.check_recipients(self, tx: Tx, recipient_ids: [Text]) {
@@ -96,4 +99,21 @@ pub fn State.add_offer(edit self, id: Str, take posted: Offer) {
 
 pub fn State.save_offer(edit self, id: Str, take changed: Offer) {
   @offers.put(id, Private(id, changed))
+}
+
+// For an account that's being disabled, so that no deal is made with someone who can't sign in.
+// Staff learn nothing by it.
+pub fn State.take_back_all(edit self, _staff: Staff, tx: Tx, person_id: Str) {
+  @drop_passes(person_id, tx.now, pass => pass.sender_id == person_id)
+}
+
+// Removes these passes from each open offer that this person has.
+fn State.drop_passes(edit self, person_id: Str, now: Moment, is_dropped: fn(Pass) -> Bool) {
+  for id in @offer_ids(person_id, sailing_from: now) {
+    var changed = @offer_for(person_id, id)
+    if changed.stage is :open and changed.passes.any(is_dropped) {
+      changed.passes.retain(pass => not is_dropped(pass))
+      @save_offer(id, changed)
+    }
+  }
 }

@@ -54,9 +54,13 @@ pub State is saved_state.Stored {
 
     tx.guard_rule("you only send an offer that has reached you, to contacts", sent_to_contacts)
 
+    // A pass also goes when its two people stop being contacts, or staff disable its sender.
     only_own_passes = offers.all_changes(before.offers, (_, old_row, new_row) => {
       (some(was), some(offer)) = (inside(old_row), inside(new_row)) else return true
-      passes_missing(of: was, from: offer).all(pass => pass.sender_id == tx.user_id)
+      passes_missing(of: was, from: offer).all(pass => {
+        have_parted = not contacts.has((pass.sender_id, pass.recipient_id))
+        pass.sender_id == tx.user_id or have_parted or is_staff
+      })
     })
 
     tx.guard_rule("nobody changes another's commission, or cuts them out", only_own_passes)

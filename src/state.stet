@@ -6,7 +6,7 @@ part rules
 
 import calls
 import unicode
-import server/backend { User }
+import server/backend { Staff, User }
 import server/members
 import server/private_rows { Private }
 import server/saved_state { Tx }

@@ -3,9 +3,12 @@ import calls { Edit, Seen }
 import tasks
 import test_tabs { css }
 import server/scenarios { becomes_true, wait }
+import ./account { signed_in }
 import ./main { play }
 import ./offers
-import ./wharf { arrives }
+import ./wharf { arrives, introduce }
+import ./contacts
+import ./people
 
 with scenarios
 
@@ -104,5 +107,32 @@ test "the captain changes the price, and every price down the chain follows" wit
     _ = ann.client.send(Server.offers.set_price(id, Edit.of(800, 999_999_999)))
     expect cy.sees(id).standing == :gone(:withdrawn)
     expect bo.client.open_tab("/offers/{id}").is_visible("Too high to offer")
+  })
+}
+
+test "removing a contact takes back the open offers between the two, and leaves their deals" {
+  play(() => {
+    (ann, bo, cy) = (arrives("ann"), arrives("bo"), arrives("cy"))
+    (anns, bos, sold) = (ann.posts(1_000, [bo]), bo.posts(500, [ann, cy]), ann.posts(700, [bo]))
+    bo.passes(anns, :fixed(50), [cy])
+    bo.accepts(bo.quote(sold))
+    bo.client.send(Server.contacts.remove(bo.id_of(ann)))
+    introduce(ann, bo)
+
+    expect cy.sees(anns).standing == :gone(:withdrawn) and ann.sees(bos).standing is :gone(_)
+    expect cy.is_asked(bos) == "500.00 from bo" and ann.sees(sold).standing is :dealt
+  })
+}
+
+test "no deal is made through someone whose account has been disabled" {
+  play(() => {
+    (ann, bo, cy) = (arrives("ann"), arrives("bo"), arrives("cy"))
+    (anns, bos) = (ann.posts(1_000, [bo]), bo.posts(500, [cy]))
+    bo.passes(anns, :fixed(50), [cy])
+    quotes = [cy.quote(anns), cy.quote(bos)]
+    signed_in("admin").send(Server.people.set_disabled(ann.id_of(bo), true))
+    for quote in quotes {
+      expect cy.accepts(quote) fails e and e.message == "This offer has been withdrawn."
+    }
   })
 }
