@@ -17,7 +17,7 @@ test "only those in the cheapest chain are in the deal" {
     cy.passes(id, :percent(2), [di])
     bos_quote = bo.quote(id)
     di.accepts(di.quote(id))
-    expect [ann, cy, di].all(person => person.sees(id).standing is :dealt)
+    expect [ann, cy, di].all(person => person.sees(id).standing is :dealt(_))
     expect bo.sees(id).standing == :gone(:taken)
     expect bo.accepts(bos_quote) fails e and e.message == "This offer has already been accepted."
     expect bo.passes(id, :fixed(1), [di]) fails e and e.message.contains("already been accepted")
@@ -33,7 +33,7 @@ test "four traders race for one offer, and exactly one gets it" {
       replies = tasks.map_index(traders.size, i => traders[i].client.post_call(accepts[i]))
       expect replies.count(reply => reply.status() == 200) == 1
       for i, trader in traders {
-        expect (trader.sees(id).standing is :dealt) == (replies[i].status() == 200)
+        expect (trader.sees(id).standing is :dealt(_)) == (replies[i].status() == 200)
       }
     })
   })
@@ -75,7 +75,7 @@ test "an acceptance is saved once, even if the server crashes or its disk fails"
     same_call.send(accept)
     kill()
     start([])
-    expect bo.sees(id).standing is :dealt
+    expect bo.sees(id).standing is :dealt(_)
     expect cy.accepts(cys_quote) fails e and e.message == "This offer has already been accepted."
   })
 }
@@ -92,7 +92,7 @@ test "a trader's acceptance goes through, whatever the network does" with test_t
     tab.set_network(each(:lost_request(1), :lost_reply(1), :repeat(5s)))
     tab.click("Accept")
     wait(45s)
-    expect bo.sees(id).standing is :dealt and not tab.is_visible("Accept this offer")
+    expect bo.sees(id).standing is :dealt(_) and not tab.is_visible("Accept this offer")
     expect not tab.has_text(css("body"), "already been accepted")
   })
 }
@@ -126,6 +126,6 @@ test "a price that rises while the trader is confirming isn't accepted" with tes
     tab.click("Accept this offer")
     expect tab.is_visible("You'll owe bo AED 1,500.00. This can't be undone.")
     tab.click("Accept")
-    expect cy.sees(id).standing is :dealt
+    expect cy.sees(id).standing is :dealt(_)
   })
 }

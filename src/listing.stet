@@ -1,6 +1,7 @@
 // An offer as one person sees it. It has their own price and their immediate contacts, and looks
 // the same whether it came straight from the captain or through ten brokers.
 import ../share/money { Commission, Money, Price }
+import ./deal { Deal }
 import ./offer { Ending, Offer, Space }
 import ./paths { Pass }
 
@@ -9,8 +10,14 @@ pub data Neighbor { id: Text, name: Text }
 // What someone would agree to by accepting an offer.
 pub data Quote { offer_id: Text, seller: Neighbor, price: Price }
 
+// A sale between this person and a neighbor in the chain.
+pub data Side { neighbor: Neighbor, price: Price }
+
+// One person's part of a deal. The captain only sells, and the trader only buys.
+pub data Part { bought: Side?, sold: Side?, commission: Money, made_at: Moment }
+
 // It's `dealt` for those in the chain that was accepted, and `gone` for everyone else.
-pub type Standing = selling(Price) | offered(Quote) | dealt | gone(Ending)
+pub type Standing = selling(Price) | offered(Quote) | dealt(Part) | gone(Ending)
 
 // One of this person's own passes. `price` is what they ask, and says nothing of whether their
 // contact has a better one. It's none if it would be more than a price can be.
@@ -34,7 +41,7 @@ pub fn listing_for(
 ) -> Listing {
   (space, is_own, prices) = (offer.space, person_id == offer.captain_id, offer.prices())
   if offer.stage is :sold(deal) and deal.includes(person_id) {
-    return Listing { id, space, is_own, standing: :dealt }
+    return Listing { id, space, is_own, standing: :dealt(part_for(person_id, deal, name_of)) }
   }
 
   if offer.ending_for(prices, person_id, now) is some(ending) {
@@ -57,4 +64,18 @@ pub fn listing_for(
 fn as_sent(pass: Pass, cost: Price, name: Str) -> Sent {
   to = Neighbor { id: pass.recipient_id, name }
   Sent { to, commission: pass.commission, fee: pass.fee(cost), price: pass.price(cost) }
+}
+
+fn part_for(person_id: Str, deal: Deal, name_of: fn(Str) -> Text) -> Part {
+  (purchase, sale) = (deal.purchase_by(person_id), deal.sale_by(person_id))
+  Part {
+    bought: purchase.map(link => side(link.seller_id, name_of(link.seller_id), link.price)),
+    sold: sale.map(link => side(link.buyer_id, name_of(link.buyer_id), link.price)),
+    commission: sale?.fee else 0,
+    made_at: deal.made_at,
+  }
+}
+
+fn side(id: Str, name: Str, price: Price) -> Side {
+  Side { neighbor: Neighbor { id, name }, price }
 }

@@ -42,7 +42,8 @@ test "if a withdrawal and an acceptance cross, exactly one of them happens" {
       ]
       worked = tasks.map_index(2, i => moves[i].0.post_call(moves[i].1).status() == 200)
       expect worked[0] != worked[1]
-      expect bo.sees(id).standing == if worked[1] { :dealt } else { :gone(:withdrawn) }
+      standing = bo.sees(id).standing
+      expect if worked[1] { standing is :dealt(_) } else { standing == :gone(:withdrawn) }
     })
   })
 }
@@ -120,7 +121,7 @@ test "removing a contact takes back the open offers between the two, and leaves 
     introduce(ann, bo)
 
     expect cy.sees(anns).standing == :gone(:withdrawn) and ann.sees(bos).standing is :gone(_)
-    expect cy.is_asked(bos) == "500.00 from bo" and ann.sees(sold).standing is :dealt
+    expect cy.is_asked(bos) == "500.00 from bo" and ann.sees(sold).standing is :dealt(_)
   })
 }
 

@@ -7,6 +7,7 @@ import ./figures
 import ./layout { Empty }
 import ./price_cards { CaptainCard, QuoteCard }
 import ./sending { PassOnCard, SendToMoreCard, SentCard }
+import ./your_part { YourPart }
 import ./shell { Shell }
 import ../../src/offers
 import ../../src/contacts
@@ -31,7 +32,7 @@ view OfferScreen(id: Text) at "/offers/{id}" in Shell {
         <SentCard listing={@listing}/>
       </div>
     </div>
-    :dealt => <p class="alert success">"You're part of this deal."</p>
+    :dealt(part) => <YourPart part={part}/>
     :gone(ending) => <div class="card">
       <Empty title={figures.ending_label(ending)}>
         <p>"This offer can no longer be accepted or passed on."</p>

@@ -36,7 +36,7 @@ pub view Ticket(listing: Listing) {
           <span class="source">"Sent to {listing.sent.size.with_noun("contact", "contacts")}"</span>
         </footer>
       }
-      :dealt => <footer><span class="status success">"Your deal"</span></footer>
+      :dealt(_) => <footer><span class="status success">"Your deal"</span></footer>
       :gone(ending) => <footer><span class="status">{figures.ending_label(ending)}</span></footer>
     }
   </li>
