@@ -117,3 +117,46 @@ fn State.drop_passes(edit self, person_id: Str, now: Moment, is_dropped: fn(Pass
     }
   }
 }
+
+// ## Handovers
+
+// A person's own id is part of each key that's tried, so they can't reach another pair's.
+fn State.handover_for(self, person_id: Str, id: Str, neighbor_id: Str) -> Handover {
+  claim if succeeds { result.includes(person_id) }
+
+  found =
+    @handovers.get((id, person_id, neighbor_id)) else @handovers.get((id, neighbor_id, person_id))
+  if found is some(stored)
+      and stored.read(private_rows.read_as(id)) is some(shared)
+      and shared.includes(person_id) {
+    return shared
+  }
+
+  fail calls.not_found("You have no such deal with them.")
+}
+
+pub fn State.handover(self, user: User, id: Str, neighbor_id: Str) -> Handover {
+  @handover_for(user.id, id, neighbor_id)
+}
+
+pub fn State.handover_to_change(self, tx: Tx, id: Str, neighbor_id: Str) -> Handover {
+  @handover_for(tx.user_id, id, neighbor_id)
+}
+
+pub fn State.sale_to_change(self, tx: Tx, id: Str, buyer_id: Str) -> Handover {
+  shared = @handover_for(tx.user_id, id, buyer_id)
+  if shared.seller_id != tx.user_id {
+    fail calls.forbidden("Only the person who is owed a payment can mark it as received.")
+  }
+
+  shared
+}
+
+pub fn State.save_handover(edit self, id: Str, shared: Handover) {
+  @handovers.put((id, shared.seller_id, shared.buyer_id), Private(id, shared))
+}
+
+// The ids of the offers.
+pub fn State.deals_with_news(self, user: User) -> Set<Text> {
+  Set.of(@handovers.all_with_key(it => it.news_for, user.id).keys().map(key => copy key.0))
+}

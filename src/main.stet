@@ -16,8 +16,12 @@ import ./people
 import ./routes
 import ./state { database }
 
-// Nothing else can look inside a saved offer.
-claim never uses private_rows.read_as except [state.State.offer_for, state.State.rules]
+// Nothing else can look inside a saved offer, or read what two neighbors have written.
+claim never uses private_rows.read_as except [
+  state.State.offer_for,
+  state.State.handover_for,
+  state.State.rules,
+]
 
 fn main() {
   system.private_file_modes()  // so that this machine's other users can't read what it saves

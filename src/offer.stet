@@ -130,8 +130,9 @@ pub fn Offer.deal_for(self, trader_id: Str, now: Moment) -> Deal? {
   Deal { captain_price: @price, links, trader_price, made_at: now }
 }
 
-pub fn Offer.accept(edit self, trader_id: Str, now: Moment) {
+pub fn Offer.accept(edit self, trader_id: Str, now: Moment) -> Deal {
   @check_open_to(@prices(), trader_id, now)
   made = @deal_for(trader_id, now) else fail calls.invalid("You can't accept your own offer.")
   @stage = :sold(made)
+  made
 }

@@ -2,6 +2,7 @@
 import calls { Edit, Seen }
 import server/backend { Now, Tx, User }
 import ../share/money { Commission, Price }
+import ./handover { Handover }
 import ./listing { Listing, Quote }
 import ./offer { Offer, Space }
 import ./state { State }
@@ -82,6 +83,9 @@ export mutation accept(user: User, edit db: State, edit tx: Tx, seen: Seen<Quote
   }
 
   var changed = db.offer_to_change(tx, id)
-  changed.accept(tx.user_id, tx.now)
+  deal = changed.accept(tx.user_id, tx.now)
   db.save_offer(id, changed)
+  for link in deal.links {
+    db.save_handover(id, Handover(link.seller_id, link.buyer_id, trader_id: tx.user_id))
+  }
 }

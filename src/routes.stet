@@ -4,6 +4,7 @@ import server/http
 import ./account
 import ./account_mail
 import ./contacts
+import ./handovers
 import ./offers
 import ./people
 import ./reset
@@ -20,6 +21,7 @@ pub fn config() -> http.Config {
 pub fn add(edit router: backend.Router) {
   account.add_routes(edit router)
   contacts.add_routes(edit router)
+  handovers.add_routes(edit router)
   offers.add_routes(edit router)
   people.add_routes(edit router)
   reset.add_routes(edit router)

@@ -9,7 +9,7 @@ pub State is saved_state.Stored {
 
   fn rules(before: State, after: State, edit tx: Tx) {
     // A new table won't compile until it's listed here.
-    State { profiles, contacts, requests, offers } = after
+    State { profiles, contacts, requests, offers, handovers } = after
     is_staff = tx.role >= Role.staff.rank()
 
     only_own_profile = profiles.all_changes(before.profiles, (id, _, _) => id == tx.user_id)
@@ -72,6 +72,17 @@ pub State is saved_state.Stored {
     })
 
     tx.guard_rule("you accept for yourself, at your best price, before it sails", fairly_sold)
+
+    only_own_handovers = handovers.all_changes(before.handovers, (_, old_row, new_row) => {
+      shared = inside(new_row) else return false
+      was = inside(old_row) else return not shared.is_paid and shared.messages.is_empty()
+      may_change_handover(tx.user_id, was, shared)
+    })
+
+    tx.guard_rule(
+      "neighbors speak for themselves, and the seller says what's paid",
+      only_own_handovers,
+    )
   }
 
   fn invariants(before: State, after: State, edit checks: saved_state.Checks) {
@@ -91,8 +102,8 @@ fn State.has_asked(self, asker_id: Str, person_id: Str) -> Bool {
   @profiles.get(person_id) is some(profile) and @requests.has((asker_id, profile.email))
 }
 
-// The rules judge every offer, whoever it was sent to.
-fn inside(row: Private<Offer>?) -> Offer? {
+// The rules judge every row, whoever shares it.
+fn inside<T: Copy + Owned>(row: Private<T>?) -> T? {
   stored = try row
   stored.read(private_rows.read_as(stored.owner))
 }
@@ -109,4 +120,13 @@ fn State.may_add_passes(self, user_id: Str, was: Offer, offer: Offer) -> Bool {
   (added.is_empty() or was.prices().has(user_id))
     and added.all(pass => pass.sender_id == user_id and @contacts.has((user_id, pass.recipient_id)))
     and newcomers.all(id => added.any(pass => pass.recipient_id == id))
+}
+
+fn may_change_handover(user_id: Str, was: Handover, shared: Handover) -> Bool {
+  count = was.messages.size
+  was.includes(user_id)
+    and (shared.seller_id == was.seller_id and shared.buyer_id == was.buyer_id)
+    and (shared.is_paid == was.is_paid or user_id == was.seller_id)
+    and (shared.messages.size >= count and shared.messages[..count] == was.messages)
+    and shared.messages[count..].all(message => message.author_id == user_id)
 }

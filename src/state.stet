@@ -11,6 +11,7 @@ import server/members
 import server/private_rows { Private }
 import server/saved_state { Tx }
 import server/store
+import ./handover { Handover }
 import ./listing { Listing }
 import ./offer { Offer }
 import ./paths { Pass }
@@ -43,6 +44,17 @@ pub OfferIndexes is store.Indexes<Text, Private<Offer>> {
   }
 }
 
+// The offer's id, the seller's and the buyer's.
+pub type HandoverKey = (Text, Text, Text)
+
+pub data HandoverIndexes { news_for: store.Index<Text> }
+
+pub HandoverIndexes is store.Indexes<HandoverKey, Private<Handover>> {
+  fn add_keys(edit self, _key: HandoverKey, stored: Private<Handover>) {
+    for person_id in stored.read_for_index(@news_for).news_for { @news_for.add(person_id) }
+  }
+}
+
 // Here even a row's key can be a secret, so only this module's parts can reach most of the tables.
 pub type State {
   pub profiles: store.Table<Text, Profile> = store.Table(),  // by user id
@@ -54,8 +66,10 @@ pub type State {
   // makes no difference here whether that address has an account, so the asker can't tell.
   requests: store.Table<(Text, Text), Moment, store.InMemory, RequestIndexes> = store.Table(),
 
-  // By id. Many people share an offer, so its id is also its owner.
+  // Several people share each of these rows, so its owner is the offer's id.
   offers: store.Table<Text, Private<Offer>, store.InMemory, OfferIndexes> = store.Table(),
+  handovers: store.Table<HandoverKey, Private<Handover>, store.InMemory, HandoverIndexes> =
+    store.Table(),
 }
 
 pub State is store.Tables

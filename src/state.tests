@@ -15,6 +15,7 @@ fn sample_state() -> State {
   db.add_offer("open", sample_offer())
   db.add_offer("withdrawn", Offer { ..sample_offer(), stage: :withdrawn })
   db.add_offer("sold", sold_to("di"))
+  db.save_handover("sold", sample_handover())
   db
 }
 
@@ -30,6 +31,12 @@ fn sold_to(trader_id: Str) -> Offer {
   var sold = sample_offer()
   sold.stage = :sold(sold.deal_for(trader_id, start) else panic("it reaches them"))
   sold
+}
+
+fn sample_handover() -> Handover {
+  var shared = Handover("cy", "di", trader_id: "di")
+  shared.messages.push(handover.Message { author_id: "cy", text: "Berth 4", sent_at: start })
+  shared
 }
 
 // Adds a pass without any of the checks that sending makes.
@@ -135,4 +142,18 @@ test "you accept for yourself, at your best price, before it sails" {
   late = sample_offer().deal_for("di", sailing) else panic("it reaches Di")
   too_late = Offer { ..sample_offer(), stage: :sold(late) }
   expect not is_allowed("di", now: sailing, db => db.save_offer("open", too_late))
+}
+
+test "neighbors speak for themselves, and the seller says what's paid" {
+  user_id = each("ann", "cy", "di")
+  paid = Handover { ..sample_handover(), is_paid: true }
+  expect is_allowed(user_id, db => db.save_handover("sold", paid)) == (user_id == "cy")
+
+  var answered = sample_handover()
+  answered.write("di", "Thank you", start)
+  expect is_allowed(user_id, db => db.save_handover("sold", answered)) == (user_id == "di")
+
+  erased = Handover { ..sample_handover(), messages: [] }
+  expect not is_allowed(user_id, db => db.save_handover("sold", erased))
+  expect not is_allowed(user_id, db => db.save_handover("open", paid))
 }

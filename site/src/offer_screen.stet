@@ -4,6 +4,7 @@ import locale
 import widgets/relative_time { RelativeTime }
 import ../../src/offer { Space }
 import ./figures
+import ./handover_card { HandoverCard }
 import ./layout { Empty }
 import ./price_cards { CaptainCard, QuoteCard }
 import ./sending { PassOnCard, SendToMoreCard, SentCard }
@@ -32,7 +33,13 @@ view OfferScreen(id: Text) at "/offers/{id}" in Shell {
         <SentCard listing={@listing}/>
       </div>
     </div>
-    :dealt(part) => <YourPart part={part}/>
+    :dealt(part) => {
+      <YourPart part={part}/>
+      <div class="pair">
+        if part.bought is some(side) { <HandoverCard id={id} side={side} is_seller={false}/> }
+        if part.sold is some(side) { <HandoverCard id={id} side={side} is_seller={true}/> }
+      </div>
+    }
     :gone(ending) => <div class="card">
       <Empty title={figures.ending_label(ending)}>
         <p>"This offer can no longer be accepted or passed on."</p>
