@@ -55,3 +55,9 @@ fieldset[name=code] { display: contents }
 .reckoning { display: flex; flex-wrap: wrap; gap: .5rem 2.5rem; padding: .75rem 1rem; border-radius: var(--radius); background: var(--muted) }
 .reckoning dt { font-size: .85em; color: var(--muted-foreground) }
 .reckoning dd { margin: 0; font-size: 1.1em }
+
+.news { margin-inline-start: .5rem }
+.new-count {
+  min-width: 1.25rem; padding: 0 .35rem; border-radius: 1rem; text-align: center;
+  font-size: .75rem; line-height: 1.25rem; color: var(--card); background: var(--teak);
+}

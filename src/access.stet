@@ -84,6 +84,10 @@ pub fn State.listings(self, user: User, sailing_from: Moment, now: Moment) -> Li
   @offer_ids(user.id, sailing_from).map(id => @listing(user, id, now))
 }
 
+pub fn State.deals(self, user: User, now: Moment) -> List<Listing> {
+  @offers.all_with_key(it => it.dealers, user.id).keys().map(id => @listing(user, id, now))
+}
+
 // Only a mutation has a Tx, so no query can call this.
 pub fn State.offer_to_change(self, tx: Tx, id: Str) -> Offer { @offer_for(tx.user_id, id) }
 

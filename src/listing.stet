@@ -39,11 +39,12 @@ pub fn listing_for(
   now: Moment,
   name_of: fn(Str) -> Text,
 ) -> Listing {
-  (space, is_own, prices) = (offer.space, person_id == offer.captain_id, offer.prices())
+  (space, is_own) = (offer.space, person_id == offer.captain_id)
   if offer.stage is :sold(deal) and deal.includes(person_id) {
     return Listing { id, space, is_own, standing: :dealt(part_for(person_id, deal, name_of)) }
   }
 
+  prices = offer.prices()
   if offer.ending_for(prices, person_id, now) is some(ending) {
     return Listing { id, space, is_own, standing: :gone(ending) }
   }

@@ -5,6 +5,7 @@ import ./account
 import ./account_mail
 import ./contacts
 import ./handovers
+import ./ledger
 import ./offers
 import ./people
 import ./reset
@@ -22,6 +23,7 @@ pub fn add(edit router: backend.Router) {
   account.add_routes(edit router)
   contacts.add_routes(edit router)
   handovers.add_routes(edit router)
+  ledger.add_routes(edit router)
   offers.add_routes(edit router)
   people.add_routes(edit router)
   reset.add_routes(edit router)

@@ -6,6 +6,7 @@ import ./porch { Porch }
 import ./account_screen
 import ./board_screen
 import ./contacts_screen
+import ./deals_screen
 import ./offer_screen
 import ./people_screen
 import ./post_screen

@@ -4,9 +4,13 @@ import icons { Icon }
 import router
 import ../../src/account
 import ./layout { Layout }
+import ../../src/handovers
+import ../../src/contacts
 
 pub view Shell(children: view()) in Layout {
   live name = await Server.account.my_name()
+  live news_count = await Server.handovers.news_count()
+  live requests = await Server.contacts.requests()
 
   // Prices move and offers go while a screen is open.
   task live { await Server.follow_changes() }
@@ -16,9 +20,15 @@ pub view Shell(children: view()) in Layout {
       <a class="brand" href="/"><Icon name={icons.sailboat}/>"Quayside"</a>
       <nav>
         <a href="/" aria-current={if_current("")}><Icon name={icons.layout_grid}/>"Board"</a>
+        <a href="/deals" aria-current={if_current("deals")}>
+          <Icon name={icons.handshake}/>
+          "Deals"
+          <NewCount count={@news_count}/>
+        </a>
         <a href="/contacts" aria-current={if_current("contacts")}>
           <Icon name={icons.book_user}/>
           "Contacts"
+          <NewCount count={@requests.received.size}/>
         </a>
       </nav>
       <div class="row">
@@ -31,6 +41,12 @@ pub view Shell(children: view()) in Layout {
     </header>
     <main class="flow">children()</main>
   </div>
+}
+
+view NewCount(count: Int) {
+  if count > 0 {
+    <span class="new-count">" {count}"<span class="sr-only">" new"</span></span>
+  }
 }
 
 fn if_current(section: Str) -> Literal? {

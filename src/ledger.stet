@@ -1,0 +1,32 @@
+// All of a person's deals, with what's been paid.
+import server/backend { Now, User }
+import ./listing { Part, Side }
+import ./offer { Space }
+import ./state { State }
+
+// `owes` and `is_owed` are about payments that haven't been marked as received.
+pub data Entry { id: Text, space: Space, part: Part, owes: Bool, is_owed: Bool, has_news: Bool }
+
+// The newest come first.
+export query entries(user: User, db: State, now: Now) -> List<Entry> {
+  with_news = db.deals_with_news(user)
+  var found = List<Entry>()
+  for listing in db.deals(user, now) {
+    :dealt(part) = listing.standing else panic("the index only has those in the deal")
+    id = listing.id
+    found.push(Entry {
+      id,
+      space: listing.space,
+      part,
+      owes: is_unpaid(db, user, id, part.bought),
+      is_owed: is_unpaid(db, user, id, part.sold),
+      has_news: with_news.has(id),
+    })
+  }
+
+  found.sorted_by(entry => entry.part.made_at).reversed()
+}
+
+fn is_unpaid(db: State, user: User, id: Str, side: Side?) -> Bool {
+  side is some(sale) and not db.handover(user, id, sale.neighbor.id).is_paid
+}
