@@ -4,8 +4,9 @@
 @palette { color: #17526b; gray: warm }
 
 :root {
+  --font-size: 15px;
   --font-heading: "Iowan Old Style", "Palatino Linotype", Palatino, Georgia, "Noto Serif", serif;
-  --background: light-dark(#faf6ee, #14181b);
+  --background: light-dark(#faf6ee, #12100e);
   --teak: light-dark(#8a4b1f, #e3ad72);
 }
 
@@ -30,12 +31,12 @@ fieldset[name=code] { display: contents }
 }
 
 .amount { font-weight: 600; font-variant-numeric: tabular-nums; white-space: nowrap }
-.amount small { font-size: max(.6em, .7rem); font-weight: 500; color: inherit }
-.details { max-width: 65ch; white-space: pre-line; overflow-wrap: anywhere }
+.currency { font-size: max(.6em, .7rem); font-weight: 500 }
+.details { max-width: 65ch; margin-bottom: 1.25rem; white-space: pre-line; overflow-wrap: anywhere }
 
 .toolbar { flex-wrap: nowrap }
 .toolbar input { max-width: 20rem }
-.toolbar select { width: auto }
+.toolbar select { flex: none; width: auto }
 .tickets {
   display: grid; gap: 1rem; grid-template-columns: repeat(auto-fill, minmax(min(19rem, 100%), 1fr));
   padding: 0; list-style: none;
@@ -49,15 +50,24 @@ fieldset[name=code] { display: contents }
 .big-price h2 { font: 500 1em var(--font-sans); color: var(--muted-foreground); letter-spacing: normal }
 .big-price .amount { font-size: 2rem; color: var(--teak) }
 
-.commission { display: grid; grid-template-columns: 1fr auto; gap: .75rem; align-items: start }
-.commission .segmented { margin-top: 1.75em }
+.pass-on { max-width: none }
+.commission { display: grid; gap: .75rem; justify-items: start }
 
 .reckoning { display: flex; flex-wrap: wrap; gap: .5rem 2.5rem; padding: .75rem 1rem; border-radius: var(--radius); background: var(--muted) }
 .reckoning dt { font-size: .85em; color: var(--muted-foreground) }
 .reckoning dd { margin: 0; font-size: 1.1em }
 
+.sent small { white-space: normal }
+@media (max-width: 48rem) { .sent .avatar { display: none } }
+
+.stats { margin-block: 1.5rem }
+.stats dd { color: var(--teak) }
 .news { margin-inline-start: .5rem }
 .new-count {
   min-width: 1.25rem; padding: 0 .35rem; border-radius: 1rem; text-align: center;
   font-size: .75rem; line-height: 1.25rem; color: var(--card); background: var(--teak);
+}
+@media (max-width: 48rem) {
+  nav a { position: relative }
+  .new-count { position: absolute; top: .2rem; inset-inline-start: calc(50% + .6rem) }
 }

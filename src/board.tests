@@ -26,7 +26,7 @@ test "a captain posts an offer, and only the chosen contact gets it" {
     tab.type("Your price for all of it, in AED", "12000.505")
     tab.click("Post and send")
     expect tab.count(css(".field-error")) == 1
-    tab.type("Your price for all of it, in AED", "12000.50")
+    tab.type("Your price for all of it, in AED", "12,000.50")
     tab.click("Post and send")
     expect tab.is_visible("Choose at least one contact.")
     choose_contact(tab, "bo")

@@ -19,6 +19,7 @@ pub view ContactPicker(contacts: [Contact], edit chosen: List<Option>) {
     <MultiSelect
       id="recipients"
       name="to"
+      data-never-store=""
       placeholder="Type or choose a name"
       no_options="No other contact matches"
       chosen={@chosen}

@@ -1,12 +1,20 @@
 // How amounts and times are written, wherever they're shown.
 import locale
+import widgets/relative_time { RelativeTime }
 import ../../share/money { currency, Commission, Money }
 import ../../src/offer { Ending, Space }
 
 pub fn amount(value: Money) -> Text { "{currency} {locale.number(value, decimals: 2)}" }
 
 pub view Amount(value: Money) {
-  <span class="amount"><small>"{currency} "</small>{locale.number(value, decimals: 2)}</span>
+  <span class="amount">
+    <span class="currency">"{currency} "</span>{locale.number(value, decimals: 2)}
+  </span>
+}
+
+pub view Sailing(at: Moment) {
+  "{locale.date_time(at)} · "
+  <RelativeTime at={at}/>
 }
 
 pub fn rate(commission: Commission) -> Text {

@@ -1,9 +1,6 @@
 // One offer, as this person sees it.
-import icons { Icon }
-import locale
-import widgets/relative_time { RelativeTime }
 import ../../src/offer { Space }
-import ./figures
+import ./figures { Sailing }
 import ./handover_card { HandoverCard }
 import ./layout { Empty }
 import ./price_cards { CaptainCard, QuoteCard }
@@ -53,11 +50,7 @@ view Heading(space: Space) {
   <title>{figures.headline(space)}</title>
   <hgroup>
     <h1>{figures.headline(space)}</h1>
-    <p>
-      <Icon name={icons.sailboat}/>
-      " {locale.date_time(space.sails_at, date_style: :full)} · "
-      <RelativeTime at={space.sails_at}/>
-    </p>
+    <p>"Sailing time: " <Sailing at={space.sails_at}/></p>
   </hgroup>
   if not space.details.is_blank() {
     <p class="details">{space.details}</p>

@@ -6,6 +6,7 @@ aside {
   color: #f6ecd9; background: linear-gradient(#0d2b3e, #17526b 70%, #c98c55);
 }
 aside > div { display: grid; gap: 1rem; max-width: 36rem; padding: clamp(1.25rem, 5vw, 4rem) }
+p { margin: 0 }
 .name { font-weight: 600; letter-spacing: .16em; text-transform: uppercase; color: #f0c27b }
 .motto { font: 600 clamp(1.6rem, 3.4vw, 2.8rem) / 1.15 var(--font-heading) }
 

@@ -18,7 +18,7 @@ pub view PassOnCard(quote: Quote, contacts: [Contact]) {
     <hgroup>
       <h2>"Pass it on"</h2>
       <p>
-        "Your contacts see one price, from you. They never see {quote.seller.name} or your commission."
+        "Your contacts see one price, from you. They aren't told your commission, or that it came from {quote.seller.name}."
       </p>
     </hgroup>
     if @others.is_empty() {
@@ -34,13 +34,11 @@ view PassOnForm(id: Str, cost: Price, contacts: [Contact]) {
   var amount: Price? = none
   var rate: money.Percent? = none
   var chosen: List<Option> = []
-  live typed = if @is_fixed {
-    @amount.map(it => Commission.fixed(it))
-  } else {
-    @rate.map(it => Commission.percent(it))
-  }
+  live fixed = @amount.map(it => Commission.fixed(it))
+  live percent = @rate.map(it => Commission.percent(it))
 
   <form
+    class="pass-on"
     on.submit={
       // allow(unchecked-edit): The form starts blank, and shows nothing that is saved.
       await Server.offers.send(id, form)
@@ -48,8 +46,8 @@ view PassOnForm(id: Str, cost: Price, contacts: [Contact]) {
       @chosen = []
     }
   >
-    <input type="hidden" name="commission" value={if @is_fixed { "fixed" } else { "percent" }}/>
     <div class="commission">
+      <KindSwitch is_fixed={edit @is_fixed}/>
       if @is_fixed {
         <div>
           <label>
@@ -65,17 +63,21 @@ view PassOnForm(id: Str, cost: Price, contacts: [Contact]) {
           </label>
         </div>
       }
-      <div class="segmented" role="group" aria-label="Kind of commission">
-        <button type="button" aria-pressed={not @is_fixed} on.click={@is_fixed = false}>
-          "Percent"
-        </button>
-        <button type="button" aria-pressed={@is_fixed} on.click={@is_fixed = true}>"Fixed"</button>
-      </div>
     </div>
-    <Reckoning cost={cost} commission={@typed}/>
+    <Reckoning cost={cost} commission={if @is_fixed { @fixed } else { @percent }}/>
     <ContactPicker contacts={contacts} chosen={edit @chosen}/>
     <button>"Pass it on"</button>
   </form>
+}
+
+view KindSwitch(edit is_fixed: Bool) {
+  <div class="segmented" role="group" aria-label="Kind of commission">
+    <button type="button" aria-pressed={not @is_fixed} on.click={@is_fixed = false}>
+      "Percent"
+    </button>
+    <button type="button" aria-pressed={@is_fixed} on.click={@is_fixed = true}>"Fixed"</button>
+  </div>
+  <input type="hidden" name="commission" value={if @is_fixed { "fixed" } else { "percent" }}/>
 }
 
 view Reckoning(cost: Price, commission: Commission?) {
@@ -125,9 +127,10 @@ pub view SentCard(listing: Listing) {
       <ul class="list sent">
         for sent in listing.sent key sent.to.id { <SentRow id={listing.id} sent={sent}/> }
       </ul>
-      if not listing.is_own {
-        <small class="muted">"To change a commission, pass it to that contact again."</small>
-      }
+      <small class="muted">
+        "Each may accept it or pass it on, and you won't see to whom."
+        if not listing.is_own { " To change a commission, pass it to that contact again." }
+      </small>
     </section>
   }
 }

@@ -19,13 +19,15 @@ pub view Shell(children: view()) in Layout {
     <header>
       <a class="brand" href="/"><Icon name={icons.sailboat}/>"Quayside"</a>
       <nav>
-        <a href="/" aria-current={if_current("")}><Icon name={icons.layout_grid}/>"Board"</a>
-        <a href="/deals" aria-current={if_current("deals")}>
+        <a href="/" aria-current={if_current(["", "post", "offers"])}>
+          <Icon name={icons.layout_grid}/>"Board"
+        </a>
+        <a href="/deals" aria-current={if_current(["deals"])}>
           <Icon name={icons.handshake}/>
           "Deals"
           <NewCount count={@news_count}/>
         </a>
-        <a href="/contacts" aria-current={if_current("contacts")}>
+        <a href="/contacts" aria-current={if_current(["contacts"])}>
           <Icon name={icons.book_user}/>
           "Contacts"
           <NewCount count={@requests.received.size}/>
@@ -49,6 +51,6 @@ view NewCount(count: Int) {
   }
 }
 
-fn if_current(section: Str) -> Literal? {
-  if (router.segments().first() else "") == section { "page" } else { none }
+fn if_current(sections: [Str]) -> Literal? {
+  if sections.has(router.segments().first() else "") { "page" } else { none }
 }

@@ -1,5 +1,6 @@
 .ticket { position: relative; display: flex; flex-direction: column; gap: .9rem; min-width: 0 }
 .ticket:hover, .ticket:focus-within { border-color: var(--primary) }
+p { margin: 0 }
 .closed h2 { color: var(--muted-foreground) }
 
 .voyage { display: grid; grid-template-columns: 1fr auto; gap: .2rem .75rem; align-items: start }
@@ -14,7 +15,7 @@ h2 a::after { content: ""; position: absolute; inset: 0 }
 .fare :global(.amount) { font-size: 1.5rem; color: var(--teak) }
 
 footer {
-  display: flex; gap: .5rem; align-items: center;
+  display: flex; gap: .5rem; align-items: center; justify-content: start;
   margin-top: auto; padding-top: .8rem; border-top: 1px dashed var(--input);
 }
 .source { overflow: hidden; text-overflow: ellipsis; white-space: nowrap }

@@ -1,11 +1,9 @@
 // One offer's card on the board.
 import avatar { Avatar }
-import locale
-import widgets/relative_time { RelativeTime }
 import ../../share/money { Price }
 import ../../src/listing { Listing }
 import ../../src/offer { Space }
-import ./figures { Amount }
+import ./figures { Amount, Sailing }
 
 pub view Ticket(listing: Listing) {
   live space = listing.space
@@ -15,8 +13,7 @@ pub view Ticket(listing: Listing) {
       <h2><a href="/offers/{listing.id}">{@space.destination}</a></h2>
       <span class="badge">{figures.tonnes(@space)}</span>
       <p class="muted">
-        "{locale.date_time(@space.sails_at)} · "
-        <RelativeTime at={@space.sails_at}/>
+        <Sailing at={@space.sails_at}/>
       </p>
     </div>
     match listing.standing {
@@ -26,7 +23,7 @@ pub view Ticket(listing: Listing) {
           <Avatar name={quote.seller.name}/>
           <span class="source">"From {quote.seller.name}"</span>
           if not listing.sent.is_empty() {
-            <span class="badge primary end">"Passed to {listing.sent.size}"</span>
+            <span class="badge primary end">"Passed on to {listing.sent.size}"</span>
           }
         </footer>
       }
