@@ -1,13 +1,17 @@
+import calls { Edit }
 import server/access_test { Customer }
-import server/scenarios { anonymous }
+import server/scenarios { TestClient, anonymous }
 import server/two_worlds
 import ./account { joined, signed_in }
 import ./main { play }
 import ./people { invited }
+import ./wharf { Hand, address_of, arrives, space_to }
+import ./contacts
+import ./offers
+import ./handovers
 
 // This fails if a user can see or change what's another's, or use what's only for staff. It finds
-// each export by itself, so keep it when you replace the example. If the app is meant to share
-// something, list that here.
+// each export by itself.
 test "each route keeps users apart" with scenarios {
   set_time_limit(5m)
   access_test.run(play, set_up_users, [
@@ -17,8 +21,8 @@ test "each route keeps users apart" with scenarios {
 }
 
 // The test above lets a `:shared` route send anything. This one plays a scene twice, changing only
-// a secret, and fails if any route then sends an outsider something different. Copy it for each
-// thing that your app hides, such as a private title or a bid.
+// a secret, and fails if any route then sends an outsider something different. privacy.tests has
+// more of these.
 test "only staff can tell what a member's email address is" with scenarios {
   set_time_limit(5m)
   two_worlds.run(play, worlds => {
@@ -38,18 +42,40 @@ const only_for_admins = """
   /_calls/people/set_disabled
   """
 
-// This is called for each of two users, on one server. If the test can't make an export work, it
-// prints a line to add here, and a release waits for that.
+// This is called for each of two circles of people, on one server. If the test can't make an export
+// work, it prints a line to add here, and a release waits for that.
 fn set_up_users(name: Str) -> Customer {
-  (user, signed_out, admin) = (joined(name), joined("old-{name}"), signed_in("admin"))
+  (signed_out, admin) = (joined("old-{name}"), signed_in("admin"))
   expect signed_out.post("/_calls/sign_out", "").status() == 204
   ((clerk, _), (leaver, leaver_id)) =
     (invited("clerk-{name}", :staff), invited("left-{name}", :staff))
   Customer {
-    people: [user],
-    staff: [copy admin, copy clerk],  // They may see every user's data.
+    people: trade(name, Hand { name: "left-{name}", client: copy leaver }),
+    staff: [copy admin, copy clerk],  // privacy.tests shows that they see nothing of the trade.
     staff_only: ["/_calls/people/*"],
     refused: [(signed_out, "/_calls/account/my_name"), (clerk, only_for_admins)],
     leavers: [(leaver, admin.new_call(Server.people.set_disabled(leaver_id, true)))],
   }
+}
+
+// Has a captain, a broker and a trader use each export, and returns their clients.
+fn trade(name: Str, leaver: Hand) -> List<TestClient> {
+  (captain, broker, trader) = (arrives(name), arrives("broker-{name}"), arrives("trader-{name}"))
+  trader.client.send(Server.contacts.ask(address_of(broker.name)))
+  asker = copy broker.client.send(Server.contacts.requests()).received[0]
+  broker.client.send(Server.contacts.accept(asker.id))
+
+  open = captain.posts(1_000, [broker, leaver], space_to("Port {name}"))
+  _ = captain.client.send(Server.offers.set_price(open, Edit.of(1_000, 900)))
+  broker.passes(open, :fixed(50), [trader])
+
+  sold = captain.posts(2_000, [broker], space_to("Cape {name}"))
+  broker.passes(sold, :percent(2), [trader])
+  trader.accepts(trader.quote(sold))
+  broker_id = captain.id_of(broker)
+  captain.client.send(Server.handovers.write(sold, broker_id, "Ask for {name}"))
+  captain.client.send(Server.handovers.set_paid(sold, broker_id, true))
+  captain.client.send(Server.handovers.mark_seen(sold, broker_id))
+  _ = captain.client.send(Server.handovers.thread(sold, broker_id))
+  [captain.client, broker.client, trader.client]
 }

@@ -1,0 +1,135 @@
+// Each of these plays a scene twice, changing only a secret. The outsiders then try every query and
+// mutation, and the test fails if any reply to them differs by a byte.
+import calls { Seen }
+import server/scenarios { Reply, anonymous }
+import server/two_worlds
+import ../share/money { Commission }
+import ./account { signed_in }
+import ./contacts
+import ./handovers
+import ./main { play }
+import ./offers
+import ./wharf { Hand, address_of, arrives, introduce, space_to }
+
+with scenarios
+
+fn sending(sender: Hand, id: Str, commission: Commission?, recipient: Hand) -> Reply {
+  sender.client.post_call(Server.offers.send(id, commission, [sender.id_of(recipient)]))
+}
+
+fn accepting(trader: Hand, id: Str) -> Reply {
+  trader.client.post_call(Server.offers.accept(Seen.of(trader.quote(id))))
+}
+
+test "a trader can't tell who is behind their broker, how many, or what they add" {
+  set_time_limit(5m)
+  is_accepted = each(false, true)
+  two_worlds.run(play, worlds => {
+    (ann, bo, cy, di) = (arrives("ann"), arrives("bo"), arrives("cy"), arrives("di"))
+    for (one, other) in [(ann, cy), (bo, cy), (cy, di)] { introduce(one, other) }
+    id = ann.posts(1_000, [bo])
+
+    // Either way Di is asked 1,100: straight from Ann with all of it Cy's, or through Bo as well.
+    _ = worlds.secretly_either(
+      owner: cy.client,
+      outsiders: [di.client],
+      () => {
+        _ = sending(ann, id, none, cy)
+        sending(cy, id, :percent(10), di)
+      },
+      () => {
+        _ = sending(bo, id, :fixed(70), cy)
+        sending(cy, id, :fixed(30), di)
+      },
+    )
+
+    expect di.is_asked(id) == "1100.00 from cy"
+    if is_accepted { di.accepts(di.quote(id)) }
+  })
+}
+
+test "a captain can't tell whether their contact took the space or sold it on" {
+  set_time_limit(5m)
+  two_worlds.run(play, worlds => {
+    (ann, bo, cy) = (arrives("ann"), arrives("bo"), arrives("cy"))
+    id = ann.posts(1_000, [bo])
+    bo.passes(id, :fixed(50), [cy])
+    _ = worlds.secretly_either(
+      owner: bo.client,
+      outsiders: [ann.client],
+      () => accepting(bo, id),
+      () => accepting(cy, id),
+    )
+
+    _ = ann.client.send(Server.handovers.thread(id, ann.id_of(bo)))
+  })
+}
+
+test "nobody else can tell that a broker has passed an offer on, even by sending it there too" {
+  set_time_limit(5m)
+  two_worlds.run(play, worlds => {
+    (ann, bo, cy, di) = (arrives("ann"), arrives("bo"), arrives("cy"), arrives("di"))
+    introduce(bo, di)
+    id = ann.posts(1_000, [bo, cy])
+    _ = worlds.secretly(
+      owner: bo.client,
+      outsiders: [ann.client, cy.client, anonymous()],
+      () => sending(bo, id, :fixed(10), di),
+    )
+
+    cy.passes(id, :fixed(20), [di])
+  })
+}
+
+test "a trader can't tell a broker's taking an offer back from the captain's withdrawing it" {
+  set_time_limit(5m)
+  two_worlds.run(play, worlds => {
+    (ann, bo, cy) = (arrives("ann"), arrives("bo"), arrives("cy"))
+    id = ann.posts(1_000, [bo])
+    bo.passes(id, :fixed(50), [cy])
+    (quote, cy_id) = (cy.quote(id), bo.id_of(cy))
+    _ = worlds.secretly_either(
+      owner: bo.client,
+      outsiders: [cy.client],
+      () => bo.client.post_call(Server.offers.take_back(id, cy_id)),
+      () => ann.client.post_call(Server.offers.withdraw(id)),
+    )
+
+    expect cy.accepts(quote) fails _
+  })
+}
+
+test "the rest of a chain, and the admin, can't tell what two neighbors write or have paid" {
+  set_time_limit(5m)
+  two_worlds.run(play, worlds => {
+    (ann, bo, cy) = (arrives("ann"), arrives("bo"), arrives("cy"))
+    id = ann.posts(1_000, [bo])
+    bo.passes(id, :fixed(50), [cy])
+    cy.accepts(cy.quote(id))
+    _ = worlds.secretly(owner: ann.client, outsiders: [cy.client, signed_in("admin")], () => {
+      ann.client.send(Server.handovers.set_paid(id, ann.id_of(bo), true))
+      ann.client.post_call(Server.handovers.write(id, ann.id_of(bo), "Al Noor, berth 4"))
+    })
+  })
+}
+
+test "a broker's other contacts, and the admin, can't tell whom they know or what they offer" {
+  set_time_limit(5m)
+  two_worlds.run(play, worlds => {
+    (ann, bo, cy) = (arrives("ann"), arrives("bo"), arrives("cy"))
+    introduce(ann, bo)
+    _ = worlds.secretly(owner: bo.client, outsiders: [ann.client, signed_in("admin")], () => {
+      introduce(bo, cy)
+      bo.client.post_call(Server.offers.post(space_to("Sur"), 1_000, [bo.id_of(cy)]))
+    })
+  })
+}
+
+test "asking for a contact doesn't show whether that address has an account" {
+  play(() => {
+    (ann, _) = (arrives("ann"), arrives("bo"))
+    for name in ["bo", "nobody"] { ann.client.send(Server.contacts.ask(address_of(name))) }
+    expect ann.client.send(Server.contacts.requests()).sent
+      == ["bo@example.com", "nobody@example.com"]
+  })
+}
