@@ -84,8 +84,17 @@ pub fn State.listings(self, user: User, sailing_from: Moment, now: Moment) -> Li
   @offer_ids(user.id, sailing_from).map(id => @listing(user, id, now))
 }
 
-pub fn State.deals(self, user: User, now: Moment) -> List<Listing> {
-  @offers.all_with_key(it => it.dealers, user.id).keys().map(id => @listing(user, id, now))
+pub fn State.deal_ids(self, user: User) -> List<Text> {
+  @offers.all_with_key(it => it.dealers, user.id).keys()
+}
+
+pub fn State.part_of_deal(self, user: User, id: Str) -> (Space, Part) {
+  saved = @offer_for(user.id, id)
+  if saved.stage is :sold(deal) and deal.includes(user.id) {
+    return (saved.space, listing.part_for(user.id, deal, other => @profile(other).name))
+  }
+
+  fail calls.not_found("You have no such deal.")
 }
 
 // Only a mutation has a Tx, so no query can call this.

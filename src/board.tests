@@ -53,17 +53,22 @@ test "the board keeps received, own and closed offers apart, and can be searched
     sur = ann.posts(900, [bo, cy], space_to("Sur", "2027-03-09T06:00:00Z"))
     bo.passes(sur, :fixed(50), [di])
     cy.passes(sur, :percent(2), [di])
+    scenarios.wait(1m)
     _ = bo.posts(1_000, [di], space_to("Bosaso", "2027-03-03T06:00:00Z"))
+    scenarios.wait(1m)
+    _ = cy.posts(2_000, [di], space_to("Aden", "2027-03-05T06:00:00Z"))
     _ = bo.posts(700, [di], space_to("Mukalla", "2027-03-01T09:30:00Z"))
     _ = di.posts(500, [bo, cy], space_to("Salalah"))
     scenarios.wait(1h)
 
     tab = di.client.open_tab("/")
-    expect tab.texts(role(:tab)) == ["Offered to you (2)", "Your offers (1)", "Closed (1)"]
-    expect destinations(tab) == ["Bosaso", "Sur"]
+    expect tab.texts(role(:tab)) == ["Offered to you (3)", "Your offers (1)", "Closed (1)"]
+    expect destinations(tab) == ["Bosaso", "Aden", "Sur"]
+    tab.type("Order", "newest")
+    expect destinations(tab) == ["Aden", "Bosaso", "Sur"]
     tab.type("Order", "price")
-    expect tab.texts(css(".ticket .amount")) == ["AED 918.00", "AED 1,000.00"]
-    expect tab.texts(css(".ticket .source")) == ["From cy", "From bo"]
+    expect tab.texts(css(".ticket .amount")) == ["AED 918.00", "AED 1,000.00", "AED 2,000.00"]
+    expect tab.texts(css(".ticket .source")) == ["From cy", "From bo", "From cy"]
     tab.type("Search", "bos")
     expect destinations(tab) == ["Bosaso"]
     tab.type("Search", "")

@@ -1,5 +1,5 @@
 // All of a person's deals, with what's been paid.
-import server/backend { Now, User }
+import server/backend { User }
 import ./listing { Part, Side }
 import ./offer { Space }
 import ./state { State }
@@ -8,21 +8,13 @@ import ./state { State }
 pub data Entry { id: Text, space: Space, part: Part, owes: Bool, is_owed: Bool, has_news: Bool }
 
 // The newest come first.
-export query entries(user: User, db: State, now: Now) -> List<Entry> {
+export query entries(user: User, db: State) -> List<Entry> {
   with_news = db.deals_with_news(user)
-  var found = List<Entry>()
-  for listing in db.deals(user, now) {
-    :dealt(part) = listing.standing else panic("the index only has those in the deal")
-    id = listing.id
-    found.push(Entry {
-      id,
-      space: listing.space,
-      part,
-      owes: is_unpaid(db, user, id, part.bought),
-      is_owed: is_unpaid(db, user, id, part.sold),
-      has_news: with_news.has(id),
-    })
-  }
+  found = db.deal_ids(user).map(id => {
+    (space, part) = db.part_of_deal(user, id)
+    (owes, is_owed) = (is_unpaid(db, user, id, part.bought), is_unpaid(db, user, id, part.sold))
+    Entry { id, space, part, owes, is_owed, has_news: with_news.has(id) }
+  })
 
   found.sorted_by(entry => entry.part.made_at).reversed()
 }

@@ -13,7 +13,6 @@ fn column(tab: BrowserTab, number: Int) -> List<Text> {
 test "the ledger has each of a person's deals, and totals only what's unpaid" {
   play(() => {
     (ann, bo, cy) = (arrives("ann"), arrives("bo"), arrives("cy"))
-    expect bo.client.open_tab("/deals").is_visible("No deals yet")
 
     // Bo is a broker twice, then a trader, then a captain, and is then left out of a deal.
     (sur, bosaso) =
@@ -45,5 +44,13 @@ test "the ledger has each of a person's deals, and totals only what's unpaid" {
     expect tab.count(css(".news")) == 3 and tab.texts(css(".new-count")) == ["3 new"]
     tab.click("Sur")
     expect becomes_true(3s, () => tab.texts(css(".new-count")) == ["2 new"])
+  })
+}
+
+test "an offer that's still open isn't a deal" {
+  play(() => {
+    (ann, bo) = (arrives("ann"), arrives("bo"))
+    _ = ann.posts(1_000, [bo])
+    expect bo.client.open_tab("/deals").is_visible("No deals yet")
   })
 }

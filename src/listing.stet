@@ -67,7 +67,7 @@ fn as_sent(pass: Pass, cost: Price, name: Str) -> Sent {
   Sent { to, commission: pass.commission, fee: pass.fee(cost), price: pass.price(cost) }
 }
 
-fn part_for(person_id: Str, deal: Deal, name_of: fn(Str) -> Text) -> Part {
+pub fn part_for(person_id: Str, deal: Deal, name_of: fn(Str) -> Text) -> Part {
   (purchase, sale) = (deal.purchase_by(person_id), deal.sale_by(person_id))
   Part {
     bought: purchase.map(link => side(link.seller_id, name_of(link.seller_id), link.price)),

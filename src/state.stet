@@ -12,8 +12,8 @@ import server/private_rows { Private }
 import server/saved_state { Tx }
 import server/store
 import ./handover { Handover }
-import ./listing { Listing }
-import ./offer { Offer }
+import ./listing { Listing, Part }
+import ./offer { Offer, Space }
 import ./paths { Pass }
 import ./roles { Role }
 

@@ -16,6 +16,7 @@ table Shelf | label: Str {
 
 table Order | label: Str {
   sailing   | "Sailing soonest"
+  newest    | "Newest first"
   price     | "Lowest price"
 }
 
@@ -41,7 +42,7 @@ view Board(
     aria-label="Offers"
     items={Shelf.all}
     selected={@shelf}
-    on.select={@shelf = value}
+    on.select={(@shelf, @order) = (value, :sailing)}
   >
     view label(tab) {
       "{tab.label} ({@listings.count(listing => shelf_of(listing) == tab)})"
@@ -59,7 +60,7 @@ view Board(
           value={edit @search}
         />
         <select aria-label="Order" value={edit @order}>
-          for choice in Order.all {
+          for choice in Order.all if choice is not :newest or @shelf is :offered {
             <option value={choice.name}>{choice.label}</option>
           }
         </select>
@@ -100,12 +101,11 @@ fn is_match(listing: Listing, search: Str) -> Bool {
   text_search.contains("{listing.space.destination} {seller} {listing.space.details}", search)
 }
 
-// The server sends them in order of sailing.
 fn in_order(listings: [Listing], order: Order) -> List<Listing> {
-  if order is :sailing { return listings }
-  listings.sorted_by(listing => match listing.standing {
-    :offered(quote) => quote.price.units
-    :selling(price) => price.units
-    else => 0
+  listings.sorted_by(listing => match (order, listing.standing) {
+    (:price, :offered(quote)) => quote.price.units
+    (:price, :selling(price)) => price.units
+    (:newest, _) => -(listing.received_at?.ms() else 0)
+    else => listing.space.sails_at.ms()
   })
 }
