@@ -123,12 +123,32 @@ pub fn State.take_back_all(edit self, _staff: Staff, tx: Tx, person_id: Str) {
 // Removes these passes from each open offer that this person has.
 fn State.drop_passes(edit self, person_id: Str, now: Moment, is_dropped: fn(Pass) -> Bool) {
   for id in @offer_ids(person_id, sailing_from: now) {
-    var changed = @offer_for(person_id, id)
-    if changed.stage is :open and changed.passes.any(is_dropped) {
-      changed.passes.retain(pass => not is_dropped(pass))
-      @save_offer(id, changed)
-    }
+    invariant every key: Text { only_passes_differ((old @offers).row(key), @offers.row(key)) }
+
+    @drop_passes_of(person_id, id, is_dropped)
   }
+}
+
+fn State.drop_passes_of(edit self, person_id: Str, id: Str, is_dropped: fn(Pass) -> Bool) {
+  claim @offers.differs_only_at(old @offers, id)
+  claim only_passes_differ((old @offers).row(id), @offers.row(id))
+
+  var changed = @offer_for(person_id, id)
+  if changed.stage is not :open { return }
+  changed.passes.retain(pass => not is_dropped(pass))
+  @save_offer(id, changed)
+}
+
+// This shows the prover that the loop above keeps the rules about offers.
+spec fn only_passes_differ(old_row: Private<Offer>?, new_row: Private<Offer>?) -> Bool {
+  identical(old_row, new_row)
+    or (inside(old_row) is some(was)
+      and inside(new_row) is some(offer)
+      and was.stage is :open
+      and offer.stage is :open
+      and offer.captain_id == was.captain_id
+      and offer.space == was.space
+      and offer.price == was.price)
 }
 
 // ## Handovers

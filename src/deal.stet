@@ -12,6 +12,22 @@ pub data Deal { captain_price: Price, links: List<Link>, trader_price: Price, ma
 
 // The chain by which someone gets their best price, found by going back from them to the captain.
 pub fn links_to(prices: Prices, passes: [Pass], captain_id: Str, buyer_id: Str) -> List<Link> {
+  proved require paths.are_best(prices, captain_id, passes) and prices.has(buyer_id)
+  claim never panics except ["deep recursion"]
+
+  // The captain's price plus all the commissions is the buyer's price, to the coin.
+  claim if prices.get(captain_id) is some(captain_price) and prices.get(buyer_id) is some(price) {
+    captain_price.units + result.sum(link => link.fee.units) == price.units
+  }
+
+  // The links join up from the captain to the buyer, and each is a pass at its sender's commission.
+  claim (result.first()?.seller_id else buyer_id) == captain_id
+  claim (result.last()?.buyer_id else captain_id) == buyer_id
+  claim every i in 1..result.size { result[i - 1].buyer_id == result[i].seller_id }
+  claim every link in result {
+    link.buyer_id != captain_id and is_as_offered(link, prices, passes)
+  }
+
   if buyer_id == captain_id { return [] }
   pass = paths.best_pass(prices, passes, buyer_id) else panic("a pass gave them their price")
   cost = prices.get(pass.sender_id) else panic("a pass only gives a price if its sender has one")
@@ -21,6 +37,18 @@ pub fn links_to(prices: Prices, passes: [Pass], captain_id: Str, buyer_id: Str) 
   var links = links_to(prices, passes, captain_id, pass.sender_id)
   links.push(Link { seller_id: pass.sender_id, buyer_id, fee: pass.fee(cost), price })
   links
+}
+
+// Whether the seller earns what they asked for, and each of the two has their own best price.
+pub spec fn is_as_offered(link: Link, prices: Prices, passes: [Pass]) -> Bool {
+  prices.get(link.seller_id) is some(cost)
+    and prices.get(link.buyer_id) == some(link.price)
+    and cost.units + link.fee.units == link.price.units
+    and any pass in passes {
+      pass.sender_id == link.seller_id
+        and pass.recipient_id == link.buyer_id
+        and link.fee == pass.fee(cost)
+    }
 }
 
 pub fn Deal.purchase_by(self, person_id: Str) -> Link? {
@@ -33,4 +61,10 @@ pub fn Deal.sale_by(self, person_id: Str) -> Link? {
 
 pub fn Deal.includes(self, person_id: Str) -> Bool {
   @links.any(link => link.seller_id == person_id or link.buyer_id == person_id)
+}
+
+pub spec fn Deal.has_link(self, seller_id: Str, buyer_id: Str, price: Price) -> Bool {
+  any link in @links {
+    link.seller_id == seller_id and link.buyer_id == buyer_id and link.price == price
+  }
 }

@@ -34,6 +34,12 @@ pub fn Offer.new(captain_id: Str, space: Space, price: Price) -> Offer {
 
 pub fn Offer.prices(self) -> Prices { paths.best_prices(@captain_id, @price, @passes) }
 
+pub spec fn Offer.has_pass(self, sender_id: Str, recipient_id: Str) -> Bool {
+  any pass in @passes {
+    pass.sender_id == sender_id and pass.recipient_id == recipient_id
+  }
+}
+
 pub type Ending = withdrawn | taken | sailed
 
 // Why this person can no longer act on the offer, or none if they can. Someone who has been cut
@@ -123,6 +129,9 @@ pub fn Offer.withdraw(edit self, now: Moment) {
 
 // The deal that this person would make by accepting, if the offer reaches them.
 pub fn Offer.deal_for(self, trader_id: Str, now: Moment) -> Deal? {
+  // So there's always a chain back to the captain, and its coins always add up.
+  claim never panics except ["deep recursion"]
+
   prices = @prices()
   trader_price = try prices.get(trader_id)
   if trader_id == @captain_id { return none }
@@ -131,6 +140,15 @@ pub fn Offer.deal_for(self, trader_id: Str, now: Moment) -> Deal? {
 }
 
 pub fn Offer.accept(edit self, trader_id: Str, now: Moment) -> Deal {
+  spec is_open = old @stage is :open and now < (old @space).sails_at
+  claim succeeds == (is_open and trader_id != @captain_id and (old self).prices().has(trader_id))
+  claim if succeeds {
+    identical(self, Offer { ..old self, stage: :sold(result) })
+      and (old self).deal_for(trader_id, now) == some(result)
+      and result.captain_price == @price
+      and some(result.trader_price) == (old self).prices().get(trader_id)
+  }
+
   @check_open_to(@prices(), trader_id, now)
   made = @deal_for(trader_id, now) else fail calls.invalid("You can't accept your own offer.")
   @stage = :sold(made)

@@ -10,6 +10,8 @@ pub fn Pass.is_between(self, sender_id: Str, recipient_id: Str) -> Bool {
 
 // What the sender earns by this pass, if the offer costs them `cost`.
 pub fn Pass.fee(self, cost: Price) -> Money {
+  claim result == (@commission?.fee(cost) else 0)
+
   if @commission is some(commission) { commission.fee(cost) } else { 0 }
 }
 
@@ -27,8 +29,7 @@ pub fn asking_price(prices: Prices, pass: Pass) -> Price? {
 // Finds everyone's lowest price, by going over the passes until none of them lowers one. Passes
 // come in the order they were sent, so that usually takes two rounds.
 pub fn best_prices(captain_id: Str, captain_price: Price, passes: [Pass]) -> Prices {
-  claim every pass in passes { not undercuts(result, pass) }
-  claim are_real(result, captain_id, captain_price, passes)
+  claim are_best(result, captain_id, passes) and result.get(captain_id) == some(captain_price)
 
   var prices = Prices()
   prices[captain_id] = captain_price
@@ -45,6 +46,13 @@ pub fn best_prices(captain_id: Str, captain_price: Price, passes: [Pass]) -> Pri
   }
 
   prices
+}
+
+// Whether each price is one that can be had, and no pass offers anyone less.
+pub spec fn are_best(prices: Prices, captain_id: Str, passes: [Pass]) -> Bool {
+  prices.get(captain_id) is some(captain_price)
+    and are_real(prices, captain_id, captain_price, passes)
+    and every pass in passes { not undercuts(prices, pass) }
 }
 
 // Whether the captain has their own price, and everyone else's is one that some pass gives them.

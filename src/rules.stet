@@ -7,82 +7,19 @@ pub State is saved_state.Stored {
   keeps_jobs = true
   staff_role = Role.staff.rank()  // The lowest rank for an export that takes `Staff`.
 
+  // Each `keeps_rule` is also proved for every mutation, including any that's added later.
   fn rules(before: State, after: State, edit tx: Tx) {
     // A new table won't compile until it's listed here.
-    State { profiles, contacts, requests, offers, handovers } = after
-    is_staff = tx.role >= Role.staff.rank()
+    State { profiles, contacts: _, requests: _, offers: _, handovers: _ } = after
 
-    only_own_profile = profiles.all_changes(before.profiles, (id, _, _) => id == tx.user_id)
-    tx.guard_rule("only staff can set someone else's name", only_own_profile or is_staff)
+    only_own_name = profiles.all_changes(before.profiles, (id, _, _) => id == tx.user_id)
+    kept = tx.keeps_rule("only staff can set someone else's name", only_own_name or is_staff(tx))
+    proved require kept
 
-    only_own_requests = requests.all_changes(before.requests, ((asker, asked), _, request) => {
-      asker == tx.user_id or (request is none and before.has_email(tx.user_id, asked))
-    })
-
-    tx.guard_rule("nobody asks or answers in another's name", only_own_requests)
-
-    both_agreed = contacts.all_changes(before.contacts, ((one, other), _, since) => {
-      them = if one == tx.user_id { other } else { one }
-      (one == tx.user_id or other == tx.user_id)
-        and (since is none or before.has_asked(them, tx.user_id))
-    })
-
-    tx.guard_rule("two people become contacts only when both have agreed", both_agreed)
-
-    stays_closed = offers.all_changes(before.offers, (_, old_row, new_row) => {
-      was = inside(old_row) else return true
-      was.stage is :open and new_row is not none
-    })
-
-    tx.guard_rule("no offer is removed, and one that's closed never changes", stays_closed)
-
-    captain_decides = offers.all_changes(before.offers, (_, old_row, new_row) => {
-      offer = inside(new_row) else return true
-      was = inside(old_row) else return offer.captain_id == tx.user_id
-      are_terms_kept = offer.captain_id == was.captain_id and offer.space == was.space
-      is_captains_part = offer.price != was.price or offer.stage is :withdrawn
-      are_terms_kept and (was.captain_id == tx.user_id or not is_captains_part)
-    })
-
-    tx.guard_rule("only its captain posts, prices or withdraws an offer", captain_decides)
-
-    sent_to_contacts = offers.all_changes(before.offers, (_, old_row, new_row) => {
-      offer = inside(new_row) else return true
-      was = inside(old_row) else Offer(tx.user_id, offer.space, offer.price)
-      before.may_add_passes(tx.user_id, was, offer)
-    })
-
-    tx.guard_rule("you only send an offer that has reached you, to contacts", sent_to_contacts)
-
-    // A pass also goes when its two people stop being contacts, or staff disable its sender.
-    only_own_passes = offers.all_changes(before.offers, (_, old_row, new_row) => {
-      (some(was), some(offer)) = (inside(old_row), inside(new_row)) else return true
-      passes_missing(of: was, from: offer).all(pass => {
-        have_parted = not contacts.has((pass.sender_id, pass.recipient_id))
-        pass.sender_id == tx.user_id or have_parted or is_staff
-      })
-    })
-
-    tx.guard_rule("nobody changes another's commission, or cuts them out", only_own_passes)
-
-    fairly_sold = offers.all_changes(before.offers, (_, old_row, new_row) => {
-      some(:sold(deal)) = inside(new_row)?.stage else return true
-      was = inside(old_row) else return false
-      tx.now < was.space.sails_at and was.deal_for(tx.user_id, tx.now) == some(deal)
-    })
-
-    tx.guard_rule("you accept for yourself, at your best price, before it sails", fairly_sold)
-
-    only_own_handovers = handovers.all_changes(before.handovers, (_, old_row, new_row) => {
-      shared = inside(new_row) else return false
-      was = inside(old_row) else return not shared.is_paid and shared.messages.is_empty()
-      may_change_handover(tx.user_id, was, shared)
-    })
-
-    tx.guard_rule(
-      "neighbors speak for themselves, and the seller says what's paid",
-      only_own_handovers,
-    )
+    contact_rules(before, after, edit tx)
+    offer_rules(before, after, edit tx)
+    pass_rules(before, after, edit tx)
+    handover_rules(before, after, edit tx)
   }
 
   fn invariants(before: State, after: State, edit checks: saved_state.Checks) {
@@ -90,8 +27,37 @@ pub State is saved_state.Stored {
       after.contacts.has((one, other)) == after.contacts.has((other, one))
     })
 
-    checks.guard_rule("your contacts have you as a contact", is_mutual)
+    kept = checks.keeps_rule("your contacts have you as a contact", is_mutual)
+    proved require kept
   }
+}
+
+fn is_staff(tx: Tx) -> Bool { tx.role >= Role.staff.rank() }
+
+// The rules judge every row, whoever shares it.
+fn inside<T: Copy + Owned>(row: Private<T>?) -> T? {
+  stored = try row
+  stored.read(private_rows.read_as(stored.owner))
+}
+
+// ## Contacts
+
+fn contact_rules(before: State, after: State, edit tx: Tx) {
+  are_own = after.requests.all_changes(before.requests, ((asker, asked), _, request) => {
+    asker == tx.user_id or (request is none and before.has_email(tx.user_id, asked))
+  })
+
+  kept_own = tx.keeps_rule("nobody asks or answers in another's name", are_own)
+  proved require kept_own
+
+  agreed = after.contacts.all_changes(before.contacts, ((one, other), _, since) => {
+    them = if one == tx.user_id { other } else { one }
+    (one == tx.user_id or other == tx.user_id)
+      and (since is none or before.has_asked(them, tx.user_id))
+  })
+
+  kept_agreed = tx.keeps_rule("two people become contacts only when both have agreed", agreed)
+  proved require kept_agreed
 }
 
 fn State.has_email(self, person_id: Str, email: Str) -> Bool {
@@ -102,10 +68,60 @@ fn State.has_asked(self, asker_id: Str, person_id: Str) -> Bool {
   @profiles.get(person_id) is some(profile) and @requests.has((asker_id, profile.email))
 }
 
-// The rules judge every row, whoever shares it.
-fn inside<T: Copy + Owned>(row: Private<T>?) -> T? {
-  stored = try row
-  stored.read(private_rows.read_as(stored.owner))
+// ## Offers
+
+fn offer_rules(before: State, after: State, edit tx: Tx) {
+  // This is why an offer is only accepted once, and never after it's withdrawn.
+  was_open = after.offers.all_changes(before.offers, (_, old_row, new_row) => {
+    was = inside(old_row) else return true
+    was.stage is :open and new_row is not none
+  })
+
+  kept_closed = tx.keeps_rule("no offer is removed, and one that's closed never changes", was_open)
+  proved require kept_closed
+
+  by_captain = after.offers.all_changes(before.offers, (_, old_row, new_row) => {
+    offer = inside(new_row) else return true
+    was = inside(old_row) else return offer.captain_id == tx.user_id
+    are_terms_kept = offer.captain_id == was.captain_id and offer.space == was.space
+    needs_captain = offer.price != was.price or offer.stage is :withdrawn
+    are_terms_kept and (was.captain_id == tx.user_id or not needs_captain)
+  })
+
+  kept_captain = tx.keeps_rule("only its captain posts, prices or withdraws an offer", by_captain)
+  proved require kept_captain
+
+  is_fair = after.offers.all_changes(before.offers, (_, old_row, new_row) => {
+    some(:sold(deal)) = inside(new_row)?.stage else return true
+    was = inside(old_row) else return false
+    tx.now < was.space.sails_at and was.deal_for(tx.user_id, tx.now) == some(deal)
+  })
+
+  kept_fair = tx.keeps_rule("you accept for yourself, at your best price, before it sails", is_fair)
+  proved require kept_fair
+}
+
+// ## Passes
+
+fn pass_rules(before: State, after: State, edit tx: Tx) {
+  may_add = after.offers.all_changes(before.offers, (_, old_row, new_row) => {
+    offer = inside(new_row) else return true
+    was = inside(old_row) else Offer(tx.user_id, offer.space, offer.price)
+    before.may_add_passes(tx.user_id, was, offer)
+  })
+
+  tx.guard_rule("you only send an offer that has reached you, to contacts", may_add)
+
+  // A pass also goes when its two people stop being contacts, or staff disable its sender.
+  may_drop = after.offers.all_changes(before.offers, (_, old_row, new_row) => {
+    (some(was), some(offer)) = (inside(old_row), inside(new_row)) else return true
+    passes_missing(of: was, from: offer).all(pass => {
+      have_parted = not after.contacts.has((pass.sender_id, pass.recipient_id))
+      pass.sender_id == tx.user_id or have_parted or is_staff(tx)
+    })
+  })
+
+  tx.guard_rule("nobody changes another's commission, or cuts them out", may_drop)
 }
 
 // The passes of one offer that the other lacks.
@@ -120,6 +136,18 @@ fn State.may_add_passes(self, user_id: Str, was: Offer, offer: Offer) -> Bool {
   (added.is_empty() or was.prices().has(user_id))
     and added.all(pass => pass.sender_id == user_id and @contacts.has((user_id, pass.recipient_id)))
     and newcomers.all(id => added.any(pass => pass.recipient_id == id))
+}
+
+// ## Handovers
+
+fn handover_rules(before: State, after: State, edit tx: Tx) {
+  is_own = after.handovers.all_changes(before.handovers, (_, old_row, new_row) => {
+    shared = inside(new_row) else return false
+    was = inside(old_row) else return not shared.is_paid and shared.messages.is_empty()
+    may_change_handover(tx.user_id, was, shared)
+  })
+
+  tx.guard_rule("neighbors speak for themselves, and the seller says what's paid", is_own)
 }
 
 fn may_change_handover(user_id: Str, was: Handover, shared: Handover) -> Bool {
