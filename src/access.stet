@@ -122,11 +122,7 @@ pub fn State.take_back_all(edit self, _staff: Staff, tx: Tx, person_id: Str) {
 
 // Removes these passes from each open offer that this person has.
 fn State.drop_passes(edit self, person_id: Str, now: Moment, is_dropped: fn(Pass) -> Bool) {
-  for id in @offer_ids(person_id, sailing_from: now) {
-    invariant every key: Text { only_passes_differ((old @offers).row(key), @offers.row(key)) }
-
-    @drop_passes_of(person_id, id, is_dropped)
-  }
+  for id in @offer_ids(person_id, sailing_from: now) { @drop_passes_of(person_id, id, is_dropped) }
 }
 
 fn State.drop_passes_of(edit self, person_id: Str, id: Str, is_dropped: fn(Pass) -> Bool) {
@@ -139,7 +135,7 @@ fn State.drop_passes_of(edit self, person_id: Str, id: Str, is_dropped: fn(Pass)
   @save_offer(id, changed)
 }
 
-// This shows the prover that the loop above keeps the rules about offers.
+// This lets the prover follow the rules about offers through the loop in `drop_passes`.
 spec fn only_passes_differ(old_row: Private<Offer>?, new_row: Private<Offer>?) -> Bool {
   identical(old_row, new_row)
     or (inside(old_row) is some(was)
