@@ -2,7 +2,7 @@
 import calls { Edit, Seen }
 import tasks
 import test_tabs { css }
-import server/scenarios { becomes_true, wait }
+import server/scenarios { becomes_true }
 import ./account { signed_in }
 import ./main { play }
 import ./offers
@@ -135,5 +135,20 @@ test "no deal is made through someone whose account has been disabled" {
     for quote in quotes {
       expect cy.accepts(quote) fails e and e.message == "This offer has been withdrawn."
     }
+  })
+}
+
+test "the question goes away if an offer is withdrawn while the trader is confirming"
+    with test_tabs {
+  play(() => {
+    (ann, bo) = (arrives("ann"), arrives("bo"))
+    id = ann.posts(1_000, [bo])
+    tab = bo.client.open_tab("/offers/{id}")
+    tab.click("Accept this offer")
+    ann.client.send(Server.offers.withdraw(id))
+    expect becomes_true(5s, () => tab.count(css(".big-price")) == 0)
+    expect tab.is_visible("Withdrawn") and not tab.is_visible("Accept")
+    expect tab.has_text(css("body"), "This page changed before you could answer")
+    expect bo.sees(id).standing == :gone(:withdrawn)
   })
 }
