@@ -26,16 +26,17 @@ test "only those in the cheapest chain are in the deal" {
 
 test "four traders race for one offer, and exactly one gets it" {
   play(() => {
-    simulate(only: [], () => {
-      traders = ["bo", "cy", "di", "ed"].map(name => arrives(name))
-      id = arrives("ann").posts(1_000, traders)
-      accepts = traders.map(it => Server.offers.accept(Seen.of(it.quote(id))))
-      replies = tasks.map_index(traders.size, i => traders[i].client.post_call(accepts[i]))
-      expect replies.count(reply => reply.status() == 200) == 1
-      for i, trader in traders {
-        expect (trader.sees(id).standing is :dealt(_)) == (replies[i].status() == 200)
-      }
+    traders = ["bo", "cy", "di", "ed"].map(name => arrives(name))
+    id = arrives("ann").posts(1_000, traders)
+    accepts = traders.map(it => Server.offers.accept(Seen.of(it.quote(id))))
+    replies = simulate(only: [], () => {
+      tasks.map_index(traders.size, i => traders[i].client.post_call(accepts[i]))
     })
+
+    expect replies.count(reply => reply.status() == 200) == 1
+    for i, trader in traders {
+      expect (trader.sees(id).standing is :dealt(_)) == (replies[i].status() == 200)
+    }
   })
 }
 

@@ -33,18 +33,20 @@ test "a withdrawn offer can't be accepted from an old screen" with test_tabs {
 
 test "if a withdrawal and an acceptance cross, exactly one of them happens" {
   play(() => {
-    simulate(only: [], () => {
-      (ann, bo) = (arrives("ann"), arrives("bo"))
-      id = ann.posts(1_000, [bo])
-      moves = [
-        (ann.client, Server.offers.withdraw(id)),
-        (bo.client, Server.offers.accept(Seen.of(bo.quote(id)))),
-      ]
-      worked = tasks.map_index(2, i => moves[i].0.post_call(moves[i].1).status() == 200)
-      expect worked[0] != worked[1]
-      standing = bo.sees(id).standing
-      expect if worked[1] { standing is :dealt(_) } else { standing == :gone(:withdrawn) }
+    (ann, bo) = (arrives("ann"), arrives("bo"))
+    id = ann.posts(1_000, [bo])
+    moves = [
+      (ann.client, Server.offers.withdraw(id)),
+      (bo.client, Server.offers.accept(Seen.of(bo.quote(id)))),
+    ]
+
+    worked = simulate(only: [], () => {
+      tasks.map_index(2, i => moves[i].0.post_call(moves[i].1).status() == 200)
     })
+
+    expect worked[0] != worked[1]
+    standing = bo.sees(id).standing
+    expect if worked[1] { standing is :dealt(_) } else { standing == :gone(:withdrawn) }
   })
 }
 
