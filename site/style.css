@@ -62,6 +62,7 @@ fieldset[name=code] { display: contents }
 
 .stats { margin-block: 1.5rem }
 .stats dd { color: var(--teak) }
+.stats .amount { font-size: clamp(1.2rem, 4.5vw, 2rem) }
 .news { margin-inline-start: .5rem }
 .new-count {
   min-width: 1.25rem; padding: 0 .35rem; border-radius: 1rem; text-align: center;

@@ -32,7 +32,7 @@ test "a broker sees what they'd earn, and gives each contact a different price" 
     expect tab.texts(css(".sent .amount")) == ["AED 1,025.21", "AED 1,040.20"]
     expect cy.is_asked(id) == "1025.21 from bo" and di.is_asked(id) == "1040.20 from bo"
     tab.click("Board")
-    expect tab.is_visible("Passed on to 2")
+    expect tab.is_visible("Sent to 2")
   })
 }
 

@@ -59,11 +59,13 @@ view Board(
           placeholder="Port or contact"
           value={edit @search}
         />
-        <select aria-label="Order" value={edit @order}>
-          for choice in Order.all if choice is not :newest or @shelf is :offered {
-            <option value={choice.name}>{choice.label}</option>
-          }
-        </select>
+        if @shelf is not :closed {
+          <select aria-label="Order" value={edit @order}>
+            for choice in Order.all if choice is not :newest or @shelf is :offered {
+              <option value={choice.name}>{choice.label}</option>
+            }
+          </select>
+        }
       </div>
       if @shown.is_empty() { <Empty title="Nothing matches that search"></Empty> }
       <ul class="tickets">

@@ -15,7 +15,8 @@ h2 a::after { content: ""; position: absolute; inset: 0 }
 .fare :global(.amount) { font-size: 1.5rem; color: var(--teak) }
 
 footer {
-  display: flex; gap: .5rem; align-items: center; justify-content: start;
+  display: flex; flex-wrap: nowrap; gap: .5rem; align-items: center; justify-content: start;
   margin-top: auto; padding-top: .8rem; border-top: 1px dashed var(--input);
 }
+footer .badge { flex: none }
 .source { overflow: hidden; text-overflow: ellipsis; white-space: nowrap }

@@ -23,7 +23,7 @@ pub view Ticket(listing: Listing) {
           <Avatar name={quote.seller.name}/>
           <span class="source">"From {quote.seller.name}"</span>
           if not listing.sent.is_empty() {
-            <span class="badge primary end">"Passed on to {listing.sent.size}"</span>
+            <span class="badge primary end">"Sent to {listing.sent.size}"</span>
           }
         </footer>
       }
