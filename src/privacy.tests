@@ -133,3 +133,23 @@ test "asking for a contact doesn't show whether that address has an account" {
       == ["bo@example.com", "nobody@example.com"]
   })
 }
+
+test "someone who has been cut off isn't told that the offer lived on" {
+  play(() => {
+    (ann, bo, cy) = (arrives("ann"), arrives("bo"), arrives("cy"))
+    id = ann.posts(1_000, [bo])
+    bo.passes(id, :fixed(50), [cy])
+    bo.client.send(Server.offers.take_back(id, bo.id_of(cy)))
+    bo.accepts(bo.quote(id))
+    expect cy.sees(id).standing == :gone(:withdrawn)
+  })
+}
+
+// Otherwise, comparing it with the time that the offer came would show who had it first-hand.
+test "an offer's id doesn't begin with the time that it was posted" {
+  play(() => {
+    (ann, bo) = (arrives("ann"), arrives("bo"))
+    (first, second) = (ann.posts(1_000, [bo]), ann.posts(1_000, [bo]))
+    expect first[..6] != second[..6]
+  })
+}
