@@ -13,10 +13,10 @@ It starts with no settings and no data. To try it, create three accounts in sepa
 Anyone can join, unless share/joining.stet says otherwise. Staff invite and disable members, and admins also give roles and can demote or disable each other. Neither can see anyone's offers or contacts, though whoever has the server's files can. [NOTES.md](NOTES.md) has the rules, and the questions that the brief left open.
 
 ## What's proved
-- **The coins add up.** In any chain, the captain's price plus the commissions is exactly the trader's price. Each broker gets the commission that they set, and a percentage is right to the nearest coin, or is one coin if it would be less. In each person's part, what they collect is what they pay plus their commission.
+- **The coins add up.** In any chain, the captain's price plus the commissions is exactly the trader's price. Each broker gets the commission that they set, and a percentage is right to the nearest coin, or is one coin if it would be less. In each broker's part, what they collect is what they pay plus their commission.
 - **The best price.** No path gives someone a lower price than the one in their listing, and there's a real chain at that price.
 - **Accepted once.** No mutation can change or remove an offer that's been accepted or withdrawn. A deal is only saved for the person who accepts, at their best price, before the boat sails. `Offer.accept` succeeds whenever an open offer reaches someone other than its captain.
-- **Only neighbors.** Each person's id in a listing, or in a part of a deal, is that of someone who sent the offer to the viewer or was sent it by them. Only two functions and the rules can open a saved offer or a conversation, and those two only do so for someone who is in it.
+- **Only neighbors.** Each person's id in a listing, or in a part of a deal, is that of someone who sent the offer to the viewer or was sent it by them. Apart from the rules and the indexes, only two functions can open a saved offer or a conversation, and only for someone who is in it. That they're asked on behalf of the right person is tested.
 - **Who changes what.** Only its captain posts, prices or withdraws an offer, and its terms never change. Two people become contacts only if one asked and the other agreed.
 
 The proofs take Stet's store on trust, and don't show that the search for prices ends.

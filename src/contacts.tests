@@ -30,6 +30,7 @@ test "one person asks, the other accepts, and either can end it" with test_tabs 
 
     // Bo only joins now, and finds the request waiting.
     bo = joined("bo").open_tab("/contacts")
+    expect bo.texts(css(".new-count")) == ["1 new"] and ann.count(css(".new-count")) == 0
     bo.click("Accept ann")
     expect bo.texts(css(".contacts small")) == ["ann@example.com"]
     expect becomes_true(2s, () => ann.texts(css(".contacts small")) == ["bo@example.com"])
