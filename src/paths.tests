@@ -1,3 +1,6 @@
+import random
+import ./deal
+
 fn sent(sender_id: Str, recipient_id: Str, commission: Commission? = none) -> Pass {
   Pass { sender_id, recipient_id, commission, sent_at: Moment.epoch() }
 }
@@ -41,22 +44,67 @@ test "a circle that's cut off from the captain reaches nobody" {
 type Someone = cap | bo | cy | di | ed
 type Small = Price where it <= 20
 
-// Tries every path that visits nobody twice, and adds up its coins without the code's help.
+const most_coins = 99_999_999_999
+
+// What a pass asks, in coins, worked out without the code's help and with no limit.
+fn coins_after(pass: Pass, coins: Int) -> Int {
+  coins + match pass.commission {
+    none => 0
+    some(:fixed(amount)) => amount.units
+    some(:percent(rate)) => max(1, (coins * rate.units / 5_000 + 1) / 2)
+  }
+}
+
+// Tries every path that visits nobody twice.
 fn cheapest(passes: [Pass], path: List<Text>, coins: Int, goal: Str) -> Int? {
   here = path.last() else panic("a path starts at the captain")
   if here == goal { return coins }
   onward = passes.filter(pass => pass.sender_id == here and not path.has(pass.recipient_id))
   totals = onward.filter_map(pass => {
-    fee = match pass.commission {
-      none => 0
-      some(:fixed(amount)) => amount.units
-      some(:percent(rate)) => max(1, (coins * rate.units / 5_000 + 1) / 2)
-    }
-
-    cheapest(passes, path + [pass.recipient_id], coins + fee, goal)
+    cheapest(passes, path + [pass.recipient_id], coins_after(pass, coins), goal)
   })
 
   totals.min()
+}
+
+// Everyone whose pass gives this person their cheapest price, in the order that they sent it.
+fn best_sellers(passes: [Pass], price: Price, buyer_id: Str) -> List<Text> {
+  best = cheapest(passes, ["cap"], price.units, buyer_id)
+  as_good = passes.filter(pass => {
+    pass.recipient_id == buyer_id
+      and cheapest(passes, ["cap"], price.units, pass.sender_id) is some(cost)
+      and best == some(coins_after(pass, cost))
+  })
+
+  as_good.map(pass => copy pass.sender_id)
+}
+
+// How many people the search found in each of the cases that are easy to miss.
+data Met { ties: Int = 0, at_the_limit: Int = 0, over_the_limit: Int = 0 }
+
+// Compares everyone's price, their seller, and each link of the deal that they'd make.
+fn compare_with_search(price: Price, passes: [Pass], edit met: Met) {
+  prices = best_prices("cap", price, passes)
+  for person in Someone.all {
+    best = cheapest(passes, ["cap"], price.units, person.name)
+    is_offered = best is some(coins) and coins <= most_coins
+    expect prices.get(person.name)?.units == if is_offered { best } else { none }
+    if best == some(most_coins) { met.at_the_limit += 1 }
+    if best is not none and not is_offered { met.over_the_limit += 1 }
+    if person is :cap or not prices.has(person.name) { continue }
+
+    sellers = best_sellers(passes, price, person.name)
+    expect best_pass(prices, passes, person.name)?.sender_id == some(sellers[0])
+    if Set.of(sellers).size > 1 { met.ties += 1 }
+    for link in deal.links_to(prices, passes, "cap", person.name) {
+      expect link.seller_id == best_sellers(passes, price, link.buyer_id)[0]
+      expect some(link.price.units) == cheapest(passes, ["cap"], price.units, link.buyer_id)
+    }
+  }
+}
+
+fn drawn_pass(sender: Someone, recipient: Someone, commission: Commission) -> Pass {
+  sent(sender.name, recipient.name, if sender is :cap { none } else { commission })
 }
 
 test "everyone's price is that of their cheapest path" (
@@ -64,12 +112,36 @@ test "everyone's price is that of their cheapest path" (
   drawn: List<(Someone, Someone, Bool, Small, money.Percent)>,
 ) {
   passes = drawn[..min(drawn.size, 16)].map(((sender, recipient, is_fixed, amount, rate)) => {
-    commission: Commission = if is_fixed { :fixed(amount) } else { :percent(rate) }
-    sent(sender.name, recipient.name, if sender is :cap { none } else { commission })
+    drawn_pass(sender, recipient, if is_fixed { :fixed(amount) } else { :percent(rate) })
   })
 
-  prices = best_prices("cap", price, passes)
-  for person in Someone.all {
-    expect prices.get(person.name)?.units == cheapest(passes, ["cap"], price.units, person.name)
+  var met = Met {}
+  compare_with_search(price, passes, edit met)
+}
+
+test "that's so for prices and commissions of any size" (
+  price: Price,
+  drawn: List<(Someone, Someone, Commission)>,
+) {
+  passes = drawn[..min(drawn.size, 16)].map(((from, to, added)) => drawn_pass(from, to, added))
+  var met = Met {}
+  compare_with_search(price, passes, edit met)
+}
+
+// Generated amounts seldom tie or land on the limit, so these are chosen to, and it counts them.
+test "that's so in a tie, and on either side of the limit on a price" {
+  prices: List<Price> = [0.01, 1, 499_999_999.99, 999_999_999.97, 999_999_999.98]
+  commissions: List<Commission> = [:fixed(0.01), :fixed(0.02), :percent(1), :percent(100)]
+  var rng = random.new(5), met = Met {}
+  for round in 0..2_000 {
+    var passes = List<Pass>()
+    for _ in 0..12 {
+      (sender, recipient) = (Someone.all[rng.below(5)], Someone.all[rng.below(5)])
+      passes.push(drawn_pass(sender, recipient, commissions[rng.below(commissions.size)]))
+    }
+
+    compare_with_search(prices[round % prices.size], passes, edit met)
   }
+
+  expect met.ties >= 100 and met.at_the_limit >= 100 and met.over_the_limit >= 100
 }
