@@ -60,6 +60,8 @@ pub fn Deal.sale_by(self, person_id: Str) -> Link? {
 }
 
 pub fn Deal.includes(self, person_id: Str) -> Bool {
+  claim result == (@purchase_by(person_id) is not none or @sale_by(person_id) is not none)
+
   @links.any(link => link.seller_id == person_id or link.buyer_id == person_id)
 }
 

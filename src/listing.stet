@@ -39,22 +39,52 @@ pub fn listing_for(
   now: Moment,
   name_of: fn(Str) -> Text,
 ) -> Listing {
-  // It's on offer to just those that it reaches, while it's open.
-  claim (result.standing is :offered(_))
-    == (offer.stage is :open
-      and now < offer.space.sails_at
-      and person_id != offer.captain_id
-      and offer.prices().has(person_id))
+  spec is_captain = person_id == offer.captain_id
+  spec is_open = offer.stage is :open and now < offer.space.sails_at
+  spec best = offer.prices().get(person_id)
+  claim result.id == id and result.space == offer.space and result.is_own == is_captain
 
-  // Everyone who is named has sent the offer to this person, or been sent it by them.
-  claim every sent in result.sent { offer.has_pass(person_id, sent.to.id) }
+  // Only its captain is shown the captain's price as that.
+  claim (result.standing is :selling(_)) == (is_open and is_captain)
+  claim if result.standing is :selling(price) { price == offer.price }
+
+  // It's on offer to just those that it reaches, at their best price, from whoever asked it first.
+  claim (result.standing is :offered(_)) == (is_open and not is_captain and best is not none)
   claim if result.standing is :offered(quote) {
-    offer.has_pass(quote.seller.id, person_id)
-      and offer.prices().get(person_id) == some(quote.price)
+    quote.offer_id == id
+      and best == some(quote.price)
+      and offer.has_pass(quote.seller.id, person_id)
+      and quote.seller.name == name_of(quote.seller.id)
+      and any pass in offer.passes {
+        paths.wins(pass, offer.prices(), offer.passes, person_id)
+          and pass.sender_id == quote.seller.id
+          and result.received_at == some(pass.sent_at)
+      }
+  } else {
+    result.received_at is none
   }
 
+  // Everyone in a deal is shown their part of it, and nobody else is shown any.
+  claim (result.standing is :dealt(_)) == (offer.stage is :sold(deal) and deal.includes(person_id))
   claim if result.standing is :dealt(part) {
-    offer.stage is :sold(deal) and is_own_part(part, person_id, deal)
+    offer.stage is :sold(deal) and is_own_part(part, person_id, deal, name_of)
+  }
+
+  // Someone who has been cut off is never told more than that it was withdrawn.
+  claim (result.standing == :gone(:withdrawn))
+    == (result.standing is not :dealt(_) and (best is none or offer.stage is :withdrawn))
+  claim if result.standing is :gone(ending) {
+    (ending is :taken) == (best is not none and offer.stage is :sold(_))
+  }
+
+  // `sent` is all of this person's own passes, priced from what the offer costs them.
+  claim every sent in result.sent { offer.has_pass(person_id, sent.to.id) }
+  claim if is_open and best is some(cost) {
+    own = offer.passes.filter(pass => pass.sender_id == person_id)
+    result.sent.size == own.size
+      and every i, sent in result.sent { shows(sent, own[i], cost, name_of) }
+  } else {
+    result.sent.is_empty()
   }
 
   (space, is_own) = (offer.space, person_id == offer.captain_id)
@@ -80,9 +110,36 @@ pub fn listing_for(
   Listing { id, space, is_own, standing, received_at: source.sent_at, sent }
 }
 
-spec fn is_own_part(part: Part, person_id: Str, deal: Deal) -> Bool {
-  (if part.bought is some(side) { deal.has_link(side.neighbor.id, person_id, side.price) })
-    and (if part.sold is some(side) { deal.has_link(person_id, side.neighbor.id, side.price) })
+spec fn shows(sent: Sent, pass: Pass, cost: Price, name_of: fn(Str) -> Text) -> Bool {
+  total = cost.units + sent.fee.units
+  sent.to.id == pass.recipient_id
+    and sent.to.name == name_of(pass.recipient_id)
+    and sent.commission == pass.commission
+    and sent.fee == (pass.commission?.fee(cost) else 0)
+    and if sent.price is some(price) { price.units == total } else { total > 99_999_999_999 }
+}
+
+// Whether this has the person's purchase and their sale, if they made one, and only their own fee.
+spec fn is_own_part(part: Part, person_id: Str, deal: Deal, name_of: fn(Str) -> Text) -> Bool {
+  has_purchase = if part.bought is some(side) {
+    deal.has_link(side.neighbor.id, person_id, side.price)
+      and side.neighbor.name == name_of(side.neighbor.id)
+  } else {
+    every link in deal.links { link.buyer_id != person_id }
+  }
+
+  has_sale = if part.sold is some(side) {
+    side.neighbor.name == name_of(side.neighbor.id) and any link in deal.links {
+      link.seller_id == person_id
+        and link.buyer_id == side.neighbor.id
+        and link.price == side.price
+        and link.fee == part.commission
+    }
+  } else {
+    part.commission == 0 and every link in deal.links { link.seller_id != person_id }
+  }
+
+  has_purchase and has_sale and part.made_at == deal.made_at
 }
 
 fn as_sent(pass: Pass, cost: Price, name: Str) -> Sent {
@@ -91,7 +148,7 @@ fn as_sent(pass: Pass, cost: Price, name: Str) -> Sent {
 }
 
 pub fn part_for(person_id: Str, deal: Deal, name_of: fn(Str) -> Text) -> Part {
-  claim is_own_part(result, person_id, deal)
+  claim is_own_part(result, person_id, deal, name_of)
 
   (purchase, sale) = (deal.purchase_by(person_id), deal.sale_by(person_id))
   Part {

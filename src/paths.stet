@@ -74,8 +74,26 @@ fn undercuts(prices: Prices, pass: Pass) -> Bool {
 
 // The pass that brings someone their best price. Of several, it's the one that was sent first.
 pub fn best_pass(prices: Prices, passes: [Pass], person_id: Str) -> Pass? {
+  claim if result is some(pass) { wins(pass, prices, passes, person_id) }
+
   best = try prices.get(person_id)
   passes.first_where(pass => pass.recipient_id == person_id and asking_price(prices, pass) == best)
+}
+
+// Whether this pass asks the person their best price, and no earlier one does.
+pub spec fn wins(pass: Pass, prices: Prices, passes: [Pass], person_id: Str) -> Bool {
+  any i in 0..passes.size {
+    passes[i] == pass
+      and asks_best(pass, prices, person_id)
+      and every j in 0..i { not asks_best(passes[j], prices, person_id) }
+  }
+}
+
+spec fn asks_best(pass: Pass, prices: Prices, person_id: Str) -> Bool {
+  pass.recipient_id == person_id
+    and prices.get(pass.sender_id) is some(cost)
+    and prices.get(person_id) is some(best)
+    and cost.units + pass.fee(cost).units == best.units
 }
 
 // ## No path is cheaper
