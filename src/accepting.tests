@@ -57,6 +57,22 @@ test "nobody accepts at a price or from a seller that they haven't been offered"
   })
 }
 
+test "a trader is asked again if only the seller has changed, and then owes the new one" {
+  play(() => {
+    (ann, bo, cy, di) = (arrives("ann"), arrives("bo"), arrives("cy"), arrives("di"))
+    id = ann.posts(1_000, [bo, cy])
+    bo.passes(id, :fixed(50), [di])
+    cy.passes(id, :percent(5), [di])
+    from_bo = di.quote(id)
+    bo.client.send(Server.offers.take_back(id, bo.id_of(di)))
+    expect di.is_asked(id) == "1050.00 from cy" and from_bo.price == 1_050
+    expect di.accepts(from_bo) fails e and e.code == "changed_elsewhere"
+
+    di.accepts(di.quote(id))
+    expect di.sees(id).standing is :dealt(part) and part.bought?.neighbor.name == "cy"
+  })
+}
+
 test "an offer can't be accepted once its boat has sailed" {
   play(() => {
     (ann, bo) = (arrives("ann"), arrives("bo"))

@@ -59,9 +59,13 @@ pub fn State.check_recipients(self, tx: Tx, recipient_ids: [Text]) {
 // ## Offers
 // A saved offer has the whole chain in it, so a query only gets one person's listing of it.
 
+// Only a claim can call this.
+pub spec fn State.saved_offer(self, id: Str) -> Offer? { inside(@offers.row(id)) }
+
 // To anyone who was never sent it, an offer looks like one that doesn't exist.
 fn State.offer_for(self, person_id: Str, id: Str) -> Offer {
   claim if succeeds { result.audience.has(person_id) }
+  claim if succeeds { identical(@saved_offer(id), some(result)) }
 
   if @offers.get(id) is some(stored)
       and stored.read(private_rows.read_as(id)) is some(saved)
@@ -76,8 +80,16 @@ fn State.offer_ids(self, person_id: Str, sailing_from: Moment) -> List<Text> {
   @offers.all_by(it => it.audience).under(person_id).from((person_id, sailing_from)).keys()
 }
 
+fn State.listing_of(self, person_id: Str, id: Str, now: Moment) -> Listing {
+  listing.listing_for(person_id, id, @offer_for(person_id, id), now, other => @profile(other).name)
+}
+
 pub fn State.listing(self, user: User, id: Str, now: Moment) -> Listing {
-  listing.listing_for(user.id, id, @offer_for(user.id, id), now, other => @profile(other).name)
+  @listing_of(user.id, id, now)
+}
+
+pub fn State.listing_to_decide(self, tx: Tx, id: Str) -> Listing {
+  @listing_of(tx.user_id, id, tx.now)
 }
 
 pub fn State.listings(self, user: User, sailing_from: Moment, now: Moment) -> List<Listing> {
@@ -112,6 +124,15 @@ pub fn State.add_offer(edit self, id: Str, take posted: Offer) {
 
 pub fn State.save_offer(edit self, id: Str, take changed: Offer) {
   @offers.put(id, Private(id, changed))
+}
+
+// Whether this offer has gone from open to sold to this trader, and no other has changed.
+pub spec fn State.has_only_sold(self, before: State, id: Str, trader_id: Str, now: Moment) -> Bool {
+  @offers.differs_only_at(before.offers, id)
+    and before.saved_offer(id) is some(was)
+    and (was.stage is :open and now < was.space.sails_at)
+    and was.deal_for(trader_id, now) is some(made)
+    and identical(@saved_offer(id), some(Offer { ..was, stage: :sold(made) }))
 }
 
 // For an account that's being disabled, so that no deal is made with someone who can't sign in.

@@ -28,6 +28,11 @@ pub fn links_to(prices: Prices, passes: [Pass], captain_id: Str, buyer_id: Str) 
     link.buyer_id != captain_id and is_as_offered(link, prices, passes)
   }
 
+  // Each person buys from the contact that their listing names.
+  claim every link in result {
+    paths.best_pass(prices, passes, link.buyer_id)?.sender_id == some(link.seller_id)
+  }
+
   if buyer_id == captain_id { return [] }
   pass = paths.best_pass(prices, passes, buyer_id) else panic("a pass gave them their price")
   cost = prices.get(pass.sender_id) else panic("a pass only gives a price if its sender has one")

@@ -55,11 +55,10 @@ pub fn listing_for(
       and best == some(quote.price)
       and offer.has_pass(quote.seller.id, person_id)
       and quote.seller.name == name_of(quote.seller.id)
-      and any pass in offer.passes {
-        paths.wins(pass, offer.prices(), offer.passes, person_id)
-          and pass.sender_id == quote.seller.id
-          and result.received_at == some(pass.sent_at)
-      }
+      and paths.best_pass(offer.prices(), offer.passes, person_id) is some(pass)
+      and paths.wins(pass, offer.prices(), offer.passes, person_id)
+      and pass.sender_id == quote.seller.id
+      and result.received_at == some(pass.sent_at)
   } else {
     result.received_at is none
   }

@@ -76,9 +76,28 @@ export mutation withdraw(edit db: State, edit tx: Tx, id: Text) {
 
 // `seen` comes from the browser, so it's only compared with what the user would be shown now. If
 // the offer is no longer open to them, `accept` says why.
-export mutation accept(user: User, edit db: State, edit tx: Tx, seen: Seen<Quote>) {
+export mutation accept(edit db: State, edit tx: Tx, seen: Seen<Quote>) {
+  // The trader pays the price that they saw, to the contact that they saw.
+  claim if succeeds {
+    db.saved_offer(seen.value.offer_id)?.stage is some(:sold(made))
+      and made.trader_price == seen.value.price
+      and made.links.last() is some(last)
+      and last.seller_id == seen.value.seller.id
+      and last.buyer_id == tx.user_id
+      and last.price == seen.value.price
+  }
+
+  // A quote that's still what they'd be shown is never refused.
+  claim if (old db).listing_to_decide(old tx, seen.value.offer_id) returns shown {
+    succeeds == (shown.standing == :offered(seen.value))
+  }
+
+  claim if succeeds {
+    db.has_only_sold(old db, seen.value.offer_id, tx.user_id, tx.now)
+  }
+
   id = seen.value.offer_id
-  if db.listing(user, id, tx.now).standing is :offered(quote) {
+  if db.listing_to_decide(tx, id).standing is :offered(quote) {
     seen.check_unchanged(quote, message: "The price or the seller has changed. Look again first.")
   }
 
