@@ -173,12 +173,20 @@ spec fn only_passes_differ(old_row: Private<Offer>?, new_row: Private<Offer>?) -
 // A person's own id is part of each key that's tried, so they can't reach another pair's.
 fn State.handover_for(self, person_id: Str, id: Str, neighbor_id: Str) -> Handover {
   claim if succeeds { result.includes(person_id) }
+  claim if succeeds {
+    identical(@handovers.row((id, result.seller_id, result.buyer_id)), some(Private(id, result)))
+  }
 
-  found =
-    @handovers.get((id, person_id, neighbor_id)) else @handovers.get((id, neighbor_id, person_id))
-  if found is some(stored)
+  is_seller = @handovers.has((id, person_id, neighbor_id))
+  (seller_id, buyer_id) = if is_seller {
+    (person_id, neighbor_id)
+  } else {
+    (neighbor_id, person_id)
+  }
+
+  if @handovers.get((id, seller_id, buyer_id)) is some(stored)
       and stored.read(private_rows.read_as(id)) is some(shared)
-      and shared.includes(person_id) {
+      and (shared.seller_id == seller_id and shared.buyer_id == buyer_id) {
     return shared
   }
 
@@ -200,6 +208,34 @@ pub fn State.sale_to_change(self, tx: Tx, id: Str, buyer_id: Str) -> Handover {
   }
 
   shared
+}
+
+// Gives each pair of neighbors in a new deal their handover.
+pub fn State.add_handovers(edit self, id: Str, made: Deal, trader_id: Str) {
+  claim identical(self, State { ..old self, handovers: @handovers })
+  claim @has_only_opened(old self, id, made.links)
+
+  spec before = self
+  for done, link in made.links {
+    invariant identical(self, State { ..before, handovers: @handovers })
+    invariant @has_only_opened(before, id, made.links[..done])
+
+    shared = Handover(link.seller_id, link.buyer_id, trader_id)
+    @handovers.insert((id, link.seller_id, link.buyer_id), Private(id, shared))
+  }
+}
+
+// Whether each of these links has a new, empty handover, and no other has changed.
+spec fn State.has_only_opened(self, before: State, id: Str, links: [Link]) -> Bool {
+  (every link in links {
+    @handovers.row((id, link.seller_id, link.buyer_id)) is not none
+  })
+    and every key: HandoverKey {
+      identical(@handovers.row(key), before.handovers.row(key))
+        or (before.handovers.row(key) is none
+          and key.0 == id
+          and is_new_handover(key, @handovers.row(key), links))
+    }
 }
 
 pub fn State.save_handover(edit self, id: Str, shared: Handover) {

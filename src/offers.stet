@@ -2,7 +2,6 @@
 import calls { Edit, Seen }
 import server/backend { Now, Tx, User }
 import ../share/money { Commission, Price }
-import ./handover { Handover }
 import ./listing { Listing, Quote }
 import ./offer { Offer, Space }
 import ./state { State }
@@ -92,6 +91,7 @@ export mutation accept(edit db: State, edit tx: Tx, seen: Seen<Quote>) {
     succeeds == (shown.standing == :offered(seen.value))
   }
 
+  // The rules in rules.stet are proved from this.
   claim if succeeds {
     db.has_only_sold(old db, seen.value.offer_id, tx.user_id, tx.now)
   }
@@ -104,7 +104,5 @@ export mutation accept(edit db: State, edit tx: Tx, seen: Seen<Quote>) {
   var changed = db.offer_to_change(tx, id)
   deal = changed.accept(tx.user_id, tx.now)
   db.save_offer(id, changed)
-  for link in deal.links {
-    db.save_handover(id, Handover(link.seller_id, link.buyer_id, trader_id: tx.user_id))
-  }
+  db.add_handovers(id, deal, trader_id: tx.user_id)
 }

@@ -141,20 +141,51 @@ fn State.may_add_passes(self, user_id: Str, was: Offer, offer: Offer) -> Bool {
 // ## Handovers
 
 fn handover_rules(before: State, after: State, edit tx: Tx) {
-  is_own = after.handovers.all_changes(before.handovers, (_, old_row, new_row) => {
-    shared = inside(new_row) else return false
-    was = inside(old_row) else return not shared.is_paid and shared.messages.is_empty()
-    may_change_handover(tx.user_id, was, shared)
+  are_neighbors = after.handovers.all_changes(before.handovers, (key, old_row, new_row) => {
+    if old_row is not none { return true }
+    some(:sold(deal)) = inside(after.offers.get(key.0))?.stage else return false
+    is_new_handover(key, new_row, deal.links)
   })
 
-  tx.guard_rule("neighbors speak for themselves, and the seller says what's paid", is_own)
+  kept_neighbors =
+    tx.keeps_rule("a handover begins empty, between neighbors in a deal", are_neighbors)
+  proved require kept_neighbors
+
+  // Without one, neither of the two could open their ledger.
+  have_handovers = after.offers.all_changes(before.offers, (id, _, new_row) => {
+    some(:sold(deal)) = inside(new_row)?.stage else return true
+    deal.links.all(link => after.handovers.has((id, link.seller_id, link.buyer_id)))
+  })
+
+  kept_all = tx.keeps_rule("each pair of neighbors in a deal gets a handover", have_handovers)
+  proved require kept_all
+
+  is_own = after.handovers.all_changes(before.handovers, (_, old_row, new_row) => {
+    was = inside(old_row) else return true
+    shared = inside(new_row) else return false
+    new_row?.owner == old_row?.owner and may_change_handover(tx.user_id, was, shared)
+  })
+
+  kept_own =
+    tx.keeps_rule("neighbors speak for themselves, and the seller says what's paid", is_own)
+  proved require kept_own
+}
+
+fn is_new_handover(key: HandoverKey, row: Private<Handover>?, links: [Link]) -> Bool {
+  (id, seller_id, buyer_id) = key
+  shared = inside(row) else return false
+  (row?.owner == id and shared.seller_id == seller_id and shared.buyer_id == buyer_id)
+    and links.any(link => link.seller_id == seller_id and link.buyer_id == buyer_id)
+    and (not shared.is_paid and shared.messages.is_empty())
+    and shared.news_for.all(person_id => person_id == seller_id or person_id == buyer_id)
 }
 
 fn may_change_handover(user_id: Str, was: Handover, shared: Handover) -> Bool {
   count = was.messages.size
-  was.includes(user_id)
+  (user_id == was.seller_id or user_id == was.buyer_id)
     and (shared.seller_id == was.seller_id and shared.buyer_id == was.buyer_id)
     and (shared.is_paid == was.is_paid or user_id == was.seller_id)
     and (shared.messages.size >= count and shared.messages[..count] == was.messages)
     and shared.messages[count..].all(message => message.author_id == user_id)
+    and shared.news_for.all(id => was.news_for.has(id) or id == was.seller_id or id == was.buyer_id)
 }

@@ -11,6 +11,7 @@ import server/members
 import server/private_rows { Private }
 import server/saved_state { Tx }
 import server/store
+import ./deal { Deal, Link }
 import ./handover { Handover }
 import ./listing { Listing, Part }
 import ./offer { Offer, Space }

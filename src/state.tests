@@ -14,7 +14,7 @@ fn sample_state() -> State {
   for (one, other) in [("ann", "cy"), ("cy", "di"), ("di", "bo")] { connect(edit db, one, other) }
   db.add_offer("open", sample_offer())
   db.add_offer("withdrawn", Offer { ..sample_offer(), stage: :withdrawn })
-  db.add_offer("sold", sold_to("di"))
+  save_sale(edit db, "sold", sold_to("di"))
   db.save_handover("sold", sample_handover())
   db
 }
@@ -31,6 +31,16 @@ fn sold_to(trader_id: Str) -> Offer {
   var sold = sample_offer()
   sold.stage = :sold(sold.deal_for(trader_id, start) else panic("it reaches them"))
   sold
+}
+
+// Saves a sold offer along with its handovers, as accepting does.
+fn save_sale(edit db: State, id: Str, sold: Offer) {
+  :sold(deal) = sold.stage else panic("it's sold")
+  db.save_offer(id, sold)
+  for link in deal.links {
+    if db.handovers.has((id, link.seller_id, link.buyer_id)) { continue }
+    db.save_handover(id, Handover(link.seller_id, link.buyer_id, trader_id: "di"))
+  }
 }
 
 fn sample_handover() -> Handover {
@@ -104,7 +114,7 @@ test "your contacts have you as a contact" {
 test "no offer is removed, and one that's closed never changes" {
   expect not is_allowed("ann", db => db.offers.remove(each("open", "withdrawn")))
   expect not is_allowed("ann", db => db.save_offer(each("withdrawn", "sold"), sample_offer()))
-  expect not is_allowed("cy", db => db.save_offer(each("withdrawn", "sold"), sold_to("cy")))
+  expect not is_allowed("cy", db => save_sale(edit db, each("withdrawn", "sold"), sold_to("cy")))
 }
 
 test "only its captain posts, prices or withdraws an offer" {
@@ -132,16 +142,57 @@ test "nobody changes another's commission, or cuts them out" {
 }
 
 test "you accept for yourself, at your best price, before it sails" {
-  expect is_allowed("di", db => db.save_offer("open", sold_to("di")))
-  expect not is_allowed(each("ann", "bo", "cy"), db => db.save_offer("open", sold_to("di")))
+  expect is_allowed("di", db => save_sale(edit db, "open", sold_to("di")))
+  expect not is_allowed(each("ann", "bo", "cy"), db => save_sale(edit db, "open", sold_to("di")))
 
   cheaper = Offer { ..sample_offer(), price: 900 }.deal_for("di", start) else panic("it reaches Di")
-  expect not may_change("di", changed => { changed.stage = :sold(cheaper) })
+  too_cheap = Offer { ..sample_offer(), stage: :sold(cheaper) }
+  expect not is_allowed("di", db => save_sale(edit db, "open", too_cheap))
 
   sailing = start + 24h
   late = sample_offer().deal_for("di", sailing) else panic("it reaches Di")
   too_late = Offer { ..sample_offer(), stage: :sold(late) }
-  expect not is_allowed("di", now: sailing, db => db.save_offer("open", too_late))
+  expect not is_allowed("di", now: sailing, db => save_sale(edit db, "open", too_late))
+}
+
+test "a handover begins empty, between neighbors in a deal" {
+  user_id = each("ann", "bo", "di")
+  for (id, seller_id, buyer_id) in [
+    ("sold", "ann", "di"),  // They're in the deal, but aren't neighbors.
+    ("sold", "di", "cy"),   // The buyer would be the one to mark the payment.
+    ("sold", "di", "bo"),
+    ("open", "cy", "di"),
+    ("no such offer", "cy", "di"),
+  ] {
+    shared = Handover(seller_id, buyer_id, trader_id: "di")
+    expect not is_allowed(user_id, db => db.save_handover(id, shared))
+  }
+}
+
+// Returns whether Di may accept the open offer, and save this row as her handover with Cy.
+fn may_begin(owner: Str, shared: Handover) -> Bool {
+  is_allowed("di", db => {
+    save_sale(edit db, "open", sold_to("di"))
+    db.handovers.put(("open", "cy", "di"), Private(owner, shared))
+  })
+}
+
+test "a trader can't slip anything into a new handover" {
+  empty = Handover("cy", "di", trader_id: "di")
+  expect may_begin("open", empty) and not may_begin("sold", empty)
+  expect not may_begin("open", Handover { ..empty, is_paid: true })
+  expect not may_begin("open", Handover { ..empty, seller_id: "ann" })
+  expect not may_begin("open", Handover { ..empty, buyer_id: "bo" })
+  expect not may_begin("open", Handover { ..empty, news_for: Set.of([Text("bo")]) })
+  expect not may_begin("open", sample_handover())
+}
+
+test "each pair of neighbors in a deal gets a handover" {
+  (seller_id, buyer_id) = each(("ann", "cy"), ("cy", "di"))
+  expect not is_allowed("di", db => {
+    save_sale(edit db, "open", sold_to("di"))
+    db.handovers.remove(("open", seller_id, buyer_id))
+  })
 }
 
 test "neighbors speak for themselves, and the seller says what's paid" {
@@ -156,4 +207,18 @@ test "neighbors speak for themselves, and the seller says what's paid" {
   erased = Handover { ..sample_handover(), messages: [] }
   expect not is_allowed(user_id, db => db.save_handover("sold", erased))
   expect not is_allowed(user_id, db => db.save_handover("open", paid))
+}
+
+test "neither neighbor can remove a handover, hide it, or bring someone else into it" {
+  user_id = each("cy", "di")
+  key: HandoverKey = ("sold", "cy", "di")
+  expect not is_allowed(user_id, db => db.handovers.remove(key))
+  expect not is_allowed(user_id, db => db.handovers.put(key, Private("open", sample_handover())))
+  for changed in [
+    Handover { ..sample_handover(), seller_id: "ann" },
+    Handover { ..sample_handover(), buyer_id: "bo" },
+    Handover { ..sample_handover(), news_for: Set.of([Text("bo")]) },
+  ] {
+    expect not is_allowed(user_id, db => db.handovers.put(key, Private("sold", changed)))
+  }
 }
