@@ -122,6 +122,23 @@ fn pass_rules(before: State, after: State, edit tx: Tx) {
   })
 
   tx.guard_rule("nobody changes another's commission, or cuts them out", may_drop)
+
+  // The order of the passes decides a tie, so a new one goes at the end, and no other moves.
+  in_order = after.offers.all_changes(before.offers, (_, old_row, new_row) => {
+    (some(was), some(offer)) = (inside(old_row), inside(new_row)) else return true
+    keeps_order(was.passes, offer.passes)
+  })
+
+  tx.guard_rule("an offer's passes stay in the order that they were sent", in_order)
+
+  // A row can only be opened under its own id, and only by its audience.
+  stays_listed = after.offers.all_changes(before.offers, (id, old_row, new_row) => {
+    offer = inside(new_row) else return true
+    was = inside(old_row) else Offer(tx.user_id, offer.space, offer.price)
+    new_row?.owner == id and keeps_audience(was, offer)
+  })
+
+  tx.guard_rule("an offer is shown to just those that it was ever sent to", stays_listed)
 }
 
 // The passes of one offer that the other lacks.
@@ -132,10 +149,29 @@ fn passes_missing(of: Offer, from: Offer) -> List<Pass> {
 
 fn State.may_add_passes(self, user_id: Str, was: Offer, offer: Offer) -> Bool {
   added = passes_missing(of: offer, from: was)
-  newcomers = offer.audience.keys().filter(id => not was.audience.has(id))
   (added.is_empty() or was.prices().has(user_id))
     and added.all(pass => pass.sender_id == user_id and @contacts.has((user_id, pass.recipient_id)))
-    and newcomers.all(id => added.any(pass => pass.recipient_id == id))
+}
+
+// All of a pass but its commission, which may change without costing it its place.
+data Place { sender_id: Text, recipient_id: Text, sent_at: Moment }
+
+fn place_of(pass: Pass) -> Place {
+  Place { sender_id: pass.sender_id, recipient_id: pass.recipient_id, sent_at: pass.sent_at }
+}
+
+// Whether the passes that are left come first, in the order that they had.
+fn keeps_order(earlier: [Pass], passes: [Pass]) -> Bool {
+  present = Set.of(passes.map(place_of))
+  left = earlier.filter(pass => present.has(place_of(pass)))
+  left.size <= passes.size and passes[..left.size].map(place_of) == left.map(place_of)
+}
+
+fn keeps_audience(was: Offer, offer: Offer) -> Bool {
+  recipients = Set.of(passes_missing(of: offer, from: was).map(pass => copy pass.recipient_id))
+  was.audience.all(id => offer.audience.has(id))
+    and recipients.all(id => offer.audience.has(id))
+    and offer.audience.all(id => was.audience.has(id) or recipients.has(id))
 }
 
 // ## Handovers

@@ -131,7 +131,6 @@ test "you only send an offer that has reached you, to contacts" {
   expect not may_change("cy", changed => force_pass(edit changed, "di", "bo"))
   expect not may_change("cy", changed => force_pass(edit changed, "cy", "bo"))
   expect not may_change("bo", changed => force_pass(edit changed, "bo", "di"))
-  expect not may_change("bo", changed => { changed.audience.add("bo") })
 }
 
 test "nobody changes another's commission, or cuts them out" {
@@ -139,6 +138,35 @@ test "nobody changes another's commission, or cuts them out" {
   expect may_change(user_id, changed => { changed.passes[1].commission = :fixed(1) })
     == (user_id == "cy")
   expect may_change(user_id, changed => changed.passes.truncate(1)) == (user_id == "cy")
+}
+
+test "an offer's passes stay in the order that they were sent" {
+  expect not may_change(each("ann", "cy", "di"), changed => changed.passes.swap(0, 1))
+  expect not may_change("ann", changed => { changed.passes[0].sent_at = start - 1h })
+
+  // Di's new pass may go at the end, and nowhere else.
+  at = each(0, 1, 2)
+  expect (at == 2) == may_change("di", changed => {
+    force_pass(edit changed, "di", "bo")
+    newest = changed.passes.remove(2)
+    changed.passes.insert(at, newest)
+  })
+
+  expect may_change("ann", changed => { _ = changed.passes.remove(0) })
+}
+
+test "an offer is shown to just those that it was ever sent to" {
+  user_id = each("ann", "bo", "cy")
+  expect not may_change(user_id, changed => { changed.audience.add("bo") })
+  expect not may_change(user_id, changed => { _ = changed.audience.swap_remove(each("ann", "di")) })
+  expect not is_allowed(user_id, db => db.offers.put("open", Private("sold", sample_offer())))
+  expect not may_change("di", changed => {
+    force_pass(edit changed, "di", "bo")
+    _ = changed.audience.swap_remove("bo")
+  })
+
+  unseen = Offer { ..Offer("ann", sample_offer().space, 900), audience: Set() }
+  expect not is_allowed("ann", db => db.add_offer("new", unseen))
 }
 
 test "you accept for yourself, at your best price, before it sails" {
