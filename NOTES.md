@@ -7,6 +7,7 @@ The brief is silent on these. Each says what the app does today.
 - **Which coin?** Dirhams, of 100 fils. The currency is named once, in share/money.stet.
 - **Who wins a tie for the best price?** The contact who sent the offer to that person first.
 - **How does a trader find the boat, if they can't be shown the captain?** Neighbors in a deal write to each other, and pass on what they choose to. An offer has no field for the boat's name. The app can't stop someone from typing a name in a description or a message.
+- **May staff also trade?** They may. But staff see who has been disabled, so an offer that ended on their board just then would show who was in its chain. So disabling anyone takes back every open offer that was sent to staff. One of them who also trades from a member's account, or compares notes with a member, could still tell. Only leaving a disabled person's offers open would stop that, and deals would then be made with someone who can't sign in.
 - **Can part of the space be taken?** No. An offer is taken whole, and a captain who wants to split a hold posts several.
 
 ## Rules that always hold
@@ -44,7 +45,7 @@ Anyone who has joined can be the captain of one offer, a broker of another and t
 - Sending an offer to the same contact again replaces the commission, and keeps its place in a tie.
 - An offer can't be passed back to the contact who is offering it to you. Passing it to anyone else who has it, even the captain, looks like any other pass, since a refusal would give them away.
 - Someone whose last path is taken back sees "Withdrawn", just as if the captain had withdrawn it. If it reaches them again, what they had passed on is live again too.
-- Removing a contact takes back the open offers between the two, both ways. Their deals stay. Disabling an account takes back all that it has sent.
+- Removing a contact takes back the open offers between the two, both ways. Their deals stay. Disabling an account takes back all that it has sent, and every open offer that was sent to staff or an admin, whoever was disabled. Those can be sent again.
 - No price can be over 999,999,999.99, and a path that would cost more isn't offered. A commission is at least one coin, and a percentage at most 100.
 - A boat has to sail within a year. An offer stays listed until a week after its sailing time, and a deal for good.
 - Each person can write 200 messages to a neighbor in one deal.

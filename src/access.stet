@@ -41,7 +41,7 @@ pub fn State.accept_request(edit self, tx: Tx, asker_id: Str) {
 pub fn State.remove_contact(edit self, tx: Tx, contact_id: Str) {
   @contacts.remove((tx.user_id, contact_id))
   @contacts.remove((contact_id, tx.user_id))
-  @drop_passes(tx.user_id, tx.now, pass => {
+  @drop_passes([copy tx.user_id], tx.now, pass => {
     pass.is_between(tx.user_id, contact_id) or pass.is_between(contact_id, tx.user_id)
   })
 }
@@ -136,14 +136,22 @@ pub spec fn State.has_only_sold(self, before: State, id: Str, trader_id: Str, no
 }
 
 // For an account that's being disabled, so that no deal is made with someone who can't sign in.
-// Staff learn nothing by it.
+// Staff are shown who has been disabled, so an offer that then ended or changed on their own board
+// would tell them that this person was in its chain. So all that was sent to staff goes too.
 pub fn State.take_back_all(edit self, _staff: Staff, tx: Tx, person_id: Str) {
-  @drop_passes(person_id, tx.now, pass => pass.sender_id == person_id)
+  staff = tx.members.list().items.filter(member => member.role >= Role.staff.rank())
+  @drop_passes([Text(person_id)] + staff.map(member => copy member.id), tx.now, pass => {
+    is_disabled(tx, pass.sender_id) or is_on_staff(tx, pass.recipient_id)
+  })
 }
 
-// Removes these passes from each open offer that this person has.
-fn State.drop_passes(edit self, person_id: Str, now: Moment, is_dropped: fn(Pass) -> Bool) {
-  for id in @offer_ids(person_id, sailing_from: now) { @drop_passes_of(person_id, id, is_dropped) }
+// Removes these passes from each open offer that one of these people has.
+fn State.drop_passes(edit self, person_ids: [Text], now: Moment, is_dropped: fn(Pass) -> Bool) {
+  for person_id in person_ids {
+    for id in @offer_ids(person_id, sailing_from: now) {
+      @drop_passes_of(person_id, id, is_dropped)
+    }
+  }
 }
 
 fn State.drop_passes_of(edit self, person_id: Str, id: Str, is_dropped: fn(Pass) -> Bool) {

@@ -9,6 +9,7 @@ import ./contacts
 import ./handovers
 import ./main { play }
 import ./offers
+import ./people { invited }
 import ./wharf { Hand, address_of, arrives, introduce, space_to }
 
 with scenarios
@@ -122,6 +123,37 @@ test "a broker's other contacts, and the admin, can't tell whom they know or wha
       introduce(bo, cy)
       bo.client.post_call(Server.offers.post(space_to("Sur"), 1_000, [bo.id_of(cy)]))
     })
+  })
+}
+
+test "staff can't find out who is behind their broker by disabling people" {
+  set_time_limit(5m)
+  two_worlds.run(play, worlds => {
+    (ann, bo, cy) = (arrives("ann"), arrives("bo"), arrives("cy"))
+    admin = Hand { name: "Harbor master", client: signed_in("admin") }
+    clerk = Hand { name: "clerk", client: invited("clerk", :staff).0 }
+    admin.client.send(Server.contacts.ask(address_of("bo")))
+    bo.client.send(Server.contacts.ask(address_of("admin")))
+    id = ann.posts(1_000, [cy])
+    for contact in [ann, cy, clerk] { introduce(contact, bo) }
+
+    // Either way Bo asks 1,100, and the secret is whether he has it from Cy.
+    staff_ids = [bo.id_of(admin), bo.id_of(clerk)]
+    _ = worlds.secretly_either(
+      owner: bo.client,
+      outsiders: [admin.client, clerk.client],
+      () => {
+        _ = sending(cy, id, :fixed(10), bo)
+        bo.client.post_call(Server.offers.send(id, :fixed(90), staff_ids))
+      },
+      () => {
+        _ = sending(ann, id, none, bo)
+        bo.client.post_call(Server.offers.send(id, :fixed(100), staff_ids))
+      },
+    )
+
+    expect [admin, clerk].all(it => it.is_asked(id) == "1100.00 from bo")
+    admin.client.send(Server.people.set_disabled(bo.id_of(cy), true))
   })
 }
 

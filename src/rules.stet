@@ -34,6 +34,12 @@ pub State is saved_state.Stored {
 
 fn is_staff(tx: Tx) -> Bool { tx.role >= Role.staff.rank() }
 
+fn is_disabled(tx: Tx, person_id: Str) -> Bool { tx.members.get(person_id)?.disabled == true }
+
+fn is_on_staff(tx: Tx, person_id: Str) -> Bool {
+  tx.members.get(person_id) is some(member) and member.role >= Role.staff.rank()
+}
+
 // The rules judge every row, whoever shares it.
 fn inside<T: Copy + Owned>(row: Private<T>?) -> T? {
   stored = try row
@@ -112,12 +118,14 @@ fn pass_rules(before: State, after: State, edit tx: Tx) {
 
   tx.guard_rule("you only send an offer that has reached you, to contacts", may_add)
 
-  // A pass also goes when its two people stop being contacts, or staff disable its sender.
+  // A pass also goes when its two people stop being contacts. When staff disable someone, so do
+  // those that are from that person or to staff.
   may_drop = after.offers.all_changes(before.offers, (_, old_row, new_row) => {
     (some(was), some(offer)) = (inside(old_row), inside(new_row)) else return true
     passes_missing(of: was, from: offer).all(pass => {
       have_parted = not after.contacts.has((pass.sender_id, pass.recipient_id))
-      pass.sender_id == tx.user_id or have_parted or is_staff(tx)
+      may_lapse = is_disabled(tx, pass.sender_id) or is_on_staff(tx, pass.recipient_id)
+      pass.sender_id == tx.user_id or have_parted or (is_staff(tx) and may_lapse)
     })
   })
 

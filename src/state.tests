@@ -138,6 +138,7 @@ test "nobody changes another's commission, or cuts them out" {
   expect may_change(user_id, changed => { changed.passes[1].commission = :fixed(1) })
     == (user_id == "cy")
   expect may_change(user_id, changed => changed.passes.truncate(1)) == (user_id == "cy")
+  expect not may_change("bo", each(Role.staff, :admin), changed => changed.passes.truncate(1))
 }
 
 test "an offer's passes stay in the order that they were sent" {

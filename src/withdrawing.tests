@@ -6,9 +6,9 @@ import server/scenarios { becomes_true }
 import ./account { signed_in }
 import ./main { play }
 import ./offers
-import ./wharf { arrives, introduce }
+import ./wharf { Hand, arrives, introduce }
 import ./contacts
-import ./people
+import ./people { invited }
 
 with scenarios
 
@@ -137,6 +137,22 @@ test "no deal is made through someone whose account has been disabled" {
     for quote in quotes {
       expect cy.accepts(quote) fails e and e.message == "This offer has been withdrawn."
     }
+  })
+}
+
+test "disabling someone takes back what was sent to staff, and leaves the rest of the wharf alone" {
+  play(() => {
+    (ann, bo, cy) = (arrives("ann"), arrives("bo"), arrives("cy"))
+    (clerk, (_, leaver_id)) =
+      (Hand { name: "clerk", client: invited("clerk", :staff).0 }, invited("di"))
+    (anns, clerks) = (ann.posts(1_000, [bo]), clerk.posts(500, [cy]))
+    bo.passes(anns, :fixed(50), [cy, clerk])
+    signed_in("admin").send(Server.people.set_disabled(leaver_id, true))
+    expect clerk.sees(anns).standing == :gone(:withdrawn)
+    expect cy.is_asked(anns) == "1050.00 from bo" and cy.is_asked(clerks) == "500.00 from clerk"
+
+    bo.passes(anns, :fixed(50), [clerk])
+    clerk.accepts(clerk.quote(anns))
   })
 }
 

@@ -12,7 +12,10 @@ view PeopleScreen() at "/people" in Shell {
   <title>"People"</title>
   <hgroup>
     <h1>"People"</h1>
-    <p>"Disabling someone also takes back every open offer that they've sent."</p>
+    <p>
+      "Disabling someone also takes back every open offer that they've sent. "
+      "So that it can't show who is in a chain, it takes back those that were sent to staff too."
+    </p>
   </hgroup>
   <ul class="list">
     for person in @everyone { <PersonRow person={person} is_admin={@is_admin}/> }
