@@ -41,12 +41,16 @@ pub fn State.accept_request(edit self, tx: Tx, asker_id: Str) {
 pub fn State.remove_contact(edit self, tx: Tx, contact_id: Str) {
   @contacts.remove((tx.user_id, contact_id))
   @contacts.remove((contact_id, tx.user_id))
-  @drop_passes([copy tx.user_id], tx.now, pass => {
-    pass.is_between(tx.user_id, contact_id) or pass.is_between(contact_id, tx.user_id)
+  @drop_passes([copy tx.user_id], tx.now, (from, to) => {
+    (from == tx.user_id and to == contact_id) or (from == contact_id and to == tx.user_id)
   })
 }
 
 pub fn State.check_recipients(self, tx: Tx, recipient_ids: [Text]) {
+  claim if succeeds {
+    every id in recipient_ids { @contacts.row((tx.user_id, id)) is not none }
+  }
+
   if recipient_ids.is_empty() {
     fail calls.invalid("Choose at least one contact.", field: "to")
   }
@@ -140,40 +144,63 @@ pub spec fn State.has_only_sold(self, before: State, id: Str, trader_id: Str, no
 // would tell them that this person was in its chain. So all that was sent to staff goes too.
 pub fn State.take_back_all(edit self, _staff: Staff, tx: Tx, person_id: Str) {
   staff = tx.members.list().items.filter(member => member.role >= Role.staff.rank())
-  @drop_passes([Text(person_id)] + staff.map(member => copy member.id), tx.now, pass => {
-    is_disabled(tx, pass.sender_id) or is_on_staff(tx, pass.recipient_id)
+  @drop_passes([Text(person_id)] + staff.map(member => copy member.id), tx.now, (from, to) => {
+    is_disabled(tx, from) or is_on_staff(tx, to)
   })
 }
 
 // Removes these passes from each open offer that one of these people has.
-fn State.drop_passes(edit self, person_ids: [Text], now: Moment, is_dropped: fn(Pass) -> Bool) {
+fn State.drop_passes(edit self, person_ids: [Text], now: Moment, is_dropped: fn(Str, Str) -> Bool) {
+  claim identical(self, State { ..old self, offers: @offers })
+  claim @has_only_dropped(old self, is_dropped)
+
+  spec before = self
   for person_id in person_ids {
+    invariant identical(self, State { ..before, offers: @offers })
+    invariant @has_only_dropped(before, is_dropped)
+
     for id in @offer_ids(person_id, sailing_from: now) {
+      invariant identical(self, State { ..before, offers: @offers })
+      invariant @has_only_dropped(before, is_dropped)
+
       @drop_passes_of(person_id, id, is_dropped)
     }
   }
 }
 
-fn State.drop_passes_of(edit self, person_id: Str, id: Str, is_dropped: fn(Pass) -> Bool) {
+fn State.drop_passes_of(edit self, person_id: Str, id: Str, is_dropped: fn(Str, Str) -> Bool) {
+  claim identical(self, State { ..old self, offers: @offers })
   claim @offers.differs_only_at(old @offers, id)
-  claim only_passes_differ((old @offers).row(id), @offers.row(id))
+  claim only_lost_passes(id, (old @offers).row(id), @offers.row(id), is_dropped)
+  claim if (old self).saved_offer(id) is some(was) and was.has_none(is_dropped) {
+    identical((old @offers).row(id), @offers.row(id))
+  }
 
   var changed = @offer_for(person_id, id)
   if changed.stage is not :open { return }
-  changed.passes.retain(pass => not is_dropped(pass))
+  changed.drop_passes(is_dropped)
   @save_offer(id, changed)
 }
 
-// This lets the prover follow the rules about offers through the loop in `drop_passes`.
-spec fn only_passes_differ(old_row: Private<Offer>?, new_row: Private<Offer>?) -> Bool {
+// These let the prover follow the rules about offers through the loops in `drop_passes`.
+pub spec fn State.has_only_dropped(self, before: State, is_dropped: fn(Str, Str) -> Bool) -> Bool {
+  every id: Text {
+    only_lost_passes(id, before.offers.row(id), @offers.row(id), is_dropped)
+  }
+}
+
+spec fn only_lost_passes(
+  id: Str,
+  old_row: Private<Offer>?,
+  new_row: Private<Offer>?,
+  is_dropped: fn(Str, Str) -> Bool,
+) -> Bool {
   identical(old_row, new_row)
     or (inside(old_row) is some(was)
-      and inside(new_row) is some(offer)
       and was.stage is :open
-      and offer.stage is :open
-      and offer.captain_id == was.captain_id
-      and offer.space == was.space
-      and offer.price == was.price)
+      and new_row?.owner == id
+      and inside(new_row) is some(offer)
+      and offer.is_left_of(was, is_dropped))
 }
 
 // ## Handovers

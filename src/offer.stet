@@ -3,6 +3,7 @@
 import calls
 import ../share/money { Commission, Price }
 import ./deal { Deal }
+import ./pass_order
 import ./paths { Pass, Prices }
 
 // A form shows the message that follows each `where`.
@@ -72,6 +73,13 @@ pub fn Offer.send(
   commission: Commission?,
   now: Moment,
 ) {
+  claim if succeeds {
+    old @stage is :open
+      and (old self).prices().has(sender_id)
+      and @is_sent_on(old self, sender_id, recipient_ids, commission)
+  }
+
+  spec was = self
   prices = @prices()
   @check_open_to(prices, sender_id, now)
   @check_commission(prices, sender_id, commission)
@@ -83,9 +91,44 @@ pub fn Offer.send(
     )
   }
 
-  for recipient_id in recipient_ids {
+  for done, recipient_id in recipient_ids {
+    invariant @is_sent_on(was, sender_id, recipient_ids[..done], commission)
+
     @add_pass(Pass { sender_id, recipient_id, commission, sent_at: now })
   }
+}
+
+// Whether each of these people now has it from the sender, at this commission, and that's all.
+pub spec fn Offer.is_sent_on(
+  self,
+  was: Offer,
+  sender_id: Str,
+  recipient_ids: [Text],
+  commission: Commission?,
+) -> Bool {
+  @has_terms_of(was)
+    and pass_order.is_extended(was.passes, @passes)
+    and (every i, pass in @passes {
+      (i < was.passes.size and pass == was.passes[i])
+        or (pass.sender_id == sender_id
+          and recipient_ids.has(pass.recipient_id)
+          and pass.commission == commission)
+    })
+    and (every id in recipient_ids {
+      any pass in @passes {
+        pass.is_between(sender_id, id) and pass.commission == commission
+      }
+    })
+    and every id: Text {
+      @audience.has(id) == (was.audience.has(id) or recipient_ids.has(id))
+    }
+}
+
+spec fn Offer.has_terms_of(self, was: Offer) -> Bool {
+  @captain_id == was.captain_id
+    and @space == was.space
+    and @price == was.price
+    and @stage == was.stage
 }
 
 fn Offer.check_commission(self, prices: Prices, sender_id: Str, commission: Commission?) {
@@ -113,8 +156,38 @@ fn Offer.add_pass(edit self, pass: Pass) {
 
 // Whoever is then left with no path to the captain can no longer accept.
 pub fn Offer.take_back(edit self, sender_id: Str, recipient_id: Str, now: Moment) {
+  claim if succeeds {
+    old @stage is :open
+      and @is_left_of(old self, (from, to) => from == sender_id and to == recipient_id)
+  }
+
   @check_open_to(@prices(), sender_id, now)
-  @passes.retain(pass => not pass.is_between(sender_id, recipient_id))
+  @drop_passes((from, to) => from == sender_id and to == recipient_id)
+}
+
+// `is_dropped` is given the ids of each pass's sender and recipient.
+pub fn Offer.drop_passes(edit self, is_dropped: fn(Str, Str) -> Bool) {
+  claim @is_left_of(old self, is_dropped)
+  claim if (old self).has_none(is_dropped) { identical(self, old self) }
+
+  proof pass_order.dropping_thins(@passes, is_dropped)
+  @passes.retain(pass => not is_dropped(pass.sender_id, pass.recipient_id))
+}
+
+pub spec fn Offer.has_none(self, is_dropped: fn(Str, Str) -> Bool) -> Bool {
+  every pass in @passes { not is_dropped(pass.sender_id, pass.recipient_id) }
+}
+
+// Whether just these passes have gone, and that's all.
+pub spec fn Offer.is_left_of(self, was: Offer, is_dropped: fn(Str, Str) -> Bool) -> Bool {
+  @has_terms_of(was)
+    and identical(@audience, was.audience)
+    and @has_none(is_dropped)
+    and (every pass in @passes { was.passes.has(pass) })
+    and (every pass in was.passes {
+      @passes.has(pass) or is_dropped(pass.sender_id, pass.recipient_id)
+    })
+    and pass_order.is_thinned(was.passes, @passes)
 }
 
 pub fn Offer.set_price(edit self, price: Price, now: Moment) {

@@ -25,6 +25,11 @@ export mutation post(
   price: Price,
   to: List<Text>,
 ) -> Text {
+  claim if succeeds {
+    db.saved_offer(result) is some(saved)
+      and saved.is_sent_on(Offer(tx.user_id, space, price), tx.user_id, to, none)
+  }
+
   if not (tx.now < space.sails_at < tx.now + year) {
     fail calls.invalid("Choose a time that's still to come, within a year.", field: "sails_at")
   }
@@ -47,6 +52,12 @@ export mutation send(
   commission: Commission?,
   to: List<Text>,
 ) {
+  claim if succeeds {
+    (old db).saved_offer(id) is some(was)
+      and db.saved_offer(id) is some(saved)
+      and saved.is_sent_on(was, tx.user_id, to, commission)
+  }
+
   var changed = db.offer_to_change(tx, id)
   db.check_recipients(tx, to)
   changed.send(tx.user_id, to, commission, tx.now)
@@ -54,6 +65,10 @@ export mutation send(
 }
 
 export mutation take_back(edit db: State, edit tx: Tx, id: Text, contact_id: Text) {
+  claim if succeeds {
+    db.has_only_dropped(old db, (from, to) => from == tx.user_id and to == contact_id)
+  }
+
   var changed = db.offer_to_change(tx, id)
   changed.take_back(tx.user_id, contact_id, tx.now)
   db.save_offer(id, changed)

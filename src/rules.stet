@@ -7,7 +7,7 @@ pub State is saved_state.Stored {
   keeps_jobs = true
   staff_role = Role.staff.rank()  // The lowest rank for an export that takes `Staff`.
 
-  // Each `keeps_rule` is also proved for every mutation, including any that's added later.
+  // Each rule is also proved for every mutation, including any that's added later.
   fn rules(before: State, after: State, edit tx: Tx) {
     // A new table won't compile until it's listed here.
     State { profiles, contacts: _, requests: _, offers: _, handovers: _ } = after
@@ -116,28 +116,33 @@ fn pass_rules(before: State, after: State, edit tx: Tx) {
     before.may_add_passes(tx.user_id, was, offer)
   })
 
-  tx.guard_rule("you only send an offer that has reached you, to contacts", may_add)
+  kept_add = tx.keeps_rule("you only send an offer that has reached you, to contacts", may_add)
+  proved require kept_add
 
   // A pass also goes when its two people stop being contacts. When staff disable someone, so do
   // those that are from that person or to staff.
   may_drop = after.offers.all_changes(before.offers, (_, old_row, new_row) => {
     (some(was), some(offer)) = (inside(old_row), inside(new_row)) else return true
-    passes_missing(of: was, from: offer).all(pass => {
+    left = Set.of(offer.passes)
+    was.passes.all(pass => {
+      if left.has(pass) { return true }
       have_parted = not after.contacts.has((pass.sender_id, pass.recipient_id))
       may_lapse = is_disabled(tx, pass.sender_id) or is_on_staff(tx, pass.recipient_id)
       pass.sender_id == tx.user_id or have_parted or (is_staff(tx) and may_lapse)
     })
   })
 
-  tx.guard_rule("nobody changes another's commission, or cuts them out", may_drop)
+  kept_drop = tx.keeps_rule("nobody changes another's commission, or cuts them out", may_drop)
+  proved require kept_drop
 
   // The order of the passes decides a tie, so a new one goes at the end, and no other moves.
   in_order = after.offers.all_changes(before.offers, (_, old_row, new_row) => {
     (some(was), some(offer)) = (inside(old_row), inside(new_row)) else return true
-    keeps_order(was.passes, offer.passes)
+    pass_order.is_kept(was.passes, offer.passes)
   })
 
-  tx.guard_rule("an offer's passes stay in the order that they were sent", in_order)
+  kept_order = tx.keeps_rule("an offer's passes stay in the order that they were sent", in_order)
+  proved require kept_order
 
   // A row can only be opened under its own id, and only by its audience.
   stays_listed = after.offers.all_changes(before.offers, (id, old_row, new_row) => {
@@ -146,40 +151,46 @@ fn pass_rules(before: State, after: State, edit tx: Tx) {
     new_row?.owner == id and keeps_audience(was, offer)
   })
 
-  tx.guard_rule("an offer is shown to just those that it was ever sent to", stays_listed)
-}
-
-// The passes of one offer that the other lacks.
-fn passes_missing(of: Offer, from: Offer) -> List<Pass> {
-  present = Set.of(from.passes)
-  of.passes.filter(pass => not present.has(pass))
+  kept_listed =
+    tx.keeps_rule("an offer is shown to just those that it was ever sent to", stays_listed)
+  proved require kept_listed
 }
 
 fn State.may_add_passes(self, user_id: Str, was: Offer, offer: Offer) -> Bool {
-  added = passes_missing(of: offer, from: was)
-  (added.is_empty() or was.prices().has(user_id))
-    and added.all(pass => pass.sender_id == user_id and @contacts.has((user_id, pass.recipient_id)))
-}
+  claim result == every pass in offer.passes {
+    was.passes.has(pass)
+      or (was.prices().has(user_id)
+        and pass.sender_id == user_id
+        and @contacts.has((user_id, pass.recipient_id)))
+  }
 
-// All of a pass but its commission, which may change without costing it its place.
-data Place { sender_id: Text, recipient_id: Text, sent_at: Moment }
-
-fn place_of(pass: Pass) -> Place {
-  Place { sender_id: pass.sender_id, recipient_id: pass.recipient_id, sent_at: pass.sent_at }
-}
-
-// Whether the passes that are left come first, in the order that they had.
-fn keeps_order(earlier: [Pass], passes: [Pass]) -> Bool {
-  present = Set.of(passes.map(place_of))
-  left = earlier.filter(pass => present.has(place_of(pass)))
-  left.size <= passes.size and passes[..left.size].map(place_of) == left.map(place_of)
+  earlier = Set.of(was.passes)
+  offer.passes.all(pass => earlier.has(pass))
+    or (was.prices().has(user_id) and offer.passes.all(pass => {
+      earlier.has(pass)
+        or (pass.sender_id == user_id and @contacts.has((user_id, pass.recipient_id)))
+    }))
 }
 
 fn keeps_audience(was: Offer, offer: Offer) -> Bool {
-  recipients = Set.of(passes_missing(of: offer, from: was).map(pass => copy pass.recipient_id))
+  claim result == has_right_audience(was, offer)
+
+  earlier = Set.of(was.passes)
+  recipients = Set.of(offer.passes.map(pass => copy pass.recipient_id))
   was.audience.all(id => offer.audience.has(id))
-    and recipients.all(id => offer.audience.has(id))
     and offer.audience.all(id => was.audience.has(id) or recipients.has(id))
+    and offer.passes.all(pass => earlier.has(pass) or offer.audience.has(pass.recipient_id))
+}
+
+// Nobody leaves the audience, and someone joins it just when they're sent the offer.
+spec fn has_right_audience(was: Offer, offer: Offer) -> Bool {
+  (every id in was.audience { offer.audience.has(id) })
+    and (every id in offer.audience {
+      was.audience.has(id) or any pass in offer.passes { pass.recipient_id == id }
+    })
+    and every pass in offer.passes {
+      was.passes.has(pass) or offer.audience.has(pass.recipient_id)
+    }
 }
 
 // ## Handovers

@@ -15,6 +15,7 @@ import ./deal { Deal, Link }
 import ./handover { Handover }
 import ./listing { Listing, Part }
 import ./offer { Offer, Space }
+import ./pass_order
 import ./paths { Pass }
 import ./roles { Role }
 
