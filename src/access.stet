@@ -46,10 +46,13 @@ pub fn State.remove_contact(edit self, tx: Tx, contact_id: Str) {
   })
 }
 
+pub spec fn State.are_contacts(self, one_id: Str, other_id: Str) -> Bool {
+  @contacts.row((one_id, other_id)) is not none
+}
+
 pub fn State.check_recipients(self, tx: Tx, recipient_ids: [Text]) {
-  claim if succeeds {
-    every id in recipient_ids { @contacts.row((tx.user_id, id)) is not none }
-  }
+  claim succeeds
+    == (recipient_ids.size > 0 and every id in recipient_ids { @are_contacts(tx.user_id, id) })
 
   if recipient_ids.is_empty() {
     fail calls.invalid("Choose at least one contact.", field: "to")
@@ -64,11 +67,13 @@ pub fn State.check_recipients(self, tx: Tx, recipient_ids: [Text]) {
 // A saved offer has the whole chain in it, so a query only gets one person's listing of it.
 
 // Only a claim can call this.
-pub spec fn State.saved_offer(self, id: Str) -> Offer? { inside(@offers.row(id)) }
+pub spec fn State.saved_offer(self, id: Str) -> Offer? {
+  if @offers.row(id)?.owner == id { inside(@offers.row(id)) } else { none }
+}
 
 // To anyone who was never sent it, an offer looks like one that doesn't exist.
 fn State.offer_for(self, person_id: Str, id: Str) -> Offer {
-  claim if succeeds { result.audience.has(person_id) }
+  claim succeeds == (@saved_offer(id) is some(saved) and saved.audience.has(person_id))
   claim if succeeds { identical(@saved_offer(id), some(result)) }
 
   if @offers.get(id) is some(stored)
@@ -85,7 +90,18 @@ fn State.offer_ids(self, person_id: Str, sailing_from: Moment) -> List<Text> {
 }
 
 fn State.listing_of(self, person_id: Str, id: Str, now: Moment) -> Listing {
-  listing.listing_for(person_id, id, @offer_for(person_id, id), now, other => @profile(other).name)
+  named_listing(@profiles, person_id, id, @offer_for(person_id, id), now)
+}
+
+// This is given no other table, so privacy.stet can prove that a listing depends on none.
+pub fn named_listing(
+  profiles: store.Table<Text, Profile>,
+  person_id: Str,
+  id: Str,
+  offer: Offer,
+  now: Moment,
+) -> Listing {
+  listing.listing_for(person_id, id, offer, now, other => profile_in(profiles, other).name)
 }
 
 pub fn State.listing(self, user: User, id: Str, now: Moment) -> Listing {
@@ -204,6 +220,21 @@ spec fn only_lost_passes(
 }
 
 // ## Handovers
+
+// Whether two states agree on the handover between these two people, whichever is the seller.
+pub spec fn State.has_same_handover(
+  self,
+  other: State,
+  id: Str,
+  one_id: Str,
+  other_id: Str,
+) -> Bool {
+  identical(@handovers.row((id, one_id, other_id)), other.handovers.row((id, one_id, other_id)))
+    and identical(
+      @handovers.row((id, other_id, one_id)),
+      other.handovers.row((id, other_id, one_id)),
+    )
+}
 
 // A person's own id is part of each key that's tried, so they can't reach another pair's.
 fn State.handover_for(self, person_id: Str, id: Str, neighbor_id: Str) -> Handover {

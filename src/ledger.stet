@@ -9,6 +9,11 @@ pub data Entry { id: Text, space: Space, part: Part, owes: Bool, is_owed: Bool, 
 
 // The newest come first.
 export query entries(user: User, db: State) -> List<Entry> {
+  // So what privacy.stet proves of one part goes for each of these.
+  claim if succeeds {
+    every entry in result { db.part_of_deal(user, entry.id) == (entry.space, entry.part) }
+  }
+
   with_news = db.deals_with_news(user)
   found = db.deal_ids(user).map(id => {
     (space, part) = db.part_of_deal(user, id)

@@ -12,6 +12,13 @@ const year = 24h * 366
 // The user's own offers and those that were sent to them, until a week after each boat sails. The
 // first to sail come first.
 export query board(user: User, db: State, now: Now) -> List<Listing> {
+  // So what privacy.stet proves of one listing goes for each of these.
+  claim if succeeds {
+    every entry in result {
+      if one(user, db, now, entry.id) returns shown { shown == entry }
+    }
+  }
+
   db.listings(user, sailing_from: now - week, now: now)
 }
 

@@ -22,6 +22,27 @@ fn accepting(trader: Hand, id: Str) -> Reply {
   trader.client.post_call(Server.offers.accept(Seen.of(trader.quote(id))))
 }
 
+// The proofs would say little if `known_to` told chains apart.
+test "what a trader may know is the same for quite different chains, but not for another price" {
+  now = Moment.epoch()
+  var direct = Offer("ann", space_to("Sur"), 1_000), long = Offer("zed", space_to("Sur"), 500)
+  direct.send("ann", ["cy"], none, now)
+  direct.send("cy", ["di"], :percent(10), now)
+  long.send("zed", ["bo", "ed"], none, now)
+  long.send("bo", ["cy"], :percent(100), now)
+  long.send("ed", ["di"], :fixed(900), now)
+  long.send("cy", ["di"], :fixed(99), now)
+  expect known_to("di", direct, now) != known_to("di", long, now)
+
+  long.send("cy", ["di"], :fixed(100), now)
+  expect known_to("di", direct, now) == known_to("di", long, now)
+  expect known_to("bo", direct, now) == known_to("bo", none, now)
+
+  _ = direct.accept("di", now)
+  _ = long.accept("di", now)
+  expect known_to("di", direct, now) == known_to("di", long, now)
+}
+
 test "a trader can't tell who is behind their broker, how many, or what they add" {
   set_time_limit(5m)
   is_accepted = each(false, true)

@@ -81,8 +81,10 @@ pub type State {
 
 pub State is store.Tables
 
-pub fn State.profile(self, id: Str) -> Profile {
-  @profiles.get(id) else panic("joining saves a profile")
+pub fn State.profile(self, id: Str) -> Profile { profile_in(@profiles, id) }
+
+fn profile_in(profiles: store.Table<Text, Profile>, id: Str) -> Profile {
+  profiles.get(id) else panic("joining saves a profile")
 }
 
 pub const database = saved_state.Database<State>.new()

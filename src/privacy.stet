@@ -1,0 +1,213 @@
+// Proves that a reply about an offer depends only on what its caller may know. Each proof makes one
+// call in two states, which may differ in everything else, and compares the replies or refusals.
+// Nothing calls this code. privacy.tests has scenes for what it leaves out.
+import calls { Edit, Seen }
+import server/backend { Now, Tx, User }
+import ../share/money { Commission, Price }
+import ./deal { Link }
+import ./handovers
+import ./listing { Quote }
+import ./offer { Ending, Offer, Space }
+import ./offers
+import ./paths { Pass }
+import ./state { State }
+
+// ## What one person may know
+// This is written from the rules, and doesn't use listing.stet. It has no captain, no length, and
+// no price or commission but the person's own.
+
+data Known {
+  space: Space,
+  price_as_captain: Price?,
+  ending: Ending?,
+  while_open: Trading?,
+  in_deal: Sales?,
+}
+
+data Trading { price: Price?, seller_id: Text?, received_at: Moment?, own_passes: List<Pass> }
+
+// Their purchase leaves out the seller's fee.
+data Sales { seller_id: Text?, paid: Price?, sale: Link?, made_at: Moment }
+
+// Someone who was never sent an offer knows nothing, not even that it exists.
+fn known_to(person_id: Str, saved: Offer?, now: Moment) -> Known? {
+  offer = try saved
+  if not offer.audience.has(person_id) { return none }
+  ending = ending_known_to(person_id, offer, now)
+  Known {
+    space: offer.space,
+    price_as_captain: if offer.captain_id == person_id { offer.price } else { none },
+    ending,
+    while_open: if ending is none { trading_of(person_id, offer) } else { none },
+    in_deal: sales_of(person_id, offer),
+  }
+}
+
+// To someone who has been cut off, it's withdrawn, whatever has really become of it.
+fn ending_known_to(person_id: Str, offer: Offer, now: Moment) -> Ending? {
+  if offer.stage is :withdrawn or not offer.prices().has(person_id) { return :withdrawn }
+  if offer.stage is :sold(_) { return :taken }
+  if now < offer.space.sails_at { none } else { :sailed }
+}
+
+fn trading_of(person_id: Str, offer: Offer) -> Trading {
+  source = paths.best_pass(offer.prices(), offer.passes, person_id)
+  Trading {
+    price: offer.prices().get(person_id),
+    seller_id: source?.sender_id,
+    received_at: source?.sent_at,
+    own_passes: offer.passes.filter(pass => pass.sender_id == person_id),
+  }
+}
+
+fn sales_of(person_id: Str, offer: Offer) -> Sales? {
+  :sold(made) = offer.stage else return none
+  purchase = made.links.first_where(link => link.buyer_id == person_id)
+  sale = made.links.first_where(link => link.seller_id == person_id)
+  if purchase is none and sale is none { return none }
+  Sales { seller_id: purchase?.seller_id, paid: purchase?.price, sale, made_at: made.made_at }
+}
+
+// Whether two states agree on what this person may know of one offer, and on everyone's name.
+spec fn look_alike(one: State, other: State, person_id: Str, id: Str, now: Moment) -> Bool {
+  identical(one.profiles, other.profiles)
+    and known_to(person_id, one.saved_offer(id), now) returns _
+    and known_to(person_id, other.saved_offer(id), now) returns _
+    and known_to(person_id, one.saved_offer(id), now)
+      == known_to(person_id, other.saved_offer(id), now)
+}
+
+// ## Reading
+
+type Outcome<T, E> = replied(T) | refused(E)
+
+fn outcome<T, E>(call: fn() -> T fails E) -> Outcome<T, E> {
+  :replied(call() catch refusal { return :refused(refusal) })
+}
+
+pub fn listing_tells_no_more(
+  one: State,
+  other: State,
+  user: User,
+  now: Now,
+  id: Text,
+) -> ProofOnly<Bool> fails nothing {
+  proved require look_alike(one, other, user.id, id, now)
+  claim result
+
+  first = outcome(() => offers.one(user, one, now, id))
+  second = outcome(() => offers.one(user, other, now, id))
+  proof_only(identical(first, second))
+}
+
+pub fn part_tells_no_more(
+  one: State,
+  other: State,
+  user: User,
+  now: Now,
+  id: Text,
+) -> ProofOnly<Bool> fails nothing {
+  proved require look_alike(one, other, user.id, id, now)
+  claim result
+
+  first = outcome(() => one.part_of_deal(user, id))
+  second = outcome(() => other.part_of_deal(user, id))
+  proof_only(identical(first, second))
+}
+
+// A conversation depends on no handover but the one between the user and that neighbor.
+pub fn thread_tells_no_more(
+  one: State,
+  other: State,
+  user: User,
+  id: Text,
+  neighbor_id: Text,
+) -> ProofOnly<Bool> fails nothing {
+  proved require one.has_same_handover(other, id, user.id, neighbor_id)
+  claim result
+
+  first = outcome(() => handovers.thread(user, one, id, neighbor_id))
+  second = outcome(() => handovers.thread(user, other, id, neighbor_id))
+  proof_only(identical(first, second))
+}
+
+// ## Changing
+
+pub fn sending_tells_no_more(
+  edit one: State,
+  edit other: State,
+  edit tx: Tx,
+  id: Text,
+  commission: Commission?,
+  to: List<Text>,
+) -> ProofOnly<Bool> fails nothing {
+  proved require look_alike(one, other, tx.user_id, id, tx.now)
+  proved require every contact_id in to {
+    one.are_contacts(tx.user_id, contact_id) == other.are_contacts(tx.user_id, contact_id)
+  }
+
+  claim result
+
+  first = outcome(() => offers.send(edit one, edit tx, id, commission, to))
+  second = outcome(() => offers.send(edit other, edit tx, id, commission, to))
+  prove (first is :replied(_)) == (second is :replied(_))
+  proof_only(identical(first, second))
+}
+
+pub fn taking_back_tells_no_more(
+  edit one: State,
+  edit other: State,
+  edit tx: Tx,
+  id: Text,
+  contact_id: Text,
+) -> ProofOnly<Bool> fails nothing {
+  proved require look_alike(one, other, tx.user_id, id, tx.now)
+  claim result
+
+  first = outcome(() => offers.take_back(edit one, edit tx, id, contact_id))
+  second = outcome(() => offers.take_back(edit other, edit tx, id, contact_id))
+  proof_only(identical(first, second))
+}
+
+pub fn pricing_tells_no_more(
+  edit one: State,
+  edit other: State,
+  edit tx: Tx,
+  id: Text,
+  price: Edit<Price>,
+) -> ProofOnly<Bool> fails nothing {
+  proved require look_alike(one, other, tx.user_id, id, tx.now)
+  claim result
+
+  first = outcome(() => offers.set_price(edit one, edit tx, id, price))
+  second = outcome(() => offers.set_price(edit other, edit tx, id, price))
+  proof_only(identical(first, second))
+}
+
+pub fn withdrawing_tells_no_more(
+  edit one: State,
+  edit other: State,
+  edit tx: Tx,
+  id: Text,
+) -> ProofOnly<Bool> fails nothing {
+  proved require look_alike(one, other, tx.user_id, id, tx.now)
+  claim result
+
+  first = outcome(() => offers.withdraw(edit one, edit tx, id))
+  second = outcome(() => offers.withdraw(edit other, edit tx, id))
+  proof_only(identical(first, second))
+}
+
+pub fn accepting_tells_no_more(
+  edit one: State,
+  edit other: State,
+  edit tx: Tx,
+  seen: Seen<Quote>,
+) -> ProofOnly<Bool> fails nothing {
+  proved require look_alike(one, other, tx.user_id, seen.value.offer_id, tx.now)
+  claim result
+
+  first = outcome(() => offers.accept(edit one, edit tx, seen))
+  second = outcome(() => offers.accept(edit other, edit tx, seen))
+  proof_only(identical(first, second))
+}
