@@ -30,17 +30,24 @@ pub fn asking_price(prices: Prices, pass: Pass) -> Price? {
 // come in the order they were sent, so that usually takes two rounds.
 pub fn best_prices(captain_id: Str, captain_price: Price, passes: [Pass]) -> Prices {
   claim are_best(result, captain_id, passes) and result.get(captain_id) == some(captain_price)
+  claim terminates
 
   var prices = Prices()
   prices[captain_id] = captain_price
   while passes.any(pass => undercuts(prices, pass)) {
     invariant are_real(prices, captain_id, captain_price, passes)
+    decreases room_to_fall(prices, passes)
 
-    for pass in passes {
+    spec earlier = prices
+    for done, pass in passes {
       invariant are_real(prices, captain_id, captain_price, passes)
+      invariant room_to_fall(prices, passes) < room_to_fall(earlier, passes)
+        or (identical(prices, earlier) and every i in 0..done { not undercuts(earlier, passes[i]) })
 
       if undercuts(prices, pass) and asking_price(prices, pass) is some(asked) {
+        spec dearer = prices
         prices[pass.recipient_id] = asked
+        proof falls(dearer, prices, passes, pass.recipient_id)
       }
     }
   }
@@ -123,4 +130,29 @@ pub proof fn no_path_is_cheaper(
   if path.size > 0 {
     no_path_is_cheaper(captain_id, captain_price, passes, path[..path.size - 1])
   }
+}
+
+// ## The search ends
+
+// Each price that's lowered makes this smaller.
+spec fn room_to_fall(prices: Prices, passes: [Pass]) -> Int {
+  claim result >= 0
+
+  passes.sum(pass => coins_or_more(prices, pass.recipient_id))
+}
+
+// Having no price counts as a coin more than any price can be.
+spec fn coins_or_more(prices: Prices, person_id: Str) -> Int {
+  prices.get(person_id)?.units else 100_000_000_000
+}
+
+proof fn falls(dearer: Prices, prices: Prices, passes: [Pass], person_id: Str) {
+  require coins_or_more(prices, person_id) < coins_or_more(dearer, person_id)
+  require every id: Text { id == person_id or prices.get(id) == dearer.get(id) }
+  claim room_to_fall(prices, passes) <= room_to_fall(dearer, passes)
+  claim if any pass in passes { pass.recipient_id == person_id } {
+    room_to_fall(prices, passes) < room_to_fall(dearer, passes)
+  }
+
+  if passes.size > 0 { falls(dearer, prices, passes[..passes.size - 1], person_id) }
 }
