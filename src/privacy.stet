@@ -9,7 +9,7 @@ import ./handovers
 import ./listing { Quote }
 import ./offer { Ending, Offer, Space }
 import ./offers
-import ./paths { Pass }
+import ./paths { Pass, Prices }
 import ./state { State }
 
 // ## What one person may know
@@ -210,4 +210,55 @@ pub fn accepting_tells_no_more(
   first = outcome(() => offers.accept(edit one, edit tx, seen))
   second = outcome(() => offers.accept(edit other, edit tx, seen))
   proof_only(identical(first, second))
+}
+
+// ## Probing
+
+// Sending an offer on, or taking it back, never moves the price that the sender is asked. If it
+// could, they would learn that their contact was also upstream of them.
+pub proof fn own_passes_leave_own_price(
+  was: Offer,
+  offer: Offer,
+  person_id: Str,
+  to: [Text],
+  commission: Commission?,
+  contact_id: Str,
+) {
+  require offer.is_sent_on(was, person_id, to, commission)
+    or offer.is_left_of(was, (from, other) => from == person_id and other == contact_id)
+  claim offer.prices().get(person_id) == was.prices().get(person_id)
+
+  is_no_dearer(was, was.prices(), offer, offer.prices(), person_id, person_id)
+  is_no_dearer(offer, offer.prices(), was, was.prices(), person_id, person_id)
+}
+
+// Each broker adds a coin or more, so whoever has it for no more than this person doesn't have it
+// through them.
+proof fn is_no_dearer(
+  one: Offer,
+  prices: Prices,
+  other: Offer,
+  other_prices: Prices,
+  person_id: Str,
+  buyer_id: Str,
+) {
+  require paths.are_best(prices, one.captain_id, one.passes)
+    and prices.get(one.captain_id) == some(one.price)
+  require paths.are_best(other_prices, one.captain_id, other.passes)
+    and other_prices.get(one.captain_id) == some(one.price)
+  require every pass in one.passes { pass.sender_id == person_id or other.passes.has(pass) }
+  claim if prices.get(buyer_id) is some(price)
+      and prices.get(person_id) is some(limit)
+      and price <= limit
+      and (person_id != one.captain_id or buyer_id == person_id) {
+    other_prices.get(buyer_id) is some(other_price) and other_price <= price
+  }
+
+  decreases prices.get(buyer_id)?.units else 0
+
+  if buyer_id != one.captain_id
+      and paths.best_pass(prices, one.passes, buyer_id) is some(pass)
+      and pass.sender_id != one.captain_id {
+    is_no_dearer(one, prices, other, other_prices, person_id, pass.sender_id)
+  }
 }
