@@ -59,6 +59,7 @@ export mutation send(
   commission: Commission?,
   to: List<Text>,
 ) {
+  // Each of these contacts then has it from the user, at just the commission that they asked for.
   claim if succeeds {
     (old db).saved_offer(id) is some(was)
       and db.saved_offer(id) is some(saved)
@@ -74,6 +75,8 @@ export mutation send(
 export mutation take_back(edit db: State, edit tx: Tx, id: Text, contact_id: Text) {
   claim if succeeds {
     db.has_only_dropped(old db, (from, to) => from == tx.user_id and to == contact_id)
+      and db.saved_offer(id) is some(saved)
+      and not saved.has_pass(tx.user_id, contact_id)
   }
 
   var changed = db.offer_to_change(tx, id)
@@ -82,6 +85,8 @@ export mutation take_back(edit db: State, edit tx: Tx, id: Text, contact_id: Tex
 }
 
 export mutation set_price(edit db: State, edit tx: Tx, id: Text, price: Edit<Price>) -> Price {
+  claim if succeeds { db.saved_offer(id)?.price == some(result) }
+
   var changed = db.own_offer_to_change(tx, id)
   new_price = price.over(changed.price)
   changed.set_price(new_price, tx.now)
@@ -90,6 +95,13 @@ export mutation set_price(edit db: State, edit tx: Tx, id: Text, price: Edit<Pri
 }
 
 export mutation withdraw(edit db: State, edit tx: Tx, id: Text) {
+  claim if succeeds { db.saved_offer(id)?.stage is some(:withdrawn) }
+
+  // The captain of an open offer can always withdraw it.
+  claim if (old db).listing_to_decide(old tx, id) returns shown {
+    succeeds == (shown.standing is :selling(_))
+  }
+
   var changed = db.own_offer_to_change(tx, id)
   changed.withdraw(tx.now)
   db.save_offer(id, changed)
