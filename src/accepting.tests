@@ -1,6 +1,5 @@
 // Accepting an offer, with everything that can come between the screen and the server.
 import calls { Seen }
-import tasks
 import test_tabs { css }
 import server/scenarios { becomes_true, kill, start, wait }
 import ./main { play }
@@ -21,22 +20,6 @@ test "only those in the cheapest chain are in the deal" {
     expect bo.sees(id).standing == :gone(:taken)
     expect bo.accepts(bos_quote) fails e and e.message == "This offer has already been accepted."
     expect bo.passes(id, :fixed(1), [di]) fails e and e.message.contains("already been accepted")
-  })
-}
-
-test "four traders race for one offer, and exactly one gets it" {
-  play(() => {
-    traders = ["bo", "cy", "di", "ed"].map(name => arrives(name))
-    id = arrives("ann").posts(1_000, traders)
-    accepts = traders.map(it => Server.offers.accept(Seen.of(it.quote(id))))
-    replies = simulate(only: [], () => {
-      tasks.map_index(traders.size, i => traders[i].client.post_call(accepts[i]))
-    })
-
-    expect replies.count(reply => reply.status() == 200) == 1
-    for i, trader in traders {
-      expect (trader.sees(id).standing is :dealt(_)) == (replies[i].status() == 200)
-    }
   })
 }
 

@@ -1,6 +1,5 @@
 // Withdrawing an offer, taking it back from someone, and changing its price.
 import calls { Edit, Seen }
-import tasks
 import test_tabs { css }
 import server/scenarios { becomes_true }
 import ./account { signed_in }
@@ -28,25 +27,6 @@ test "a withdrawn offer can't be accepted from an old screen" with test_tabs {
     cys.set_network(:ok)
     expect becomes_true(30s, () => cys.is_visible("This offer has been withdrawn."))
     expect [ann, bo, cy].all(person => person.sees(id).standing == :gone(:withdrawn))
-  })
-}
-
-test "if a withdrawal and an acceptance cross, exactly one of them happens" {
-  play(() => {
-    (ann, bo) = (arrives("ann"), arrives("bo"))
-    id = ann.posts(1_000, [bo])
-    moves = [
-      (ann.client, Server.offers.withdraw(id)),
-      (bo.client, Server.offers.accept(Seen.of(bo.quote(id)))),
-    ]
-
-    worked = simulate(only: [], () => {
-      tasks.map_index(2, i => moves[i].0.post_call(moves[i].1).status() == 200)
-    })
-
-    expect worked[0] != worked[1]
-    standing = bo.sees(id).standing
-    expect if worked[1] { standing is :dealt(_) } else { standing == :gone(:withdrawn) }
   })
 }
 

@@ -1,0 +1,179 @@
+// Calls that cross. A scene is slow to set up, so a simulation only runs it a few times. The first
+// tests leave out the server, to try many orders, and the others hold many races in each run.
+import calls { Edit, Seen }
+import error
+import system { FakeDisk }
+import tasks
+import server/backend { Tx, fake_user }
+import server/rules
+import server/saved_state
+import server/scenarios { Reply, wait }
+import ./contacts
+import ./listing { Quote, Standing }
+import ./main { play }
+import ./offers
+import ./state { database, Profile, State }
+import ./wharf { Hand, address_of, arrives, space_to }
+
+// ## On the store alone
+
+// Makes one change in this person's name, and returns its refusal, or none if it was saved.
+fn refusal_of(
+  name: Str,
+  change: pure fn(edit State, edit Tx) fails calls.CallError | error.Error,
+) -> Text? {
+  database.change(rules.no_caller(), (db, tx) => {
+    saved_state.act_as(edit tx, name)
+    change(edit db, edit tx)
+  }) catch calls.CallError(refusal) {
+    return refusal.message
+  }
+
+  none
+}
+
+// Ann posts an offer to these people, and this returns its id.
+fn post_to(names: List<Text>) -> Text {
+  for name in names + ["ann"] {
+    _ = refusal_of(name, (db, _) => db.profiles.put(name, Profile(name, "{name}@example.com")))
+  }
+
+  for name in names {
+    _ = refusal_of(name, (db, tx) => db.add_request(tx, "ann@example.com"))
+    _ = refusal_of("ann", (db, tx) => db.accept_request(tx, name))
+  }
+
+  database.change(rules.no_caller(), (db, tx) => {
+    saved_state.act_as(edit tx, "ann")
+    offers.post(edit db, edit tx, space_to("Sur"), 1_000, names)
+  })
+}
+
+fn standing_for(name: Str, id: Str) -> Standing {
+  database.state().listing(fake_user(name), id, Clock.now()).standing
+}
+
+fn accepting(name: Str, id: Str) -> Text? {
+  quote = Quote { offer_id: id, seller: listing.Neighbor { id: "ann", name: "ann" }, price: 1_000 }
+  refusal_of(name, (db, tx) => offers.accept(edit db, edit tx, Seen.of(quote)))
+}
+
+fn withdrawing(id: Str) -> Text? {
+  refusal_of("ann", (db, tx) => offers.withdraw(edit db, edit tx, id))
+}
+
+const taken = "This offer has already been accepted."
+const withdrawn = "This offer has been withdrawn."
+
+test "in any order of four acceptances, exactly one is saved"
+    with Fs, Disk, FileInfo, FileControl = FakeDisk.new() {
+  with saved_state.Store = database.open_in("data", state.store_options) {
+    traders: List<Text> = ["bo", "cy", "di", "ed"]
+    id = post_to(traders)
+    refusals = simulate(only: [], () => tasks.map_index(4, i => accepting(traders[i], id)))
+    winner = refusals.find_where(it => it is none) else panic("somebody gets it")
+    expect standing_for("ann", id) is :dealt(part) and part.sold?.neighbor.id == traders[winner]
+    for i, trader in traders {
+      if i == winner { continue }
+      expect refusals[i] == taken and standing_for(trader, id) == :gone(:taken)
+    }
+  }
+}
+
+test "in any order of two acceptances and a withdrawal, exactly one is saved"
+    with Fs, Disk, FileInfo, FileControl = FakeDisk.new() {
+  with saved_state.Store = database.open_in("data", state.store_options) {
+    id = post_to(["bo", "cy"])
+    (anns, bos, cys) = simulate(only: [], () => {
+      tasks.all(() => withdrawing(id), () => accepting("bo", id), () => accepting("cy", id))
+    })
+
+    if anns is none {
+      expect bos == withdrawn and cys == withdrawn
+      expect ["ann", "bo", "cy"].all(name => standing_for(name, id) == :gone(:withdrawn))
+    } else {
+      expect anns == taken and ((bos is none and cys == taken) or (cys is none and bos == taken))
+      expect (standing_for("bo", id) is :dealt(_)) == (bos is none)
+      expect (standing_for("cy", id) is :dealt(_)) == (cys is none)
+    }
+  }
+}
+
+// ## Through the server
+
+// Sends each call after its own delay, and returns whether each worked. None may get a 500.
+fn race(delays_in_ms: [Int], send: concurrent fn(Int) -> Reply) -> List<Bool> {
+  tasks.map_index(delays_in_ms.size, i => {
+    wait(1ms * delays_in_ms[i])
+    status = send(i).status()
+    expect status < 500
+    status == 200
+  })
+}
+
+test "four traders race for one offer, and exactly one gets it" with scenarios {
+  set_time_limit(2m)
+  play(() => {
+    (ann, traders) = (arrives("ann"), ["bo", "cy", "di", "ed"].map(name => arrives(name)))
+
+    // Each trader is early or on time, in every combination.
+    ids = List.filled_by(16, _ => ann.posts(1_000, traders))
+    accepts = ids.map(id => traders.map(it => Server.offers.accept(Seen.of(it.quote(id)))))
+    results = simulate(only: [], () => List.filled_by(16, round => {
+      delays = List.filled_by(4, i => (round >> i) & 1)
+      race(delays, i => traders[i].client.post_call(accepts[round][i]))
+    }))
+
+    expect every i in 0..4 { results.any(worked => worked[i]) }
+    for round, worked in results {
+      expect worked.count(it => it) == 1
+      for i, trader in traders {
+        expect (trader.sees(ids[round]).standing is :dealt(_)) == worked[i]
+      }
+    }
+  })
+}
+
+// What someone up the chain may do while a trader is accepting.
+type Rival = withdraw | take_back | reprice | raise_commission
+
+test "if an acceptance crosses a change up the chain, exactly one of them happens" with scenarios {
+  set_time_limit(2m)
+  rival = each(Rival.all)
+  play(() => {
+    (ann, bo, cy) = (arrives("ann"), arrives("bo"), arrives("cy"))
+    head_starts = [-5_000, -2, -1, 0, 1, 2, 5_000]
+    ids = head_starts.map(_ => ann.posts(1_000, [bo]))
+    for id in ids { bo.passes(id, :fixed(50), [cy]) }
+    (bo_id, cy_id) = (ann.id_of(bo), bo.id_of(cy))
+    quotes = ids.map(id => cy.quote(id))
+    results = simulate(only: [], () => List.filled_by(ids.size, round => {
+      (id, head_start) = (ids[round], head_starts[round])
+      race([max(0, -head_start), max(0, head_start)], i => {
+        if i == 0 {
+          return cy.client.post_call(Server.offers.accept(Seen.of(quotes[round])))
+        }
+
+        match rival {
+          :withdraw => ann.client.post_call(Server.offers.withdraw(id))
+          :take_back => ann.client.post_call(Server.offers.take_back(id, bo_id))
+          :reprice => ann.client.post_call(Server.offers.set_price(id, Edit.of(1_000, 1_100)))
+          :raise_commission => bo.client.post_call(Server.offers.send(id, :fixed(150), [cy_id]))
+        }
+      })
+    }))
+
+    expect results.any(worked => worked[0]) and results.any(worked => worked[1])
+    for round, worked in results {
+      expect worked[0] != worked[1]
+      standing = cy.sees(ids[round]).standing
+      if worked[0] {
+        expect standing is :dealt(part) and part.bought?.price == some(1_050)
+      } else if rival is :withdraw | :take_back {
+        expect standing == :gone(:withdrawn)
+      } else {
+        expect standing is :offered(quote) and quote.price == 1_150
+      }
+    }
+  })
+}
