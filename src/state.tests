@@ -5,6 +5,8 @@ import ../share/money
 
 const start = Moment.epoch()
 
+pub fn empty_state() -> State { State {} }
+
 // Ann has asked Bo to be her contact. Ann knows Cy, who knows Di, who knows Bo. Ann's offer has
 // gone to Cy, and on to Di.
 fn sample_state() -> State {
