@@ -146,6 +146,15 @@ pub fn State.save_offer(edit self, id: Str, take changed: Offer) {
   @offers.put(id, Private(id, changed))
 }
 
+// Whether this offer was open and has kept its passes and its audience, and no other has changed.
+pub spec fn State.has_same_reach(self, before: State, id: Str) -> Bool {
+  @offers.differs_only_at(before.offers, id)
+    and before.saved_offer(id) is some(was)
+    and was.stage is :open
+    and @saved_offer(id) is some(saved)
+    and identical(saved, Offer { ..was, price: saved.price, stage: saved.stage })
+}
+
 // Whether this offer has gone from open to sold to this trader, and no other has changed.
 pub spec fn State.has_only_sold(self, before: State, id: Str, trader_id: Str, now: Moment) -> Bool {
   @offers.differs_only_at(before.offers, id)

@@ -85,7 +85,9 @@ export mutation take_back(edit db: State, edit tx: Tx, id: Text, contact_id: Tex
 }
 
 export mutation set_price(edit db: State, edit tx: Tx, id: Text, price: Edit<Price>) -> Price {
-  claim if succeeds { db.saved_offer(id)?.price == some(result) }
+  claim if succeeds {
+    db.saved_offer(id)?.price == some(result) and db.has_same_reach(old db, id)
+  }
 
   var changed = db.own_offer_to_change(tx, id)
   new_price = price.over(changed.price)
@@ -95,7 +97,9 @@ export mutation set_price(edit db: State, edit tx: Tx, id: Text, price: Edit<Pri
 }
 
 export mutation withdraw(edit db: State, edit tx: Tx, id: Text) {
-  claim if succeeds { db.saved_offer(id)?.stage is some(:withdrawn) }
+  claim if succeeds {
+    db.saved_offer(id)?.stage is some(:withdrawn) and db.has_same_reach(old db, id)
+  }
 
   // The captain of an open offer can always withdraw it.
   claim if (old db).listing_to_decide(old tx, id) returns shown {

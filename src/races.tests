@@ -8,7 +8,6 @@ import server/backend { Tx, fake_user }
 import server/rules
 import server/saved_state
 import server/scenarios { Reply, wait }
-import ./contacts
 import ./listing { Quote, Standing }
 import ./main { play }
 import ./offers

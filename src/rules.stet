@@ -119,17 +119,9 @@ fn pass_rules(before: State, after: State, edit tx: Tx) {
   kept_add = tx.keeps_rule("you only send an offer that has reached you, to contacts", may_add)
   proved require kept_add
 
-  // A pass also goes when its two people stop being contacts. When staff disable someone, so do
-  // those that are from that person or to staff.
   may_drop = after.offers.all_changes(before.offers, (_, old_row, new_row) => {
     (some(was), some(offer)) = (inside(old_row), inside(new_row)) else return true
-    left = Set.of(offer.passes)
-    was.passes.all(pass => {
-      if left.has(pass) { return true }
-      have_parted = not after.contacts.has((pass.sender_id, pass.recipient_id))
-      may_lapse = is_disabled(tx, pass.sender_id) or is_on_staff(tx, pass.recipient_id)
-      pass.sender_id == tx.user_id or have_parted or (is_staff(tx) and may_lapse)
-    })
+    after.may_drop_passes(tx, was, offer)
   })
 
   kept_drop = tx.keeps_rule("nobody changes another's commission, or cuts them out", may_drop)
@@ -170,6 +162,21 @@ fn State.may_add_passes(self, user_id: Str, was: Offer, offer: Offer) -> Bool {
       earlier.has(pass)
         or (pass.sender_id == user_id and @contacts.has((user_id, pass.recipient_id)))
     }))
+}
+
+fn State.may_drop_passes(self, tx: Tx, was: Offer, offer: Offer) -> Bool {
+  claim result == every pass in was.passes { offer.passes.has(pass) or @may_drop(tx, pass) }
+
+  left = Set.of(offer.passes)
+  was.passes.all(pass => left.has(pass) or @may_drop(tx, pass))
+}
+
+// A pass also goes when its two people stop being contacts. When staff disable someone, so do those
+// that are from that person or to staff.
+fn State.may_drop(self, tx: Tx, pass: Pass) -> Bool {
+  pass.sender_id == tx.user_id
+    or not @contacts.has((pass.sender_id, pass.recipient_id))
+    or (is_staff(tx) and (is_disabled(tx, pass.sender_id) or is_on_staff(tx, pass.recipient_id)))
 }
 
 fn keeps_audience(was: Offer, offer: Offer) -> Bool {
