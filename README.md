@@ -10,25 +10,35 @@ An offer board for a wharf of wooden trading boats. A captain offers cargo space
 
 It starts with no settings and no data. To try it, create three accounts in separate browser profiles, with the codes that it prints in place of mail. Make them contacts, post an offer as the first, pass it on as the second, and accept it as the third.
 
-Anyone can join, unless share/joining.stet says otherwise. Staff invite and disable members, and admins also give roles and can demote or disable each other. Neither can see anyone's offers or contacts, though whoever has the server's files can. [NOTES.md](NOTES.md) has the rules, and the questions that the brief left open.
+Anyone can join, unless share/joining.stet says otherwise. Staff invite and disable members, and admins also give roles and can demote or disable each other. Neither can see anyone's contacts or an offer that wasn't sent to them, though whoever has the server's files can. [NOTES.md](NOTES.md) has the rules, and the questions that the brief left open.
 
 ## What's proved
-- **The coins add up.** In any chain, the captain's price plus the commissions is exactly the trader's price. Each broker gets the commission that they set, and a percentage is right to the nearest coin, or is one coin if it would be less. In each broker's part, what they collect is what they pay plus their commission.
-- **The best price.** No path gives someone a lower price than the one in their listing, and there's a real chain at that price.
-- **Accepted once.** No mutation can change or remove an offer that's been accepted or withdrawn. A deal is only saved for the person who accepts, at their best price, before the boat sails. `Offer.accept` succeeds whenever an open offer reaches someone other than its captain.
-- **Only neighbors.** Each person's id in a listing, or in a part of a deal, is that of someone who sent the offer to the viewer or was sent it by them. Apart from the rules and the indexes, only two functions can open a saved offer or a conversation, and only for someone who is in it. That they're asked on behalf of the right person is tested.
-- **Who changes what.** Only its captain posts, prices or withdraws an offer, and its terms never change. Two people become contacts only if one asked and the other agreed.
+- **The coins add up.** In any chain, the captain's price plus the commissions is exactly the trader's price. Sending an offer saves the commission that was asked for, and each broker in a deal gets theirs. A percentage is right to the nearest coin, or is one coin if it would be less. In each broker's part, what they collect is what they pay plus their commission.
+- **The best price.** No path gives someone a lower price than the one in their listing, and there's a real chain at that price. A tie goes to the contact whose pass is first, and no mutation can reorder the passes. The search for prices always ends.
+- **A listing is right.** It shows each of the viewer's own passes, with its fee and its price. Only the captain is shown the offer as theirs to sell. Everyone in a deal is shown their part, and nobody else is shown any. Someone who has been cut off is only told that it's withdrawn.
+- **A trader gets what they saw.** Accepting works just when the price and the seller are those in their listing, and the saved deal then has them pay that price to that contact.
+- **Accepted once.** No mutation can change or remove an offer that's been accepted or withdrawn, and a captain can always withdraw one that's open. A deal is only saved for the person who accepts, at their best price, before the boat sails.
+- **Only neighbors.** A listing, a part of a deal, and the reply or refusal to sending, taking back, repricing, withdrawing or accepting all depend only on what the caller may know. That's the space, their own price and who asks it since when, their own passes, their own purchase and sale, and whether it has ended for them. `known_to` in src/privacy.stet has the list, and the proofs add only people's profiles and the caller's own contacts. So none of those replies can show who the captain is, another's commission or the length of a chain, or that an offer exists to someone who was never sent it. Passing an offer on or taking it back never moves the sender's own price.
+- **Private conversations.** What someone reads depends only on their own handover with that neighbor. Apart from the rules and the indexes, only two functions can open a saved offer or a conversation, and only for someone who is in it.
+- **Who changes what.** These hold for every mutation, including any that's added later, and are also checked on every change:
+  - Only its captain posts, prices or withdraws an offer, and its terms never change.
+  - Two people become contacts only if one asked and the other agreed.
+  - An offer is only sent to a contact, by someone it has reached. Nobody can open it who wasn't sent it, and nobody who was can be shut out.
+  - Nobody alters another's commission. Another's pass can only be removed if its two people are no longer contacts, or by staff if it's from a disabled account or to staff.
+  - Each pair of neighbors in a deal gets an empty handover, and no other pair does. They only write in their own names, nothing is erased, and only the seller marks a payment.
 
-The proofs take Stet's store on trust, and don't show that the search for prices ends.
-
-## What's checked on every change, and tested
-An offer is only sent to a contact, by someone it has reached. Nobody alters another's commission. Neighbors only write in their own names, and only a seller marks a payment.
+### Where the proofs stop
+- They take Stet's store and sign-in on trust, including that each call is made for the right person.
+- They say nothing of a call that panics or never ends, or of how long one takes. That tracing a deal back to its captain ends isn't proved.
+- The rules are about changes, so they don't judge rows that are already saved.
+- The privacy proofs are about one reply at a time, to one account. People who compare notes can learn more, and so can anyone who knows by other means what made a price move or an offer end. NOTES.md has a question about that for staff.
 
 ## What's only tested
-- That the right name goes with each id, and that nothing else in a reply, such as a price, an order or a refusal, gives away the rest of a chain. src/privacy.tests plays scenes twice with one secret changed, and compares the replies byte for byte. It doesn't compare how long they take.
-- That a trader is asked again if the price or the seller has changed, who wins a tie, and that the board lists each offer once.
-- What happens in races, lost replies, crashes and restarts.
-- Everything on the page, including the ledger's totals.
+- Which offers are on a board or in a ledger, that each is there once, and that removing a contact finds every open offer between the two. src/model.tests plays random games against a plain model, which also shows that valid requests are accepted and that sending again replaces a commission.
+- That disabling an account takes back the right offers, and that staff can't tell from it who is in a chain.
+- That nothing else gives away a secret, such as the order of a list, a count of news, an offer's id, a list of contacts or a refused message. src/privacy.tests plays scenes twice with one secret changed, and compares the replies byte for byte.
+- Races, lost replies, crashes and restarts. src/races.tests tries each of two races in about 150 orders on the store, and holds many more through the server, in a few orders each.
+- Accounts, and everything on the page, including the ledger's totals.
 
 ## Finding your way
 | Where | What |
@@ -36,7 +46,8 @@ An offer is only sent to a contact, by someone it has reached. Nobody alters ano
 | share/money.stet | Prices and commissions, for both the server and the page |
 | src/paths, deal, offer, handover.stet | The trade itself, as plain functions |
 | src/listing.stet | The part of an offer that one person may see |
-| src/state, rules, access.stet | What's saved, what every change must keep, and who may reach it |
+| src/privacy.stet | What one person may know, and the proofs that they're told no more |
+| src/state, rules, pass_order, access.stet | What's saved, what every change must keep, and who may reach it |
 | src/contacts, offers, handovers, ledger.stet | The queries and mutations that the page calls |
 | site/src/app.stet | The page, with a file for each screen |
 
