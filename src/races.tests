@@ -115,12 +115,15 @@ test "four traders race for one offer, and exactly one gets it" with scenarios {
   play(() => {
     (ann, traders) = (arrives("ann"), ["bo", "cy", "di", "ed"].map(name => arrives(name)))
 
-    // Each trader is early or on time, in every combination.
-    ids = List.filled_by(16, _ => ann.posts(1_000, traders))
+    // Each trader is a millisecond late or not, in every combination. A simulation can hold a task
+    // up for longer than that, so each also gets a round that they're sure to win.
+    close = List.filled_by(16, round => List.filled_by(4, i => (round >> i) & 1))
+    clear = List.filled_by(4, first => List.filled_by(4, i => if i == first { 0 } else { 5_000 }))
+    delays = close + clear
+    ids = delays.map(_ => ann.posts(1_000, traders))
     accepts = ids.map(id => traders.map(it => Server.offers.accept(Seen.of(it.quote(id)))))
-    results = simulate(only: [], () => List.filled_by(16, round => {
-      delays = List.filled_by(4, i => (round >> i) & 1)
-      race(delays, i => traders[i].client.post_call(accepts[round][i]))
+    results = simulate(only: [], () => List.filled_by(ids.size, round => {
+      race(delays[round], i => traders[i].client.post_call(accepts[round][i]))
     }))
 
     expect every i in 0..4 { results.any(worked => worked[i]) }
