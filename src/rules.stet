@@ -10,7 +10,7 @@ pub State is saved_state.Stored {
   // Each rule is also proved for every mutation, including any that's added later.
   fn rules(before: State, after: State, edit tx: Tx) {
     // A new table won't compile until it's listed here.
-    State { profiles, contacts: _, requests: _, offers: _, handovers: _ } = after
+    State { profiles, contacts: _, requests: _, offers: _, handovers: _, tallies: _ } = after
 
     only_own_name = profiles.all_changes(before.profiles, (id, _, _) => id == tx.user_id)
     kept = tx.keeps_rule("only staff can set someone else's name", only_own_name or is_staff(tx))
@@ -19,6 +19,7 @@ pub State is saved_state.Stored {
     contact_rules(before, after, edit tx)
     offer_rules(before, after, edit tx)
     pass_rules(before, after, edit tx)
+    tally_rules(before, after, edit tx)
     handover_rules(before, after, edit tx)
   }
 
@@ -198,6 +199,27 @@ spec fn has_right_audience(was: Offer, offer: Offer) -> Bool {
     and every pass in offer.passes {
       was.passes.has(pass) or offer.audience.has(pass.recipient_id)
     }
+}
+
+// ## Tallies
+
+fn tally_rules(before: State, after: State, edit tx: Tx) {
+  are_counted = after.offers.all_changes(before.offers, (id, old_row, new_row) => {
+    offer = inside(new_row) else return true
+    was = inside(old_row) else Offer(tx.user_id, offer.space, offer.price)
+    offer.audience.all(person_id => was.audience.has(person_id))
+      or (after.tallies.get(tx.user_id) is some(own) and own.offers.has((offer.space.sails_at, id)))
+  })
+
+  kept_counted = tx.keeps_rule("an offer that you put on a board is in your tally", are_counted)
+  proved require kept_counted
+
+  in_limit = after.tallies.all_changes(before.tallies, (id, old_tally, new_tally) => {
+    id == tx.user_id and new_tally is some(own) and own.may_follow(old_tally else Tally {}, tx.now)
+  })
+
+  kept_limit = tx.keeps_rule("a tally stays within its limit, and forgets nothing early", in_limit)
+  proved require kept_limit
 }
 
 // ## Handovers

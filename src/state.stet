@@ -18,6 +18,7 @@ import ./offer { Offer, Space }
 import ./pass_order
 import ./paths { Pass }
 import ./roles { Role }
+import ./tally { Tally }
 
 // A form shows the message that follows each `where`.
 pub type UserName = Text
@@ -77,6 +78,8 @@ pub type State {
   offers: store.Table<Text, Private<Offer>, store.InMemory, OfferIndexes> = store.Table(),
   handovers: store.Table<HandoverKey, Private<Handover>, store.InMemory, HandoverIndexes> =
     store.Table(),
+
+  tallies: store.Table<Text, Tally> = store.Table(),  // by user id
 }
 
 pub State is store.Tables
