@@ -48,4 +48,5 @@ Anyone who has joined can be the captain of one offer, a broker of another and t
 - Removing a contact takes back the open offers between the two, both ways. Their deals stay. Disabling an account takes back all that it has sent, and every open offer that was sent to staff or an admin, whoever was disabled. Those can be sent again.
 - No price can be over 999,999,999.99, and a path that would cost more isn't offered. A commission is at least one coin, and a percentage at most 100.
 - A boat has to sail within a year. An offer stays listed until a week after its sailing time, and a deal for good.
+- Each person can have posted or passed on 2,000 offers at a time. An offer counts once, until a week after its sailing time, even if it's been withdrawn, taken back or accepted.
 - Each person can write 200 messages to a neighbor in one deal.

@@ -18,13 +18,14 @@ Anyone can join, unless share/joining.stet says otherwise. Staff invite and disa
 - **A listing is right.** It shows each of the viewer's own passes, with its fee and its price. Only the captain is shown the offer as theirs to sell. Everyone in a deal is shown their part, and nobody else is shown any. Someone who has been cut off is only told that it's withdrawn.
 - **A trader gets what they saw.** Accepting works just when the price and the seller are those in their listing, and the saved deal then has them pay that price to that contact.
 - **Accepted once.** No mutation can change or remove an offer that's been accepted or withdrawn, and a captain can always withdraw one that's open. A deal is only saved for the person who accepts, at their best price, before the boat sails.
-- **Only neighbors.** A listing, a part of a deal, and the reply or refusal to sending, taking back, repricing, withdrawing or accepting all depend only on what the caller may know. That's the space, their own price and who asks it since when, their own passes, their own purchase and sale, and whether it has ended for them. `known_to` in src/privacy.stet has the list, and the proofs add only people's profiles and the caller's own contacts. So none of those replies can show who the captain is, another's commission or the length of a chain, or that an offer exists to someone who was never sent it. Passing an offer on or taking it back never moves the sender's own price.
+- **Only neighbors.** A listing, a part of a deal, and the reply or refusal to sending, taking back, repricing, withdrawing or accepting all depend only on what the caller may know. That's the space, their own price and who asks it since when, their own passes, their own purchase and sale, and whether it has ended for them. `known_to` in src/privacy.stet has the list, and the proofs add only people's profiles, the caller's own contacts, and their tally of the offers that they've sent. So none of those replies can show who the captain is, another's commission or the length of a chain, or that an offer exists to someone who was never sent it. Passing an offer on or taking it back never moves the sender's own price.
 - **Private conversations.** What someone reads depends only on their own handover with that neighbor. Apart from the rules and the indexes, only two functions can open a saved offer or a conversation, and only for someone who is in it.
 - **Who changes what.** These hold for every mutation, including any that's added later, and are also checked on every change:
   - Only its captain posts, prices or withdraws an offer, and its terms never change.
   - Two people become contacts only if one asked and the other agreed.
   - An offer is only sent to a contact, by someone it has reached. Nobody can open it who wasn't sent it, and nobody who was can be shut out.
   - Nobody alters another's commission. Another's pass can only be removed if its two people are no longer contacts, or by staff if it's from a disabled account or to staff.
+  - Each offer that someone puts on another's board is counted against them until it leaves the boards, and nobody's count goes over 2,000.
   - Each pair of neighbors in a deal gets an empty handover, and no other pair does. They only write in their own names, nothing is erased, and only the seller marks a payment.
 
 ### Where the proofs stop
@@ -44,7 +45,7 @@ Anyone can join, unless share/joining.stet says otherwise. Staff invite and disa
 | Where | What |
 |-|-|
 | share/money.stet | Prices and commissions, for both the server and the page |
-| src/paths, deal, offer, handover.stet | The trade itself, as plain functions |
+| src/paths, deal, offer, handover, tally.stet | The trade itself, as plain functions |
 | src/listing.stet | The part of an offer that one person may see |
 | src/privacy.stet | What one person may know, and the proofs that they're told no more |
 | src/state, rules, pass_order, access.stet | What's saved, what every change must keep, and who may reach it |

@@ -146,6 +146,16 @@ pub fn State.save_offer(edit self, id: Str, take changed: Offer) {
   @offers.put(id, Private(id, changed))
 }
 
+pub fn State.count_as_sent(edit self, tx: Tx, id: Str, space: Space) {
+  var own = @tallies.get(tx.user_id) else Tally {}
+  own.add(id, space.sails_at, tx.now)
+  @tallies.put(tx.user_id, own)
+}
+
+pub spec fn State.has_same_tally(self, other: State, person_id: Str) -> Bool {
+  identical(@tallies.row(person_id), other.tallies.row(person_id))
+}
+
 // Whether this offer was open and has kept its passes and its audience, and no other has changed.
 pub spec fn State.has_same_reach(self, before: State, id: Str) -> Bool {
   @offers.differs_only_at(before.offers, id)

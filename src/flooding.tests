@@ -45,17 +45,40 @@ fn small_quay() -> Quay {
   quay
 }
 
-fn Quay.post(edit self, name: Str, to: Str, sails_in: Duration = 72h) -> Text {
-  space = Space { destination: "Sur", tonnes: 40, sails_at: @now + sails_in, details: "" }
+fn Quay.post(edit self, name: Str, to: Str) -> Text {
+  space = Space { destination: "Sur", tonnes: 40, sails_at: @now + 72h, details: "" }
   @change(name, (db, tx) => offers.post(edit db, edit tx, space, 1_000, [Text(to)]))
+}
+
+fn Quay.pass_on(edit self, name: Str, id: Str, to: Str) {
+  @change(name, (db, tx) => offers.send(edit db, edit tx, id, :fixed(5), [Text(to)]))
 }
 
 fn Quay.board_size(self, name: Str) -> Int { offers.board(fake_user(name), @db, @now).size }
 
-test "a captain can put 2,000 offers on a board, and no more" {
-  set_time_limit(2m)
+test "one person can put 2,000 offers on a board, and no more until some have left it" {
+  set_time_limit(3m)
   var quay = small_quay()
-  for _ in 0..2_000 { _ = quay.post("ann", "bo") }
-  expect quay.post("ann", "bo") fails _
+  first = quay.post("ann", "bo")
+  first_leaves_at = quay.now + 72h + 24h * 7
+  quay.now += 1h
+  (cys, cys_other) = (quay.post("cy", "ann"), quay.post("cy", "ann"))
+  quay.pass_on("ann", cys, "bo")
+  for _ in 2..2_000 { _ = quay.post("ann", "bo") }
   expect quay.board_size("bo") == 2_000
+
+  // These two stay on Bo's board, so they make no room.
+  quay.change("ann", (db, tx) => offers.withdraw(edit db, edit tx, first))
+  quay.change("ann", (db, tx) => offers.take_back(edit db, edit tx, cys, "bo"))
+  expect quay.post("ann", "bo") fails e and "{e}".contains("You've sent 2,000 offers")
+  expect quay.pass_on("ann", cys_other, "bo") fails e and "{e}".contains("You've sent 2,000 offers")
+
+  // She can still send one that's been counted, and nobody else is held up.
+  quay.pass_on("ann", cys, "bo")
+  _ = quay.post("bo", "ann")
+
+  quay.now = first_leaves_at
+  _ = quay.post("ann", "bo")
+  expect quay.post("ann", "bo") fails e and "{e}".contains("You've sent 2,000 offers")
+  expect quay.board_size("bo") == 2_001  // with his own
 }

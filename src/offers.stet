@@ -5,8 +5,8 @@ import ../share/money { Commission, Price }
 import ./listing { Listing, Quote }
 import ./offer { Offer, Space }
 import ./state { State }
+import ./tally
 
-const week = 24h * 7
 const year = 24h * 366
 
 // The user's own offers and those that were sent to them, until a week after each boat sails. The
@@ -19,7 +19,7 @@ export query board(user: User, db: State, now: Now) -> List<Listing> {
     }
   }
 
-  db.listings(user, sailing_from: now - week, now: now)
+  db.listings(user, sailing_from: now - tally.listed_for, now: now)
 }
 
 export query one(user: User, db: State, now: Now, id: Text) -> Listing { db.listing(user, id, now) }
@@ -47,6 +47,7 @@ export mutation post(
 
   // A new id begins with its time, by which a contact could tell that they had heard first-hand.
   id = Text(tx.new_id()[14..])
+  db.count_as_sent(tx, id, space)
   db.add_offer(id, posted)
   id
 }
@@ -69,6 +70,7 @@ export mutation send(
   var changed = db.offer_to_change(tx, id)
   db.check_recipients(tx, to)
   changed.send(tx.user_id, to, commission, tx.now)
+  db.count_as_sent(tx, id, changed.space)
   db.save_offer(id, changed)
 }
 

@@ -142,6 +142,7 @@ pub fn sending_tells_no_more(
   to: List<Text>,
 ) -> ProofOnly<Bool> fails nothing {
   proved require look_alike(one, other, tx.user_id, id, tx.now)
+  proved require one.has_same_tally(other, tx.user_id)
   proved require every contact_id in to {
     one.are_contacts(tx.user_id, contact_id) == other.are_contacts(tx.user_id, contact_id)
   }

@@ -18,6 +18,7 @@ fn sample_state() -> State {
   db.add_offer("withdrawn", Offer { ..sample_offer(), stage: :withdrawn })
   save_sale(edit db, "sold", sold_to("di"))
   db.save_handover("sold", sample_handover())
+  db.tallies.put("cy", tally_of(["open"]))
   db
 }
 
@@ -62,7 +63,14 @@ fn force_pass(edit changed: Offer, sender_id: Str, recipient_id: Str) {
 fn may_change(user_id: Str, role: Role = :member, make_edit: fn(edit Offer)) -> Bool {
   var changed = sample_offer()
   make_edit(edit changed)
-  is_allowed(user_id, role, db => db.save_offer("open", changed))
+  is_allowed(user_id, role, db => {
+    db.save_offer("open", changed)
+    db.tallies.put(user_id, tally_of(["open"]))
+  })
+}
+
+fn tally_of(ids: [Text]) -> Tally {
+  Tally { offers: Set.of(ids.map(id => (start + 24h, copy id))) }
 }
 
 fn connect(edit db: State, one: Str, other: Str) {
@@ -170,6 +178,28 @@ test "an offer is shown to just those that it was ever sent to" {
 
   unseen = Offer { ..Offer("ann", sample_offer().space, 900), audience: Set() }
   expect not is_allowed("ann", db => db.add_offer("new", unseen))
+}
+
+test "an offer that you put on a board is in your tally" {
+  var changed = sample_offer()
+  force_pass(edit changed, "di", "bo")
+  counted = each("open", "sold")
+  expect (counted == "open") == is_allowed("di", db => {
+    db.save_offer("open", changed)
+    db.tallies.put("di", tally_of([Text(counted)]))
+  })
+}
+
+test "a tally stays within its limit, and forgets nothing early" {
+  size = each(2_000, 2_001)
+  full = tally_of(List.filled_by(size, i => "{i}"))
+  expect is_allowed("di", db => db.tallies.put("di", full)) == (size == 2_000)
+  expect not is_allowed("cy", db => db.tallies.put("di", full))
+  expect not is_allowed("cy", db => db.tallies.remove("cy"))
+
+  last_listed = start + 24h * 8
+  expect not is_allowed("cy", now: last_listed, db => db.tallies.put("cy", Tally {}))
+  expect is_allowed("cy", now: last_listed + 1ms, db => db.tallies.put("cy", Tally {}))
 }
 
 test "you accept for yourself, at your best price, before it sails" {
