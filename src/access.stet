@@ -211,6 +211,11 @@ fn State.drop_passes_of(edit self, person_id: Str, id: Str, is_dropped: fn(Str, 
     identical((old @offers).row(id), @offers.row(id))
   }
 
+  // The store would write all of an unchanged offer again, and someone may have thousands.
+  claim if (old self).saved_offer(id) is some(was) and was.has_none(is_dropped) {
+    State.save_offer never called
+  }
+
   var changed = @offer_for(person_id, id)
   if changed.stage is not :open { return }
   changed.drop_passes(is_dropped)

@@ -9,6 +9,21 @@ with server(STET_MEMORY="4G"):
         introduce(captain, contact)
     offer_ids = [captain.posts(contacts) for _ in range(2000)]
 
-    leaver, bystander = contacts[:2]
+    leaver, clerk, broker, bystander = contacts[:4]
     leaver.call("contacts/remove", contact_id=captain.id)
     assert (leaver.open_offers(), bystander.open_offers()) == (0, 2000)
+
+    # Disabling a broker changes each offer, and so does disabling anyone if staff have them.
+    introduce(broker, leaver)
+    for offer_id in offer_ids:
+        broker.passes(offer_id, [leaver])
+    assert leaver.open_offers() == 2000
+    admin().call("people/set_disabled", id=broker.id, is_disabled=True)
+    assert (leaver.open_offers(), bystander.open_offers()) == (0, 2000)
+
+    admin().call("people/set_role", id=clerk.id, role="staff")
+    admin().call("people/set_disabled", id=leaver.id, is_disabled=True)
+    assert (clerk.open_offers(), bystander.open_offers()) == (0, 2000)
+
+    admin().call("people/set_disabled", id=captain.id, is_disabled=True)
+    assert bystander.open_offers() == 0
