@@ -217,7 +217,8 @@ fn State.drop_passes_of(edit self, person_id: Str, id: Str, is_dropped: fn(Str, 
   }
 
   var changed = @offer_for(person_id, id)
-  if changed.stage is not :open { return }
+  loses_pass = changed.passes.any(pass => is_dropped(pass.sender_id, pass.recipient_id))
+  if changed.stage is not :open or not loses_pass { return }
   changed.drop_passes(is_dropped)
   @save_offer(id, changed)
 }

@@ -1,4 +1,5 @@
 // The server's routes.
+import system
 import server/backend
 import server/http
 import ./account
@@ -21,12 +22,17 @@ pub fn config() -> http.Config {
 // A file's add_routes serves its queries and mutations.
 pub fn add(edit router: backend.Router) {
   account.add_routes(edit router)
-  contacts.add_routes(edit router)
   handovers.add_routes(edit router)
   ledger.add_routes(edit router)
   offers.add_routes(edit router)
-  people.add_routes(edit router)
   reset.add_routes(edit router)
+
+  // Removing a contact or disabling an account holds each offer that it changes in memory.
+  router.with(http.Options { memory: system.no_limit }, group => {
+    contacts.add_routes(edit group)
+    people.add_routes(edit group)
+  })
+
   backend.add_sign_out(edit router, database)
   router.background(() => account_mail.send_codes(database))
   router.background(() => account_mail.send_links(database))

@@ -5,6 +5,7 @@ part access
 part rules
 
 import calls
+import system
 import unicode
 import server/backend { Staff, User }
 import server/members
@@ -99,4 +100,7 @@ pub const store_options: saved_state.Options = saved_state.Options {
     names: :confirmed_emails,
     top_role: Role.admin.rank(),  // so that an admin who leaves can be removed by another
   },
+
+  // Removing a contact or disabling an account takes back thousands of offers in one change.
+  max_change_bytes: system.no_limit,
 }
