@@ -1,0 +1,35 @@
+#!/usr/bin/env python3
+# When the server has no room for more offers, people can still end those that they have.
+from wharf import admin, arrives, introduce, server, space
+
+
+# Returns how many offers were saved, and the status of the refusal.
+def post_until_refused(captain, contact):
+    saved = 0
+    while (status := captain.try_call("offers/post", space=space(), price="1", to=[contact.id])[0]) == 200:
+        saved += 1
+    return saved, status
+
+
+with server(STET_MEMORY="64M"):
+    ann, bo, cy, sink, *fillers = arrives(["ann", "bo", "cy", "sink"] + [f"filler{i}" for i in range(40)])
+    office = admin()
+    for one, other in [(ann, bo), (bo, cy)] + [(filler, sink) for filler in fillers]:
+        introduce(one, other)
+    offer_ids = [ann.posts([bo]) for _ in range(3)]
+    for offer_id in offer_ids:
+        bo.passes(offer_id, [cy])
+
+    # The store refuses its busiest callers first, and finds a little room now and then. So it's only
+    # full once it has refused many who have posted nothing.
+    endings = [post_until_refused(filler, sink) for filler in fillers]
+    assert endings.count((0, 507)) >= 10, endings
+
+    ann.call("offers/withdraw", id=offer_ids[0])
+    assert cy.open_offers() == 2
+    bo.call("offers/take_back", id=offer_ids[1], contact_id=cy.id)
+    assert cy.open_offers() == 1
+    cy.call("contacts/remove", contact_id=bo.id)
+    assert (cy.open_offers(), bo.open_offers()) == (0, 2)
+    office.call("people/set_disabled", id=ann.id, is_disabled=True)
+    assert bo.open_offers() == 0
