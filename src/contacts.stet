@@ -55,5 +55,6 @@ export mutation decline(edit db: State, edit tx: Tx, asker_id: Text) {
 }
 
 export mutation remove(edit db: State, edit tx: Tx, contact_id: Text) {
+  tx.allow_when_full()
   db.remove_contact(tx, contact_id)
 }

@@ -81,6 +81,7 @@ export mutation take_back(edit db: State, edit tx: Tx, id: Text, contact_id: Tex
       and not saved.has_pass(tx.user_id, contact_id)
   }
 
+  tx.allow_when_full()
   var changed = db.offer_to_change(tx, id)
   changed.take_back(tx.user_id, contact_id, tx.now)
   db.save_offer(id, changed)
@@ -108,6 +109,7 @@ export mutation withdraw(edit db: State, edit tx: Tx, id: Text) {
     succeeds == (shown.standing is :selling(_))
   }
 
+  tx.allow_when_full()
   var changed = db.own_offer_to_change(tx, id)
   changed.withdraw(tx.now)
   db.save_offer(id, changed)

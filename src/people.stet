@@ -91,6 +91,7 @@ export mutation set_disabled(
   is_disabled: Bool,
 ) {
   if is_disabled {
+    tx.allow_when_full()
     members.disable(edit tx, id, members.as_staff(staff), database)
     db.take_back_all(staff, tx, id)
   } else {
