@@ -1,10 +1,11 @@
-// How much one person can put on other people's boards. These call the mutations without a server,
-// since they make thousands of offers.
+// How much one person can put on other people's boards, or make the store do. These call the
+// mutations without a server, since they make thousands of offers and passes.
 import server/backend { fake_user }
 import server/saved_state
 import ./contacts
 import ./offer { Space }
 import ./offers
+import ./paths
 import ./state { Profile, State }
 import ./wharf { address_of }
 
@@ -81,4 +82,28 @@ test "one person can put 2,000 offers on a board, and no more until some have le
   _ = quay.post("ann", "bo")
   expect quay.post("ann", "bo") fails e and "{e}".contains("You've sent 2,000 offers")
   expect quay.board_size("bo") == 2_001  // with his own
+}
+
+// Every other change waits for this one. The list is longer than a request can hold, so that going
+// through the passes for each id would be far over the time limit.
+test "naming a contact many times doesn't hold the store up" {
+  set_time_limit(30s)
+  var quay = small_quay()
+  id = quay.post("ann", "bo")
+  var spread = quay.db.offer_to_change(saved_state.fake_tx("ann", quay.now), id)
+  others = List.filled_by(40_000, i => paths.Pass {
+    sender_id: "broker {i}",
+    recipient_id: "cy",
+    commission: :fixed(1),
+    sent_at: quay.now,
+  })
+
+  spread.passes = spread.passes + others
+  quay.db.save_offer(id, spread)
+
+  quay.change("bo", (db, tx) => {
+    offers.send(edit db, edit tx, id, :fixed(5), List.filled(1_000_000, Text("cy")))
+  })
+
+  expect offers.one(fake_user("bo"), quay.db, quay.now, id).sent.map(it => copy it.to.id) == ["cy"]
 }
