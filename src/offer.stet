@@ -73,6 +73,9 @@ pub fn Offer.send(
   commission: Commission?,
   now: Moment,
 ) {
+  // Each id costs a walk over the passes, so there mustn't be more of them than a person's
+  // contacts.
+  proved require recipient_ids.all_distinct(id => id)
   claim if succeeds {
     old @stage is :open
       and (old self).prices().has(sender_id)
