@@ -43,7 +43,8 @@ export mutation post(
 
   db.check_recipients(tx, to)
   var posted = Offer(tx.user_id, space, price)
-  posted.send(tx.user_id, to, none, tx.now)
+  posted.send(tx.user_id, once_each(to), none, tx.now)
+  proof repeats_change_nothing(posted, Offer(tx.user_id, space, price), tx.user_id, to, none)
 
   // A new id begins with its time, by which a contact could tell that they had heard first-hand.
   id = Text(tx.new_id()[14..])
@@ -69,9 +70,29 @@ export mutation send(
 
   var changed = db.offer_to_change(tx, id)
   db.check_recipients(tx, to)
-  changed.send(tx.user_id, to, commission, tx.now)
+  spec unsent = changed
+  changed.send(tx.user_id, once_each(to), commission, tx.now)
+  proof repeats_change_nothing(changed, unsent, tx.user_id, to, commission)
   db.count_as_sent(tx, id, changed.space)
   db.save_offer(id, changed)
+}
+
+fn once_each(ids: [Text]) -> List<Text> {
+  claim result.all_distinct(id => id)
+  claim every id: Text { result.has(id) == ids.has(id) }
+
+  Set.of(ids).keys()
+}
+
+proof fn repeats_change_nothing(
+  sent: Offer,
+  was: Offer,
+  sender_id: Str,
+  to: [Text],
+  commission: Commission?,
+) {
+  require sent.is_sent_on(was, sender_id, once_each(to), commission)
+  claim sent.is_sent_on(was, sender_id, to, commission)
 }
 
 export mutation take_back(edit db: State, edit tx: Tx, id: Text, contact_id: Text) {
