@@ -66,6 +66,20 @@ test "a deal or a message is news until it's been opened" with test_tabs {
   })
 }
 
+test "a message is still news if it came after the reader last looked" with test_tabs {
+  play(() => {
+    (_, bo, cy, id) = make_deal()
+    tab = cy.client.open_tab("/offers/{id}")
+    tab.set_network(:late_request(5s))
+    bo.client.send(Server.handovers.write(id, bo.id_of(cy), "Berth 4"))
+    expect becomes_true(2s, () => tab.texts(css(".message p")) == ["Berth 4"])
+    tab.close()
+    bo.client.send(Server.handovers.write(id, bo.id_of(cy), "No, berth 9"))
+    wait(20s)
+    expect news_counts([cy]) == [1]
+  })
+}
+
 test "someone who has used up their messages can still be written to" {
   var shared = handover.Handover("bo", "cy", trader_id: "cy")
   for _ in 0..200 { shared.write("cy", "Well?", Moment.epoch()) }
