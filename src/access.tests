@@ -82,7 +82,7 @@ fn trade(name: Str, leaver: Hand) -> List<TestClient> {
   broker_id = captain.id_of(broker)
   captain.client.send(Server.handovers.write(sold, broker_id, "Ask for {name}"))
   captain.client.send(Server.handovers.set_paid(sold, broker_id, true))
-  captain.client.send(Server.handovers.mark_seen(sold, broker_id))
+  captain.client.send(Server.handovers.mark_seen(sold, broker_id, 1))
   _ = captain.client.send(Server.handovers.thread(sold, broker_id))
   [captain.client, broker.client, trader.client]
 }

@@ -35,3 +35,19 @@ pub fn Handover.write(edit self, author_id: Str, text: MessageText, now: Moment)
   @messages.push(Message { author_id, text, sent_at: now })
   @news_for.add(if author_id == @seller_id { @buyer_id } else { @seller_id })
 }
+
+// The reader has been shown this many messages, and more may have come since.
+pub fn Handover.mark_seen(edit self, reader_id: Str, shown: Size) {
+  spec has_unseen = any i, message in old @messages {
+    i >= shown and message.author_id != reader_id
+  }
+
+  claim @news_for.has(reader_id) == ((old @news_for).has(reader_id) and has_unseen)
+  claim every id: Text {
+    id == reader_id or @news_for.has(id) == (old @news_for).has(id)
+  }
+
+  claim identical(self, Handover { ..old self, news_for: @news_for })
+
+  _ = @news_for.swap_remove(reader_id)
+}

@@ -32,8 +32,9 @@ export mutation set_paid(edit db: State, edit tx: Tx, id: Text, buyer_id: Text, 
   db.save_handover(id, shared)
 }
 
-export mutation mark_seen(edit db: State, edit tx: Tx, id: Text, neighbor_id: Text) {
+// `shown` is how many of the thread's lines the page has shown.
+export mutation mark_seen(edit db: State, edit tx: Tx, id: Text, neighbor_id: Text, shown: Size) {
   var shared = db.handover_to_change(tx, id, neighbor_id)
-  _ = shared.news_for.swap_remove(tx.user_id)
+  shared.mark_seen(tx.user_id, shown)
   db.save_handover(id, shared)
 }

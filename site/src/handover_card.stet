@@ -12,7 +12,7 @@ pub view HandoverCard(id: Text, side: Side, is_seller: Bool) {
     run while @thread?.has_news == true
     restart on @thread
 
-    await Server.handovers.mark_seen(id, side.neighbor.id)
+    await Server.handovers.mark_seen(id, side.neighbor.id, @thread?.lines.size else 0)
   }
 
   <section class="card stack handover">
