@@ -19,7 +19,7 @@ Anyone can join, unless share/joining.stet says otherwise. Staff invite and disa
 - **A trader gets what they saw.** Accepting works just when the price and the seller are those in their listing, and the saved deal then has them pay that price to that contact.
 - **Accepted once.** No mutation can change or remove an offer that's been accepted or withdrawn, and a captain can always withdraw one that's open. A deal is only saved for the person who accepts, at their best price, before the boat sails.
 - **Only neighbors.** A listing, a part of a deal, and the reply or refusal to sending, taking back, repricing, withdrawing or accepting all depend only on what the caller may know. That's the space, their own price and who asks it since when, their own passes, their own purchase and sale, and whether it has ended for them. `known_to` in src/privacy.stet has the list, and the proofs add only people's profiles, the caller's own contacts, and their tally of the offers that they've sent. So none of those replies can show who the captain is, another's commission or the length of a chain, or that an offer exists to someone who was never sent it. Passing an offer on or taking it back never moves the sender's own price.
-- **Private conversations.** What someone reads depends only on their own handover with that neighbor. Apart from the rules and the indexes, only two functions can open a saved offer or a conversation, and only for someone who is in it.
+- **Private conversations.** What someone reads depends only on their own handover with that neighbor. Apart from the rules and the indexes, only two functions can open a saved offer or a conversation, and only for someone who is in it. Marking one as seen leaves it as news if the neighbor has written more than the page says that it showed.
 - **Who changes what.** These hold for every mutation, including any that's added later, and are also checked on every change:
   - Only its captain posts, prices or withdraws an offer, and its terms never change.
   - Two people become contacts only if one asked and the other agreed.

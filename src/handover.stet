@@ -49,5 +49,7 @@ pub fn Handover.mark_seen(edit self, reader_id: Str, shown: Size) {
 
   claim identical(self, Handover { ..old self, news_for: @news_for })
 
+  newest = @messages.find_last_where(message => message.author_id != reader_id)
+  if newest is some(at) and at >= shown { return }
   _ = @news_for.swap_remove(reader_id)
 }

@@ -77,6 +77,9 @@ test "a message is still news if it came after the reader last looked" with test
     bo.client.send(Server.handovers.write(id, bo.id_of(cy), "No, berth 9"))
     wait(20s)
     expect news_counts([cy]) == [1]
+
+    _ = cy.client.open_tab("/offers/{id}")
+    expect becomes_true(3s, () => news_counts([cy]) == [0])
   })
 }
 
