@@ -1,7 +1,7 @@
 // Each of these plays a scene twice, changing only a secret. The outsiders then try every query and
 // mutation, and the test fails if any reply to them differs by a byte.
-import calls { Seen }
-import server/scenarios { Reply, anonymous }
+import calls { Edit, Seen }
+import server/scenarios { Reply, anonymous, checkpoint }
 import server/two_worlds
 import ../share/money { Commission }
 import ./account { signed_in }
@@ -204,5 +204,27 @@ test "an offer's id doesn't begin with the time that it was posted" {
     (ann, bo) = (arrives("ann"), arrives("bo"))
     (first, second) = (ann.posts(1_000, [bo]), ann.posts(1_000, [bo]))
     expect first[..6] != second[..6]
+  })
+}
+
+// The log names whoever makes each change, so with the offer beside each name it would list the
+// chain.
+test "the log doesn't say which offer a change was to, or what's in it" {
+  play(() => {
+    (ann, bo, cy, since) = (arrives("ann"), arrives("bo"), arrives("cy"), checkpoint())
+    (sold, withdrawn) = (ann.posts(1_234.56, [bo]), ann.posts(1_234.56, [bo]))
+    for id in [copy sold, copy withdrawn] { bo.passes(id, :fixed(78.91), [cy]) }
+    _ = ann.client.send(Server.offers.set_price(withdrawn, Edit.of(1_234.56, 900)))
+    bo.client.send(Server.offers.take_back(withdrawn, bo.id_of(cy)))
+    ann.client.send(Server.offers.withdraw(withdrawn))
+    cy.accepts(cy.quote(sold))
+    bo.client.send(Server.handovers.write(sold, bo.id_of(cy), "Al Noor"))
+    bo.client.send(Server.handovers.set_paid(sold, bo.id_of(cy), true))
+    cy.client.send(Server.handovers.mark_seen(sold, cy.id_of(bo), 1))
+
+    expect since.was_logged("/_calls/offers/send")
+    for secret in [Str(sold), withdrawn, "Berbera", "1234.56", "78.91", "Al Noor"] {
+      expect since.places_reached(secret).is_empty()
+    }
   })
 }
