@@ -71,14 +71,14 @@ Invitation is backend.Change {
 }
 
 // Removes someone who hasn't accepted, which ends their link and frees their address.
-export mutation withdraw(staff: Staff, edit db: State, edit tx: Tx, id: Text) {
-  members.withdraw_invitation(edit tx, id, members.as_staff(staff), database)
-  db.profiles.remove(id)
+export mutation withdraw(staff: Staff, edit db: State, edit tx: Tx, member_id: Text) {
+  members.withdraw_invitation(edit tx, member_id, members.as_staff(staff), database)
+  db.profiles.remove(member_id)
 }
 
-export mutation set_role(staff: Staff, edit _db: State, edit tx: Tx, id: Text, role: Role) {
+export mutation set_role(staff: Staff, edit _db: State, edit tx: Tx, member_id: Text, role: Role) {
   roles.check_at_least(staff.role, :admin)
-  members.set_role(edit tx, id, role.rank(), members.as_staff(staff), database)
+  members.set_role(edit tx, member_id, role.rank(), members.as_staff(staff), database)
 }
 
 // For someone who has left. They're signed out and can't sign in, and what they've sent is taken
@@ -87,14 +87,14 @@ export mutation set_disabled(
   staff: Staff,
   edit db: State,
   edit tx: Tx,
-  id: Text,
+  member_id: Text,
   is_disabled: Bool,
 ) {
   if is_disabled {
     tx.allow_when_full()
-    members.disable(edit tx, id, members.as_staff(staff), database)
-    db.take_back_all(staff, tx, id)
+    members.disable(edit tx, member_id, members.as_staff(staff), database)
+    db.take_back_all(staff, tx, member_id)
   } else {
-    members.enable(edit tx, id, members.as_staff(staff), database)
+    members.enable(edit tx, member_id, members.as_staff(staff), database)
   }
 }

@@ -15,7 +15,8 @@ import ./state { database }
 // To keep one user from filling the server, add `calls_per_tenant` (`stet doc OVERLOAD`).
 pub fn config() -> http.Config {
   http.Config {
-    logged_params: ["id"],  // The log shows each mutation's id, so it mustn't be a secret.
+    // The log shows these beside the caller, so an offer's id here would give its chain away.
+    logged_params: ["member_id"],
   }
 }
 
