@@ -7,7 +7,10 @@ The brief is silent on these. Each says what the app does today.
 - **Which coin?** Dirhams, of 100 fils. The currency is named once, in share/money.stet.
 - **Who wins a tie for the best price?** The contact who sent the offer to that person first.
 - **How does a trader find the boat, if they can't be shown the captain?** Neighbors in a deal write to each other, and pass on what they choose to. An offer has no field for the boat's name. The app can't stop someone from typing a name in a description or a message.
-- **May staff also trade?** They may. But staff see who has been disabled, so an offer that ended on their board just then would show who was in its chain. So disabling anyone takes back every open offer that was sent to staff. One of them who also trades from a member's account, or compares notes with a member, could still tell. Only leaving a disabled person's offers open would stop that, and deals would then be made with someone who can't sign in.
+- **May staff also trade?** They may. But staff see who has been disabled, so an offer that ended on their board just then would show who was in its chain. So disabling anyone takes back every open offer that was sent to staff. That isn't a full answer. One of them who also trades from a member's account, or compares notes with a member, could still tell. So could an admin alone, by inviting a second admin account, which demotes the first and then disables the suspect. Only leaving a disabled person's offers open would stop that, and deals would then be made with someone who can't sign in.
+- **Should a broker be bound at a price that they never saw?** Today they are, since a pass follows the best path. A broker who passed an offer on at 1,000 owes 900,000 if the captain raises it to that and the trader accepts, whether or not the trader ever pays. One who has been cut off sees "Withdrawn" and can't take their passes back, yet those are live again if the offer returns. The alternative is for a pass to lapse when its sender's price rises or they're cut off, until they send it again.
+- **Should anyone be able to join?** They can. The limits are for each account, so someone with many accounts can still fill the server, or slow it with an offer that hundreds of them pass round. share/joining.stet can make it by invitation only.
+- **Is 2,000 offers at a time enough for the busiest broker?** That's the limit, under "Other rules". Without one, a contact could send so many that a board wouldn't load.
 - **Can part of the space be taken?** No. An offer is taken whole, and a captain who wants to split a hold posts several.
 
 ## Rules that always hold
@@ -49,4 +52,5 @@ Anyone who has joined can be the captain of one offer, a broker of another and t
 - No price can be over 999,999,999.99, and a path that would cost more isn't offered. A commission is at least one coin, and a percentage at most 100.
 - A boat has to sail within a year. An offer stays listed until a week after its sailing time, and a deal for good.
 - Each person can have posted or passed on 2,000 offers at a time. An offer counts once, until a week after its sailing time, even if it's been withdrawn, taken back or accepted.
+- When the server is nearly full, it refuses new offers and deals, but still lets people withdraw, take back, remove a contact and disable an account.
 - Each person can write 200 messages to a neighbor in one deal.

@@ -30,13 +30,16 @@ Anyone can join, unless share/joining.stet says otherwise. Staff invite and disa
 
 ### Where the proofs stop
 - They take Stet's store and sign-in on trust, including that each call is made for the right person.
-- They say nothing of a call that panics or never ends, or of how long one takes. That tracing a deal back to its captain ends isn't proved.
+- They say nothing of a call that panics or never ends, of how long one takes, or of one that the store refuses for lack of memory or disk. That tracing a deal back to its captain ends isn't proved.
 - The rules are about changes, so they don't judge rows that are already saved.
+- A contact request is answered by whoever has its address in their profile. No mutation changes that address, but no rule would stop a new one from doing so.
 - The privacy proofs are about one reply at a time, to one account. People who compare notes can learn more, and so can anyone who knows by other means what made a price move or an offer end. NOTES.md has a question about that for staff.
 
 ## What's only tested
 - Which offers are on a board or in a ledger, that each is there once, and that removing a contact finds every open offer between the two. src/model.tests plays random games against a plain model, which also shows that valid requests are accepted and that sending again replaces a commission.
-- That disabling an account takes back the right offers, and that staff can't tell from it who is in a chain.
+- That disabling an account takes back the right offers, and that staff's own boards then don't show who is in a chain. NOTES.md says how they could still tell.
+- That the log has no offer's id, price or messages. It does say who made each kind of change, and when.
+- That someone under the limit on offers isn't refused, and that ties can still be cut on a busy or a full server. The scripts in test/ run the built server for those last two, and need Python 3.9 or later.
 - That nothing else gives away a secret, such as the order of a list, a count of news, an offer's id, a list of contacts or a refused message. src/privacy.tests plays scenes twice with one secret changed, and compares the replies byte for byte.
 - Races, lost replies, crashes and restarts. src/races.tests tries each of two races in about 150 orders on the store, and holds many more through the server, in a few orders each.
 - Accounts, and everything on the page, including the ledger's totals.
@@ -61,5 +64,6 @@ For a hosting service, run `stet release --verify --target x86_64-linux-gnu` and
 - HOST=0.0.0.0 serves other machines, and PORT is 8080 by default. HOSTS lists the names that people call it by, separated by commas, such as notes.example.com or a router's nas.lan or nas.fritz.box. The server refuses any other, apart from an address or a local name such as localhost.
 - STET_BEHIND_PROXY=https says that a proxy in front of it handles TLS. With no proxy, as on a local network, set it to `none`. Passwords and cookies then travel unencrypted.
 - DATA is the folder that it saves in, which has to be on a disk that lasts. After the first start, set DATA_THERE=1, so that it won't start empty if that disk is missing. Back it up with `out/backup --from FOLDER --to NEW_FOLDER`, and never with cp.
+- STET_MEMORY is how much memory it may use. All the data is held there, and no offer is ever removed, so raise it as the wharf grows. On a nearly full server, disabling someone who has thousands of offers may need more.
 - ADMIN_EMAIL and ADMIN_PASSWORD add an admin. Use an address that's yours, since its mail can reset the password. If no admin can sign in, a new address adds another.
 - SMTP is the mail relay's HOST:PORT, and SMTP_LOGIN is user:password@HOST if it needs a login. MAIL_FROM is the sender's address, and SITE_URL is where a mail's links lead.
