@@ -18,12 +18,12 @@ with server(STET_MEMORY="4G"):
     for offer_id in offer_ids:
         broker.passes(offer_id, [leaver])
     assert leaver.open_offers() == 2000
-    admin().call("people/set_disabled", id=broker.id, is_disabled=True)
+    admin().call("people/set_disabled", member_id=broker.id, is_disabled=True)
     assert (leaver.open_offers(), bystander.open_offers()) == (0, 2000)
 
-    admin().call("people/set_role", id=clerk.id, role="staff")
-    admin().call("people/set_disabled", id=leaver.id, is_disabled=True)
+    admin().call("people/set_role", member_id=clerk.id, role="staff")
+    admin().call("people/set_disabled", member_id=leaver.id, is_disabled=True)
     assert (clerk.open_offers(), bystander.open_offers()) == (0, 2000)
 
-    admin().call("people/set_disabled", id=captain.id, is_disabled=True)
+    admin().call("people/set_disabled", member_id=captain.id, is_disabled=True)
     assert bystander.open_offers() == 0

@@ -31,5 +31,5 @@ with server(STET_MEMORY="64M"):
     assert cy.open_offers() == 1
     cy.call("contacts/remove", contact_id=bo.id)
     assert (cy.open_offers(), bo.open_offers()) == (0, 2)
-    office.call("people/set_disabled", id=ann.id, is_disabled=True)
+    office.call("people/set_disabled", member_id=ann.id, is_disabled=True)
     assert bo.open_offers() == 0
