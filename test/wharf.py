@@ -2,6 +2,7 @@
 import contextlib, datetime, http.client, json, os, re, subprocess, time, uuid
 
 PORT = int(os.environ["PORT"])
+connection = http.client.HTTPConnection("127.0.0.1", PORT)
 
 
 @contextlib.contextmanager
@@ -35,12 +36,11 @@ class Person:
     def try_call(self, export, /, **arguments):
         headers = {"content-type": "application/json", "cookie": self.cookie, "idempotency-key": uuid.uuid4().hex}
         headers["origin"] = f"http://127.0.0.1:{PORT}"
-        with contextlib.closing(http.client.HTTPConnection("127.0.0.1", PORT)) as connection:
-            connection.request("POST", f"/_calls/{export}", json.dumps(arguments), headers)
-            reply = connection.getresponse()
-            if cookies := reply.headers.get_all("set-cookie"):
-                self.cookie = "; ".join(cookie.split(";")[0] for cookie in cookies)
-            return reply.status, json.loads(reply.read())
+        connection.request("POST", f"/_calls/{export}", json.dumps(arguments).encode(), headers)
+        reply = connection.getresponse()
+        if cookies := reply.headers.get_all("set-cookie"):
+            self.cookie = "; ".join(cookie.split(";")[0] for cookie in cookies)
+        return reply.status, json.loads(reply.read())
 
     def call(self, export, /, **arguments):
         status, reply = self.try_call(export, **arguments)
