@@ -1,17 +1,7 @@
 # Notes
 
 ## Open questions
-The brief is silent on these. Each says what the app does today.
-
-- **What is a percentage a percentage of?** Of the price that the broker was offered, since they mustn't learn the captain's. It's rounded to the nearest coin, a half goes up, and it's never less than one coin.
-- **Which coin?** Dirhams, of 100 fils. The currency is named once, in share/money.stet.
-- **Who wins a tie for the best price?** The contact who sent the offer to that person first.
-- **How does a trader find the boat, if they can't be shown the captain?** Neighbors in a deal write to each other, and pass on what they choose to. An offer has no field for the boat's name. The app can't stop someone from typing a name in a description or a message.
-- **May staff also trade?** They may. But staff see who has been disabled, so an offer that ended on their board just then would show who was in its chain. So disabling anyone takes back every open offer that was sent to staff. That isn't a full answer. One of them who also trades from a member's account, or compares notes with a member, could still tell. So could an admin alone, by inviting a second admin account, which demotes the first and then disables the suspect. Only leaving a disabled person's offers open would stop that, and deals would then be made with someone who can't sign in.
 - **Should a broker be bound at a price that they never saw?** Today they are, since a pass follows the best path. A broker who passed an offer on at 1,000 owes 900,000 if the captain raises it to that and the trader accepts, whether or not the trader ever pays. One who has been cut off sees "Withdrawn" and can't take their passes back, yet those are live again if the offer returns. The alternative is for a pass to lapse when its sender's price rises or they're cut off, until they send it again.
-- **Should anyone be able to join?** They can. The limits are for each account, so someone with many accounts can still fill the server, or slow it with an offer that hundreds of them pass round. share/joining.stet can make it by invitation only.
-- **Is 2,000 offers at a time enough for the busiest broker?** That's the limit, under "Other rules". Without one, a contact could send so many that a board wouldn't load.
-- **Can part of the space be taken?** No. An offer is taken whole, and a captain who wants to split a hold posts several.
 
 ## Rules that always hold
 Anyone who has joined can be the captain of one offer, a broker of another and the trader of a third.
@@ -26,7 +16,7 @@ Anyone who has joined can be the captain of one offer, a broker of another and t
 
 5. An offer is accepted only once, and a deal never changes afterward.
 6. An offer that's been withdrawn or taken back, or whose boat has sailed, can't be accepted, whatever an old screen shows.
-7. Only someone that an offer has reached can accept it or pass it on, and only in their own name. A captain can't accept their own.
+7. Only someone that an offer has reached can accept it or pass it on, and only in their own name. A captain can't accept their own. No deal is made through a disabled account.
 
 **Who sees what**
 
@@ -43,6 +33,13 @@ Anyone who has joined can be the captain of one offer, a broker of another and t
 15. Only the person who is owed a payment can mark it as received.
 
 ## Other rules
+- Anyone may join, unless share/joining.stet makes it by invitation only. The limits are for each account, so someone with many accounts can still fill the server, or slow it with an offer that hundreds of them pass round.
+- Staff may trade like anyone else.
+- Prices are in dirhams, and the coin is the fils, of which there are 100. The currency is named once, in share/money.stet.
+- A percentage is of the broker's own price. It's rounded to the nearest coin, a half goes up, and it's never less than one coin.
+- A tie for the best price goes to the contact who sent the offer to that person first.
+- An offer is taken whole. A captain who wants to split a hold posts several.
+- An offer has no boat's name. Neighbors in a deal write to each other, and pass on what they choose to. The app can't stop someone from typing a name in a description or a message.
 - A contact is asked for by email address. The asker isn't told whether that address has an account, and someone who joins later finds the request waiting. A request that's declined just disappears. Each person can have 50 requests waiting.
 - Prices follow the best path as it changes. If a broker is offered a lower price, or their cheapest source is taken back, their contacts' prices move too, with the same commission on top.
 - Sending an offer to the same contact again replaces the commission, and keeps its place in a tie.

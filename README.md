@@ -10,7 +10,9 @@ An offer board for a wharf of wooden trading boats. A captain offers cargo space
 
 It starts with no settings and no data. To try it, create three accounts in separate browser profiles, with the codes that it prints in place of mail. Make them contacts, post an offer as the first, pass it on as the second, and accept it as the third.
 
-Anyone can join, unless share/joining.stet says otherwise. Staff invite and disable members, and admins also give roles and can demote or disable each other. Neither can see anyone's contacts or an offer that wasn't sent to them, though whoever has the server's files can. [NOTES.md](NOTES.md) has the rules, and the questions that the brief left open.
+Anyone can join, unless share/joining.stet says otherwise. Staff invite and disable members, and admins also give roles and can demote or disable each other. Neither can see anyone's contacts or an offer that wasn't sent to them, though whoever has the server's files can. [NOTES.md](NOTES.md) has the rules.
+
+Staff could still learn who is in a chain by disabling someone, since that person's offers then end. So disabling anyone also takes back every open offer that was sent to staff, and their own boards tell them nothing. But one of them who also trades from a member's account, or compares notes with a member, could see which offers ended just then. So could an admin alone, by inviting a second admin account, which demotes the first and then disables the suspect. That's the price of never making a deal through a disabled account.
 
 ## What's proved
 - **The coins add up.** In any chain, the captain's price plus the commissions is exactly the trader's price. Sending an offer saves the commission that was asked for, and each broker in a deal gets theirs. A percentage is right to the nearest coin, or is one coin if it would be less. In each broker's part, what they collect is what they pay plus their commission.
@@ -33,11 +35,11 @@ Anyone can join, unless share/joining.stet says otherwise. Staff invite and disa
 - They say nothing of a call that panics or never ends, of how long one takes, or of one that the store refuses for lack of memory or disk. That tracing a deal back to its captain ends isn't proved.
 - The rules are about changes, so they don't judge rows that are already saved.
 - A contact request is answered by whoever has its address in their profile. No mutation changes that address, but no rule would stop a new one from doing so.
-- The privacy proofs are about one reply at a time, to one account. People who compare notes can learn more, and so can anyone who knows by other means what made a price move or an offer end. NOTES.md has a question about that for staff.
+- The privacy proofs are about one reply at a time, to one account. People who compare notes can learn more, and so can anyone who knows by other means what made a price move or an offer end.
 
 ## What's only tested
 - Which offers are on a board or in a ledger, that each is there once, and that removing a contact finds every open offer between the two. src/model.tests plays random games against a plain model, which also shows that valid requests are accepted and that sending again replaces a commission.
-- That disabling an account takes back the right offers, and that staff's own boards then don't show who is in a chain. NOTES.md says how they could still tell.
+- That disabling an account takes back the right offers, and that staff's own boards then don't show who is in a chain. The top of this page says how they could still tell.
 - That the log has no offer's id, price or messages. It does say who made each kind of change, and when.
 - That someone under the limit on offers isn't refused, and that ties can still be cut on a busy or a full server. The scripts in test/ run the built server for those last two, and need Python 3.9 or later.
 - That nothing else gives away a secret, such as the order of a list, a count of news, an offer's id, a list of contacts or a refused message. src/privacy.tests plays scenes twice with one secret changed, and compares the replies byte for byte.
