@@ -107,6 +107,10 @@ data Game {
   now: Moment = Moment.epoch(),
   lots: List<Lot> = [],
   friends: Set<(Text, Text)> = Set(),
+
+  // The price that each broker was shown when they last passed an offer to a contact, by the
+  // offer's id and their two names. It comes from the server, and the model has no part in it.
+  agreed: Map<(Text, Text, Text), Price> = Map(),
 }
 
 // Runs a mutation as the store would, and expects it to work just if the model allows it.
@@ -181,7 +185,11 @@ fn Game.send(edit self, at: Int, name: Str, commission: Commission?, to: List<Te
     is_allowed,
     (db, tx) => offers.send(edit db, edit tx, lot.id, commission, to),
   )
-  if is_allowed { @lots[at].send(name, commission, to) }
+  if not is_allowed { return }
+  @lots[at].send(name, commission, to)
+  if offers.one(fake_user(name), @db, @now, lot.id).standing is :offered(quote) {
+    for other in to { @agreed[(lot.id, name, other)] = quote.price }
+  }
 }
 
 fn Game.take_back(edit self, at: Int, name: Str, other: Str) {
@@ -239,6 +247,14 @@ fn Game.compare(self, name: Str) {
     == deals.map(lot => "{lot.id}: {lot.shown_to(name, @now)}").sorted()
 }
 
+// Whatever the model says, no broker owes more than they saw when they passed it to their buyer.
+fn Game.check_debts(self, name: Str) {
+  for entry in ledger.entries(fake_user(name), @db) {
+    (some(bought), some(sold)) = (entry.part.bought, entry.part.sold) else continue
+    expect @agreed.get((entry.id, name, sold.neighbor.id)) is some(seen) and bought.price <= seen
+  }
+}
+
 // The amounts are few, so that ties are common.
 fn play_game(seed: Int) -> Game {
   prices: List<Price> = [10, 10.05, 20]
@@ -280,7 +296,10 @@ fn play_game(seed: Int) -> Game {
       }
     }
 
-    for person in names { game.compare(person) }
+    for person in names {
+      game.check_debts(person)
+      game.compare(person)
+    }
   }
 
   game
