@@ -1,7 +1,7 @@
 # Notes
 
 ## Open questions
-- **Should a broker be bound at a price that they never saw?** Today they are, since a pass follows the best path. A broker who passed an offer on at 1,000 owes 900,000 if the captain raises it to that and the trader accepts, whether or not the trader ever pays. One who has been cut off sees "Withdrawn" and can't take their passes back, yet those are live again if the offer returns. The alternative is for a pass to lapse when its sender's price rises or they're cut off, until they send it again.
+None.
 
 ## Rules that always hold
 Anyone who has joined can be the captain of one offer, a broker of another and the trader of a third.
@@ -11,26 +11,28 @@ Anyone who has joined can be the captain of one offer, a broker of another and t
 2. Each broker gets the commission that they asked for, and the captain gets their own price.
 3. Someone who is reached along several paths sees the offer once, at the lowest price of any path.
 4. A trader pays the price that they saw, to the contact that they saw. If either has changed, they're asked again.
+5. A broker never owes more in a deal than the price that they saw when they last passed it to their buyer.
 
 **Accepting**
 
-5. An offer is accepted only once, and a deal never changes afterward.
-6. An offer that's been withdrawn or taken back, or whose boat has sailed, can't be accepted, whatever an old screen shows.
-7. Only someone that an offer has reached can accept it or pass it on, and only in their own name. A captain can't accept their own. No deal is made through a disabled account.
+6. An offer is accepted only once, and a deal never changes afterward.
+7. An offer that's been withdrawn or taken back, or whose boat has sailed, can't be accepted, whatever an old screen shows.
+8. Only someone that an offer has reached can accept it or pass it on, and only in their own name. A captain can't accept their own. No deal is made through a disabled account.
 
 **Who sees what**
 
-8. Nobody is shown anyone in a chain but the contact before them and those that they sent it to.
-9. Nobody is shown another's commission, the length of a chain, or whether their contact is the captain.
-10. Nobody sees another's contacts, or an offer that was never sent to them. That goes for staff and admins too, who only manage accounts.
-11. Only two neighbors in a deal can read what they write to each other.
+9. Nobody is shown anyone in a chain but the contact before them and those that they sent it to.
+10. Nobody is shown another's commission, the length of a chain, or whether their contact is the captain.
+11. Only its own broker is shown a limit or a pause, and a pause shows nobody another's price or commission, or who else is in the chain.
+12. Nobody sees another's contacts, or an offer that was never sent to them. That goes for staff and admins too, who only manage accounts.
+13. Only two neighbors in a deal can read what they write to each other.
 
 **Who changes what**
 
-12. Two people become contacts only when both have agreed, and an offer is only sent to a contact.
-13. Only the captain changes an offer's price or withdraws it. Nobody changes its destination, space or sailing time.
-14. Only a broker sets their own commission.
-15. Only the person who is owed a payment can mark it as received.
+14. Two people become contacts only when both have agreed, and an offer is only sent to a contact.
+15. Only the captain changes an offer's price or withdraws it. Nobody changes its destination, space or sailing time.
+16. Only a broker sets their own commission.
+17. Only the person who is owed a payment can mark it as received.
 
 ## Other rules
 - Anyone may join, unless share/joining.stet makes it by invitation only. The limits are for each account, so someone with many accounts can still fill the server, or slow it with an offer that hundreds of them pass round.
@@ -41,10 +43,11 @@ Anyone who has joined can be the captain of one offer, a broker of another and t
 - An offer is taken whole. A captain who wants to split a hold posts several.
 - An offer has no boat's name. Neighbors in a deal write to each other, and pass on what they choose to. The app can't stop someone from typing a name in a description or a message.
 - A contact is asked for by email address. The asker isn't told whether that address has an account, and someone who joins later finds the request waiting. A request that's declined just disappears. Each person can have 50 requests waiting.
-- Prices follow the best path as it changes. If a broker is offered a lower price, or their cheapest source is taken back, their contacts' prices move too, with the same commission on top.
-- Sending an offer to the same contact again replaces the commission, and keeps its place in a tie.
+- Each of a broker's passes has a limit: their own price when they last sent it to that contact. A captain's passes have none.
+- At or under its limit, a pass is live, and follows the broker's best price with the same commission on top. While their price is over it, for any reason, the pass is paused and gives nobody a path. People further down see their next best price, or else "Withdrawn", and aren't told why.
+- Sending an offer to the same contact again replaces the commission, sets the limit to the broker's present price even if that's lower, and keeps its place in a tie.
 - An offer can't be passed back to the contact who is offering it to you. Passing it to anyone else who has it, even the captain, looks like any other pass, since a refusal would give them away.
-- Someone whose last path is taken back sees "Withdrawn", just as if the captain had withdrawn it. If it reaches them again, what they had passed on is live again too.
+- Someone whose last path is taken back sees "Withdrawn", just as if the captain had withdrawn it. If it reaches them again, what they had passed on is live again too, within its limits.
 - Removing a contact takes back the open offers between the two, both ways. Their deals stay. Disabling an account takes back all that it has sent, and every open offer that was sent to staff or an admin, whoever was disabled. Those can be sent again.
 - No price can be over 999,999,999.99, and a path that would cost more isn't offered. A commission is at least one coin, and a percentage at most 100.
 - A boat has to sail within a year. An offer stays listed until a week after its sailing time, and a deal for good.

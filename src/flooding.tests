@@ -96,6 +96,7 @@ test "naming a contact many times doesn't hold the store up" {
     recipient_id: "cy",
     commission: :fixed(1),
     sent_at: quay.now,
+    limit: 1_000,
   })
 
   spread.passes = spread.passes + others

@@ -20,6 +20,14 @@ fn take_back(sender: Hand, id: Str, recipient: Hand) {
 
 fn is_withdrawn(person: Hand, id: Str) -> Bool { person.sees(id).standing == :gone(:withdrawn) }
 
+// As in "cy: paused at 1000.00".
+fn passes_of(person: Hand, id: Str) -> List<Text> {
+  person.sees(id).sent.map(sent => {
+    limit = sent.limit.map(it => " at {it}") else ""
+    "{sent.to.name}: {if sent.is_paused { "paused" } else { "live" }}{limit}"
+  })
+}
+
 test "a broker who is cut off and sent the offer again isn't bound at its new price" {
   play(() => {
     (ann, bo, cy) = (arrives("ann"), arrives("bo"), arrives("cy"))
@@ -31,6 +39,7 @@ test "a broker who is cut off and sent the offer again isn't bound at its new pr
     ann.passes(id, none, [bo])
 
     expect bo.is_asked(id) == "900000.00 from ann"
+    expect passes_of(bo, id) == ["cy: paused at 1000.00"] and passes_of(ann, id) == ["bo: live"]
     for quote in [as_it_was, Quote { ..as_it_was, price: 900_050 }] {
       expect cy.accepts(quote) fails e and e.message == "This offer has been withdrawn."
     }
@@ -56,5 +65,67 @@ test "a rise of one coin pauses a pass, which follows the price again at or unde
       and part.bought?.neighbor.name == "ann"
       and part.bought?.price == some(1_000)
       and part.commission == 50
+  })
+}
+
+test "a rise goes down a chain one broker at a time, as each agrees to it" {
+  play(() => {
+    (ann, bo, cy, di) = (arrives("ann"), arrives("bo"), arrives("cy"), arrives("di"))
+    id = ann.posts(1_000, [bo])
+    bo.passes(id, :percent(5), [di])
+    di.passes(id, :fixed(20), [cy])
+    expect cy.is_asked(id) == "1070.00 from di"
+    reprice(ann, id, 1_200)
+    expect is_withdrawn(di, id) and is_withdrawn(cy, id) and passes_of(di, id).is_empty()
+
+    bo.passes(id, :percent(5), [di])
+    expect di.is_asked(id) == "1260.00 from bo" and passes_of(di, id) == ["cy: paused at 1050.00"]
+    expect is_withdrawn(cy, id)
+    di.passes(id, :fixed(20), [cy])
+    expect cy.is_asked(id) == "1280.00 from di"
+  })
+}
+
+test "losing their cheapest source pauses a broker's pass, and the next best path takes over" {
+  play(() => {
+    (ann, bo, cy, di) = (arrives("ann"), arrives("bo"), arrives("cy"), arrives("di"))
+    id = ann.posts(1_000, [bo, di])
+    di.passes(id, :fixed(100), [bo])
+    di.passes(id, :fixed(200), [cy])
+    bo.passes(id, :fixed(50), [cy])
+    expect cy.is_asked(id) == "1050.00 from bo"
+
+    take_back(ann, id, bo)
+    expect bo.is_asked(id) == "1100.00 from di" and passes_of(bo, id) == ["cy: paused at 1000.00"]
+    expect cy.is_asked(id) == "1200.00 from di"
+    bo.passes(id, :fixed(50), [cy])
+    expect cy.is_asked(id) == "1150.00 from bo"
+  })
+}
+
+test "a pass is live again when the offer returns to its broker within the limit" {
+  play(() => {
+    (ann, bo, cy) = (arrives("ann"), arrives("bo"), arrives("cy"))
+    id = ann.posts(1_000, [bo])
+    bo.passes(id, :fixed(50), [cy])
+    take_back(ann, id, bo)
+    ann.passes(id, none, [bo])
+    expect cy.is_asked(id) == "1050.00 from bo"
+  })
+}
+
+test "sending it again sets only that pass's limit, even lower, and keeps its place in a tie" {
+  play(() => {
+    (ann, bo, cy, di) = (arrives("ann"), arrives("bo"), arrives("cy"), arrives("di"))
+    id = ann.posts(1_000, [bo, di])
+    bo.passes(id, :fixed(50), [cy, di])
+    di.passes(id, :fixed(50), [cy])
+    reprice(ann, id, 900)
+    bo.passes(id, :fixed(50), [cy])
+    reprice(ann, id, 950)
+    expect passes_of(bo, id) == ["cy: paused at 900.00", "di: live at 1000.00"]
+    expect cy.is_asked(id) == "1000.00 from di"
+    bo.passes(id, :fixed(50), [cy])
+    expect cy.is_asked(id) == "1000.00 from bo"
   })
 }

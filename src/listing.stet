@@ -20,8 +20,16 @@ pub data Part { bought: Side?, sold: Side?, commission: Money, made_at: Moment }
 pub type Standing = selling(Price) | offered(Quote) | dealt(Part) | gone(Ending)
 
 // One of this person's own passes. `price` is what they ask, and says nothing of whether their
-// contact has a better one. It's none if it would be more than a price can be.
-pub data Sent { to: Neighbor, commission: Commission?, fee: Money, price: Price? }
+// contact has a better one. It's none if it would be more than a price can be. If the pass is
+// paused, the fee and the price are what they would be once it's sent again.
+pub data Sent {
+  to: Neighbor,
+  commission: Commission?,
+  fee: Money,
+  price: Price?,
+  limit: Price?,
+  is_paused: Bool,
+}
 
 pub data Listing {
   key id: Text,
@@ -143,7 +151,14 @@ spec fn is_own_part(part: Part, person_id: Str, deal: Deal, name_of: fn(Str) -> 
 
 fn as_sent(pass: Pass, cost: Price, name: Str) -> Sent {
   to = Neighbor { id: pass.recipient_id, name }
-  Sent { to, commission: pass.commission, fee: pass.fee(cost), price: pass.price(cost) }
+  Sent {
+    to,
+    commission: pass.commission,
+    fee: pass.fee(cost),
+    price: pass.price(cost),
+    limit: pass.limit,
+    is_paused: pass.is_paused(cost),
+  }
 }
 
 pub fn part_for(person_id: Str, deal: Deal, name_of: fn(Str) -> Text) -> Part {

@@ -18,7 +18,7 @@ const names: List<Text> = ["ann", "bo", "cy", "di", "ed"]
 
 // ## The model
 
-data Hop { from: Text, to: Text, commission: Commission? }
+data Hop { from: Text, to: Text, commission: Commission?, limit: Int? }
 
 // Amounts are in coins. A deal is its chain of people, with what each would pay.
 data Lot {
@@ -40,16 +40,23 @@ fn Hop.asks(self, coins: Int) -> Int {
   }
 }
 
+fn Hop.is_paused(self, coins: Int) -> Bool { @limit is some(limit) and coins > limit }
+
+fn Hop.offers(self, coins: Int?) -> Int? {
+  cost = try coins
+  if @is_paused(cost) { none } else { @asks(cost) }
+}
+
 // Tries every path back to the captain that avoids those in `after`.
 fn Lot.cost(self, name: Str, after: List<Text> = []) -> Int? {
   if name == @captain { return @coins }
   incoming = @hops.filter(hop => hop.to == name and not after.has(hop.from))
-  incoming.filter_map(hop => hop.asks(try @cost(hop.from, after + [Text(name)]))).min()
+  incoming.filter_map(hop => hop.offers(@cost(hop.from, after + [Text(name)]))).min()
 }
 
 fn Lot.seller(self, name: Str) -> Text? {
   best = try @cost(name)
-  @hops.first_where(hop => hop.to == name and @cost(hop.from).map(it => hop.asks(it)) == best)?.from
+  @hops.first_where(hop => hop.to == name and hop.offers(@cost(hop.from)) == best)?.from
 }
 
 fn Lot.chain_to(self, name: Str) -> List<(Text, Int)> {
@@ -78,7 +85,10 @@ fn Lot.shown_to(self, name: Str, now: Moment) -> Text {
   if @is_withdrawn { return "withdrawn" }
   if not @chain.is_empty() { return "taken" }
   if now >= @sails_at { return "sailed" }
-  sent = @hops.filter(hop => hop.from == name).map(hop => "{hop.asks(cost)} to {hop.to}")
+  sent = @hops.filter(hop => hop.from == name).map(hop => {
+    describe_pass(hop.asks(cost), hop.to, hop.limit, hop.is_paused(cost))
+  })
+
   "{cost} from {@seller(name) else "nobody"}, sent at {sent.join(" and ")}"
 }
 
@@ -90,8 +100,16 @@ fn describe_part(part: listing.Part) -> Text {
   "{bought}, keeps {part.commission.units}, {sold}"
 }
 
+fn describe_pass(coins: Int, to: Str, limit: Int?, is_paused: Bool) -> Text {
+  "{coins} to {to} (limit {limit else 0}, {if is_paused { "paused" } else { "live" }})"
+}
+
 fn describe(shown: Listing) -> Text {
-  sent = shown.sent.map(it => "{it.price?.units else 0} to {it.to.name}").join(" and ")
+  passes = shown.sent.map(it => {
+    describe_pass(it.price?.units else 0, it.to.name, it.limit?.units, it.is_paused)
+  })
+
+  sent = passes.join(" and ")
   match shown.standing {
     :selling(price) => "{price.units} from nobody, sent at {sent}"
     :offered(quote) => "{quote.price.units} from {quote.seller.name}, sent at {sent}"
@@ -111,6 +129,7 @@ data Game {
   // The price that each broker was shown when they last passed an offer to a contact, by the
   // offer's id and their two names. It comes from the server, and the model has no part in it.
   agreed: Map<(Text, Text, Text), Price> = Map(),
+  renewals: Int = 0,  // how often a paused pass was sent again
 }
 
 // Runs a mutation as the store would, and expects it to work just if the model allows it.
@@ -167,8 +186,9 @@ fn Game.post(edit self, name: Str, price: Price, to: List<Text>) {
 }
 
 fn Lot.send(edit self, name: Str, commission: Commission?, to: [Text]) {
+  limit = if name == @captain { none } else { @cost(name) }
   for other in to {
-    hop = Hop { from: name, to: other, commission }
+    hop = Hop { from: name, to: other, commission, limit }
     at = @hops.find_where(it => it.from == name and it.to == other)
     if at is some(i) { @hops[i] = hop } else { @hops.push(hop) }
     @told.add(other)
@@ -186,10 +206,19 @@ fn Game.send(edit self, at: Int, name: Str, commission: Commission?, to: List<Te
     (db, tx) => offers.send(edit db, edit tx, lot.id, commission, to),
   )
   if not is_allowed { return }
+  cost = lot.cost(name) else panic("it's open to them")
+  @renewals += lot.hops.count(hop => hop.from == name and to.has(hop.to) and hop.is_paused(cost))
   @lots[at].send(name, commission, to)
   if offers.one(fake_user(name), @db, @now, lot.id).standing is :offered(quote) {
     for other in to { @agreed[(lot.id, name, other)] = quote.price }
   }
+}
+
+// The first broker who has a paused pass sends it again.
+fn Game.renew(edit self, at: Int) {
+  lot = copy @lots[at]
+  paused = lot.hops.first_where(hop => lot.cost(hop.from) is some(cost) and hop.is_paused(cost))
+  if paused is some(hop) { @send(at, hop.from, hop.commission, [copy hop.to]) }
 }
 
 fn Game.take_back(edit self, at: Int, name: Str, other: Str) {
@@ -266,7 +295,7 @@ fn play_game(seed: Int) -> Game {
 
   for i, name in names { game.connect(name, names[(i + 1) % 5]) }
 
-  for _ in 0..80 {
+  for _ in 0..100 {
     game.now += 1s  // Two fake transactions at the same time would make the same id.
 
     // Chains would seldom grow long unless whoever was sent it last often went next.
@@ -291,6 +320,8 @@ fn play_game(seed: Int) -> Game {
         11 | 12 => old_screen = game.lots[at]
         13 | 14 => game.accept(at, name, old_screen else game.lots[at])
         15 => game.now += 48h * (1 + rng.below(3))
+        16..=18 => game.reprice(at, copy game.lots[at].captain, prices[rng.below(3)])
+        19..=22 => game.renew(at)
         else =>
           game.send(at, name, if adds_commission { commissions[rng.below(4)] } else { none }, to)
       }
@@ -307,9 +338,10 @@ fn play_game(seed: Int) -> Game {
 
 test "the wharf agrees with a plain model" (seed: u16) { _ = play_game(seed) }
 
-test "those games reach long chains, withdrawals and boats that have sailed" {
+test "those games reach long chains, pauses, withdrawals and boats that have sailed" {
   games = List.filled_by(30, seed => play_game(seed))
   expect games.sum(game => game.lots.count(lot => lot.chain.size >= 4)) >= 3
+  expect games.sum(game => game.renewals) >= 15
   expect games.any(game => game.lots.any(lot => lot.is_withdrawn))
   expect games.any(game => game.lots.any(lot => game.now > lot.sails_at + 24h * 7))
 }

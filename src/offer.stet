@@ -94,10 +94,11 @@ pub fn Offer.send(
     )
   }
 
+  limit = if sender_id == @captain_id { none } else { prices.get(sender_id) }
   for done, recipient_id in recipient_ids {
     invariant @is_sent_on(was, sender_id, recipient_ids[..done], commission)
 
-    @add_pass(Pass { sender_id, recipient_id, commission, sent_at: now })
+    @add_pass(Pass { sender_id, recipient_id, commission, sent_at: now, limit })
   }
 }
 
@@ -146,10 +147,10 @@ fn Offer.check_commission(self, prices: Prices, sender_id: Str, commission: Comm
   }
 }
 
-// Sending it to the same person again only changes the commission.
+// Sending it to the same person again only changes the commission and the limit.
 fn Offer.add_pass(edit self, pass: Pass) {
   if @passes.find_where(it => it.is_between(pass.sender_id, pass.recipient_id)) is some(at) {
-    @passes[at].commission = pass.commission
+    @passes[at] = Pass { ..pass, sent_at: @passes[at].sent_at }
   } else {
     @passes.push(pass)
   }

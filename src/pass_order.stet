@@ -1,7 +1,7 @@
 // The order of an offer's passes, which decides a tie. rules.stet holds every change to it.
 import ./paths { Pass }
 
-// All of a pass but its commission, which may change without costing it its place.
+// All of a pass but its commission and its limit, which may change without costing it its place.
 pub data Place { sender_id: Text, recipient_id: Text, sent_at: Moment }
 
 pub fn place_of(pass: Pass) -> Place {

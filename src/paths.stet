@@ -1,8 +1,14 @@
 // The paths by which an offer spreads from its captain, and the cheapest one to each person.
 import ../share/money { Commission, Money, Price }
 
-// One person has sent the offer to another. A captain adds no commission.
-pub data Pass { sender_id: Text, recipient_id: Text, commission: Commission?, sent_at: Moment }
+// One person has sent the offer to another. A captain adds no commission, and has no limit.
+pub data Pass {
+  sender_id: Text,
+  recipient_id: Text,
+  commission: Commission?,
+  sent_at: Moment,
+  limit: Price? = none,  // the broker's own price when they last sent it
+}
 
 pub fn Pass.is_between(self, sender_id: Str, recipient_id: Str) -> Bool {
   @sender_id == sender_id and @recipient_id == recipient_id
@@ -18,12 +24,19 @@ pub fn Pass.fee(self, cost: Price) -> Money {
 // What the recipient is asked, or none if that's more than a price can be.
 pub fn Pass.price(self, cost: Price) -> Price? { Price.of(cost + @fee(cost)) }
 
+// Whether a broker hasn't agreed to this cost. If their pass was saved before there were limits,
+// they haven't agreed to any.
+pub fn Pass.is_paused(self, cost: Price) -> Bool {
+  @commission is not none and not (@limit is some(limit) and cost <= limit)
+}
+
 // A price for each person that an offer reaches, by their id.
 pub type Prices = Map<Text, Price>
 
 // What a pass asks of its recipient, or none if the offer doesn't get through that way.
 pub fn asking_price(prices: Prices, pass: Pass) -> Price? {
-  pass.price(try prices.get(pass.sender_id))
+  cost = try prices.get(pass.sender_id)
+  if pass.is_paused(cost) { none } else { pass.price(cost) }
 }
 
 // Finds everyone's lowest price, by going over the passes until none of them lowers one. Passes
@@ -99,18 +112,20 @@ pub spec fn wins(pass: Pass, prices: Prices, passes: [Pass], person_id: Str) -> 
 spec fn asks_best(pass: Pass, prices: Prices, person_id: Str) -> Bool {
   pass.recipient_id == person_id
     and prices.get(pass.sender_id) is some(cost)
+    and not pass.is_paused(cost)
     and prices.get(person_id) is some(best)
     and cost.units + pass.fee(cost).units == best.units
 }
 
 // ## No path is cheaper
 
-// What the last person on a path would pay, or none if it isn't a path from the captain.
+// What the last person on a path would pay, or none if it isn't a live path from the captain.
 spec fn price_along(captain_id: Str, captain_price: Price, path: [Pass]) -> Price? {
   last = path.last() else return captain_price
   earlier = path[..path.size - 1]
   if last.sender_id != end_of(captain_id, earlier) { return none }
-  last.price(try price_along(captain_id, captain_price, earlier))
+  cost = try price_along(captain_id, captain_price, earlier)
+  if last.is_paused(cost) { none } else { last.price(cost) }
 }
 
 spec fn end_of(captain_id: Str, path: [Pass]) -> Text { path.last()?.recipient_id else captain_id }

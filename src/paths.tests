@@ -1,8 +1,15 @@
 import random
 import ./deal
 
-fn sent(sender_id: Str, recipient_id: Str, commission: Commission? = none) -> Pass {
-  Pass { sender_id, recipient_id, commission, sent_at: Moment.epoch() }
+const top_price: Price = 999_999_999.99
+
+fn sent(
+  sender_id: Str,
+  recipient_id: Str,
+  commission: Commission? = none,
+  limit: Price? = top_price,
+) -> Pass {
+  Pass { sender_id, recipient_id, commission, sent_at: Moment.epoch(), limit }
 }
 
 test "a percentage is taken of the broker's own price, and not of the captain's" {
@@ -39,6 +46,29 @@ test "a circle that's cut off from the captain reaches nobody" {
   expect best_prices("cap", 1_000, passes).keys() == ["cap"]
 }
 
+test "a paused pass doesn't win a tie, though it was sent first" {
+  passes = [
+    sent("cap", "bo"),
+    sent("cap", "cy"),
+    sent("bo", "di", :fixed(50), limit: 999.99),
+    sent("cy", "di", :fixed(50), limit: 1_000),
+  ]
+
+  expect best_pass(best_prices("cap", 1_000, passes), passes, "di")?.sender_id == "cy"
+}
+
+test "a pass is live if its sender's best price is within the limit, however late that's found" {
+  passes = [
+    sent("cap", "bo"),
+    sent("bo", "cy", :fixed(100)),
+    sent("cy", "di", :fixed(5), limit: 1_000),
+    sent("cap", "cy"),
+  ]
+
+  expect best_prices("cap", 1_000, passes).get("di") == some(1_005)
+  expect best_prices("cap", 1_000, passes[..3]).get("di") is none
+}
+
 // ## Against a search of every path
 
 type Someone = cap | bo | cy | di | ed
@@ -55,11 +85,18 @@ fn coins_after(pass: Pass, coins: Int) -> Int {
   }
 }
 
+fn lets_through(pass: Pass, coins: Int) -> Bool {
+  pass.commission is none or coins <= (pass.limit?.units else 0)
+}
+
 // Tries every path that visits nobody twice.
 fn cheapest(passes: [Pass], path: List<Text>, coins: Int, goal: Str) -> Int? {
   here = path.last() else panic("a path starts at the captain")
   if here == goal { return coins }
-  onward = passes.filter(pass => pass.sender_id == here and not path.has(pass.recipient_id))
+  onward = passes.filter(pass => {
+    pass.sender_id == here and not path.has(pass.recipient_id) and lets_through(pass, coins)
+  })
+
   totals = onward.filter_map(pass => {
     cheapest(passes, path + [pass.recipient_id], coins_after(pass, coins), goal)
   })
@@ -73,6 +110,7 @@ fn best_sellers(passes: [Pass], price: Price, buyer_id: Str) -> List<Text> {
   as_good = passes.filter(pass => {
     pass.recipient_id == buyer_id
       and cheapest(passes, ["cap"], price.units, pass.sender_id) is some(cost)
+      and lets_through(pass, cost)
       and best == some(coins_after(pass, cost))
   })
 
@@ -117,6 +155,19 @@ test "everyone's price is that of their cheapest path" (
 
   var met = Met {}
   compare_with_search(price, passes, edit met)
+}
+
+test "that's so whatever the brokers' limits are" (seed: u16) {
+  limits: List<Price?> = [none, 9.99, 10, 10.5, 11, 12]
+  commissions: List<Commission> = [:fixed(0.5), :fixed(1), :percent(5)]
+  var rng = random.new(seed), met = Met {}, passes = List<Pass>()
+  for _ in 0..16 {
+    (sender, recipient) = (Someone.all[rng.below(5)], Someone.all[rng.below(5)])
+    pass = drawn_pass(sender, recipient, commissions[rng.below(commissions.size)])
+    passes.push(Pass { ..pass, limit: limits[rng.below(limits.size)] })
+  }
+
+  compare_with_search(10, passes, edit met)
 }
 
 test "that's so for prices and commissions of any size" (

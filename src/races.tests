@@ -137,7 +137,7 @@ test "four traders race for one offer, and exactly one gets it" with scenarios {
 }
 
 // What someone up the chain may do while a trader is accepting.
-type Rival = withdraw | take_back | reprice | raise_commission
+type Rival = withdraw | take_back | raise_price | lower_price | raise_commission
 
 test "if an acceptance crosses a change up the chain, exactly one of them happens" with scenarios {
   set_time_limit(2m)
@@ -159,7 +159,8 @@ test "if an acceptance crosses a change up the chain, exactly one of them happen
         match rival {
           :withdraw => ann.client.post_call(Server.offers.withdraw(id))
           :take_back => ann.client.post_call(Server.offers.take_back(id, bo_id))
-          :reprice => ann.client.post_call(Server.offers.set_price(id, Edit.of(1_000, 1_100)))
+          :raise_price => ann.client.post_call(Server.offers.set_price(id, Edit.of(1_000, 1_100)))
+          :lower_price => ann.client.post_call(Server.offers.set_price(id, Edit.of(1_000, 900)))
           :raise_commission => bo.client.post_call(Server.offers.send(id, :fixed(150), [cy_id]))
         }
       })
@@ -171,10 +172,11 @@ test "if an acceptance crosses a change up the chain, exactly one of them happen
       standing = cy.sees(ids[round]).standing
       if worked[0] {
         expect standing is :dealt(part) and part.bought?.price == some(1_050)
-      } else if rival is :withdraw | :take_back {
+      } else if rival is :withdraw | :take_back | :raise_price {
         expect standing == :gone(:withdrawn)
       } else {
-        expect standing is :offered(quote) and quote.price == 1_150
+        expect standing is :offered(quote)
+          and quote.price == if rival is :lower_price { 950 } else { 1_150 }
       }
     }
   })

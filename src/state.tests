@@ -55,7 +55,8 @@ fn sample_handover() -> Handover {
 // Adds a pass without any of the checks that sending makes.
 fn force_pass(edit changed: Offer, sender_id: Str, recipient_id: Str) {
   commission: money.Commission? = if sender_id == "ann" { none } else { :fixed(50) }
-  changed.passes.push(Pass { sender_id, recipient_id, commission, sent_at: start })
+  limit = if sender_id == "ann" { none } else { changed.prices().get(sender_id) }
+  changed.passes.push(Pass { sender_id, recipient_id, commission, sent_at: start, limit })
   changed.audience.add(recipient_id)
 }
 

@@ -62,7 +62,10 @@ test "a broker takes an offer back, and the next best path takes over" with test
     tab = bo.client.open_tab("/offers/{id}")
     tab.click("Take back from di")
     tab.click("Take it back")
-    expect tab.count(css(".sent li")) == 0 and ed.is_asked(id) == "1210.00 from di"
+    expect tab.count(css(".sent li")) == 0 and di.is_asked(id) == "1100.00 from cy"
+    expect ed.sees(id).standing == :gone(:withdrawn)
+    di.passes(id, :percent(10), [ed])
+    expect ed.is_asked(id) == "1210.00 from di"
     expect ed.accepts(as_it_was) fails e and e.code == "changed_elsewhere"
 
     // With the last path gone, it's withdrawn for everyone downstream, until it's sent again.
