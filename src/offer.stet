@@ -1,6 +1,7 @@
 // An offer as it's saved, with everyone that it has passed through, and what can be done to it.
 // It's never sent to a page. listing.stet makes the part that one person may see.
 import calls
+import server/store
 import ../share/money { Commission, Price }
 import ./deal { Deal }
 import ./pass_order
@@ -230,4 +231,30 @@ pub fn Offer.accept(edit self, trader_id: Str, now: Moment) -> Deal {
   made = @deal_for(trader_id, now) else fail calls.invalid("You can't accept your own offer.")
   @stage = :sold(made)
   made
+}
+
+// ## Offers that were saved before passes had limits
+
+data OfferV1 {
+  captain_id: Text,
+  space: Space,
+  price: Price,
+  passes: List<Pass> = [],
+  audience: Set<Text>,
+  stage: Stage = :open,
+} where passes.all(pass => (pass.commission is none) == (pass.sender_id == captain_id))
+
+pub OfferV1 is store.Row
+
+pub Offer is store.Row {
+  version = 2
+
+  // Brokers' passes have no limit, and so are paused. But on an offer that's been accepted, that
+  // would turn "Taken" into "Withdrawn" for just those whose contact wasn't the captain.
+  fn upgrade(take old: OfferV1) -> Offer {
+    OfferV1 { captain_id, space, price, passes, audience, stage } = take old
+    limit: Price? = if stage is :sold(_) { 999_999_999.99 } else { none }
+    kept = passes.map(pass => if pass.commission is none { pass } else { Pass { ..pass, limit } })
+    Offer { captain_id, space, price, passes: kept, audience, stage }
+  }
 }
