@@ -1,5 +1,6 @@
 // How much one person can put on other people's boards, or make the store do. These call the
 // mutations without a server, since they make thousands of offers and passes.
+import calls { Seen }
 import server/backend { fake_user }
 import server/saved_state
 import ./contacts
@@ -52,7 +53,9 @@ fn Quay.post(edit self, name: Str, to: Str) -> Text {
 }
 
 fn Quay.pass_on(edit self, name: Str, id: Str, to: Str) {
-  @change(name, (db, tx) => offers.send(edit db, edit tx, id, :fixed(5), [Text(to)]))
+  @change(name, (db, tx) => offers.send(edit db, edit tx, id, Seen.of(1_000), :fixed(5), [
+    Text(to),
+  ]))
 }
 
 fn Quay.board_size(self, name: Str) -> Int { offers.board(fake_user(name), @db, @now).size }
@@ -103,7 +106,7 @@ test "naming a contact many times doesn't hold the store up" {
   quay.db.save_offer(id, spread)
 
   quay.change("bo", (db, tx) => {
-    offers.send(edit db, edit tx, id, :fixed(5), List.filled(1_000_000, Text("cy")))
+    offers.send(edit db, edit tx, id, Seen.of(1_000), :fixed(5), List.filled(1_000_000, Text("cy")))
   })
 
   expect offers.one(fake_user("bo"), quay.db, quay.now, id).sent.map(it => copy it.to.id) == ["cy"]

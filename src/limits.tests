@@ -1,11 +1,13 @@
 // A broker's pass is paused while their price is over the one at which they sent it.
-import calls { Edit }
-import server/scenarios
+import calls { Edit, Seen }
+import test_tabs { css, role }
+import server/scenarios { becomes_true, wait }
 import ../share/money { Price }
+import ./board { choose_contact }
 import ./listing { Quote }
 import ./main { play }
 import ./offers
-import ./wharf { Hand, arrives }
+import ./wharf { Hand, arrives, introduce }
 
 with scenarios
 
@@ -127,5 +129,66 @@ test "sending it again sets only that pass's limit, even lower, and keeps its pl
     expect cy.is_asked(id) == "1000.00 from di"
     bo.passes(id, :fixed(50), [cy])
     expect cy.is_asked(id) == "1000.00 from bo"
+  })
+}
+
+// ## Old screens
+
+test "a broker can't send without their present price, though a captain needs none" {
+  play(() => {
+    (ann, bo, cy) = (arrives("ann"), arrives("bo"), arrives("cy"))
+    id = ann.posts(1_000, [bo])
+    bo.passes(id, :fixed(50), [cy])
+    reprice(ann, id, 1_200.05)
+    seen: Price? = each(some(1_000), some(1_200.06), none)
+    sending = Server.offers.send(id, Seen.of(seen), :fixed(50), [bo.id_of(cy)])
+    expect bo.client.send(sending) fails e
+      and e.message == "Nothing was sent. Your price is now AED 1,200.05."
+    expect passes_of(bo, id) == ["cy: paused at 1000.00"]
+
+    ann.passes(id, none, [cy])
+    expect cy.is_asked(id) == "1200.05 from ann"
+  })
+}
+
+test "a pass from an old screen is refused, and the broker is shown the new price" with test_tabs {
+  (price, shown): (Price, Str) = each((1_200, "AED 1,200.00"), (900, "AED 900.00"))
+  play(() => {
+    (ann, bo, cy) = (arrives("ann"), arrives("bo"), arrives("cy"))
+    introduce(bo, cy)
+    id = ann.posts(1_000, [bo])
+    tab = bo.client.open_tab("/offers/{id}")
+    tab.type("Your commission, in percent", "5")
+    choose_contact(tab, "cy")
+    tab.set_network(:offline)
+    reprice(ann, id, price)
+    expect tab.texts(css(".big-price .amount")) == ["AED 1,000.00"]
+    tab.click(role(:button, "Pass it on"))
+    tab.set_network(:ok)
+
+    expect becomes_true(30s, () => tab.is_visible("Nothing was sent. Your price is now {shown}."))
+    expect becomes_true(5s, () => tab.texts(css(".big-price .amount")) == [shown])
+    expect cy.client.send(Server.offers.board()).is_empty()
+    tab.click(role(:button, "Pass it on"))
+    expect passes_of(bo, id) == ["cy: live at {price}"]
+  })
+}
+
+test "a price that changes while a broker fills in the form stops their next press" with test_tabs {
+  play(() => {
+    (ann, bo, cy) = (arrives("ann"), arrives("bo"), arrives("cy"))
+    introduce(bo, cy)
+    id = ann.posts(1_000, [bo])
+    tab = bo.client.open_tab("/offers/{id}")
+    tab.type("Your commission, in percent", "5")
+    choose_contact(tab, "cy")
+    reprice(ann, id, 1_200)
+    wait(5s)
+    tab.click(role(:button, "Pass it on"))
+    expect tab.has_text(css("body"), "changed") and passes_of(bo, id).is_empty()
+    expect tab.texts(css(".reckoning dd")) == ["AED 1,200.00", "AED 60.00", "AED 1,260.00"]
+
+    tab.click(role(:button, "Pass it on"))
+    expect cy.is_asked(id) == "1260.00 from bo"
   })
 }

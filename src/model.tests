@@ -126,8 +126,8 @@ data Game {
   lots: List<Lot> = [],
   friends: Set<(Text, Text)> = Set(),
 
-  // The price that each broker was shown when they last passed an offer to a contact, by the
-  // offer's id and their two names. It comes from the server, and the model has no part in it.
+  // The price on each broker's screen when they last passed an offer to a contact, by the offer's
+  // id and their two names.
   agreed: Map<(Text, Text, Text), Price> = Map(),
   renewals: Int = 0,  // how often a paused pass was sent again
 }
@@ -195,22 +195,25 @@ fn Lot.send(edit self, name: Str, commission: Commission?, to: [Text]) {
   }
 }
 
-fn Game.send(edit self, at: Int, name: Str, commission: Commission?, to: List<Text>) {
+// They send it from a screen that showed the offer as `seen`.
+fn Game.send(edit self, at: Int, name: Str, commission: Commission?, to: List<Text>, seen: Lot) {
   lot = copy @lots[at]
+  price = seen.cost(name).map(as_price)
   is_allowed = lot.is_open_to(name, @now)
+    and (name == lot.captain or seen.cost(name) == lot.cost(name))
     and (commission is none) == (name == lot.captain)
     and to.all(other => @friends.has((name, other)) and lot.seller(name) != other)
   @expect_change(
     name,
     is_allowed,
-    (db, tx) => offers.send(edit db, edit tx, lot.id, commission, to),
+    (db, tx) => offers.send(edit db, edit tx, lot.id, Seen.of(price), commission, to),
   )
   if not is_allowed { return }
   cost = lot.cost(name) else panic("it's open to them")
   @renewals += lot.hops.count(hop => hop.from == name and to.has(hop.to) and hop.is_paused(cost))
   @lots[at].send(name, commission, to)
-  if offers.one(fake_user(name), @db, @now, lot.id).standing is :offered(quote) {
-    for other in to { @agreed[(lot.id, name, other)] = quote.price }
+  if price is some(shown) {
+    for other in to { @agreed[(lot.id, name, other)] = shown }
   }
 }
 
@@ -218,7 +221,7 @@ fn Game.send(edit self, at: Int, name: Str, commission: Commission?, to: List<Te
 fn Game.renew(edit self, at: Int) {
   lot = copy @lots[at]
   paused = lot.hops.first_where(hop => lot.cost(hop.from) is some(cost) and hop.is_paused(cost))
-  if paused is some(hop) { @send(at, hop.from, hop.commission, [copy hop.to]) }
+  if paused is some(hop) { @send(at, hop.from, hop.commission, [copy hop.to], lot) }
 }
 
 fn Game.take_back(edit self, at: Int, name: Str, other: Str) {
@@ -311,7 +314,8 @@ fn play_game(seed: Int) -> Game {
       old_screen = none
     } else {
       adds_commission = (name != game.lots[at].captain) != (rng.below(10) == 0)
-      match rng.below(40) {
+      commission = if adds_commission { commissions[rng.below(4)] } else { none }
+      match rng.below(44) {
         0..=3 => game.connect(name, other)
         4 => game.disconnect(name, other)
         5..=7 => game.take_back(at, name, other)
@@ -322,8 +326,8 @@ fn play_game(seed: Int) -> Game {
         15 => game.now += 48h * (1 + rng.below(3))
         16..=18 => game.reprice(at, copy game.lots[at].captain, prices[rng.below(3)])
         19..=22 => game.renew(at)
-        else =>
-          game.send(at, name, if adds_commission { commissions[rng.below(4)] } else { none }, to)
+        23..=25 => game.send(at, name, commission, to, old_screen else game.lots[at])
+        else => game.send(at, name, commission, to, game.lots[at])
       }
     }
 

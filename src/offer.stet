@@ -1,8 +1,8 @@
 // An offer as it's saved, with everyone that it has passed through, and what can be done to it.
 // It's never sent to a page. listing.stet makes the part that one person may see.
-import calls
+import calls { Seen }
 import server/store
-import ../share/money { Commission, Price }
+import ../share/money { currency, Commission, Price }
 import ./deal { Deal }
 import ./pass_order
 import ./paths { Pass, Prices }
@@ -66,13 +66,15 @@ fn Offer.check_open_to(self, prices: Prices, person_id: Str, now: Moment) {
 }
 
 // Sends the offer on. It makes no difference whether a recipient has it already, or is even the
-// captain, since a refusal would tell the sender who else is in the chain.
+// captain, since a refusal would tell the sender who else is in the chain. A broker also gives the
+// price that their screen showed.
 pub fn Offer.send(
   edit self,
   sender_id: Str,
   recipient_ids: [Text],
   commission: Commission?,
   now: Moment,
+  seen: Seen<Price?> = Seen.of(none),
 ) {
   // Each id costs a walk over the passes, so there mustn't be more of them than a person's
   // contacts.
@@ -86,6 +88,8 @@ pub fn Offer.send(
   spec was = self
   prices = @prices()
   @check_open_to(prices, sender_id, now)
+  limit = if sender_id == @captain_id { none } else { prices.get(sender_id) }
+  if limit is some(price) { check_seen(seen, price) }
   @check_commission(prices, sender_id, commission)
   source = paths.best_pass(prices, @passes, sender_id)
   if source is some(pass) and recipient_ids.has(pass.sender_id) {
@@ -95,7 +99,6 @@ pub fn Offer.send(
     )
   }
 
-  limit = if sender_id == @captain_id { none } else { prices.get(sender_id) }
   for done, recipient_id in recipient_ids {
     invariant @is_sent_on(was, sender_id, recipient_ids[..done], commission)
 
@@ -134,6 +137,11 @@ spec fn Offer.has_terms_of(self, was: Offer) -> Bool {
     and @space == was.space
     and @price == was.price
     and @stage == was.stage
+}
+
+fn check_seen(seen: Seen<Price?>, price: Price) {
+  figure = "{(price.units / 100).with_commas()}.{(price.units % 100).zero_pad(2)}"
+  seen.check_unchanged(price, message: "Nothing was sent. Your price is now {currency} {figure}.")
 }
 
 fn Offer.check_commission(self, prices: Prices, sender_id: Str, commission: Commission?) {

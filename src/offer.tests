@@ -33,7 +33,7 @@ test "a broker's old pass is paused at any price, until it's sent again" {
   saved.set_price(0.01, now)
   expect saved.prices().keys() == ["ann", "bo"] and standing_for("cy", saved) == :gone(:withdrawn)
 
-  saved.send("bo", ["cy"], :fixed(50), now)
+  saved.send("bo", ["cy"], :fixed(50), now, Seen.of(0.01))
   expect standing_for("cy", saved) is :offered(quote) and quote.price == 50.01
   expect standing_for("di", saved) == :gone(:withdrawn)
 }

@@ -53,11 +53,12 @@ export mutation post(
   id
 }
 
-// A broker gives their commission, and the captain gives none.
+// A broker gives the price that they saw and their commission, and the captain gives neither.
 export mutation send(
   edit db: State,
   edit tx: Tx,
   id: Text,
+  seen: Seen<Price?>,
   commission: Commission?,
   to: List<Text>,
 ) {
@@ -71,7 +72,7 @@ export mutation send(
   var changed = db.offer_to_change(tx, id)
   db.check_recipients(tx, to)
   spec unsent = changed
-  changed.send(tx.user_id, once_each(to), commission, tx.now)
+  changed.send(tx.user_id, once_each(to), commission, tx.now, seen)
   proof repeats_change_nothing(changed, unsent, tx.user_id, to, commission)
   db.count_as_sent(tx, id, changed.space)
   db.save_offer(id, changed)

@@ -63,8 +63,9 @@ test "a mistake in passing an offer on is explained" {
     expect ann.passes(id, :fixed(5), [cy]) fails e and e.message.contains("your own offer")
 
     introduce(cy, di)
-    expect bo.client.send(Server.offers.send(id, :fixed(5), [cy.id_of(di)])) fails e
-      and e.message == "You can only send an offer to your own contacts."
+    expect bo.client.send(Server.offers.send(id, bo.seen_price(id), :fixed(5), [
+      cy.id_of(di),
+    ])) fails e and e.message == "You can only send an offer to your own contacts."
   })
 }
 

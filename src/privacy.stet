@@ -138,6 +138,7 @@ pub fn sending_tells_no_more(
   edit other: State,
   edit tx: Tx,
   id: Text,
+  seen: Seen<Price?>,
   commission: Commission?,
   to: List<Text>,
 ) -> ProofOnly<Bool> fails nothing {
@@ -149,8 +150,8 @@ pub fn sending_tells_no_more(
 
   claim result
 
-  first = outcome(() => offers.send(edit one, edit tx, id, commission, to))
-  second = outcome(() => offers.send(edit other, edit tx, id, commission, to))
+  first = outcome(() => offers.send(edit one, edit tx, id, seen, commission, to))
+  second = outcome(() => offers.send(edit other, edit tx, id, seen, commission, to))
   prove (first is :replied(_)) == (second is :replied(_))
   proof_only(identical(first, second))
 }

@@ -15,7 +15,8 @@ import ./wharf { Hand, address_of, arrives, introduce, space_to }
 with scenarios
 
 fn sending(sender: Hand, id: Str, commission: Commission?, recipient: Hand) -> Reply {
-  sender.client.post_call(Server.offers.send(id, commission, [sender.id_of(recipient)]))
+  (seen, to) = (sender.seen_price(id), sender.id_of(recipient))
+  sender.client.post_call(Server.offers.send(id, seen, commission, [to]))
 }
 
 fn accepting(trader: Hand, id: Str) -> Reply {
@@ -27,14 +28,14 @@ test "what a trader may know is the same for quite different chains, but not for
   now = Moment.epoch()
   var direct = Offer("ann", space_to("Sur"), 1_000), long = Offer("zed", space_to("Sur"), 500)
   direct.send("ann", ["cy"], none, now)
-  direct.send("cy", ["di"], :percent(10), now)
+  direct.send("cy", ["di"], :percent(10), now, Seen.of(1_000))
   long.send("zed", ["bo", "ed"], none, now)
-  long.send("bo", ["cy"], :percent(100), now)
-  long.send("ed", ["di"], :fixed(900), now)
-  long.send("cy", ["di"], :fixed(99), now)
+  long.send("bo", ["cy"], :percent(100), now, Seen.of(500))
+  long.send("ed", ["di"], :fixed(900), now, Seen.of(500))
+  long.send("cy", ["di"], :fixed(99), now, Seen.of(1_000))
   expect known_to("di", direct, now) != known_to("di", long, now)
 
-  long.send("cy", ["di"], :fixed(100), now)
+  long.send("cy", ["di"], :fixed(100), now, Seen.of(1_000))
   expect known_to("di", direct, now) == known_to("di", long, now)
   expect known_to("bo", direct, now) == known_to("bo", none, now)
 
@@ -165,11 +166,11 @@ test "staff can't find out who is behind their broker by disabling people" {
       outsiders: [admin.client, clerk.client],
       () => {
         _ = sending(cy, id, :fixed(10), bo)
-        bo.client.post_call(Server.offers.send(id, :fixed(90), staff_ids))
+        bo.client.post_call(Server.offers.send(id, Seen.of(1_010), :fixed(90), staff_ids))
       },
       () => {
         _ = sending(ann, id, none, bo)
-        bo.client.post_call(Server.offers.send(id, :fixed(100), staff_ids))
+        bo.client.post_call(Server.offers.send(id, Seen.of(1_000), :fixed(100), staff_ids))
       },
     )
 

@@ -12,7 +12,7 @@ import ./listing { Quote, Standing }
 import ./main { play }
 import ./offers
 import ./state { database, Profile, State }
-import ./wharf { Hand, address_of, arrives, space_to }
+import ./wharf { Hand, address_of, arrives, introduce, space_to }
 
 // ## On the store alone
 
@@ -161,7 +161,8 @@ test "if an acceptance crosses a change up the chain, exactly one of them happen
           :take_back => ann.client.post_call(Server.offers.take_back(id, bo_id))
           :raise_price => ann.client.post_call(Server.offers.set_price(id, Edit.of(1_000, 1_100)))
           :lower_price => ann.client.post_call(Server.offers.set_price(id, Edit.of(1_000, 900)))
-          :raise_commission => bo.client.post_call(Server.offers.send(id, :fixed(150), [cy_id]))
+          :raise_commission =>
+            bo.client.post_call(Server.offers.send(id, Seen.of(1_000), :fixed(150), [cy_id]))
         }
       })
     }))
@@ -177,6 +178,36 @@ test "if an acceptance crosses a change up the chain, exactly one of them happen
       } else {
         expect standing is :offered(quote)
           and quote.price == if rival is :lower_price { 950 } else { 1_150 }
+      }
+    }
+  })
+}
+
+test "if a pass crosses a rise, it's refused or paused, and never goes out at the new price"
+    with scenarios {
+  set_time_limit(2m)
+  play(() => {
+    (ann, bo, cy) = (arrives("ann"), arrives("bo"), arrives("cy"))
+    head_starts = [-5_000, -2, -1, 0, 1, 2, 5_000]
+    ids = head_starts.map(_ => ann.posts(1_000, [bo]))
+    introduce(bo, cy)
+    cy_id = bo.id_of(cy)
+    results = simulate(only: [], () => List.filled_by(ids.size, round => {
+      (id, head_start) = (ids[round], head_starts[round])
+      race([max(0, -head_start), max(0, head_start)], i => if i == 0 {
+        bo.client.post_call(Server.offers.send(id, Seen.of(1_000), :fixed(50), [cy_id]))
+      } else {
+        ann.client.post_call(Server.offers.set_price(id, Edit.of(1_000, 1_200)))
+      })
+    }))
+
+    expect results.any(worked => worked[0]) and results.any(worked => not worked[0])
+    for round, worked in results {
+      expect worked[1]
+      if worked[0] {
+        expect cy.sees(ids[round]).standing == :gone(:withdrawn)
+      } else {
+        expect cy.sees(ids[round]) fails e and e.kind is :not_found
       }
     }
   })

@@ -52,7 +52,13 @@ pub fn Hand.posts(self, price: Price, to: [Hand], space: Space = space_to("Berbe
 }
 
 pub fn Hand.passes(self, id: Str, commission: Commission?, to: [Hand]) {
-  @client.send(Server.offers.send(id, commission, @reach(to)))
+  @client.send(Server.offers.send(id, @seen_price(id), commission, @reach(to)))
+}
+
+// What a broker's screen would show now, or none if the offer isn't open to them as a broker.
+pub fn Hand.seen_price(self, id: Str) -> Seen<Price?> {
+  shown = @sees(id) catch _ { return Seen.of(none) }
+  Seen.of(if shown.standing is :offered(quote) { quote.price } else { none })
 }
 
 pub fn Hand.sees(self, id: Str) -> Listing { @client.send(Server.offers.one(id)) }

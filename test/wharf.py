@@ -50,8 +50,8 @@ class Person:
     def posts(self, to):
         return self.call("offers/post", space=space(), price="1000", to=[other.id for other in to])
 
-    def passes(self, offer_id, to):
-        self.call("offers/send", id=offer_id, commission={"fixed": "5"}, to=[other.id for other in to])
+    def passes(self, offer_id, to, seen="1000"):
+        self.call("offers/send", id=offer_id, seen=seen, commission={"fixed": "5"}, to=[other.id for other in to])
 
     def open_offers(self):
         return sum("offered" in listing["standing"] for listing in self.call("offers/board"))

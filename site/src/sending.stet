@@ -1,5 +1,6 @@
 // Sending an offer on, and the list of those that it's been sent to.
 import avatar { Avatar }
+import calls
 import widgets/combobox { Option }
 import widgets/dialog
 import widgets/toasts
@@ -36,12 +37,13 @@ view PassOnForm(id: Str, cost: Price, contacts: [Contact]) {
   var chosen: List<Option> = []
   live fixed = @amount.map(it => Commission.fixed(it))
   live percent = @rate.map(it => Commission.percent(it))
+  live decision = calls.deciding_on(some(cost))
 
   <form
     class="pass-on"
     on.submit={
       // allow(unchecked-edit): The form starts blank, and shows nothing that is saved.
-      await Server.offers.send(id, form)
+      await Server.offers.send(id, @decision.seen, form)
       toasts.show("Passed on.", kind: :success)
       @chosen = []
     }
@@ -108,7 +110,7 @@ pub view SendToMoreCard(listing: Listing, contacts: [Contact]) {
       class="card"
       on.submit={
         // allow(unchecked-edit): The form starts blank, and shows nothing that is saved.
-        await Server.offers.send(listing.id, none, form)
+        await Server.offers.send(listing.id, calls.Seen.of(none), none, form)
         toasts.show("Sent.", kind: :success)
         @chosen = []
       }
