@@ -46,6 +46,7 @@ Anyone who has joined can be the captain of one offer, a broker of another and t
 - Each of a broker's passes has a limit: their own price when they last sent it to that contact. A captain's passes have none.
 - At or under its limit, a pass is live, and follows the broker's best price with the same commission on top. While their price is over it, for any reason, the pass is paused and gives nobody a path. People further down see their next best price, or else "Withdrawn", and aren't told why.
 - Sending an offer to the same contact again replaces the commission, sets the limit to the broker's present price even if that's lower, and keeps its place in a tie.
+- A broker's board marks an offer that has a paused pass of theirs. Its page gives each limit, and lets them send a paused pass again at the same commission, or take it back. One that couldn't be sent, because it's to their own seller or would cost too much, can only be taken back. Someone whose own price is gone sees only "Withdrawn".
 - If a broker's price isn't the one that their screen showed, higher or lower, nothing is sent, and they're shown the new price. If it changes on a screen that they have open, their next press is stopped once, in case they missed it.
 - A broker's pass that was saved before there were limits is paused until it's sent again. An offer that had been accepted by then looks just as it did, to everyone.
 - An offer can't be passed back to the contact who is offering it to you. Passing it to anyone else who has it, even the captain, looks like any other pass, since a refusal would give them away.

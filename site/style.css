@@ -57,7 +57,10 @@ fieldset[name=code] { display: contents }
 .reckoning dt { font-size: .85em; color: var(--muted-foreground) }
 .reckoning dd { margin: 0; font-size: 1.1em }
 
+.sent li { flex-wrap: wrap }
 .sent small { white-space: normal }
+.pause { display: flex; flex: 1 0 100%; gap: .75rem; align-items: center; justify-content: space-between; margin: 0 }
+.pause button { flex: none }
 @media (max-width: 48rem) { .sent .avatar { display: none } }
 
 .stats { margin-block: 1.5rem }

@@ -192,3 +192,80 @@ test "a price that changes while a broker fills in the form stops their next pre
     expect cy.is_asked(id) == "1260.00 from bo"
   })
 }
+
+// ## What a broker is shown
+
+test "a broker finds a pause on their board, and sends a pass again or takes it back"
+    with test_tabs {
+  play(() => {
+    (ann, bo, cy) = (arrives("ann"), arrives("bo"), arrives("cy"))
+    (di, ed) = (arrives("di"), arrives("ed"))
+    id = ann.posts(1_000, [bo])
+    bo.passes(id, :percent(5), [cy])
+    reprice(ann, id, 1_100)
+    bo.passes(id, :fixed(20), [di])
+    reprice(ann, id, 1_200)
+    bo.passes(id, :fixed(30), [ed])
+
+    tab = bo.client.open_tab("/")
+    expect tab.texts(css(".ticket footer .badge")) == ["2 passes paused"]
+    tab.click("Berbera")
+    expect tab.has_text(css("main"), "You have a paused pass.")
+    expect tab.texts(css(".pause span")) == [
+      "Paused. Its limit is AED 1,000.00, and your price is now AED 1,200.00.",
+      "Paused. Its limit is AED 1,100.00, and your price is now AED 1,200.00.",
+    ]
+
+    expect tab.texts(css(".sent .limit")) == ["Limit: AED 1,200.00"]
+    expect tab.texts(css(".sent .amount")) == ["AED 1,260.00", "AED 1,220.00", "AED 1,230.00"]
+    for other in [ann, cy, ed] {
+      for path in [Text("/"), "/offers/{id}"] {
+        screen = other.client.open_tab(path).screen().lower_ascii()
+        expect not screen.contains("pause") and not screen.contains("limit")
+      }
+    }
+
+    tab.click("Send again to cy")
+    expect cy.is_asked(id) == "1260.00 from bo" and is_withdrawn(di, id)
+    tab.click("Take back from di")
+    tab.click("Take it back")
+    expect tab.count(css(".alert")) == 0
+    expect passes_of(bo, id) == ["cy: live at 1200.00", "ed: live at 1200.00"]
+    tab.click("Board")
+    expect tab.texts(css(".ticket footer .badge")) == ["Sent to 2"]
+  })
+}
+
+test "on an open screen, sending again takes one press, unless the price has moved once more"
+    with test_tabs {
+  play(() => {
+    (ann, bo, cy, di) = (arrives("ann"), arrives("bo"), arrives("cy"), arrives("di"))
+    id = ann.posts(1_000, [bo])
+    bo.passes(id, :fixed(50), [cy, di])
+    tab = bo.client.open_tab("/offers/{id}")
+    reprice(ann, id, 1_200)
+    wait(5s)
+    tab.click("Send again to cy")
+    expect cy.is_asked(id) == "1250.00 from bo"
+
+    reprice(ann, id, 900_000)
+    wait(5s)
+    tab.click("Send again to di")
+    expect passes_of(bo, id) == ["cy: paused at 1200.00", "di: paused at 1000.00"]
+    tab.click("Send again to di")
+    expect di.is_asked(id) == "900050.00 from bo"
+  })
+}
+
+test "a paused pass to the broker's own seller can only be taken back" with test_tabs {
+  play(() => {
+    (ann, bo, di) = (arrives("ann"), arrives("bo"), arrives("di"))
+    id = ann.posts(1_000, [bo, di])
+    bo.passes(id, :fixed(50), [di])
+    di.passes(id, :fixed(100), [bo])
+    take_back(ann, id, bo)
+    tab = bo.client.open_tab("/offers/{id}")
+    expect tab.has_text(css(".pause"), "It can't go back to whoever is offering it to you.")
+    expect not tab.is_visible("Send again to di") and tab.is_visible("Take back from di")
+  })
+}

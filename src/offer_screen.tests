@@ -27,8 +27,9 @@ test "a broker sees what they'd earn, and gives each contact a different price" 
     tab.click(role(:button, "Pass it on"))
 
     expect tab.texts(css(".sent .who")) == ["cy", "di"]
-    expect tab.texts(css(".sent div small"))
+    expect tab.texts(css(".sent .who + small"))
       == ["You earn AED 25.01 (2.5%)", "You earn AED 40.00 (fixed)"]
+    expect tab.texts(css(".sent .limit")) == ["Limit: AED 1,000.20", "Limit: AED 1,000.20"]
     expect tab.texts(css(".sent .amount")) == ["AED 1,025.21", "AED 1,040.20"]
     expect cy.is_asked(id) == "1025.21 from bo" and di.is_asked(id) == "1040.20 from bo"
     tab.click("Board")

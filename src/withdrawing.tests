@@ -83,6 +83,7 @@ test "the captain changes the price, and every price down the chain follows" wit
     bo.passes(id, :percent(10), [cy])
     tab = ann.client.open_tab("/offers/{id}")
     tab.click("Change price")
+    expect tab.has_text(css("form"), "A rise pauses brokers' passes until they agree to it.")
     tab.type("New price, in AED", "800")
     tab.click("Save")
     expect tab.texts(css(".big-price .amount")) == ["AED 800.00"]

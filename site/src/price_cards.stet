@@ -76,7 +76,9 @@ view PriceEditor(id: Text, price: Price, on.close) {
       required
       autofocus
     />
-    <small class="muted">"Every price down the chain moves with yours."</small>
+    <small class="muted">
+      "A fall moves every price down the chain. A rise pauses brokers' passes until they agree to it."
+    </small>
     <footer>
       <button class="primary">"Save"</button>
       <button type="button" class="ghost" on.click={on.close()}>"Cancel"</button>

@@ -123,21 +123,29 @@ pub view SendToMoreCard(listing: Listing, contacts: [Contact]) {
 }
 
 pub view SentCard(listing: Listing) {
+  live quote = if listing.standing is :offered(offered) { offered } else { none }
+
   if not listing.sent.is_empty() {
     <section class="card stack">
       <h2>"You've sent it to"</h2>
       <ul class="list sent">
-        for sent in listing.sent key sent.to.id { <SentRow id={listing.id} sent={sent}/> }
+        for sent in listing.sent key sent.to.id {
+          <SentRow id={listing.id} sent={sent} quote={@quote}/>
+        }
       </ul>
       <small class="muted">
         "Each may accept it or pass it on, and you won't see to whom."
-        if not listing.is_own { " To change a commission, pass it to that contact again." }
+        if not listing.is_own {
+          " A pass is paused while your price is over its limit."
+          " To change a commission, pass it to that contact again."
+        }
       </small>
     </section>
   }
 }
 
-view SentRow(id: Str, sent: Sent) {
+// A captain has no quote.
+view SentRow(id: Str, sent: Sent, quote: Quote?) {
   fn take_back() {
     is_sure = await dialog.confirm(
       "Take it back from {sent.to.name}?",
@@ -153,7 +161,13 @@ view SentRow(id: Str, sent: Sent) {
     <div>
       <span class="who">{sent.to.name}</span>
       if sent.commission is some(commission) {
-        <small>"You earn {figures.amount(sent.fee)} ({figures.rate(commission)})"</small>
+        <small>
+          if sent.is_paused { "You'd earn " } else { "You earn " }
+          "{figures.amount(sent.fee)} ({figures.rate(commission)})"
+        </small>
+      }
+      if sent.limit is some(limit) and not sent.is_paused {
+        <small class="limit">"Limit: {figures.amount(limit)}"</small>
       }
     </div>
     if sent.price is some(price) {
@@ -168,5 +182,32 @@ view SentRow(id: Str, sent: Sent) {
     >
       "Take back"
     </button>
+    if sent.is_paused and quote is some(own) { <Pause sent={sent} quote={own}/> }
   </li>
+}
+
+// Sending it again agrees to the broker's present price, so that's beside the button.
+view Pause(sent: Sent, quote: Quote) {
+  live decision = calls.deciding_on(some(quote.price))
+
+  fn send_again() {
+    await Server.offers.send(quote.offer_id, @decision.seen, sent.commission, [copy sent.to.id])
+  }
+
+  <p class="alert warning pause">
+    <span>
+      <strong>"Paused. "</strong>
+      if sent.limit is some(limit) {
+        "Its limit is {figures.amount(limit)}, and your price is now {figures.amount(quote.price)}."
+      } else {
+        "It was sent before passes had limits. Your price is {figures.amount(quote.price)}."
+      }
+      if sent.to.id == quote.seller.id { " It can't go back to whoever is offering it to you." }
+    </span>
+    if sent.to.id != quote.seller.id and sent.price is not none {
+      <button class="small" aria-label="Send again to {sent.to.name}" on.click={await send_again()}>
+        "Send again"
+      </button>
+    }
+  </p>
 }

@@ -7,6 +7,7 @@ import ./figures { Amount, Sailing }
 
 pub view Ticket(listing: Listing) {
   live space = listing.space
+  live paused = listing.sent.count(sent => sent.is_paused)
 
   <li class="card ticket" class.closed={listing.standing is :gone(_)}>
     <div class="voyage">
@@ -22,7 +23,9 @@ pub view Ticket(listing: Listing) {
         <footer>
           <Avatar name={quote.seller.name}/>
           <span class="source">"From {quote.seller.name}"</span>
-          if not listing.sent.is_empty() {
+          if @paused > 0 {
+            <span class="badge warning end">"{@paused.with_noun("pass", "passes")} paused"</span>
+          } else if not listing.sent.is_empty() {
             <span class="badge primary end">"Sent to {listing.sent.size}"</span>
           }
         </footer>
