@@ -1,7 +1,7 @@
 # Notes
 
 ## Open questions
-None.
+- **Is it all right that a pause can be guessed afterward?** While it lasts, it looks just like a withdrawal. But an offer that comes back from a pause keeps its place in a tie and under "Newest first", where one that's taken back and sent again doesn't. Someone who watches for that can tell that their contact is a broker, though not who else is in the chain, or at what price. The same was already so when an offer returned to a broker who had been cut off.
 
 ## Rules that always hold
 Anyone who has joined can be the captain of one offer, a broker of another and the trader of a third.

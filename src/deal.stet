@@ -44,7 +44,8 @@ pub fn links_to(prices: Prices, passes: [Pass], captain_id: Str, buyer_id: Str) 
   links
 }
 
-// Whether the seller earns what they asked for, and each of the two has their own best price.
+// Whether the seller earns what they asked for by a live pass, and each of the two has their own
+// best price.
 pub spec fn is_as_offered(link: Link, prices: Prices, passes: [Pass]) -> Bool {
   prices.get(link.seller_id) is some(cost)
     and prices.get(link.buyer_id) == some(link.price)
@@ -53,6 +54,7 @@ pub spec fn is_as_offered(link: Link, prices: Prices, passes: [Pass]) -> Bool {
       pass.sender_id == link.seller_id
         and pass.recipient_id == link.buyer_id
         and link.fee == pass.fee(cost)
+        and not pass.is_paused(cost)
     }
 }
 

@@ -122,6 +122,8 @@ spec fn shows(sent: Sent, pass: Pass, cost: Price, name_of: fn(Str) -> Text) -> 
   sent.to.id == pass.recipient_id
     and sent.to.name == name_of(pass.recipient_id)
     and sent.commission == pass.commission
+    and sent.limit == pass.limit
+    and sent.is_paused == (pass.commission is not none and cost.units > (pass.limit?.units else 0))
     and sent.fee == (pass.commission?.fee(cost) else 0)
     and if sent.price is some(price) { price.units == total } else { total > 99_999_999_999 }
 }
@@ -193,6 +195,20 @@ pub proof fn nobody_is_short(offer: Offer, trader_id: Str, now: Moment, person_i
         } else {
           person_id == trader_id
         }
+    }
+  }
+}
+
+// Another harm: a broker is shown a debt that's over the limit of their pass to their buyer.
+pub proof fn no_broker_is_overcharged(offer: Offer, trader_id: Str, now: Moment, person_id: Str) {
+  claim if offer.deal_for(trader_id, now) is some(deal) {
+    part = part_for(person_id, deal, _ => "")
+    if part.bought is some(purchase) and part.sold is some(sale) {
+      any pass in offer.passes {
+        pass.is_between(person_id, sale.neighbor.id)
+          and pass.limit is some(limit)
+          and purchase.price <= limit
+      }
     }
   }
 }

@@ -36,6 +36,11 @@ pub fn Offer.new(captain_id: Str, space: Space, price: Price) -> Offer {
 
 pub fn Offer.prices(self) -> Prices { paths.best_prices(@captain_id, @price, @passes) }
 
+// The limit that a pass gets if this person sends it now.
+pub fn Offer.limit_for(self, prices: Prices, sender_id: Str) -> Price? {
+  if sender_id == @captain_id { none } else { prices.get(sender_id) }
+}
+
 pub spec fn Offer.has_pass(self, sender_id: Str, recipient_id: Str) -> Bool {
   any pass in @passes {
     pass.sender_id == sender_id and pass.recipient_id == recipient_id
@@ -79,6 +84,7 @@ pub fn Offer.send(
   // Each id costs a walk over the passes, so there mustn't be more of them than a person's
   // contacts.
   proved require recipient_ids.all_distinct(id => id)
+  claim succeeds == (old self).may_send(sender_id, recipient_ids, commission, now, seen.value)
   claim if succeeds {
     old @stage is :open
       and (old self).prices().has(sender_id)
@@ -88,16 +94,9 @@ pub fn Offer.send(
   spec was = self
   prices = @prices()
   @check_open_to(prices, sender_id, now)
-  limit = if sender_id == @captain_id { none } else { prices.get(sender_id) }
-  if limit is some(price) { check_seen(seen, price) }
-  @check_commission(prices, sender_id, commission)
-  source = paths.best_pass(prices, @passes, sender_id)
-  if source is some(pass) and recipient_ids.has(pass.sender_id) {
-    fail calls.invalid(
-      "You can't pass an offer back to whoever is offering it to you.",
-      field: "to",
-    )
-  }
+  limit = @limit_for(prices, sender_id)
+  seller_id = paths.best_pass(prices, @passes, sender_id)?.sender_id
+  check_pass(limit, seller_id, recipient_ids, commission, seen)
 
   for done, recipient_id in recipient_ids {
     invariant @is_sent_on(was, sender_id, recipient_ids[..done], commission)
@@ -106,7 +105,32 @@ pub fn Offer.send(
   }
 }
 
-// Whether each of these people now has it from the sender, at this commission, and that's all.
+// Whether it's open to the sender, and isn't going back to their seller. A broker also has to have
+// seen their price, and to add a commission that keeps it in range.
+pub spec fn Offer.may_send(
+  self,
+  sender_id: Str,
+  recipient_ids: [Text],
+  commission: Commission?,
+  now: Moment,
+  seen: Price?,
+) -> Bool {
+  prices = @prices()
+  @ending_for(prices, sender_id, now) is none
+    and not (paths.best_pass(prices, @passes, sender_id) is some(source)
+      and recipient_ids.has(source.sender_id))
+    and if sender_id == @captain_id {
+      commission is none
+    } else {
+      prices.get(sender_id) is some(cost)
+        and seen == some(cost)
+        and commission is some(added)
+        and added.added_to(cost) is not none
+    }
+}
+
+// Whether each of these people now has it from the sender, at this commission and with the
+// sender's own price as its limit, and that's all.
 pub spec fn Offer.is_sent_on(
   self,
   was: Offer,
@@ -114,19 +138,17 @@ pub spec fn Offer.is_sent_on(
   recipient_ids: [Text],
   commission: Commission?,
 ) -> Bool {
+  limit = was.limit_for(was.prices(), sender_id)
   @has_terms_of(was)
     and pass_order.is_extended(was.passes, @passes)
     and (every i, pass in @passes {
-      (i < was.passes.size and pass == was.passes[i])
-        or (pass.sender_id == sender_id
-          and recipient_ids.has(pass.recipient_id)
-          and pass.commission == commission)
-    })
-    and (every id in recipient_ids {
-      any pass in @passes {
-        pass.is_between(sender_id, id) and pass.commission == commission
+      if pass.sender_id == sender_id and recipient_ids.has(pass.recipient_id) {
+        pass.commission == commission and pass.limit == limit
+      } else {
+        i < was.passes.size and pass == was.passes[i]
       }
     })
+    and (every id in recipient_ids { @has_pass(sender_id, id) })
     and every id: Text {
       @audience.has(id) == (was.audience.has(id) or recipient_ids.has(id))
     }
@@ -139,29 +161,44 @@ spec fn Offer.has_terms_of(self, was: Offer) -> Bool {
     and @stage == was.stage
 }
 
-fn check_seen(seen: Seen<Price?>, price: Price) {
-  figure = "{(price.units / 100).with_commas()}.{(price.units % 100).zero_pad(2)}"
-  seen.check_unchanged(price, message: "Nothing was sent. Your price is now {currency} {figure}.")
-}
-
-fn Offer.check_commission(self, prices: Prices, sender_id: Str, commission: Commission?) {
-  if sender_id == @captain_id {
-    if commission is none { return }
+// This is given only what the sender knows, so a refusal can't tell them more. A captain has no
+// limit and no seller.
+fn check_pass(
+  limit: Price?,
+  seller_id: Text?,
+  recipient_ids: [Text],
+  commission: Commission?,
+  seen: Seen<Price?>,
+) {
+  if limit is some(cost) {
+    seen.check_unchanged(cost, message: "Nothing was sent. Your price is now {written(cost)}.")
+    added = commission else fail calls.invalid("Add your commission.")
+    if added.added_to(cost) is none {
+      fail calls.invalid("With that commission, the price would be too high.")
+    }
+  } else if commission is not none {
     fail calls.invalid("It's your own offer, so it goes out at your price.")
   }
 
-  added = commission else fail calls.invalid("Add your commission.")
-  if prices.get(sender_id) is some(cost) and added.added_to(cost) is none {
-    fail calls.invalid("With that commission, the price would be too high.")
+  if seller_id is some(id) and recipient_ids.has(id) {
+    fail calls.invalid(
+      "You can't pass an offer back to whoever is offering it to you.",
+      field: "to",
+    )
   }
+}
+
+fn written(price: Price) -> Text {
+  "{currency} {(price.units / 100).with_commas()}.{(price.units % 100).zero_pad(2)}"
 }
 
 // Sending it to the same person again only changes the commission and the limit.
 fn Offer.add_pass(edit self, pass: Pass) {
-  if @passes.find_where(it => it.is_between(pass.sender_id, pass.recipient_id)) is some(at) {
-    @passes[at] = Pass { ..pass, sent_at: @passes[at].sent_at }
-  } else {
-    @passes.push(pass)
+  if not @passes.any(it => it.is_between(pass.sender_id, pass.recipient_id)) { @passes.push(pass) }
+  for edit saved in @passes {
+    if saved.is_between(pass.sender_id, pass.recipient_id) {
+      (saved.commission, saved.limit) = (pass.commission, pass.limit)
+    }
   }
 
   @audience.add(pass.recipient_id)

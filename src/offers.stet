@@ -69,6 +69,13 @@ export mutation send(
       and saved.is_sent_on(was, tx.user_id, to, commission)
   }
 
+  // A broker's limit with each of them is then the price that the broker saw.
+  claim if succeeds and db.saved_offer(id) is some(saved) and saved.captain_id != tx.user_id {
+    every pass in saved.passes {
+      if pass.sender_id == tx.user_id and to.has(pass.recipient_id) { pass.limit == seen.value }
+    }
+  }
+
   var changed = db.offer_to_change(tx, id)
   db.check_recipients(tx, to)
   spec unsent = changed

@@ -122,6 +122,43 @@ test "a trader can't tell a broker's taking an offer back from the captain's wit
   })
 }
 
+test "those below a paused pass can't tell it from a withdrawal, or learn the new price" {
+  set_time_limit(5m)
+  two_worlds.run(play, worlds => {
+    (ann, bo, cy, di) = (arrives("ann"), arrives("bo"), arrives("cy"), arrives("di"))
+    id = ann.posts(1_000, [bo])
+    bo.passes(id, :fixed(50), [di])
+    di.passes(id, :fixed(20), [cy])
+    quote = cy.quote(id)
+    _ = worlds.secretly_either(
+      owner: ann.client,
+      outsiders: [di.client, cy.client],
+      () => ann.client.post_call(Server.offers.set_price(id, Edit.of(1_000, 1_200))),
+      () => ann.client.post_call(Server.offers.withdraw(id)),
+    )
+
+    expect cy.accepts(quote) fails _
+    expect di.client.send(Server.offers.send(id, Seen.of(1_050), :fixed(20), [
+      di.id_of(cy),
+    ])) fails _
+  })
+}
+
+test "a captain can't tell whether a broker has agreed to a rise" {
+  set_time_limit(5m)
+  two_worlds.run(play, worlds => {
+    (ann, bo, cy) = (arrives("ann"), arrives("bo"), arrives("cy"))
+    id = ann.posts(1_000, [bo])
+    bo.passes(id, :fixed(50), [cy])
+    _ = ann.client.send(Server.offers.set_price(id, Edit.of(1_000, 1_200)))
+    _ = worlds.secretly(
+      owner: bo.client,
+      outsiders: [ann.client],
+      () => sending(bo, id, :fixed(50), cy),
+    )
+  })
+}
+
 test "the rest of a chain, and the admin, can't tell what two neighbors write or have paid" {
   set_time_limit(5m)
   two_worlds.run(play, worlds => {

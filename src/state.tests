@@ -1,7 +1,7 @@
 // These tests break each rule in rules.stet on purpose. The mutations never do, so nothing else
 // would notice if a rule were weakened or removed.
 
-import ../share/money
+import ../share/money { Price }
 
 const start = Moment.epoch()
 
@@ -142,6 +142,23 @@ test "you only send an offer that has reached you, to contacts" {
   expect not may_change("cy", changed => force_pass(edit changed, "di", "bo"))
   expect not may_change("cy", changed => force_pass(edit changed, "cy", "bo"))
   expect not may_change("bo", changed => force_pass(edit changed, "bo", "di"))
+}
+
+test "a pass's limit is its broker's price when they sent it" {
+  limit: Price? = each(none, some(1_049.99), some(1_050), some(1_050.01))
+  expect (limit == some(1_050)) == may_change("di", changed => {
+    force_pass(edit changed, "di", "bo")
+    changed.passes[2].limit = limit
+  })
+
+  expect not may_change("ann", changed => { changed.passes[0].limit = 1_000 })
+  expect not may_change(each("ann", "cy", "di"), changed => { changed.passes[1].limit = 900_000 })
+
+  // A captain can't take the limits up with the price.
+  expect not may_change("ann", changed => {
+    changed.price = 900_000
+    changed.passes[1].limit = 900_000
+  })
 }
 
 test "nobody changes another's commission, or cuts them out" {

@@ -16,7 +16,9 @@ view OfferScreen(id: Text) at "/offers/{id}" in Shell {
 
   <Heading space={@listing.space}/>
   if @listing.sent.any(sent => sent.is_paused) {
-    <p class="alert warning">"You have a paused pass. You can send it again or take it back, below."</p>
+    <p class="alert warning">
+      "You have a paused pass. You can send it again or take it back, below."
+    </p>
   }
   match @listing.standing {
     :selling(price) => <div class="with-aside aside-first">
