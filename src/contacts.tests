@@ -1,6 +1,6 @@
-import test_tabs { css, open_tab }
-import server/scenarios { TestClient, anonymous, becomes_true, wait }
-import ./account { join_by_form, joined }
+import test_tabs { BrowserTab, css, open_tab }
+import server/scenarios { TestClient, anonymous, becomes_true, checkpoint, wait }
+import ./account { join_by_form, joined, mailed_code, sign_in_by_form, signed_in }
 import ./main { play }
 import ./wharf { address_of, arrives, introduce }
 
@@ -79,5 +79,51 @@ test "nobody has more than 50 requests waiting" {
     for number in 1..=50 { ann.send(Server.contacts.ask(address_of("friend{number}"))) }
     ann.send(Server.contacts.ask(address_of("friend50")))
     expect ann.send(Server.contacts.ask(address_of("bo"))) fails e and e.message.contains("50")
+  })
+}
+
+// ## Addresses that aren't ASCII
+
+// Only a real browser judges what's in an email field, and asking for a layout moves a test to one.
+fn in_chromium(tab: BrowserTab) -> BrowserTab {
+  _ = tab.bounding_box(css("h1"))
+  tab
+}
+
+test "zoë can be asked, and the asker can't tell her from zoé, who has no account" with test_tabs {
+  play(() => {
+    (ann, zoe) = (joined("ann"), joined("zoë"))
+    tab = in_chromium(ann.open_tab("/contacts"))
+    for address in ["zoé@example.com", "zoë@example.com"] {
+      tab.type("Their email", address)
+      tab.click("Ask")
+    }
+
+    expect tab.texts(css(".asked li div")) == ["zoé@example.com", "zoë@example.com"]
+    zoe.open_tab("/contacts").click("Accept ann")
+    expect names_known_to(ann) == ["zoë"] and names_known_to(zoe) == ["ann"]
+  })
+}
+
+test "each form for an account takes such an address too" with test_tabs {
+  play(() => {
+    tab = in_chromium(open_tab("/"))
+    join_by_form(tab, "zoë")
+    tab.click("Sign out")
+    sign_in_by_form(tab, "zoë", "a-password")
+    tab.click("Sign out")
+
+    since = checkpoint()
+    tab.visit("/forgot-password")
+    tab.type("Email", "zoë@example.com")
+    tab.press("enter")
+    _ = mailed_code("zoë", since)
+
+    office = signed_in("admin").open_tab("/account")
+    office.click("People")
+    office.type("Their name", "zoé")
+    office.type("Their email", "zoé@example.com")
+    office.click("Invite")
+    _ = mailed_code("zoé", since)
   })
 }
