@@ -127,3 +127,28 @@ test "each form for an account takes such an address too" with test_tabs {
     _ = mailed_code("zoé", since)
   })
 }
+
+// Has Ann ask for this address, and returns the names of those who then find her request.
+fn who_is_asked(ann: BrowserTab, address: Str, members: [(Text, TestClient)]) -> List<Text> {
+  ann.type("Their email", address)
+  ann.click("Ask")
+  asked = members.filter(((_, member)) => member.send(Server.contacts.requests()).received.size > 0)
+  ann.click(css(".asked button"))
+  asked.map(((name, _)) => copy name)
+}
+
+// Lower case, or a comparison that ignores case, would take several of these for each other.
+test "whatever address someone joins with, asking for it reaches them and nobody else"
+    with test_tabs {
+  names = [
+    "o'neil", "a.b", "a+b", "zoe", "zoë", "ÉLISE", "rene\u{301}e", "محمد", "海", "🚢", "Νίκος",
+    "İpek", "i\u{307}pek", "ipek", "ıpek", "straße", "strasse",
+  ]
+
+  play(() => {
+    (ann, members) = (joined("ann").open_tab("/contacts"), names.map(it => (Text(it), joined(it))))
+    for name in names {
+      expect who_is_asked(ann, "{name}@example.com", members) == [name]
+    }
+  })
+}
