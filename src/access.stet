@@ -15,7 +15,7 @@ pub fn State.emails_asked_by(self, user: User) -> List<Text> {
 
 // The ids of those who are waiting for the user's answer.
 pub fn State.askers_of(self, user: User) -> List<Text> {
-  asking = @requests.all_with_key(it => it.asked, @profile(user.id).email)
+  asking = @requests.all_with_key(it => it.asked, @profile(user.id).address_key())
   asking.keys().map(((asker_id, _)) => copy asker_id)
 }
 
@@ -26,11 +26,11 @@ pub fn State.add_request(edit self, tx: Tx, email: Str) {
 pub fn State.cancel_request(edit self, tx: Tx, email: Str) { @requests.remove((tx.user_id, email)) }
 
 pub fn State.decline_request(edit self, tx: Tx, asker_id: Str) {
-  @requests.remove((asker_id, @profile(tx.user_id).email))
+  @requests.remove((asker_id, @profile(tx.user_id).address_key()))
 }
 
 pub fn State.accept_request(edit self, tx: Tx, asker_id: Str) {
-  request = (Text(asker_id), @profile(tx.user_id).email)
+  request = (Text(asker_id), @profile(tx.user_id).address_key())
   if not @requests.has(request) { fail calls.not_found("That request is no longer waiting.") }
 
   @requests.remove(request)

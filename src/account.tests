@@ -80,3 +80,17 @@ test "nobody joins without the code that was mailed to their address" with scena
     expect anonymous().send(Server.account.sign_in("bo@example.com", "a-password")) fails _
   })
 }
+
+test "a newcomer who leaves the code blank is asked for it" with scenarios, test_tabs {
+  if not anyone_may_join { return }
+  play(() => {
+    tab = open_tab("/")
+    tab.click("Create an account")
+    tab.type("Email", "ann@example.com")
+    tab.type("Name", "ann")
+    tab.type("Password", "a-password")
+    tab.click("Join")
+    tab.click("Join")
+    expect tab.is_visible("Enter the code.")
+  })
+}

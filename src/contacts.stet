@@ -1,7 +1,7 @@
 // A person's own contacts, and the requests by which people become contacts.
 import calls
-import email { Email }
 import server/backend { Tx, User }
+import ./address
 import ./state { State }
 
 const max_waiting_requests = 50
@@ -23,25 +23,29 @@ fn by_name(db: State, ids: [Text]) -> List<Contact> {
 }
 
 // If they've already asked the user, both have now agreed.
-export mutation ask(user: User, edit db: State, edit tx: Tx, email: Email) {
-  address: Text = "{email}"
-  if address == db.profile(user.id).email {
+export mutation ask(user: User, edit db: State, edit tx: Tx, email: Text) {
+  if not address.could_join(email) {
+    fail calls.invalid("This must be an email address, such as ann@example.com.", field: "email")
+  }
+
+  key = address.key(email)
+  if key == db.profile(user.id).address_key() {
     fail calls.invalid("That's your own address.", field: "email")
   }
 
-  if db.contact_ids(user).any(id => db.profile(id).email == address) {
+  if db.contact_ids(user).any(id => db.profile(id).address_key() == key) {
     fail calls.invalid("They're already one of your contacts.", field: "email")
   }
 
-  if db.askers_of(user).first_where(id => db.profile(id).email == address) is some(asker_id) {
+  if db.askers_of(user).first_where(id => db.profile(id).address_key() == key) is some(asker_id) {
     return db.accept_request(tx, asker_id)
   }
 
-  if db.emails_asked_by(user).count(asked => asked != address) >= max_waiting_requests {
+  if db.emails_asked_by(user).count(asked => asked != key) >= max_waiting_requests {
     fail calls.invalid("You have {max_waiting_requests} requests waiting. Cancel one first.")
   }
 
-  db.add_request(tx, address)
+  db.add_request(tx, key)
 }
 
 export mutation cancel(edit db: State, edit tx: Tx, email: Text) { db.cancel_request(tx, email) }

@@ -152,3 +152,38 @@ test "whatever address someone joins with, asking for it reaches them and nobody
     }
   })
 }
+
+test "an address is found however it's spelled, but not by a sign that only looks like a letter" {
+  (name, domain, asked, is_found) = each(
+    ("zoë", "example.com", "ZOË@Example.com", true),
+    ("ZOË", "example.com", "zoe\u{308}@example.com", true),
+    ("νίκος", "example.com", "ΝΊΚΟΣ@example.com", true),
+    ("zoë", "müller.de", "zoë@xn--mller-kva.de", true),
+    ("bo", "xn--mller-kva.de", "bo@MÜLLER.de", true),
+    ("\u{212A}im", "example.com", "\u{212A}im@example.com", true),
+    ("\u{212A}im", "example.com", "kim@example.com", false),
+    ("ſam", "example.com", "sam@example.com", false),
+  )
+
+  play(() => {
+    (ann, member) = (joined("ann"), joined(name, domain))
+    ann.send(Server.contacts.ask(asked))
+    received = member.send(Server.contacts.requests()).received
+    expect received.size == if is_found { 1 } else { 0 }
+    if not is_found { return }
+
+    expect member.send(Server.contacts.ask(asked)) fails e and e.message.contains("your own")
+    member.send(Server.contacts.accept(received[0].id))
+    expect ann.send(Server.contacts.ask(asked)) fails e and e.message.contains("already one")
+  })
+}
+
+test "what couldn't join can't be asked for" {
+  play(() => {
+    ann = joined("ann")
+    for text in [Text(""), "bo", "bo@", "b o@example.com", "{"ë".repeat(33)}@example.com"] {
+      expect ann.send(Server.contacts.ask(text)) fails e
+        and e.message == "This must be an email address, such as ann@example.com."
+    }
+  })
+}

@@ -68,11 +68,11 @@ fn contact_rules(before: State, after: State, edit tx: Tx) {
 }
 
 fn State.has_email(self, person_id: Str, email: Str) -> Bool {
-  @profiles.get(person_id) is some(profile) and profile.email == email
+  @profiles.get(person_id) is some(profile) and profile.address_key() == email
 }
 
 fn State.has_asked(self, asker_id: Str, person_id: Str) -> Bool {
-  @profiles.get(person_id) is some(profile) and @requests.has((asker_id, profile.email))
+  @profiles.get(person_id) is some(profile) and @requests.has((asker_id, profile.address_key()))
 }
 
 // ## Offers

@@ -6,12 +6,12 @@ part rules
 
 import calls
 import system
-import unicode
 import server/backend { Staff, User }
 import server/members
 import server/private_rows { Private }
 import server/saved_state { Tx }
 import server/store
+import ./address
 import ./deal { Deal, Link }
 import ./handover { Handover }
 import ./listing { Listing, Part }
@@ -25,12 +25,14 @@ import ./tally { Tally }
 pub type UserName = Text
   where not it.is_blank() and it.char_count() <= 100, "Enter a name of up to 100 characters."
 
-// The address is kept in lower case, as an `Email` is, so that the two can be compared.
 pub data Profile { name: UserName, email: Text }
 
 pub fn Profile.new(name: UserName, email: Str) -> Profile {
-  Profile { name, email: unicode.lower(email) }
+  Profile { name, email: address.tidied(email) }
 }
+
+// What a request to this person is saved under.
+pub fn Profile.address_key(self) -> Text { address.key(@email) }
 
 pub data RequestIndexes { asked: store.Index<Text> }
 
@@ -71,8 +73,9 @@ pub type State {
   // When two people became contacts. Each pair is saved both ways round.
   contacts: store.Table<(Text, Text), Moment> = store.Table(),
 
-  // When someone asked to become a contact, by their id and the email address that they asked. It
-  // makes no difference here whether that address has an account, so the asker can't tell.
+  // When someone asked to become a contact, by their id and the key of the address that they
+  // asked. It makes no difference here whether that address has an account, so the asker can't
+  // tell.
   requests: store.Table<(Text, Text), Moment, store.InMemory, RequestIndexes> = store.Table(),
 
   // Several people share each of these rows, so its owner is the offer's id.

@@ -1,6 +1,5 @@
 // What the scenes share: people who have joined, who knows whom, and the offers that they send.
 import calls { Seen }
-import email { Email }
 import time
 import server/scenarios { TestClient }
 import ../share/money { Commission, Price }
@@ -10,7 +9,7 @@ import ./offer { Space }
 import ./offers
 import ./contacts
 
-pub fn address_of(name: Str) -> Email { Email.read("{name}@example.com") else panic("it's valid") }
+pub fn address_of(name: Str) -> Text { "{name}@example.com" }
 
 pub data Hand { name: Text, client: TestClient }
 

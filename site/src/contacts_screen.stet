@@ -85,6 +85,7 @@ view AskCard(waiting: [Text]) {
   <section class="card stack">
     <h2>"Add a contact"</h2>
     <form
+      novalidate
       on.submit={
         await Server.contacts.ask(form)
         form.reset()

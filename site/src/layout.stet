@@ -21,7 +21,8 @@ pub view Layout(children: view()) {
 }
 
 // An input and its label. If what's typed is refused, Stet puts the reason after the label, inside
-// the div.
+// the div. A form that has an email field says `novalidate`, or a browser would refuse an address
+// such as zoë@example.com, which the server takes.
 pub view Field(label: Str, ...input) {<div><label>{label} <input .../></label></div>}
 
 // Stands in for a list that has no rows, and says how to get some.

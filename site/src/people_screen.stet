@@ -23,6 +23,7 @@ view PeopleScreen() at "/people" in Shell {
   <h2>"Invite someone"</h2>
   <form
     class="card short-form"
+    novalidate
     on.submit={
       await Server.people.invite(form)
       form.reset()

@@ -1,0 +1,34 @@
+// How email addresses are compared, which decides whom a request to be contacts is for.
+import smtp
+import unicode
+import server/account
+
+pub fn could_join(address: Str) -> Bool { account.is_email(address) }
+
+// The spellings of one address have the same key. As when signing in, case makes no difference, nor
+// whether an accent is a character of its own. `unicode.name_key` and `unicode.lower` go further,
+// and would give two people's addresses one key.
+pub fn key(address: Str) -> Text {
+  (mailbox, domain) = address.cut('@')
+  "{mailbox_key(mailbox)}@{domain_key(domain else "")}"
+}
+
+// A few signs fold to ASCII, as the kelvin sign does to k. Mail for one doesn't go to the other.
+fn mailbox_key(mailbox: Str) -> Text {
+  folded = unicode.fold_simple(unicode.nfc(mailbox))
+  if folded.bytes.all(byte => byte < 128) { mailbox.lower_ascii() } else { folded }
+}
+
+// Some browsers send müller.de as xn--mller-kva.de, and others as it's typed.
+fn domain_key(domain: Str) -> Text {
+  sample = smtp.Address.parse_international("a@{domain}") else return unicode.lower(domain)
+  unicode.lower(sample.with_ascii_domain().as_str().cut('@').1 else domain)
+}
+
+// In lower case, unless that would make it another address.
+pub fn tidied(address: Str) -> Text {
+  claim key(result) == key(address)
+
+  lowered = unicode.lower(address)
+  if key(lowered) == key(address) { lowered } else { address }
+}
