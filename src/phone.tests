@@ -1,5 +1,5 @@
 // What fits on a phone's screen. These run in Chromium, since they need a layout.
-import test_tabs { css }
+import test_tabs { BrowserTab, css }
 import server/scenarios
 import ./main { play }
 import ./wharf { arrives, space_to }
@@ -13,5 +13,43 @@ test "a long destination fits in its offer's heading" {
     tab = bo.client.open_tab("/offers/{id}")
     tab.resize(390, 800)
     expect not tab.overflows_horizontally(css("h1, html"))
+  })
+}
+
+// `holders` selects the element that has the destination, and each around it that could cut it off.
+fn expect_readable(tab: BrowserTab, width: Int, destination: Str, holders: Str) {
+  expect tab.texts(css(holders)).all(text => text.contains(destination))
+  expect not tab.overflows_horizontally(css("html, {holders}"))
+  expect tab.bounding_boxes(css(holders))
+    .all(box => box.x >= 0.0 and box.x + box.width <= F64(width))
+}
+
+test "any destination can be read in full, on each screen and dialog that shows it" {
+  set_time_limit(2m)
+  destination = each(
+    "W".repeat(60),
+    "🚢".repeat(60),
+    "Ras al-Khaimah, Bandar Abbas and then Mina Rashid (berth 12)",
+  )
+  width = each(320, 390, 1_280)
+  play(() => {
+    (ann, bo) = (arrives("ann"), arrives("bo"))
+    id = ann.posts(1_000, [bo], space_to(destination))
+    (anns, bos) = (ann.client.open_tab("/?shelf=own"), bo.client.open_tab("/"))
+    for tab in [anns, bos] {
+      tab.resize(width, 800)
+      expect_readable(tab, width, destination, ".ticket, .ticket h2")
+      tab.visit("/offers/{id}")
+      expect_readable(tab, width, destination, "h1")
+    }
+
+    bos.click("Accept this offer")
+    expect_readable(bos, width, destination, "dialog, dialog h2")
+    bos.click("Accept")
+    expect_readable(bos, width, destination, "h1")
+    bos.visit("/?shelf=closed")
+    expect_readable(bos, width, destination, ".ticket, .ticket h2")
+    bos.visit("/deals")
+    expect_readable(bos, width, destination, "table, td:has(.row-link), .row-link")
   })
 }
