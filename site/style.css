@@ -10,6 +10,10 @@
   --teak: light-dark(#8a4b1f, #e3ad72);
 }
 
+/* A destination may be one long word. */
+h1, dialog h2, .destination { overflow-wrap: anywhere }
+.destination { min-width: 9rem; white-space: normal }
+
 .brand { font-family: var(--font-heading); font-size: 1.2rem }
 .me { display: flex; align-items: center; gap: .5rem; color: inherit; text-decoration: none }
 .short-form { max-width: 28rem }

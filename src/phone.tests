@@ -50,6 +50,6 @@ test "any destination can be read in full, on each screen and dialog that shows 
     bos.visit("/?shelf=closed")
     expect_readable(bos, width, destination, ".ticket, .ticket h2")
     bos.visit("/deals")
-    expect_readable(bos, width, destination, "table, td:has(.row-link), .row-link")
+    expect_readable(bos, width, destination, "div:has(> table), tbody, td.destination, .row-link")
   })
 }

@@ -57,7 +57,7 @@ view Totals(entries: [Entry]) {
 
 view Ledger(rows: List<Row>) {
   live columns = [
-    data_table.column("destination", "Destination"),
+    data_table.column("destination", "Destination", cell_class: "destination"),
     data_table.column("made_at", "Accepted", searchable: false),
     data_table.column("seller", "From"),
     data_table.column("pays", "You pay", numeric: true),
