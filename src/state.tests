@@ -100,6 +100,11 @@ test "only staff can set someone else's name" {
   expect is_allowed("bo", :staff, db => db.profiles.put("ann", ann))
 }
 
+test "nobody puts another address in a saved profile" {
+  (user_id, role) = each(("bo", Role.member), ("di", Role.admin))
+  expect not is_allowed(user_id, role, db => db.profiles.put("bo", Profile("bo", "cy@example.com")))
+}
+
 test "nobody asks or answers in another's name" {
   expect is_allowed("cy", db => db.requests.put(("cy", "bo@example.com"), start))
   expect not is_allowed("bo", db => db.requests.put(("cy", "bo@example.com"), start))
