@@ -5,6 +5,7 @@ import error
 import system { FakeDisk }
 import tasks
 import server/backend { Tx, fake_user }
+import server/members
 import server/rules
 import server/saved_state
 import server/scenarios { Reply, wait }
@@ -16,13 +17,27 @@ import ./wharf { Hand, address_of, arrives, introduce, space_to }
 
 // ## On the store alone
 
+fn id_of(name: Str) -> Text {
+  database.members().by_name(address_of(name))?.id else panic("they've joined")
+}
+
+fn enroll(name: Str) {
+  database.change(rules.no_caller(), (db, tx) => {
+    member = members.add_account(edit tx, address_of(name), members.no_password(), database)
+    members.confirm_address(edit tx, member.id, member.name, members.allowed_by_app(), database)
+    saved_state.act_as(edit tx, member.id)
+    db.profiles.insert(member.id, Profile(name, member.name))
+  })
+}
+
 // Makes one change in this person's name, and returns its refusal, or none if it was saved.
 fn refusal_of(
   name: Str,
   change: pure fn(edit State, edit Tx) fails calls.CallError | error.Error,
 ) -> Text? {
+  user_id = id_of(name)
   database.change(rules.no_caller(), (db, tx) => {
-    saved_state.act_as(edit tx, name)
+    saved_state.act_as(edit tx, user_id)
     change(edit db, edit tx)
   }) catch calls.CallError(refusal) {
     return refusal.message
@@ -33,27 +48,26 @@ fn refusal_of(
 
 // Ann posts an offer to these people, and this returns its id.
 fn post_to(names: List<Text>) -> Text {
-  for name in names + ["ann"] {
-    _ = refusal_of(name, (db, _) => db.profiles.put(name, Profile(name, "{name}@example.com")))
-  }
-
-  for name in names {
+  for name in names + ["ann"] { enroll(name) }
+  (ann_id, ids) = (id_of("ann"), names.map(name => id_of(name)))
+  for i, name in names {
     _ = refusal_of(name, (db, tx) => db.add_request(tx, "ann@example.com"))
-    _ = refusal_of("ann", (db, tx) => db.accept_request(tx, name))
+    _ = refusal_of("ann", (db, tx) => db.accept_request(tx, ids[i]))
   }
 
   database.change(rules.no_caller(), (db, tx) => {
-    saved_state.act_as(edit tx, "ann")
-    offers.post(edit db, edit tx, space_to("Sur"), 1_000, names)
+    saved_state.act_as(edit tx, ann_id)
+    offers.post(edit db, edit tx, space_to("Sur"), 1_000, ids)
   })
 }
 
 fn standing_for(name: Str, id: Str) -> Standing {
-  database.state().listing(fake_user(name), id, Clock.now()).standing
+  database.state().listing(fake_user(id_of(name)), id, Clock.now()).standing
 }
 
 fn accepting(name: Str, id: Str) -> Text? {
-  quote = Quote { offer_id: id, seller: listing.Neighbor { id: "ann", name: "ann" }, price: 1_000 }
+  seller = listing.Neighbor { id: id_of("ann"), name: "ann" }
+  quote = Quote { offer_id: id, seller, price: 1_000 }
   refusal_of(name, (db, tx) => offers.accept(edit db, edit tx, Seen.of(quote)))
 }
 
@@ -71,7 +85,8 @@ test "in any order of four acceptances, exactly one is saved"
     id = post_to(traders)
     refusals = simulate(only: [], () => tasks.map_index(4, i => accepting(traders[i], id)))
     winner = refusals.find_where(it => it is none) else panic("somebody gets it")
-    expect standing_for("ann", id) is :dealt(part) and part.sold?.neighbor.id == traders[winner]
+    expect standing_for("ann", id) is :dealt(part)
+      and part.sold?.neighbor.id == id_of(traders[winner])
     for i, trader in traders {
       if i == winner { continue }
       expect refusals[i] == taken and standing_for(trader, id) == :gone(:taken)

@@ -16,6 +16,7 @@ pub State is saved_state.Stored {
     kept = tx.keeps_rule("only staff can set someone else's name", only_own_name or is_staff(tx))
     proved require kept
 
+    address_rules(before, after, edit tx)
     contact_rules(before, after, edit tx)
     offer_rules(before, after, edit tx)
     pass_rules(before, after, edit tx)
@@ -48,6 +49,29 @@ fn inside<T: Copy + Owned>(row: Private<T>?) -> T? {
 }
 
 // ## Contacts
+
+// A profile's address decides which requests its owner may answer.
+fn address_rules(before: State, after: State, edit tx: Tx) {
+  is_kept = after.profiles.all_changes(before.profiles, (id, old_profile, new_profile) => {
+    was = old_profile else return true
+    if new_profile is some(profile) {
+      profile.email == was.email
+    } else {
+      tx.members.get(id) is none
+    }
+  })
+
+  kept_same = tx.keeps_rule("a profile keeps its address for as long as its account lasts", is_kept)
+  proved require kept_same
+
+  is_confirmed = after.profiles.all_changes(before.profiles, (id, old_profile, new_profile) => {
+    (none, some(profile)) = (old_profile, new_profile) else return true
+    tx.members.get(id) is some(member) and profile.address_key() == address.key(member.name)
+  })
+
+  kept_own = tx.keeps_rule("a new profile has its account's address", is_confirmed)
+  proved require kept_own
+}
 
 fn contact_rules(before: State, after: State, edit tx: Tx) {
   are_own = after.requests.all_changes(before.requests, ((asker, asked), _, request) => {

@@ -1,6 +1,8 @@
 // These tests break each rule in rules.stet on purpose. The mutations never do, so nothing else
 // would notice if a rule were weakened or removed.
 
+import system { FakeDisk }
+import server/rules
 import ../share/money { Price }
 
 const start = Moment.epoch()
@@ -103,6 +105,36 @@ test "only staff can set someone else's name" {
 test "nobody puts another address in a saved profile" {
   (user_id, role) = each(("bo", Role.member), ("di", Role.admin))
   expect not is_allowed(user_id, role, db => db.profiles.put("bo", Profile("bo", "cy@example.com")))
+}
+
+// These rules look at accounts, which a fake transaction doesn't have.
+test "a profile begins with its account's address, and can't be removed to begin again"
+    with Fs, Disk, FileInfo, FileControl = FakeDisk.new() {
+  with saved_state.Store = database.open_in("data", store_options) {
+    id = database.change(rules.no_caller(), (_, tx) => {
+      member = members.add_account(edit tx, "Bo@example.com", members.no_password(), database)
+      members.confirm_address(edit tx, member.id, member.name, members.allowed_by_app(), database)
+      copy member.id
+    })
+
+    expect not is_saved(id, db => db.profiles.put(id, Profile("bo", "cy@example.com")))
+    expect is_saved(id, db => db.profiles.put(id, Profile("bo", "bo@example.com")))
+    expect not is_saved(id, db => db.profiles.remove(id))
+    expect not is_saved("no account", db => {
+      db.profiles.put("no account", Profile("cy", "cy@example.com"))
+    })
+  }
+}
+
+fn is_saved(user_id: Str, make_edit: pure fn(edit State)) -> Bool {
+  database.change(rules.no_caller(), (db, tx) => {
+    saved_state.act_as(edit tx, user_id)
+    make_edit(edit db)
+  }) catch _ {
+    return false
+  }
+
+  true
 }
 
 test "nobody asks or answers in another's name" {
