@@ -30,9 +30,10 @@ Anyone who has joined can be the captain of one offer, a broker of another and t
 **Who changes what**
 
 14. Two people become contacts only when both have agreed, and an offer is only sent to a contact.
-15. Only the captain changes an offer's price or withdraws it. Nobody changes its destination, space or sailing time.
-16. Only a broker sets their own commission.
-17. Only the person who is owed a payment can mark it as received.
+15. A request to be contacts is answered only by the person whose confirmed address was asked. Nobody changes the address in a profile, not even an admin.
+16. Only the captain changes an offer's price or withdraws it. Nobody changes its destination, space or sailing time.
+17. Only a broker sets their own commission.
+18. Only the person who is owed a payment can mark it as received.
 
 ## Other rules
 - Anyone may join, unless share/joining.stet makes it by invitation only. The limits are for each account, so someone with many accounts can still fill the server, or slow it with an offer that hundreds of them pass round.

@@ -25,7 +25,8 @@ Staff could still learn who is in a chain by disabling someone, since that perso
 - **Private conversations.** What someone reads depends only on their own handover with that neighbor. Apart from the rules and the indexes, only two functions can open a saved offer or a conversation, and only for someone who is in it. Marking one as seen leaves it as news if the neighbor has written more than the page says that it showed.
 - **Who changes what.** These hold for every mutation, including any that's added later, and are also checked on every change:
   - Only its captain posts, prices or withdraws an offer, and its terms never change.
-  - Two people become contacts only if one asked and the other agreed.
+  - Two people become contacts only if one asked and the other agreed. A request is only answered by someone whose profile has the address that was asked. Which spellings count as one address is only tested.
+  - A profile begins with its account's address, which never changes, and is only removed with the account. That the account's address was confirmed is left to Stet's sign-in.
   - An offer is only sent to a contact, by someone it has reached. Nobody can open it who wasn't sent it, and nobody who was can be shut out.
   - A pass that's new or changed has its broker's price at that time as its limit.
   - Nobody alters another's commission or limit. Another's pass can only be removed if its two people are no longer contacts, or by staff if it's from a disabled account or to staff.
@@ -36,7 +37,6 @@ Staff could still learn who is in a chain by disabling someone, since that perso
 - They take Stet's store and sign-in on trust, including that each call is made for the right person.
 - They say nothing of a call that panics or never ends, of how long one takes, or of one that the store refuses for lack of memory or disk. That tracing a deal back to its captain ends isn't proved.
 - The rules are about changes, so they don't judge rows that are already saved.
-- A contact request is answered by whoever has its address in their profile. No mutation changes that address, but no rule would stop a new one from doing so.
 - The privacy proofs are about one reply at a time, to one account. People who compare notes can learn more, and so can anyone who knows by other means what made a price move or an offer end. NOTES.md has a question about what watching an offer over time can tell.
 
 ## What's only tested
@@ -47,13 +47,15 @@ Staff could still learn who is in a chain by disabling someone, since that perso
 - That someone under the limit on offers isn't refused, and that ties can still be cut on a busy or a full server. The scripts in test/ run the built server for those last two, and need Python 3.9 or later.
 - That nothing else gives away a secret, such as the order of a list, a count of news, an offer's id, a list of contacts or a refused message. src/privacy.tests plays scenes twice with one secret changed, and compares the replies byte for byte.
 - Races, lost replies, crashes and restarts. src/races.tests tries each of two races in about 150 orders on the store, and holds many more through the server, in a few orders each.
-- Accounts, and everything on the page, including the ledger's totals.
+- That any address that can join can be asked for.
+- Accounts, and everything on the page, including the ledger's totals and that a destination wraps on a phone.
 
 ## Finding your way
 | Where | What |
 |-|-|
 | share/money.stet | Prices and commissions, for both the server and the page |
 | src/paths, deal, offer, handover, tally.stet | The trade itself, as plain functions |
+| src/address.stet | Which spellings are one email address |
 | src/listing.stet | The part of an offer that one person may see |
 | src/privacy.stet | What one person may know, and the proofs that they're told no more |
 | src/state, rules, pass_order, access.stet | What's saved, what every change must keep, and who may reach it |

@@ -2,6 +2,19 @@
 // these functions, and don't test the user themselves.
 part of state
 
+// ## Profiles
+
+// A new profile gets its account's address, and a saved one only changes its name.
+pub fn State.save_profile(edit self, tx: Tx, id: Str, name: UserName) {
+  member = tx.members.get(id) else panic("the account is added first")
+  @profiles.put(id, Profile { ..(@profiles.get(id) else Profile(name, member.name)), name })
+}
+
+pub fn State.remove_profile(edit self, tx: Tx, id: Str) {
+  if tx.members.get(id) is not none { panic("the account is removed first") }
+  @profiles.remove(id)
+}
+
 // ## Contacts
 
 pub fn State.contact_ids(self, user: User) -> List<Text> {

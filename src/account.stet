@@ -4,7 +4,7 @@ import server/backend { Password, Session, User }
 import ../share/joining { anyone_may_join }
 import ./account_mail
 import ./roles { Role }
-import ./state { database, Profile, State }
+import ./state { database, State }
 
 pub type UserName = state.UserName
 
@@ -31,7 +31,7 @@ export mutation join(
   if not anyone_may_join { fail calls.forbidden("You need an invitation to join.") }
   account_mail.check_can_send()
   backend.sign_up_with_code(edit session, email, password, code, database, (draft, user) => {
-    draft.state.profiles.insert(user.id, Profile(name, user.name))
+    draft.state.save_profile(draft.tx, user.id, name)
   })
 }
 

@@ -12,7 +12,7 @@ import ./account { UserName }
 import ./account_mail
 import ./roles
 import ./roles { Role }
-import ./state { database, Profile, State }
+import ./state { database, State }
 
 // If the role went to whoever joined first, a stranger could take over a new server. If no admin
 // can sign in, a new ADMIN_EMAIL adds another, who can then disable the old ones.
@@ -23,7 +23,7 @@ pub fn add_first_admin() {
     database,
     Role.admin.rank(),
     (draft, admin) => {
-      draft.state.profiles.insert(admin.id, Profile("Harbor master", admin.name))
+      draft.state.save_profile(draft.tx, admin.id, "Harbor master")
     },
   )
 }
@@ -66,14 +66,14 @@ Invitation is backend.Change {
     if @role is not :member { roles.check_at_least(staff.role, :admin) }
     member = password_reset.invite(edit tx, @email, members.as_staff(staff), database)
     members.set_role(edit tx, member.id, @role.rank(), members.as_staff(staff), database)
-    db.profiles.put(member.id, Profile(@name, member.name))
+    db.save_profile(tx, member.id, @name)
   }
 }
 
 // Removes someone who hasn't accepted, which ends their link and frees their address.
 export mutation withdraw(staff: Staff, edit db: State, edit tx: Tx, member_id: Text) {
   members.withdraw_invitation(edit tx, member_id, members.as_staff(staff), database)
-  db.profiles.remove(member_id)
+  db.remove_profile(tx, member_id)
 }
 
 export mutation set_role(staff: Staff, edit _db: State, edit tx: Tx, member_id: Text, role: Role) {

@@ -39,6 +39,18 @@ test "an admin invites someone as staff, demotes them, and disables them"
   })
 }
 
+test "an invitation can be sent again under another name, or withdrawn" with scenarios {
+  play(() => {
+    admin = signed_in("admin")
+    admin.send(Server.people.invite("Ann", "ann@example.com", :member))
+    admin.send(Server.people.invite("Annie", "ANN@example.com", :member))
+    annie =
+      admin.send(Server.people.list()).first_where(it => it.name == "Annie") else panic("listed")
+    admin.send(Server.people.withdraw(annie.id))
+    expect admin.send(Server.people.list()).map(it => copy it.name) == ["Harbor master"]
+  })
+}
+
 test "staff can't give a role, or change their equals or an admin" with scenarios {
   play(() => {
     ((ann, _), _) = (invited("ann", :staff), invited("bo", :staff))

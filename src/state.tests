@@ -105,6 +105,12 @@ test "only staff can set someone else's name" {
 test "nobody puts another address in a saved profile" {
   (user_id, role) = each(("bo", Role.member), ("di", Role.admin))
   expect not is_allowed(user_id, role, db => db.profiles.put("bo", Profile("bo", "cy@example.com")))
+
+  // So a request to Cy stays hers to answer.
+  var asked = sample_state()
+  asked.requests.put(("di", "cy@example.com"), start)
+  expect asked.accept_request(saved_state.fake_tx("bo", start), "di") fails _
+  asked.accept_request(saved_state.fake_tx("cy", start), "di")
 }
 
 // These rules look at accounts, which a fake transaction doesn't have.
