@@ -194,11 +194,14 @@ fn written(price: Price) -> Text {
 
 // Sending it to the same person again only changes the commission and the limit.
 fn Offer.add_pass(edit self, pass: Pass) {
-  if not @passes.any(it => it.is_between(pass.sender_id, pass.recipient_id)) { @passes.push(pass) }
-  for edit saved in @passes {
-    if saved.is_between(pass.sender_id, pass.recipient_id) {
-      (saved.commission, saved.limit) = (pass.commission, pass.limit)
+  if @passes.any(it => it.is_between(pass.sender_id, pass.recipient_id)) {
+    for edit saved in @passes {
+      if saved.is_between(pass.sender_id, pass.recipient_id) {
+        (saved.commission, saved.limit) = (pass.commission, pass.limit)
+      }
     }
+  } else {
+    @passes.push(pass)
   }
 
   @audience.add(pass.recipient_id)

@@ -141,18 +141,11 @@ fn pass_rules(before: State, after: State, edit tx: Tx) {
     before.may_add_passes(tx.user_id, was, offer)
   })
 
-  kept_add = tx.keeps_rule("you only send an offer that has reached you, to contacts", may_add)
+  kept_add = tx.keeps_rule(
+    "you only send an offer that has reached you, to contacts, with your price as its limit",
+    may_add,
+  )
   proved require kept_add
-
-  // So no mutation can raise a limit for a broker, or give one to a pass that has none.
-  has_limit = after.offers.all_changes(before.offers, (_, old_row, new_row) => {
-    offer = inside(new_row) else return true
-    was = inside(old_row) else Offer(tx.user_id, offer.space, offer.price)
-    has_own_limits(tx.user_id, was, offer)
-  })
-
-  kept_limit = tx.keeps_rule("a pass's limit is its broker's price when they sent it", has_limit)
-  proved require kept_limit
 
   may_drop = after.offers.all_changes(before.offers, (_, old_row, new_row) => {
     (some(was), some(offer)) = (inside(old_row), inside(new_row)) else return true
@@ -188,26 +181,20 @@ fn State.may_add_passes(self, user_id: Str, was: Offer, offer: Offer) -> Bool {
     was.passes.has(pass)
       or (was.prices().has(user_id)
         and pass.sender_id == user_id
+        and pass.limit == was.limit_for(was.prices(), user_id)
         and @contacts.has((user_id, pass.recipient_id)))
   }
 
   earlier = Set.of(was.passes)
-  offer.passes.all(pass => earlier.has(pass))
-    or (was.prices().has(user_id) and offer.passes.all(pass => {
-      earlier.has(pass)
-        or (pass.sender_id == user_id and @contacts.has((user_id, pass.recipient_id)))
-    }))
-}
-
-fn has_own_limits(user_id: Str, was: Offer, offer: Offer) -> Bool {
-  claim result == every pass in offer.passes {
-    was.passes.has(pass) or pass.limit == was.limit_for(was.prices(), user_id)
-  }
-
-  earlier = Set.of(was.passes)
   if offer.passes.all(pass => earlier.has(pass)) { return true }
-  limit = was.limit_for(was.prices(), user_id)
-  offer.passes.all(pass => earlier.has(pass) or pass.limit == limit)
+  prices = was.prices()
+  limit = was.limit_for(prices, user_id)
+  prices.has(user_id) and offer.passes.all(pass => {
+    earlier.has(pass)
+      or (pass.sender_id == user_id
+        and pass.limit == limit
+        and @contacts.has((user_id, pass.recipient_id)))
+  })
 }
 
 fn State.may_drop_passes(self, tx: Tx, was: Offer, offer: Offer) -> Bool {
