@@ -1,39 +1,42 @@
 # Notes
 
 ## Open questions
-- **Is it all right that a pause can be guessed afterward?** While it lasts, it looks just like a withdrawal. But an offer that comes back from a pause keeps its place in a tie and under "Newest first", where one that's taken back and sent again doesn't. Someone who watches for that can tell that their contact is a broker, though not who else is in the chain, or at what price. The same was already so when an offer returned to a broker who had been cut off.
+None.
 
 ## Rules that always hold
 Anyone who has joined can be the captain of one offer, a broker of another and the trader of a third.
 
 **Money**
 1. The captain's price plus all the commissions is exactly what the trader pays, to the coin.
-2. Each broker gets the commission that they asked for, and the captain gets their own price.
+2. Each broker gets the commission that they asked for, and the captain gets their own price. If they accept or carry a bid, they get what they were shown for that instead.
 3. Someone who is reached along several paths sees the offer once, at the lowest price of any path.
-4. A trader pays the price that they saw, to the contact that they saw. If either has changed, they're asked again.
+4. A trader pays the price that they saw, or what they bid, to the contact that they saw. If the price or the contact has changed, they're asked again.
 5. A broker never owes more in a deal than the price that they saw when they last passed it to their buyer.
+6. A carried bid is all or nothing. A broker never buys by one unless the bidder under it buys from them in the same deal, each at exactly what they bid.
 
 **Accepting**
 
-6. An offer is accepted only once, and a deal never changes afterward.
-7. An offer that's been withdrawn or taken back, or whose boat has sailed, can't be accepted, whatever an old screen shows.
-8. Only someone that an offer has reached can accept it or pass it on, and only in their own name. A captain can't accept their own. No deal is made through a disabled account.
+7. An offer is accepted only once, and a deal never changes afterward.
+8. An offer that's been withdrawn or taken back, or whose boat has sailed, can't be accepted, whatever an old screen shows. Nor can a bid that has ended, and one that has ended never waits again.
+9. Only someone that an offer has reached can accept it, bid on it or pass it on, and only in their own name. A captain can't buy their own. No deal is made through a disabled account.
 
 **Who sees what**
 
-9. Nobody is shown anyone in a chain but the contact before them and those that they sent it to.
-10. Nobody is shown another's commission, the length of a chain, or whether their contact is the captain.
-11. Only its own broker is shown a limit or a pause, and a pause shows nobody another's price or commission, or who else is in the chain.
-12. Nobody sees another's contacts, or an offer that was never sent to them. That goes for staff and admins too, who only manage accounts.
-13. Only two neighbors in a deal can read what they write to each other.
+10. Nobody is shown anyone in a chain but the contact before them and those that they sent it to. No bid, refusal or lapse shows any more.
+11. Nobody is shown another's commission, the length of a chain, or whether their contact is the captain. It's all right if they can guess that their contact is a broker by watching an offer over time.
+12. Only its own broker is shown a limit or a pause, and a pause shows nobody another's price or commission, or who else is in the chain.
+13. Only its bidder and its receiver see a bid. The receiver can't tell whether it rests on another, and the bidder isn't told that it's being carried.
+14. Nobody sees another's contacts, or an offer that was never sent to them. That goes for staff and admins too, who only manage accounts.
+15. Only two neighbors in a deal can read what they write to each other.
 
 **Who changes what**
 
-14. Two people become contacts only when both have agreed, and an offer is only sent to a contact.
-15. A request to be contacts is answered only by the person whose confirmed address was asked. Nobody changes the address in a profile, not even an admin.
-16. Only the captain changes an offer's price or withdraws it. Nobody changes its destination, space or sailing time.
-17. Only a broker sets their own commission.
-18. Only the person who is owed a payment can mark it as received.
+16. Two people become contacts only when both have agreed, and an offer is only sent to a contact.
+17. A request to be contacts is answered only by the person whose confirmed address was asked. Nobody changes the address in a profile, not even an admin.
+18. Only the captain changes an offer's price or withdraws it. Nobody changes its destination, space or sailing time.
+19. Only a broker sets their own commission.
+20. Only its bidder makes or withdraws a bid, and only its receiver declines, carries or accepts it.
+21. Only the person who is owed a payment can mark it as received.
 
 ## Other rules
 - Anyone may join, unless share/joining.stet makes it by invitation only. The limits are for each account, so someone with many accounts can still fill the server, or slow it with an offer that hundreds of them pass round.
@@ -50,6 +53,7 @@ Anyone who has joined can be the captain of one offer, a broker of another and t
 - Sending an offer to the same contact again replaces the commission, sets the limit to the broker's present price even if that's lower, and keeps its place in a tie.
 - A broker's board marks an offer that has a paused pass of theirs. Its page gives each limit, and lets them send a paused pass again at the same commission, or take it back. One that couldn't be sent, because it's to their own seller or would cost too much, can only be taken back. Someone whose own price is gone sees only "Withdrawn".
 - If a broker's price isn't the one that their screen showed, higher or lower, nothing is sent, and they're shown the new price. If it changes on a screen that they have open, their next press is stopped once, in case they missed it.
+- An offer that comes back from a pause keeps its place in a tie and under "Newest first".
 - A broker's pass that was saved before there were limits is paused until it's sent again. An offer that had been accepted by then looks just as it did, to everyone.
 - An offer can't be passed back to the contact who is offering it to you. Passing it to anyone else who has it, even the captain, looks like any other pass, since a refusal would give them away.
 - Someone whose last path is taken back sees "Withdrawn", just as if the captain had withdrawn it. If it reaches them again, what they had passed on is live again too, within its limits.
@@ -57,5 +61,15 @@ Anyone who has joined can be the captain of one offer, a broker of another and t
 - No price can be over 999,999,999.99, and a path that would cost more isn't offered. A commission is at least one coin, and a percentage at most 100.
 - A boat has to sail within a year. An offer stays listed until a week after its sailing time, and a deal for good.
 - Each person can have posted or passed on 2,000 offers at a time. An offer counts once, until a week after its sailing time, even if it's been withdrawn, taken back or accepted.
-- When the server is nearly full, it refuses new offers and deals, but still lets people withdraw, take back, remove a contact and disable an account.
+- When the server is nearly full, it refuses new offers, bids and deals, but still lets people withdraw an offer or a bid, take back, remove a contact and disable an account.
 - Each person can write 200 messages to a neighbor in one deal.
+- Anyone who could accept an offer can instead bid, to the contact who is offering it. A bid is at least 0.01 and under the bidder's own price, and no other price limits it. It's firm, and reserves nothing.
+- Each person has one bid on an offer. A new one ends the last, even if it's for the same amount. A bid that's withdrawn disappears, and one that's declined or has lapsed is shown to its bidder until they bid again.
+- A receiver sees only waiting bids, highest first and then oldest. Nobody sees any once the offer has closed for them.
+- The board marks each offer that has bids waiting for the viewer. The Board tab counts those offers, and so does the tab of each shelf.
+- A captain can accept any bid, which becomes the captain's price in the deal. A broker can accept one that's over their own price, buys at that price, and keeps the difference.
+- A broker can carry any waiting bid, by making their own that's at least a coin less and rests on it. The difference is their commission. If theirs ends without a deal, the one under it goes on waiting.
+- Bidding, carrying or accepting is refused if the bid being answered, or the person's own price or seller, isn't what their screen showed. Declining is refused if the bid isn't. A bid from the same contact for the same amount counts as the same one.
+- A waiting bid lapses when its bidder's price or seller changes or they're cut off, when the bid that it rests on ends without a deal, when its receiver sends the offer to anyone, even again, or when its bidder is disabled. Disabling anyone also lapses every bid that's waiting for staff or an admin.
+- Someone whose screen shows waiting bids is asked before they send the offer. A bid that arrives just as they send lapses too.
+- A deal is news to everyone in it but whoever accepted.
