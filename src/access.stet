@@ -129,6 +129,25 @@ pub fn State.listings(self, user: User, sailing_from: Moment, now: Moment) -> Li
   @offer_ids(user.id, sailing_from).map(id => @listing(user, id, now))
 }
 
+// Like a listing, this is given no other table.
+pub fn named_bidding(
+  profiles: store.Table<Text, Profile>,
+  person_id: Str,
+  id: Str,
+  offer: Offer,
+  now: Moment,
+) -> Bidding {
+  bidding.bidding_for(person_id, id, offer, now, other => profile_in(profiles, other).name)
+}
+
+pub fn State.bidding(self, user: User, id: Str, now: Moment) -> Bidding {
+  named_bidding(@profiles, user.id, id, @offer_for(user.id, id), now)
+}
+
+pub fn State.bidding_to_decide(self, tx: Tx, id: Str) -> Bidding {
+  named_bidding(@profiles, tx.user_id, id, @offer_for(tx.user_id, id), tx.now)
+}
+
 pub fn State.deal_ids(self, user: User) -> List<Text> {
   @offers.all_with_key(it => it.dealers, user.id).keys()
 }

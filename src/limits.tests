@@ -7,18 +7,9 @@ import ./board { choose_contact }
 import ./listing { Quote }
 import ./main { play }
 import ./offers
-import ./wharf { Hand, arrives, introduce }
+import ./wharf { Hand, arrives, introduce, reprice, take_back }
 
 with scenarios
-
-fn reprice(captain: Hand, id: Str, price: Price) {
-  :selling(was) = captain.sees(id).standing else panic("it's their open offer")
-  _ = captain.client.send(Server.offers.set_price(id, Edit.of(was, price)))
-}
-
-fn take_back(sender: Hand, id: Str, recipient: Hand) {
-  sender.client.send(Server.offers.take_back(id, sender.id_of(recipient)))
-}
 
 fn is_withdrawn(person: Hand, id: Str) -> Bool { person.sees(id).standing == :gone(:withdrawn) }
 

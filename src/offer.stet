@@ -3,6 +3,7 @@
 import calls { Seen }
 import server/store
 import ../share/money { currency, Commission, Price }
+import ./bid { Bid, Bids }
 import ./deal { Deal }
 import ./pass_order
 import ./paths { Pass, Prices }
@@ -26,6 +27,7 @@ pub data Offer {
   passes: List<Pass> = [],  // those that haven't been taken back, oldest first
   audience: Set<Text>,      // the captain, and everyone that it was ever sent to
   stage: Stage = :open,
+  bids: Bids = Bids {},
 }
   // Only the captain sends an offer with no commission.
   where passes.all(pass => (pass.commission is none) == (pass.sender_id == captain_id))
@@ -66,7 +68,7 @@ table Ending.message(self) -> Str {
   :sailed    => "This boat has sailed."
 }
 
-fn Offer.check_open_to(self, prices: Prices, person_id: Str, now: Moment) {
+pub fn Offer.check_open_to(self, prices: Prices, person_id: Str, now: Moment) {
   if @ending_for(prices, person_id, now) is some(ending) { fail calls.invalid(ending.message()) }
 }
 
@@ -279,6 +281,28 @@ pub fn Offer.accept(edit self, trader_id: Str, now: Moment) -> Deal {
   made = @deal_for(trader_id, now) else fail calls.invalid("You can't accept your own offer.")
   @stage = :sold(made)
   made
+}
+
+// ## Bids
+
+// A bid goes to the contact who is offering it to the bidder.
+pub fn Offer.bid(edit self, bidder_id: Str, amount: Price, now: Moment) {
+  prices = @prices()
+  @check_open_to(prices, bidder_id, now)
+  if bidder_id == @captain_id { fail calls.invalid("You can't bid on your own offer.") }
+  asked = prices.get(bidder_id) else panic("an offer is only open to those that it reaches")
+  if amount >= asked {
+    fail calls.invalid("Bid less than your price of {written(asked)}.", field: "amount")
+  }
+
+  source = paths.best_pass(prices, @passes, bidder_id) else panic("a pass gave that price")
+  @bids.place(bidder_id, Bid { receiver_id: source.sender_id, asked, amount })
+}
+
+pub fn Offer.withdraw_bid(edit self, bidder_id: Str, now: Moment) {
+  @check_open_to(@prices(), bidder_id, now)
+  if @bids.of(bidder_id)?.status != some(:waiting) { fail calls.invalid("You have no bid waiting.") }
+  @bids.remove(bidder_id)
 }
 
 // ## Offers that were saved before passes had limits

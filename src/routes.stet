@@ -4,6 +4,7 @@ import server/backend
 import server/http
 import ./account
 import ./account_mail
+import ./bids
 import ./contacts
 import ./handovers
 import ./ledger
@@ -23,6 +24,7 @@ pub fn config() -> http.Config {
 // A file's add_routes serves its queries and mutations.
 pub fn add(edit router: backend.Router) {
   account.add_routes(edit router)
+  bids.add_routes(edit router)
   handovers.add_routes(edit router)
   ledger.add_routes(edit router)
   offers.add_routes(edit router)

@@ -1,9 +1,11 @@
 // What the scenes share: people who have joined, who knows whom, and the offers that they send.
-import calls { Seen }
+import calls { Edit, Seen }
 import time
 import server/scenarios { TestClient }
 import ../share/money { Commission, Price }
 import ./account { joined }
+import ./bidding { Bidding, ReceivedBid }
+import ./bids
 import ./listing { Listing, Quote }
 import ./offer { Space }
 import ./offers
@@ -71,3 +73,57 @@ pub fn Hand.quote(self, id: Str) -> Quote {
 pub fn Hand.is_asked(self, id: Str) -> Text { "{@quote(id).price} from {@quote(id).seller.name}" }
 
 pub fn Hand.accepts(self, quote: Quote) { @client.send(Server.offers.accept(Seen.of(quote))) }
+
+pub fn reprice(captain: Hand, id: Str, price: Price) {
+  :selling(was) = captain.sees(id).standing else panic("it's their open offer")
+  _ = captain.client.send(Server.offers.set_price(id, Edit.of(was, price)))
+}
+
+pub fn take_back(sender: Hand, id: Str, recipient: Hand) {
+  sender.client.send(Server.offers.take_back(id, sender.id_of(recipient)))
+}
+
+// ## Bids
+
+// Ann posts at 1,000.00 and sends it to Bo, who passes it to Cy for a fixed 50.00.
+pub fn opening() -> (Hand, Hand, Hand, Text) {
+  (ann, bo, cy) = (arrives("ann"), arrives("bo"), arrives("cy"))
+  id = ann.posts(1_000, [bo])
+  bo.passes(id, :fixed(50), [cy])
+  (ann, bo, cy, id)
+}
+
+pub fn Hand.bids(self, id: Str, amount: Price) {
+  @client.send(Server.bids.place(Seen.of(@quote(id)), amount))
+}
+
+pub fn Hand.withdraws_bid(self, id: Str) { @client.send(Server.bids.withdraw(id)) }
+
+pub fn Hand.declines(self, bid: ReceivedBid) { @client.send(Server.bids.decline(Seen.of(bid))) }
+
+pub fn Hand.bidding(self, id: Str) -> Bidding { @client.send(Server.bids.on_offer(id)) }
+
+pub fn Hand.bid_from(self, id: Str, bidder: Hand) -> ReceivedBid {
+  @bidding(id).received.first_where(it => it.bidder.name == bidder.name) else panic("none waits")
+}
+
+// As in "cy: 950.00".
+pub fn Hand.bids_received(self, id: Str) -> List<Text> {
+  @bidding(id).received.map(it => "{it.bidder.name}: {it.amount}")
+}
+
+// As in "950.00 to bo, waiting".
+pub fn Hand.own_bid(self, id: Str) -> Text {
+  own = @bidding(id).own else return "none"
+  "{own.amount} to {own.to.name}, {own.status.name}"
+}
+
+// As in "pays ann 920.00, keeps 30.00, collects 950.00 from cy".
+pub fn Hand.part(self, id: Str) -> Text {
+  :dealt(part) = @sees(id).standing else return "none"
+  var words = List<Text>()
+  if part.bought is some(side) { words.push("pays {side.neighbor.name} {side.price}") }
+  if part.commission != 0 { words.push("keeps {part.commission}") }
+  if part.sold is some(side) { words.push("collects {side.price} from {side.neighbor.name}") }
+  words.join(", ")
+}

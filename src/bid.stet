@@ -1,0 +1,40 @@
+// The bids on one offer, as they're saved. bidding.stet makes the part that one person may see.
+import ../share/money { Price }
+
+pub type Status = waiting | declined | lapsed
+
+// All that a receiver may know of a bid.
+pub data Tender { bidder_id: Text, amount: Price }
+
+pub data Bid {
+  receiver_id: Text,
+  asked: Price,  // the bidder's own price when they made it
+  amount: Price,
+  status: Status = :waiting,
+} where amount < asked
+
+pub fn Bid.is_waiting_for(self, person_id: Str) -> Bool {
+  @status is :waiting and @receiver_id == person_id
+}
+
+// Each person's latest bid, oldest first. One that's withdrawn is removed.
+pub data Bids { by_bidder: Map<Text, Bid> = Map() }
+
+pub fn Bids.of(self, bidder_id: Str) -> Bid? { @by_bidder.get(bidder_id) }
+
+// The highest come first, and then the oldest.
+pub fn Bids.waiting_for(self, person_id: Str) -> List<Tender> {
+  waiting = @by_bidder.filter((_, bid) => bid.is_waiting_for(person_id))
+  tenders = waiting.map((bidder_id, bid) => Tender { bidder_id, amount: bid.amount })
+  tenders.sorted_by(tender => -tender.amount.units)
+}
+
+// This ends their last bid, even if the new one is the same.
+pub fn Bids.place(edit self, bidder_id: Str, bid: Bid) {
+  @remove(bidder_id)
+  @by_bidder[bidder_id] = bid
+}
+
+pub fn Bids.remove(edit self, bidder_id: Str) { @by_bidder.retain((id, _) => id != bidder_id) }
+
+pub fn Bids.decline(edit self, bidder_id: Str) { @by_bidder[bidder_id].status = :declined }

@@ -1,0 +1,52 @@
+// The bids on an offer as one person sees them. They aren't part of a listing, so that bids can't
+// make a board too large to load.
+import ../share/money { Price }
+import ./bid { Status }
+import ./listing { Neighbor }
+import ./offer { Offer }
+import ./paths
+
+pub data OwnBid { to: Neighbor, amount: Price, status: Status }
+
+// A waiting bid, with all else that its receiver's answer depends on. A captain has no seller.
+pub data ReceivedBid {
+  offer_id: Text,
+  bidder: Neighbor,
+  amount: Price,
+  own_price: Price,
+  seller: Neighbor?,
+}
+
+pub data Bidding { own: OwnBid? = none, received: List<ReceivedBid> = [] }
+
+pub fn bidding_for(
+  person_id: Str,
+  id: Str,
+  offer: Offer,
+  now: Moment,
+  name_of: fn(Str) -> Text,
+) -> Bidding {
+  prices = offer.prices()
+  if offer.ending_for(prices, person_id, now) is not none { return Bidding {} }
+
+  own_price = prices.get(person_id) else panic("an offer is only open to those that it reaches")
+  source = paths.best_pass(prices, offer.passes, person_id)
+  seller = source.map(pass => neighbor(pass.sender_id, name_of))
+  received = offer.bids.waiting_for(person_id).map(tender => ReceivedBid {
+    offer_id: id,
+    bidder: neighbor(tender.bidder_id, name_of),
+    amount: tender.amount,
+    own_price,
+    seller,
+  })
+
+  own = offer.bids.of(person_id).map(bid => OwnBid {
+    to: neighbor(bid.receiver_id, name_of),
+    amount: bid.amount,
+    status: bid.status,
+  })
+
+  Bidding { own, received }
+}
+
+fn neighbor(id: Str, name_of: fn(Str) -> Text) -> Neighbor { Neighbor { id, name: name_of(id) } }
