@@ -208,7 +208,8 @@ pub spec fn State.has_only_sold(self, before: State, id: Str, trader_id: Str, no
 
 // For an account that's being disabled, so that no deal is made with someone who can't sign in.
 // Staff are shown who has been disabled, so an offer that then ended or changed on their own board
-// would tell them that this person was in its chain. So all that was sent to staff goes too.
+// would tell them that this person was in its chain. So all that was sent to staff goes too,
+// whether it's a pass or a bid.
 pub fn State.take_back_all(edit self, _staff: Staff, tx: Tx, person_id: Str) {
   staff = tx.members.list().items.filter(member => member.role >= Role.staff.rank())
   @drop_passes([Text(person_id)] + staff.map(member => copy member.id), tx.now, (from, to) => {
@@ -216,7 +217,8 @@ pub fn State.take_back_all(edit self, _staff: Staff, tx: Tx, person_id: Str) {
   })
 }
 
-// Removes these passes from each open offer that one of these people has.
+// In each open offer that one of these people has, removes the passes and lapses the bids that
+// `is_dropped` picks, by whom they're from and whom they're to.
 fn State.drop_passes(edit self, person_ids: [Text], now: Moment, is_dropped: fn(Str, Str) -> Bool) {
   claim identical(self, State { ..old self, offers: @offers })
   claim @has_only_dropped(old self, is_dropped)
@@ -239,19 +241,20 @@ fn State.drop_passes_of(edit self, person_id: Str, id: Str, is_dropped: fn(Str, 
   claim identical(self, State { ..old self, offers: @offers })
   claim @offers.differs_only_at(old @offers, id)
   claim only_lost_passes(id, (old @offers).row(id), @offers.row(id), is_dropped)
-  claim if (old self).saved_offer(id) is some(was) and was.has_none(is_dropped) {
+  claim if (old self).saved_offer(id) is some(was) and was.is_untouched_by(is_dropped) {
     identical((old @offers).row(id), @offers.row(id))
   }
 
   // The store would write all of an unchanged offer again, and someone may have thousands.
-  claim if (old self).saved_offer(id) is some(was) and was.has_none(is_dropped) {
+  claim if (old self).saved_offer(id) is some(was) and was.is_untouched_by(is_dropped) {
     State.save_offer never called
   }
 
   var changed = @offer_for(person_id, id)
   loses_pass = changed.passes.any(pass => is_dropped(pass.sender_id, pass.recipient_id))
-  if changed.stage is not :open or not loses_pass { return }
+  if changed.stage is not :open or not (loses_pass or changed.bids.any_waiting(is_dropped)) { return }
   changed.drop_passes(is_dropped)
+  changed.lapse_bids(is_dropped)
   @save_offer(id, changed)
 }
 

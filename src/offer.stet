@@ -105,6 +105,9 @@ pub fn Offer.send(
 
     @add_pass(Pass { sender_id, recipient_id, commission, sent_at: now, limit })
   }
+
+  // Otherwise the sender could find who's behind a bid, by sending it to one contact at a time.
+  @lapse_bids((_, receiver_id) => receiver_id == sender_id)
 }
 
 // Whether it's open to the sender, and isn't going back to their seller. A broker also has to have
@@ -218,6 +221,7 @@ pub fn Offer.take_back(edit self, sender_id: Str, recipient_id: Str, now: Moment
 
   @check_open_to(@prices(), sender_id, now)
   @drop_passes((from, to) => from == sender_id and to == recipient_id)
+  @lapse_bids((_, _) => false)
 }
 
 // `is_dropped` is given the ids of each pass's sender and recipient.
@@ -231,6 +235,10 @@ pub fn Offer.drop_passes(edit self, is_dropped: fn(Str, Str) -> Bool) {
 
 pub spec fn Offer.has_none(self, is_dropped: fn(Str, Str) -> Bool) -> Bool {
   every pass in @passes { not is_dropped(pass.sender_id, pass.recipient_id) }
+}
+
+pub spec fn Offer.is_untouched_by(self, is_dropped: fn(Str, Str) -> Bool) -> Bool {
+  @has_none(is_dropped) and not @bids.any_waiting(is_dropped)
 }
 
 // Whether just these passes have gone, and that's all.
@@ -248,6 +256,7 @@ pub spec fn Offer.is_left_of(self, was: Offer, is_dropped: fn(Str, Str) -> Bool)
 pub fn Offer.set_price(edit self, price: Price, now: Moment) {
   @check_open_to(@prices(), @captain_id, now)
   @price = price
+  @lapse_bids((_, _) => false)
 }
 
 pub fn Offer.withdraw(edit self, now: Moment) {
@@ -303,6 +312,14 @@ pub fn Offer.withdraw_bid(edit self, bidder_id: Str, now: Moment) {
   @check_open_to(@prices(), bidder_id, now)
   if @bids.of(bidder_id)?.status != some(:waiting) { fail calls.invalid("You have no bid waiting.") }
   @bids.remove(bidder_id)
+}
+
+// Lapses each waiting bid whose bidder's price or seller has changed, and each that `is_ended` picks
+// by the ids of its bidder and its receiver. Whatever may move a price ends by calling this.
+pub fn Offer.lapse_bids(edit self, is_ended: fn(Str, Str) -> Bool) {
+  if not @bids.any_waiting((_, _) => true) { return }
+  prices = @prices()
+  @bids.lapse((id, bid) => is_ended(id, bid.receiver_id) or not bid.is_current(id, prices, @passes))
 }
 
 // ## Offers that were saved before passes had limits

@@ -82,7 +82,8 @@ export mutation set_role(staff: Staff, edit _db: State, edit tx: Tx, member_id: 
 }
 
 // For someone who has left. They're signed out and can't sign in, and what they've sent is taken
-// back, as is whatever has been sent to staff. Their contacts and deals stay.
+// back, as is whatever has been sent to staff. Their bids lapse, and so do those that are waiting
+// for staff. Their contacts and deals stay.
 export mutation set_disabled(
   staff: Staff,
   edit db: State,

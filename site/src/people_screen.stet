@@ -14,7 +14,8 @@ view PeopleScreen() at "/people" in Shell {
     <h1>"People"</h1>
     <p>
       "Disabling someone also takes back every open offer that they've sent. "
-      "So that it can't show who is in a chain, it takes back those that were sent to staff too."
+      "So that it can't show who is in a chain, it takes back those that were sent to staff too. "
+      "Their bids lapse, and so do all that are waiting for staff."
     </p>
   </hgroup>
   <ul class="list">
