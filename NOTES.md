@@ -69,7 +69,7 @@ Anyone who has joined can be the captain of one offer, a broker of another and t
 - The board marks each offer that has bids waiting for the viewer. The Board tab counts those offers, and so does the tab of each shelf.
 - A captain can accept any bid, which becomes the captain's price in the deal. A broker can accept one that's over their own price, buys at that price, and keeps the difference.
 - A broker can carry any waiting bid, by making their own that's at least a coin less and rests on it. The difference is their commission. If theirs ends without a deal, the one under it goes on waiting.
-- Bidding, carrying or accepting is refused if the bid being answered, or the person's own price or seller, isn't what their screen showed. Declining is refused if the bid isn't. A bid from the same contact for the same amount counts as the same one.
+- Bidding, carrying, accepting or declining is refused if the bid being answered, or the person's own price or seller, isn't what their screen showed. A bid from the same contact for the same amount counts as the same one.
 - A waiting bid lapses when its bidder's price or seller changes or they're cut off, when the bid that it rests on ends without a deal, when its receiver sends the offer to anyone, even again, or when its bidder is disabled. Disabling anyone also lapses every bid that's waiting for staff or an admin.
 - Someone whose screen shows waiting bids is asked before they send the offer. A bid that arrives just as they send lapses too.
 - A deal is news to everyone in it but whoever accepted.

@@ -252,7 +252,10 @@ fn State.drop_passes_of(edit self, person_id: Str, id: Str, is_dropped: fn(Str, 
 
   var changed = @offer_for(person_id, id)
   loses_pass = changed.passes.any(pass => is_dropped(pass.sender_id, pass.recipient_id))
-  if changed.stage is not :open or not (loses_pass or changed.bids.any_waiting(is_dropped)) { return }
+  if changed.stage is not :open or not (loses_pass or changed.bids.any_waiting(is_dropped)) {
+    return
+  }
+
   changed.drop_passes(is_dropped)
   changed.lapse_bids(is_dropped)
   @save_offer(id, changed)
@@ -337,7 +340,7 @@ pub fn State.sale_to_change(self, tx: Tx, id: Str, buyer_id: Str) -> Handover {
 }
 
 // Gives each pair of neighbors in a new deal their handover.
-pub fn State.add_handovers(edit self, id: Str, made: Deal, trader_id: Str) {
+pub fn State.add_handovers(edit self, id: Str, made: Deal, accepter_id: Str) {
   claim identical(self, State { ..old self, handovers: @handovers })
   claim @has_only_opened(old self, id, made.links)
 
@@ -346,7 +349,7 @@ pub fn State.add_handovers(edit self, id: Str, made: Deal, trader_id: Str) {
     invariant identical(self, State { ..before, handovers: @handovers })
     invariant @has_only_opened(before, id, made.links[..done])
 
-    shared = Handover(link.seller_id, link.buyer_id, trader_id)
+    shared = Handover(link.seller_id, link.buyer_id, accepter_id)
     @handovers.insert((id, link.seller_id, link.buyer_id), Private(id, shared))
   }
 }

@@ -81,6 +81,10 @@ fn trade(name: Str, leaver: Hand) -> List<TestClient> {
   trader.withdraws_bid(open)
   trader.bids(open, 850)
 
+  haggled = captain.posts(3_000, [broker], space_to("Bay {name}"))
+  broker.bids(haggled, 2_500)
+  captain.accepts_bid(captain.bid_from(haggled, broker))
+
   sold = captain.posts(2_000, [broker], space_to("Cape {name}"))
   broker.passes(sold, :percent(2), [trader])
   trader.accepts(trader.quote(sold))

@@ -38,6 +38,14 @@ export mutation decline(edit db: State, edit tx: Tx, seen: Seen<ReceivedBid>) {
   db.save_offer(seen.value.offer_id, changed)
 }
 
+export mutation accept(edit db: State, edit tx: Tx, seen: Seen<ReceivedBid>) {
+  id = seen.value.offer_id
+  var changed = offer_to_answer(db, tx, seen)
+  deal = changed.accept_bid(tx.user_id, seen.value.bidder.id, tx.now)
+  db.save_offer(id, changed)
+  db.add_handovers(id, deal, accepter_id: tx.user_id)
+}
+
 // Refuses unless the offer is open to the user, and the bid is waiting for them just as they saw.
 fn offer_to_answer(db: State, tx: Tx, seen: Seen<ReceivedBid>) -> Offer {
   id = seen.value.offer_id

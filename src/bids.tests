@@ -1,9 +1,9 @@
-// Making a bid, withdrawing it and declining it.
+// Making a bid, withdrawing it, declining it and accepting it.
 import calls { Seen }
 import server/scenarios { wait }
 import ./main { play }
 import ./offers
-import ./wharf { Hand, arrives, opening, take_back }
+import ./wharf { Hand, arrives, opening, reprice, take_back }
 
 with scenarios
 
@@ -96,7 +96,7 @@ test "a bid reserves nothing, and nobody sees it once the offer has closed" {
   ending = each("bidder accepts", "broker accepts", "withdrawn", "sailed")
   play(() => {
     (ann, bo, cy, id) = opening()
-    cy.bids(id, 950)
+    cy.bids(id, 1_020)
     seen = bo.bid_from(id, cy)
     match ending {
       "bidder accepts" => cy.accepts(cy.quote(id))
@@ -107,7 +107,82 @@ test "a bid reserves nothing, and nobody sees it once the offer has closed" {
 
     expect [ann, bo, cy].all(it => it.bidding(id) == Bidding {})
     expect bo.declines(seen) fails e and e.message.starts_with("This ")
+    expect bo.accepts_bid(seen) fails e and e.message.starts_with("This ")
     expect cy.withdraws_bid(id) fails e and e.message.starts_with("This ")
     if ending == "bidder accepts" { expect cy.part(id) == "pays bo 1050.00" }
+  })
+}
+
+// ## Accepting
+
+test "a broker accepts a bid only if it's over their own price, and keeps the difference" {
+  play(() => {
+    (ann, bo, cy, id) = opening()
+    cy.bids(id, 0.01)
+    cy.bids(id, 1_000)
+    expect bo.bids_received(id) == ["cy: 1000.00"]
+    expect bo.accepts_bid(bo.bid_from(id, cy)) fails e
+      and e.message == "You can only accept a bid that's over your own price."
+
+    cy.bids(id, 1_000.01)
+    expect ann.bidding(id) == Bidding {}
+    bo.accepts_bid(bo.bid_from(id, cy))
+    expect cy.part(id) == "pays bo 1000.01"
+    expect bo.part(id) == "pays ann 1000.00, keeps 0.01, collects 1000.01 from cy"
+    expect ann.part(id) == "collects 1000.00 from bo"
+    expect [ann, bo, cy].map(it => it.has_news()) == [true, false, true]
+  })
+}
+
+test "a captain accepts any bid, and those outside the deal see what they would have anyway" {
+  play(() => {
+    (ann, bo, cy, id) = opening()
+    di = arrives("di")
+    reprice(ann, id, 1_200)
+    bo.passes(id, :fixed(50), [di])
+    di.bids(id, 1_240)
+    bo.bids(id, 0.01)
+    ann.accepts_bid(ann.bid_from(id, bo))
+    expect ann.part(id) == "collects 0.01 from bo" and bo.part(id) == "pays ann 0.01"
+
+    // Bo's pass to Cy was paused, and the price of the deal doesn't bring it back.
+    expect di.sees(id).standing == :gone(:taken) and cy.sees(id).standing == :gone(:withdrawn)
+    expect [ann, bo, cy, di].map(it => it.has_news()) == [false, true, false, false]
+  })
+}
+
+test "a bid can't be accepted if it, or the receiver's own price or seller, isn't what they saw" {
+  change = each("bid", "price", "seller")
+  play(() => {
+    (ann, bo, cy, id) = opening()
+    (di, ed) = (arrives("di"), arrives("ed"))
+    ann.passes(id, none, [ed])
+    ed.passes(id, :fixed(50), [cy])
+    cy.passes(id, :fixed(50), [di])
+    di.bids(id, 1_080)
+    seen = cy.bid_from(id, di)
+    match change {
+      "bid" => di.bids(id, 1_079.99)
+      "seller" => take_back(bo, id, cy)
+      else => {
+        bo.passes(id, :fixed(49.99), [cy])
+        di.bids(id, 1_080)
+      }
+    }
+
+    expect cy.accepts_bid(seen) fails e and e.code == "changed_elsewhere"
+    cy.accepts_bid(cy.bid_from(id, di))
+  })
+}
+
+test "a captain can't accept the same bid from a screen that showed another price of their own" {
+  play(() => {
+    (ann, bo, _, id) = opening()
+    bo.bids(id, 920)
+    seen = ann.bid_from(id, bo)
+    reprice(ann, id, 990)
+    expect ann.accepts_bid(seen) fails e and e.message == "That bid is no longer waiting."
+    bo.bids(id, 920)
+    expect ann.accepts_bid(seen) fails e and e.code == "changed_elsewhere"
   })
 }

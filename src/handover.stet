@@ -17,9 +17,9 @@ pub data Handover {
   news_for: Set<Text>,  // those of the two who haven't seen the deal, or its latest message
 }
 
-// A deal is news to everyone but the trader who made it.
-pub fn Handover.new(seller_id: Text, buyer_id: Text, trader_id: Str) -> Handover {
-  news_for = Set.of([copy seller_id, copy buyer_id].filter(id => id != trader_id))
+// A deal is news to everyone but whoever accepted the offer or the bid.
+pub fn Handover.new(seller_id: Text, buyer_id: Text, accepter_id: Str) -> Handover {
+  news_for = Set.of([copy seller_id, copy buyer_id].filter(id => id != accepter_id))
   Handover { seller_id, buyer_id, news_for }
 }
 

@@ -84,7 +84,7 @@ test "a message is still news if it came after the reader last looked" with test
 }
 
 test "someone who has used up their messages can still be written to" {
-  var shared = handover.Handover("bo", "cy", trader_id: "cy")
+  var shared = handover.Handover("bo", "cy", accepter_id: "cy")
   for _ in 0..200 { shared.write("cy", "Well?", Moment.epoch()) }
   expect shared.write("cy", "Well?", Moment.epoch()) fails e and e.message.contains("200 messages")
   shared.write("bo", "Berth 4", Moment.epoch())

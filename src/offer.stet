@@ -314,6 +314,31 @@ pub fn Offer.withdraw_bid(edit self, bidder_id: Str, now: Moment) {
   @bids.remove(bidder_id)
 }
 
+// The deal that this person would make by accepting a bid, if it's waiting and they can. A broker
+// buys at their own price, and a captain's price becomes the bid.
+pub fn Offer.deal_by_bid(self, seller_id: Str, bidder_id: Str, now: Moment) -> Deal? {
+  prices = @prices()
+  (own_price, bid) = (try prices.get(seller_id), try @bids.of(bidder_id))
+  is_captain = seller_id == @captain_id
+  if not bid.is_waiting_for(seller_id) or (not is_captain and bid.amount <= own_price) {
+    return none
+  }
+
+  (captain_price, cost) = if is_captain { (bid.amount, bid.amount) } else { (@price, own_price) }
+  var links = deal.links_to(prices, @passes, @captain_id, seller_id)
+  links.push(deal.Link { seller_id, buyer_id: bidder_id, fee: bid.amount - cost, price: bid.amount })
+  Deal { captain_price, links, trader_price: bid.amount, made_at: now }
+}
+
+// The offer keeps its asking price, by which those outside the deal are told that it was taken.
+pub fn Offer.accept_bid(edit self, seller_id: Str, bidder_id: Str, now: Moment) -> Deal {
+  @check_open_to(@prices(), seller_id, now)
+  made = @deal_by_bid(seller_id, bidder_id, now)
+    else fail calls.invalid("You can only accept a bid that's over your own price.")
+  @stage = :sold(made)
+  made
+}
+
 // Lapses each waiting bid whose bidder's price or seller has changed, and each that `is_ended` picks
 // by the ids of its bidder and its receiver. Whatever may move a price ends by calling this.
 pub fn Offer.lapse_bids(edit self, is_ended: fn(Str, Str) -> Bool) {

@@ -175,5 +175,5 @@ export mutation accept(edit db: State, edit tx: Tx, seen: Seen<Quote>) {
   var changed = db.offer_to_change(tx, id)
   deal = changed.accept(tx.user_id, tx.now)
   db.save_offer(id, changed)
-  db.add_handovers(id, deal, trader_id: tx.user_id)
+  db.add_handovers(id, deal, accepter_id: tx.user_id)
 }

@@ -125,11 +125,19 @@ fn offer_rules(before: State, after: State, edit tx: Tx) {
   is_fair = after.offers.all_changes(before.offers, (_, old_row, new_row) => {
     some(:sold(deal)) = inside(new_row)?.stage else return true
     was = inside(old_row) else return false
-    tx.now < was.space.sails_at and was.deal_for(tx.user_id, tx.now) == some(deal)
+    tx.now < was.space.sails_at
+      and (was.deal_for(tx.user_id, tx.now) == some(deal) or is_by_bid(deal, was, tx))
   })
 
-  kept_fair = tx.keeps_rule("you accept for yourself, at your best price, before it sails", is_fair)
+  kept_fair = tx.keeps_rule("you accept your best price or a bid to you, before it sails", is_fair)
   proved require kept_fair
+}
+
+fn is_by_bid(deal: Deal, was: Offer, tx: Tx) -> Bool {
+  deal.links.any(link => {
+    link.seller_id == tx.user_id
+      and was.deal_by_bid(tx.user_id, link.buyer_id, tx.now) == some(deal)
+  })
 }
 
 // ## Passes

@@ -44,12 +44,12 @@ fn save_sale(edit db: State, id: Str, sold: Offer) {
   db.save_offer(id, sold)
   for link in deal.links {
     if db.handovers.has((id, link.seller_id, link.buyer_id)) { continue }
-    db.save_handover(id, Handover(link.seller_id, link.buyer_id, trader_id: "di"))
+    db.save_handover(id, Handover(link.seller_id, link.buyer_id, accepter_id: "di"))
   }
 }
 
 fn sample_handover() -> Handover {
-  var shared = Handover("cy", "di", trader_id: "di")
+  var shared = Handover("cy", "di", accepter_id: "di")
   shared.messages.push(handover.Message { author_id: "cy", text: "Berth 4", sent_at: start })
   shared
 }
@@ -277,6 +277,41 @@ test "you accept for yourself, at your best price, before it sails" {
   expect not is_allowed("di", now: sailing, db => save_sale(edit db, "open", too_late))
 }
 
+// Di has bid this much to Cy, whose own price is 1,000.
+fn with_bid(amount: Price) -> Offer {
+  var sample = sample_offer()
+  sample.bid("di", amount, start)
+  sample
+}
+
+// Returns whether the rules let `user_id` turn the first of these into the second.
+fn may_replace(user_id: Str, was: Offer, changed: Offer, now: Moment = start) -> Bool {
+  var before = sample_state(), tx = saved_state.fake_tx(user_id, now)
+  before.save_offer("open", was)
+  var after = copy before
+  if changed.stage is :sold(_) {
+    save_sale(edit after, "open", changed)
+  } else {
+    after.save_offer("open", changed)
+  }
+
+  saved_state.run_rules(before, after, edit tx)
+  tx.broken_rule is none
+}
+
+test "you only accept a bid that's waiting for you, at its amount, before it sails" {
+  (user_id, now) = (each("ann", "cy", "di"), each(start, start + 24h))
+  made = with_bid(1_020).deal_by_bid("cy", "di", now) else panic("it's over Cy's price")
+  sold = Offer { ..with_bid(1_020), stage: :sold(made) }
+  expect may_replace(user_id, with_bid(1_020), sold, now) == (user_id == "cy" and now == start)
+
+  var declined = with_bid(1_020)
+  declined.bids.decline("di")
+  for was in [sample_offer(), with_bid(1_019.99), declined] {
+    expect not may_replace(user_id, was, Offer { ..was, stage: :sold(made) }, now)
+  }
+}
+
 test "a handover begins empty, between neighbors in a deal" {
   user_id = each("ann", "bo", "di")
   for (id, seller_id, buyer_id) in [
@@ -286,7 +321,7 @@ test "a handover begins empty, between neighbors in a deal" {
     ("open", "cy", "di"),
     ("no such offer", "cy", "di"),
   ] {
-    shared = Handover(seller_id, buyer_id, trader_id: "di")
+    shared = Handover(seller_id, buyer_id, accepter_id: "di")
     expect not is_allowed(user_id, db => db.save_handover(id, shared))
   }
 }
@@ -300,7 +335,7 @@ fn may_begin(owner: Str, shared: Handover) -> Bool {
 }
 
 test "a trader can't slip anything into a new handover" {
-  empty = Handover("cy", "di", trader_id: "di")
+  empty = Handover("cy", "di", accepter_id: "di")
   expect may_begin("open", empty) and not may_begin("sold", empty)
   expect not may_begin("open", Handover { ..empty, is_paid: true })
   expect not may_begin("open", Handover { ..empty, seller_id: "ann" })

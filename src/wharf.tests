@@ -6,6 +6,7 @@ import ../share/money { Commission, Price }
 import ./account { joined }
 import ./bidding { Bidding, ReceivedBid }
 import ./bids
+import ./handovers
 import ./listing { Listing, Quote }
 import ./offer { Space }
 import ./offers
@@ -101,6 +102,8 @@ pub fn Hand.withdraws_bid(self, id: Str) { @client.send(Server.bids.withdraw(id)
 
 pub fn Hand.declines(self, bid: ReceivedBid) { @client.send(Server.bids.decline(Seen.of(bid))) }
 
+pub fn Hand.accepts_bid(self, bid: ReceivedBid) { @client.send(Server.bids.accept(Seen.of(bid))) }
+
 pub fn Hand.bidding(self, id: Str) -> Bidding { @client.send(Server.bids.on_offer(id)) }
 
 pub fn Hand.bid_from(self, id: Str, bidder: Hand) -> ReceivedBid {
@@ -127,3 +130,5 @@ pub fn Hand.part(self, id: Str) -> Text {
   if part.sold is some(side) { words.push("collects {side.price} from {side.neighbor.name}") }
   words.join(", ")
 }
+
+pub fn Hand.has_news(self) -> Bool { @client.send(Server.handovers.news_count()) > 0 }
