@@ -80,6 +80,7 @@ fn trade(name: Str, leaver: Hand) -> List<TestClient> {
   trader.bids(open, 820)
   trader.withdraws_bid(open)
   trader.bids(open, 850)
+  broker.carries(broker.bid_from(open, trader), 840)
 
   haggled = captain.posts(3_000, [broker], space_to("Bay {name}"))
   broker.bids(haggled, 2_500)

@@ -1,4 +1,5 @@
 // The bids on one offer, as they're saved. bidding.stet makes the part that one person may see.
+import server/store
 import ../share/money { Price }
 import ./paths { Pass, Prices }
 
@@ -11,8 +12,9 @@ pub data Bid {
   receiver_id: Text,
   asked: Price,  // the bidder's own price when they made it
   amount: Price,
+  rests_on: Tender? = none,  // the bid that a broker is carrying by this one
   status: Status = :waiting,
-} where amount < asked
+} where amount < asked and not (rests_on is some(under) and under.amount <= amount)
 
 pub fn Bid.is_waiting_for(self, person_id: Str) -> Bool {
   @status is :waiting and @receiver_id == person_id
@@ -25,7 +27,34 @@ pub fn Bid.is_current(self, bidder_id: Str, prices: Prices, passes: [Pass]) -> B
 }
 
 // Each person's latest bid, oldest first. One that's withdrawn is removed.
-pub data Bids { by_bidder: Map<Text, Bid> = Map() }
+pub type Bids { pub readonly by_bidder: Map<Text, Bid> = Map() }
+  // A carried bid only waits while the one under it does.
+  claim every id, bid in @by_bidder { not is_loose(id, bid, @by_bidder) }
+
+// Whether a waiting bid rests on one that isn't waiting for its bidder at that amount.
+fn is_loose(bidder_id: Str, bid: Bid, by_bidder: Map<Text, Bid>) -> Bool {
+  (:waiting, some(tender)) = (bid.status, bid.rests_on) else return false
+  not is_among(tender, bidder_id, by_bidder)
+}
+
+fn is_among(tender: Tender, receiver_id: Str, by_bidder: Map<Text, Bid>) -> Bool {
+  by_bidder.get(tender.bidder_id) is some(bid)
+    and bid.is_waiting_for(receiver_id)
+    and bid.amount == tender.amount
+}
+
+// A bid comes after the one that it rests on, so one round lapses a whole chain of them.
+fn lapse_loose(edit by_bidder: Map<Text, Bid>) {
+  while by_bidder.any((id, bid) => is_loose(id, bid, by_bidder)) {
+    for id in by_bidder.keys() {
+      if is_loose(id, by_bidder[id], by_bidder) { by_bidder[id].status = :lapsed }
+    }
+  }
+}
+
+pub Bids is store.Row
+
+pub fn Bids.new() -> Bids { Bids {} }
 
 pub fn Bids.of(self, bidder_id: Str) -> Bid? { @by_bidder.get(bidder_id) }
 
@@ -44,16 +73,25 @@ pub fn Bids.waiting_for(self, person_id: Str) -> List<Tender> {
 // This ends their last bid, even if the new one is the same.
 pub fn Bids.place(edit self, bidder_id: Str, bid: Bid) {
   @remove(bidder_id)
+  if is_loose(bidder_id, bid, @by_bidder) { panic("only a waiting bid is carried") }
   @by_bidder[bidder_id] = bid
 }
 
-pub fn Bids.remove(edit self, bidder_id: Str) { @by_bidder.retain((id, _) => id != bidder_id) }
+pub fn Bids.remove(edit self, bidder_id: Str) {
+  @by_bidder.retain((id, _) => id != bidder_id)
+  lapse_loose(edit @by_bidder)
+}
 
-pub fn Bids.decline(edit self, bidder_id: Str) { @by_bidder[bidder_id].status = :declined }
+pub fn Bids.decline(edit self, bidder_id: Str) {
+  @by_bidder[bidder_id].status = :declined
+  lapse_loose(edit @by_bidder)
+}
 
 // `is_over` is given each waiting bid, after its bidder's id.
 pub fn Bids.lapse(edit self, is_over: fn(Str, Bid) -> Bool) {
   for id, edit bid in @by_bidder {
     if bid.status is :waiting and is_over(id, bid) { bid.status = :lapsed }
   }
+
+  lapse_loose(edit @by_bidder)
 }

@@ -1,12 +1,16 @@
 // The bids on an offer as one person sees them. They aren't part of a listing, so that bids can't
 // make a board too large to load.
-import ../share/money { Price }
-import ./bid { Status }
+import ../share/money { Money, Price }
+import ./bid { Bid, Status }
 import ./listing { Neighbor }
 import ./offer { Offer }
 import ./paths
 
-pub data OwnBid { to: Neighbor, amount: Price, status: Status }
+// Whose bid a broker's own rests on, and what the broker earns if it's accepted.
+pub data Carrying { bidder: Neighbor, commission: Money }
+
+// `carrying` is only given while it waits, since nobody is shown another's bid that has ended.
+pub data OwnBid { to: Neighbor, amount: Price, status: Status, carrying: Carrying? }
 
 // A waiting bid, with all else that its receiver's answer depends on. A captain has no seller.
 pub data ReceivedBid {
@@ -40,13 +44,17 @@ pub fn bidding_for(
     seller,
   })
 
-  own = offer.bids.of(person_id).map(bid => OwnBid {
-    to: neighbor(bid.receiver_id, name_of),
-    amount: bid.amount,
-    status: bid.status,
-  })
+  Bidding { own: offer.bids.of(person_id).map(bid => as_own(bid, name_of)), received }
+}
 
-  Bidding { own, received }
+fn as_own(bid: Bid, name_of: fn(Str) -> Text) -> OwnBid {
+  carrying = if bid.status is :waiting and bid.rests_on is some(under) {
+    Carrying { bidder: neighbor(under.bidder_id, name_of), commission: under.amount - bid.amount }
+  } else {
+    none
+  }
+
+  OwnBid { to: neighbor(bid.receiver_id, name_of), amount: bid.amount, status: bid.status, carrying }
 }
 
 fn neighbor(id: Str, name_of: fn(Str) -> Text) -> Neighbor { Neighbor { id, name: name_of(id) } }

@@ -3,6 +3,7 @@
 import calls { Seen }
 import server/backend { Now, Tx, User }
 import ../share/money { Price }
+import ./bid { Tender }
 import ./bidding { Bidding, ReceivedBid }
 import ./listing { Quote }
 import ./offer { Offer }
@@ -35,6 +36,14 @@ export mutation withdraw(edit db: State, edit tx: Tx, id: Text) {
 export mutation decline(edit db: State, edit tx: Tx, seen: Seen<ReceivedBid>) {
   var changed = offer_to_answer(db, tx, seen)
   changed.bids.decline(seen.value.bidder.id)
+  db.save_offer(seen.value.offer_id, changed)
+}
+
+// Makes the user's own bid, which rests on the one that they saw.
+export mutation carry(edit db: State, edit tx: Tx, seen: Seen<ReceivedBid>, amount: Price) {
+  var changed = offer_to_answer(db, tx, seen)
+  under = Tender { bidder_id: seen.value.bidder.id, amount: seen.value.amount }
+  changed.bid(tx.user_id, amount, tx.now, rests_on: under)
   db.save_offer(seen.value.offer_id, changed)
 }
 

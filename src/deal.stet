@@ -1,5 +1,6 @@
 // An accepted offer: the chain that it came along, and what each person in it pays and keeps.
 import ../share/money { Money, Price }
+import ./bid { Bids }
 import ./paths { Pass, Prices }
 
 // One sale in the chain. The price is what the seller pays for the space, plus their fee.
@@ -56,6 +57,15 @@ pub spec fn is_as_offered(link: Link, prices: Prices, passes: [Pass]) -> Bool {
         and link.fee == pass.fee(cost)
         and not pass.is_paused(cost)
     }
+}
+
+// The sales that follow from accepting this person's bid, by a seller who pays `cost`. Each bid that
+// it rests on is accepted with it, down to the trader's.
+pub fn links_from(bids: Bids, buyer_id: Str, cost: Price) -> List<Link> {
+  bid = bids.of(buyer_id) else panic("their bid is waiting")
+  link = Link { seller_id: bid.receiver_id, buyer_id, fee: bid.amount - cost, price: bid.amount }
+  under = bid.rests_on else return [link]
+  [link] + links_from(bids, under.bidder_id, bid.amount)
 }
 
 pub fn Deal.purchase_by(self, person_id: Str) -> Link? {

@@ -3,7 +3,7 @@
 import calls { Seen }
 import server/store
 import ../share/money { currency, Commission, Price }
-import ./bid { Bid, Bids }
+import ./bid { Bid, Bids, Tender }
 import ./deal { Deal }
 import ./pass_order
 import ./paths { Pass, Prices }
@@ -27,7 +27,7 @@ pub data Offer {
   passes: List<Pass> = [],  // those that haven't been taken back, oldest first
   audience: Set<Text>,      // the captain, and everyone that it was ever sent to
   stage: Stage = :open,
-  bids: Bids = Bids {},
+  bids: Bids = Bids(),
 }
   // Only the captain sends an offer with no commission.
   where passes.all(pass => (pass.commission is none) == (pass.sender_id == captain_id))
@@ -294,8 +294,9 @@ pub fn Offer.accept(edit self, trader_id: Str, now: Moment) -> Deal {
 
 // ## Bids
 
-// A bid goes to the contact who is offering it to the bidder.
-pub fn Offer.bid(edit self, bidder_id: Str, amount: Price, now: Moment) {
+// A bid goes to the contact who is offering it to the bidder. It may rest on one that's waiting for
+// the bidder.
+pub fn Offer.bid(edit self, bidder_id: Str, amount: Price, now: Moment, rests_on: Tender? = none) {
   prices = @prices()
   @check_open_to(prices, bidder_id, now)
   if bidder_id == @captain_id { fail calls.invalid("You can't bid on your own offer.") }
@@ -304,8 +305,12 @@ pub fn Offer.bid(edit self, bidder_id: Str, amount: Price, now: Moment) {
     fail calls.invalid("Bid less than your price of {written(asked)}.", field: "amount")
   }
 
+  if rests_on is some(under) and amount >= under.amount {
+    fail calls.invalid("Bid less than their bid of {written(under.amount)}.", field: "amount")
+  }
+
   source = paths.best_pass(prices, @passes, bidder_id) else panic("a pass gave that price")
-  @bids.place(bidder_id, Bid { receiver_id: source.sender_id, asked, amount })
+  @bids.place(bidder_id, Bid { receiver_id: source.sender_id, asked, amount, rests_on })
 }
 
 pub fn Offer.withdraw_bid(edit self, bidder_id: Str, now: Moment) {
@@ -325,9 +330,10 @@ pub fn Offer.deal_by_bid(self, seller_id: Str, bidder_id: Str, now: Moment) -> D
   }
 
   (captain_price, cost) = if is_captain { (bid.amount, bid.amount) } else { (@price, own_price) }
-  var links = deal.links_to(prices, @passes, @captain_id, seller_id)
-  links.push(deal.Link { seller_id, buyer_id: bidder_id, fee: bid.amount - cost, price: bid.amount })
-  Deal { captain_price, links, trader_price: bid.amount, made_at: now }
+  as_asked = deal.links_to(prices, @passes, @captain_id, seller_id)
+  as_bid = deal.links_from(@bids, bidder_id, cost)
+  trader_price = as_bid[as_bid.size - 1].price
+  Deal { captain_price, links: as_asked + as_bid, trader_price, made_at: now }
 }
 
 // The offer keeps its asking price, by which those outside the deal are told that it was taken.

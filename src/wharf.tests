@@ -102,6 +102,10 @@ pub fn Hand.withdraws_bid(self, id: Str) { @client.send(Server.bids.withdraw(id)
 
 pub fn Hand.declines(self, bid: ReceivedBid) { @client.send(Server.bids.decline(Seen.of(bid))) }
 
+pub fn Hand.carries(self, bid: ReceivedBid, amount: Price) {
+  @client.send(Server.bids.carry(Seen.of(bid), amount))
+}
+
 pub fn Hand.accepts_bid(self, bid: ReceivedBid) { @client.send(Server.bids.accept(Seen.of(bid))) }
 
 pub fn Hand.bidding(self, id: Str) -> Bidding { @client.send(Server.bids.on_offer(id)) }
@@ -115,10 +119,11 @@ pub fn Hand.bids_received(self, id: Str) -> List<Text> {
   @bidding(id).received.map(it => "{it.bidder.name}: {it.amount}")
 }
 
-// As in "950.00 to bo, waiting".
+// As in "950.00 to bo, waiting" or "920.00 to ann, waiting, earning 30.00 on cy's".
 pub fn Hand.own_bid(self, id: Str) -> Text {
   own = @bidding(id).own else return "none"
-  "{own.amount} to {own.to.name}, {own.status.name}"
+  carrying = own.carrying.map(it => ", earning {it.commission} on {it.bidder.name}'s") else ""
+  "{own.amount} to {own.to.name}, {own.status.name}{carrying}"
 }
 
 // As in "pays ann 920.00, keeps 30.00, collects 950.00 from cy".
