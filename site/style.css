@@ -77,5 +77,5 @@ fieldset[name=code] { display: contents }
 }
 @media (max-width: 48rem) {
   nav a { position: relative }
-  .new-count { position: absolute; top: .2rem; inset-inline-start: calc(50% + .6rem) }
+  nav .new-count { position: absolute; top: .2rem; inset-inline-start: calc(50% + .6rem) }
 }

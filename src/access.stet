@@ -148,6 +148,11 @@ pub fn State.bidding_to_decide(self, tx: Tx, id: Str) -> Bidding {
   named_bidding(@profiles, tx.user_id, id, @offer_for(tx.user_id, id), tx.now)
 }
 
+// The ids of the offers, leaving out those that have sailed.
+pub fn State.offers_with_bids(self, user: User, now: Moment) -> List<Text> {
+  @offers.all_by(it => it.receivers).under(user.id).after((user.id, now)).keys()
+}
+
 pub fn State.deal_ids(self, user: User) -> List<Text> {
   @offers.all_with_key(it => it.dealers, user.id).keys()
 }

@@ -15,6 +15,9 @@ export query on_offer(user: User, db: State, now: Now, id: Text) -> Bidding {
   db.bidding(user, id, now)
 }
 
+// The ids of the offers that have bids waiting for the user.
+export query waiting(user: User, db: State, now: Now) -> List<Text> { db.offers_with_bids(user, now) }
+
 export mutation place(edit db: State, edit tx: Tx, seen: Seen<Quote>, amount: Price) {
   id = seen.value.offer_id
   if db.listing_to_decide(tx, id).standing is :offered(quote) {

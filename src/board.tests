@@ -1,8 +1,8 @@
 // The board and the form for posting, read back from the page.
 import test_tabs { BrowserTab, css, role }
-import server/scenarios { becomes_true }
+import server/scenarios { becomes_true, wait }
 import ./main { play }
-import ./wharf { arrives, introduce, space_to }
+import ./wharf { arrives, introduce, opening, space_to }
 
 with scenarios, test_tabs
 
@@ -53,13 +53,13 @@ test "the board keeps received, own and closed offers apart, and can be searched
     sur = ann.posts(900, [bo, cy], space_to("Sur", "2027-03-09T06:00:00Z"))
     bo.passes(sur, :fixed(50), [di])
     cy.passes(sur, :percent(2), [di])
-    scenarios.wait(1m)
+    wait(1m)
     _ = bo.posts(1_000, [di], space_to("Bosaso", "2027-03-03T06:00:00Z"))
-    scenarios.wait(1m)
+    wait(1m)
     _ = cy.posts(2_000, [di], space_to("Aden", "2027-03-05T06:00:00Z"))
     _ = bo.posts(700, [di], space_to("Mukalla", "2027-03-01T09:30:00Z"))
     _ = di.posts(500, [bo, cy], space_to("Salalah"))
-    scenarios.wait(1h)
+    wait(1h)
 
     tab = di.client.open_tab("/")
     expect tab.texts(role(:tab)) == ["Offered to you (3)", "Your offers (1)", "Closed (1)"]
@@ -77,5 +77,38 @@ test "the board keeps received, own and closed offers apart, and can be searched
     expect destinations(tab) == ["Salalah"] and tab.is_visible("Sent to 2 contacts")
     tab.click("Closed (1)")
     expect destinations(tab) == ["Mukalla"] and tab.is_visible("Sailed")
+  })
+}
+
+test "the board marks the offers that have bids waiting, and its tabs count them" {
+  play(() => {
+    (ann, bo, cy, berbera) = opening()
+    di = arrives("di")
+    bo.passes(berbera, :fixed(50), [di])
+    _ = ann.posts(700, [bo], space_to("Aden"))
+    sur = bo.posts(500, [cy], space_to("Sur", "2027-03-01T10:00:00Z"))
+    tab = bo.client.open_tab("/")
+    expect tab.count(css(".new-count, .bids")) == 0
+
+    cy.bids(berbera, 950)
+    di.bids(berbera, 980)
+    expect becomes_true(5s, () => tab.texts(css("nav .new-count")) == ["1 with bids"])
+    expect tab.texts(css(".ticket:has(.bids) h2")) == ["Berbera"] and destinations(tab).size == 2
+    for other in [ann, cy] {
+      expect other.client.open_tab("/").count(css(".new-count, .bids")) == 0
+    }
+
+    cy.bids(sur, 400)
+    tab.visit("/?shelf=own")
+    expect tab.texts(css("nav .new-count")) == ["2 with bids"]
+    expect tab.texts(role(:tab))
+      == ["Offered to you (2) 1 with bids", "Your offers (1) 1 with bids", "Closed (0)"]
+    expect tab.texts(css(".ticket .bids")) == ["Bids waiting for you"]
+
+    // One sails, and the other is taken.
+    wait(1h)
+    cy.accepts(cy.quote(berbera))
+    tab.visit("/?shelf=closed")
+    expect tab.count(css("nav a[href='/'] .new-count, .bids")) == 0
   })
 }

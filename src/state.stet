@@ -41,14 +41,24 @@ pub RequestIndexes is store.Indexes<(Text, Text), Moment> {
   fn add_keys(edit self, key: (Text, Text), _at: Moment) { @asked.add(key.1) }
 }
 
-// Finds the offers that someone has posted or been sent, by their id and the sailing time, and
-// those whose deal they're in.
-pub data OfferIndexes { audience: store.Index<(Text, Moment)>, dealers: store.Index<Text> }
+// Finds the offers that someone has posted or been sent, or that have bids waiting for them, by
+// their id and the sailing time, and those whose deal they're in.
+pub data OfferIndexes {
+  audience: store.Index<(Text, Moment)>,
+  receivers: store.Index<(Text, Moment)>,
+  dealers: store.Index<Text>,
+}
 
 pub OfferIndexes is store.Indexes<Text, Private<Offer>> {
   fn add_keys(edit self, _id: Text, stored: Private<Offer>) {
     saved = stored.read_for_index(@audience)
     for person_id in saved.audience { @audience.add((person_id, saved.space.sails_at)) }
+    for _, bid in saved.bids.by_bidder {
+      if saved.stage is :open and bid.status is :waiting {
+        @receivers.add((bid.receiver_id, saved.space.sails_at))
+      }
+    }
+
     if saved.stage is :sold(deal) {
       @dealers.add(saved.captain_id)
       for link in deal.links { @dealers.add(link.buyer_id) }

@@ -2,10 +2,11 @@
 import icons { Icon }
 import text_search
 import widgets/tabs
+import ../../src/bids
 import ../../src/listing { Listing }
 import ../../src/offers
 import ./layout { Empty }
-import ./shell { Shell }
+import ./shell { NewCount, Shell }
 import ./ticket { Ticket }
 
 table Shelf | label: Str {
@@ -26,6 +27,8 @@ view Board(
   edit order: Order = :sailing,
 ) at "/" in Shell {
   live listings = await Server.offers.board()
+  live waiting = await Server.bids.waiting()
+  live with_bids = Set.of(@waiting)
   live shelved = @listings.filter(listing => shelf_of(listing) == @shelf)
   live shown = in_order(@shelved.filter(listing => is_match(listing, @search)), @order)
 
@@ -46,6 +49,10 @@ view Board(
   >
     view label(tab) {
       "{tab.label} ({@listings.count(listing => shelf_of(listing) == tab)})"
+      <NewCount
+        count={@listings.count(listing => shelf_of(listing) == tab and @with_bids.has(listing.id))}
+        meaning="with bids"
+      />
     }
   </tabs.Tabs>
   <tabs.Panel id="shelves" class="stack">
@@ -69,7 +76,7 @@ view Board(
       </div>
       if @shown.is_empty() { <Empty title="Nothing matches that search"></Empty> }
       <ul class="tickets">
-        for listing in @shown { <Ticket listing={listing}/> }
+        for listing in @shown { <Ticket listing={listing} has_bids={@with_bids.has(listing.id)}/> }
       </ul>
     }
   </tabs.Panel>

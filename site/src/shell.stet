@@ -3,6 +3,7 @@ import avatar { Avatar }
 import icons { Icon }
 import router
 import ../../src/account
+import ../../src/bids
 import ./layout { Layout }
 import ../../src/handovers
 import ../../src/contacts
@@ -10,6 +11,7 @@ import ../../src/contacts
 pub view Shell(children: view()) in Layout {
   live name = await Server.account.my_name()
   live news_count = await Server.handovers.news_count()
+  live with_bids = await Server.bids.waiting()
   live requests = await Server.contacts.requests()
 
   // Prices move and offers go while a screen is open.
@@ -20,7 +22,9 @@ pub view Shell(children: view()) in Layout {
       <a class="brand" href="/"><Icon name={icons.sailboat}/>"Quayside"</a>
       <nav>
         <a href="/" aria-current={if_current(["", "post", "offers"])}>
-          <Icon name={icons.layout_grid}/>"Board"
+          <Icon name={icons.layout_grid}/>
+          "Board"
+          <NewCount count={@with_bids.size} meaning="with bids"/>
         </a>
         <a href="/deals" aria-current={if_current(["deals"])}>
           <Icon name={icons.handshake}/>
@@ -45,9 +49,10 @@ pub view Shell(children: view()) in Layout {
   </div>
 }
 
-view NewCount(count: Int) {
+// `meaning` is read out after the number.
+pub view NewCount(count: Int, meaning: Str = "new") {
   if count > 0 {
-    <span class="new-count">" {count}"<span class="sr-only">" new"</span></span>
+    <span class="new-count">" {count}"<span class="sr-only">" {meaning}"</span></span>
   }
 }
 

@@ -5,7 +5,7 @@ import ../../src/listing { Listing }
 import ../../src/offer { Space }
 import ./figures { Amount, Sailing }
 
-pub view Ticket(listing: Listing) {
+pub view Ticket(listing: Listing, has_bids: Bool) {
   live space = listing.space
   live paused = listing.sent.count(sent => sent.is_paused)
 
@@ -17,6 +17,7 @@ pub view Ticket(listing: Listing) {
         <Sailing at={@space.sails_at}/>
       </p>
     </div>
+    if has_bids { <p class="status warning bids">"Bids waiting for you"</p> }
     match listing.standing {
       :offered(quote) => {
         <Fare price={quote.price} space={@space}/>
