@@ -6,6 +6,8 @@ import random
 import server/backend { fake_user }
 import server/saved_state
 import ../share/money { Commission, Money, Price }
+import ./bidding { Bidding, ReceivedBid }
+import ./bids
 import ./contacts
 import ./ledger
 import ./listing { Listing, Neighbor, Quote }
@@ -20,6 +22,12 @@ const names: List<Text> = ["ann", "bo", "cy", "di", "ed"]
 
 data Hop { from: Text, to: Text, commission: Commission?, limit: Int? }
 
+type Fate = waiting | declined | lapsed | withdrawn
+
+// `cost` is the bidder's price when they bid, and `under` is the number of the bid that it rests
+// on.
+data Haggle { from: Text, to: Text, coins: Int, cost: Int, under: Int?, fate: Fate = :waiting }
+
 // Amounts are in coins. A deal is its chain of people, with what each would pay.
 data Lot {
   id: Text,
@@ -30,6 +38,7 @@ data Lot {
   told: Set<Text>,
   is_withdrawn: Bool = false,
   chain: List<(Text, Int)> = [],
+  haggles: List<Haggle> = [],  // every bid that was ever made, each numbered by its position
 }
 
 fn Hop.asks(self, coins: Int) -> Int {
@@ -92,6 +101,44 @@ fn Lot.shown_to(self, name: Str, now: Moment) -> Text {
   "{cost} from {@seller(name) else "nobody"}, sent at {sent.join(" and ")}"
 }
 
+// The number of this person's waiting bid.
+fn Lot.waiting_bid(self, name: Str) -> Int? {
+  @haggles.find_where(it => it.from == name and it.fate is :waiting)
+}
+
+fn Lot.bids_to(self, name: Str) -> List<Haggle> {
+  @haggles.filter(it => it.to == name and it.fate is :waiting).sorted_by(it => -it.coins)
+}
+
+fn Lot.lapse(edit self) {
+  for number in 0..@haggles.size {
+    haggle = copy @haggles[number]
+    stands = @cost(haggle.from) == haggle.cost
+      and @seller(haggle.from) == haggle.to
+      and (haggle.under is none or haggle.under.map(it => @haggles[it].fate) == some(:waiting))
+    if haggle.fate is :waiting and not stands { @haggles[number].fate = :lapsed }
+  }
+}
+
+// This bid's bidder, and each one under it, with what they bid.
+fn Lot.chain_from(self, number: Int) -> List<(Text, Int)> {
+  haggle = @haggles[number]
+  [(copy haggle.from, haggle.coins)] + (haggle.under.map(it => @chain_from(it)) else [])
+}
+
+// In the words of `describe_bids`.
+fn Lot.bids_shown_to(self, name: Str, now: Moment) -> List<Text> {
+  if not @is_open_to(name, now) { return [] }
+  var lines = @bids_to(name).map(it => "{it.coins} from {it.from}")
+  own = @haggles.last_where(it => it.from == name) else return lines
+  if own.fate is not :withdrawn { lines.push("{own.coins} to {own.to}, {own.fate.name}") }
+  if own.fate is :waiting and own.under is some(number) {
+    lines.push("earning {@haggles[number].coins - own.coins} on {@haggles[number].from}'s")
+  }
+
+  lines
+}
+
 // ## What the server shows
 
 fn describe_part(part: listing.Part) -> Text {
@@ -118,6 +165,17 @@ fn describe(shown: Listing) -> Text {
   }
 }
 
+fn describe_bids(shown: Bidding) -> List<Text> {
+  var lines = shown.received.map(it => "{it.amount.units} from {it.bidder.name}")
+  own = shown.own else return lines
+  lines.push("{own.amount.units} to {own.to.name}, {own.status.name}")
+  if own.carrying is some(it) {
+    lines.push("earning {it.commission.units} on {it.bidder.name}'s")
+  }
+
+  lines
+}
+
 // ## A game
 
 data Game {
@@ -129,7 +187,8 @@ data Game {
   // The price on each broker's screen when they last passed an offer to a contact, by the offer's
   // id and their two names.
   agreed: Map<(Text, Text, Text), Price> = Map(),
-  renewals: Int = 0,  // how often a paused pass was sent again
+  renewals: Int = 0,       // how often a paused pass was sent again
+  longest_carry: Int = 0,  // the most bids that were accepted in one deal
 }
 
 // Runs a mutation as the store would, and expects it to work just if the model allows it.
@@ -193,6 +252,10 @@ fn Lot.send(edit self, name: Str, commission: Commission?, to: [Text]) {
     if at is some(i) { @hops[i] = hop } else { @hops.push(hop) }
     @told.add(other)
   }
+
+  for edit haggle in @haggles {
+    if haggle.to == name and haggle.fate is :waiting { haggle.fate = :lapsed }
+  }
 }
 
 // They send it from a screen that showed the offer as `seen`.
@@ -254,17 +317,115 @@ fn Game.withdraw(edit self, at: Int, name: Str) {
 // They accept from a screen that showed the offer as `seen`.
 fn Game.accept(edit self, at: Int, name: Str, seen: Lot) {
   lot = copy @lots[at]
-  (seller, coins) = (seen.seller(name) else "nobody", seen.cost(name) else 1)
-  quote = Quote {
-    offer_id: lot.id,
-    seller: Neighbor { id: seller, name: seller },
-    price: as_price(coins),
-  }
-
-  is_allowed = lot.is_open(@now) and lot.seller(name) == seller and lot.cost(name) == coins
+  quote = seen.quote_for(name)
+  is_allowed = lot.is_open(@now) and lot.seller(name) is not none and lot.quote_for(name) == quote
   @expect_change(name, is_allowed, (db, tx) => offers.accept(edit db, edit tx, Seen.of(quote)))
   if is_allowed { @lots[at].chain = lot.chain_to(name) }
 }
+
+fn as_neighbor(name: Str) -> Neighbor { Neighbor { id: name, name } }
+
+// What their screen would send back. It's made up if the offer isn't on offer to them.
+fn Lot.quote_for(self, name: Str) -> Quote {
+  seller = as_neighbor(@seller(name) else "nobody")
+  Quote { offer_id: @id, seller, price: as_price(@cost(name) else 1) }
+}
+
+// ## Bids
+
+fn Lot.add_bid(edit self, name: Str, coins: Int, under: Int?) {
+  if @waiting_bid(name) is some(last) { @haggles[last].fate = :withdrawn }
+  (some(to), some(cost)) = (@seller(name), @cost(name)) else panic("they could accept it")
+  @haggles.push(Haggle { from: name, to, coins, cost, under })
+}
+
+fn Lot.may_bid(self, name: Str, coins: Int, now: Moment) -> Bool {
+  @is_open(now) and name != @captain and @cost(name) is some(cost) and coins < cost
+}
+
+fn Game.bid(edit self, at: Int, name: Str, coins: Int, seen: Lot) {
+  (lot, quote) = (copy @lots[at], seen.quote_for(name))
+  is_allowed = lot.may_bid(name, coins, @now) and lot.quote_for(name) == quote
+  @expect_change(name, is_allowed, (db, tx) => {
+    bids.place(edit db, edit tx, Seen.of(quote), as_price(coins))
+  })
+
+  if is_allowed { @lots[at].add_bid(name, coins, none) }
+}
+
+fn Game.withdraw_bid(edit self, at: Int, name: Str) {
+  lot = copy @lots[at]
+  own = if lot.is_open(@now) { lot.waiting_bid(name) } else { none }
+  @expect_change(name, own is not none, (db, tx) => bids.withdraw(edit db, edit tx, lot.id))
+  if own is some(number) { @lots[at].haggles[number].fate = :withdrawn }
+}
+
+type Answer = decline | accept | carry(coins: Int)
+
+// They answer a bid from a screen that showed the offer as `seen`.
+fn Game.answer(edit self, at: Int, name: Str, haggle: Haggle, answer: Answer, seen: Lot) {
+  (lot, cost) = (copy @lots[at], seen.cost(name) else 1)
+  shown = Seen.of(ReceivedBid {
+    offer_id: lot.id,
+    bidder: as_neighbor(haggle.from),
+    amount: as_price(haggle.coins),
+    own_price: as_price(cost),
+    seller: seen.seller(name).map(it => as_neighbor(it)),
+  })
+
+  is_allowed = lot.is_open(@now)
+    and (lot.cost(name) == cost and lot.seller(name) == seen.seller(name))
+    and lot.bids_to(name).any(it => it.from == haggle.from and it.coins == haggle.coins)
+    and match answer {
+      :decline => true
+      :accept => name == lot.captain or haggle.coins > cost
+      :carry(coins) => coins < haggle.coins and lot.may_bid(name, coins, @now)
+    }
+
+  @expect_change(name, is_allowed, (db, tx) => match answer {
+    :decline => bids.decline(edit db, edit tx, shown)
+    :accept => bids.accept(edit db, edit tx, shown)
+    :carry(coins) => bids.carry(edit db, edit tx, shown, as_price(coins))
+  })
+
+  if not is_allowed { return }
+  number = lot.waiting_bid(haggle.from) else panic("it's waiting")
+  match answer {
+    :decline => @lots[at].haggles[number].fate = :declined
+    :carry(coins) => @lots[at].add_bid(name, coins, number)
+    :accept => {
+      @lots[at].chain = lot.chain_to(name) + lot.chain_from(number)
+      if name == lot.captain { @lots[at].chain[0].1 = haggle.coins }
+      @longest_carry = max(@longest_carry, lot.chain_from(number).size)
+    }
+  }
+}
+
+// Amounts are near the prices that matter, and whoever had the latest bid often goes next.
+fn Game.haggle(edit self, edit rng: random.Rng, old_screen: Lot?) {
+  at = @lots.size - 1
+  seen = copy (if rng.below(6) == 0 and old_screen is some(it) { it } else { @lots[at] })
+  less = [0, 1, 1, 50, 300][rng.below(5)]
+  (anyone, move) = (names[rng.below(5)], rng.below(16))
+  if move == 0 { return @withdraw_bid(at, anyone) }
+  if move < 6 or seen.haggles.is_empty() {
+    name: Text = if rng.below(2) == 0 and seen.hops.last() is some(hop) { hop.to } else { anyone }
+    return @bid(at, name, max(1, (seen.cost(name) else 1_000) - less), seen)
+  }
+
+  haggle = seen.haggles[max(0, seen.haggles.size - 1 - [0, 0, 0, 1, 2][rng.below(5)])]
+  name = if rng.below(8) == 0 { anyone } else { haggle.to }
+  answer: Answer = match move {
+    6 => :decline
+    7 => :accept
+    8 if haggle.under is not none => :accept
+    else => :carry(max(1, min(haggle.coins, seen.cost(name) else 1_000) - less))
+  }
+
+  @answer(at, name, haggle, answer, seen)
+}
+
+// ## Checks
 
 fn as_price(coins: Int) -> Price { Price.of(Money.units(coins)) else panic("they're all small") }
 
@@ -273,6 +434,13 @@ fn Game.compare(self, name: Str) {
   listed = @lots.filter(lot => lot.told.has(name) and @now <= lot.sails_at + 24h * 7)
   expect offers.board(user, @db, @now).map(it => "{it.id}: {describe(it)}").sorted()
     == listed.map(lot => "{lot.id}: {lot.shown_to(name, @now)}").sorted()
+
+  for lot in listed {
+    expect describe_bids(bids.on_offer(user, @db, @now, lot.id)) == lot.bids_shown_to(name, @now)
+  }
+
+  with_bids = listed.filter(lot => lot.is_open(@now) and not lot.bids_to(name).is_empty())
+  expect bids.waiting(user, @db, @now).sorted() == with_bids.map(lot => copy lot.id).sorted()
 
   deals = @lots.filter(lot => lot.chain.any(it => it.0 == name))
   expect ledger.entries(user, @db).map(it => "{it.id}: {describe_part(it.part)}").sorted()
@@ -287,8 +455,18 @@ fn Game.check_debts(self, name: Str) {
   }
 }
 
+// Bids lapse after each move, and everyone then looks.
+fn Game.end_move(edit self) {
+  for edit lot in @lots { lot.lapse() }
+
+  for person in names {
+    @check_debts(person)
+    @compare(person)
+  }
+}
+
 // The amounts are few, so that ties are common.
-fn play_game(seed: Int) -> Game {
+fn play_game(seed: Int, has_bids: Bool = false) -> Game {
   prices: List<Price> = [10, 10.05, 20]
   commissions: List<Commission> = [:fixed(0.5), :fixed(1), :percent(5), :percent(10)]
   var rng = random.new(seed), game = Game { db: state.empty_state() }, old_screen: Lot? = none
@@ -331,9 +509,12 @@ fn play_game(seed: Int) -> Game {
       }
     }
 
-    for person in names {
-      game.check_debts(person)
-      game.compare(person)
+    game.end_move()
+    if has_bids and not game.lots.is_empty() and game.lots[game.lots.size - 1].hops.size > 1 {
+      for _ in 0..rng.below(4) {
+        game.haggle(edit rng, old_screen)
+        game.end_move()
+      }
     }
   }
 
@@ -342,10 +523,27 @@ fn play_game(seed: Int) -> Game {
 
 test "the wharf agrees with a plain model" (seed: u16) { _ = play_game(seed) }
 
+test "it agrees when people bid too" (seed: u16) {
+  set_time_limit(2m)
+  _ = play_game(seed, has_bids: true)
+}
+
 test "those games reach long chains, pauses, withdrawals and boats that have sailed" {
   games = List.filled_by(30, seed => play_game(seed))
   expect games.sum(game => game.lots.count(lot => lot.chain.size >= 4)) >= 3
   expect games.sum(game => game.renewals) >= 15
   expect games.any(game => game.lots.any(lot => lot.is_withdrawn))
   expect games.any(game => game.lots.any(lot => game.now > lot.sails_at + 24h * 7))
+}
+
+test "games with bids reach long carries, and each way for a bid to end" {
+  set_time_limit(2m)
+  games = List.filled_by(100, seed => play_game(seed, has_bids: true))
+  carried = games.flat_map(game => game.lots.flat_map(lot => {
+    lot.haggles.filter(it => it.under is not none)
+  }))
+
+  expect games.count(game => game.longest_carry >= 2) >= 20
+  expect games.any(game => game.longest_carry >= 3)
+  expect Fate.all.all(fate => carried.count(it => it.fate == fate) >= 10)
 }
