@@ -67,6 +67,8 @@ fieldset[name=code] { display: contents }
 .pause button { flex: none }
 @media (max-width: 48rem) { .sent .avatar { display: none } }
 
+.own-bid p { margin: 0; overflow-wrap: anywhere }
+
 .stats { margin-block: 1.5rem }
 .stats dd { color: var(--teak) }
 .stats .amount { font-size: clamp(1.2rem, 4.5vw, 2rem) }

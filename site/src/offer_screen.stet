@@ -3,15 +3,18 @@ import ../../src/offer { Space }
 import ./figures { Sailing }
 import ./handover_card { HandoverCard }
 import ./layout { Empty }
+import ./own_bid { OwnBidCard }
 import ./price_cards { CaptainCard, QuoteCard }
 import ./sending { PassOnCard, SendToMoreCard, SentCard }
 import ./your_part { YourPart }
 import ./shell { Shell }
 import ../../src/offers
+import ../../src/bids
 import ../../src/contacts
 
 view OfferScreen(id: Text) at "/offers/{id}" in Shell {
   live listing = await Server.offers.one(id)
+  live bidding = await Server.bids.on_offer(id)
   live contacts = await Server.contacts.list()
 
   <Heading space={@listing.space}/>
@@ -29,7 +32,10 @@ view OfferScreen(id: Text) at "/offers/{id}" in Shell {
       </div>
     </div>
     :offered(quote) => <div class="with-aside aside-first">
-      <QuoteCard quote={quote} space={@listing.space}/>
+      <div class="stack">
+        <QuoteCard quote={quote} space={@listing.space}/>
+        <OwnBidCard quote={quote} own={@bidding.own}/>
+      </div>
       <div class="stack">
         <PassOnCard quote={quote} contacts={@contacts}/>
         <SentCard listing={@listing}/>
