@@ -65,9 +65,12 @@ fieldset[name=code] { display: contents }
 .sent small { white-space: normal }
 .pause { display: flex; flex: 1 0 100%; gap: .75rem; align-items: center; justify-content: space-between; margin: 0 }
 .pause button { flex: none }
-@media (max-width: 48rem) { .sent .avatar { display: none } }
+@media (max-width: 48rem) { :is(.sent, .received) .avatar { display: none } }
 
 .own-bid p { margin: 0; overflow-wrap: anywhere }
+.received li { flex-wrap: wrap }
+.answers { --gap: .4rem; margin-inline-start: auto }
+.carry { flex: 1 0 100%; max-width: none; min-width: 0; overflow-wrap: anywhere }
 
 .stats { margin-block: 1.5rem }
 .stats dd { color: var(--teak) }

@@ -1,8 +1,9 @@
 // Bidding and answering bids, through an offer's screen.
 import test_tabs { BrowserTab, css }
 import server/scenarios { becomes_true, wait }
+import ./carrying { carried }
 import ./main { play }
-import ./wharf { opening, reprice }
+import ./wharf { arrives, opening, reprice }
 
 with scenarios, test_tabs
 
@@ -57,5 +58,95 @@ test "a price that changes while someone types their bid stops their next press"
     expect tab.has_text(css("body"), "changed") and bo.bids_received(id).is_empty()
     tab.click("Bid")
     expect bo.bids_received(id) == ["cy: 900.00"]
+  })
+}
+
+// ## Answering
+
+test "a broker is offered Accept only for a bid over their price, and is told what they'd earn" {
+  play(() => {
+    (ann, bo, cy, id) = opening()
+    (di, ed) = (arrives("di"), arrives("ed"))
+    bo.passes(id, :fixed(50), [di, ed])
+    cy.bids(id, 1_000)
+    di.bids(id, 1_000.01)
+    ed.bids(id, 0.01)
+    tab = bo.client.open_tab("/offers/{id}")
+    expect tab.texts(css(".received .who")) == ["di", "cy", "ed"]
+    expect tab.texts(css(".received .amount")) == ["AED 1,000.01", "AED 1,000.00", "AED 0.01"]
+    expect not tab.is_visible("Accept cy's bid")
+    tab.click("Decline ed's bid")
+    expect tab.texts(css(".received .who")) == ["di", "cy"]
+    expect ann.client.open_tab("/offers/{id}").count(css(".received")) == 0
+
+    tab.click("Accept di's bid")
+    expect tab.is_visible(
+      "di will owe you AED 1,000.01. You'll owe ann AED 1,000.00, and earn AED 0.01. "
+        + "This can't be undone."
+    )
+    tab.click(css("dialog button", text: "Accept"))
+    expect tab.texts(css(".chain .amount")) == ["AED 1,000.00", "AED 0.01", "AED 1,000.01"]
+  })
+}
+
+test "a broker is shown the difference as they carry a bid, and the captain accepts theirs" {
+  play(() => {
+    (ann, bo, cy, id) = opening()
+    cy.bids(id, 950)
+    (tab, anns) = (bo.client.open_tab("/offers/{id}"), ann.client.open_tab("/offers/{id}"))
+    tab.click("Carry cy's bid")
+    expect tab.has_text(css(".carry"), "A bid is firm.")
+    tab.type("Your bid to ann, in AED", "950")
+    expect tab.texts(css(".carry dd")) == ["AED 950.00", "–"]
+    tab.click("Carry it")
+    expect tab.is_visible("Bid less than their bid of AED 950.00.")
+    tab.type("Your bid to ann, in AED", "920")
+    expect tab.texts(css(".carry dd")) == ["AED 950.00", "AED 30.00"]
+    tab.click("Carry it")
+    expect shows_bid(tab, "AED 920.00 to ann", "Waiting") and tab.count(css(".carry")) == 0
+    expect tab.is_visible("It carries cy's bid, and you'd earn AED 30.00.")
+    expect tab.is_visible("You're carrying this bid.")
+    tab.visit("/deals")
+
+    expect becomes_true(5s, () => anns.texts(css(".received .amount")) == ["AED 920.00"])
+    expect not anns.is_visible("Carry bo's bid")
+    anns.click("Accept bo's bid")
+    expect anns.is_visible("bo will owe you AED 920.00. This can't be undone.")
+    anns.click(css("dialog button", text: "Accept"))
+    expect anns.texts(css(".chain .amount")) == ["AED 920.00"]
+    expect becomes_true(5s, () => tab.texts(css(".news")) == ["New"])
+    expect tab.texts(css(".stats dd")) == ["AED 950.00", "AED 920.00", "AED 30.00"]
+  })
+}
+
+test "a bid that falls or goes while the captain is confirming isn't accepted" {
+  (is_withdrawn, is_offline) = (each(false, true), each(false, true))
+  play(() => {
+    (ann, bo, cy, id) = carried()
+    tab = ann.client.open_tab("/offers/{id}")
+    tab.click("Accept bo's bid")
+    if is_offline { tab.set_network(:offline) }
+    if is_withdrawn { cy.withdraws_bid(id) } else { bo.bids(id, 1) }
+    wait(5s)
+    if is_offline or not is_withdrawn { tab.click(css("dialog button", text: "Accept")) }
+    tab.set_network(:ok)
+    notice = if is_withdrawn and is_offline { "no longer waiting" } else { "changed" }
+    expect becomes_true(30s, () => tab.has_text(css("body"), notice))
+    expect ann.sees(id).standing == :selling(1_000)
+  })
+}
+
+test "a bid that falls while a broker fills in the form stops their next press" {
+  play(() => {
+    (ann, bo, cy, id) = opening()
+    cy.bids(id, 950)
+    tab = bo.client.open_tab("/offers/{id}")
+    tab.click("Carry cy's bid")
+    tab.type("Your bid to ann, in AED", "920")
+    cy.bids(id, 920.01)
+    wait(5s)
+    tab.click("Carry it")
+    expect tab.has_text(css("body"), "changed") and ann.bids_received(id).is_empty()
+    expect tab.texts(css(".carry dd")) == ["AED 920.01", "AED 0.01"]
   })
 }

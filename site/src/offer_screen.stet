@@ -5,6 +5,7 @@ import ./handover_card { HandoverCard }
 import ./layout { Empty }
 import ./own_bid { OwnBidCard }
 import ./price_cards { CaptainCard, QuoteCard }
+import ./received_bids { ReceivedBidsCard }
 import ./sending { PassOnCard, SendToMoreCard, SentCard }
 import ./your_part { YourPart }
 import ./shell { Shell }
@@ -27,6 +28,7 @@ view OfferScreen(id: Text) at "/offers/{id}" in Shell {
     :selling(price) => <div class="with-aside aside-first">
       <CaptainCard listing={@listing} price={price}/>
       <div class="stack">
+        <ReceivedBidsCard bidding={@bidding} is_captain={true}/>
         <SentCard listing={@listing}/>
         <SendToMoreCard listing={@listing} contacts={@contacts}/>
       </div>
@@ -37,6 +39,7 @@ view OfferScreen(id: Text) at "/offers/{id}" in Shell {
         <OwnBidCard quote={quote} own={@bidding.own}/>
       </div>
       <div class="stack">
+        <ReceivedBidsCard bidding={@bidding} is_captain={false}/>
         <PassOnCard quote={quote} contacts={@contacts}/>
         <SentCard listing={@listing}/>
       </div>
