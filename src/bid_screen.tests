@@ -1,9 +1,10 @@
 // Bidding and answering bids, through an offer's screen.
-import test_tabs { BrowserTab, css }
+import test_tabs { BrowserTab, css, role }
 import server/scenarios { becomes_true, wait }
+import ./board { choose_contact }
 import ./carrying { carried }
 import ./main { play }
-import ./wharf { arrives, opening, reprice }
+import ./wharf { arrives, introduce, opening, reprice }
 
 with scenarios, test_tabs
 
@@ -148,5 +149,48 @@ test "a bid that falls while a broker fills in the form stops their next press" 
     tab.click("Carry it")
     expect tab.has_text(css("body"), "changed") and ann.bids_received(id).is_empty()
     expect tab.texts(css(".carry dd")) == ["AED 920.01", "AED 0.01"]
+  })
+}
+
+// ## Sending
+
+test "a captain is warned before sending lapses her bid, and can think again" {
+  play(() => {
+    (ann, bo, cy, id) = carried()
+    introduce(ann, cy)
+    tab = ann.client.open_tab("/offers/{id}")
+    choose_contact(tab, "cy")
+    tab.click("Send")
+    expect tab.is_visible("Send it, and let 1 bid lapse?")
+    tab.click("Cancel")
+    expect cy.is_asked(id) == "1050.00 from bo" and ann.bids_received(id) == ["bo: 920.00"]
+
+    tab.click("Send")
+    tab.click("Send anyway")
+    expect cy.is_asked(id) == "1000.00 from ann" and tab.count(css(".received, .new-count")) == 0
+    expect bo.own_bid(id) == "920.00 to ann, lapsed" and cy.own_bid(id) == "950.00 to bo, lapsed"
+  })
+}
+
+test "a broker is warned too, whether they pass it on or send a paused pass again" {
+  is_again = each(false, true)
+  play(() => {
+    (ann, bo, cy, id) = opening()
+    (di, ed) = (arrives("di"), arrives("ed"))
+    reprice(ann, id, 1_100)
+    bo.passes(id, :fixed(50), [di, ed])
+    for bidder in [di, ed] { bidder.bids(id, 950) }
+
+    tab = bo.client.open_tab("/offers/{id}")
+    tab.type("Your commission, in percent", "5")
+    choose_contact(tab, "cy")
+    for answer in ["Cancel", "Send anyway"] {
+      if is_again { tab.click("Send again to cy") } else { tab.click(role(:button, "Pass it on")) }
+      expect tab.is_visible("Send it, and let 2 bids lapse?") and bo.bids_received(id).size == 2
+      tab.click(answer)
+    }
+
+    expect cy.is_asked(id) == if is_again { "1150.00 from bo" } else { "1155.00 from bo" }
+    expect bo.bids_received(id).is_empty()
   })
 }

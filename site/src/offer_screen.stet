@@ -17,6 +17,7 @@ view OfferScreen(id: Text) at "/offers/{id}" in Shell {
   live listing = await Server.offers.one(id)
   live bidding = await Server.bids.on_offer(id)
   live contacts = await Server.contacts.list()
+  live bid_count = @bidding.received.size
 
   <Heading space={@listing.space}/>
   if @listing.sent.any(sent => sent.is_paused) {
@@ -29,8 +30,8 @@ view OfferScreen(id: Text) at "/offers/{id}" in Shell {
       <CaptainCard listing={@listing} price={price}/>
       <div class="stack">
         <ReceivedBidsCard bidding={@bidding} is_captain={true}/>
-        <SentCard listing={@listing}/>
-        <SendToMoreCard listing={@listing} contacts={@contacts}/>
+        <SentCard listing={@listing} bid_count={@bid_count}/>
+        <SendToMoreCard listing={@listing} contacts={@contacts} bid_count={@bid_count}/>
       </div>
     </div>
     :offered(quote) => <div class="with-aside aside-first">
@@ -40,8 +41,8 @@ view OfferScreen(id: Text) at "/offers/{id}" in Shell {
       </div>
       <div class="stack">
         <ReceivedBidsCard bidding={@bidding} is_captain={false}/>
-        <PassOnCard quote={quote} contacts={@contacts}/>
-        <SentCard listing={@listing}/>
+        <PassOnCard quote={quote} contacts={@contacts} bid_count={@bid_count}/>
+        <SentCard listing={@listing} bid_count={@bid_count}/>
       </div>
     </div>
     :dealt(part) => {

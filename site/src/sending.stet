@@ -11,8 +11,17 @@ import ../../src/offers
 import ./contact_picker { ContactPicker }
 import ./figures { Amount }
 
+// Sending lapses the bids that are waiting for the sender, so they're asked first if there are any.
+fn is_sure_to_send(bid_count: Int) -> Bool {
+  bid_count == 0 or await dialog.confirm(
+    "Send it, and let {bid_count.with_noun("bid", "bids")} lapse?",
+    detail: "Sending this offer to anyone, even again, lapses every bid that's waiting for you.",
+    accept: "Send anyway",
+  )
+}
+
 // A broker's form.
-pub view PassOnCard(quote: Quote, contacts: [Contact]) {
+pub view PassOnCard(quote: Quote, contacts: [Contact], bid_count: Int) {
   live others = contacts.filter(contact => contact.id != quote.seller.id)
 
   <section class="card stack">
@@ -25,12 +34,12 @@ pub view PassOnCard(quote: Quote, contacts: [Contact]) {
     if @others.is_empty() {
       <p>"You have nobody else to pass it to. " <a href="/contacts">"Add a contact"</a></p>
     } else {
-      <PassOnForm id={quote.offer_id} cost={quote.price} contacts={@others}/>
+      <PassOnForm id={quote.offer_id} cost={quote.price} contacts={@others} bid_count={bid_count}/>
     }
   </section>
 }
 
-view PassOnForm(id: Str, cost: Price, contacts: [Contact]) {
+view PassOnForm(id: Str, cost: Price, contacts: [Contact], bid_count: Int) {
   var is_fixed = false
   var amount: Price? = none
   var rate: money.Percent? = none
@@ -39,15 +48,14 @@ view PassOnForm(id: Str, cost: Price, contacts: [Contact]) {
   live percent = @rate.map(it => Commission.percent(it))
   live decision = calls.deciding_on(some(cost))
 
-  <form
-    class="pass-on"
-    on.submit={
-      // allow(unchecked-edit): The form starts blank, and shows nothing that is saved.
-      await Server.offers.send(id, @decision.seen, form)
-      toasts.show("Passed on.", kind: :success)
-      @chosen = []
-    }
-  >
+  fn pass_on(commission: Commission, to: List<Text>) {
+    if not await is_sure_to_send(bid_count) { return }
+    await Server.offers.send(id, @decision.seen, commission, to)
+    toasts.show("Passed on.", kind: :success)
+    @chosen = []
+  }
+
+  <form class="pass-on" on.submit={await pass_on(form)}>
     <div class="commission">
       <KindSwitch is_fixed={edit @is_fixed}/>
       if @is_fixed {
@@ -101,20 +109,19 @@ view Reckoning(cost: Price, commission: Commission?) {
 }
 
 // A captain's form, which has no commission.
-pub view SendToMoreCard(listing: Listing, contacts: [Contact]) {
+pub view SendToMoreCard(listing: Listing, contacts: [Contact], bid_count: Int) {
   var chosen: List<Option> = []
   live others = contacts.filter(contact => not listing.sent.any(sent => sent.to.id == contact.id))
 
+  fn send(to: List<Text>) {
+    if not await is_sure_to_send(bid_count) { return }
+    await Server.offers.send(listing.id, calls.Seen.of(none), none, to)
+    toasts.show("Sent.", kind: :success)
+    @chosen = []
+  }
+
   if not @others.is_empty() {
-    <form
-      class="card"
-      on.submit={
-        // allow(unchecked-edit): The form starts blank, and shows nothing that is saved.
-        await Server.offers.send(listing.id, calls.Seen.of(none), none, form)
-        toasts.show("Sent.", kind: :success)
-        @chosen = []
-      }
-    >
+    <form class="card" on.submit={await send(form)}>
       <h2>"Tell more people"</h2>
       <ContactPicker contacts={@others} chosen={edit @chosen}/>
       <button>"Send"</button>
@@ -122,7 +129,7 @@ pub view SendToMoreCard(listing: Listing, contacts: [Contact]) {
   }
 }
 
-pub view SentCard(listing: Listing) {
+pub view SentCard(listing: Listing, bid_count: Int) {
   live quote = if listing.standing is :offered(offered) { offered } else { none }
 
   if not listing.sent.is_empty() {
@@ -130,7 +137,7 @@ pub view SentCard(listing: Listing) {
       <h2>"You've sent it to"</h2>
       <ul class="list sent">
         for sent in listing.sent key sent.to.id {
-          <SentRow id={listing.id} sent={sent} quote={@quote}/>
+          <SentRow id={listing.id} sent={sent} quote={@quote} bid_count={bid_count}/>
         }
       </ul>
       <small class="muted">
@@ -145,7 +152,7 @@ pub view SentCard(listing: Listing) {
 }
 
 // A captain has no quote.
-view SentRow(id: Str, sent: Sent, quote: Quote?) {
+view SentRow(id: Str, sent: Sent, quote: Quote?, bid_count: Int) {
   fn take_back() {
     is_sure = await dialog.confirm(
       "Take it back from {sent.to.name}?",
@@ -182,15 +189,16 @@ view SentRow(id: Str, sent: Sent, quote: Quote?) {
     >
       "Take back"
     </button>
-    if sent.is_paused and quote is some(own) { <Pause sent={sent} quote={own}/> }
+    if sent.is_paused and quote is some(own) { <Pause sent={sent} quote={own} bid_count={bid_count}/> }
   </li>
 }
 
 // Sending it again agrees to the broker's present price, so that's beside the button.
-view Pause(sent: Sent, quote: Quote) {
+view Pause(sent: Sent, quote: Quote, bid_count: Int) {
   live decision = calls.deciding_on(some(quote.price))
 
   fn send_again() {
+    if not await is_sure_to_send(bid_count) { return }
     await Server.offers.send(quote.offer_id, @decision.seen, sent.commission, [copy sent.to.id])
   }
 
