@@ -67,10 +67,14 @@ fieldset[name=code] { display: contents }
 .pause button { flex: none }
 @media (max-width: 48rem) { :is(.sent, .received) .avatar { display: none } }
 
-.own-bid p { margin: 0; overflow-wrap: anywhere }
-.received li { flex-wrap: wrap }
-.answers { --gap: .4rem; margin-inline-start: auto }
-.carry { flex: 1 0 100%; max-width: none; min-width: 0; overflow-wrap: anywhere }
+/* A name may be one long word. */
+.with-aside p, .own-bid, .carry { overflow-wrap: anywhere }
+.own-bid p { margin: 0 }
+.received li { flex-wrap: wrap; align-items: center }
+.received small { white-space: normal }
+.answers { --gap: .4rem }
+@media (max-width: 48rem) { .answers { flex: 1 0 100% } }
+.carry { flex: 1 0 100%; max-width: none; min-width: 0 }
 
 .stats { margin-block: 1.5rem }
 .stats dd { color: var(--teak) }

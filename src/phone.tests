@@ -53,3 +53,22 @@ test "any destination can be read in full, on each screen and dialog that shows 
     expect_readable(bos, width, destination, "div:has(> table), tbody, td.destination, .row-link")
   })
 }
+
+test "the largest bids fit on a phone, and leave room for the bidder's name" {
+  set_time_limit(2m)
+  play(() => {
+    (ann, bo, cy) = (arrives("w".repeat(30)), arrives("bo"), arrives("m".repeat(30)))
+    id = ann.posts(999_999_990, [bo])
+    bo.passes(id, :fixed(9.99), [cy])
+    cy.bids(id, 999_999_999.98)
+    bo.carries(bo.bid_from(id, cy), 100_000_000)
+    tab = bo.client.open_tab("/offers/{id}")
+    tab.click("Carry {cy.name}'s bid")
+    tab.type("Your bid to {ann.name}, in AED", "0.01")
+    for width in [320, 390] {
+      tab.resize(width, 800)
+      expect not tab.overflows_horizontally(css("html, .own-bid, .received, .received small"))
+      expect tab.bounding_boxes(css(".received .who")).all(box => box.width >= 80.0)
+    }
+  })
+}
