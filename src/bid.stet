@@ -95,3 +95,18 @@ pub fn Bids.lapse(edit self, is_over: fn(Str, Bid) -> Bool) {
 
   lapse_loose(edit @by_bidder)
 }
+
+// Whether each of the other people's bids is as it was, or was waiting and has ended, and none of
+// them is new. Only its receiver declines one.
+pub fn Bids.may_follow(self, earlier: Bids, user_id: Str) -> Bool {
+  earlier.by_bidder.all((id, _) => id == user_id or @by_bidder.has(id))
+    and @by_bidder.all((id, bid) => {
+      id == user_id or (earlier.by_bidder.get(id) is some(was) and may_become(was, bid, user_id))
+    })
+}
+
+fn may_become(was: Bid, bid: Bid, user_id: Str) -> Bool {
+  bid == was
+    or (was.status is :waiting and bid == Bid { ..was, status: :lapsed })
+    or (was.is_waiting_for(user_id) and bid == Bid { ..was, status: :declined })
+}

@@ -20,6 +20,7 @@ pub State is saved_state.Stored {
     contact_rules(before, after, edit tx)
     offer_rules(before, after, edit tx)
     pass_rules(before, after, edit tx)
+    bid_rules(before, after, edit tx)
     tally_rules(before, after, edit tx)
     handover_rules(before, after, edit tx)
   }
@@ -239,6 +240,40 @@ spec fn has_right_audience(was: Offer, offer: Offer) -> Bool {
     and every pass in offer.passes {
       was.passes.has(pass) or offer.audience.has(pass.recipient_id)
     }
+}
+
+// ## Bids
+
+fn bid_rules(before: State, after: State, edit tx: Tx) {
+  are_own = after.offers.all_changes(before.offers, (_, old_row, new_row) => {
+    offer = inside(new_row) else return true
+    was = inside(old_row) else Offer(tx.user_id, offer.space, offer.price)
+    offer.bids.may_follow(was.bids, tx.user_id)
+  })
+
+  kept_own = tx.keeps_rule("you only bid for yourself, and another's bid can only end", are_own)
+  proved require kept_own
+
+  are_current = after.offers.all_changes(before.offers, (_, old_row, new_row) => {
+    offer = inside(new_row) else return true
+    was = inside(old_row) else Offer(tx.user_id, offer.space, offer.price)
+    keeps_bids_current(was, offer)
+  })
+
+  kept_current =
+    tx.keeps_rule("a bid only waits while its bidder's price and seller last", are_current)
+  proved require kept_current
+}
+
+fn keeps_bids_current(was: Offer, offer: Offer) -> Bool {
+  if not offer.bids.any_waiting((_, _) => true) { return true }
+  are_paths_kept = offer.price == was.price and offer.passes == was.passes
+  prices = offer.prices()
+  offer.bids.by_bidder.all((id, bid) => {
+    bid.status is not :waiting
+      or (are_paths_kept and was.bids.of(id) == some(bid))
+      or bid.is_current(id, prices, offer.passes)
+  })
 }
 
 // ## Tallies

@@ -4,6 +4,7 @@
 import system { FakeDisk }
 import server/rules
 import ../share/money { Price }
+import ./bid
 
 const start = Moment.epoch()
 
@@ -310,6 +311,38 @@ test "you only accept a bid that's waiting for you, at its amount, before it sai
   for was in [sample_offer(), with_bid(1_019.99), declined] {
     expect not may_replace(user_id, was, Offer { ..was, stage: :sold(made) }, now)
   }
+}
+
+test "you only bid for yourself, and another's bid can only end" {
+  user_id = each("ann", "cy", "di")
+  var declined = with_bid(950), lapsed = with_bid(950)
+  declined.bids.decline("di")
+  lapsed.lapse_bids((_, _) => true)
+  for was in [sample_offer(), with_bid(949.99), declined, lapsed] {
+    expect may_replace(user_id, was, with_bid(950)) == (user_id == "di")
+  }
+
+  expect may_replace(user_id, with_bid(950), sample_offer()) == (user_id == "di")
+  expect may_replace(user_id, with_bid(950), lapsed)
+  expect may_replace("cy", with_bid(950), declined)
+  expect not may_replace("ann", with_bid(950), declined)
+}
+
+test "a bid only waits while its bidder's price and seller last" {
+  for (user_id, changed) in [
+    ("ann", Offer { ..with_bid(950), price: 999.99 }),
+    ("cy", Offer { ..with_bid(950), passes: sample_offer().passes[..1] }),
+  ] {
+    expect not may_replace(user_id, with_bid(950), changed)
+    var lapsed = copy changed
+    lapsed.lapse_bids((_, _) => false)
+    expect may_replace(user_id, with_bid(950), lapsed)
+  }
+
+  (receiver_id, asked): (Str, Price) = each(("cy", 1_050), ("cy", 1_050.01), ("ann", 1_050))
+  var forged = sample_offer()
+  forged.bids.place("di", bid.Bid { receiver_id, asked, amount: 950 })
+  expect may_replace("di", sample_offer(), forged) == (receiver_id == "cy" and asked == 1_050)
 }
 
 test "a handover begins empty, between neighbors in a deal" {
