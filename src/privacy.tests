@@ -3,14 +3,15 @@
 import calls { Edit, Seen }
 import server/scenarios { Reply, anonymous, checkpoint }
 import server/two_worlds
-import ../share/money { Commission }
+import ../share/money { Commission, Price }
 import ./account { signed_in }
+import ./bids
 import ./contacts
 import ./handovers
 import ./main { play }
 import ./offers
 import ./people { invited }
-import ./wharf { Hand, address_of, arrives, introduce, space_to }
+import ./wharf { Hand, address_of, arrives, introduce, opening, space_to }
 
 with scenarios
 
@@ -21,6 +22,14 @@ fn sending(sender: Hand, id: Str, commission: Commission?, recipient: Hand) -> R
 
 fn accepting(trader: Hand, id: Str) -> Reply {
   trader.client.post_call(Server.offers.accept(Seen.of(trader.quote(id))))
+}
+
+fn carrying(broker: Hand, id: Str, bidder: Hand, amount: Price) -> Reply {
+  broker.client.post_call(Server.bids.carry(Seen.of(broker.bid_from(id, bidder)), amount))
+}
+
+fn accepting_bid(seller: Hand, id: Str, bidder: Hand) -> Reply {
+  seller.client.post_call(Server.bids.accept(Seen.of(seller.bid_from(id, bidder))))
 }
 
 // The proofs would say little if `known_to` told chains apart.
@@ -216,6 +225,110 @@ test "staff can't find out who is behind their broker by disabling people" {
   })
 }
 
+test "a receiver can't tell whether a bid rests on another, even by sending the offer to a suspect" {
+  set_time_limit(5m)
+  next_move = each("none", "accept", "send")
+  two_worlds.run(play, worlds => {
+    (ann, bo, cy, id) = opening()
+    introduce(ann, cy)
+    _ = worlds.secretly_either(
+      owner: cy.client,
+      outsiders: [ann.client],
+      () => {
+        cy.bids(id, 950)
+        carrying(bo, id, cy, 920)
+      },
+      () => {
+        cy.bids(id, 900)
+        bo.client.post_call(Server.bids.place(Seen.of(bo.quote(id)), 920))
+      },
+    )
+
+    seen = ann.bid_from(id, bo)
+    if next_move == "accept" { ann.accepts_bid(seen) }
+    if next_move == "send" { ann.passes(id, none, [cy]) }
+    if next_move != "none" { expect ann.accepts_bid(seen) fails _ }
+  })
+}
+
+test "a receiver can't tell a bid that was withdrawn from one that lost the bid under it" {
+  set_time_limit(5m)
+  two_worlds.run(play, worlds => {
+    (ann, bo, cy, id) = opening()
+    cy.bids(id, 950)
+    bo.carries(bo.bid_from(id, cy), 920)
+    seen = ann.bid_from(id, bo)
+    _ = worlds.secretly_either(
+      owner: bo.client,
+      outsiders: [ann.client],
+      () => bo.client.post_call(Server.bids.withdraw(id)),
+      () => cy.client.post_call(Server.bids.withdraw(id)),
+    )
+
+    expect ann.accepts_bid(seen) fails _
+    expect ann.declines(seen) fails _
+  })
+}
+
+test "a bidder, their rival and the admin can't tell that a bid is being carried" {
+  set_time_limit(5m)
+  two_worlds.run(play, worlds => {
+    (_, bo, cy, id) = opening()
+    di = arrives("di")
+    bo.passes(id, :fixed(50), [di])
+    for bidder in [cy, di] { bidder.bids(id, 950) }
+
+    _ = worlds.secretly(
+      owner: bo.client,
+      outsiders: [cy.client, di.client, signed_in("admin")],
+      () => carrying(bo, id, cy, 920),
+    )
+  })
+}
+
+test "a bidder can't tell whether their contact accepted their bid, or someone further up did" {
+  set_time_limit(5m)
+  two_worlds.run(play, worlds => {
+    (ann, bo, cy, id) = opening()
+    cy.bids(id, 1_020)
+    bo.carries(bo.bid_from(id, cy), 900)
+    _ = worlds.secretly_either(
+      owner: bo.client,
+      outsiders: [cy.client],
+      () => accepting_bid(bo, id, cy),
+      () => accepting_bid(ann, id, bo),
+    )
+
+    _ = cy.client.send(Server.handovers.thread(id, cy.id_of(bo)))
+  })
+}
+
+test "staff can't find out who is behind a bid by disabling people" {
+  set_time_limit(5m)
+  two_worlds.run(play, worlds => {
+    clerk = Hand { name: "clerk", client: invited("clerk", :staff).0 }
+    (bo, cy, di) = (arrives("bo"), arrives("cy"), arrives("di"))
+    id = clerk.posts(1_000, [bo])
+    bo.passes(id, :fixed(50), [cy, di])
+    _ = worlds.secretly_either(
+      owner: bo.client,
+      outsiders: [clerk.client],
+      () => {
+        cy.bids(id, 950)
+        carrying(bo, id, cy, 920)
+      },
+      () => {
+        di.bids(id, 950)
+        carrying(bo, id, di, 920)
+      },
+    )
+
+    seen = clerk.bid_from(id, bo)
+    clerk.client.send(Server.people.set_disabled(bo.id_of(cy), true))
+    expect clerk.accepts_bid(seen) fails _
+  })
+}
+
 test "asking for a contact doesn't show whether that address has an account" {
   play(() => {
     (ann, _) = (arrives("ann"), arrives("bo"))
@@ -252,6 +365,10 @@ test "the log doesn't say which offer a change was to, or what's in it" {
     (ann, bo, cy, since) = (arrives("ann"), arrives("bo"), arrives("cy"), checkpoint())
     (sold, withdrawn) = (ann.posts(1_234.56, [bo]), ann.posts(1_234.56, [bo]))
     for id in [copy sold, copy withdrawn] { bo.passes(id, :fixed(78.91), [cy]) }
+    cy.bids(withdrawn, 1_111.22)
+    bo.carries(bo.bid_from(withdrawn, cy), 1_033.44)
+    ann.declines(ann.bid_from(withdrawn, bo))
+    cy.withdraws_bid(withdrawn)
     _ = ann.client.send(Server.offers.set_price(withdrawn, Edit.of(1_234.56, 900)))
     bo.client.send(Server.offers.take_back(withdrawn, bo.id_of(cy)))
     ann.client.send(Server.offers.withdraw(withdrawn))
@@ -261,7 +378,16 @@ test "the log doesn't say which offer a change was to, or what's in it" {
     cy.client.send(Server.handovers.mark_seen(sold, cy.id_of(bo), 1))
 
     expect since.was_logged("/_calls/offers/send")
-    for secret in [Str(sold), withdrawn, "Berbera", "1234.56", "78.91", "Al Noor"] {
+    for secret in [
+      Str(sold),
+      withdrawn,
+      "Berbera",
+      "1234.56",
+      "78.91",
+      "1111.22",
+      "1033.44",
+      "Al Noor",
+    ] {
       expect since.places_reached(secret).is_empty()
     }
   })

@@ -9,11 +9,15 @@ import server/members
 import server/rules
 import server/saved_state
 import server/scenarios { Reply, wait }
+import ./account { signed_in }
+import ./bidding { Bidding }
+import ./bids
 import ./listing { Quote, Standing }
 import ./main { play }
 import ./offers
 import ./state { database, Profile, State }
-import ./wharf { Hand, address_of, arrives, introduce, space_to }
+import ./wharf { Hand, address_of, arrives, introduce, opening, space_to }
+import ./people
 
 // ## On the store alone
 
@@ -109,6 +113,50 @@ test "in any order of two acceptances and a withdrawal, exactly one is saved"
       expect anns == taken and ((bos is none and cys == taken) or (cys is none and bos == taken))
       expect (standing_for("bo", id) is :dealt(_)) == (bos is none)
       expect (standing_for("cy", id) is :dealt(_)) == (cys is none)
+    }
+  }
+}
+
+fn bidding_of(name: Str, id: Str) -> Bidding {
+  database.state().bidding(fake_user(id_of(name)), id, Clock.now())
+}
+
+// Bo passes Ann's offer to Cy, and carries her bid of 950.00 at 920.00.
+fn carry_a_bid(id: Str) {
+  enroll("cy")
+  (bo_id, cy_id) = (id_of("bo"), id_of("cy"))
+  _ = refusal_of("cy", (db, tx) => db.add_request(tx, "bo@example.com"))
+  _ = refusal_of("bo", (db, tx) => db.accept_request(tx, cy_id))
+  _ = refusal_of("bo", (db, tx) => offers.send(edit db, edit tx, id, Seen.of(1_000), :fixed(50), [
+    cy_id,
+  ]))
+  quote = Quote { offer_id: id, seller: listing.Neighbor { id: bo_id, name: "bo" }, price: 1_050 }
+  _ = refusal_of("cy", (db, tx) => bids.place(edit db, edit tx, Seen.of(quote), 950))
+  seen = Seen.of(bidding_of("bo", id).received[0])
+  _ = refusal_of("bo", (db, tx) => bids.carry(edit db, edit tx, seen, 920))
+}
+
+test "if a carried bid is accepted as the one under it is withdrawn, exactly one is saved"
+    with Fs, Disk, FileInfo, FileControl = FakeDisk.new() {
+  with saved_state.Store = database.open_in("data", state.store_options) {
+    id = post_to(["bo"])
+    carry_a_bid(id)
+    seen = Seen.of(bidding_of("ann", id).received[0])
+    (anns, cys) = simulate(
+      only: [],
+      () => tasks.all(
+        () => refusal_of("ann", (db, tx) => bids.accept(edit db, edit tx, seen)),
+        () => refusal_of("cy", (db, tx) => bids.withdraw(edit db, edit tx, id)),
+      ),
+    )
+
+    if anns is none {
+      expect cys == taken
+        and standing_for("bo", id) is :dealt(part)
+        and (part.bought?.price == some(920) and part.sold?.price == some(950))
+    } else {
+      expect anns == "That bid is no longer waiting." and cys is none
+      expect standing_for("ann", id) == :selling(1_000)
     }
   }
 }
@@ -225,5 +273,74 @@ test "if a pass crosses a rise, it's refused or paused, and never goes out at th
         expect cy.sees(ids[round]) fails e and e.kind is :not_found
       }
     }
+  })
+}
+
+// What someone down the chain may do while the captain is accepting a carried bid.
+type Second = bidder_withdraws | bidder_bids_again | bidder_accepts | broker_declines
+
+test "if accepting a carried bid crosses a move down the chain, exactly one of them happens"
+    with scenarios {
+  set_time_limit(2m)
+  second = each(Second.all)
+  play(() => {
+    (ann, bo, cy) = (arrives("ann"), arrives("bo"), arrives("cy"))
+    head_starts = [-5_000, -2, -1, 0, 1, 2, 5_000]
+    ids = head_starts.map(_ => ann.posts(1_000, [bo]))
+    for id in ids {
+      bo.passes(id, :fixed(50), [cy])
+      cy.bids(id, 950)
+      bo.carries(bo.bid_from(id, cy), 920)
+    }
+
+    screens = ids.map(id => (ann.bid_from(id, bo), bo.bid_from(id, cy), cy.quote(id)))
+    results = simulate(only: [], () => List.filled_by(ids.size, round => {
+      (anns, bos, quote) = screens[round]
+      race([max(0, -head_starts[round]), max(0, head_starts[round])], i => {
+        if i == 0 {
+          return ann.client.post_call(Server.bids.accept(Seen.of(anns)))
+        }
+
+        match second {
+          :bidder_withdraws => cy.client.post_call(Server.bids.withdraw(ids[round]))
+          :bidder_bids_again => cy.client.post_call(Server.bids.place(Seen.of(quote), 930))
+          :bidder_accepts => cy.client.post_call(Server.offers.accept(Seen.of(quote)))
+          :broker_declines => bo.client.post_call(Server.bids.decline(Seen.of(bos)))
+        }
+      })
+    }))
+
+    expect results.any(worked => worked[0]) and results.any(worked => worked[1])
+    for round, worked in results {
+      expect worked[0] != worked[1]
+      expect bo.part(ids[round])
+        == if worked[0] {
+          "pays ann 920.00, keeps 30.00, collects 950.00 from cy"
+        } else if second is :bidder_accepts {
+          "pays ann 1000.00, keeps 50.00, collects 1050.00 from cy"
+        } else {
+          "none"
+        }
+    }
+  })
+}
+
+test "a bid that crosses its bidder's being disabled is refused or lapses" with scenarios {
+  set_time_limit(2m)
+  head_start = each(-2, -1, 0, 1, 2)
+  play(() => {
+    (_, bo, cy, id) = opening()
+    admin = signed_in("admin")
+    (quote, cy_id) = (cy.quote(id), bo.id_of(cy))
+    worked = simulate(
+      only: [],
+      () => race([max(0, -head_start), max(0, head_start)], i => if i == 0 {
+        cy.client.post_call(Server.bids.place(Seen.of(quote), 1_020))
+      } else {
+        admin.post_call(Server.people.set_disabled(cy_id, true))
+      }),
+    )
+
+    expect worked[1] and bo.bids_received(id).is_empty()
   })
 }
