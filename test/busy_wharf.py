@@ -17,9 +17,11 @@ with server(STET_MEMORY="4G"):
     introduce(broker, leaver)
     for offer_id in offer_ids:
         broker.passes(offer_id, [leaver])
-    assert leaver.open_offers() == 2000
+        broker.bids(offer_id, "900")
+    assert (leaver.open_offers(), len(captain.call("bids/waiting"))) == (2000, 2000)
     admin().call("people/set_disabled", member_id=broker.id, is_disabled=True)
     assert (leaver.open_offers(), bystander.open_offers()) == (0, 2000)
+    assert captain.call("bids/waiting") == []
 
     admin().call("people/set_role", member_id=clerk.id, role="staff")
     admin().call("people/set_disabled", member_id=leaver.id, is_disabled=True)

@@ -1,5 +1,5 @@
 #!/usr/bin/env python3
-# When the server has no room for more offers, people can still end those that they have.
+# When the server has no room for more offers, people can still end their offers and bids.
 from wharf import admin, arrives, introduce, server, space
 
 
@@ -19,17 +19,22 @@ with server(STET_MEMORY="64M"):
     offer_ids = [ann.posts([bo]) for _ in range(3)]
     for offer_id in offer_ids:
         bo.passes(offer_id, [cy])
+        cy.bids(offer_id, "950")
+        bo.call("bids/carry", seen=bo.bids_received(offer_id)[0], amount="920")
 
     # The store refuses its busiest callers first, and finds a little room now and then. So it's only
     # full once it has refused many who have posted nothing.
     endings = [post_until_refused(filler, sink) for filler in fillers]
     assert endings.count((0, 507)) >= 10, endings
 
+    cy.call("bids/withdraw", id=offer_ids[0])
+    assert set(ann.call("bids/waiting")) == set(offer_ids[1:])
     ann.call("offers/withdraw", id=offer_ids[0])
     assert cy.open_offers() == 2
     bo.call("offers/take_back", id=offer_ids[1], contact_id=cy.id)
     assert cy.open_offers() == 1
     cy.call("contacts/remove", contact_id=bo.id)
     assert (cy.open_offers(), bo.open_offers()) == (0, 2)
+    assert ann.call("bids/waiting") == []
     office.call("people/set_disabled", member_id=ann.id, is_disabled=True)
     assert bo.open_offers() == 0

@@ -53,6 +53,12 @@ class Person:
     def passes(self, offer_id, to, seen="1000"):
         self.call("offers/send", id=offer_id, seen=seen, commission={"fixed": "5"}, to=[other.id for other in to])
 
+    def bids(self, offer_id, amount):
+        self.call("bids/place", seen=self.call("offers/one", id=offer_id)["standing"]["offered"], amount=amount)
+
+    def bids_received(self, offer_id):
+        return self.call("bids/on_offer", id=offer_id)["received"]
+
     def open_offers(self):
         return sum("offered" in listing["standing"] for listing in self.call("offers/board"))
 
