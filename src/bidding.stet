@@ -54,7 +54,12 @@ fn as_own(bid: Bid, name_of: fn(Str) -> Text) -> OwnBid {
     none
   }
 
-  OwnBid { to: neighbor(bid.receiver_id, name_of), amount: bid.amount, status: bid.status, carrying }
+  OwnBid {
+    to: neighbor(bid.receiver_id, name_of),
+    amount: bid.amount,
+    status: bid.status,
+    carrying,
+  }
 }
 
 fn neighbor(id: Str, name_of: fn(Str) -> Text) -> Neighbor { Neighbor { id, name: name_of(id) } }

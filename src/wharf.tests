@@ -132,7 +132,10 @@ pub fn Hand.part(self, id: Str) -> Text {
   var words = List<Text>()
   if part.bought is some(side) { words.push("pays {side.neighbor.name} {side.price}") }
   if part.commission != 0 { words.push("keeps {part.commission}") }
-  if part.sold is some(side) { words.push("collects {side.price} from {side.neighbor.name}") }
+  if part.sold is some(side) {
+    words.push("collects {side.price} from {side.neighbor.name}")
+  }
+
   words.join(", ")
 }
 

@@ -76,7 +76,9 @@ view Board(
       </div>
       if @shown.is_empty() { <Empty title="Nothing matches that search"></Empty> }
       <ul class="tickets">
-        for listing in @shown { <Ticket listing={listing} has_bids={@with_bids.has(listing.id)}/> }
+        for listing in @shown {
+          <Ticket listing={listing} has_bids={@with_bids.has(listing.id)}/>
+        }
       </ul>
     }
   </tabs.Panel>

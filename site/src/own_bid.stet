@@ -50,7 +50,9 @@ view Progress(id: Str, bid: OwnBid) {
     </p>
   }
   if bid.status is :waiting {
-    <button class="ghost danger" on.click={await Server.bids.withdraw(id)}>"Withdraw your bid"</button>
+    <button class="ghost danger" on.click={await Server.bids.withdraw(id)}>
+      "Withdraw your bid"
+    </button>
   }
 }
 

@@ -13,11 +13,12 @@ import ./figures { Amount }
 
 // Sending lapses the bids that are waiting for the sender, so they're asked first if there are any.
 fn is_sure_to_send(bid_count: Int) -> Bool {
-  bid_count == 0 or await dialog.confirm(
-    "Send it, and let {bid_count.with_noun("bid", "bids")} lapse?",
-    detail: "Sending this offer to anyone, even again, lapses every bid that's waiting for you.",
-    accept: "Send anyway",
-  )
+  bid_count == 0
+    or await dialog.confirm(
+      "Send it, and let {bid_count.with_noun("bid", "bids")} lapse?",
+      detail: "Sending this offer to anyone, even again, lapses every bid that's waiting for you.",
+      accept: "Send anyway",
+    )
 }
 
 // A broker's form.
@@ -55,6 +56,7 @@ view PassOnForm(id: Str, cost: Price, contacts: [Contact], bid_count: Int) {
     @chosen = []
   }
 
+  // allow(unchecked-edit): The form starts blank, and shows nothing that is saved.
   <form class="pass-on" on.submit={await pass_on(form)}>
     <div class="commission">
       <KindSwitch is_fixed={edit @is_fixed}/>
@@ -115,12 +117,15 @@ pub view SendToMoreCard(listing: Listing, contacts: [Contact], bid_count: Int) {
 
   fn send(to: List<Text>) {
     if not await is_sure_to_send(bid_count) { return }
+
+    // allow(unchecked-edit): A captain has no price to have seen.
     await Server.offers.send(listing.id, calls.Seen.of(none), none, to)
     toasts.show("Sent.", kind: :success)
     @chosen = []
   }
 
   if not @others.is_empty() {
+    // allow(unchecked-edit): The form starts blank, and shows nothing that is saved.
     <form class="card" on.submit={await send(form)}>
       <h2>"Tell more people"</h2>
       <ContactPicker contacts={@others} chosen={edit @chosen}/>
@@ -189,7 +194,9 @@ view SentRow(id: Str, sent: Sent, quote: Quote?, bid_count: Int) {
     >
       "Take back"
     </button>
-    if sent.is_paused and quote is some(own) { <Pause sent={sent} quote={own} bid_count={bid_count}/> }
+    if sent.is_paused and quote is some(own) {
+      <Pause sent={sent} quote={own} bid_count={bid_count}/>
+    }
   </li>
 }
 
