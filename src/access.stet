@@ -199,16 +199,35 @@ pub spec fn State.has_same_reach(self, before: State, id: Str) -> Bool {
     and before.saved_offer(id) is some(was)
     and was.stage is :open
     and @saved_offer(id) is some(saved)
-    and identical(saved, Offer { ..was, price: saved.price, stage: saved.stage })
+    and identical(saved, Offer { ..was, price: saved.price, stage: saved.stage, bids: saved.bids })
+    and (identical(saved, Offer { ..was, stage: saved.stage }) or saved.has_lapsed_bids_of(was))
 }
 
-// Whether this offer has gone from open to sold to this trader, and no other has changed.
-pub spec fn State.has_only_sold(self, before: State, id: Str, trader_id: Str, now: Moment) -> Bool {
+// Whether this offer has gone from open to sold by this deal, and no other has changed.
+pub spec fn State.has_only_sold(
+  self,
+  before: State,
+  id: Str,
+  now: Moment,
+  deal_of: fn(Offer) -> Deal?,
+) -> Bool {
   @offers.differs_only_at(before.offers, id)
     and before.saved_offer(id) is some(was)
     and (was.stage is :open and now < was.space.sails_at)
-    and was.deal_for(trader_id, now) is some(made)
+    and deal_of(was) is some(made)
     and identical(@saved_offer(id), some(Offer { ..was, stage: :sold(made) }))
+}
+
+// Whether only this offer's bids have changed, as this person may change them.
+pub spec fn State.has_only_haggled(self, before: State, id: Str, person_id: Str) -> Bool {
+  @offers.differs_only_at(before.offers, id)
+    and before.saved_offer(id) is some(was)
+    and @saved_offer(id) is some(saved)
+    and saved.has_only_haggled(was, person_id)
+}
+
+pub spec fn State.saved_bid(self, id: Str, bidder_id: Str) -> Bid? {
+  (try @saved_offer(id)).bids.of(bidder_id)
 }
 
 // For an account that's being disabled, so that no deal is made with someone who can't sign in.
@@ -284,7 +303,8 @@ spec fn only_lost_passes(
       and was.stage is :open
       and new_row?.owner == id
       and inside(new_row) is some(offer)
-      and offer.is_left_of(was, is_dropped))
+      and offer.is_left_of(was, is_dropped)
+      and offer.has_lapsed_bids_of(was))
 }
 
 // ## Handovers

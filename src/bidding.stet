@@ -30,11 +30,16 @@ pub fn bidding_for(
   now: Moment,
   name_of: fn(Str) -> Text,
 ) -> Bidding {
+  claim every shown in result.received {
+    shown.offer_id == id and is_received(shown, person_id, offer)
+  }
+
   prices = offer.prices()
   if offer.ending_for(prices, person_id, now) is not none { return Bidding {} }
 
   own_price = prices.get(person_id) else panic("an offer is only open to those that it reaches")
-  source = paths.best_pass(prices, offer.passes, person_id)
+  is_captain = person_id == offer.captain_id
+  source = if is_captain { none } else { paths.best_pass(prices, offer.passes, person_id) }
   seller = source.map(pass => neighbor(pass.sender_id, name_of))
   received = offer.bids.waiting_for(person_id).map(tender => ReceivedBid {
     offer_id: id,
@@ -45,6 +50,19 @@ pub fn bidding_for(
   })
 
   Bidding { own: offer.bids.of(person_id).map(bid => as_own(bid, name_of)), received }
+}
+
+// Whether this bid is waiting for the person, and these are their price and their seller.
+pub spec fn is_received(shown: ReceivedBid, person_id: Str, offer: Offer) -> Bool {
+  offer.bids.of(shown.bidder.id) is some(bid)
+    and (bid.is_waiting_for(person_id) and bid.amount == shown.amount)
+    and offer.prices().get(person_id) == some(shown.own_price)
+    and if shown.seller is some(seller) {
+      person_id != offer.captain_id
+        and paths.best_pass(offer.prices(), offer.passes, person_id)?.sender_id == seller.id
+    } else {
+      person_id == offer.captain_id
+    }
 }
 
 fn as_own(bid: Bid, name_of: fn(Str) -> Text) -> OwnBid {

@@ -59,13 +59,40 @@ pub spec fn is_as_offered(link: Link, prices: Prices, passes: [Pass]) -> Bool {
     }
 }
 
-// The sales that follow from accepting this person's bid, by a seller who pays `cost`. Each bid that
-// it rests on is accepted with it, down to the trader's.
+// The sales that follow from accepting this person's bid, by a seller who pays `cost`. Each bid
+// that it rests on is accepted with it, down to the trader's.
 pub fn links_from(bids: Bids, buyer_id: Str, cost: Price) -> List<Link> {
+  proved require bids.of(buyer_id)?.status == some(:waiting)
+  claim never panics except ["deep recursion"]
+  claim terminates
+  claim result.size > 0 and result[0].buyer_id == buyer_id
+  claim cost.units + result[0].fee.units == result[0].price.units
+  claim cost.units + result.sum(link => link.fee.units) == result[result.size - 1].price.units
+  claim every i in 0..result.size { is_as_bid(result[i], result.get(i + 1), bids) }
+  decreases 100_000_000_000 - (bids.of(buyer_id)?.amount.units else 0)
+
   bid = bids.of(buyer_id) else panic("their bid is waiting")
   link = Link { seller_id: bid.receiver_id, buyer_id, fee: bid.amount - cost, price: bid.amount }
   under = bid.rests_on else return [link]
+
+  // allow(deep-input): It goes no deeper than the chain is long, as in `links_to`.
   [link] + links_from(bids, under.bidder_id, bid.amount)
+}
+
+// Whether the buyer pays just what they bid. If theirs rests on another bid, the next sale is
+// theirs to that bidder, and otherwise there's none.
+pub spec fn is_as_bid(link: Link, next: Link?, bids: Bids) -> Bool {
+  bids.of(link.buyer_id) is some(bid)
+    and bid.is_waiting_for(link.seller_id)
+    and bid.amount == link.price
+    and match (bid.rests_on, next) {
+      (none, none) => true
+      (some(under), some(sale)) => (sale.seller_id == link.buyer_id
+          and sale.buyer_id == under.bidder_id)
+        and sale.price == under.amount
+        and link.price.units + sale.fee.units == sale.price.units
+      else => false
+    }
 }
 
 pub fn Deal.purchase_by(self, person_id: Str) -> Link? {

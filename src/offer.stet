@@ -93,6 +93,10 @@ pub fn Offer.send(
       and @is_sent_on(old self, sender_id, recipient_ids, commission)
   }
 
+  claim if succeeds {
+    @has_lapsed_bids_of(old self) and not @bids.any_waiting((_, to) => to == sender_id)
+  }
+
   spec was = self
   prices = @prices()
   @check_open_to(prices, sender_id, now)
@@ -102,6 +106,7 @@ pub fn Offer.send(
 
   for done, recipient_id in recipient_ids {
     invariant @is_sent_on(was, sender_id, recipient_ids[..done], commission)
+    invariant identical(@bids, was.bids)
 
     @add_pass(Pass { sender_id, recipient_id, commission, sent_at: now, limit })
   }
@@ -217,6 +222,7 @@ pub fn Offer.take_back(edit self, sender_id: Str, recipient_id: Str, now: Moment
   claim if succeeds {
     old @stage is :open
       and @is_left_of(old self, (from, to) => from == sender_id and to == recipient_id)
+      and @has_lapsed_bids_of(old self)
   }
 
   @check_open_to(@prices(), sender_id, now)
@@ -226,7 +232,7 @@ pub fn Offer.take_back(edit self, sender_id: Str, recipient_id: Str, now: Moment
 
 // `is_dropped` is given the ids of each pass's sender and recipient.
 pub fn Offer.drop_passes(edit self, is_dropped: fn(Str, Str) -> Bool) {
-  claim @is_left_of(old self, is_dropped)
+  claim @is_left_of(old self, is_dropped) and identical(@bids, old @bids)
   claim if (old self).has_none(is_dropped) { identical(self, old self) }
 
   proof pass_order.dropping_thins(@passes, is_dropped)
@@ -297,6 +303,21 @@ pub fn Offer.accept(edit self, trader_id: Str, now: Moment) -> Deal {
 // A bid goes to the contact who is offering it to the bidder. It may rest on one that's waiting for
 // the bidder.
 pub fn Offer.bid(edit self, bidder_id: Str, amount: Price, now: Moment, rests_on: Tender? = none) {
+  claim if succeeds {
+    @has_only_haggled(old self, bidder_id)
+      and @bids.of(bidder_id) is some(made)
+      and (made.status is :waiting and made.amount == amount and made.rests_on == rests_on)
+      and (old self).is_current((old self).prices(), bidder_id, made)
+  }
+
+  // No other price limits a bid.
+  claim succeeds
+    == ((old self).ending_for((old self).prices(), bidder_id, now) is none
+      and bidder_id != (old self).captain_id
+      and (old self).prices().get(bidder_id) is some(price)
+      and amount < price
+      and not (rests_on is some(under) and amount >= under.amount))
+
   prices = @prices()
   @check_open_to(prices, bidder_id, now)
   if bidder_id == @captain_id { fail calls.invalid("You can't bid on your own offer.") }
@@ -314,14 +335,43 @@ pub fn Offer.bid(edit self, bidder_id: Str, amount: Price, now: Moment, rests_on
 }
 
 pub fn Offer.withdraw_bid(edit self, bidder_id: Str, now: Moment) {
+  claim if succeeds {
+    @has_only_haggled(old self, bidder_id) and @bids.of(bidder_id) is none
+  }
+
   @check_open_to(@prices(), bidder_id, now)
-  if @bids.of(bidder_id)?.status != some(:waiting) { fail calls.invalid("You have no bid waiting.") }
+  if @bids.of(bidder_id)?.status != some(:waiting) {
+    fail calls.invalid("You have no bid waiting.")
+  }
+
   @bids.remove(bidder_id)
+}
+
+pub fn Offer.decline_bid(edit self, receiver_id: Str, bidder_id: Str) {
+  proved require @stage is :open and @bids.of(bidder_id)?.is_waiting_for(receiver_id) == true
+  claim @has_only_haggled(old self, receiver_id) and @bids.of(bidder_id)?.status == some(:declined)
+
+  @bids.decline(bidder_id)
 }
 
 // The deal that this person would make by accepting a bid, if it's waiting and they can. A broker
 // buys at their own price, and a captain's price becomes the bid.
 pub fn Offer.deal_by_bid(self, seller_id: Str, bidder_id: Str, now: Moment) -> Deal? {
+  // So its coins always add up.
+  claim never panics except ["deep recursion"]
+  claim if result is some(made) {
+    @bids.of(bidder_id) is some(accepted)
+      and accepted.is_waiting_for(seller_id)
+      and made.has_link(seller_id, bidder_id, accepted.amount)
+      and made.captain_price == if seller_id == @captain_id { accepted.amount } else { @price }
+  }
+
+  claim if result is some(made) and seller_id != @captain_id {
+    paths.best_pass(@prices(), @passes, seller_id) is some(source)
+      and @prices().get(seller_id) is some(price)
+      and made.has_link(source.sender_id, seller_id, price)
+  }
+
   prices = @prices()
   (own_price, bid) = (try prices.get(seller_id), try @bids.of(bidder_id))
   is_captain = seller_id == @captain_id
@@ -338,6 +388,12 @@ pub fn Offer.deal_by_bid(self, seller_id: Str, bidder_id: Str, now: Moment) -> D
 
 // The offer keeps its asking price, by which those outside the deal are told that it was taken.
 pub fn Offer.accept_bid(edit self, seller_id: Str, bidder_id: Str, now: Moment) -> Deal {
+  claim if succeeds {
+    (old @stage is :open and now < @space.sails_at)
+      and identical(self, Offer { ..old self, stage: :sold(result) })
+      and (old self).deal_by_bid(seller_id, bidder_id, now) == some(result)
+  }
+
   @check_open_to(@prices(), seller_id, now)
   made = @deal_by_bid(seller_id, bidder_id, now)
     else fail calls.invalid("You can only accept a bid that's over your own price.")
@@ -345,12 +401,47 @@ pub fn Offer.accept_bid(edit self, seller_id: Str, bidder_id: Str, now: Moment) 
   made
 }
 
-// Lapses each waiting bid whose bidder's price or seller has changed, and each that `is_ended` picks
-// by the ids of its bidder and its receiver. Whatever may move a price ends by calling this.
+// Lapses each waiting bid whose bidder's price or seller has changed, and each that `is_ended`
+// picks by the ids of its bidder and its receiver. Whatever may move a price ends by calling this.
 pub fn Offer.lapse_bids(edit self, is_ended: fn(Str, Str) -> Bool) {
+  claim identical(self, Offer { ..old self, bids: @bids })
+  claim @has_lapsed_bids_of(old self) and not @bids.any_waiting(is_ended)
+
   if not @bids.any_waiting((_, _) => true) { return }
   prices = @prices()
-  @bids.lapse((id, bid) => is_ended(id, bid.receiver_id) or not bid.is_current(id, prices, @passes))
+  var bids = @bids
+  bids.lapse((id, bid) => is_ended(id, bid.receiver_id) or not @is_current(prices, id, bid))
+  @bids = bids
+}
+
+// Whether the bidder could accept the offer, at the price and from the seller that they had.
+pub fn Offer.is_current(self, prices: Prices, bidder_id: Str, bid: Bid) -> Bool {
+  bidder_id != @captain_id
+    and prices.get(bidder_id) == some(bid.asked)
+    and paths.best_pass(prices, @passes, bidder_id)?.sender_id == some(bid.receiver_id)
+}
+
+pub spec fn Offer.has_current_bids(self) -> Bool {
+  every id, bid in @bids.by_bidder {
+    bid.status is not :waiting or @is_current(@prices(), id, bid)
+  }
+}
+
+// Whether the bids that had to lapse have, and no bid has changed in any other way.
+pub spec fn Offer.has_lapsed_bids_of(self, was: Offer) -> Bool {
+  @has_current_bids() and @bids.has_only_lapsed(was.bids, except: none)
+}
+
+// Whether it was open and only its bids have changed, as this person may change them.
+pub spec fn Offer.has_only_haggled(self, was: Offer, person_id: Str) -> Bool {
+  was.stage is :open
+    and identical(self, Offer { ..was, bids: @bids })
+    and @bids.may_follow(was.bids, person_id)
+    and every id, bid in @bids.by_bidder {
+      bid.status is not :waiting
+        or was.bids.of(id) == some(bid)
+        or was.is_current(was.prices(), id, bid)
+    }
 }
 
 // ## Offers that were saved before passes had limits

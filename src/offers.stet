@@ -76,6 +76,13 @@ export mutation send(
     }
   }
 
+  // No bid is left waiting for the user, whomever they sent it to.
+  claim if succeeds and db.saved_offer(id) is some(saved) {
+    (old db).saved_offer(id) is some(was)
+      and saved.has_lapsed_bids_of(was)
+      and not saved.bids.any_waiting((_, receiver_id) => receiver_id == tx.user_id)
+  }
+
   var changed = db.offer_to_change(tx, id)
   db.check_recipients(tx, to)
   spec unsent = changed
@@ -164,7 +171,7 @@ export mutation accept(edit db: State, edit tx: Tx, seen: Seen<Quote>) {
 
   // The rules in rules.stet are proved from this.
   claim if succeeds {
-    db.has_only_sold(old db, seen.value.offer_id, tx.user_id, tx.now)
+    db.has_only_sold(old db, seen.value.offer_id, tx.now, was => was.deal_for(tx.user_id, tx.now))
   }
 
   id = seen.value.offer_id

@@ -272,7 +272,7 @@ fn keeps_bids_current(was: Offer, offer: Offer) -> Bool {
   offer.bids.by_bidder.all((id, bid) => {
     bid.status is not :waiting
       or (are_paths_kept and was.bids.of(id) == some(bid))
-      or bid.is_current(id, prices, offer.passes)
+      or offer.is_current(prices, id, bid)
   })
 }
 

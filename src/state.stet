@@ -12,6 +12,7 @@ import server/private_rows { Private }
 import server/saved_state { Tx }
 import server/store
 import ./address
+import ./bid { Bid }
 import ./bidding { Bidding }
 import ./deal { Deal, Link }
 import ./handover { Handover }

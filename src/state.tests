@@ -4,7 +4,6 @@
 import system { FakeDisk }
 import server/rules
 import ../share/money { Price }
-import ./bid
 
 const start = Moment.epoch()
 
@@ -341,7 +340,7 @@ test "a bid only waits while its bidder's price and seller last" {
 
   (receiver_id, asked): (Str, Price) = each(("cy", 1_050), ("cy", 1_050.01), ("ann", 1_050))
   var forged = sample_offer()
-  forged.bids.place("di", bid.Bid { receiver_id, asked, amount: 950 })
+  forged.bids.place("di", Bid { receiver_id, asked, amount: 950 })
   expect may_replace("di", sample_offer(), forged) == (receiver_id == "cy" and asked == 1_050)
 }
 
