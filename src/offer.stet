@@ -4,6 +4,7 @@ import calls { Seen }
 import server/store
 import ../share/money { currency, Commission, Price }
 import ./bid { Bid, Bids, Tender }
+import ./bid_deals
 import ./deal { Deal }
 import ./pass_order
 import ./paths { Pass, Prices }
@@ -366,6 +367,10 @@ pub fn Offer.deal_by_bid(self, seller_id: Str, bidder_id: Str, now: Moment) -> D
       and made.captain_price == if seller_id == @captain_id { accepted.amount } else { @price }
   }
 
+  claim if result is some(made) and @has_current_bids() {
+    bid_deals.is_well_made(made, self, @prices())
+  }
+
   claim if result is some(made) and seller_id != @captain_id {
     paths.best_pass(@prices(), @passes, seller_id) is some(source)
       and @prices().get(seller_id) is some(price)
@@ -382,6 +387,7 @@ pub fn Offer.deal_by_bid(self, seller_id: Str, bidder_id: Str, now: Moment) -> D
   (captain_price, cost) = if is_captain { (bid.amount, bid.amount) } else { (@price, own_price) }
   as_asked = deal.links_to(prices, @passes, @captain_id, seller_id)
   as_bid = deal.links_from(@bids, bidder_id, cost)
+  proof if @has_current_bids() { bid_deals.halves_join(self, prices, as_asked, as_bid, cost) }
   trader_price = as_bid[as_bid.size - 1].price
   Deal { captain_price, links: as_asked + as_bid, trader_price, made_at: now }
 }
