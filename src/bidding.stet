@@ -34,6 +34,16 @@ pub fn bidding_for(
     shown.offer_id == id and is_received(shown, person_id, offer)
   }
 
+  // While it's open to them they're shown each bid that's waiting for them, and otherwise none.
+  claim if offer.ending_for(offer.prices(), person_id, now) is none {
+    waiting = offer.bids.waiting_for(person_id)
+    result.received.size == waiting.size
+      and (every i, shown in result.received { shown.bidder.id == waiting[i].bidder_id })
+      and is_own(result.own, offer.bids.of(person_id))
+  } else {
+    result.own is none and result.received.is_empty()
+  }
+
   prices = offer.prices()
   if offer.ending_for(prices, person_id, now) is not none { return Bidding {} }
 
@@ -62,6 +72,19 @@ pub spec fn is_received(shown: ReceivedBid, person_id: Str, offer: Offer) -> Boo
         and paths.best_pass(offer.prices(), offer.passes, person_id)?.sender_id == seller.id
     } else {
       person_id == offer.captain_id
+    }
+}
+
+// Whether this is the saved bid, with the difference as its commission while it's carrying another.
+spec fn is_own(shown: OwnBid?, saved: Bid?) -> Bool {
+  (some(own), some(bid)) = (shown, saved) else return shown is none and saved is none
+  (own.to.id == bid.receiver_id and own.amount == bid.amount and own.status == bid.status)
+    and if bid.status is :waiting and bid.rests_on is some(under) {
+      own.carrying is some(carrying)
+        and carrying.bidder.id == under.bidder_id
+        and carrying.commission.units == under.amount.units - bid.amount.units
+    } else {
+      own.carrying is none
     }
 }
 

@@ -360,6 +360,11 @@ pub fn Offer.decline_bid(edit self, receiver_id: Str, bidder_id: Str) {
 pub fn Offer.deal_by_bid(self, seller_id: Str, bidder_id: Str, now: Moment) -> Deal? {
   // So its coins always add up.
   claim never panics except ["deep recursion"]
+  claim (result is not none)
+    == (@prices().get(seller_id) is some(price)
+      and @bids.of(bidder_id) is some(waiting)
+      and waiting.is_waiting_for(seller_id)
+      and (seller_id == @captain_id or waiting.amount > price))
   claim if result is some(made) {
     @bids.of(bidder_id) is some(accepted)
       and accepted.is_waiting_for(seller_id)

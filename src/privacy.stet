@@ -4,6 +4,9 @@
 import calls { Edit, Seen }
 import server/backend { Now, Tx, User }
 import ../share/money { Commission, Price }
+import ./bid { Bid, Tender }
+import ./bidding { ReceivedBid }
+import ./bids
 import ./deal { Link }
 import ./handovers
 import ./listing { Quote }
@@ -75,6 +78,31 @@ spec fn look_alike(one: State, other: State, person_id: Str, id: Str, now: Momen
     and known_to(person_id, other.saved_offer(id), now) returns _
     and known_to(person_id, one.saved_offer(id), now)
       == known_to(person_id, other.saved_offer(id), now)
+}
+
+// What they may know of its bids, which is nothing once it has closed for them. Only the proofs
+// about bids add this, so no other reply depends on any bid.
+data KnownBids { own: Bid?, received: List<Tender> }
+
+fn bids_known_to(person_id: Str, saved: Offer?, now: Moment) -> KnownBids? {
+  offer = try saved
+  if not offer.audience.has(person_id) or ending_known_to(person_id, offer, now) is not none {
+    return none
+  }
+
+  own = offer.bids.of(person_id).map(bid => {
+    Bid { ..bid, rests_on: if bid.status is :waiting { bid.rests_on } else { none } }
+  })
+
+  KnownBids { own, received: offer.bids.waiting_for(person_id) }
+}
+
+spec fn bids_look_alike(one: State, other: State, person_id: Str, id: Str, now: Moment) -> Bool {
+  look_alike(one, other, person_id, id, now)
+    and bids_known_to(person_id, one.saved_offer(id), now) returns _
+    and bids_known_to(person_id, other.saved_offer(id), now) returns _
+    and bids_known_to(person_id, one.saved_offer(id), now)
+      == bids_known_to(person_id, other.saved_offer(id), now)
 }
 
 // ## Reading
@@ -211,6 +239,97 @@ pub fn accepting_tells_no_more(
 
   first = outcome(() => offers.accept(edit one, edit tx, seen))
   second = outcome(() => offers.accept(edit other, edit tx, seen))
+  proof_only(identical(first, second))
+}
+
+// ## Bids
+
+pub fn bids_tell_no_more(
+  one: State,
+  other: State,
+  user: User,
+  now: Now,
+  id: Text,
+) -> ProofOnly<Bool> fails nothing {
+  proved require bids_look_alike(one, other, user.id, id, now)
+  claim result
+
+  first = outcome(() => bids.on_offer(user, one, now, id))
+  second = outcome(() => bids.on_offer(user, other, now, id))
+  proof_only(identical(first, second))
+}
+
+pub fn bidding_tells_no_more(
+  edit one: State,
+  edit other: State,
+  edit tx: Tx,
+  seen: Seen<Quote>,
+  amount: Price,
+) -> ProofOnly<Bool> fails nothing {
+  proved require look_alike(one, other, tx.user_id, seen.value.offer_id, tx.now)
+  claim result
+
+  first = outcome(() => bids.place(edit one, edit tx, seen, amount))
+  second = outcome(() => bids.place(edit other, edit tx, seen, amount))
+  proof_only(identical(first, second))
+}
+
+pub fn withdrawing_a_bid_tells_no_more(
+  edit one: State,
+  edit other: State,
+  edit tx: Tx,
+  id: Text,
+) -> ProofOnly<Bool> fails nothing {
+  proved require bids_look_alike(one, other, tx.user_id, id, tx.now)
+  claim result
+
+  first = outcome(() => bids.withdraw(edit one, edit tx, id))
+  second = outcome(() => bids.withdraw(edit other, edit tx, id))
+  proof_only(identical(first, second))
+}
+
+pub fn declining_tells_no_more(
+  edit one: State,
+  edit other: State,
+  edit tx: Tx,
+  seen: Seen<ReceivedBid>,
+) -> ProofOnly<Bool> fails nothing {
+  proved require bids_look_alike(one, other, tx.user_id, seen.value.offer_id, tx.now)
+  claim result
+
+  first = outcome(() => bids.decline(edit one, edit tx, seen))
+  second = outcome(() => bids.decline(edit other, edit tx, seen))
+  prove (first is :replied(_)) == (second is :replied(_))
+  proof_only(identical(first, second))
+}
+
+pub fn carrying_tells_no_more(
+  edit one: State,
+  edit other: State,
+  edit tx: Tx,
+  seen: Seen<ReceivedBid>,
+  amount: Price,
+) -> ProofOnly<Bool> fails nothing {
+  proved require bids_look_alike(one, other, tx.user_id, seen.value.offer_id, tx.now)
+  claim result
+
+  first = outcome(() => bids.carry(edit one, edit tx, seen, amount))
+  second = outcome(() => bids.carry(edit other, edit tx, seen, amount))
+  proof_only(identical(first, second))
+}
+
+pub fn accepting_a_bid_tells_no_more(
+  edit one: State,
+  edit other: State,
+  edit tx: Tx,
+  seen: Seen<ReceivedBid>,
+) -> ProofOnly<Bool> fails nothing {
+  proved require bids_look_alike(one, other, tx.user_id, seen.value.offer_id, tx.now)
+  claim result
+
+  first = outcome(() => bids.accept(edit one, edit tx, seen))
+  second = outcome(() => bids.accept(edit other, edit tx, seen))
+  prove (first is :replied(_)) == (second is :replied(_))
   proof_only(identical(first, second))
 }
 
