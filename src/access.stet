@@ -256,7 +256,15 @@ fn State.drop_passes(edit self, person_ids: [Text], now: Moment, is_dropped: fn(
       invariant identical(self, State { ..before, offers: @offers })
       invariant @has_only_dropped(before, is_dropped)
 
+      spec earlier = self
       @drop_passes_of(person_id, id, is_dropped)
+      proof losses_add_up(
+        id,
+        before.offers.row(id),
+        earlier.offers.row(id),
+        @offers.row(id),
+        is_dropped,
+      )
     }
   }
 }
@@ -305,6 +313,18 @@ spec fn only_lost_passes(
       and inside(new_row) is some(offer)
       and offer.is_left_of(was, is_dropped)
       and offer.has_lapsed_bids_of(was))
+}
+
+proof fn losses_add_up(
+  id: Str,
+  first: Private<Offer>?,
+  second: Private<Offer>?,
+  third: Private<Offer>?,
+  is_dropped: fn(Str, Str) -> Bool,
+) {
+  require only_lost_passes(id, first, second, is_dropped)
+  require only_lost_passes(id, second, third, is_dropped)
+  claim only_lost_passes(id, first, third, is_dropped)
 }
 
 // ## Handovers

@@ -5,6 +5,7 @@ import server/backend { Now, Tx, User }
 import ../share/money { Price }
 import ./bid { Tender }
 import ./bidding { Bidding, ReceivedBid }
+import ./deal { Deal }
 import ./listing { Quote }
 import ./offer { Offer }
 import ./state { State }
@@ -65,6 +66,8 @@ export mutation decline(edit db: State, edit tx: Tx, seen: Seen<ReceivedBid>) {
       and db.saved_bid(seen.value.offer_id, seen.value.bidder.id)?.status == some(:declined)
   }
 
+  claim succeeds == is_shown(old db, old tx, seen.value)
+
   var changed = offer_to_answer(db, tx, seen)
   changed.decline_bid(tx.user_id, seen.value.bidder.id)
   db.save_offer(seen.value.offer_id, changed)
@@ -80,6 +83,11 @@ export mutation carry(edit db: State, edit tx: Tx, seen: Seen<ReceivedBid>, amou
       and bid.rests_on is some(under)
       and (under.bidder_id == seen.value.bidder.id and under.amount == seen.value.amount)
   }
+
+  claim succeeds
+    == (is_shown(old db, old tx, seen.value)
+      and seen.value.seller is not none
+      and amount < min(seen.value.amount, seen.value.own_price))
 
   _ = offer_to_answer(db, tx, seen)
   under = Tender { bidder_id: seen.value.bidder.id, amount: seen.value.amount }
@@ -101,16 +109,14 @@ fn save_bid(edit db: State, tx: Tx, id: Str, amount: Price, rests_on: Tender?) {
 }
 
 export mutation accept(edit db: State, edit tx: Tx, seen: Seen<ReceivedBid>) {
-  // They collect the bid that they saw. A broker pays the price that they saw, to that seller.
   claim if succeeds {
     db.saved_offer(seen.value.offer_id)?.stage is some(:sold(made))
-      and made.has_link(tx.user_id, seen.value.bidder.id, seen.value.amount)
-      and if seen.value.seller is some(seller) {
-        made.has_link(seller.id, tx.user_id, seen.value.own_price)
-      } else {
-        made.captain_price == seen.value.amount
-      }
+      and is_as_seen(made, tx.user_id, seen.value)
   }
+
+  claim succeeds
+    == (is_shown(old db, old tx, seen.value)
+      and (seen.value.seller is none or seen.value.amount > seen.value.own_price))
 
   // The rules in rules.stet are proved from this.
   claim if succeeds {
@@ -122,12 +128,25 @@ export mutation accept(edit db: State, edit tx: Tx, seen: Seen<ReceivedBid>) {
   id = seen.value.offer_id
   var changed = offer_to_answer(db, tx, seen)
   deal = changed.accept_bid(tx.user_id, seen.value.bidder.id, tx.now)
+  prove is_as_seen(deal, tx.user_id, seen.value)
   db.save_offer(id, changed)
   db.add_handovers(id, deal, accepter_id: tx.user_id)
 }
 
+// Whether they collect the bid that they saw, and a broker pays the price that they saw to that
+// seller.
+spec fn is_as_seen(made: Deal, person_id: Str, seen: ReceivedBid) -> Bool {
+  made.has_link(person_id, seen.bidder.id, seen.amount)
+    and if seen.seller is some(seller) {
+      made.has_link(seller.id, person_id, seen.own_price)
+    } else {
+      made.captain_price == seen.amount
+    }
+}
+
 // Refuses unless the offer is open to the user, and the bid is waiting for them just as they saw.
 fn offer_to_answer(db: State, tx: Tx, seen: Seen<ReceivedBid>) -> Offer {
+  claim succeeds == is_shown(db, tx, seen.value)
   claim if succeeds {
     identical(db.saved_offer(seen.value.offer_id), some(result))
       and result.ending_for(result.prices(), tx.user_id, tx.now) is none
@@ -142,4 +161,8 @@ fn offer_to_answer(db: State, tx: Tx, seen: Seen<ReceivedBid>) -> Offer {
     else fail calls.invalid("That bid is no longer waiting.")
   seen.check_unchanged(current, message: changed_message)
   saved
+}
+
+spec fn is_shown(db: State, tx: Tx, bid: ReceivedBid) -> Bool {
+  db.bidding_to_decide(tx, bid.offer_id) returns shown and shown.received.has(bid)
 }

@@ -399,6 +399,9 @@ pub fn Offer.deal_by_bid(self, seller_id: Str, bidder_id: Str, now: Moment) -> D
 
 // The offer keeps its asking price, by which those outside the deal are told that it was taken.
 pub fn Offer.accept_bid(edit self, seller_id: Str, bidder_id: Str, now: Moment) -> Deal {
+  claim succeeds
+    == ((old self).ending_for((old self).prices(), seller_id, now) is none
+      and (old self).deal_by_bid(seller_id, bidder_id, now) is not none)
   claim if succeeds {
     (old @stage is :open and now < @space.sails_at)
       and identical(self, Offer { ..old self, stage: :sold(result) })

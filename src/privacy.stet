@@ -297,6 +297,9 @@ pub fn declining_tells_no_more(
   proved require bids_look_alike(one, other, tx.user_id, seen.value.offer_id, tx.now)
   claim result
 
+  shown = outcome(() => one.bidding_to_decide(tx, seen.value.offer_id))
+  other_shown = outcome(() => other.bidding_to_decide(tx, seen.value.offer_id))
+  prove identical(shown, other_shown)
   first = outcome(() => bids.decline(edit one, edit tx, seen))
   second = outcome(() => bids.decline(edit other, edit tx, seen))
   prove (first is :replied(_)) == (second is :replied(_))
@@ -327,6 +330,9 @@ pub fn accepting_a_bid_tells_no_more(
   proved require bids_look_alike(one, other, tx.user_id, seen.value.offer_id, tx.now)
   claim result
 
+  shown = outcome(() => one.bidding_to_decide(tx, seen.value.offer_id))
+  other_shown = outcome(() => other.bidding_to_decide(tx, seen.value.offer_id))
+  prove identical(shown, other_shown)
   first = outcome(() => bids.accept(edit one, edit tx, seen))
   second = outcome(() => bids.accept(edit other, edit tx, seen))
   prove (first is :replied(_)) == (second is :replied(_))
