@@ -1,6 +1,6 @@
 // Making a bid, withdrawing it, declining it and accepting it.
 import calls { Seen }
-import server/scenarios { wait }
+import server/scenarios { kill, start, wait }
 import ./main { play }
 import ./offers
 import ./wharf { Hand, arrives, opening, reprice, take_back }
@@ -71,6 +71,8 @@ test "the highest bid comes first, and then the oldest, and a new one goes to th
     expect bo.bids_received(id) == ["di: 980.00", "ed: 950.00", "cy: 950.00"]
     ed.bids(id, 950)
     di.bids(id, 950)
+    kill()
+    start([])
     expect bo.bids_received(id) == ["cy: 950.00", "ed: 950.00", "di: 950.00"]
   })
 }

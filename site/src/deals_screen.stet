@@ -35,7 +35,7 @@ view DealsScreen() at "/deals" in Shell {
   </hgroup>
   if @entries.is_empty() {
     <Empty title="No deals yet">
-      <p>"A deal is listed here when you accept an offer, or someone accepts one through you."</p>
+      <p>"A deal is listed here when you buy or sell space, or it's sold through you."</p>
     </Empty>
   } else {
     <Totals entries={@entries}/>
