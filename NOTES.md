@@ -1,7 +1,7 @@
 # Notes
 
 ## Open questions
-None.
+- **Should a contact be marked as having opened an offer while the sender's pass to them isn't live?** The ticket says that it makes no difference whose price they're shown. But such a mark would show that they have the offer from someone else, or are further up the chain, against rules 10 and 12. So an opening doesn't count for a sender who hasn't sent it yet, has taken it back, or whose pass is paused.
 
 ## Rules that always hold
 Anyone who has joined can be the captain of one offer, a broker of another and the trader of a third.
@@ -22,7 +22,7 @@ Anyone who has joined can be the captain of one offer, a broker of another and t
 
 **Who sees what**
 
-10. Nobody is shown anyone in a chain but the contact before them and those that they sent it to. No bid, refusal or lapse shows any more.
+10. Nobody is shown anyone in a chain but the contact before them and those that they sent it to. No bid, refusal, lapse or mark of opening shows any more.
 11. Nobody is shown another's commission, the length of a chain, or whether their contact is the captain. It's all right if they can guess that their contact is a broker by watching an offer over time.
 12. Only its own broker is shown a limit or a pause, and a pause shows nobody another's price or commission, or who else is in the chain.
 13. Only its bidder and its receiver see a bid. The receiver can't tell whether it rests on another, and the bidder isn't told that it's being carried.
@@ -37,6 +37,11 @@ Anyone who has joined can be the captain of one offer, a broker of another and t
 19. Only a broker sets their own commission.
 20. Only its bidder makes or withdraws a bid, and only its receiver declines, carries or accepts it.
 21. Only the person who is owed a payment can mark it as received.
+
+**Opening**
+
+22. Nobody is marked as having opened an offer unless they did, at the time that's shown. A mark never changes, and only the sender that it's for is shown it.
+23. Opening an offer changes no price, pause or bid, and never gets anyone's next press refused.
 
 ## Other rules
 - Anyone may join, unless share/joining.stet makes it by invitation only. The limits are for each account, so someone with many accounts can still fill the server, or slow it with an offer that hundreds of them pass round.
@@ -73,3 +78,8 @@ Anyone who has joined can be the captain of one offer, a broker of another and t
 - A waiting bid lapses when its bidder's price or seller changes or they're cut off, when the bid that it rests on ends without a deal, when its receiver sends the offer to anyone, even again, or when its bidder is disabled. Disabling anyone also lapses every bid that's waiting for staff or an admin.
 - Someone whose screen shows waiting bids is asked before they send the offer. A bid that arrives just as they send lapses too.
 - A deal is news to everyone in it but whoever accepted.
+- "You've sent it to" marks each contact as "Not opened yet", or as "Opened" with the time. A board card that says how many it was sent to also says how many of those have opened it. No marks are shown once the offer has closed for the viewer, and offers that were saved before there were marks begin with none.
+- Someone opens an offer by going to its page, or back to a tab that has it, while it's open to them. Seeing its card doesn't count, nor does a page that changes while it's on the screen, even from "Withdrawn".
+- An opening counts for each sender whose pass to that person is live just then, whoever has the best price. A sender is shown the first that counted for them, through any change of price, pause, taking back or sending again.
+- A captain who has been passed their own offer is marked like anyone else. So every open offer's page says that a sender can see that it's been opened, even a captain's.
+- A mark has the time at which the server heard of the opening. If the server is nearly full, or out of reach for 30 seconds, the offer opens with no error and goes unmarked until the next time.
