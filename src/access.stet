@@ -327,6 +327,27 @@ proof fn losses_add_up(
   claim only_lost_passes(id, first, third, is_dropped)
 }
 
+// ## Openings
+
+pub fn State.mark_opened(edit self, tx: Tx, id: Str) {
+  for sender_id in @offer_for(tx.user_id, id).live_senders_to(tx.user_id, tx.now) {
+    key: OpeningKey = (id, sender_id, tx.user_id)
+    if not @openings.has(key) { @openings.insert(key, tx.now) }
+  }
+}
+
+pub fn State.openings_shown(self, user: User, id: Str, now: Moment) -> List<Opening> {
+  @openings_in(@listing_of(user.id, id, now), user.id)
+}
+
+// A listing has no passes once the offer has closed for that person, and so it has no marks.
+fn State.openings_in(self, shown: Listing, person_id: Str) -> List<Opening> {
+  shown.sent.filter_map(sent => {
+    at = try @openings.get((shown.id, person_id, sent.to.id))
+    Opening { contact_id: sent.to.id, at }
+  })
+}
+
 // ## Handovers
 
 // Whether two states agree on the handover between these two people, whichever is the seller.

@@ -75,6 +75,8 @@ fn trade(name: Str, leaver: Hand) -> List<TestClient> {
   open = captain.posts(1_000, [broker, leaver], space_to("Port {name}"))
   _ = captain.client.send(Server.offers.set_price(open, Edit.of(1_000, 900)))
   broker.passes(open, :fixed(50), [trader])
+  trader.opens(open)
+  _ = broker.marks(open)
   trader.bids(open, 800)
   broker.declines(broker.bid_from(open, trader))
   trader.bids(open, 820)

@@ -31,6 +31,9 @@ pub data Sent {
   is_paused: Bool,
 }
 
+// When one of the contacts in `sent` first opened the offer.
+pub data Opening { contact_id: Text, at: Moment }
+
 pub data Listing {
   key id: Text,
   space: Space,

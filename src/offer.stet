@@ -73,6 +73,16 @@ pub fn Offer.check_open_to(self, prices: Prices, person_id: Str, now: Moment) {
   if @ending_for(prices, person_id, now) is some(ending) { fail calls.invalid(ending.message()) }
 }
 
+// Those who are offering it to this person, at any price. If a pass that's paused or cut off
+// counted, its sender would learn from a mark that their contact has the offer some other way.
+pub fn Offer.live_senders_to(self, person_id: Str, now: Moment) -> List<Text> {
+  prices = @prices()
+  if @ending_for(prices, person_id, now) is not none { return [] }
+  @passes
+    .filter(pass => pass.recipient_id == person_id and paths.asking_price(prices, pass) is not none)
+    .map(pass => copy pass.sender_id)
+}
+
 // Sends the offer on. It makes no difference whether a recipient has it already, or is even the
 // captain, since a refusal would tell the sender who else is in the chain. A broker also gives the
 // price that their screen showed.

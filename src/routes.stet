@@ -9,6 +9,7 @@ import ./contacts
 import ./handovers
 import ./ledger
 import ./offers
+import ./openings
 import ./people
 import ./reset
 import ./state { database }
@@ -28,6 +29,7 @@ pub fn add(edit router: backend.Router) {
   handovers.add_routes(edit router)
   ledger.add_routes(edit router)
   offers.add_routes(edit router)
+  openings.add_routes(edit router)
   reset.add_routes(edit router)
 
   // Removing a contact or disabling an account holds each offer that it changes in memory.

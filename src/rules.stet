@@ -10,11 +10,19 @@ pub State is saved_state.Stored {
   // Each rule is also proved for every mutation, including any that's added later.
   fn rules(before: State, after: State, edit tx: Tx) {
     // A new table won't compile until it's listed here.
-    State { profiles, contacts: _, requests: _, offers: _, handovers: _, tallies: _ } = after
+    State { profiles, contacts: _, requests: _, offers: _, handovers: _, tallies: _, openings } =
+      after
 
     only_own_name = profiles.all_changes(before.profiles, (id, _, _) => id == tx.user_id)
     kept = tx.keeps_rule("only staff can set someone else's name", only_own_name or is_staff(tx))
     proved require kept
+
+    are_own = openings.all_changes(before.openings, ((_, _, opener_id), was, at) => {
+      opener_id == tx.user_id and was is none and at == some(tx.now)
+    })
+
+    kept_own = tx.keeps_rule("only you mark your opening, as it happens, and for good", are_own)
+    proved require kept_own
 
     address_rules(before, after, edit tx)
     contact_rules(before, after, edit tx)

@@ -16,7 +16,7 @@ import ./bid { Bid }
 import ./bidding { Bidding }
 import ./deal { Deal, Link }
 import ./handover { Handover }
-import ./listing { Listing, Part }
+import ./listing { Listing, Opening, Part }
 import ./offer { Offer, Space }
 import ./pass_order
 import ./paths { Pass }
@@ -78,6 +78,9 @@ pub HandoverIndexes is store.Indexes<HandoverKey, Private<Handover>> {
   }
 }
 
+// The offer's id, the sender's and that of the contact who opened it.
+pub type OpeningKey = (Text, Text, Text)
+
 // Here even a row's key can be a secret, so only this module's parts can reach most of the tables.
 pub type State {
   pub profiles: store.Table<Text, Profile> = store.Table(),  // by user id
@@ -96,6 +99,9 @@ pub type State {
     store.Table(),
 
   tallies: store.Table<Text, Tally> = store.Table(),  // by user id
+
+  // When a contact first opened an offer. It's kept apart from the pass, which it outlasts.
+  openings: store.Table<OpeningKey, Moment> = store.Table(),
 }
 
 pub State is store.Tables

@@ -21,6 +21,7 @@ fn sample_state() -> State {
   save_sale(edit db, "sold", sold_to("di"))
   db.save_handover("sold", sample_handover())
   db.tallies.put("cy", tally_of(["open"]))
+  db.openings.put(("open", "ann", "cy"), start)
   db
 }
 
@@ -342,6 +343,16 @@ test "a bid only waits while its bidder's price and seller last" {
   var forged = sample_offer()
   forged.bids.place("di", Bid { receiver_id, asked, amount: 950 })
   expect may_replace("di", sample_offer(), forged) == (receiver_id == "cy" and asked == 1_050)
+}
+
+test "only you mark your opening, as it happens, and for good" {
+  (user_id, at) = (each("ann", "cy", "di"), each(start, start + 1h, start + 2h))
+  expect is_allowed(user_id, now: start + 1h, db => db.openings.put(("open", "cy", "di"), at))
+    == (user_id == "di" and at == start + 1h)
+
+  key: OpeningKey = ("open", "ann", "cy")
+  expect not is_allowed(user_id, now: start + 1h, db => db.openings.put(key, start + 1h))
+  expect not is_allowed(user_id, db => db.openings.remove(key))
 }
 
 test "a handover begins empty, between neighbors in a deal" {

@@ -10,6 +10,7 @@ import ./handovers
 import ./listing { Listing, Quote }
 import ./offer { Space }
 import ./offers
+import ./openings
 import ./contacts
 
 pub fn address_of(name: Str) -> Text { "{name}@example.com" }
@@ -140,3 +141,16 @@ pub fn Hand.part(self, id: Str) -> Text {
 }
 
 pub fn Hand.has_news(self) -> Bool { @client.send(Server.handovers.news_count()) > 0 }
+
+// ## Openings
+
+pub fn Hand.opens(self, id: Str) { @client.send(Server.openings.record(id)) }
+
+// As in "bo at 09:10", for each contact who has opened it.
+pub fn Hand.marks(self, id: Str) -> List<Text> {
+  sent = @sees(id).sent
+  @client.send(Server.openings.on_offer(id)).map(opened => {
+    pass = sent.first_where(it => it.to.id == opened.contact_id) else panic("it was sent to them")
+    "{pass.to.name} at {"{opened.at}"[11..16]}"
+  })
+}
