@@ -82,4 +82,4 @@ Anyone who has joined can be the captain of one offer, a broker of another and t
 - Someone opens an offer by going to its page, or back to a tab that has it, while it's open to them. Seeing its card doesn't count, nor does a page that changes while it's on the screen, even from "Withdrawn".
 - An opening counts for each sender whose pass to that person is live just then, whoever has the best price. A sender is shown the first that counted for them, through any change of price, pause, taking back or sending again.
 - A captain who has been passed their own offer is marked like anyone else. So every open offer's page says that a sender can see that it's been opened, even a captain's.
-- A mark has the time at which the server heard of the opening. If the server is nearly full, or out of reach for 30 seconds, the offer opens with no error and goes unmarked until the next time.
+- A mark has the time at which the server heard of the opening, which the page tries to tell it three times within half a minute. If those are lost, or the server is nearly full, the offer opens with no error and goes unmarked until the next time.

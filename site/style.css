@@ -36,6 +36,7 @@ fieldset[name=code] { display: contents }
 
 .amount { font-weight: 600; font-variant-numeric: tabular-nums; white-space: nowrap }
 .currency { font-size: max(.6em, .7rem); font-weight: 500 }
+.opening-notice { font-size: .9em }
 .details { max-width: 65ch; margin-bottom: 1.25rem; white-space: pre-line; overflow-wrap: anywhere }
 
 .toolbar { flex-wrap: nowrap }
@@ -63,6 +64,10 @@ fieldset[name=code] { display: contents }
 
 .sent li { flex-wrap: wrap }
 .sent small { white-space: normal }
+/* A mark has a line to itself. If it moved a button as it changed, the next click would be dropped. */
+.sent .mark { flex: 1 0 100%; white-space: nowrap }
+.mark .status { font-size: inherit }
+@media (width > 48rem) { .sent .mark { padding-inline-start: 2.6rem } }
 .pause { display: flex; flex: 1 0 100%; gap: .75rem; align-items: center; justify-content: space-between; margin: 0 }
 .pause button { flex: none }
 @media (max-width: 48rem) { :is(.sent, .received) .avatar { display: none } }

@@ -10,8 +10,4 @@ export query on_offer(user: User, db: State, now: Now, id: Text) -> List<Opening
 
 // The page calls this at every visit, and isn't told whether it made a mark. Otherwise the user
 // could tell that someone else had sent them the offer.
-export mutation record(edit db: State, edit tx: Tx, id: Text) {
-  run in background  // so that no press waits for it
-
-  db.mark_opened(tx, id)
-}
+export mutation record(edit db: State, edit tx: Tx, id: Text) { db.mark_opened(tx, id) }

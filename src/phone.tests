@@ -1,8 +1,8 @@
 // What fits on a phone's screen. These run in Chromium, since they need a layout.
 import test_tabs { BrowserTab, css }
-import server/scenarios
+import server/scenarios { becomes_true }
 import ./main { play }
-import ./wharf { arrives, space_to }
+import ./wharf { arrives, opening, space_to }
 
 with scenarios, test_tabs
 
@@ -70,5 +70,25 @@ test "the largest bids fit on a phone, and leave room for the bidder's name" {
       expect not tab.overflows_horizontally(css("html, .own-bid, .received, .received small"))
       expect tab.bounding_boxes(css(".received .who")).all(box => box.width >= 80.0)
     }
+  })
+}
+
+// The page drops a click on a button that has just moved under the pointer.
+test "a mark fits on a phone, and moves no button as it changes" {
+  set_time_limit(2m)
+  width = each(320, 390, 1_280)
+  play(() => {
+    (_, bo, cy, id) = opening()
+    bo.passes(id, :fixed(50), [arrives("di")])
+    tab = bo.client.open_tab("/offers/{id}")
+    tab.resize(width, 800)
+    tab.hover("Take back from di")
+    buttons = tab.bounding_boxes(css("main button"))
+    cy.opens(id)
+    expect becomes_true(3s, () => tab.is_visible("Opened Mar 1, 2027, 9:00 AM"))
+    expect tab.bounding_boxes(css("main button")) == buttons
+    expect not tab.overflows_horizontally(css("html, .sent, .mark"))
+    tab.click("Take back from di")
+    expect tab.is_visible("Take it back")
   })
 }

@@ -3,6 +3,7 @@ import ../../src/offer { Space }
 import ./figures { Sailing }
 import ./handover_card { HandoverCard }
 import ./layout { Empty }
+import ./opening_notice { OpeningNotice }
 import ./own_bid { OwnBidCard }
 import ./price_cards { CaptainCard, QuoteCard }
 import ./received_bids { ReceivedBidsCard }
@@ -12,14 +13,17 @@ import ./shell { Shell }
 import ../../src/offers
 import ../../src/bids
 import ../../src/contacts
+import ../../src/openings
 
 view OfferScreen(id: Text) at "/offers/{id}" in Shell {
   live listing = await Server.offers.one(id)
   live bidding = await Server.bids.on_offer(id)
   live contacts = await Server.contacts.list()
+  live opened = await Server.openings.on_offer(id)
   live bid_count = @bidding.received.size
 
   <Heading space={@listing.space}/>
+  <OpeningNotice key={id} listing={@listing}/>
   if @listing.sent.any(sent => sent.is_paused) {
     <p class="alert warning">
       "You have a paused pass. You can send it again or take it back, below."
@@ -30,7 +34,7 @@ view OfferScreen(id: Text) at "/offers/{id}" in Shell {
       <CaptainCard listing={@listing} price={price}/>
       <div class="stack">
         <ReceivedBidsCard bidding={@bidding} is_captain={true}/>
-        <SentCard listing={@listing} bid_count={@bid_count}/>
+        <SentCard listing={@listing} opened={@opened} bid_count={@bid_count}/>
         <SendToMoreCard listing={@listing} contacts={@contacts} bid_count={@bid_count}/>
       </div>
     </div>
@@ -42,7 +46,7 @@ view OfferScreen(id: Text) at "/offers/{id}" in Shell {
       <div class="stack">
         <ReceivedBidsCard bidding={@bidding} is_captain={false}/>
         <PassOnCard quote={quote} contacts={@contacts} bid_count={@bid_count}/>
-        <SentCard listing={@listing} bid_count={@bid_count}/>
+        <SentCard listing={@listing} opened={@opened} bid_count={@bid_count}/>
       </div>
     </div>
     :dealt(part) => {

@@ -1,12 +1,13 @@
 // Sending an offer on, and the list of those that it's been sent to.
 import avatar { Avatar }
 import calls
+import locale
 import widgets/combobox { Option }
 import widgets/dialog
 import widgets/toasts
 import ../../share/money { currency, Commission, Price }
 import ../../src/contacts { Contact }
-import ../../src/listing { Listing, Quote, Sent }
+import ../../src/listing { Listing, Opening, Quote, Sent }
 import ../../src/offers
 import ./contact_picker { ContactPicker }
 import ./figures { Amount }
@@ -134,7 +135,8 @@ pub view SendToMoreCard(listing: Listing, contacts: [Contact], bid_count: Int) {
   }
 }
 
-pub view SentCard(listing: Listing, bid_count: Int) {
+pub view SentCard(listing: Listing, opened: [Opening], bid_count: Int) {
+  live times = Map.of(opened, it => (copy it.contact_id, it.at))
   live quote = if listing.standing is :offered(offered) { offered } else { none }
 
   if not listing.sent.is_empty() {
@@ -142,7 +144,13 @@ pub view SentCard(listing: Listing, bid_count: Int) {
       <h2>"You've sent it to"</h2>
       <ul class="list sent">
         for sent in listing.sent key sent.to.id {
-          <SentRow id={listing.id} sent={sent} quote={@quote} bid_count={bid_count}/>
+          <SentRow
+            id={listing.id}
+            sent={sent}
+            opened_at={@times.get(sent.to.id)}
+            quote={@quote}
+            bid_count={bid_count}
+          />
         }
       </ul>
       <small class="muted">
@@ -157,7 +165,7 @@ pub view SentCard(listing: Listing, bid_count: Int) {
 }
 
 // A captain has no quote.
-view SentRow(id: Str, sent: Sent, quote: Quote?, bid_count: Int) {
+view SentRow(id: Str, sent: Sent, opened_at: Moment?, quote: Quote?, bid_count: Int) {
   fn take_back() {
     is_sure = await dialog.confirm(
       "Take it back from {sent.to.name}?",
@@ -194,6 +202,11 @@ view SentRow(id: Str, sent: Sent, quote: Quote?, bid_count: Int) {
     >
       "Take back"
     </button>
+    <small class="mark">
+      <span class="status" class.success={opened_at is not none}>
+        if opened_at is some(at) { "Opened {locale.date_time(at)}" } else { "Not opened yet" }
+      </span>
+    </small>
     if sent.is_paused and quote is some(own) {
       <Pause sent={sent} quote={own} bid_count={bid_count}/>
     }

@@ -1,0 +1,187 @@
+// Opening an offer's page, and the marks that its senders are shown. A scene starts at 09:00.
+import test_tabs { BrowserTab, css, role }
+import server/scenarios { becomes_true, kill, set_disk_fault, start, wait }
+import ./main { play }
+import ./wharf { Hand, arrives, introduce, opening, reprice, take_back }
+
+with scenarios, test_tabs
+
+const unopened = "Not opened yet"
+const record = "POST /_calls/openings/record"
+
+fn opened_at(time: Str) -> Text { "Opened Mar 1, 2027, {time} AM" }
+
+fn marks(tab: BrowserTab) -> List<Text> { tab.texts(css(".sent .mark")) }
+
+fn Hand.views(self, id: Str) -> BrowserTab { @client.open_tab("/offers/{id}") }
+
+test "a contact is marked when they first open the page, and not by seeing its card" {
+  play(() => {
+    (ann, bo, ed) = (arrives("ann"), arrives("bo"), arrives("ed"))
+    id = ann.posts(1_000, [bo, ed])
+    bos = bo.client.open_tab("/")
+    bos.hover("Berbera")
+    wait(10m)
+    tab = ann.views(id)
+    expect marks(tab) == [unopened, unopened]
+
+    bos.click("Berbera")
+    expect bos.is_visible("Whoever sent you this can see that you've opened it.")
+    bos.click("Board")
+    wait(20m)
+    bos.click("Berbera")
+    expect marks(tab) == [opened_at("9:10"), unopened]
+    kill()
+    start([])
+    expect marks(ann.views(id)) == [opened_at("9:10"), unopened]
+  })
+}
+
+test "a broker's open screen gets the mark, and the captain's doesn't change" {
+  play(() => {
+    (ann, bo, cy, id) = opening()
+    wait(10m)
+    bos = bo.views(id)
+    anns = ann.views(id)
+    wait(30m)
+    expect marks(bos) == [unopened] and marks(anns) == [opened_at("9:10")]
+    was = anns.screen()
+
+    _ = cy.views(id)
+    expect becomes_true(3s, () => marks(bos) == [opened_at("9:40")])
+    wait(5s)
+    expect anns.screen() == was
+  })
+}
+
+test "a page that says Withdrawn isn't an opening" {
+  play(() => {
+    (ann, bo, cy, id) = opening()
+    reprice(ann, id, 1_100)
+    wait(40m)
+    cys = cy.views(id)
+    expect cys.is_visible("Withdrawn") and cys.count(css(".opening-notice")) == 0
+    cys.click("Back to the board")
+    bos = bo.views(id)
+    bos.click("Send again to cy")
+    wait(20m)
+    expect marks(bos) == [unopened]
+
+    cys.click("Berbera")
+    expect cys.texts(css(".big-price .amount")) == ["AED 1,150.00"]
+    expect becomes_true(3s, () => marks(bos) == [opened_at("10:00")])
+  })
+}
+
+// A mark that came just as Bo sent it would also show him that Cy had it already.
+test "a page that's left open makes no mark as it changes, until they come back to its tab" {
+  (is_withdrawn, is_hidden) = (each(false, true), each(false, true))
+  play(() => {
+    (ann, bo, cy, ed) = (arrives("ann"), arrives("bo"), arrives("cy"), arrives("ed"))
+    id = ann.posts(1_000, [bo, ed])
+    ed.passes(id, :fixed(80), [cy])
+    if is_withdrawn { take_back(ed, id, cy) }
+    tab = cy.views(id)
+    if is_hidden { tab.hide() }
+    wait(10m)
+    bo.passes(id, :fixed(50), [cy])
+    wait(10m)
+    expect bo.marks(id).is_empty()
+
+    if not is_hidden { tab.hide() }
+    tab.show()
+    expect becomes_true(3s, () => bo.marks(id) == ["cy at 09:20"])
+    expect tab.texts(css(".big-price .amount")) == ["AED 1,050.00"]
+  })
+}
+
+test "a captain's page marks them too, and doesn't show that the offer has come back to them" {
+  play(() => {
+    (ann, _, cy, id) = opening()
+    introduce(ann, cy)
+    tab = ann.views(id)
+    was = tab.screen()
+    expect tab.is_visible("If a contact sends it back to you, they can see that you've opened it.")
+    cy.passes(id, :fixed(10), [ann])
+    wait(10m)
+    tab.reload()
+    expect cy.marks(id) == ["ann at 09:10"] and tab.screen() == was
+  })
+}
+
+test "an opening doesn't stop a deal that's being confirmed, and the deal ends the marks" {
+  play(() => {
+    (ann, bo, cy, id) = opening()
+    ed = arrives("ed")
+    ann.passes(id, none, [ed])
+    (bos, cys) = (bo.views(id), cy.views(id))
+    cy.bids(id, 950)
+    bo.carries(bo.bid_from(id, cy), 920)
+    anns = ann.views(id)
+    anns.click("Accept bo's bid")
+    eds = ed.views(id)
+    wait(3s)
+    expect anns.screen().contains("Accept bo's bid?") and ann.marks(id).size == 2
+    anns.click("Accept")
+
+    expect ann.part(id) == "collects 920.00 from bo" and cy.part(id) == "pays bo 950.00"
+    expect bo.part(id) == "pays ann 920.00, keeps 30.00, collects 950.00 from cy"
+    wait(3s)
+    expect eds.is_visible("Taken")
+    for tab in [anns, bos, cys, eds] { expect not tab.screen().lower_ascii().contains("opened") }
+  })
+}
+
+test "a price that changed while a tab was hidden still stops the next press" {
+  play(() => {
+    (_, bo, cy, id) = opening()
+    tab = cy.views(id)
+    tab.click("Accept this offer")
+    tab.hide()
+    bo.passes(id, :fixed(500), [cy])
+    tab.show()
+    wait(5s)
+    tab.click("Accept")
+    expect tab.has_text(css("body"), "changed") and cy.part(id) == "none"
+  })
+}
+
+test "an opening that can't be saved shows no error, and holds up no press" {
+  fault = each("full", "lost request", "lost reply")
+  play(() => {
+    (_, bo, cy, id) = opening()
+    tab = cy.client.open_tab("/")
+    match fault {
+      "full" => set_disk_fault(:full)
+      "lost request" => tab.set_network(:lost_request(100), only: record)
+      else => tab.set_network(:lost_reply(100), only: record)
+    }
+
+    tab.click("Berbera")
+    was = tab.screen()
+    wait(1m)
+    expect tab.screen() == was and bo.marks(id).size == if fault == "lost reply" { 1 } else { 0 }
+    tab.reload()
+    expect tab.screen() == was and tab.browser_messages().is_empty()
+
+    if fault == "full" {
+      set_disk_fault(:ok)
+      wait(1m)
+    }
+
+    tab.click("Accept this offer")
+    tab.click("Accept")
+    expect cy.part(id) == "pays bo 1050.00"
+  })
+}
+
+test "an opening that's lost on its way is sent again" {
+  play(() => {
+    (_, bo, cy, id) = opening()
+    tab = cy.client.open_tab("/")
+    tab.set_network(:lost_request(2), only: record)
+    tab.click("Berbera")
+    wait(1m)
+    expect bo.marks(id) == ["cy at 09:00"]
+  })
+}
