@@ -118,7 +118,9 @@ pub fn named_listing(
 }
 
 pub fn State.listing(self, user: User, id: Str, now: Moment) -> Listing {
-  @listing_of(user.id, id, now)
+  var shown = @listing_of(user.id, id, now)
+  shown.opened_count = @openings_in(shown, user.id).size
+  shown
 }
 
 pub fn State.listing_to_decide(self, tx: Tx, id: Str) -> Listing {

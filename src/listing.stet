@@ -41,6 +41,7 @@ pub data Listing {
   standing: Standing,
   received_at: Moment? = none,
   sent: List<Sent> = [],
+  opened_count: Int = 0,  // how many of those have opened it, which `State.listing` fills in
 }
 
 pub fn listing_for(

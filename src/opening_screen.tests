@@ -13,6 +13,8 @@ fn opened_at(time: Str) -> Text { "Opened Mar 1, 2027, {time} AM" }
 
 fn marks(tab: BrowserTab) -> List<Text> { tab.texts(css(".sent .mark")) }
 
+fn counts(tab: BrowserTab) -> List<Text> { tab.texts(css(".ticket .opened")) }
+
 fn Hand.views(self, id: Str) -> BrowserTab { @client.open_tab("/offers/{id}") }
 
 test "a contact is marked when they first open the page, and not by seeing its card" {
@@ -34,6 +36,8 @@ test "a contact is marked when they first open the page, and not by seeing its c
     kill()
     start([])
     expect marks(ann.views(id)) == [opened_at("9:10"), unopened]
+    board = ann.client.open_tab("/?shelf=own")
+    expect board.is_visible("Sent to 2 contacts") and counts(board) == ["1 opened"]
   })
 }
 
@@ -45,12 +49,30 @@ test "a broker's open screen gets the mark, and the captain's doesn't change" {
     anns = ann.views(id)
     wait(30m)
     expect marks(bos) == [unopened] and marks(anns) == [opened_at("9:10")]
-    was = anns.screen()
+    (bos_board, anns_board) = (bo.client.open_tab("/"), ann.client.open_tab("/?shelf=own"))
+    expect counts(bos_board) == ["0 opened"]
+    was = (anns.screen(), anns_board.screen())
 
     _ = cy.views(id)
     expect becomes_true(3s, () => marks(bos) == [opened_at("9:40")])
     wait(5s)
-    expect anns.screen() == was
+    expect bos_board.is_visible("Sent to 1") and counts(bos_board) == ["1 opened"]
+    expect (anns.screen(), anns_board.screen()) == was
+  })
+}
+
+test "a card only counts those that it says it was sent to" {
+  play(() => {
+    (ann, bo, cy, id) = opening()
+    (di, ed) = (arrives("di"), arrives("ed"))
+    bo.passes(id, :fixed(50), [di, ed])
+    for contact in [cy, di] { contact.opens(id) }
+    tab = bo.client.open_tab("/")
+    expect tab.is_visible("Sent to 3") and counts(tab) == ["2 opened"]
+    take_back(bo, id, cy)
+    expect becomes_true(3s, () => tab.is_visible("Sent to 2") and counts(tab) == ["1 opened"])
+    reprice(ann, id, 1_100)
+    expect becomes_true(3s, () => tab.is_visible("2 passes paused") and counts(tab).is_empty())
   })
 }
 
@@ -128,7 +150,11 @@ test "an opening doesn't stop a deal that's being confirmed, and the deal ends t
     expect bo.part(id) == "pays ann 920.00, keeps 30.00, collects 950.00 from cy"
     wait(3s)
     expect eds.is_visible("Taken")
-    for tab in [anns, bos, cys, eds] { expect not tab.screen().lower_ascii().contains("opened") }
+    for tab in [anns, bos, cys, eds] {
+      expect not tab.screen().lower_ascii().contains("opened")
+      tab.visit("/?shelf=closed")
+      expect tab.count(css(".ticket")) == 1 and counts(tab).is_empty()
+    }
   })
 }
 

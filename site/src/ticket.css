@@ -18,5 +18,6 @@ footer {
   display: flex; flex-wrap: nowrap; gap: .5rem; align-items: center; justify-content: start;
   margin-top: auto; padding-top: .8rem; border-top: 1px dashed var(--input);
 }
-footer .badge { flex: none }
+footer .badge, .opened { flex: none }
+.reach { display: grid; flex: none; justify-items: center }
 .source { overflow: hidden; text-overflow: ellipsis; white-space: nowrap }

@@ -27,7 +27,10 @@ pub view Ticket(listing: Listing, has_bids: Bool) {
           if @paused > 0 {
             <span class="badge warning end">"{@paused.with_noun("pass", "passes")} paused"</span>
           } else if not listing.sent.is_empty() {
-            <span class="badge primary end">"Sent to {listing.sent.size}"</span>
+            <span class="reach end">
+              <span class="badge primary">"Sent to {listing.sent.size}"</span>
+              <small class="muted opened">"{listing.opened_count} opened"</small>
+            </span>
           }
         </footer>
       }
@@ -35,6 +38,7 @@ pub view Ticket(listing: Listing, has_bids: Bool) {
         <Fare price={price} space={@space}/>
         <footer>
           <span class="source">"Sent to {listing.sent.size.with_noun("contact", "contacts")}"</span>
+          <small class="muted opened end">"{listing.opened_count} opened"</small>
         </footer>
       }
       :dealt(_) => <footer><span class="status success">"Your deal"</span></footer>
