@@ -13,6 +13,7 @@ import ./ledger
 import ./listing { Listing, Neighbor, Quote }
 import ./offer { Space }
 import ./offers
+import ./openings
 import ./state { Profile, State }
 import ./wharf { address_of }
 
@@ -39,6 +40,7 @@ data Lot {
   is_withdrawn: Bool = false,
   chain: List<(Text, Int)> = [],
   haggles: List<Haggle> = [],  // every bid that was ever made, each numbered by its position
+  looks: List<(Text, Text, Moment)> = [],  // each opening that counted: for whom, by whom and when
 }
 
 fn Hop.asks(self, coins: Int) -> Int {
@@ -139,6 +141,15 @@ fn Lot.bids_shown_to(self, name: Str, now: Moment) -> List<Text> {
   lines
 }
 
+// Each contact in this person's list who has opened it, with the first time that they did.
+fn Lot.marks_shown_to(self, name: Str, now: Moment) -> List<(Text, Moment)> {
+  if not @is_open_to(name, now) { return [] }
+  @hops.filter(hop => hop.from == name).filter_map(hop => {
+    first = try @looks.filter(it => it.0 == name and it.1 == hop.to).map(it => it.2).min()
+    (copy hop.to, first)
+  })
+}
+
 // ## What the server shows
 
 fn describe_part(part: listing.Part) -> Text {
@@ -189,6 +200,7 @@ data Game {
   agreed: Map<(Text, Text, Text), Price> = Map(),
   renewals: Int = 0,       // how often a paused pass was sent again
   longest_carry: Int = 0,  // the most bids that were accepted in one deal
+  uncounted: Int = 0,      // how often an opening didn't count for a pass that wasn't live
 }
 
 // Runs a mutation as the store would, and expects it to work just if the model allows it.
@@ -323,6 +335,20 @@ fn Game.accept(edit self, at: Int, name: Str, seen: Lot) {
   if is_allowed { @lots[at].chain = lot.chain_to(name) }
 }
 
+fn Game.open(edit self, at: Int, name: Str) {
+  lot = copy @lots[at]
+  @expect_change(name, lot.told.has(name), (db, tx) => openings.record(edit db, edit tx, lot.id))
+  if not lot.is_open_to(name, @now) { return }
+  for hop in lot.hops {
+    if hop.to != name { continue }
+    if hop.offers(lot.cost(hop.from)) is none {
+      @uncounted += 1
+    } else {
+      @lots[at].looks.push((hop.from, name, @now))
+    }
+  }
+}
+
 fn as_neighbor(name: Str) -> Neighbor { Neighbor { id: name, name } }
 
 // What their screen would send back. It's made up if the offer isn't on offer to them.
@@ -432,11 +458,16 @@ fn as_price(coins: Int) -> Price { Price.of(Money.units(coins)) else panic("they
 fn Game.compare(self, name: Str) {
   user = fake_user(name)
   listed = @lots.filter(lot => lot.told.has(name) and @now <= lot.sails_at + 24h * 7)
-  expect offers.board(user, @db, @now).map(it => "{it.id}: {describe(it)}").sorted()
+  board = offers.board(user, @db, @now)
+  expect board.map(it => "{it.id}: {describe(it)}").sorted()
     == listed.map(lot => "{lot.id}: {lot.shown_to(name, @now)}").sorted()
 
   for lot in listed {
     expect describe_bids(bids.on_offer(user, @db, @now, lot.id)) == lot.bids_shown_to(name, @now)
+    marks = lot.marks_shown_to(name, @now)
+    expect openings.on_offer(user, @db, @now, lot.id).map(it => (copy it.contact_id, it.at))
+      == marks
+    expect board.any(it => it.id == lot.id and it.opened_count == marks.size)
   }
 
   with_bids = listed.filter(lot => lot.is_open(@now) and not lot.bids_to(name).is_empty())
@@ -470,6 +501,7 @@ fn play_game(seed: Int, has_bids: Bool = false) -> Game {
   prices: List<Price> = [10, 10.05, 20]
   commissions: List<Commission> = [:fixed(0.5), :fixed(1), :percent(5), :percent(10)]
   var rng = random.new(seed), game = Game { db: state.empty_state() }, old_screen: Lot? = none
+  var visitors = random.new(seed + 1)
   for name in names {
     game.db.profiles.put(name, Profile(name, "{name}@example.com"))
   }
@@ -509,6 +541,7 @@ fn play_game(seed: Int, has_bids: Bool = false) -> Game {
       }
     }
 
+    if not game.lots.is_empty() { game.open(game.lots.size - 1, names[visitors.below(5)]) }
     game.end_move()
     if has_bids and not game.lots.is_empty() and game.lots[game.lots.size - 1].hops.size > 1 {
       for _ in 0..rng.below(4) {
@@ -532,6 +565,7 @@ test "those games reach long chains, pauses, withdrawals and boats that have sai
   games = List.filled_by(30, seed => play_game(seed))
   expect games.sum(game => game.lots.count(lot => lot.chain.size >= 4)) >= 3
   expect games.sum(game => game.renewals) >= 15
+  expect games.sum(game => game.uncounted) >= 5
   expect games.any(game => game.lots.any(lot => lot.is_withdrawn))
   expect games.any(game => game.lots.any(lot => game.now > lot.sails_at + 24h * 7))
 }

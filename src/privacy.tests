@@ -10,8 +10,9 @@ import ./contacts
 import ./handovers
 import ./main { play }
 import ./offers
+import ./openings
 import ./people { invited }
-import ./wharf { Hand, address_of, arrives, introduce, opening, space_to }
+import ./wharf { Hand, address_of, arrives, introduce, opening, reprice, space_to, take_back }
 
 with scenarios
 
@@ -329,6 +330,36 @@ test "staff can't find out who is behind a bid by disabling people" {
   })
 }
 
+fn visiting(person: Hand, id: Str) -> Reply { person.client.post_call(Server.openings.record(id)) }
+
+test "only a sender can tell that their contact has opened an offer" {
+  set_time_limit(5m)
+  two_worlds.run(play, worlds => {
+    (ann, bo, cy, id) = opening()
+    di = arrives("di")
+    bo.passes(id, :fixed(50), [di])
+    _ = worlds.secretly(
+      owner: bo.client,
+      outsiders: [ann.client, di.client, signed_in("admin")],
+      () => visiting(cy, id),
+    )
+  })
+}
+
+test "a broker can't find out who else has an offer from when they opened it" {
+  set_time_limit(5m)
+  gap = each("not sent yet", "taken back", "paused")
+  two_worlds.run(play, worlds => {
+    (ann, bo, cy) = (arrives("ann"), arrives("bo"), arrives("cy"))
+    id = ann.posts(1_000, [bo, cy])
+    if gap != "not sent yet" { bo.passes(id, :fixed(50), [cy]) }
+    if gap == "taken back" { take_back(bo, id, cy) }
+    if gap == "paused" { reprice(ann, id, 1_100) }
+    _ = worlds.secretly(owner: ann.client, outsiders: [bo.client], () => visiting(cy, id))
+    bo.passes(id, :fixed(50), [cy])
+  })
+}
+
 test "asking for a contact doesn't show whether that address has an account" {
   play(() => {
     (ann, _) = (arrives("ann"), arrives("bo"))
@@ -365,6 +396,7 @@ test "the log doesn't say which offer a change was to, or what's in it" {
     (ann, bo, cy, since) = (arrives("ann"), arrives("bo"), arrives("cy"), checkpoint())
     (sold, withdrawn) = (ann.posts(1_234.56, [bo]), ann.posts(1_234.56, [bo]))
     for id in [copy sold, copy withdrawn] { bo.passes(id, :fixed(78.91), [cy]) }
+    cy.opens(sold)
     cy.bids(withdrawn, 1_111.22)
     bo.carries(bo.bid_from(withdrawn, cy), 1_033.44)
     ann.declines(ann.bid_from(withdrawn, bo))

@@ -15,6 +15,7 @@ import ./bids
 import ./listing { Quote, Standing }
 import ./main { play }
 import ./offers
+import ./openings
 import ./state { database, Profile, State }
 import ./wharf { Hand, address_of, arrives, introduce, opening, space_to }
 import ./people
@@ -158,6 +159,25 @@ test "if a carried bid is accepted as the one under it is withdrawn, exactly one
       expect anns == "That bid is no longer waiting." and cys is none
       expect standing_for("ann", id) == :selling(1_000)
     }
+  }
+}
+
+test "in any order of openings and a carried bid's acceptance, nobody is refused"
+    with Fs, Disk, FileInfo, FileControl = FakeDisk.new() {
+  with saved_state.Store = database.open_in("data", state.store_options) {
+    id = post_to(["bo", "ed"])
+    carry_a_bid(id)
+    seen = Seen.of(bidding_of("ann", id).received[0])
+    visitors: List<Text> = ["bo", "cy", "ed", "ed"]
+    refusals = simulate(only: [], () => tasks.map_index(5, i => if i < 4 {
+      refusal_of(visitors[i], (db, tx) => openings.record(edit db, edit tx, id))
+    } else {
+      refusal_of("ann", (db, tx) => bids.accept(edit db, edit tx, seen))
+    }))
+
+    expect refusals.all(it => it is none)
+    expect standing_for("bo", id) is :dealt(part)
+      and (part.bought?.price == some(920) and part.sold?.price == some(950))
   }
 }
 
