@@ -331,8 +331,53 @@ proof fn losses_add_up(
 
 // ## Openings
 
+pub spec fn State.saved_opening(self, id: Str, sender_id: Str, contact_id: Str) -> Moment? {
+  @openings.row((id, sender_id, contact_id))
+}
+
+// Whether two states agree on when each of this sender's contacts opened the offer.
+pub spec fn State.has_same_openings(self, other: State, id: Str, sender_id: Str) -> Bool {
+  every contact_id: Text {
+    @saved_opening(id, sender_id, contact_id) == other.saved_opening(id, sender_id, contact_id)
+  }
+}
+
+// Whether each of these senders who had no mark for the user now has one, and that's all.
+pub spec fn State.has_only_marked(
+  self,
+  before: State,
+  tx: Tx,
+  id: Str,
+  is_sender: fn(Str) -> Bool,
+) -> Bool {
+  identical(self, State { ..before, openings: @openings }) and every key: OpeningKey {
+    is_due = key.0 == id and is_sender(key.1) and key.2 == tx.user_id
+    @openings.row(key)
+      == if is_due and before.openings.row(key) is none {
+        some(tx.now)
+      } else {
+        before.openings.row(key)
+      }
+  }
+}
+
 pub fn State.mark_opened(edit self, tx: Tx, id: Str) {
-  for sender_id in @offer_for(tx.user_id, id).live_senders_to(tx.user_id, tx.now) {
+  claim succeeds == ((old self).saved_offer(id) is some(saved) and saved.audience.has(tx.user_id))
+  claim if succeeds {
+    (old self).saved_offer(id) is some(saved)
+      and @has_only_marked(
+        old self,
+        tx,
+        id,
+        sender_id => saved.is_offering(sender_id, tx.user_id, tx.now),
+      )
+  }
+
+  spec before = self
+  sender_ids = @offer_for(tx.user_id, id).live_senders_to(tx.user_id, tx.now)
+  for done, sender_id in sender_ids {
+    invariant @has_only_marked(before, tx, id, other => sender_ids[..done].has(other))
+
     key: OpeningKey = (id, sender_id, tx.user_id)
     if not @openings.has(key) { @openings.insert(key, tx.now) }
   }
@@ -348,6 +393,33 @@ fn State.openings_in(self, shown: Listing, person_id: Str) -> List<Opening> {
     at = try @openings.get((shown.id, person_id, sent.to.id))
     Opening { contact_id: sent.to.id, at }
   })
+}
+
+proof fn same_openings_in(one: State, other: State, shown: Listing, person_id: Str) {
+  require one.has_same_openings(other, shown.id, person_id)
+  claim identical(one.openings_in(shown, person_id), other.openings_in(shown, person_id))
+  decreases shown.sent.size
+
+  if not shown.sent.is_empty() {
+    shorter = Listing { ..shown, sent: shown.sent[..shown.sent.size - 1] }
+    same_openings_in(one, other, shorter, person_id)
+  }
+}
+
+// This lets privacy.stet prove that a reply depends on nobody else's marks.
+pub proof fn same_openings_are_shown(one: State, other: State, id: Str, person_id: Str) {
+  require one.has_same_openings(other, id, person_id)
+  claim every shown: Listing {
+    shown.id != id
+      or identical(one.openings_in(shown, person_id), other.openings_in(shown, person_id))
+  }
+
+  prove every shown: Listing {
+    shown.id != id
+      or identical(one.openings_in(shown, person_id), other.openings_in(shown, person_id))
+  } by {
+    if shown.id == id { same_openings_in(one, other, shown, person_id) }
+  }
 }
 
 // ## Handovers

@@ -76,11 +76,26 @@ pub fn Offer.check_open_to(self, prices: Prices, person_id: Str, now: Moment) {
 // Those who are offering it to this person, at any price. If a pass that's paused or cut off
 // counted, its sender would learn from a mark that their contact has the offer some other way.
 pub fn Offer.live_senders_to(self, person_id: Str, now: Moment) -> List<Text> {
+  claim every sender_id: Text {
+    result.has(sender_id) == @is_offering(sender_id, person_id, now)
+  }
+
   prices = @prices()
   if @ending_for(prices, person_id, now) is not none { return [] }
   @passes
     .filter(pass => pass.recipient_id == person_id and paths.asking_price(prices, pass) is not none)
     .map(pass => copy pass.sender_id)
+}
+
+// Whether it's open to the sender, who has a pass to this person that's live at their own price.
+pub spec fn Offer.is_offering(self, sender_id: Str, recipient_id: Str, now: Moment) -> Bool {
+  (@stage is :open and now < @space.sails_at)
+    and @prices().get(sender_id) is some(cost)
+    and any pass in @passes {
+      pass.is_between(sender_id, recipient_id)
+        and not pass.is_paused(cost)
+        and pass.price(cost) is not none
+    }
 }
 
 // Sends the offer on. It makes no difference whether a recipient has it already, or is even the

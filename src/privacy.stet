@@ -9,9 +9,10 @@ import ./bidding { ReceivedBid }
 import ./bids
 import ./deal { Link }
 import ./handovers
-import ./listing { Quote }
+import ./listing { Listing, Quote }
 import ./offer { Ending, Offer, Space }
 import ./offers
+import ./openings
 import ./paths { Pass, Prices }
 import ./state { State }
 
@@ -121,10 +122,17 @@ pub fn listing_tells_no_more(
   id: Text,
 ) -> ProofOnly<Bool> fails nothing {
   proved require look_alike(one, other, user.id, id, now)
+  proved require one.has_same_openings(other, id, user.id)
   claim result
 
+  proof state.same_openings_are_shown(one, other, id, user.id)
   first = outcome(() => offers.one(user, one, now, id))
   second = outcome(() => offers.one(user, other, now, id))
+  prove (first is :replied(_)) == (second is :replied(_))
+  prove if first is :replied(shown) and second is :replied(other_shown) {
+    identical(Listing { ..shown, opened_count: 0 }, Listing { ..other_shown, opened_count: 0 })
+  }
+
   proof_only(identical(first, second))
 }
 
@@ -337,6 +345,57 @@ pub fn accepting_a_bid_tells_no_more(
   second = outcome(() => bids.accept(edit other, edit tx, seen))
   prove (first is :replied(_)) == (second is :replied(_))
   proof_only(identical(first, second))
+}
+
+// ## Openings
+
+pub fn marks_tell_no_more(
+  one: State,
+  other: State,
+  user: User,
+  now: Now,
+  id: Text,
+) -> ProofOnly<Bool> fails nothing {
+  proved require look_alike(one, other, user.id, id, now)
+  proved require one.has_same_openings(other, id, user.id)
+  claim result
+
+  proof state.same_openings_are_shown(one, other, id, user.id)
+  first = outcome(() => openings.on_offer(user, one, now, id))
+  second = outcome(() => openings.on_offer(user, other, now, id))
+  proof_only(identical(first, second))
+}
+
+pub fn opening_tells_no_more(
+  edit one: State,
+  edit other: State,
+  edit tx: Tx,
+  id: Text,
+) -> ProofOnly<Bool> fails nothing {
+  proved require look_alike(one, other, tx.user_id, id, tx.now)
+  claim result
+
+  first = outcome(() => openings.record(edit one, edit tx, id))
+  second = outcome(() => openings.record(edit other, edit tx, id))
+  proof_only(identical(first, second))
+}
+
+// The harm that a mark could do is to show a sender how else their contact has the offer. But
+// whether an opening gives them one depends only on what they already know.
+pub fn being_opened_tells_no_more(
+  edit one: State,
+  edit other: State,
+  edit tx: Tx,
+  id: Text,
+  sender_id: Text,
+) {
+  proved require look_alike(one, other, sender_id, id, tx.now)
+  proved require known_to(sender_id, one.saved_offer(id), tx.now) is not none
+  proved require one.has_same_openings(other, id, sender_id)
+  claim if succeeds { one.has_same_openings(other, id, sender_id) }
+
+  openings.record(edit one, edit tx, id)
+  openings.record(edit other, edit tx, id)
 }
 
 // ## Probing
