@@ -201,6 +201,22 @@ test "an opening that can't be saved shows no error, and holds up no press" {
   })
 }
 
+// A nearly full server refuses the presses of those who have the most idempotency keys.
+test "any number of visits stores one mark, and nothing else" {
+  play(() => {
+    (_, _, cy, id) = opening()
+    row_count = scenarios.stored_rows().size
+    tab = cy.views(id)
+    for _ in 0..3 {
+      tab.click("Board")
+      tab.click("Berbera")
+    }
+
+    expect scenarios.stored_rows().size == row_count + 1
+    expect not scenarios.stored_rows("kit_keys_used").is_empty()
+  })
+}
+
 test "an opening that's lost on its way is sent again" {
   play(() => {
     (_, bo, cy, id) = opening()

@@ -9,6 +9,14 @@ with server(STET_MEMORY="4G"):
         introduce(captain, contact)
     offer_ids = [captain.posts(contacts) for _ in range(2000)]
 
+    # Everyone opens one offer, and one contact opens them all.
+    for contact in contacts:
+        contact.call("openings/record", id=offer_ids[0])
+    for offer_id in offer_ids:
+        contacts[0].call("openings/record", id=offer_id)
+    assert len(captain.call("openings/on_offer", id=offer_ids[0])) == 400
+    assert sorted(listing["opened_count"] for listing in captain.call("offers/board")) == [1] * 1999 + [400]
+
     leaver, clerk, broker, bystander = contacts[:4]
     leaver.call("contacts/remove", contact_id=captain.id)
     assert (leaver.open_offers(), bystander.open_offers()) == (0, 2000)

@@ -1,5 +1,5 @@
 #!/usr/bin/env python3
-# When the server has no room for more offers, people can still end their offers and bids.
+# When the server has no room for more offers, people can still open offers, and end their own offers and bids.
 from wharf import admin, arrives, introduce, server, space
 
 
@@ -16,6 +16,7 @@ with server(STET_MEMORY="64M"):
     office = admin()
     for one, other in [(ann, bo), (bo, cy)] + [(filler, sink) for filler in fillers]:
         introduce(one, other)
+    sunk_ids = [fillers[0].posts([sink]) for _ in range(500)]
     offer_ids = [ann.posts([bo]) for _ in range(3)]
     for offer_id in offer_ids:
         bo.passes(offer_id, [cy])
@@ -26,6 +27,13 @@ with server(STET_MEMORY="64M"):
     # full once it has refused many who have posted nothing.
     endings = [post_until_refused(filler, sink) for filler in fillers]
     assert endings.count((0, 507)) >= 10, endings
+
+    # There's no room for most of these marks, and they take none of what's kept for the calls below.
+    assert {sink.try_call("openings/record", id=offer_id)[0] for offer_id in sunk_ids} - {200} == {507}
+    for offer_id in offer_ids:
+        assert cy.try_call("openings/record", id=offer_id)[0] in (200, 507)
+        assert "offered" in cy.call("offers/one", id=offer_id)["standing"]
+        assert cy.call("openings/on_offer", id=offer_id) == []
 
     cy.call("bids/withdraw", id=offer_ids[0])
     assert set(ann.call("bids/waiting")) == set(offer_ids[1:])

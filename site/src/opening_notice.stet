@@ -36,9 +36,10 @@ fn is_open(listing: Listing) -> Bool { listing.standing is :selling(_) | :offere
 
 data Visit is Json { id: Text }
 
-// If this went through `Server.openings.record`, a lost reply would have the page warn that a
-// change may not have been saved, to someone who has only looked. It soon gives up, as the mark has
-// the time at which it arrives.
+// This isn't sent by `Server.openings.record`, which would treat a look as a save. A lost reply
+// would then bring a warning, and each visit would store an idempotency key, for having too many of
+// which a nearly full server refuses someone's presses. It soon gives up, since the mark has the
+// time at which it arrives.
 fn report_opening(id: Text) {
   body = json.encode(Visit { id })
   request = web.Request {
