@@ -17,39 +17,53 @@ Someone who watches an offer over time may guess that their contact is a broker,
 Staff could still learn who is in a chain by disabling someone, since that person's offers then end. So disabling anyone also takes back every open offer that was sent to staff and lapses every bid that's waiting for them, and their own boards tell them nothing. But one of them who also trades from a member's account, or compares notes with a member, could see which offers or bids ended just then. So could an admin alone, by inviting a second admin account, which demotes the first and then disables the suspect. That's the price of never making a deal through a disabled account.
 
 ## What's proved
-- **The coins add up.** In any deal, whether or not it's by a bid, the captain's price plus the commissions is exactly the trader's price. Sending an offer saves the commission that was asked for, and each broker who sells at the asking price gets theirs. A percentage is right to the nearest coin, or is one coin if it would be less. In each broker's part, what they collect is what they pay plus their commission.
-- **A broker owes no more than they saw.** A broker's send is refused unless it gives their present price, which then becomes the limit of their pass to each of those contacts. In a deal, even one by a bid, what a broker is shown that they pay is never over the limit of their pass to their buyer. That the page sends the price that it showed is only tested.
-- **The best price.** No path of live passes gives someone a lower price than the one in their listing, and there's a real chain at that price. A tie goes to the contact whose pass is first, and no mutation can reorder the passes. The search for prices always ends.
-- **A listing is right.** It shows each of the viewer's own passes, with its fee, its price, its limit and whether it's paused. Only the captain is shown the offer as theirs to sell. Everyone in a deal is shown their part, and nobody else is shown any. Someone who has been cut off is only told that it's withdrawn.
-- **A trader gets what they saw.** Accepting works just when the price and the seller are those in their listing, and the saved deal then has them pay that price to that contact.
-- **A bid is what its bidder meant.** Bidding works just when the price and the seller are those in their listing and the bid is less, and it's then saved for that amount, to that contact. A bid that's shown as waiting can always be withdrawn. Declining, carrying and accepting work just when the bid, the receiver's price and their seller are what they'd be shown. Besides that, a carried bid has to be under both the bid and the broker's price, and a broker can only accept one that's over their price. Whoever accepts collects the bid that they saw, and a broker pays the price that they saw.
-- **A carried bid is all or nothing.** In a deal by a bid, everyone but the captain either buys at their own price and sells for more, or buys at exactly their waiting bid. If that rests on another, they sell to that bidder at exactly that bid, and keep the difference. If it doesn't, they sell to nobody. This is proved of bids whose bidders still have the same price and seller, which the rules below see to.
-- **Bids lapse.** A bid never waits on one that has ended or been made again, and none is left waiting for someone who has just sent the offer. That no other bid lapses, and that disabling someone lapses the right ones, is only tested.
-- **Who sees a bid.** While an offer is open to someone, they're shown their own bid and just those that are waiting for them, and otherwise none. That, and the reply or refusal to bidding, withdrawing, declining, carrying or accepting, depends only on those bids and on what's listed under "Only neighbors". So no such reply shows whether another's bid rests on one, or whether their own is being carried.
-- **Who has opened it.** Recording an opening gives a mark to just those senders whose pass to that person is live and who have none yet, and changes nothing else. It's never refused to someone who can see the offer's page. A sender is shown the saved mark of each contact in their listing and no other, and the listing counts just those. Whether they get a mark depends only on what they already know, so it can't show how else their contact has the offer. That the page records an opening just when there is one is only tested.
-- **Accepted once.** No mutation can change or remove an offer that's been accepted or withdrawn, and a captain can always withdraw one that's open. A deal is only saved before the boat sails, for someone who accepts their best price or a bid that's waiting for them.
-- **Only neighbors.** A listing, its marks, a part of a deal, and the reply or refusal to opening, sending, taking back, repricing, withdrawing or accepting an offer all depend only on what the caller may know. That's the space, their own price and who asks it since when, their own passes, their own purchase and sale, and whether it has ended for them. `known_to` in src/privacy.stet has the list, and the proofs add only people's profiles, the caller's own contacts, when those opened the offer, and their tally of the offers that they've sent. So none of those replies can show who the captain is, another's commission or limit, that another's pass is paused, or the length of a chain, or that an offer exists to someone who was never sent it. Passing an offer on or taking it back never moves the sender's own price.
-- **Private conversations.** What someone reads depends only on their own handover with that neighbor. Apart from the rules and the indexes, only two functions can open a saved offer or a conversation, and only for someone who is in it. Marking one as seen leaves it as news if the neighbor has written more than the page says that it showed.
-- **Who changes what.** These hold for every mutation, including any that's added later, and are also checked on every change:
-  - Only its captain posts, prices or withdraws an offer, and its terms never change.
-  - Two people become contacts only if one asked and the other agreed. A request is only answered by someone whose profile has the address that was asked. Which spellings count as one address is only tested.
-  - A profile begins with its account's address, which never changes, and is only removed with the account. That the account's address was confirmed is left to Stet's sign-in.
-  - An offer is only sent to a contact, by someone it has reached. Nobody can open it who wasn't sent it, and nobody who was can be shut out.
-  - A pass that's new or changed has its broker's price at that time as its limit.
-  - Nobody alters another's commission or limit. Another's pass can only be removed if its two people are no longer contacts, or by staff if it's from a disabled account or to staff.
-  - Nobody makes, alters or withdraws another's bid, or makes one of theirs wait again, and only its receiver declines it. A bid only waits while its bidder has the price and the seller that they had.
-  - Nobody marks an opening but their own, or at any time but the present, and no mark is changed or removed.
-  - Each offer that someone puts on another's board is counted against them until it leaves the boards, and nobody's count goes over 2,000.
-  - Each pair of neighbors in a deal gets an empty handover, and no other pair does. They only write in their own names, nothing is erased, and only the seller marks a payment.
+These are proved of the server, with the gaps that are listed after them. A *pass* is one person's sending of an offer to one contact. A broker's pass has a *limit*, which is their own price when they last sent it, and it's paused while their price is over that. Two people are *neighbors* if one sells to the other in a deal.
+
+**Prices and deals**
+- **The coins add up.** In every deal, the captain's price plus the commissions is exactly what the trader pays. Each broker collects what they pay plus their commission.
+- **A broker gets the commission that they asked for,** unless they sell to a bidder. A percentage is right to the nearest coin, and is at least one coin.
+- **A broker owes no more than they saw.** Sending is refused unless the price that they saw is still their price. In a deal they never pay more than the limit of their pass to their buyer, though their seller may have changed since they sent it.
+- **Everyone gets their best price.** A real chain gives them that price, and no chain of unpaused passes gives less. A tie goes to the contact who sent it first.
+- **A trader gets what they saw.** Accepting an open offer works if the price and the seller that they saw are still theirs, and is refused otherwise. They then owe that price to that seller.
+- **An offer is accepted only once.** Once it's been accepted or withdrawn, it never changes. While it's open, its captain can withdraw it. A deal is only made before the boat sails, by someone who accepts their best price or a bid that's waiting for them.
+- **Each person is shown their own side.** While an offer is open to them, that's their price and each of their passes, with its commission, price, limit and any pause. Only the captain is shown the offer as their own. Everyone in a deal is shown their part, and nobody else is shown any. Someone that it no longer reaches is told that it's withdrawn, whatever became of it.
+
+**Bids**
+- **A bid is what its bidder meant.** Bidding works if the price and the seller that they saw are still theirs and the bid is lower, and is refused otherwise. It's saved for that amount, to that seller, and can be withdrawn while it waits.
+- **An answer is to the bid that was seen.** Declining, carrying or accepting works if the bid, and the receiver's own price and seller, are as they saw them, and is refused otherwise. A broker also has to carry it for less than both the bid and their own price, and can only accept one that's over their price. Whoever accepts collects that bid, and a broker pays the price that they saw.
+- **A carried bid is all or nothing.** A broker only buys by one if the bidder under it buys from them in the same deal. Each pays exactly what they bid, and the broker keeps the difference.
+- **A bid doesn't wait once things have changed.** It ends if its bidder's price or seller changes, if the bid that it carries ends or is made again, or if its receiver sends the offer to anyone. That no bid lapses without a reason is only tested.
+
+**Who sees what**
+- **Nobody is shown the rest of a chain.** What someone is told about an offer depends only on its terms, whether it has ended for them, and their own price, seller, passes, bids, contacts and part of the deal. That goes for refusals too. So it can't show who the captain is, how long the chain is, or another's commission, limit or pause. Someone who was never sent an offer can't tell that it exists. `known_to` in src/privacy.stet has the exact list for an offer.
+- **Only its bidder and its receiver see a bid,** and only while the offer is open to them. The receiver isn't told whether it carries another, and the bidder isn't told that it's being carried.
+- **Passing an offer on, or taking it back, never moves the sender's own price,** so they can't use that to find who is above them.
+- **A sender sees which of their own contacts have opened an offer, and when.** An opening counts for each sender whose pass reaches that person just then, even if it isn't the cheapest, and for no other. It changes nothing else, and a mark can't show how else the contact has the offer.
+- **Only two neighbors can read what they write to each other.** A message stays marked as new if it came after those that the page showed.
+
+**Who changes what**
+
+These hold for every change, including any kind that's added later, and are also checked as each one is saved.
+- Only its captain posts, prices or withdraws an offer. Its destination, space, details and sailing time never change.
+- Two people become contacts only if one asked and the other agreed. Only the person whose address was asked can answer, and nobody's address can be changed. Which spellings count as one address is only tested.
+- An offer is only sent to a contact, by someone that it has reached, and nobody gets to see it in any other way.
+- Only a broker sets their own commission, and a pass that they send or change gets their price at that time as its limit.
+- Only its sender takes a pass back, unless its two people stop being contacts. Staff can also remove one that's from a disabled account, or to staff.
+- Only its bidder makes or withdraws a bid, and only its receiver declines it. All that anyone else's change can do to it is make it lapse.
+- Nobody marks an opening but their own, or at any time but the present, and a mark is never changed or removed.
+- Nobody has put more than 2,000 offers on other people's boards at a time.
+- Each pair of neighbors gets a conversation, and no other pair does. They only write in their own names, nothing is erased, and only the seller marks a payment as received.
 
 ### Where the proofs stop
-- They take Stet's store and sign-in on trust, including that each call is made for the right person.
-- They say nothing of a call that panics or never ends, of how long one takes, or of one that the store refuses for lack of memory or disk. That tracing a deal back to its captain ends isn't proved.
-- The rules are about changes, so they don't judge rows that are already saved.
-- The privacy proofs are about one reply at a time, to one account. People who compare notes can learn more, and so can anyone who knows by other means what made a price move or an offer end. They don't cover what can be worked out from when a bid lapses. And someone who studies their own requests could tell from a slower reply, or from a full server's refusal, that an opening had a new mark to save, though not for whom.
+- **The page is only tested.** So are the last few lines that fetch an offer or its bids for it, or save a conversation as seen. "What they saw" above means the price, seller or bid that the page sends back with a press, and an opening is one that the page reports.
+- **"Works" and "can" assume that the server has room.** A full one can refuse even a withdrawal, as [REVIEWS.md](REVIEWS.md) shows. Nor do the proofs rule out a call that crashes, is slow or never ends, though the search for the best prices is proved to end.
+- **"Who changes what" only forbids.** That a valid message, payment mark or request to be contacts is saved is only tested. Those rules also don't judge data that was saved before them.
+- **Privacy is proved for one reply at a time, to one account.** It covers reading an offer, its bids, its marks, a part of a deal or a conversation, and acting on an offer or a bid. Other replies, such as which offers are on a board, are only tested, and a new one needs a proof of its own.
+- **People can still work things out,** by comparing notes, by watching when a price moves or a bid lapses, or from a name that someone types in an offer's details. Someone who studies their own requests could tell, from a slower reply or a full server's refusal, that their opening made a new mark, though not for whom.
+- **Stet's store and sign-in are taken on trust,** including that each call is made for the right person, and that their address was confirmed.
 
 ## What's only tested
-- Which offers are on a board or in a ledger, that each is there once, which are marked and counted as having bids, the order of bids, who has a deal as news, and that removing a contact finds every open offer between the two. src/model.tests plays random games against a plain model, which also shows that valid requests are accepted.
+- Which offers are on a board or in a ledger, that each is there once, which are marked and counted as having bids, the order of bids, who has a deal as news, which deals a ledger shows as unpaid, and that removing a contact finds every open offer between the two. src/model.tests plays random games against a plain model, which also shows that valid requests are accepted.
 - That the page records an opening on a visit or a return to its tab, and not for a card, a closed offer or a change on the screen. That one which can't be saved shows no error, that a visit stores nothing but its marks, and that a mark moves no button.
 - That old offers open with brokers' passes paused, and accepted ones as they were.
 - That a receiver learns nothing from a bid's lapsing when they send the offer to a suspect.
