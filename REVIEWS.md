@@ -38,3 +38,46 @@ Each of these was seen. README.md or NOTES.md allows the first four.
 - **Should a few accounts be able to fill the server?** Anyone can join, and about 5 accounts filled 64 MB, or 27 filled 256 MB, within their limits. All deals then stopped, and a board of 1,000 large offers wouldn't load. At 64 MB nobody could sign in either.
 - **Should bidding count as opening?** Cy's page changed from "Withdrawn" to a price as she watched, and she bid from it. Bo then had her bid, and still had her as "Not opened yet".
 - **Should two contacts with one name be told apart on an offer's page?** Two called Ali had identical rows under "Bids waiting for you" and "You've sent it to", so a captain can't tell whose bid she's accepting. Only the list of contacts and the picker show an address.
+
+## 2027-01-09, at f9199b6
+A second review of the same program, which looked where the first didn't. Five more bugs were found. None loses data, miscounts a coin or shows a chain.
+
+**Tried in Chromium, against the built server:** joining, signing in and changing a password; international addresses; the contacts and people screens on a phone; double clicks and double taps; two people sharing a browser; Back and an ended session under a dialog; an offer opened in an outage, or before it's sent; background tabs; sailing times as the clocks change; plain http under a LAN name; Arabic messages; sending to 400 contacts; a ledger of 20,000 deals; and opening a deal on a full server.
+
+**Tried on the server alone:** invitations that meet joining, resets and disabling; upgrading data from before limits, and from before marks; a restart when full, and with its data cut short; and 240 boards following 300 offers at once. That took about three cores, and a new offer still showed within two seconds.
+
+### Bugs
+In 3 and 4, "as it's typed" means a call to `account/join` with that spelling. src/address.stet says that some browsers send it so. Only Chromium was at hand.
+
+1. **Someone is marked as having opened an offer when its page turns from an error into the offer, with nobody there.**
+   - Input: while the server is down, Bo clicks Ann's offer, gets "The server can't be reached", and touches nothing more. The server is back two and a half minutes later. Or Cy follows a link to an offer that she hasn't been sent, and leaves "There's no such offer on your board" on her screen. Bo then sends it to her.
+   - Right: both stay "Not opened yet". Nobody is marked "unless they did, at the time that's shown" (the ticket, and rule 22), and NOTES.md says that a page that changes while it's on the screen doesn't count.
+   - Got: each page changed to the offer by itself, and made a mark for good. Bo clicked at 11:16:39, and is marked at 11:19:13, just after the server came back. Cy was marked within seconds of Bo's sending it.
+2. **On a phone, a request to be contacts hides the end of the asker's address, so an impostor looks the same as the real person.**
+   - Input: two people called Mohammed Al Mansoori ask Ann, from mohammed.almansoori@creekshipping.ae and mohammed.almansoori@creekshipping.example. She opens Contacts, 390 pixels wide.
+   - Right: she can read each address in full. Anyone can join under any name, so it's all that tells her whom she's agreeing to trade with.
+   - Got: two identical rows, each with "mohammed.almansoori@cre…" and an Accept button. Tapping the address shows no more. Her list of contacts cuts it off in the same way.
+3. **Someone whose address has an international domain can be locked out of their account in Chromium.**
+   - Input: start the server with ADMIN_EMAIL=admin@müller.de, and sign in with that. Or Mu joins as mu@müller.de, as it's typed, and then signs in from Chromium.
+   - Right: they're signed in, since they gave their own address and password.
+   - Got: "Those details don't match an account." For Mu, "Forgot your password?" sent no mail, and joining again made a second account, mu@xn--mller-kva.de, with none of Mu's contacts.
+4. **A request to be contacts can go to another address than the one that was typed.**
+   - Input: two people join as a@straße.de and a@strasse.de, each as it's typed. In Chromium, Ann asks for a@straße.de.
+   - Right: the first gets it. NOTES.md says that any address that can join can be asked for, and that only the person whose address was asked answers (rule 17).
+   - Got: the second got it, and the first didn't. Ann's list showed it as waiting for a@strasse.de. The same request made by a call reached the right person.
+5. **An Arabic message or description with a Latin word in it, such as "AED", is shown with its phrases in reverse order.**
+   - Input: in a deal, Bo writes this, which means "I'll pay 600 AED today and 400 AED tomorrow":
+
+         سأدفع 600 AED اليوم و 400 AED غدا.
+
+   - Right: it reads from the right in the order that he wrote it, since this is where neighbors agree how to pay.
+   - Got: from the right it reads "tomorrow AED today and 400 AED I'll pay 600". An offer's Arabic details with "FCL" in the middle had their two halves swapped too.
+
+### For the owner to decide
+Each of these was seen, and no rule forbids it.
+- **Should a disabled admin's invitations still work?** Ann invited a spare address as an admin, and was then disabled. The link still worked, and the spare account disabled the admin who had disabled her.
+- **Should Disable ask first?** One tap on the People screen took back all that a broker had sent, with no question, and Enable brought none of it back. Removing a contact does ask.
+- **Should a sender be told that a contact is disabled?** Bo could still send Cy an offer, which she couldn't sign in to see. She looked like any contact who hadn't opened it yet, so he would chase her.
+- **Should there be a way to be rid of someone?** After Bo removed Ann, her 1,990 junk offers stayed on his board as closed, with sailing times nearly a year off. She could still write to him in a deal, and asked again each of the 20 times that he declined.
+- **Should a deal stop being new in a tab that nobody has looked at?** Ann opened one in a background tab, and its unread message no longer counted as new. An opening waits until its tab is shown.
+- **Should the board's search find contacts on every shelf?** It says "Port or contact" on all three. But a buyer's, a seller's or a recipient's name finds nothing under "Closed" or "Your offers".
