@@ -49,9 +49,7 @@ def open_tab():
 
 class Tab:
     def __init__(self, process):
-        self.process, self.unread, self.session = process, b"", {}
-        target = self.command("Target.createTarget", url="about:blank")
-        self.session = self.command("Target.attachToTarget", flatten=True, **target)
+        self.process, self.unread, self.target, self.session = process, b"", {}, {}
 
     def command(self, method, **params):
         self.process.stdin.write(json.dumps(dict(id=1, method=method, params=params, **self.session)).encode() + b"\0")
@@ -75,8 +73,13 @@ class Tab:
             time.sleep(0.025)
         raise TimeoutError(arguments, reply)
 
+    # This closes the last page, so that it can't ask whether to leave.
     def visit(self, person, path):
-        self.command("Page.navigate", url="about:blank")
+        self.session = {}
+        if self.target:
+            self.command("Target.closeTarget", **self.target)
+        self.target = self.command("Target.createTarget", url="about:blank")
+        self.session = self.command("Target.attachToTarget", flatten=True, **self.target)
         for cookie in person.cookie.split("; "):
             name, value = cookie.split("=", 1)
             self.command("Network.setCookie", name=name, value=value, url=ORIGIN)

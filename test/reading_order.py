@@ -1,5 +1,6 @@
 #!/usr/bin/env python3
 # What people write is read in the order that they wrote it, going by where Chromium draws each letter.
+import itertools
 from chromium import open_tab
 from wharf import arrives, introduce, server, space
 
@@ -38,7 +39,23 @@ def arabic_is_read_from_the_right(tab, ann, bo):
         expect(tab.from_left(".details"), [from_right(details)])
 
 
+# Unicode gives a direction to some things that aren't letters, such as a flag, and they mustn't decide.
+def the_first_letter_decides(tab, ann, bo):
+    openers = ["", "600 ", "٦٠٠ ", "(", "🚢 ", "🇦🇪 ", "؟ ", "\u200e", "\u200f", "\n"]
+    pairs = itertools.cycle(zip("عשپދߒ", "aЖ海éλ"))
+    for opener, is_from_right in itertools.product(openers, [True, False]):
+        first, second = next(pairs)[:: 1 if is_from_right else -1]
+        text = f"{opener}{first} {second}"
+        offer_id = posts(ann, bo, details=text)
+        accepts(bo, offer_id)
+        ann.call("handovers/write", id=offer_id, neighbor_id=bo.id, text=text)
+        tab.visit(bo, f"/offers/{offer_id}")
+        for letters in tab.from_left(".details") + tab.from_left(".message p"):
+            assert (letters.index(first) > letters.index(second)) == is_from_right, f"{text!r} is drawn as {letters!r}"
+
+
 with server(), open_tab() as tab:
     ann, bo = arrives(["ann", "bo"])
     introduce(ann, bo)
     arabic_is_read_from_the_right(tab, ann, bo)
+    the_first_letter_decides(tab, ann, bo)
