@@ -37,7 +37,7 @@ fieldset[name=code] { display: contents }
 .amount { font-weight: 600; font-variant-numeric: tabular-nums; white-space: nowrap }
 .currency { font-size: max(.6em, .7rem); font-weight: 500 }
 .opening-notice { font-size: .9em }
-.details { max-width: 65ch; margin-bottom: 1.25rem; white-space: pre-line; overflow-wrap: anywhere }
+.details { width: fit-content; max-width: 65ch; margin-bottom: 1.25rem; white-space: pre-line; overflow-wrap: anywhere }
 
 .toolbar { flex-wrap: nowrap }
 .toolbar input { max-width: 20rem }

@@ -3,6 +3,7 @@ import widgets/relative_time { RelativeTime }
 import ../../src/handovers { Line }
 import ../../src/listing { Side }
 import ./figures
+import ./writing { direction }
 
 pub view HandoverCard(id: Text, side: Side, is_seller: Bool) {
   live name = side.neighbor.name
@@ -31,6 +32,7 @@ pub view HandoverCard(id: Text, side: Side, is_seller: Bool) {
       <div>
         <input
           name="text"
+          dir="auto"
           aria-label="Message to {@name}"
           placeholder="Write a message"
           autocomplete="off"
@@ -81,7 +83,7 @@ view Messages(name: Str, lines: [Line]) {
     }
     for i, line in lines key i {
       <div class="message" class.mine={line.is_mine}>
-        <p>{line.text}</p>
+        <p dir={direction(line.text)}>{line.text}</p>
         <small>
           if line.is_mine { "You · " } else { "{name} · " }
           <RelativeTime at={line.sent_at} is_past={true}/>

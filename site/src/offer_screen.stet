@@ -8,6 +8,7 @@ import ./own_bid { OwnBidCard }
 import ./price_cards { CaptainCard, QuoteCard }
 import ./received_bids { ReceivedBidsCard }
 import ./sending { PassOnCard, SendToMoreCard, SentCard }
+import ./writing { direction }
 import ./your_part { YourPart }
 import ./shell { Shell }
 import ../../src/offers
@@ -72,6 +73,6 @@ view Heading(space: Space) {
     <p>"Sailing time: " <Sailing at={space.sails_at}/></p>
   </hgroup>
   if not space.details.is_blank() {
-    <p class="details">{space.details}</p>
+    <p class="details" dir={direction(space.details)}>{space.details}</p>
   }
 }

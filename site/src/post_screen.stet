@@ -47,7 +47,11 @@ view PostScreen() at "/post" in Shell {
       <div>
         <label>
           "Details"
-          <textarea name="details" placeholder="Dry hold, under cover. No livestock."></textarea>
+          <textarea
+            name="details"
+            dir="auto"
+            placeholder="Dry hold, under cover. No livestock."
+          ></textarea>
         </label>
         <small class="muted">
           "Everyone down the chain reads this, so leave out your name and your boat's."
