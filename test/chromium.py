@@ -86,6 +86,19 @@ class Tab:
         self.command("Page.navigate", url=ORIGIN + path)
         self.paragraphs("h1")
 
+    # Presses the button whose label begins with these words, again if the page wasn't ready, until `shown` matches.
+    def press(self, label, shown):
+        press = """(label, shown) => {
+          if (document.querySelector(shown)) return true
+          if (Date.now() - window.pressedAt < 1000) return
+          const buttons = [...document.querySelectorAll("button")]
+          const button = buttons.find(it => (it.ariaLabel ?? it.textContent).startsWith(label))
+          button.click()
+          window.pressedAt = Date.now()
+        }"""
+        self.wait_for(press, label, shown)
+        self.wait_for("() => delete window.pressedAt")
+
     # Spaces and invisible characters are left out.
     def paragraphs(self, selector):
         return self.wait_for(PARAGRAPHS, selector)

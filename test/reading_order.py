@@ -54,8 +54,40 @@ def the_first_letter_decides(tab, ann, bo):
             assert (letters.index(first) > letters.index(second)) == is_from_right, f"{text!r} is drawn as {letters!r}"
 
 
+mailboxes = (f"hand{i}" for i in itertools.count())
+
+
+def contacts(*names):
+    people = arrives(names, [next(mailboxes) for _ in names])
+    for one, other in zip(people, people[1:]):
+        introduce(one, other)
+    return people
+
+
+def names_leave_amounts_alone(tab, cy_name, cy_shown, destination):
+    ann, bo, cy = contacts("Ann\u202e", "Bo", cy_name)
+    offer_id = posts(ann, bo, destination=destination)
+    bo.call("offers/send", id=offer_id, seen="12000", commission={"fixed": "345.67"}, to=[cy.id])
+    cy.bids(offer_id, "12100")
+    tab.visit(bo, f"/offers/{offer_id}")
+    tab.press(f"Accept {cy_name}'s bid", shown="dialog[open]")
+    terms = "will owe you AED 12,100.00. You'll owe Ann AED 12,000.00, and earn AED 100.00. This can't be undone."
+    expect(tab.from_left("dialog p"), [drawn(f"{cy_shown} {terms}")])
+
+    bo.call("bids/accept", seen=bo.bids_received(offer_id)[0])
+    tab.visit(bo, f"/offers/{offer_id}")
+    tab.paragraphs(".handover + .handover .settlement")
+    expect(tab.from_left("h1"), [drawn("40 tonnes to Berbera")])
+    expect(tab.from_left(".settlement .status"), [drawn("You owe Ann AED 12,000.00"), drawn(f"{cy_shown} owes you AED 12,100.00")])
+    tab.visit(bo, "/deals")
+    expect(tab.from_left("tbody .amount"), ["AED12,000.00", "AED12,100.00", "AED100.00"])
+
+
 with server(), open_tab() as tab:
     ann, bo = arrives(["ann", "bo"])
     introduce(ann, bo)
     arabic_is_read_from_the_right(tab, ann, bo)
     the_first_letter_decides(tab, ann, bo)
+    names_leave_amounts_alone(tab, "Cy\u202e", "Cy", "Berbera")
+    names_leave_amounts_alone(tab, "Cy\u202e", "Cy", "Berbera\u202e")
+    names_leave_amounts_alone(tab, "علي", "علي", "Berbera")

@@ -69,8 +69,9 @@ def admin():
     return person
 
 
-def arrives(names):
-    people = [Person(name) for name in names]
+# Their addresses are made from their names, unless they're given `mailboxes`.
+def arrives(names, mailboxes=None):
+    people = [Person(mailbox) for mailbox in mailboxes or names]
     for name, person in zip(names, people):
         details, before = dict(name=name, email=person.email, password="a-password"), os.path.getsize("log")
         person.call("account/join", code=None, **details)
