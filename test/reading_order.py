@@ -1,8 +1,8 @@
 #!/usr/bin/env python3
 # What people write is read in the order that they wrote it, going by where Chromium draws each letter.
-import itertools
+import itertools, re
 from chromium import open_tab
-from wharf import arrives, introduce, server, space
+from wharf import admin, arrives, introduce, server, space
 
 
 # The letters of these words from left to right. Those of an Arabic word run the other way.
@@ -54,7 +54,7 @@ def the_first_letter_decides(tab, ann, bo):
             assert (letters.index(first) > letters.index(second)) == is_from_right, f"{text!r} is drawn as {letters!r}"
 
 
-mailboxes = (f"hand{i}" for i in itertools.count())
+mailboxes = ("".join(letters) for letters in itertools.product("بتثجحخ", repeat=3))
 
 
 def contacts(*names):
@@ -83,6 +83,53 @@ def names_leave_amounts_alone(tab, cy_name, cy_shown, destination):
     expect(tab.from_left("tbody .amount"), ["AED12,000.00", "AED12,100.00", "AED100.00"])
 
 
+# Each of these reaches beyond itself in some way: by its own direction, by starting an override, an
+# embedding or an isolate, or by first ending an isolate or a paragraph that it has been put in.
+UNRULY = ["ع ٦٠٠", "λ\u200f", "λ\u202e", "λ\u202b", "λ\u2067", "λ\u2069\u202c\u202e", "\u2066\u2068ע\u202e"]
+UNRULY += [f"λ{end}\u202eע" for end in "\n\x1c\x85\u2029"]
+
+
+# All that's typed here is in scripts that the page doesn't use. So with each run of those as a blank,
+# every paragraph has to be drawn from the left just as it's written.
+def expect_in_order(tab):
+    for paragraph in tab.paragraphs("body"):
+        written, shown = (re.sub("[\u0370-\u06ff]+", "_", letters) for letters in paragraph)
+        expect(shown, written)
+
+
+# Has `typed` as every name, destination and message, on each screen and dialog that shows one.
+def nothing_typed_moves_other_words(tab, typed):
+    ann, bo, cy, stranger = *contacts(typed, typed, typed), *contacts(typed)
+    stranger.call("contacts/ask", email=bo.email)
+    bo.call("contacts/ask", email=f"{next(mailboxes)}@example.com")
+    offer_id = posts(ann, bo, destination=typed, details=typed)
+    offer = f"/offers/{offer_id}"
+    bo.passes(offer_id, [cy], seen="12000")
+    cy.bids(offer_id, "12001")
+    bo.call("bids/carry", seen=bo.bids_received(offer_id)[0], amount="11000")
+
+    def look(person, path, *presses, loaded="h1"):
+        tab.visit(person, path)
+        tab.paragraphs(loaded)
+        for label, shown in presses:
+            tab.press(label, shown)
+        expect_in_order(tab)
+
+    look(bo, "/")
+    look(bo, "/contacts", ("Remove", "dialog[open]"))
+    look(bo, "/post", ("Choose all", ".chip"))
+    look(bo, offer, ("Carry", ".carry"), ("Accept this offer", "dialog[open]"))
+    look(bo, offer, (f"Accept {typed[0]}", "dialog[open]"))
+    look(bo, offer, ("Take back", "dialog[open]"))
+    bo.call("bids/accept", seen=bo.bids_received(offer_id)[0])
+    look(cy, "/deals")
+    look(bo, offer, loaded=".handover + .handover .settlement")
+    ann.call("handovers/write", id=offer_id, neighbor_id=bo.id, text=typed)
+    ann.call("handovers/set_paid", id=offer_id, buyer_id=bo.id, is_paid=True)
+    look(bo, offer, loaded=".message")
+    look(admin(), "/people")
+
+
 with server(), open_tab() as tab:
     ann, bo = arrives(["ann", "bo"])
     introduce(ann, bo)
@@ -91,3 +138,5 @@ with server(), open_tab() as tab:
     names_leave_amounts_alone(tab, "Cy\u202e", "Cy", "Berbera")
     names_leave_amounts_alone(tab, "Cy\u202e", "Cy", "Berbera\u202e")
     names_leave_amounts_alone(tab, "علي", "علي", "Berbera")
+    for typed in UNRULY:
+        nothing_typed_moves_other_words(tab, typed)
