@@ -43,6 +43,10 @@ Anyone who has joined can be the captain of one offer, a broker of another and t
 22. Nobody is marked as having opened an offer unless they did, at the time that's shown. A mark never changes, and only the sender that it's for is shown it.
 23. Opening an offer changes no price, pause or bid, and never gets anyone's next press refused.
 
+**Reading**
+
+24. Nothing that one person types changes how the words and amounts around it read to another.
+
 ## Other rules
 - Anyone may join, unless share/joining.stet makes it by invitation only. The limits are for each account, so someone with many accounts can still fill the server, or slow it with an offer that hundreds of them pass round.
 - Staff may trade like anyone else.
@@ -51,6 +55,7 @@ Anyone who has joined can be the captain of one offer, a broker of another and t
 - A tie for the best price goes to the contact who sent the offer to that person first.
 - An offer is taken whole. A captain who wants to split a hold posts several.
 - An offer has no boat's name. Neighbors in a deal write to each other, and pass on what they choose to. The app can't stop someone from typing a name in a description or a message.
+- Text is saved as it was typed. A name or a destination is shown in the direction of its first letter, without any invisible characters that would override that.
 - A contact is asked for by email address, and any address that can join can be asked for, in any script. Case makes no difference, nor how an accent or an international domain is encoded. Someone who joined under an earlier release with a capital İ or a kelvin sign in their address is asked for by the lower-case spelling that their contacts see.
 - Whoever asks for an address isn't told whether it has an account, and someone who joins later finds the request waiting. A request that's declined just disappears. Each person can have 50 requests waiting.
 - Each of a broker's passes has a limit: their own price when they last sent it to that contact. A captain's passes have none.

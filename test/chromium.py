@@ -90,7 +90,7 @@ class Tab:
     def press(self, label, shown):
         press = """(label, shown) => {
           if (document.querySelector(shown)) return true
-          if (Date.now() - window.pressedAt < 1000) return
+          if (Date.now() - window.pressedAt < 200) return
           const buttons = [...document.querySelectorAll("button")]
           const button = buttons.find(it => (it.ariaLabel ?? it.textContent).startsWith(label))
           button.click()

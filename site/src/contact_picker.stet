@@ -2,6 +2,7 @@
 import text_search
 import widgets/combobox { MultiSelect, Option }
 import ../../src/contacts { Contact }
+import ./writing { isolated }
 
 pub view ContactPicker(contacts: [Contact], edit chosen: List<Option>) {
   var search = ""
@@ -37,4 +38,4 @@ pub view ContactPicker(contacts: [Contact], edit chosen: List<Option>) {
   </fieldset>
 }
 
-fn as_option(contact: Contact) -> Option { Option { value: contact.id, label: contact.name } }
+fn as_option(contact: Contact) -> Option { Option { value: contact.id, label: isolated(contact.name) } }

@@ -4,6 +4,7 @@ import widgets/dialog
 import ../../src/contacts { Contact }
 import ./layout { Empty, Field }
 import ./shell { Shell }
+import ./writing { isolated }
 
 view ContactsScreen() at "/contacts" in Shell {
   live everyone = await Server.contacts.list()
@@ -42,7 +43,7 @@ view ContactsScreen() at "/contacts" in Shell {
 
 view Who(contact: Contact) {
   <Avatar name={contact.name}/>
-  <div>{contact.name}<small>{contact.email}</small></div>
+  <div>{isolated(contact.name)}<small>{contact.email}</small></div>
 }
 
 view RequestRow(asker: Contact) {
@@ -64,7 +65,7 @@ view RequestRow(asker: Contact) {
 view ContactRow(contact: Contact) {
   fn remove() {
     is_sure = await dialog.confirm(
-      "Remove {contact.name}?",
+      "Remove {isolated(contact.name)}?",
       detail: "The open offers between you are taken back, both ways. Your deals stay.",
       accept: "Remove contact",
       is_destructive: true,

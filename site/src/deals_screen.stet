@@ -8,6 +8,7 @@ import ../../src/listing { Side }
 import ./figures { Amount }
 import ./layout { Empty }
 import ./shell { Shell }
+import ./writing { isolated }
 
 // An entry, flattened so that the table can sort and search it.
 data Row {
@@ -73,10 +74,12 @@ view Ledger(rows: List<Row>) {
     view cell(row, field) {
       match field {
         "destination" => {
-          <a class="row-link" href="/offers/{row.id}">{row.destination}</a>
+          <a class="row-link" href="/offers/{row.id}">{isolated(row.destination)}</a>
           if row.has_news { <span class="badge primary news">"New"</span> }
         }
         "made_at" => "{locale.moment_date(row.made_at)}"
+        "seller" => "{isolated(row.seller)}"
+        "buyer" => "{isolated(row.buyer)}"
         "pays" => <Figure value={row.pays}/>
         "collects" => <Figure value={row.collects}/>
         "commission" => <Figure value={row.commission}/>

@@ -3,6 +3,7 @@ import locale
 import widgets/relative_time { RelativeTime }
 import ../../share/money { currency, Commission, Money }
 import ../../src/offer { Ending, Space }
+import ./writing { isolated }
 
 pub fn amount(value: Money) -> Text { "{currency} {locale.number(value, decimals: 2)}" }
 
@@ -24,7 +25,7 @@ pub fn rate(commission: Commission) -> Text {
   }
 }
 
-pub fn headline(space: Space) -> Text { "{tonnes(space)} to {space.destination}" }
+pub fn headline(space: Space) -> Text { "{tonnes(space)} to {isolated(space.destination)}" }
 
 pub fn tonnes(space: Space) -> Text { space.tonnes.with_noun("tonne", "tonnes") }
 

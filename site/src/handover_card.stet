@@ -3,7 +3,7 @@ import widgets/relative_time { RelativeTime }
 import ../../src/handovers { Line }
 import ../../src/listing { Side }
 import ./figures
-import ./writing { direction }
+import ./writing { direction, isolated }
 
 pub view HandoverCard(id: Text, side: Side, is_seller: Bool) {
   live name = side.neighbor.name
@@ -17,7 +17,7 @@ pub view HandoverCard(id: Text, side: Side, is_seller: Bool) {
   }
 
   <section class="card stack handover">
-    <h2>"With {@name}"</h2>
+    <h2>"With {isolated(@name)}"</h2>
     if @thread is some(thread) {
       <Payment id={id} side={side} is_seller={is_seller} is_paid={thread.is_paid}/>
       <Messages name={@name} lines={thread.lines}/>
@@ -45,7 +45,7 @@ pub view HandoverCard(id: Text, side: Side, is_seller: Bool) {
 }
 
 view Payment(id: Text, side: Side, is_seller: Bool, is_paid: Bool) {
-  live name = side.neighbor.name
+  live name = isolated(side.neighbor.name)
   live amount = figures.amount(side.price)
 
   <div class="row settlement">
@@ -78,14 +78,14 @@ view Messages(name: Str, lines: [Line]) {
   >
     if lines.is_empty() {
       <p class="muted">
-        "Arrange the loading and the payment here. Only you and {name} can read it."
+        "Arrange the loading and the payment here. Only you and {isolated(name)} can read it."
       </p>
     }
     for i, line in lines key i {
       <div class="message" class.mine={line.is_mine}>
         <p dir={direction(line.text)}>{line.text}</p>
         <small>
-          if line.is_mine { "You · " } else { "{name} · " }
+          if line.is_mine { "You · " } else { "{isolated(name)} · " }
           <RelativeTime at={line.sent_at} is_past={true}/>
         </small>
       </div>

@@ -7,6 +7,7 @@ import ../../src/bids
 import ../../src/listing { Quote }
 import ./figures { Amount }
 import ./layout { Field }
+import ./writing { isolated }
 
 pub view OwnBidCard(quote: Quote, own: OwnBid?) {
   live decision = calls.deciding_on(quote)
@@ -31,7 +32,7 @@ pub view OwnBidCard(quote: Quote, own: OwnBid?) {
         required
       />
       <small class="muted">
-        "A bid is firm. Accepting it makes the deal, and you'll owe {quote.seller.name} what you bid. It reserves nothing."
+        "A bid is firm. Accepting it makes the deal, and you'll owe {isolated(quote.seller.name)} what you bid. It reserves nothing."
         if own?.status == some(:waiting) { " A new bid ends the one that's waiting." }
       </small>
       <button>"Bid"</button>
@@ -41,12 +42,12 @@ pub view OwnBidCard(quote: Quote, own: OwnBid?) {
 
 view Progress(id: Str, bid: OwnBid) {
   <p class="row progress">
-    <span><Amount value={bid.amount}/>" to {bid.to.name}"</span>
+    <span><Amount value={bid.amount}/>" to {isolated(bid.to.name)}"</span>
     <span class="status end" class.warning={bid.status is :waiting}>{label(bid.status)}</span>
   </p>
   if bid.carrying is some(under) {
     <p class="carrying">
-      "It carries {under.bidder.name}'s bid, and you'd earn {figures.amount(under.commission)}."
+      "It carries {isolated(under.bidder.name)}'s bid, and you'd earn {figures.amount(under.commission)}."
     </p>
   }
   if bid.status is :waiting {

@@ -4,6 +4,7 @@ import ../../src/people { Person }
 import ../../src/roles { Role }
 import ./layout { Field }
 import ./shell { Shell }
+import ./writing { isolated }
 
 view PeopleScreen() at "/people" in Shell {
   live everyone = await Server.people.list()
@@ -50,7 +51,7 @@ view PeopleScreen() at "/people" in Shell {
 view PersonRow(person: Person, is_admin: Bool) {
   <li tabindex="-1">
     <div>
-      "{person.name} ({person.email})"
+      "{isolated(person.name)} ({person.email})"
       <small>
         {person.role.name}
         if person.is_invited { ", invited" }

@@ -8,6 +8,7 @@ import ../../src/listing { Listing, Quote }
 import ../../src/offer { Space }
 import ./figures { Amount }
 import ./layout { Field }
+import ./writing { isolated }
 import ../../src/offers
 
 pub view QuoteCard(quote: Quote, space: Space) {
@@ -16,7 +17,7 @@ pub view QuoteCard(quote: Quote, space: Space) {
   fn accept() {
     is_sure = await dialog.confirm(
       "Take {figures.headline(space)}?",
-      detail: "You'll owe {quote.seller.name} {figures.amount(quote.price)}. This can't be undone.",
+      detail: "You'll owe {isolated(quote.seller.name)} {figures.amount(quote.price)}. This can't be undone.",
       accept: "Accept",
     )
 
@@ -25,7 +26,7 @@ pub view QuoteCard(quote: Quote, space: Space) {
 
   <section class="card stack notable">
     <BigPrice label="Your best price" price={quote.price} space={space}/>
-    <p class="row"><Avatar name={quote.seller.name}/>"From {quote.seller.name}"</p>
+    <p class="row"><Avatar name={quote.seller.name}/>"From {isolated(quote.seller.name)}"</p>
     <button class="primary" on.click={await accept()}>"Accept this offer"</button>
     <small class="muted">"The first to accept gets the space."</small>
   </section>

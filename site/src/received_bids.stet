@@ -7,6 +7,7 @@ import ../../share/money { currency, Price }
 import ../../src/bidding { Bidding, ReceivedBid }
 import ../../src/bids
 import ./figures { Amount }
+import ./writing { isolated }
 
 pub view ReceivedBidsCard(bidding: Bidding, is_captain: Bool) {
   if not bidding.received.is_empty() {
@@ -36,7 +37,7 @@ view BidRow(bid: ReceivedBid, bidding: Bidding) {
 
   fn accept() {
     is_sure = await dialog.confirm(
-      "Accept {@name}'s bid?",
+      "Accept {isolated(@name)}'s bid?",
       detail: "{terms(bid)} This can't be undone.",
       accept: "Accept",
     )
@@ -53,7 +54,7 @@ view BidRow(bid: ReceivedBid, bidding: Bidding) {
   <li>
     <Avatar name={@name}/>
     <div>
-      <span class="who">{@name}</span>
+      <span class="who">{isolated(@name)}</span>
       if bidding.own?.carrying is some(under) and under.bidder.id == bid.bidder.id {
         <small>"You're carrying this bid."</small>
       }
@@ -95,10 +96,10 @@ view BidRow(bid: ReceivedBid, bidding: Bidding) {
 }
 
 fn terms(bid: ReceivedBid) -> Text {
-  sale = "{bid.bidder.name} will owe you {figures.amount(bid.amount)}."
+  sale = "{isolated(bid.bidder.name)} will owe you {figures.amount(bid.amount)}."
   seller = bid.seller else return sale
   (cost, commission) = (figures.amount(bid.own_price), figures.amount(bid.amount - bid.own_price))
-  "{sale} You'll owe {seller.name} {cost}, and earn {commission}."
+  "{sale} You'll owe {isolated(seller.name)} {cost}, and earn {commission}."
 }
 
 data CarryFields { amount: Price }
@@ -109,7 +110,7 @@ view CarryForm(bid: ReceivedBid, seller_name: Str, has_own: Bool, on.carry: Carr
   <form class="carry" on.submit={await on.carry(form)}>
     <div>
       <label>
-        "Your bid to {seller_name}, in {currency}"
+        "Your bid to {isolated(seller_name)}, in {currency}"
         <input name="amount" inputmode="decimal" value={edit @amount} required autofocus/>
       </label>
     </div>
@@ -127,7 +128,7 @@ view CarryForm(bid: ReceivedBid, seller_name: Str, has_own: Bool, on.carry: Carr
       </div>
     </dl>
     <small class="muted">
-      "A bid is firm. Accepting yours makes the deal, and {bid.bidder.name}'s is accepted with it."
+      "A bid is firm. Accepting yours makes the deal, and {isolated(bid.bidder.name)}'s is accepted with it."
       " Nobody else is told that you're carrying it."
       if has_own { " This ends the bid that you have waiting." }
     </small>

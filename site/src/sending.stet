@@ -11,6 +11,7 @@ import ../../src/listing { Listing, Opening, Quote, Sent }
 import ../../src/offers
 import ./contact_picker { ContactPicker }
 import ./figures { Amount }
+import ./writing { isolated }
 
 // Sending lapses the bids that are waiting for the sender, so they're asked first if there are any.
 fn is_sure_to_send(bid_count: Int) -> Bool {
@@ -30,7 +31,7 @@ pub view PassOnCard(quote: Quote, contacts: [Contact], bid_count: Int) {
     <hgroup>
       <h2>"Pass it on"</h2>
       <p>
-        "Your contacts see one price, from you. They aren't told your commission, or that it came from {quote.seller.name}."
+        "Your contacts see one price, from you. They aren't told your commission, or that it came from {isolated(quote.seller.name)}."
       </p>
     </hgroup>
     if @others.is_empty() {
@@ -168,7 +169,7 @@ pub view SentCard(listing: Listing, opened: [Opening], bid_count: Int) {
 view SentRow(id: Str, sent: Sent, opened_at: Moment?, quote: Quote?, bid_count: Int) {
   fn take_back() {
     is_sure = await dialog.confirm(
-      "Take it back from {sent.to.name}?",
+      "Take it back from {isolated(sent.to.name)}?",
       detail: "Neither they nor their contacts will be able to accept it through you.",
       accept: "Take it back",
     )
@@ -179,7 +180,7 @@ view SentRow(id: Str, sent: Sent, opened_at: Moment?, quote: Quote?, bid_count: 
   <li>
     <Avatar name={sent.to.name}/>
     <div>
-      <span class="who">{sent.to.name}</span>
+      <span class="who">{isolated(sent.to.name)}</span>
       if sent.commission is some(commission) {
         <small>
           if sent.is_paused { "You'd earn " } else { "You earn " }

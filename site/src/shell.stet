@@ -5,6 +5,7 @@ import router
 import ../../src/account
 import ../../src/bids
 import ./layout { Layout }
+import ./writing { isolated }
 import ../../src/handovers
 import ../../src/contacts
 
@@ -40,7 +41,7 @@ pub view Shell(children: view()) in Layout {
       <div class="row">
         <a class="me" href="/account" aria-label="Your account">
           <Avatar name={@name}/>
-          <span class="wide-only">{@name}</span>
+          <span class="wide-only">{isolated(@name)}</span>
         </a>
         <button class="ghost small" on.click={Server.sign_out("/")}>"Sign out"</button>
       </div>

@@ -4,6 +4,7 @@ import ../../share/money { Price }
 import ../../src/listing { Listing }
 import ../../src/offer { Space }
 import ./figures { Amount, Sailing }
+import ./writing { isolated }
 
 pub view Ticket(listing: Listing, has_bids: Bool) {
   live space = listing.space
@@ -11,7 +12,7 @@ pub view Ticket(listing: Listing, has_bids: Bool) {
 
   <li class="card ticket" class.closed={listing.standing is :gone(_)}>
     <div class="voyage">
-      <h2><a href="/offers/{listing.id}">{@space.destination}</a></h2>
+      <h2><a href="/offers/{listing.id}">{isolated(@space.destination)}</a></h2>
       <span class="badge">{figures.tonnes(@space)}</span>
       <p class="muted">
         <Sailing at={@space.sails_at}/>
@@ -23,7 +24,7 @@ pub view Ticket(listing: Listing, has_bids: Bool) {
         <Fare price={quote.price} space={@space}/>
         <footer>
           <Avatar name={quote.seller.name}/>
-          <span class="source">"From {quote.seller.name}"</span>
+          <span class="source">"From {isolated(quote.seller.name)}"</span>
           if @paused > 0 {
             <span class="badge warning end">"{@paused.with_noun("pass", "passes")} paused"</span>
           } else if not listing.sent.is_empty() {

@@ -5,6 +5,7 @@ import locale
 import ../../share/money { Price }
 import ../../src/listing { Neighbor, Part }
 import ./figures { Amount }
+import ./writing { isolated }
 
 pub view YourPart(part: Part) {
   <section class="card stack notable">
@@ -28,7 +29,7 @@ pub view YourPart(part: Part) {
 }
 
 view Person(neighbor: Neighbor) {
-  <li class="person"><Avatar name={neighbor.name}/><strong>{neighbor.name}</strong></li>
+  <li class="person"><Avatar name={neighbor.name}/><strong>{isolated(neighbor.name)}</strong></li>
 }
 
 view Payment(label: Str, price: Price) {
