@@ -15,14 +15,26 @@ pub fn joined(name: Str, domain: Str = "example.com") -> TestClient {
   as_user(name).with_login(post_join(name, mailed_code(name, since, domain), domain))
 }
 
+// Someone whose address isn't made from their name.
+pub fn joined_as(name: Str, email: Str) -> TestClient {
+  since = checkpoint()
+  _ = anonymous().post_call(Server.account.join(name, email, "a-password", none))
+  joining = Server.account.join(name, email, "a-password", code_mailed_to("", since))
+  as_user(email).with_login(anonymous().post_call(joining))
+}
+
 fn post_join(name: Str, code: Text?, domain: Str = "example.com") -> Reply {
   anonymous().post_call(Server.account.join(name, "{name}@{domain}", "a-password", code))
 }
 
-// Returns the code in the newest mail to them, which starts with that or with a link that ends in
-// it.
 pub fn mailed_code(name: Str, since: Checkpoint, domain: Str = "example.com") -> Text {
-  to_them: Text = "MAIL {name.lower_ascii()}@{domain}"
+  code_mailed_to("{name.lower_ascii()}@{domain}", since)
+}
+
+// Returns the code in the newest mail to this address, or to any if it's "". The mail starts with
+// the code, or with a link that ends in it.
+pub fn code_mailed_to(email: Str, since: Checkpoint) -> Text {
+  to_them: Text = "MAIL {email}"
   expect becomes_true(20s, () => not since.outgoing_calls(to_them).is_empty())
   line = copy last_as_reply(since.outgoing_calls(to_them)).body.lines()[0]
   Text(line.cut('#').1 else line)

@@ -1,8 +1,10 @@
 // What fits on a phone's screen. These run in Chromium, since they need a layout.
 import test_tabs { BrowserTab, css }
-import server/scenarios { becomes_true }
+import server/scenarios { becomes_true, wait }
+import ./account { joined, joined_as }
 import ./main { play }
 import ./wharf { arrives, opening, space_to }
+import ./contacts
 
 with scenarios, test_tabs
 
@@ -90,5 +92,45 @@ test "a mark fits on a phone, and moves no button as it changes" {
     expect not tab.overflows_horizontally(css("html, .sent, .mark"))
     tab.click("Take back from di")
     expect tab.is_visible("Take it back")
+  })
+}
+
+// ## Addresses
+
+fn expect_on_screen(tab: BrowserTab, width: Int, target: Str) {
+  expect tab.bounding_boxes(target).all(box => box.x >= 0.0 and box.x + box.width <= F64(width))
+}
+
+// `rows` selects the rows of a list, in which nothing may be cut off or have to be scrolled to.
+fn expect_whole(tab: BrowserTab, width: Int, email: Str, rows: Str) {
+  expect tab.count(css(rows), showing: email) == 1
+  parts = css("{rows}, {rows} :is(div, span, small, bdi, button)")
+  expect not tab.overflows_horizontally(css("html")) and not tab.overflows_horizontally(parts)
+  expect_on_screen(tab, width, parts)
+}
+
+test "two people with one name can be told apart by their addresses" {
+  set_time_limit(2m)
+  width = each(320, 390)
+  emails = ["ae", "example"].map(ending => "mohammed.almansoori@creekshipping.{ending}")
+  play(() => {
+    ann = joined("ann")
+    for email in emails {
+      joined_as("Mohammed Al Mansoori", email).send(Server.contacts.ask("ann@example.com"))
+    }
+
+    tab = ann.open_tab("/contacts")
+    tab.resize(width, 800)
+    expect tab.texts(css(".notable button")) == ["Accept", "Decline", "Accept", "Decline"]
+    for email in emails { expect_whole(tab, width, email, ".notable li") }
+    for _ in emails {
+      tab.click(css(".notable li:first-child button", text: "Accept"))
+      wait(1s)
+    }
+
+    for email in emails { expect_whole(tab, width, email, ".contacts li") }
+    tab.visit("/post")
+    tab.click("Send to")
+    for email in emails { expect_whole(tab, width, email, "[role=option]") }
   })
 }
