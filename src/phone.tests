@@ -1,7 +1,7 @@
 // What fits on a phone's screen. These run in Chromium, since they need a layout.
 import test_tabs { BrowserTab, css }
-import server/scenarios { becomes_true, wait }
-import ./account { joined, joined_as }
+import server/scenarios { TestClient, becomes_true, wait }
+import ./account { joined, joined_as, signed_in }
 import ./main { play }
 import ./wharf { arrives, opening, space_to }
 import ./contacts
@@ -133,4 +133,38 @@ test "two people with one name can be told apart by their addresses" {
     tab.click("Send to")
     for email in emails { expect_whole(tab, width, email, "[role=option]") }
   })
+}
+
+// The first is as long as an address can be.
+test "any address can be read in full, wherever it's shown and whatever its owner is called" {
+  set_time_limit(3m)
+  (name, email) = each(
+    (Text("Bo"), "{"w".repeat(64)}@{"{"m".repeat(61)}.".repeat(3)}com"),
+    ("W".repeat(100), "{"海".repeat(21)}@example.com"),
+  )
+
+  play(() => {
+    (ann, cy, owner) = (arrives("ann"), arrives("cy"), joined_as(name, email))
+    id = cy.posts(1_000, [ann])
+    owner.send(Server.contacts.ask("ann@example.com"))
+    cy.client.send(Server.contacts.ask(email))
+    expect_whole_at_any_width(ann.client, "/contacts", email, ".notable li")
+    expect_whole_at_any_width(cy.client, "/contacts", email, ".asked li")
+    ann.client.send(Server.contacts.ask(email))
+    expect_whole_at_any_width(ann.client, "/contacts", email, ".contacts li")
+    expect_whole_at_any_width(ann.client, "/post", email, "[role=option]")
+    expect_whole_at_any_width(ann.client, "/offers/{id}", email, "[role=option]")
+    expect_whole_at_any_width(signed_in("admin"), "/people", email, ".list li")
+  })
+}
+
+fn expect_whole_at_any_width(reader: TestClient, path: Str, email: Str, rows: Str) {
+  tab = reader.open_tab(path)
+  for width in [320, 390, 800, 1_280] {
+    tab.resize(width, 800)
+    if rows == "[role=option]" { tab.press_in("Send to", "down") }
+    expect_whole(tab, width, email, rows)
+  }
+
+  tab.close()
 }
