@@ -57,6 +57,7 @@ Anyone who has joined can be the captain of one offer, a broker of another and t
 - An offer has no boat's name. Neighbors in a deal write to each other, and pass on what they choose to. The app can't stop someone from typing a name in a description or a message.
 - Text is saved as it was typed. A name or a destination is shown in the direction of its first letter, without any invisible characters that would override that.
 - A contact is asked for by email address, and any address that can join can be asked for, in any script. Case makes no difference, nor how an accent or an international domain is encoded. Someone who joined under an earlier release with a capital İ or a kelvin sign in their address is asked for by the lower-case spelling that their contacts see.
+- Wherever an address is shown, all of it can be read without scrolling sideways, even on a phone.
 - Whoever asks for an address isn't told whether it has an account, and someone who joins later finds the request waiting. A request that's declined just disappears. Each person can have 50 requests waiting.
 - Each of a broker's passes has a limit: their own price when they last sent it to that contact. A captain's passes have none.
 - At or under its limit, a pass is live, and follows the broker's best price with the same commission on top. While their price is over it, for any reason, the pass is paused and gives nobody a path. People further down see their next best price, or else "Withdrawn", and aren't told why.

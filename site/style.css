@@ -49,7 +49,13 @@ fieldset[name=code] { display: contents }
 
 .long-form { max-width: 44rem }
 .pair { display: grid; gap: 1rem; grid-template-columns: repeat(auto-fit, minmax(min(15rem, 100%), 1fr)) }
-.picker { display: grid; gap: .4rem; padding: 0; border: 0 }
+.picker { display: grid; gap: .4rem; min-width: 0; padding: 0; border: 0 }
+
+/* Only its address tells an impostor from the real person, so one wraps and is never cut off. */
+.address, .picker [role=option] { white-space: normal; overflow-wrap: anywhere }
+.picker [role=option] { flex-wrap: wrap; row-gap: 0; padding-block: .25rem }
+:is(.contacts, .people) li > div { flex-basis: 13rem }
+.requests li { flex-wrap: wrap; align-items: center; gap: .5rem }
 
 .big-price { display: grid; gap: .1rem }
 .big-price h2 { font: 500 1em var(--font-sans); color: var(--muted-foreground); letter-spacing: normal }

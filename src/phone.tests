@@ -3,7 +3,7 @@ import test_tabs { BrowserTab, css }
 import server/scenarios { TestClient, becomes_true, wait }
 import ./account { joined, joined_as, signed_in }
 import ./main { play }
-import ./wharf { arrives, opening, space_to }
+import ./wharf { arrives, introduce, opening, space_to }
 import ./contacts
 
 with scenarios, test_tabs
@@ -167,4 +167,22 @@ fn expect_whole_at_any_width(reader: TestClient, path: Str, email: Str, rows: St
   }
 
   tab.close()
+}
+
+test "addresses don't run into each other in a picker that's too long for the screen" {
+  set_time_limit(2m)
+  play(() => {
+    ann = arrives("ann")
+    for number in 0..12 {
+      introduce(ann, arrives("mohammed.almansoori.of.creek.shipping.{number}"))
+    }
+
+    tab = ann.client.open_tab("/post")
+    tab.resize(320, 480)
+    tab.click("Send to")
+    rows = tab.bounding_boxes(css("[role=option]"))
+    for i, box in tab.bounding_boxes(css("[role=option] .address")) {
+      expect rows[i].y <= box.y and box.y + box.height <= rows[i].y + rows[i].height
+    }
+  })
 }

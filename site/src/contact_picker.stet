@@ -30,7 +30,7 @@ pub view ContactPicker(contacts: [Contact], edit chosen: List<Option>) {
     >
       view row(option) {
         <span>{option.label}</span>
-        <small class="muted">
+        <small class="muted address">
           {contacts.first_where(it => it.id == option.value)?.email else ""}
         </small>
       }

@@ -20,7 +20,7 @@ view ContactsScreen() at "/contacts" in Shell {
       if not @requests.received.is_empty() {
         <section class="card stack notable">
           <h2>"Asking to be your contact"</h2>
-          <ul class="list">
+          <ul class="list requests">
             for asker in @requests.received { <RequestRow asker={asker}/> }
           </ul>
         </section>
@@ -43,22 +43,24 @@ view ContactsScreen() at "/contacts" in Shell {
 
 view Who(contact: Contact) {
   <Avatar name={contact.name}/>
-  <div>{isolated(contact.name)}<small>{contact.email}</small></div>
+  <div>{isolated(contact.name)}<small class="address">{contact.email}</small></div>
 }
 
 view RequestRow(asker: Contact) {
   <li>
     <Who contact={asker}/>
-    <button aria-label="Accept {asker.name}" on.click={await Server.contacts.accept(asker.id)}>
-      "Accept"
-    </button>
-    <button
-      class="ghost"
-      aria-label="Decline {asker.name}"
-      on.click={await Server.contacts.decline(asker.id)}
-    >
-      "Decline"
-    </button>
+    <span class="row answers">
+      <button aria-label="Accept {asker.name}" on.click={await Server.contacts.accept(asker.id)}>
+        "Accept"
+      </button>
+      <button
+        class="ghost"
+        aria-label="Decline {asker.name}"
+        on.click={await Server.contacts.decline(asker.id)}
+      >
+        "Decline"
+      </button>
+    </span>
   </li>
 }
 
@@ -103,7 +105,7 @@ view AskCard(waiting: [Text]) {
       <ul class="list asked">
         for email in waiting {
           <li>
-            <div>{email}</div>
+            <div class="address">{email}</div>
             <button
               class="ghost small"
               aria-label="Cancel the request to {email}"

@@ -19,7 +19,7 @@ view PeopleScreen() at "/people" in Shell {
       "Their bids lapse, and so do all that are waiting for staff."
     </p>
   </hgroup>
-  <ul class="list">
+  <ul class="list people">
     for person in @everyone { <PersonRow person={person} is_admin={@is_admin}/> }
   </ul>
   <h2>"Invite someone"</h2>
