@@ -3,7 +3,7 @@ import test_tabs { BrowserTab, css }
 import server/scenarios { TestClient, becomes_true, wait }
 import ./account { joined, joined_as, signed_in }
 import ./main { play }
-import ./wharf { arrives, introduce, opening, space_to }
+import ./wharf { Hand, arrives, introduce, opening, space_to }
 import ./contacts
 
 with scenarios, test_tabs
@@ -92,6 +92,26 @@ test "a mark fits on a phone, and moves no button as it changes" {
     expect not tab.overflows_horizontally(css("html, .sent, .mark"))
     tab.click("Take back from di")
     expect tab.is_visible("Take it back")
+  })
+}
+
+test "a long name pushes no amount off a phone's screen" {
+  set_time_limit(2m)
+  name = each(Text("Venkatanarasimharajuvaripeta.Exports/Imports"), "W".repeat(100))
+  play(() => {
+    (ann, bo) = (arrives("ann"), Hand { name, client: joined_as(name, "bo@example.com") })
+    bo.client.send(Server.contacts.ask("ann@example.com"))
+    ann.client.send(Server.contacts.ask("bo@example.com"))
+    id = bo.posts(1_000, [ann])
+    tab = ann.client.open_tab("/offers/{id}")
+    tab.resize(320, 800)
+    tab.click("Accept this offer")
+    expect not tab.overflows_horizontally(css("html, dialog, dialog p"))
+    tab.click("Accept")
+    expect tab.is_visible("You owe {name} AED 1,000.00")
+    expect not tab.overflows_horizontally(css("html, .handover, .settlement, .messages"))
+    tab.visit("/deals")
+    expect not tab.overflows_horizontally(css("html, div:has(> table)"))
   })
 }
 
