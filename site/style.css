@@ -10,8 +10,8 @@
   --teak: light-dark(#8a4b1f, #e3ad72);
 }
 
-/* A destination may be one long word. */
-h1, dialog h2, .destination { overflow-wrap: anywhere }
+/* A destination or a name may be one long word. */
+h1, dialog :is(h2, p), .destination { overflow-wrap: anywhere }
 .destination { min-width: 9rem; white-space: normal }
 
 .brand { font-family: var(--font-heading); font-size: 1.2rem }
