@@ -1,6 +1,8 @@
 // Opening an offer's page, and the marks that its senders are shown. A scene starts at 09:00.
-import test_tabs { BrowserTab, css, role }
+import test_tabs { BrowserTab, css, open_tab, role }
+import time
 import server/scenarios { becomes_true, kill, set_disk_fault, start, wait }
+import ./account { sign_in_by_form }
 import ./main { play }
 import ./wharf { Hand, arrives, introduce, opening, reprice, take_back }
 
@@ -225,5 +227,69 @@ test "an opening that's lost on its way is sent again" {
     tab.click("Berbera")
     wait(1m)
     expect bo.marks(id) == ["cy at 09:00"]
+  })
+}
+
+// ## A page that isn't the offer at first
+
+const no_such_offer = "There's no such offer on your board."
+
+fn wait_until(hour: Str) {
+  due = time.parse("2027-03-01T{hour}:00Z") else panic("a time")
+  wait(due - Clock.now())
+}
+
+test "someone who got an error in an outage isn't marked until they come back to the tab" {
+  play(() => {
+    (ann, bo) = (arrives("ann"), arrives("bo"))
+    id = ann.posts(1_000, [bo])
+    tab = bo.client.open_tab("/")
+    wait_until("09:10")
+    kill()
+    tab.click("Berbera")
+    expect becomes_true(1m, () => tab.has_text(css("h1"), "can't be reached"))
+    wait_until("09:13")
+    start([])
+    wait_until("09:19")
+    expect tab.is_visible("Accept this offer") and marks(ann.views(id)) == [unopened]
+
+    tab.hide()
+    wait_until("09:20")
+    tab.show()
+    expect becomes_true(3s, () => ann.marks(id) == ["bo at 09:20"])
+  })
+}
+
+test "someone who is sent an offer while they have its link open isn't marked until they go to it" {
+  play(() => {
+    (ann, bo, cy) = (arrives("ann"), arrives("bo"), arrives("cy"))
+    id = ann.posts(1_000, [bo])
+    tab = cy.views(id)
+    expect tab.is_visible(no_such_offer)
+    wait_until("09:10")
+    bo.passes(id, :fixed(50), [cy])
+    wait_until("09:29")
+    expect tab.is_visible("Accept this offer") and marks(bo.views(id)) == [unopened]
+
+    wait_until("09:30")
+    tab.click("Board")
+    tab.click("Berbera")
+    expect becomes_true(3s, () => bo.marks(id) == ["cy at 09:30"])
+  })
+}
+
+test "following a link and signing in is an opening, and so is a page that's slow" {
+  play(() => {
+    (ann, bo, ed) = (arrives("ann"), arrives("bo"), arrives("ed"))
+    id = ann.posts(1_000, [bo, ed])
+    (bos, eds) = (open_tab("/offers/{id}"), ed.client.open_tab("/"))
+    wait_until("09:15")
+    sign_in_by_form(bos, "bo", "a-password")
+    wait_until("09:20")
+    eds.set_network(:late_reply(5s), only: "/_calls/")
+    eds.click("Berbera")
+    expect not eds.is_visible("Accept this offer")
+    wait(10s)
+    expect eds.is_visible("Accept this offer") and ann.marks(id) == ["bo at 09:15", "ed at 09:20"]
   })
 }
