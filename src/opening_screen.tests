@@ -293,3 +293,69 @@ test "following a link and signing in is an opening, and so is a page that's slo
     expect eds.is_visible("Accept this offer") and ann.marks(id) == ["bo at 09:15", "ed at 09:20"]
   })
 }
+
+type Obstacle = outage | offline | never_sent | withdrawn
+type Arrival = by_link | by_back | by_showing_the_tab
+
+test "whatever keeps a visit from the offer, the mark waits for the next, and has its time" {
+  set_time_limit(3m)
+  obstacle = each(Obstacle.outage, :offline, :never_sent, :withdrawn)
+  arrival = each(Arrival.by_link, :by_back, :by_showing_the_tab)
+  next_visit = each("from the board", "by reloading", "by showing the tab", "hidden meanwhile")
+  play(() => {
+    (ann, bo, cy, ed) = (arrives("ann"), arrives("bo"), arrives("cy"), arrives("ed"))
+    id = ann.posts(1_000, [bo, ed])
+    if obstacle is not :never_sent { ed.passes(id, :fixed(80), [cy]) }
+    if obstacle is :withdrawn { take_back(ed, id, cy) }
+    tab = cy.views(id)
+    if arrival is not :by_showing_the_tab { tab.click("Board") }
+    if obstacle is :outage { kill() }
+    if obstacle is :offline { tab.set_network(:offline) }
+    match arrival {
+      :by_link if obstacle is :outage | :offline => tab.click("Berbera")
+      :by_link => tab.visit("/offers/{id}")
+      :by_back => tab.back()
+      :by_showing_the_tab => {
+        tab.hide()
+        tab.show()
+      }
+    }
+
+    wait_until("09:02")
+    if next_visit == "hidden meanwhile" { tab.hide() }
+    if obstacle is :outage { start([]) }
+    bo.passes(id, :fixed(50), [cy])
+    tab.set_network(:ok)
+    wait_until("09:04")
+    expect next_visit == "hidden meanwhile" or tab.is_visible("From bo")
+    expect bo.marks(id).is_empty()
+
+    match next_visit {
+      "from the board" => {
+        tab.click("Board")
+        tab.click("Berbera")
+      }
+      "by reloading" => tab.reload()
+      "by showing the tab" => {
+        tab.hide()
+        tab.show()
+      }
+      else => tab.show()
+    }
+
+    expect becomes_true(3s, () => tab.is_visible("From bo") and bo.marks(id) == ["cy at 09:04"])
+  })
+}
+
+test "a link that needs a new session is an opening once they've signed in" {
+  play(() => {
+    (_, bo, cy, id) = opening()
+    tab = cy.client.open_tab("/")
+    expect cy.client.post("/_calls/sign_out", "").status() == 204
+    tab.click("Berbera")
+    wait_until("09:02")
+    expect bo.marks(id).is_empty()
+    sign_in_by_form(tab, "cy", "a-password")
+    expect becomes_true(3s, () => bo.marks(id) == ["cy at 09:02"])
+  })
+}
