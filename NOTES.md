@@ -85,7 +85,7 @@ Anyone who has joined can be the captain of one offer, a broker of another and t
 - Someone whose screen shows waiting bids is asked before they send the offer. A bid that arrives just as they send lapses too.
 - A deal is news to everyone in it but whoever accepted.
 - "You've sent it to" marks each contact as "Not opened yet", or as "Opened" with the time. A board card that says how many it was sent to also says how many of those have opened it. No marks are shown once the offer has closed for the viewer, and offers that were saved before there were marks begin with none.
-- Someone opens an offer by going to its page, or back to a tab that has it, while it's open to them. Seeing its card doesn't count, nor does a page that changes while it's on the screen, even from "Withdrawn".
+- Someone opens an offer by going to its page, or back to a tab that has it, while it's open to them. Seeing its card doesn't count, nor does a page that changes while it's on the screen, even from "Withdrawn" or an error. A page that's merely slow counts, and so does following a link and signing in. A return to a tab may go unmarked if they have to sign in again.
 - An opening counts for each sender whose pass to that person is live just then, whoever has the best price. A sender is shown the first that counted for them, through any change of price, pause, taking back or sending again.
 - A captain who has been passed their own offer is marked like anyone else. So every open offer's page says that a sender can see that it's been opened, even a captain's.
 - A mark has the time at which the server heard of the opening, which the page tries to tell it three times within half a minute. If those are lost, or the server is nearly full, the offer opens with no error and goes unmarked until the next time.

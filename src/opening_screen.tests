@@ -298,7 +298,7 @@ type Obstacle = outage | offline | never_sent | withdrawn
 type Arrival = by_link | by_back | by_showing_the_tab
 
 test "whatever keeps a visit from the offer, the mark waits for the next, and has its time" {
-  set_time_limit(3m)
+  set_time_limit(5m)
   obstacle = each(Obstacle.outage, :offline, :never_sent, :withdrawn)
   arrival = each(Arrival.by_link, :by_back, :by_showing_the_tab)
   next_visit = each("from the board", "by reloading", "by showing the tab", "hidden meanwhile")

@@ -1,7 +1,9 @@
 // The page. Each screen is a view with an address, in one of the files that's imported here.
 import calls { CallError }
+import router
 import site
 import ./layout { Layout }
+import ./opening_notice { FailedVisit }
 import ./porch { Porch }
 import ./account_screen
 import ./board_screen
@@ -19,6 +21,9 @@ const config = site.Config {}
 // This takes a screen's place if there's no such address, or if a query that the screen awaits is
 // refused.
 view ErrorPage(error: CallError) at else in Layout {
+  // Someone who has to sign in is still on their way.
+  if error.kind is not :signed_out { <FailedVisit key={router.shown_url()}/> }
+
   // If a session has just ended, the layout is already offering a sign-in.
   if error.kind is :signed_out and not Server.session_ended {
     <Porch><SignInForm/></Porch>

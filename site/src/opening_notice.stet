@@ -1,24 +1,66 @@
 // Tells the server that this person has opened an offer, and tells them that a sender can see that.
 import json { Json }
+import router
 import tab
 import web
 import ../../src/listing { Listing }
 import ../../src/offers
 
-// A captain always gets the line, which would otherwise show that the offer had come back to them.
-pub view OpeningNotice(listing: Listing) {
-  // A change that arrives on the screen isn't an opening, since there may be nobody there.
-  task notice_opening {
+// A visit begins when someone goes to an offer's page or back to its tab, and only its first screen
+// counts. Any other has come by itself, when there may be nobody there.
+var visited_id: Text? = none
+
+// Returns false if this visit has already had a screen.
+fn begin_visit(id: Str) -> Bool {
+  if @visited_id == id { return false }
+  @visited_id = id
+  true
+}
+
+task end_visit {
+  run while @visited_id is some(id) and not (tab.visible and router.shown_url().starts_with("/offers/{id}"))
+
+  @visited_id = none
+  report_if_open.stop()
+}
+
+// An offer that isn't on the screen may have come while the tab was hidden, so that's asked first.
+// This is an action so that it outlasts the screen that the offer then replaces.
+action report_if_open(id: Text, is_shown_open: Bool) {
+  restart if running
+
+  if not is_shown_open {
+    latest = await Server.offers.one(id) catch _ { return }
+    if not is_open(latest) { return }
+  }
+
+  await report_opening(id)
+}
+
+// For the error page, which may be in an offer's place. Arriving at it isn't an opening.
+pub view FailedVisit() {
+  var was_hidden = false
+
+  task notice_hiding {
+    run while not tab.visible
+
+    @was_hidden = true
+  }
+
+  task notice_visit {
     run while tab.visible
 
-    // It may have come back while the tab was hidden.
-    shown = if is_open(listing) {
-      listing
-    } else {
-      await Server.offers.one(listing.id) catch _ { return }
-    }
+    ["offers", id] = router.segments() else return
+    if begin_visit(id) and @was_hidden { report_if_open(id, is_shown_open: false) }
+  }
+}
 
-    if is_open(shown) { await report_opening(listing.id) }
+// A captain always gets the line, which would otherwise show that the offer had come back to them.
+pub view OpeningNotice(listing: Listing) {
+  task notice_visit {
+    run while tab.visible
+
+    if begin_visit(listing.id) { report_if_open(listing.id, is_shown_open: is_open(listing)) }
   }
 
   if is_open(listing) {
