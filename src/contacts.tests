@@ -85,7 +85,7 @@ test "nobody has more than 50 requests waiting" {
 // ## Addresses that aren't ASCII
 
 // Only a real browser judges what's in an email field, and asking for a layout moves a test to one.
-fn in_chromium(tab: BrowserTab) -> BrowserTab {
+pub fn in_chromium(tab: BrowserTab) -> BrowserTab {
   _ = tab.bounding_box(css("h1"))
   tab
 }

@@ -1,0 +1,158 @@
+// Accounts whose domain can be spelled in two ways, as müller.de is also xn--mller-kva.de.
+import system
+import test_tabs { BrowserTab, css, open_tab }
+import server/members
+import server/rules
+import server/saved_state
+import server/scenarios { TestClient, anonymous, checkpoint, kill, run_command, start, wait }
+import server/store
+import ./account { code_mailed_to, joined, joined_as, signed_in }
+import ./contacts { in_chromium }
+import ./main { play }
+import ./people
+import ./state { Profile, store_options }
+import ./reset
+
+with scenarios, test_tabs
+
+const refused = "Those details don't match an account."
+
+// Signs in by the form, and returns whose account that opened, or the refusal.
+fn who_signs_in(tab: BrowserTab, email: Str, password: Str = "a-password") -> Text {
+  tab.visit("/")
+  tab.type("Email", email)
+  tab.type("Password", password)
+  tab.click("Sign in")
+  if tab.is_visible(refused) { return refused }
+  name = copy tab.texts(css(".me .wide-only"))[0]
+  tab.click("Sign out")
+  name
+}
+
+fn account_count() -> Int { signed_in("admin").send(Server.people.list()).size }
+
+test "either spelling signs in, and gets a link to reset the password" {
+  set_time_limit(2m)
+  (name, saved) = each(("mu", "müller.de"), ("nu", "xn--mller-kva.de"))
+  typed = "{name}@{each("müller.de", "xn--mller-kva.de")}"
+  play(() => {
+    _ = joined_as(name, "{name}@{saved}")
+    tab = in_chromium(open_tab("/"))
+    expect who_signs_in(tab, typed) == name
+
+    since = checkpoint()
+    tab.visit("/forgot-password")
+    tab.type("Email", typed)
+    tab.click("Send a link")
+    code = code_mailed_to("{name}@xn--mller-kva.de", since)
+    anonymous().send(Server.reset.set_password(code, "another-password"))
+    expect who_signs_in(tab, typed, "another-password") == name
+  })
+}
+
+test "the other spelling can't join or be invited again" {
+  set_time_limit(2m)
+  (saved, typed) = each(("müller.de", "xn--mller-kva.de"), ("xn--mller-kva.de", "müller.de"))
+  play(() => {
+    _ = joined_as("mu", "mu@{saved}")
+    (tab, since) = (in_chromium(open_tab("/")), checkpoint())
+    tab.click("Create an account")
+    tab.type("Email", "mu@{typed}")
+    tab.type("Name", "mu")
+    tab.type("Password", "another-password")
+    tab.click("Join")
+    tab.type("Code", code_mailed_to("mu@xn--mller-kva.de", since))
+    tab.click("Join")
+    expect tab.is_visible("That email address already has an account. If it's yours, sign in.")
+
+    office = signed_in("admin").open_tab("/people")
+    office.type("Their name", "mu")
+    office.type("Their email", "mu@{typed}")
+    office.click("Invite")
+    expect office.is_visible("That name or email address already has an account.")
+    expect account_count() == 2
+  })
+}
+
+test "an admin whom the settings add at an international domain can sign in" {
+  play(() => {
+    start(["ADMIN_EMAIL=admin@müller.de"])
+    tab = in_chromium(open_tab("/"))
+    expect who_signs_in(tab, each("admin@müller.de", "admin@xn--mller-kva.de")) == "Harbor master"
+  })
+}
+
+// ## Accounts that were made before the two spellings were one address
+
+type EarlierState { profiles: store.Table<Text, Profile> = store.Table() }
+
+EarlierState is store.Tables
+
+EarlierState is saved_state.Stored {
+  keeps_members = true
+  keeps_jobs = true
+
+  fn rules(_before: EarlierState, _after: EarlierState, edit _tx: saved_state.Tx) {}
+}
+
+const earlier_database = saved_state.Database<EarlierState>.new()
+
+const earlier_accounts = [
+  ("mu", "mu@müller.de"),
+  ("mu again", "mu@xn--mller-kva.de"),
+  ("eszett", "a@straße.de"),
+  ("double s", "a@strasse.de"),
+]
+
+// Saves those accounts, each with a password of its own.
+pub fn earlier_release() -> u8 {
+  with saved_state.Store = earlier_database.open(store_options) {
+    for (name, email) in earlier_accounts {
+      password = members.hash_password("{name}'s password", earlier_database)
+      earlier_database.change(rules.no_caller(), (db, tx) => {
+        member = members.add_account(edit tx, email, password, earlier_database)
+        members.confirm_address(
+          edit tx,
+          member.id,
+          email,
+          members.allowed_by_app(),
+          earlier_database,
+        )
+        db.profiles.put(member.id, Profile(name, email))
+      })
+    }
+  }
+
+  0
+}
+
+fn restart_on_earlier_data() {
+  kill()
+  expect run_command("DATA=earlier", program: "earlier release").exit_code == 0
+  start(["DATA=earlier"])
+}
+
+test "accounts under both spellings stay, and each is reached only by its own" {
+  set_time_limit(2m)
+  play(() => {
+    restart_on_earlier_data()
+    tab = in_chromium(open_tab("/"))
+    for (name, email) in earlier_accounts {
+      for (other, _) in earlier_accounts {
+        expect who_signs_in(tab, email, "{other}'s password")
+          == if other == name { name } else { refused }
+      }
+    }
+  })
+}
+
+test "a request to be contacts goes to the address that was typed, whatever a browser makes of it" {
+  play(() => {
+    (ann, eszett) = (joined("ann"), joined_as("eszett", "a@straße.de"))
+    double_s = joined_as("double s", "a@strasse.de")
+    tab = in_chromium(ann.open_tab("/contacts"))
+    tab.type("Their email", "a@straße.de")
+    tab.click("Ask")
+    expect [eszett, double_s].map(it => it.send(Server.contacts.requests()).received.size) == [1, 0]
+  })
+}
