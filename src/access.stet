@@ -15,6 +15,20 @@ pub fn State.remove_profile(edit self, tx: Tx, id: Str) {
   @profiles.remove(id)
 }
 
+// The accounts that have this address, however each is spelled. Only an earlier release made two.
+pub fn State.accounts_at(self, everyone: members.Members, email: Str) -> List<members.Member> {
+  key = address.key(email)
+
+  // An earlier release saved a profile's address in lower case, even if that gave it another key.
+  lowered = address.key(unicode.lower(email))
+  var ids = @profiles.all_with_key(it => it.address, key).keys()
+  if lowered != key {
+    ids += @profiles.all_with_key(it => it.address, lowered).keys()
+  }
+
+  ids.filter_map(id => everyone.get(id)).filter(member => address.key(member.name) == key)
+}
+
 // ## Contacts
 
 pub fn State.contact_ids(self, user: User) -> List<Text> {
@@ -108,7 +122,7 @@ fn State.listing_of(self, person_id: Str, id: Str, now: Moment) -> Listing {
 
 // This is given no other table, so privacy.stet can prove that a listing depends on none.
 pub fn named_listing(
-  profiles: store.Table<Text, Profile>,
+  profiles: Profiles,
   person_id: Str,
   id: Str,
   offer: Offer,
@@ -133,7 +147,7 @@ pub fn State.listings(self, user: User, sailing_from: Moment, now: Moment) -> Li
 
 // Like a listing, this is given no other table.
 pub fn named_bidding(
-  profiles: store.Table<Text, Profile>,
+  profiles: Profiles,
   person_id: Str,
   id: Str,
   offer: Offer,

@@ -7,7 +7,7 @@ pub State is saved_state.Stored {
   keeps_jobs = true
   staff_role = Role.staff.rank()  // The lowest rank for an export that takes `Staff`.
 
-  // Each rule is also proved for every mutation, including any that's added later.
+  // Each `keeps_rule` is also proved for every mutation, including any that's added later.
   fn rules(before: State, after: State, edit tx: Tx) {
     // A new table won't compile until it's listed here.
     State { profiles, contacts: _, requests: _, offers: _, handovers: _, tallies: _, openings } =
@@ -80,6 +80,18 @@ fn address_rules(before: State, after: State, edit tx: Tx) {
 
   kept_own = tx.keeps_rule("a new profile has its account's address", is_confirmed)
   proved require kept_own
+
+  // This one isn't proved, since it's what refuses the later of two people who join at once.
+  is_first = after.profiles.all_changes(before.profiles, (_, old_profile, new_profile) => {
+    (none, some(profile)) = (old_profile, new_profile) else return true
+    after.accounts_at(tx.members, profile.email).size <= 1
+  })
+
+  tx.guard_rule(
+    "an address gets no second account, however it's spelled",
+    is_first,
+    message: "That email address already has an account. If it's yours, sign in.",
+  )
 }
 
 fn contact_rules(before: State, after: State, edit tx: Tx) {

@@ -1,10 +1,10 @@
 // Accounts whose domain can be spelled in two ways, as müller.de is also xn--mller-kva.de.
-import system
+import tasks
 import test_tabs { BrowserTab, css, open_tab }
 import server/members
 import server/rules
 import server/saved_state
-import server/scenarios { TestClient, anonymous, checkpoint, kill, run_command, start, wait }
+import server/scenarios { Call, anonymous, checkpoint, kill, run_command, start, wait }
 import server/store
 import ./account { code_mailed_to, joined, joined_as, signed_in }
 import ./contacts { in_chromium }
@@ -79,6 +79,93 @@ test "an admin whom the settings add at an international domain can sign in" {
     start(["ADMIN_EMAIL=admin@müller.de"])
     tab = in_chromium(open_tab("/"))
     expect who_signs_in(tab, each("admin@müller.de", "admin@xn--mller-kva.de")) == "Harbor master"
+  })
+}
+
+// Each pair is one domain. Some differ only by a letter that a browser would change.
+const domains = [
+  ("müller.de", "xn--mller-kva.de"),
+  ("muller.de", "MULLER.DE"),
+  ("straße.de", "xn--strae-oqa.de"),
+  ("strasse.de", "Strasse.de"),
+  ("σας.gr", "xn--mxa8ab.gr"),
+  ("مثال.إختبار", "xn--mgbh0fb.xn--kgbechtv"),
+  ("BU\u{308}CHER.xn--p1ai", "xn--bcher-kva.рф"),
+  ("i❤.ws", "xn--i-7iq.ws"),
+]
+
+// They all have one password, so only the address can tell their accounts apart.
+test "whoever types their own address is signed in to their own account, and never to another's" {
+  set_time_limit(3m)
+  (mailbox, is_saved_first) = (each("a", "zoë"), each(true, false))
+  play(() => {
+    for i, (first, second) in domains {
+      _ = joined_as("owner {i}", "{mailbox}@{if is_saved_first { first } else { second }}")
+    }
+
+    tab = in_chromium(open_tab("/"))
+    for i, (first, second) in domains {
+      expect who_signs_in(tab, "{mailbox}@{first}") == "owner {i}"
+      expect who_signs_in(tab, " {mailbox}@{second} ") == "owner {i}"
+    }
+  })
+}
+
+// The first step of joining, which returns the second.
+fn asks_to_join(email: Str) -> Call {
+  since = checkpoint()
+  _ = anonymous().post_call(Server.account.join("mu", email, "a-password", none))
+  anonymous().new_call(Server.account.join("mu", email, "a-password", code_mailed_to("", since)))
+}
+
+test "two people who join under the two spellings at once make one account" {
+  is_together = each(true, false)
+  play(() => {
+    (one, other) = (asks_to_join("mu@müller.de"), asks_to_join("mu@xn--mller-kva.de"))
+    (first, second) = if is_together {
+      tasks.all(() => one.send(), () => other.send())
+    } else {
+      (one.send(), other.send())
+    }
+
+    expect [first, second].count(reply => reply.status() == 200) == 1 and account_count() == 2
+    expect [first, second].any(reply => reply.contains("already has an account"))
+  })
+}
+
+test "an invitation is the same one under either spelling" {
+  play(() => {
+    admin = signed_in("admin")
+    admin.send(Server.people.invite("mu", "mu@müller.de", :member))
+    wait(1m)
+    expect asks_to_join("mu@xn--mller-kva.de").send().contains("You've already been invited.")
+
+    since = checkpoint()
+    admin.send(Server.people.invite("Mu", "mu@xn--mller-kva.de", :member))
+    anonymous().send(Server.reset.set_password(code_mailed_to("", since), "a-password"))
+    expect who_signs_in(open_tab("/"), "mu@müller.de") == "Mu" and account_count() == 2
+  })
+}
+
+test "the settings add no admin under the other spelling of a member's address" {
+  play(() => {
+    _ = joined_as("mu", "mu@müller.de")
+    start(["ADMIN_EMAIL=mu@xn--mller-kva.de"])
+    expect who_signs_in(open_tab("/"), "mu@xn--mller-kva.de") == "mu" and account_count() == 2
+  })
+}
+
+// If only an account's spellings shared a count, the wait would show that there is one.
+test "wrong passwords under one spelling slow down the other, whether or not there's an account" {
+  play(() => {
+    if each(true, false) { _ = joined_as("mu", "mu@müller.de") }
+    for _ in 0..6 {
+      _ = anonymous().post_call(Server.account.sign_in("mu@müller.de", "a-guess!"))
+    }
+
+    began = Clock.now()
+    _ = anonymous().post_call(Server.account.sign_in("mu@xn--mller-kva.de", "a-guess!"))
+    expect Clock.now() - began >= 1s
   })
 }
 

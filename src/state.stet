@@ -6,6 +6,7 @@ part rules
 
 import calls
 import system
+import unicode
 import server/backend { Staff, User }
 import server/members
 import server/private_rows { Private }
@@ -35,6 +36,14 @@ pub fn Profile.new(name: UserName, email: Str) -> Profile {
 
 // What a request to this person is saved under.
 pub fn Profile.address_key(self) -> Text { address.key(@email) }
+
+pub data ProfileIndexes { address: store.Index<Text> }
+
+pub ProfileIndexes is store.Indexes<Text, Profile> {
+  fn add_keys(edit self, _id: Text, profile: Profile) { @address.add(profile.address_key()) }
+}
+
+pub type Profiles = store.Table<Text, Profile, store.InMemory, ProfileIndexes>
 
 pub data RequestIndexes { asked: store.Index<Text> }
 
@@ -83,7 +92,7 @@ pub type OpeningKey = (Text, Text, Text)
 
 // Here even a row's key can be a secret, so only this module's parts can reach most of the tables.
 pub type State {
-  pub profiles: store.Table<Text, Profile> = store.Table(),  // by user id
+  pub profiles: Profiles = store.Table(),  // by user id
 
   // When two people became contacts. Each pair is saved both ways round.
   contacts: store.Table<(Text, Text), Moment> = store.Table(),
@@ -108,7 +117,7 @@ pub State is store.Tables
 
 pub fn State.profile(self, id: Str) -> Profile { profile_in(@profiles, id) }
 
-fn profile_in(profiles: store.Table<Text, Profile>, id: Str) -> Profile {
+fn profile_in(profiles: Profiles, id: Str) -> Profile {
   profiles.get(id) else panic("joining saves a profile")
 }
 

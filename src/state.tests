@@ -133,6 +133,27 @@ test "a profile begins with its account's address, and can't be removed to begin
   }
 }
 
+test "an address gets no second account, however it's spelled"
+    with Fs, Disk, FileInfo, FileControl = FakeDisk.new() {
+  with saved_state.Store = database.open_in("data", store_options) {
+    expect can_join("a@müller.de") and not can_join("A@xn--mller-kva.de")
+    expect can_join("a@straße.de") and can_join("a@strasse.de")
+  }
+}
+
+fn can_join(email: Str) -> Bool {
+  database.change(rules.no_caller(), (db, tx) => {
+    member = members.add_account(edit tx, email, members.no_password(), database)
+    members.confirm_address(edit tx, member.id, member.name, members.allowed_by_app(), database)
+    saved_state.act_as(edit tx, member.id)
+    db.save_profile(tx, member.id, "a")
+  }) catch _ {
+    return false
+  }
+
+  true
+}
+
 fn is_saved(user_id: Str, make_edit: pure fn(edit State)) -> Bool {
   database.change(rules.no_caller(), (db, tx) => {
     saved_state.act_as(edit tx, user_id)
