@@ -47,6 +47,11 @@ Anyone who has joined can be the captain of one offer, a broker of another and t
 
 24. Nothing that one person types changes how the words and amounts around it read to another.
 
+**Accounts**
+
+25. Whoever types their own address and password is signed in to their own account, and never to another's.
+26. An address that has an account gets no second one, however its domain is spelled.
+
 ## Other rules
 - Anyone may join, unless share/joining.stet makes it by invitation only. The limits are for each account, so someone with many accounts can still fill the server, or slow it with an offer that hundreds of them pass round.
 - Staff may trade like anyone else.
@@ -57,6 +62,7 @@ Anyone who has joined can be the captain of one offer, a broker of another and t
 - An offer has no boat's name. Neighbors in a deal write to each other, and pass on what they choose to. The app can't stop someone from typing a name in a description or a message.
 - Text is saved as it was typed. A name or a destination is shown in the direction of its first letter, without any invisible characters that would override that.
 - A contact is asked for by email address, and any address that can join can be asked for, in any script. Case makes no difference, nor how an accent or an international domain is encoded. Someone who joined under an earlier release with a capital İ or a kelvin sign in their address is asked for by the lower-case spelling that their contacts see.
+- Signing in, resetting a password, joining and inviting compare addresses in the same way, and ignore spaces around one. So mu@müller.de is mu@xn--mller-kva.de, but a@straße.de isn't a@strasse.de. If an earlier release made an account under each spelling, both stay, and each is reached by typing its own. ADMIN_EMAIL adds no admin at an address that has an account, under either spelling.
 - Wherever an address is shown, all of it can be read without scrolling sideways, even on a phone.
 - Whoever asks for an address isn't told whether it has an account, and someone who joins later finds the request waiting. A request that's declined just disappears. Each person can have 50 requests waiting.
 - Each of a broker's passes has a limit: their own price when they last sent it to that contact. A captain's passes have none.

@@ -1,4 +1,6 @@
-// How email addresses are compared, which decides whom a request to be contacts is for.
+// How email addresses are compared, which decides whose account one is, and whom a request to be
+// contacts is for.
+import charset
 import smtp
 import unicode
 import server/account
@@ -19,8 +21,16 @@ fn mailbox_key(mailbox: Str) -> Text {
   if folded.bytes.all(byte => byte < 128) { mailbox.lower_ascii() } else { folded }
 }
 
-// Some browsers send müller.de as xn--mller-kva.de, and others as it's typed.
+// müller.de is also spelled xn--mller-kva.de. A browser converts a few more domains than mail does,
+// such as one with an emoji, and someone may have joined with what it sent. But it would also turn
+// a sign that looks like a letter into that letter.
 fn domain_key(domain: Str) -> Text {
+  for_mail = mail_spelling(domain)
+  if unicode.nfkc(for_mail) != for_mail { return for_mail }
+  if charset.url_host_to_ascii(for_mail) is :ascii(for_browsers) { for_browsers } else { for_mail }
+}
+
+fn mail_spelling(domain: Str) -> Text {
   sample = smtp.Address.parse_international("a@{domain}") else return unicode.lower(domain)
   unicode.lower(sample.with_ascii_domain().as_str().cut('@').1 else domain)
 }

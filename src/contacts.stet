@@ -24,11 +24,11 @@ fn by_name(db: State, ids: [Text]) -> List<Contact> {
 
 // If they've already asked the user, both have now agreed.
 export mutation ask(user: User, edit db: State, edit tx: Tx, email: Text) {
-  if not address.could_join(email) {
+  if not address.could_join(email.trim()) {
     fail calls.invalid("This must be an email address, such as ann@example.com.", field: "email")
   }
 
-  key = address.key(email)
+  key = address.key(email.trim())
   if key == db.profile(user.id).address_key() {
     fail calls.invalid("That's your own address.", field: "email")
   }

@@ -163,6 +163,8 @@ test "an address is found however it's spelled, but not by a sign that only look
     ("\u{212A}im", "example.com", "\u{212A}im@example.com", true),
     ("\u{212A}im", "example.com", "kim@example.com", false),
     ("ſam", "example.com", "sam@example.com", false),
+    ("zoë", "xn--i-7iq.ws", "zoë@i❤.ws", true),
+    ("zoë", "ｅxample.com", "zoë@example.com", false),
   )
 
   play(() => {

@@ -1,10 +1,13 @@
 // Accounts whose domain can be spelled in two ways, as müller.de is also xn--mller-kva.de.
 import tasks
 import test_tabs { BrowserTab, css, open_tab }
+import unicode
 import server/members
 import server/rules
 import server/saved_state
-import server/scenarios { Call, anonymous, checkpoint, kill, run_command, start, wait }
+import server/scenarios {
+  Call, anonymous, becomes_true, checkpoint, kill, run_command, start, wait,
+}
 import server/store
 import ./account { code_mailed_to, joined, joined_as, signed_in }
 import ./contacts { in_chromium }
@@ -19,10 +22,13 @@ const refused = "Those details don't match an account."
 
 // Signs in by the form, and returns whose account that opened, or the refusal.
 fn who_signs_in(tab: BrowserTab, email: Str, password: Str = "a-password") -> Text {
-  tab.visit("/")
+  if not tab.is_visible("Sign in") or tab.is_visible(refused) { tab.visit("/") }
   tab.type("Email", email)
   tab.type("Password", password)
   tab.click("Sign in")
+
+  // After several wrong passwords, the answer is held back.
+  expect becomes_true(10s, () => tab.is_visible(refused) or tab.is_visible("Sign out"))
   if tab.is_visible(refused) { return refused }
   name = copy tab.texts(css(".me .wide-only"))[0]
   tab.click("Sign out")
@@ -96,7 +102,7 @@ const domains = [
 
 // They all have one password, so only the address can tell their accounts apart.
 test "whoever types their own address is signed in to their own account, and never to another's" {
-  set_time_limit(3m)
+  set_time_limit(5m)
   (mailbox, is_saved_first) = (each("a", "zoë"), each(true, false))
   play(() => {
     for i, (first, second) in domains {
@@ -147,6 +153,14 @@ test "an invitation is the same one under either spelling" {
   })
 }
 
+test "spaces around an address don't stop anyone from joining or being invited" {
+  play(() => {
+    signed_in("admin").send(Server.people.invite("nu", " nu@müller.de ", :member))
+    wait(1m)
+    expect asks_to_join(" mu@müller.de ").send().status() == 200 and account_count() == 3
+  })
+}
+
 test "the settings add no admin under the other spelling of a member's address" {
   play(() => {
     _ = joined_as("mu", "mu@müller.de")
@@ -191,10 +205,10 @@ const earlier_accounts = [
   ("double s", "a@strasse.de"),
 ]
 
-// Saves those accounts, each with a password of its own.
+// Saves those accounts and İpek's, each with a password of its own.
 pub fn earlier_release() -> u8 {
   with saved_state.Store = earlier_database.open(store_options) {
-    for (name, email) in earlier_accounts {
+    for (name, email) in earlier_accounts[..] + [("ipek", "İpek@müller.de")] {
       password = members.hash_password("{name}'s password", earlier_database)
       earlier_database.change(rules.no_caller(), (db, tx) => {
         member = members.add_account(edit tx, email, password, earlier_database)
@@ -205,7 +219,7 @@ pub fn earlier_release() -> u8 {
           members.allowed_by_app(),
           earlier_database,
         )
-        db.profiles.put(member.id, Profile(name, email))
+        db.profiles.put(member.id, Profile { name, email: unicode.lower(email) })
       })
     }
   }
@@ -233,12 +247,21 @@ test "accounts under both spellings stay, and each is reached only by its own" {
   })
 }
 
+test "an account is found even if its profile was saved in a lower case that's another address" {
+  play(() => {
+    restart_on_earlier_data()
+    (tab, email) = (open_tab("/"), each("İpek@müller.de", "İpek@xn--mller-kva.de"))
+    expect who_signs_in(tab, email, "ipek's password") == "ipek"
+    expect who_signs_in(tab, "i\u{307}pek@müller.de", "ipek's password") == refused
+  })
+}
+
 test "a request to be contacts goes to the address that was typed, whatever a browser makes of it" {
   play(() => {
     (ann, eszett) = (joined("ann"), joined_as("eszett", "a@straße.de"))
     double_s = joined_as("double s", "a@strasse.de")
     tab = in_chromium(ann.open_tab("/contacts"))
-    tab.type("Their email", "a@straße.de")
+    tab.type("Their email", each("a@straße.de", " a@straße.de "))
     tab.click("Ask")
     expect [eszett, double_s].map(it => it.send(Server.contacts.requests()).received.size) == [1, 0]
   })

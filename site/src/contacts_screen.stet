@@ -2,7 +2,7 @@
 import avatar { Avatar }
 import widgets/dialog
 import ../../src/contacts { Contact }
-import ./layout { Empty, Field }
+import ./layout { EmailField, Empty }
 import ./shell { Shell }
 import ./writing { isolated }
 
@@ -94,7 +94,7 @@ view AskCard(waiting: [Text]) {
         form.reset()
       }
     >
-      <Field label="Their email" name="email" type="email" required autocomplete="off"/>
+      <EmailField label="Their email" autocomplete="off" data-never-store=""/>
       <small class="muted">
         "They'll find your request here when they sign in, even if they haven't joined yet."
       </small>

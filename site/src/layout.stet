@@ -21,9 +21,23 @@ pub view Layout(children: view()) {
 }
 
 // An input and its label. If what's typed is refused, Stet puts the reason after the label, inside
-// the div. A form that has an email field says `novalidate`, or a browser would refuse an address
-// such as zoë@example.com, which the server takes.
+// the div.
 pub view Field(label: Str, ...input) {<div><label>{label} <input .../></label></div>}
+
+// This isn't `type="email"`, in which Chromium would change müller.de to its other spelling, and
+// straße.de to another domain. Its form says `novalidate`, and leaves the checking to the server.
+pub view EmailField(label: Str, ...Field) {
+  <Field
+    label={label}
+    name="email"
+    inputmode="email"
+    autocapitalize="none"
+    autocorrect="off"
+    spellcheck="false"
+    required
+    ...
+  />
+}
 
 // Stands in for a list that has no rows, and says how to get some.
 pub view Empty(title: Str, children: view()) {

@@ -2,7 +2,7 @@
 import ../../src/account
 import ../../src/people { Person }
 import ../../src/roles { Role }
-import ./layout { Field }
+import ./layout { EmailField, Field }
 import ./shell { Shell }
 import ./writing { isolated }
 
@@ -32,7 +32,7 @@ view PeopleScreen() at "/people" in Shell {
     }
   >
     <Field label="Their name" name="name" required autocomplete="off"/>
-    <Field label="Their email" name="email" type="email" required autocomplete="off"/>
+    <EmailField label="Their email" autocomplete="off" data-never-store=""/>
     <label>
       "Their role"
       <select name="role">

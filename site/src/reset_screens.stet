@@ -1,7 +1,7 @@
 // A form that asks for a link by email, and the form that a reset link or an invitation opens.
 import router
 import ../../src/reset
-import ./layout { Field }
+import ./layout { EmailField, Field }
 import ./porch { PorchLayout }
 
 view ForgotPassword() at "/forgot-password" in PorchLayout {
@@ -18,7 +18,7 @@ view ForgotPassword() at "/forgot-password" in PorchLayout {
       @is_sent = true
     }
   >
-    <Field label="Email" name="email" type="email" required autocomplete="email" autofocus/>
+    <EmailField label="Email" autocomplete="email" autofocus/>
     <button class="primary">"Send a link"</button>
     <p role="status">
       if @is_sent {

@@ -2,7 +2,7 @@
 import calls
 import ../../share/joining { anyone_may_join }
 import ../../src/account
-import ./layout { Field }
+import ./layout { EmailField, Field }
 
 pub view SignInForm() {
   var is_joining = false
@@ -13,7 +13,7 @@ pub view SignInForm() {
       <JoinForm/>
     } else {
       <form novalidate on.submit={await Server.account.sign_in(form)}>
-        <Field label="Email" name="email" type="email" required autocomplete="username"/>
+        <EmailField label="Email" autocomplete="username"/>
         <Field
           label="Password"
           name="password"
@@ -54,11 +54,8 @@ view JoinForm() {
   }
 
   <form novalidate on.submit={join(form)}>
-    <Field
+    <EmailField
       label="Email"
-      name="email"
-      type="email"
-      required
       readonly={@needs_code}
       autocomplete="username"
       autofocus
