@@ -1,7 +1,7 @@
 # Notes
 
 ## Open questions
-- **Should a contact be marked as having opened an offer while the sender's pass to them isn't live?** The ticket says that it makes no difference whose price they're shown. But such a mark would show that they have the offer from someone else, or are further up the chain, against rules 10 and 12. So an opening doesn't count for a sender who hasn't sent it yet, has taken it back, or whose pass is paused.
+- **Should a page that the browser reloads by itself count as an opening?** If someone follows a link from outside the app while the server is down, they get the browser's own error, and some browsers keep trying. The page can't tell that from the person's pressing Reload, so it counts, though they may have walked away.
 
 ## Rules that always hold
 Anyone who has joined can be the captain of one offer, a broker of another and the trader of a third.
@@ -78,7 +78,7 @@ Anyone who has joined can be the captain of one offer, a broker of another and t
 - No price can be over 999,999,999.99, and a path that would cost more isn't offered. A commission is at least one coin, and a percentage at most 100.
 - A boat has to sail within a year. An offer stays listed until a week after its sailing time, and a deal for good.
 - Each person can have posted or passed on 2,000 offers at a time. An offer counts once, until a week after its sailing time, even if it's been withdrawn, taken back or accepted.
-- When the server is nearly full, it refuses new offers, bids and deals, but still lets people withdraw an offer or a bid, take back, remove a contact and disable an account.
+- When the server is nearly full, it refuses new offers, bids and deals, but still lets people withdraw an offer or a bid, take back, remove a contact and disable an account. It may refuse even those if they involve someone with hundreds of offers.
 - Each person can write 200 messages to a neighbor in one deal.
 - Anyone who could accept an offer can instead bid, to the contact who is offering it. A bid is at least 0.01 and under the bidder's own price, and no other price limits it. It's firm, and reserves nothing.
 - Each person has one bid on an offer. A new one ends the last, even if it's for the same amount. A bid that's withdrawn disappears, and one that's declined or has lapsed is shown to its bidder until they bid again.
@@ -92,6 +92,6 @@ Anyone who has joined can be the captain of one offer, a broker of another and t
 - A deal is news to everyone in it but whoever accepted.
 - "You've sent it to" marks each contact as "Not opened yet", or as "Opened" with the time. A board card that says how many it was sent to also says how many of those have opened it. No marks are shown once the offer has closed for the viewer, and offers that were saved before there were marks begin with none.
 - Someone opens an offer by going to its page, or back to a tab that has it, while it's open to them. Seeing its card doesn't count, nor does a page that changes while it's on the screen, even from "Withdrawn" or an error. A page that's merely slow counts, and so does following a link and signing in. A return to a tab may go unmarked if they have to sign in again.
-- An opening counts for each sender whose pass to that person is live just then, whoever has the best price. A sender is shown the first that counted for them, through any change of price, pause, taking back or sending again.
+- An opening counts for each sender whose pass to that person is live just then, whoever has the best price. It doesn't count for one who hasn't sent it yet, has taken it back, or whose pass is paused. A sender is shown the first that counted for them, through any change of price, pause, taking back or sending again.
 - A captain who has been passed their own offer is marked like anyone else. So every open offer's page says that a sender can see that it's been opened, even a captain's.
 - A mark has the time at which the server heard of the opening, which the page tries to tell it three times within half a minute. If those are lost, or the server is nearly full, the offer opens with no error and goes unmarked until the next time.

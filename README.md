@@ -10,7 +10,7 @@ An offer board for a wharf of wooden trading boats. A captain offers cargo space
 
 It starts with no settings and no data. To try it, create three accounts in separate browser profiles, with the codes that it prints in place of mail. Make them contacts, post an offer as the first, pass it on as the second, and accept it as the third.
 
-Anyone can join, unless share/joining.stet says otherwise. Staff invite and disable members, and admins also give roles and can demote or disable each other. Neither can see anyone's contacts or an offer that wasn't sent to them, though whoever has the server's files can. [NOTES.md](NOTES.md) has the rules.
+Anyone can join, unless share/joining.stet says otherwise. Staff invite and disable members, and admins also give roles and can demote or disable each other. Neither can see anyone's contacts or an offer that wasn't sent to them, though whoever has the server's files can. An invitation still works after whoever sent it is disabled, even one to be an admin, so delete any of theirs on the People screen. [NOTES.md](NOTES.md) has the rules.
 
 A message, or an offer's details, reads in the direction of its first letter, and that goes for all of its lines. So an Arabic message that begins with a Latin word, such as "AED", reads from the left.
 
@@ -58,7 +58,7 @@ These hold for every change, including any kind that's added later, and are also
 
 ### Where the proofs stop
 - **The page is only tested.** So are the last few lines that fetch an offer or its bids for it, or save a conversation as seen. "What they saw" above means the price, seller or bid that the page sends back with a press, and an opening is one that the page reports.
-- **"Works" and "can" assume that the server has room.** A full one can refuse even a withdrawal, as [REVIEWS.md](REVIEWS.md) shows. Nor do the proofs rule out a call that crashes, is slow or never ends, though the search for the best prices is proved to end.
+- **"Works" and "can" assume that the server has room.** A full one can refuse even a withdrawal, if it involves someone with hundreds of offers. Nor do the proofs rule out a call that crashes, is slow or never ends, though the search for the best prices is proved to end.
 - **"Who changes what" only forbids.** That a valid message, payment mark or request to be contacts is saved is only tested. Those rules also don't judge data that was saved before them.
 - **Privacy is proved for one reply at a time, to one account.** It covers reading an offer, its bids, its marks, a part of a deal or a conversation, and acting on an offer or a bid. Other replies, such as which offers are on a board, are only tested, and a new one needs a proof of its own.
 - **People can still work things out,** by comparing notes, by watching when a price moves or a bid lapses, or from a name that someone types in an offer's details. Someone who studies their own requests could tell, from a slower reply or a full server's refusal, that their opening made a new mark, though not for whom.
@@ -66,7 +66,7 @@ These hold for every change, including any kind that's added later, and are also
 
 ## What's only tested
 - Which offers are on a board or in a ledger, that each is there once, which are marked and counted as having bids, the order of bids, who has a deal as news, which deals a ledger shows as unpaid, and that removing a contact finds every open offer between the two. src/model.tests plays random games against a plain model, which also shows that valid requests are accepted.
-- That the page records an opening on a visit or a return to its tab, and not for a card, a closed offer or a change on the screen. That one which can't be saved shows no error, that a visit stores nothing but its marks, and that a mark moves no button.
+- That the page records an opening on a visit or a return to its tab, and not for a card, a closed offer or a change on the screen, even from an error. That one which can't be saved shows no error, that a visit stores nothing but its marks, and that a mark moves no button.
 - That old offers open with brokers' passes paused, and accepted ones as they were.
 - That a receiver learns nothing from a bid's lapsing when they send the offer to a suspect.
 - That disabling an account takes back the right offers and lapses the right bids, and that staff's own boards then don't show who is in a chain. The top of this page says how they could still tell.
@@ -75,8 +75,9 @@ These hold for every change, including any kind that's added later, and are also
 - That ties can still be cut on a busy or a full server, that an offer can be opened and a bid withdrawn on a full one, and that one can be carried by 500 brokers. The scripts in test/ run the built server for these, and need Python 3.9 or later.
 - That nothing else gives away a secret, such as the order of a list, a count of news, an offer's id, a list of contacts or a refused message. src/privacy.tests plays scenes twice with one secret changed, and compares the replies byte for byte.
 - Races, lost replies, crashes and restarts. src/races.tests tries each of three races in many orders on the store, and holds many more through the server, in a few orders each.
-- That any address that can join can be asked for.
-- Accounts, and everything on the page, including the ledger's totals, the warning before a send lapses bids, and that a destination wraps on a phone.
+- That any address that can join can be asked for, and that either spelling of its domain reaches its account. That it gets no second account is checked on every change.
+- That a message or details read in the direction of their first letter, and that no name or destination changes the order of the words around it. test/reading_order.py asks Chromium where each letter is drawn.
+- Accounts, and everything on the page, including the ledger's totals, the warning before a send lapses bids, and that a destination, a name and an address wrap on a phone.
 
 ## Finding your way
 | Where | What |
@@ -89,6 +90,7 @@ These hold for every change, including any kind that's added later, and are also
 | src/privacy.stet | What one person may know, and the proofs that they're told no more |
 | src/state, rules, pass_order, access.stet | What's saved, what every change must keep, and who may reach it |
 | src/contacts, offers, bids, openings, handovers, ledger.stet | The queries and mutations that the page calls |
+| site/src/writing.stet | How text that people typed is shown, whichever way it runs |
 | site/src/app.stet | The page, with a file for each screen |
 
 The page uses Stet's look, data table, MultiSelect, tabs, dialog, toasts, avatars and icons. The board is cards and not a data table, since an offer is read as a whole, and mostly on a phone. An offer's bids are a list for the same reason: their order is fixed, and each opens a form. extra/tree_view isn't used, since nobody may see more than one step of a chain.
@@ -101,6 +103,6 @@ For a hosting service, run `stet release --verify --target x86_64-linux-gnu` and
 - STET_BEHIND_PROXY=https says that a proxy in front of it handles TLS. With no proxy, as on a local network, set it to `none`. Passwords and cookies then travel unencrypted.
 - DATA is the folder that it saves in, which has to be on a disk that lasts. After the first start, set DATA_THERE=1, so that it won't start empty if that disk is missing. Back it up with `out/backup --from FOLDER --to NEW_FOLDER`, and never with cp.
 - Take a backup before you upgrade, since a release from before there were bids, or marks of opening, won't start on data that has any. If you're upgrading from one whose passes had no limits, brokers then have to send their open passes again.
-- STET_MEMORY is how much memory it may use. All the data is held there, and no offer is ever removed, so raise it as the wharf grows. On a nearly full server, disabling someone who has thousands of offers may need more.
+- STET_MEMORY is how much memory it may use. All the data is held there, and no offer is ever removed, so raise it as the wharf grows. On a nearly full server, disabling someone who has hundreds of offers may need more.
 - ADMIN_EMAIL and ADMIN_PASSWORD add an admin. Use an address that's yours, since its mail can reset the password. If no admin can sign in, a new address adds another.
 - SMTP is the mail relay's HOST:PORT, and SMTP_LOGIN is user:password@HOST if it needs a login. MAIL_FROM is the sender's address, and SITE_URL is where a mail's links lead.
