@@ -10,7 +10,7 @@ An offer board for a wharf of wooden trading boats. A captain offers cargo space
 
 It starts with no settings and no data. To try it, create three accounts in separate browser profiles, with the codes that it prints in place of mail. Make them contacts, post an offer as the first, pass it on as the second, and accept it as the third.
 
-Anyone can join, unless share/joining.stet says otherwise. Staff invite and disable members, and admins also give roles and can demote or disable each other. Neither can see anyone's contacts or an offer that wasn't sent to them, though whoever has the server's files can. An invitation still works after whoever sent it is disabled, even one to be an admin, so delete any of theirs on the People screen. [NOTES.md](NOTES.md) has the rules.
+Anyone can join, unless share/joining.stet says otherwise. Staff invite and disable members, and admins also give roles and can demote or disable each other. Neither can see anyone's contacts or an offer that wasn't sent to them, though whoever has the server's files can. An invitation still works after whoever sent it is disabled, even one to be an admin, so look on the People screen for any that you don't know, and delete them. [NOTES.md](NOTES.md) has the rules.
 
 A message, or an offer's details, reads in the direction of its first letter, and that goes for all of its lines. So an Arabic message that begins with a Latin word, such as "AED", reads from the left.
 
@@ -58,7 +58,7 @@ These hold for every change, including any kind that's added later, and are also
 
 ### Where the proofs stop
 - **The page is only tested.** So are the last few lines that fetch an offer or its bids for it, or save a conversation as seen. "What they saw" above means the price, seller or bid that the page sends back with a press, and an opening is one that the page reports.
-- **"Works" and "can" assume that the server has room.** A full one can refuse even a withdrawal, if it involves someone with hundreds of offers. Nor do the proofs rule out a call that crashes, is slow or never ends, though the search for the best prices is proved to end.
+- **"Works" and "can" assume that the server has room.** A full one can refuse even a withdrawal, as when it involves someone with hundreds of offers. Nor do the proofs rule out a call that crashes, is slow or never ends, though the search for the best prices is proved to end.
 - **"Who changes what" only forbids.** That a valid message, payment mark or request to be contacts is saved is only tested. Those rules also don't judge data that was saved before them.
 - **Privacy is proved for one reply at a time, to one account.** It covers reading an offer, its bids, its marks, a part of a deal or a conversation, and acting on an offer or a bid. Other replies, such as which offers are on a board, are only tested, and a new one needs a proof of its own.
 - **People can still work things out,** by comparing notes, by watching when a price moves or a bid lapses, or from a name that someone types in an offer's details. Someone who studies their own requests could tell, from a slower reply or a full server's refusal, that their opening made a new mark, though not for whom.

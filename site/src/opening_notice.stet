@@ -17,8 +17,10 @@ fn begin_visit(id: Str) -> Bool {
   true
 }
 
+fn is_in_sight(id: Str) -> Bool { tab.visible and router.shown_url().starts_with("/offers/{id}") }
+
 task end_visit {
-  run while @visited_id is some(id) and not (tab.visible and router.shown_url().starts_with("/offers/{id}"))
+  run while @visited_id is some(id) and not is_in_sight(id)
 
   @visited_id = none
   report_if_open.stop()
