@@ -1,9 +1,9 @@
 // How email addresses are compared, which decides whose account one is, and whom a request to be
 // contacts is for.
-import charset
 import smtp
 import unicode
 import server/account
+import ./punycode
 
 pub fn could_join(address: Str) -> Bool { account.is_email(address) }
 
@@ -21,13 +21,11 @@ fn mailbox_key(mailbox: Str) -> Text {
   if folded.bytes.all(byte => byte < 128) { mailbox.lower_ascii() } else { folded }
 }
 
-// müller.de is also spelled xn--mller-kva.de. A browser converts a few more domains than mail does,
-// such as one with an emoji, and someone may have joined with what it sent. But it would also turn
-// a sign that looks like a letter into that letter.
+// müller.de is also spelled xn--mller-kva.de. Mail leaves a domain as it is if it has a symbol,
+// such as an emoji. But a browser's email field converts that too, and someone may have joined by
+// one.
 fn domain_key(domain: Str) -> Text {
-  for_mail = mail_spelling(domain)
-  if unicode.nfkc(for_mail) != for_mail { return for_mail }
-  if charset.url_host_to_ascii(for_mail) is :ascii(for_browsers) { for_browsers } else { for_mail }
+  mail_spelling(domain).split('.').list().map(label => punycode.ascii_label(label)).join(".")
 }
 
 fn mail_spelling(domain: Str) -> Text {

@@ -38,4 +38,6 @@ pub view ContactPicker(contacts: [Contact], edit chosen: List<Option>) {
   </fieldset>
 }
 
-fn as_option(contact: Contact) -> Option { Option { value: contact.id, label: isolated(contact.name) } }
+fn as_option(contact: Contact) -> Option {
+  Option { value: contact.id, label: isolated(contact.name) }
+}

@@ -17,7 +17,9 @@ fn begin_visit(id: Str) -> Bool {
   true
 }
 
-fn is_in_sight(id: Str) -> Bool { tab.visible and router.shown_url().starts_with("/offers/{id}") }
+fn is_in_sight(id: Str) -> Bool {
+  tab.visible and router.shown_url().starts_with("/offers/{id}")
+}
 
 task end_visit {
   run while @visited_id is some(id) and not is_in_sight(id)

@@ -54,12 +54,7 @@ view JoinForm() {
   }
 
   <form novalidate on.submit={join(form)}>
-    <EmailField
-      label="Email"
-      readonly={@needs_code}
-      autocomplete="username"
-      autofocus
-    />
+    <EmailField label="Email" readonly={@needs_code} autocomplete="username" autofocus/>
     <Field label="Name" name="name" required autocomplete="name"/>
     <Field label="Password" name="password" type="password" required autocomplete="new-password"/>
     <fieldset name="code">
