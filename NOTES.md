@@ -1,8 +1,5 @@
 # Notes
 
-## Open questions
-- **Should a page that the browser reloads by itself count as an opening?** If someone follows a link from outside the app while the server is down, they get the browser's own error, and some browsers keep trying. The page can't tell that from the person's pressing Reload, so it counts, though they may have walked away.
-
 ## Rules that always hold
 Anyone who has joined can be the captain of one offer, a broker of another and the trader of a third.
 

@@ -14,6 +14,8 @@ Anyone can join, unless share/joining.stet says otherwise. Staff invite and disa
 
 A message, or an offer's details, reads in the direction of its first letter, and that goes for all of its lines. So an Arabic message that begins with a Latin word, such as "AED", reads from the left.
 
+A page that the browser reloads by itself counts as an opening, as can happen after someone follows a link while the server is down.
+
 Someone who watches an offer over time may guess that their contact is a broker, as when it comes back from a pause and keeps its place under "Newest first". That's all right, since they don't learn who else is in the chain.
 
 Staff could still learn who is in a chain by disabling someone, since that person's offers then end. So disabling anyone also takes back every open offer that was sent to staff and lapses every bid that's waiting for them, and their own boards tell them nothing. But one of them who also trades from a member's account, or compares notes with a member, could see which offers or bids ended just then. So could an admin alone, by inviting a second admin account, which demotes the first and then disables the suspect. That's the price of never making a deal through a disabled account.
