@@ -48,6 +48,18 @@ test "a bidder is told that a bid is firm, and sees what becomes of theirs" {
   })
 }
 
+test "someone with nobody to pass it to is told so, and a refused bid gives their price in full" {
+  play(() => {
+    (ann, bo) = (arrives("ann"), arrives("bo"))
+    id = ann.posts(1_234_567.05, [bo])
+    tab = bo.client.open_tab("/offers/{id}")
+    expect tab.has_text(css("main"), "You have nobody else to pass it to.")
+    bid(tab, "1,234,567.05")
+    expect tab.is_visible("Bid less than your price of AED 1,234,567.05.")
+    expect ann.bids_received(id).is_empty()
+  })
+}
+
 test "a price that changes while someone types their bid stops their next press" {
   play(() => {
     (ann, bo, cy, id) = opening()

@@ -2,7 +2,9 @@
 import test_tabs { BrowserTab, css, role }
 import server/scenarios { becomes_true, wait }
 import ./main { play }
-import ./wharf { arrives, introduce, opening, space_to }
+import ./offer { Space }
+import ./offers
+import ./wharf { arrives, introduce, opening, reprice, space_to }
 
 with scenarios, test_tabs
 
@@ -38,6 +40,39 @@ test "a captain posts an offer, and only the chosen contact gets it" {
     expect bos.is_visible("AED 300.01 a tonne") and bos.is_visible("From ann")
     expect bos.has_text(css(".ticket"), "Mar 4, 2027, 6:30")
     expect cy.client.open_tab("/").is_visible("Nothing is on offer to you")
+  })
+}
+
+fn post(tab: BrowserTab, destination: Str, tonnes: Str, details: Str) {
+  tab.type("Destination", destination)
+  tab.type("Space, in tonnes", tonnes)
+  tab.type("Details", details)
+  tab.click("Post and send")
+}
+
+test "a destination, a space or details that are too large are explained, and the largest post" {
+  play(() => {
+    (ann, bo) = (arrives("ann"), arrives("bo"))
+    introduce(ann, bo)
+    tab = ann.client.open_tab("/post")
+    tab.type("Sails", "2027-03-04T06:30")
+    tab.type("Your price for all of it, in AED", "1000")
+    choose_contact(tab, "bo")
+    post(tab, "a".repeat(61), "40", "")
+    expect tab.texts(css(".field-error")) == ["Enter a destination of up to 60 characters."]
+    for tonnes in ["0", "100000"] {
+      post(tab, "Sur", tonnes, "")
+      expect tab.texts(css(".field-error")) == ["Enter a whole number of tonnes, from 1 to 99,999."]
+    }
+
+    post(tab, "Sur", "40", "a".repeat(501))
+    expect tab.texts(css(".field-error")) == ["Keep the details to 500 characters."]
+    expect ann.client.send(Server.offers.board()).is_empty()
+
+    (destination, details) = ("é".repeat(60), "é".repeat(500))
+    post(tab, destination, "99999", details)
+    expect bo.client.send(Server.offers.board()) is [posted]
+      and posted.space == Space { ..posted.space, destination, tonnes: 99_999, details }
   })
 }
 
@@ -77,6 +112,43 @@ test "the board keeps received, own and closed offers apart, and can be searched
     expect destinations(tab) == ["Salalah"] and tab.is_visible("Sent to 2 contacts")
     tab.click("Closed (1)")
     expect destinations(tab) == ["Mukalla"] and tab.is_visible("Sailed")
+  })
+}
+
+test "a search finds an offer by its details or its seller, and not by anyone further up" {
+  play(() => {
+    (ann, bo, cy, di) = (arrives("ann"), arrives("bo"), arrives("cy"), arrives("di"))
+    sur = ann.posts(1_000, [bo], Space { ..space_to("Sur"), details: "No livestock" })
+    bo.passes(sur, :fixed(50), [cy])
+    _ = di.posts(700, [cy], space_to("Aden"))
+    tab = cy.client.open_tab("/")
+    for (search, found) in [("LIVESTOCK", "Sur"), ("bo", "Sur"), ("di", "Aden")] {
+      tab.type("Search", search)
+      expect destinations(tab) == [found]
+    }
+
+    tab.type("Search", "ann")
+    expect tab.is_visible("Nothing matches that search") and destinations(tab).is_empty()
+  })
+}
+
+test "an offer that comes back from a pause keeps its place under Newest first" {
+  play(() => {
+    (ann, bo, cy, di) = (arrives("ann"), arrives("bo"), arrives("cy"), arrives("di"))
+    sur = ann.posts(1_000, [bo], space_to("Sur"))
+    bo.passes(sur, :fixed(50), [cy])
+    wait(10m)
+    _ = di.posts(700, [cy], space_to("Aden"))
+    wait(10m)
+    reprice(ann, sur, 1_100)
+    (bos, cys) = (bo.client.open_tab("/"), cy.client.open_tab("/"))
+    expect bos.is_visible("1 pass paused") and destinations(cys) == ["Aden"]
+
+    bos.click("Sur")
+    bos.click("Send again to cy")
+    cys.type("Order", "newest")
+    expect becomes_true(3s, () => destinations(cys) == ["Aden", "Sur"])
+    expect cys.texts(css(".ticket .amount")) == ["AED 700.00", "AED 1,150.00"]
   })
 }
 

@@ -83,6 +83,23 @@ test "a message is still news if it came after the reader last looked" with test
   })
 }
 
+test "a message can have 1,000 characters, and no more" with test_tabs {
+  play(() => {
+    (ann, bo) = (arrives("ann"), arrives("bo"))
+    id = ann.posts(1_000, [bo])
+    bo.accepts(bo.quote(id))
+    (tab, thread) = (bo.client.open_tab("/offers/{id}"), Server.handovers.thread(id, ann.id_of(bo)))
+    tab.type("Message to ann", "é".repeat(1_001))
+    tab.click("Send to ann")
+    expect tab.is_visible("Write a message of up to 1,000 characters.")
+    expect ann.client.send(thread).lines.is_empty()
+
+    tab.type("Message to ann", "é".repeat(1_000))
+    tab.click("Send to ann")
+    expect ann.client.send(thread).lines.map(it => copy it.text) == ["é".repeat(1_000)]
+  })
+}
+
 test "someone who has used up their messages can still be written to" {
   var shared = handover.Handover("bo", "cy", accepter_id: "cy")
   for _ in 0..200 { shared.write("cy", "Well?", Moment.epoch()) }

@@ -3,9 +3,24 @@ import test_tabs { css, role }
 import server/scenarios { becomes_true }
 import ./board { choose_contact }
 import ./main { play }
-import ./wharf { arrives, introduce }
+import ./offer { Space }
+import ./wharf { arrives, introduce, space_to }
 
 with scenarios, test_tabs
+
+test "an offer's page gives its space and its price a tonne, where a half coin goes up" {
+  (tonnes, heading, rate): (offer.Tonnes, Str, Str) = each(
+    (1, "1 tonne to Sur", "AED 1,000.20 a tonne"),
+    (8, "8 tonnes to Sur", "AED 125.03 a tonne"),
+  )
+
+  play(() => {
+    (ann, bo) = (arrives("ann"), arrives("bo"))
+    id = ann.posts(1_000.20, [bo], Space { ..space_to("Sur"), tonnes })
+    tab = bo.client.open_tab("/offers/{id}")
+    expect tab.texts(css("h1")) == [heading] and tab.is_visible(rate)
+  })
+}
 
 test "a broker sees what they'd earn, and gives each contact a different price" {
   play(() => {

@@ -1,10 +1,11 @@
-import test_tabs { open_tab }
-import server/scenarios { TestClient, anonymous, checkpoint }
+import test_tabs { css, open_tab }
+import server/scenarios { TestClient, anonymous, becomes_true, checkpoint, wait }
 import ./account { mailed_code, signed_in }
 import ./main { play }
 import ./people
 import ./reset
 import ./roles { Role }
+import ./wharf { Hand, arrives }
 
 // Returns someone whom the admin has invited, and their account's id.
 pub fn invited(name: Str, role: Role = :member) -> (TestClient, Text) {
@@ -48,6 +49,32 @@ test "an invitation can be sent again under another name, or withdrawn" with sce
       admin.send(Server.people.list()).first_where(it => it.name == "Annie") else panic("listed")
     admin.send(Server.people.withdraw(annie.id))
     expect admin.send(Server.people.list()).map(it => copy it.name) == ["Harbor master"]
+  })
+}
+
+test "an admin deletes an invitation, and someone who is enabled has to send their offer again"
+    with scenarios, test_tabs {
+  play(() => {
+    (ann, bo) = (arrives("ann"), arrives("bo"))
+    id = ann.posts(1_000, [bo])
+    office = signed_in("admin").open_tab("/people")
+    office.type("Their name", "zed")
+    office.type("Their email", "zed@example.com")
+    office.type("Their role", "admin")
+    office.click("Invite")
+    expect office.is_visible("admin, invited")
+    office.click("Delete zed@example.com")
+    expect not office.has_text(css(".people"), "zed") and office.count(css(".people li")) == 3
+
+    office.click("Disable ann@example.com")
+    wait(1s)
+    office.click("Enable ann@example.com")
+    returned = Hand { name: "ann", client: signed_in("ann") }
+    expect returned.sees(id).standing == :selling(1_000) and returned.sees(id).sent.is_empty()
+    tab = bo.client.open_tab("/offers/{id}")
+    expect tab.is_visible("Withdrawn")
+    returned.passes(id, none, [bo])
+    expect becomes_true(3s, () => tab.texts(css(".big-price .amount")) == ["AED 1,000.00"])
   })
 }
 
