@@ -80,7 +80,7 @@ pub fn State.accept_request(edit self, tx: Tx, asker_id: Str) {
 pub fn State.remove_contact(edit self, tx: Tx, contact_id: Str) {
   @contacts.remove((tx.user_id, contact_id))
   @contacts.remove((contact_id, tx.user_id))
-  @drop_passes([copy tx.user_id], tx.now, (from, to) => {
+  @end_passes_and_bids([copy tx.user_id], tx.now, (from, to) => {
     (from == tx.user_id and to == contact_id) or (from == contact_id and to == tx.user_id)
   })
 }
@@ -264,82 +264,99 @@ pub spec fn State.saved_bid(self, id: Str, bidder_id: Str) -> Bid? {
 // whether it's a pass or a bid.
 pub fn State.take_back_all(edit self, _staff: Staff, tx: Tx, person_id: Str) {
   staff = tx.members.list().items.filter(member => member.role >= Role.staff.rank())
-  @drop_passes([Text(person_id)] + staff.map(member => copy member.id), tx.now, (from, to) => {
-    is_disabled(tx, from) or is_on_staff(tx, to)
-  })
+  @end_passes_and_bids(
+    [Text(person_id)] + staff.map(member => copy member.id),
+    tx.now,
+    (from, to) => { is_disabled(tx, from) or is_on_staff(tx, to) },
+  )
 }
 
-// In each open offer that one of these people has, removes the passes and lapses the bids that
-// `is_dropped` picks, by whom they're from and whom they're to.
-fn State.drop_passes(edit self, person_ids: [Text], now: Moment, is_dropped: fn(Str, Str) -> Bool) {
+// In each open offer that one of these people has, removes the passes and lapses the waiting
+// bids that go from one person to another, wherever `is_severed` is true of their two ids.
+fn State.end_passes_and_bids(
+  edit self,
+  person_ids: [Text],
+  now: Moment,
+  is_severed: fn(Str, Str) -> Bool,
+) {
   claim identical(self, State { ..old self, offers: @offers })
-  claim @has_only_dropped(old self, is_dropped)
+  claim @has_only_lost_passes_and_bids(old self, is_severed)
 
   spec before = self
   for person_id in person_ids {
     invariant identical(self, State { ..before, offers: @offers })
-    invariant @has_only_dropped(before, is_dropped)
+    invariant @has_only_lost_passes_and_bids(before, is_severed)
 
     for id in @offer_ids(person_id, sailing_from: now) {
       invariant identical(self, State { ..before, offers: @offers })
-      invariant @has_only_dropped(before, is_dropped)
+      invariant @has_only_lost_passes_and_bids(before, is_severed)
 
       spec earlier = self
-      @drop_passes_of(person_id, id, is_dropped)
+      @end_passes_and_bids_in(person_id, id, is_severed)
       proof losses_add_up(
         id,
         before.offers.row(id),
         earlier.offers.row(id),
         @offers.row(id),
-        is_dropped,
+        is_severed,
       )
     }
   }
 }
 
-fn State.drop_passes_of(edit self, person_id: Str, id: Str, is_dropped: fn(Str, Str) -> Bool) {
+fn State.end_passes_and_bids_in(
+  edit self,
+  person_id: Str,
+  id: Str,
+  is_severed: fn(Str, Str) -> Bool,
+) {
   claim identical(self, State { ..old self, offers: @offers })
   claim @offers.differs_only_at(old @offers, id)
-  claim only_lost_passes(id, (old @offers).row(id), @offers.row(id), is_dropped)
-  claim if (old self).saved_offer(id) is some(was) and was.is_untouched_by(is_dropped) {
+  claim only_lost_passes_and_bids(id, (old @offers).row(id), @offers.row(id), is_severed)
+  claim if (old self).saved_offer(id) is some(was) and was.is_untouched_by(is_severed) {
     identical((old @offers).row(id), @offers.row(id))
   }
 
   // The store would write all of an unchanged offer again, and someone may have thousands.
-  claim if (old self).saved_offer(id) is some(was) and was.is_untouched_by(is_dropped) {
+  claim if (old self).saved_offer(id) is some(was) and was.is_untouched_by(is_severed) {
     State.save_offer never called
   }
 
   var changed = @offer_for(person_id, id)
-  loses_pass = changed.passes.any(pass => is_dropped(pass.sender_id, pass.recipient_id))
-  if changed.stage is not :open or not (loses_pass or changed.bids.any_waiting(is_dropped)) {
+  loses_pass = changed.passes.any(pass => is_severed(pass.sender_id, pass.recipient_id))
+  if changed.stage is not :open or not (loses_pass or changed.bids.any_waiting(is_severed)) {
     return
   }
 
-  changed.drop_passes(is_dropped)
-  changed.lapse_bids(is_dropped)
+  changed.drop_passes(is_severed)
+  changed.lapse_bids(is_severed)
+  changed.lapse_stale_bids()
   @save_offer(id, changed)
 }
 
-// These let the prover follow the rules about offers through the loops in `drop_passes`.
-pub spec fn State.has_only_dropped(self, before: State, is_dropped: fn(Str, Str) -> Bool) -> Bool {
+// These let the prover follow the rules about offers through the loops in `end_passes_and_bids`.
+pub spec fn State.has_only_lost_passes_and_bids(
+  self,
+  before: State,
+  is_severed: fn(Str, Str) -> Bool,
+) -> Bool {
   every id: Text {
-    only_lost_passes(id, before.offers.row(id), @offers.row(id), is_dropped)
+    only_lost_passes_and_bids(id, before.offers.row(id), @offers.row(id), is_severed)
   }
 }
 
-spec fn only_lost_passes(
+spec fn only_lost_passes_and_bids(
   id: Str,
   old_row: Private<Offer>?,
   new_row: Private<Offer>?,
-  is_dropped: fn(Str, Str) -> Bool,
+  is_severed: fn(Str, Str) -> Bool,
 ) -> Bool {
   identical(old_row, new_row)
     or (inside(old_row) is some(was)
       and was.stage is :open
       and new_row?.owner == id
       and inside(new_row) is some(offer)
-      and offer.is_left_of(was, is_dropped)
+      and offer.is_left_of(was, is_severed)
       and offer.has_lapsed_bids_of(was))
 }
 
@@ -348,11 +365,11 @@ proof fn losses_add_up(
   first: Private<Offer>?,
   second: Private<Offer>?,
   third: Private<Offer>?,
-  is_dropped: fn(Str, Str) -> Bool,
+  is_severed: fn(Str, Str) -> Bool,
 ) {
-  require only_lost_passes(id, first, second, is_dropped)
-  require only_lost_passes(id, second, third, is_dropped)
-  claim only_lost_passes(id, first, third, is_dropped)
+  require only_lost_passes_and_bids(id, first, second, is_severed)
+  require only_lost_passes_and_bids(id, second, third, is_severed)
+  claim only_lost_passes_and_bids(id, first, third, is_severed)
 }
 
 // ## Openings
@@ -508,12 +525,12 @@ pub fn State.sale_to_change(self, tx: Tx, id: Str, buyer_id: Str) -> Handover {
 // Gives each pair of neighbors in a new deal their handover.
 pub fn State.add_handovers(edit self, id: Str, made: Deal, accepter_id: Str) {
   claim identical(self, State { ..old self, handovers: @handovers })
-  claim @has_only_opened(old self, id, made.links)
+  claim @has_only_added_handovers(old self, id, made.links)
 
   spec before = self
   for done, link in made.links {
     invariant identical(self, State { ..before, handovers: @handovers })
-    invariant @has_only_opened(before, id, made.links[..done])
+    invariant @has_only_added_handovers(before, id, made.links[..done])
 
     shared = Handover(link.seller_id, link.buyer_id, accepter_id)
     @handovers.insert((id, link.seller_id, link.buyer_id), Private(id, shared))
@@ -521,7 +538,7 @@ pub fn State.add_handovers(edit self, id: Str, made: Deal, accepter_id: Str) {
 }
 
 // Whether each of these links has a new, empty handover, and no other has changed.
-spec fn State.has_only_opened(self, before: State, id: Str, links: [Link]) -> Bool {
+spec fn State.has_only_added_handovers(self, before: State, id: Str, links: [Link]) -> Bool {
   (every link in links {
     @handovers.row((id, link.seller_id, link.buyer_id)) is not none
   })

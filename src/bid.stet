@@ -74,6 +74,8 @@ pub fn Bids.new() -> Bids { Bids {} }
 
 pub fn Bids.of(self, bidder_id: Str) -> Bid? { @by_bidder.get(bidder_id) }
 
+pub fn Bids.has_waiting(self) -> Bool { @by_bidder.any((_, bid) => bid.status is :waiting) }
+
 // `is_meant` is given the ids of each waiting bid's bidder and receiver.
 pub fn Bids.any_waiting(self, is_meant: fn(Str, Str) -> Bool) -> Bool {
   @by_bidder.any((id, bid) => bid.status is :waiting and is_meant(id, bid.receiver_id))

@@ -9,7 +9,7 @@ import ./paths { Prices }
 
 // A broker never buys by a carried bid unless the bidder under it buys from them, each at exactly
 // what they bid. Nobody else is left out of pocket, or pays other than they bid or were quoted.
-pub proof fn nobody_is_short(
+pub proof fn accepting_a_bid_leaves_nobody_short(
   offer: Offer,
   seller_id: Str,
   bidder_id: Str,
@@ -54,7 +54,7 @@ spec fn buys_as_bid(part: Part, person_id: Str, offer: Offer) -> Bool {
 }
 
 // Nor is a broker shown a debt that's over the limit of their pass to their buyer.
-pub proof fn no_broker_is_overcharged(
+pub proof fn accepting_a_bid_overcharges_no_broker(
   offer: Offer,
   seller_id: Str,
   bidder_id: Str,
@@ -74,7 +74,7 @@ pub proof fn no_broker_is_overcharged(
   }
 
   if offer.deal_by_bid(seller_id, bidder_id, now) is some(made) {
-    nobody_is_short(offer, seller_id, bidder_id, now, person_id)
+    accepting_a_bid_leaves_nobody_short(offer, seller_id, bidder_id, now, person_id)
     if made.sale_by(person_id) is some(sale) {
       prove is_from_own_seller(sale, offer, offer.prices())
     }

@@ -4,7 +4,7 @@ import server/scenarios { becomes_true, wait }
 import ./board { choose_contact }
 import ./carrying { carried }
 import ./main { play }
-import ./wharf { arrives, introduce, opening, reprice }
+import ./wharf { arrives, chain_of_three, introduce, reprice }
 
 with scenarios, test_tabs
 
@@ -19,7 +19,7 @@ fn shows_bid(tab: BrowserTab, amount: Str, status: Str) -> Bool {
 
 test "a bidder is told that a bid is firm, and sees what becomes of theirs" {
   play(() => {
-    (ann, bo, cy, id) = opening()
+    (ann, bo, cy, id) = chain_of_three()
     tab = cy.client.open_tab("/offers/{id}")
     expect tab.has_text(css(".own-bid"), "A bid is firm. Accepting it makes the deal")
     bid(tab, "0.00")
@@ -62,7 +62,7 @@ test "someone with nobody to pass it to is told so, and a refused bid gives thei
 
 test "a price that changes while someone types their bid stops their next press" {
   play(() => {
-    (ann, bo, cy, id) = opening()
+    (ann, bo, cy, id) = chain_of_three()
     tab = cy.client.open_tab("/offers/{id}")
     tab.type("Your bid, in AED", "900")
     reprice(ann, id, 860)
@@ -78,7 +78,7 @@ test "a price that changes while someone types their bid stops their next press"
 
 test "a broker is offered Accept only for a bid over their price, and is told what they'd earn" {
   play(() => {
-    (ann, bo, cy, id) = opening()
+    (ann, bo, cy, id) = chain_of_three()
     (di, ed) = (arrives("di"), arrives("ed"))
     bo.passes(id, :fixed(50), [di, ed])
     cy.bids(id, 1_000)
@@ -104,7 +104,7 @@ test "a broker is offered Accept only for a bid over their price, and is told wh
 
 test "a broker is shown the difference as they carry a bid, and the captain accepts theirs" {
   play(() => {
-    (ann, bo, cy, id) = opening()
+    (ann, bo, cy, id) = chain_of_three()
     cy.bids(id, 950)
     (tab, anns) = (bo.client.open_tab("/offers/{id}"), ann.client.open_tab("/offers/{id}"))
     tab.click("Carry cy's bid")
@@ -151,7 +151,7 @@ test "a bid that falls or goes while the captain is confirming isn't accepted" {
 
 test "a bid that falls while a broker fills in the form stops their next press" {
   play(() => {
-    (ann, bo, cy, id) = opening()
+    (ann, bo, cy, id) = chain_of_three()
     cy.bids(id, 950)
     tab = bo.client.open_tab("/offers/{id}")
     tab.click("Carry cy's bid")
@@ -187,7 +187,7 @@ test "a captain is warned before sending lapses her bid, and can think again" {
 test "a broker is warned too, whether they pass it on or send a paused pass again" {
   is_again = each(false, true)
   play(() => {
-    (ann, bo, cy, id) = opening()
+    (ann, bo, cy, id) = chain_of_three()
     (di, ed) = (arrives("di"), arrives("ed"))
     reprice(ann, id, 1_100)
     bo.passes(id, :fixed(50), [di, ed])

@@ -3,7 +3,7 @@ import calls { Seen }
 import server/scenarios { kill, start, wait }
 import ./main { play }
 import ./offers
-import ./wharf { Hand, arrives, opening, reprice, take_back }
+import ./wharf { Hand, arrives, chain_of_three, reprice, take_back }
 
 with scenarios
 
@@ -24,7 +24,7 @@ fn status_of_bid(bidder: Hand, id: Str, amount: Str) -> Int {
 
 test "a bid is from a coin to a coin under the bidder's price, and only its receiver sees it" {
   play(() => {
-    (ann, bo, cy, id) = opening()
+    (ann, bo, cy, id) = chain_of_three()
     di = arrives("di")
     bo.passes(id, :fixed(50), [di])
     expect status_of_bid(cy, id, "0.00") == 400
@@ -41,7 +41,7 @@ test "a bid is from a coin to a coin under the bidder's price, and only its rece
 
 test "only someone who could accept can bid, at the price and to the seller that they saw" {
   play(() => {
-    (ann, bo, cy, id) = opening()
+    (ann, bo, cy, id) = chain_of_three()
     (di, seen) = (arrives("di"), Seen.of(cy.quote(id)))
     bid = Server.bids.place(seen, 900)
     expect ann.client.send(bid) fails e and e.message == "You can't bid on your own offer."
@@ -62,7 +62,7 @@ test "only someone who could accept can bid, at the price and to the seller that
 
 test "the highest bid comes first, and then the oldest, and a new one goes to the back" {
   play(() => {
-    (_, bo, cy, id) = opening()
+    (_, bo, cy, id) = chain_of_three()
     (di, ed) = (arrives("di"), arrives("ed"))
     bo.passes(id, :fixed(50), [di, ed])
     ed.bids(id, 950)
@@ -79,7 +79,7 @@ test "the highest bid comes first, and then the oldest, and a new one goes to th
 
 test "a bidder can withdraw, and can bid again after a decline" {
   play(() => {
-    (ann, bo, cy, id) = opening()
+    (ann, bo, cy, id) = chain_of_three()
     cy.bids(id, 950)
     first = bo.bid_from(id, cy)
     expect ann.declines(first) fails e and e.message == "That bid is no longer waiting."
@@ -97,7 +97,7 @@ test "a bidder can withdraw, and can bid again after a decline" {
 test "a bid reserves nothing, and nobody sees it once the offer has closed" {
   ending = each("bidder accepts", "broker accepts", "withdrawn", "sailed")
   play(() => {
-    (ann, bo, cy, id) = opening()
+    (ann, bo, cy, id) = chain_of_three()
     cy.bids(id, 1_020)
     seen = bo.bid_from(id, cy)
     match ending {
@@ -119,7 +119,7 @@ test "a bid reserves nothing, and nobody sees it once the offer has closed" {
 
 test "a broker accepts a bid only if it's over their own price, and keeps the difference" {
   play(() => {
-    (ann, bo, cy, id) = opening()
+    (ann, bo, cy, id) = chain_of_three()
     cy.bids(id, 0.01)
     cy.bids(id, 1_000)
     expect bo.bids_received(id) == ["cy: 1000.00"]
@@ -138,7 +138,7 @@ test "a broker accepts a bid only if it's over their own price, and keeps the di
 
 test "a captain accepts any bid, and those outside the deal see what they would have anyway" {
   play(() => {
-    (ann, bo, cy, id) = opening()
+    (ann, bo, cy, id) = chain_of_three()
     di = arrives("di")
     reprice(ann, id, 1_200)
     bo.passes(id, :fixed(50), [di])
@@ -156,7 +156,7 @@ test "a captain accepts any bid, and those outside the deal see what they would 
 test "a bid can't be accepted if it, or the receiver's own price or seller, isn't what they saw" {
   change = each("bid", "price", "seller")
   play(() => {
-    (ann, bo, cy, id) = opening()
+    (ann, bo, cy, id) = chain_of_three()
     (di, ed) = (arrives("di"), arrives("ed"))
     ann.passes(id, none, [ed])
     ed.passes(id, :fixed(50), [cy])
@@ -179,7 +179,7 @@ test "a bid can't be accepted if it, or the receiver's own price or seller, isn'
 
 test "a captain can't accept the same bid from a screen that showed another price of their own" {
   play(() => {
-    (ann, bo, _, id) = opening()
+    (ann, bo, _, id) = chain_of_three()
     bo.bids(id, 920)
     seen = ann.bid_from(id, bo)
     reprice(ann, id, 990)

@@ -4,7 +4,7 @@ import server/scenarios { becomes_true, wait }
 import ./main { play }
 import ./offer { Space }
 import ./offers
-import ./wharf { arrives, introduce, opening, reprice, space_to }
+import ./wharf { arrives, chain_of_three, introduce, reprice, space_to }
 
 with scenarios, test_tabs
 
@@ -154,7 +154,7 @@ test "an offer that comes back from a pause keeps its place under Newest first" 
 
 test "the board marks the offers that have bids waiting, and its tabs count them" {
   play(() => {
-    (ann, bo, cy, berbera) = opening()
+    (ann, bo, cy, berbera) = chain_of_three()
     di = arrives("di")
     bo.passes(berbera, :fixed(50), [di])
     _ = ann.posts(700, [bo], space_to("Aden"))

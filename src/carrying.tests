@@ -4,14 +4,14 @@ import ./account { signed_in }
 import ./bidding { Bidding }
 import ./main { play }
 import ./people
-import ./wharf { Hand, arrives, opening, reprice, take_back }
+import ./wharf { Hand, arrives, chain_of_three, reprice, take_back }
 import ./ledger
 
 with scenarios
 
 // Cy bids 950.00, and Bo carries it at 920.00.
 pub fn carried() -> (Hand, Hand, Hand, Text) {
-  (ann, bo, cy, id) = opening()
+  (ann, bo, cy, id) = chain_of_three()
   cy.bids(id, 950)
   bo.carries(bo.bid_from(id, cy), 920)
   (ann, bo, cy, id)
@@ -19,7 +19,7 @@ pub fn carried() -> (Hand, Hand, Hand, Text) {
 
 test "a carried bid looks like any other, and accepting it makes both sales" {
   play(() => {
-    (ann, bo, cy, id) = opening()
+    (ann, bo, cy, id) = chain_of_three()
     cy.bids(id, 950)
     bo.bids(id, 920)
     as_his_own = [ann, cy].map(it => (it.sees(id), it.bidding(id)))
@@ -40,7 +40,7 @@ test "a carried bid looks like any other, and accepting it makes both sales" {
 
 test "a carried bid is under the broker's own price too, and a captain has nobody to carry one to" {
   play(() => {
-    (ann, bo, cy, id) = opening()
+    (ann, bo, cy, id) = chain_of_three()
     cy.bids(id, 1_040)
     expect bo.carries(bo.bid_from(id, cy), 1_000) fails e
       and e.message == "Bid less than your price of AED 1,000.00."
@@ -57,7 +57,7 @@ test "a carried bid is under the broker's own price too, and a captain has nobod
 test "a bid is carried along a chain, until a broker or the captain accepts it" {
   goes_to_captain = each(false, true)
   play(() => {
-    (ann, bo, cy, id) = opening()
+    (ann, bo, cy, id) = chain_of_three()
     di = arrives("di")
     cy.passes(id, :percent(10), [di])
     expect di.is_asked(id) == "1155.00 from cy"
@@ -99,7 +99,7 @@ test "a decline leaves the bid under it waiting, and a withdrawal lapses the one
 test "however a bid ends, each one above it lapses" {
   ending = each("withdrawn", "made again", "declined", "taken back", "sent again", "disabled")
   play(() => {
-    (ann, bo, cy, id) = opening()
+    (ann, bo, cy, id) = chain_of_three()
     di = arrives("di")
     cy.passes(id, :percent(10), [di])
     di.bids(id, 1_100)
@@ -121,7 +121,7 @@ test "however a bid ends, each one above it lapses" {
 
 test "a broker carries one bid at a time, and only that bidder is in the deal" {
   play(() => {
-    (ann, bo, cy, id) = opening()
+    (ann, bo, cy, id) = chain_of_three()
     di = arrives("di")
     bo.passes(id, :fixed(50), [di])
     cy.bids(id, 950)

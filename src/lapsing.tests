@@ -5,7 +5,7 @@ import ./contacts
 import ./main { play }
 import ./people { invited }
 import ./roles { Role }
-import ./wharf { Hand, arrives, introduce, opening, reprice, take_back }
+import ./wharf { Hand, arrives, chain_of_three, introduce, reprice, take_back }
 
 with scenarios
 
@@ -15,7 +15,7 @@ const waiting = "950.00 to bo, waiting"
 test "a bid lapses for good if its bidder's price moves, or they're cut off" {
   change = each("fall", "pause", "cut off above", "cut off", "contact removed")
   play(() => {
-    (ann, bo, cy, id) = opening()
+    (ann, bo, cy, id) = chain_of_three()
     cy.bids(id, 950)
     match change {
       "fall" => reprice(ann, id, 999.99)
@@ -37,7 +37,7 @@ test "a bid lapses for good if its bidder's price moves, or they're cut off" {
 
 test "a bid lapses if only its bidder's seller changes, and a bid to them goes on waiting" {
   play(() => {
-    (ann, bo, cy, id) = opening()
+    (ann, bo, cy, id) = chain_of_three()
     (di, ed) = (arrives("di"), arrives("ed"))
     ann.passes(id, none, [ed])
     ed.passes(id, :fixed(50), [cy])
@@ -52,7 +52,7 @@ test "a bid lapses if only its bidder's seller changes, and a bid to them goes o
 
 test "a bid lapses when its receiver sends the offer to anyone, even again" {
   play(() => {
-    (_, bo, cy, id) = opening()
+    (_, bo, cy, id) = chain_of_three()
     di = arrives("di")
     for recipient in [di, di, cy] {
       cy.bids(id, 950)
@@ -64,7 +64,7 @@ test "a bid lapses when its receiver sends the offer to anyone, even again" {
 
 test "a bid outlasts whatever leaves its bidder's price and seller alone" {
   play(() => {
-    (ann, bo, cy, id) = opening()
+    (ann, bo, cy, id) = chain_of_three()
     (di, ed) = (arrives("di"), arrives("ed"))
     bo.passes(id, :fixed(50), [di])
     cy.bids(id, 950)
@@ -83,7 +83,7 @@ test "a bid outlasts whatever leaves its bidder's price and seller alone" {
 
 test "a bid that was declined stays declined" {
   play(() => {
-    (ann, bo, cy, id) = opening()
+    (ann, bo, cy, id) = chain_of_three()
     cy.bids(id, 950)
     bo.declines(bo.bid_from(id, cy))
     reprice(ann, id, 900)
@@ -93,7 +93,7 @@ test "a bid that was declined stays declined" {
 
 test "a disabled person's bid lapses, and stays so when they're enabled" {
   play(() => {
-    (_, bo, cy, id) = opening()
+    (_, bo, cy, id) = chain_of_three()
     cy.bids(id, 950)
     admin = signed_in("admin")
     for is_disabled in [true, false] {

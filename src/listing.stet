@@ -185,7 +185,12 @@ fn side(id: Str, name: Str, price: Price) -> Side {
 
 // The harm that must never happen: someone in a deal is left out of pocket, or is shown figures
 // that don't agree with the price that they were quoted.
-pub proof fn nobody_is_short(offer: Offer, trader_id: Str, now: Moment, person_id: Str) {
+pub proof fn accepting_leaves_nobody_short(
+  offer: Offer,
+  trader_id: Str,
+  now: Moment,
+  person_id: Str,
+) {
   claim if offer.deal_for(trader_id, now) is some(deal) and deal.includes(person_id) {
     part = part_for(person_id, deal, _ => "")
     quoted = offer.prices().get(person_id)
@@ -204,7 +209,12 @@ pub proof fn nobody_is_short(offer: Offer, trader_id: Str, now: Moment, person_i
 }
 
 // Another harm: a broker is shown a debt that's over the limit of their pass to their buyer.
-pub proof fn no_broker_is_overcharged(offer: Offer, trader_id: Str, now: Moment, person_id: Str) {
+pub proof fn accepting_overcharges_no_broker(
+  offer: Offer,
+  trader_id: Str,
+  now: Moment,
+  person_id: Str,
+) {
   claim if offer.deal_for(trader_id, now) is some(deal) {
     part = part_for(person_id, deal, _ => "")
     if part.bought is some(purchase) and part.sold is some(sale) {

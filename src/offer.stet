@@ -139,6 +139,7 @@ pub fn Offer.send(
 
   // Otherwise the sender could find who's behind a bid, by sending it to one contact at a time.
   @lapse_bids((_, receiver_id) => receiver_id == sender_id)
+  @lapse_stale_bids()
 }
 
 // Whether it's open to the sender, and isn't going back to their seller. A broker also has to have
@@ -253,7 +254,7 @@ pub fn Offer.take_back(edit self, sender_id: Str, recipient_id: Str, now: Moment
 
   @check_open_to(@prices(), sender_id, now)
   @drop_passes((from, to) => from == sender_id and to == recipient_id)
-  @lapse_bids((_, _) => false)
+  @lapse_stale_bids()
 }
 
 // `is_dropped` is given the ids of each pass's sender and recipient.
@@ -269,8 +270,8 @@ pub spec fn Offer.has_none(self, is_dropped: fn(Str, Str) -> Bool) -> Bool {
   every pass in @passes { not is_dropped(pass.sender_id, pass.recipient_id) }
 }
 
-pub spec fn Offer.is_untouched_by(self, is_dropped: fn(Str, Str) -> Bool) -> Bool {
-  @has_none(is_dropped) and not @bids.any_waiting(is_dropped)
+pub spec fn Offer.is_untouched_by(self, is_severed: fn(Str, Str) -> Bool) -> Bool {
+  @has_none(is_severed) and not @bids.any_waiting(is_severed)
 }
 
 // Whether just these passes have gone, and that's all.
@@ -288,7 +289,7 @@ pub spec fn Offer.is_left_of(self, was: Offer, is_dropped: fn(Str, Str) -> Bool)
 pub fn Offer.set_price(edit self, price: Price, now: Moment) {
   @check_open_to(@prices(), @captain_id, now)
   @price = price
-  @lapse_bids((_, _) => false)
+  @lapse_stale_bids()
 }
 
 pub fn Offer.withdraw(edit self, now: Moment) {
@@ -440,16 +441,24 @@ pub fn Offer.accept_bid(edit self, seller_id: Str, bidder_id: Str, now: Moment) 
   made
 }
 
-// Lapses each waiting bid whose bidder's price or seller has changed, and each that `is_ended`
-// picks by the ids of its bidder and its receiver. Whatever may move a price ends by calling this.
+// `is_ended` is given the ids of each waiting bid's bidder and receiver.
 pub fn Offer.lapse_bids(edit self, is_ended: fn(Str, Str) -> Bool) {
   claim identical(self, Offer { ..old self, bids: @bids })
-  claim @has_lapsed_bids_of(old self) and not @bids.any_waiting(is_ended)
+  claim @bids.has_only_lapsed(old @bids, except: none) and not @bids.any_waiting(is_ended)
 
-  if not @bids.any_waiting((_, _) => true) { return }
+  if @bids.any_waiting(is_ended) { @bids.lapse((id, bid) => is_ended(id, bid.receiver_id)) }
+}
+
+// Lapses each waiting bid whose bidder's price or seller has changed. Whatever may move a price
+// ends by calling this.
+pub fn Offer.lapse_stale_bids(edit self) {
+  claim identical(self, Offer { ..old self, bids: @bids })
+  claim @has_lapsed_bids_of(old self)
+
+  if not @bids.has_waiting() { return }
   prices = @prices()
   var bids = @bids
-  bids.lapse((id, bid) => is_ended(id, bid.receiver_id) or not @is_current(prices, id, bid))
+  bids.lapse((id, bid) => not @is_current(prices, id, bid))
   @bids = bids
 }
 

@@ -112,7 +112,7 @@ proof fn repeats_change_nothing(
 
 export mutation take_back(edit db: State, edit tx: Tx, id: Text, contact_id: Text) {
   claim if succeeds {
-    db.has_only_dropped(old db, (from, to) => from == tx.user_id and to == contact_id)
+    db.has_only_lost_passes_and_bids(old db, (from, to) => from == tx.user_id and to == contact_id)
       and db.saved_offer(id) is some(saved)
       and not saved.has_pass(tx.user_id, contact_id)
   }

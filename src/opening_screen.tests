@@ -4,7 +4,7 @@ import time
 import server/scenarios { becomes_true, kill, set_disk_fault, start, wait }
 import ./account { sign_in_by_form }
 import ./main { play }
-import ./wharf { Hand, arrives, introduce, opening, reprice, take_back }
+import ./wharf { Hand, arrives, chain_of_three, introduce, reprice, take_back }
 
 with scenarios, test_tabs
 
@@ -45,7 +45,7 @@ test "a contact is marked when they first open the page, and not by seeing its c
 
 test "a broker's open screen gets the mark, and the captain's doesn't change" {
   play(() => {
-    (ann, bo, cy, id) = opening()
+    (ann, bo, cy, id) = chain_of_three()
     wait(10m)
     bos = bo.views(id)
     anns = ann.views(id)
@@ -65,7 +65,7 @@ test "a broker's open screen gets the mark, and the captain's doesn't change" {
 
 test "a card only counts those that it says it was sent to" {
   play(() => {
-    (ann, bo, cy, id) = opening()
+    (ann, bo, cy, id) = chain_of_three()
     (di, ed) = (arrives("di"), arrives("ed"))
     bo.passes(id, :fixed(50), [di, ed])
     for contact in [cy, di] { contact.opens(id) }
@@ -80,7 +80,7 @@ test "a card only counts those that it says it was sent to" {
 
 test "a page that says Withdrawn isn't an opening" {
   play(() => {
-    (ann, bo, cy, id) = opening()
+    (ann, bo, cy, id) = chain_of_three()
     reprice(ann, id, 1_100)
     wait(40m)
     cys = cy.views(id)
@@ -121,7 +121,7 @@ test "a page that's left open makes no mark as it changes, until they come back 
 
 test "a captain's page marks them too, and doesn't show that the offer has come back to them" {
   play(() => {
-    (ann, _, cy, id) = opening()
+    (ann, _, cy, id) = chain_of_three()
     introduce(ann, cy)
     tab = ann.views(id)
     was = tab.screen()
@@ -135,7 +135,7 @@ test "a captain's page marks them too, and doesn't show that the offer has come 
 
 test "an opening doesn't stop a deal that's being confirmed, and the deal ends the marks" {
   play(() => {
-    (ann, bo, cy, id) = opening()
+    (ann, bo, cy, id) = chain_of_three()
     ed = arrives("ed")
     ann.passes(id, none, [ed])
     (bos, cys) = (bo.views(id), cy.views(id))
@@ -162,7 +162,7 @@ test "an opening doesn't stop a deal that's being confirmed, and the deal ends t
 
 test "a price that changed while a tab was hidden still stops the next press" {
   play(() => {
-    (_, bo, cy, id) = opening()
+    (_, bo, cy, id) = chain_of_three()
     tab = cy.views(id)
     tab.click("Accept this offer")
     tab.hide()
@@ -177,7 +177,7 @@ test "a price that changed while a tab was hidden still stops the next press" {
 test "an opening that can't be saved shows no error, and holds up no press" {
   fault = each("full", "lost request", "lost reply")
   play(() => {
-    (_, bo, cy, id) = opening()
+    (_, bo, cy, id) = chain_of_three()
     tab = cy.client.open_tab("/")
     match fault {
       "full" => set_disk_fault(:full)
@@ -206,7 +206,7 @@ test "an opening that can't be saved shows no error, and holds up no press" {
 // A nearly full server refuses the presses of those who have the most idempotency keys.
 test "any number of visits stores one mark, and nothing else" {
   play(() => {
-    (_, _, cy, id) = opening()
+    (_, _, cy, id) = chain_of_three()
     row_count = scenarios.stored_rows().size
     tab = cy.views(id)
     for _ in 0..3 {
@@ -221,7 +221,7 @@ test "any number of visits stores one mark, and nothing else" {
 
 test "an opening that's lost on its way is sent again" {
   play(() => {
-    (_, bo, cy, id) = opening()
+    (_, bo, cy, id) = chain_of_three()
     tab = cy.client.open_tab("/")
     tab.set_network(:lost_request(2), only: record)
     tab.click("Berbera")
@@ -349,7 +349,7 @@ test "whatever keeps a visit from the offer, the mark waits for the next, and ha
 
 test "a link that needs a new session is an opening once they've signed in" {
   play(() => {
-    (_, bo, cy, id) = opening()
+    (_, bo, cy, id) = chain_of_three()
     tab = cy.client.open_tab("/")
     expect cy.client.post("/_calls/sign_out", "").status() == 204
     tab.click("Berbera")

@@ -2,7 +2,7 @@
 import server/scenarios { kill, start, wait }
 import ./main { play }
 import ./offers
-import ./wharf { Hand, arrives, opening, reprice, take_back }
+import ./wharf { Hand, arrives, chain_of_three, reprice, take_back }
 
 with scenarios
 
@@ -39,7 +39,7 @@ test "an opening counts for each sender, whoever has the best price, and for nob
 
 test "a mark stays through sending again, a pause, and taking back and sending again" {
   play(() => {
-    (ann, bo, cy, id) = opening()
+    (ann, bo, cy, id) = chain_of_three()
     wait(40m)
     cy.opens(id)
     bo.passes(id, :fixed(40), [cy])
@@ -85,7 +85,7 @@ test "an opening doesn't count for a sender whose pass isn't live, even once it 
 
 test "a captain who is passed their own offer is marked like anyone else" {
   play(() => {
-    (ann, _, cy, id) = opening()
+    (ann, _, cy, id) = chain_of_three()
     ann.opens(id)
     cy.passes(id, :fixed(10), [ann])
     expect cy.marks(id).is_empty()
@@ -98,7 +98,7 @@ test "a captain who is passed their own offer is marked like anyone else" {
 test "an offer that has closed shows no marks, and gets no more" {
   ending = each("withdrawn", "taken", "sailed")
   play(() => {
-    (ann, bo, cy, id) = opening()
+    (ann, bo, cy, id) = chain_of_three()
     bo.opens(id)
     expect ann.marks(id) == ["bo at 09:00"]
     match ending {
@@ -115,7 +115,7 @@ test "an offer that has closed shows no marks, and gets no more" {
 
 test "someone who was never sent an offer can't open it" {
   play(() => {
-    (_, _, _, id) = opening()
+    (_, _, _, id) = chain_of_three()
     di = arrives("di")
     expect di.opens(id) fails e and e.kind is :not_found
     expect di.client.send(Server.openings.on_offer(id)) fails e and e.kind is :not_found

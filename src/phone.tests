@@ -3,7 +3,7 @@ import test_tabs { BrowserTab, css }
 import server/scenarios { TestClient, becomes_true, wait }
 import ./account { joined, joined_as, signed_in }
 import ./main { play }
-import ./wharf { Hand, arrives, introduce, opening, space_to }
+import ./wharf { Hand, arrives, chain_of_three, introduce, space_to }
 import ./contacts
 
 with scenarios, test_tabs
@@ -80,7 +80,7 @@ test "a mark fits on a phone, and moves no button as it changes" {
   set_time_limit(2m)
   width = each(320, 390, 1_280)
   play(() => {
-    (_, bo, cy, id) = opening()
+    (_, bo, cy, id) = chain_of_three()
     bo.passes(id, :fixed(50), [arrives("di")])
     tab = bo.client.open_tab("/offers/{id}")
     tab.resize(width, 800)

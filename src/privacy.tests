@@ -12,7 +12,9 @@ import ./main { play }
 import ./offers
 import ./openings
 import ./people { invited }
-import ./wharf { Hand, address_of, arrives, introduce, opening, reprice, space_to, take_back }
+import ./wharf {
+  Hand, address_of, arrives, chain_of_three, introduce, reprice, space_to, take_back,
+}
 
 with scenarios
 
@@ -230,7 +232,7 @@ test "a receiver can't tell whether a bid rests on another, even by sending the 
   set_time_limit(5m)
   next_move = each("none", "accept", "send")
   two_worlds.run(play, worlds => {
-    (ann, bo, cy, id) = opening()
+    (ann, bo, cy, id) = chain_of_three()
     introduce(ann, cy)
     _ = worlds.secretly_either(
       owner: cy.client,
@@ -255,7 +257,7 @@ test "a receiver can't tell whether a bid rests on another, even by sending the 
 test "a receiver can't tell a bid that was withdrawn from one that lost the bid under it" {
   set_time_limit(5m)
   two_worlds.run(play, worlds => {
-    (ann, bo, cy, id) = opening()
+    (ann, bo, cy, id) = chain_of_three()
     cy.bids(id, 950)
     bo.carries(bo.bid_from(id, cy), 920)
     seen = ann.bid_from(id, bo)
@@ -274,7 +276,7 @@ test "a receiver can't tell a bid that was withdrawn from one that lost the bid 
 test "a bidder, their rival and the admin can't tell that a bid is being carried" {
   set_time_limit(5m)
   two_worlds.run(play, worlds => {
-    (_, bo, cy, id) = opening()
+    (_, bo, cy, id) = chain_of_three()
     di = arrives("di")
     bo.passes(id, :fixed(50), [di])
     for bidder in [cy, di] { bidder.bids(id, 950) }
@@ -290,7 +292,7 @@ test "a bidder, their rival and the admin can't tell that a bid is being carried
 test "a bidder can't tell whether their contact accepted their bid, or someone further up did" {
   set_time_limit(5m)
   two_worlds.run(play, worlds => {
-    (ann, bo, cy, id) = opening()
+    (ann, bo, cy, id) = chain_of_three()
     cy.bids(id, 1_020)
     bo.carries(bo.bid_from(id, cy), 900)
     _ = worlds.secretly_either(
@@ -335,7 +337,7 @@ fn visiting(person: Hand, id: Str) -> Reply { person.client.post_call(Server.ope
 test "only a sender can tell that their contact has opened an offer" {
   set_time_limit(5m)
   two_worlds.run(play, worlds => {
-    (ann, bo, cy, id) = opening()
+    (ann, bo, cy, id) = chain_of_three()
     di = arrives("di")
     bo.passes(id, :fixed(50), [di])
     _ = worlds.secretly(

@@ -17,7 +17,7 @@ import ./main { play }
 import ./offers
 import ./openings
 import ./state { database, Profile, State }
-import ./wharf { Hand, address_of, arrives, introduce, opening, space_to }
+import ./wharf { Hand, address_of, arrives, chain_of_three, introduce, space_to }
 import ./people
 
 // ## On the store alone
@@ -349,7 +349,7 @@ test "a bid that crosses its bidder's being disabled is refused or lapses" with 
   set_time_limit(2m)
   head_start = each(-2, -1, 0, 1, 2)
   play(() => {
-    (_, bo, cy, id) = opening()
+    (_, bo, cy, id) = chain_of_three()
     admin = signed_in("admin")
     (quote, cy_id) = (cy.quote(id), bo.id_of(cy))
     worked = simulate(

@@ -286,7 +286,7 @@ fn bid_rules(before: State, after: State, edit tx: Tx) {
 }
 
 fn keeps_bids_current(was: Offer, offer: Offer) -> Bool {
-  if not offer.bids.any_waiting((_, _) => true) { return true }
+  if not offer.bids.has_waiting() { return true }
   are_paths_kept = offer.price == was.price and offer.passes == was.passes
   prices = offer.prices()
   offer.bids.by_bidder.all((id, bid) => {

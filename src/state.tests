@@ -338,7 +338,7 @@ test "you only bid for yourself, and another's bid can only end" {
   user_id = each("ann", "cy", "di")
   var declined = with_bid(950), lapsed = with_bid(950)
   declined.bids.decline("di")
-  lapsed.lapse_bids((_, _) => true)
+  lapsed.lapse_bids((bidder_id, _) => bidder_id == "di")
   for was in [sample_offer(), with_bid(949.99), declined, lapsed] {
     expect may_replace(user_id, was, with_bid(950)) == (user_id == "di")
   }
@@ -356,7 +356,7 @@ test "a bid only waits while its bidder's price and seller last" {
   ] {
     expect not may_replace(user_id, with_bid(950), changed)
     var lapsed = copy changed
-    lapsed.lapse_bids((_, _) => false)
+    lapsed.lapse_stale_bids()
     expect may_replace(user_id, with_bid(950), lapsed)
   }
 

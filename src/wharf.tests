@@ -88,7 +88,7 @@ pub fn take_back(sender: Hand, id: Str, recipient: Hand) {
 // ## Bids
 
 // Ann posts at 1,000.00 and sends it to Bo, who passes it to Cy for a fixed 50.00.
-pub fn opening() -> (Hand, Hand, Hand, Text) {
+pub fn chain_of_three() -> (Hand, Hand, Hand, Text) {
   (ann, bo, cy) = (arrives("ann"), arrives("bo"), arrives("cy"))
   id = ann.posts(1_000, [bo])
   bo.passes(id, :fixed(50), [cy])
