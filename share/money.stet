@@ -8,6 +8,11 @@ pub type Money = Decimal(2)
 pub type Price = Money
   where 0.01 <= it <= 999_999_999.99, "Enter an amount from 0.01 to 999,999,999.99."
 
+// As in "AED 1,200.05", for the server's messages. The page writes amounts in its reader's own way.
+pub fn written(price: Price) -> Text {
+  "{currency} {(price.units / 100).with_commas()}.{(price.units % 100).zero_pad(2)}"
+}
+
 pub type Hundredths = Decimal(2)
 pub type Percent = Hundredths where 0.01 <= it <= 100, "Enter a percentage from 0.01 to 100."
 

@@ -1,4 +1,3 @@
-// Offers that were saved before passes had limits.
 import ./listing { Standing }
 import ./wharf { space_to }
 
