@@ -86,7 +86,7 @@ These hold for every change, including any kind that's added later, and are also
 |-|-|
 | share/money.stet | Prices and commissions, for both the server and the page |
 | src/paths, deal, offer*, bid, handover, tally.stet | The trade itself, as plain functions |
-| src/address.stet | Which spellings are one email address |
+| src/address, spellings.stet | Which spellings are one email address, and finding its account |
 | src/listing, bidding.stet | The part of an offer, and of its bids, that one person may see |
 | src/bid_deals.stet | The proofs that accepting a bid leaves nobody short |
 | src/privacy.stet | What one person may know, and the proofs that they're told no more |

@@ -15,32 +15,6 @@ pub fn State.remove_profile(edit self, tx: Tx, id: Str) {
   @profiles.remove(id)
 }
 
-// The accounts that have this address, however each is spelled. Only an earlier release made two.
-fn State.accounts_at(self, everyone: members.Members, email: Str) -> List<members.Member> {
-  key = address.key(email)
-
-  // An earlier release saved a profile's address in lower case, even if that gave it another key.
-  lowered = address.key(unicode.lower(email))
-  var ids = @profiles.all_with_key(it => it.address, key).keys()
-  if lowered != key {
-    ids += @profiles.all_with_key(it => it.address, lowered).keys()
-  }
-
-  ids.filter_map(id => everyone.get(id)).filter(member => address.key(member.name) == key)
-}
-
-// Stet's accounts go by their spelling, so this gives the one to ask them for, or none if the
-// address has no account. If it has two, what was typed chooses between them.
-pub fn State.account_spelling(self, everyone: members.Members, typed: Str) -> Text? {
-  email = typed.trim()
-  if not address.could_join(email) { return email }
-  match @accounts_at(everyone, email) {
-    [] => none
-    [only] => copy only.name
-    else => email
-  }
-}
-
 // ## Contacts
 
 pub fn State.contact_ids(self, user: User) -> List<Text> {

@@ -1,20 +1,15 @@
 // Joining, signing in, and a user's own account.
 import calls
 import server/backend { Password, Session, User }
-import server/email_codes
 import ../share/joining { anyone_may_join }
 import ./account_mail
-import ./address
 import ./roles { Role }
+import ./spellings
 import ./state { database, State }
 
 pub type UserName = state.UserName
 
 pub fn name_of(db: State, user_id: Str) -> Text { db.profiles.get(user_id)?.name else "" }
-
-pub fn spelling_of(email: Str) -> Text? {
-  database.state().account_spelling(database.members(), email)
-}
 
 export query my_name(user: User, db: State) -> Text { name_of(db, user.id) }
 
@@ -36,10 +31,7 @@ export mutation join(
 
   if not anyone_may_join { fail calls.forbidden("You need an invitation to join.") }
   account_mail.check_can_send()
-
-  // A code that was mailed before the other spelling had an account is still good for this one.
-  has_code = code is some(given) and email_codes.is_valid(email, given, database)
-  spelled = if has_code { email } else { spelling_of(email) else email.trim() }
+  spelled = spellings.to_join(email, code)
   backend.sign_up_with_code(edit session, spelled, password, code, database, (draft, user) => {
     draft.state.save_profile(draft.tx, user.id, name)
   })
@@ -48,10 +40,7 @@ export mutation join(
 export mutation sign_in(edit session: Session, email: Text, password: Password) by anyone {
   safe to repeat
 
-  // Wrong passwords are counted by spelling. If only an account's spellings shared a count, the
-  // wait after a few would show that there is one.
-  spelled = spelling_of(email) else address.key(email.trim())
-  backend.sign_in(edit session, spelled, password, database)
+  backend.sign_in(edit session, spellings.to_sign_in(email), password, database)
 }
 
 export mutation change_password(

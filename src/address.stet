@@ -5,7 +5,12 @@ import unicode
 import server/account
 import ./punycode
 
-pub fn could_join(address: Str) -> Bool { account.is_email(address) }
+// What someone has typed as an address, less any spaces around it.
+pub type Typed { pub readonly text: Text }
+
+pub fn Typed.new(field: Str) -> Typed { Typed { text: field.trim() } }
+
+pub fn Typed.could_join(self) -> Bool { account.is_email(@text) }
 
 // The spellings of one address have the same key. As when signing in, case makes no difference, nor
 // whether an accent is a character of its own. `unicode.name_key` and `unicode.lower` go further,

@@ -24,11 +24,12 @@ fn by_name(db: State, ids: [Text]) -> List<Contact> {
 
 // If they've already asked the user, both have now agreed.
 export mutation ask(user: User, edit db: State, edit tx: Tx, email: Text) {
-  if not address.could_join(email.trim()) {
+  typed = address.Typed(email)
+  if not typed.could_join() {
     fail calls.invalid("This must be an email address, such as ann@example.com.", field: "email")
   }
 
-  key = address.key(email.trim())
+  key = address.key(typed.text)
   if key == db.profile(user.id).address_key() {
     fail calls.invalid("That's your own address.", field: "email")
   }

@@ -84,7 +84,7 @@ fn address_rules(before: State, after: State, edit tx: Tx) {
   // This one isn't proved, since it's what refuses the later of two people who join at once.
   is_first = after.profiles.all_changes(before.profiles, (_, old_profile, new_profile) => {
     (none, some(profile)) = (old_profile, new_profile) else return true
-    after.accounts_at(tx.members, profile.email).size <= 1
+    spellings.accounts_at(after, tx.members, profile.email).size <= 1
   })
 
   tx.guard_rule(

@@ -161,6 +161,14 @@ test "spaces around an address don't stop anyone from joining or being invited" 
   })
 }
 
+test "spaces around an address don't stop a link to reset its password" {
+  play(() => {
+    (_, since) = (joined_as("mu", "mu@müller.de"), checkpoint())
+    anonymous().send(Server.reset.send_link(each(" mu@müller.de ", " mu@xn--mller-kva.de ")))
+    _ = code_mailed_to("mu@xn--mller-kva.de", since)
+  })
+}
+
 test "the settings add no admin under the other spelling of a member's address" {
   play(() => {
     _ = joined_as("mu", "mu@müller.de")

@@ -6,7 +6,6 @@ part rules
 
 import calls
 import system
-import unicode
 import server/backend { Staff, User }
 import server/members
 import server/private_rows { Private }
@@ -22,6 +21,7 @@ import ./offer { Offer, Space }
 import ./pass_order
 import ./paths { Pass }
 import ./roles { Role }
+import ./spellings
 import ./tally { Tally }
 
 // A form shows the message that follows each `where`.
