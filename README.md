@@ -91,6 +91,8 @@ These hold for every change, including any kind that's added later, and are also
 | src/bid_deals.stet | The proofs that accepting a bid leaves nobody short |
 | src/privacy.stet | What one person may know, and the proofs that they're told no more |
 | src/state, rules, pass_order, access.stet | What's saved, what every change must keep, and who may reach it |
+| src/saving, severing.stet | Writing rows, and what removing a contact or disabling an account ends |
+| src/state_specs.stet | The words in which claims speak of what's saved |
 | src/contacts, offers, bids, openings, handovers, ledger.stet | The queries and mutations that the page calls |
 | site/src/writing.stet | How text that people typed is shown, whichever way it runs |
 | site/src/app.stet | The page, with a file for each screen |

@@ -96,7 +96,7 @@ export mutation set_disabled(
   if is_disabled {
     tx.allow_when_full()
     members.disable(edit tx, member_id, members.as_staff(staff), database)
-    db.take_back_all(staff, tx, member_id)
+    db.sever_account(staff, tx, member_id)
   } else {
     members.enable(edit tx, member_id, members.as_staff(staff), database)
   }

@@ -3,6 +3,9 @@
 // see and do what.
 part access
 part rules
+part saving
+part severing
+part state_specs
 
 import calls
 import system
