@@ -105,6 +105,14 @@ pub fn State.listing_to_decide(self, tx: Tx, id: Str) -> Listing {
   @listing_of(tx.user_id, id, tx.now)
 }
 
+// `seen` comes from the browser, so it's only compared with what the user would be shown now. If it's
+// no longer on offer to them, this passes, and accepting or bidding then says why.
+pub fn State.check_quote(self, tx: Tx, seen: Seen<Quote>) {
+  if @listing_to_decide(tx, seen.value.offer_id).standing is :offered(quote) {
+    seen.check_unchanged(quote, message: "The price or the seller has changed. Look again first.")
+  }
+}
+
 pub fn State.listings(self, user: User, sailing_from: Moment, now: Moment) -> List<Listing> {
   @offer_ids(user.id, sailing_from).map(id => @listing(user, id, now))
 }

@@ -50,10 +50,10 @@ pub fn bidding_for(
   own_price = prices.get(person_id) else panic("an offer is only open to those that it reaches")
   is_captain = person_id == offer.captain_id
   source = if is_captain { none } else { paths.best_pass(prices, offer.passes, person_id) }
-  seller = source.map(pass => neighbor(pass.sender_id, name_of))
+  seller = source.map(pass => Neighbor(pass.sender_id, name_of))
   received = offer.bids.waiting_for(person_id).map(tender => ReceivedBid {
     offer_id: id,
-    bidder: neighbor(tender.bidder_id, name_of),
+    bidder: Neighbor(tender.bidder_id, name_of),
     amount: tender.amount,
     own_price,
     seller,
@@ -90,17 +90,15 @@ spec fn is_own(shown: OwnBid?, saved: Bid?) -> Bool {
 
 fn as_own(bid: Bid, name_of: fn(Str) -> Text) -> OwnBid {
   carrying = if bid.status is :waiting and bid.rests_on is some(under) {
-    Carrying { bidder: neighbor(under.bidder_id, name_of), commission: under.amount - bid.amount }
+    Carrying { bidder: Neighbor(under.bidder_id, name_of), commission: under.amount - bid.amount }
   } else {
     none
   }
 
   OwnBid {
-    to: neighbor(bid.receiver_id, name_of),
+    to: Neighbor(bid.receiver_id, name_of),
     amount: bid.amount,
     status: bid.status,
     carrying,
   }
 }
-
-fn neighbor(id: Str, name_of: fn(Str) -> Text) -> Neighbor { Neighbor { id, name: name_of(id) } }

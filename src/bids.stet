@@ -36,12 +36,8 @@ export mutation place(edit db: State, edit tx: Tx, seen: Seen<Quote>, amount: Pr
     succeeds == (shown.standing == :offered(seen.value) and amount < seen.value.price)
   }
 
-  id = seen.value.offer_id
-  if db.listing_to_decide(tx, id).standing is :offered(quote) {
-    seen.check_unchanged(quote, message: "The price or the seller has changed. Look again first.")
-  }
-
-  save_bid(edit db, tx, id, amount, rests_on: none)
+  db.check_quote(tx, seen)
+  save_bid(edit db, tx, seen.value.offer_id, amount, rests_on: none)
 }
 
 export mutation withdraw(edit db: State, edit tx: Tx, id: Text) {

@@ -7,6 +7,10 @@ import ./paths { Pass }
 
 pub data Neighbor { id: Text, name: Text }
 
+pub fn Neighbor.new(id: Str, name_of: fn(Str) -> Text) -> Neighbor {
+  Neighbor { id, name: name_of(id) }
+}
+
 // What someone would agree to by accepting an offer.
 pub data Quote { offer_id: Text, seller: Neighbor, price: Price }
 
@@ -110,13 +114,13 @@ pub fn listing_for(
 
   cost = prices.get(person_id) else panic("an offer is only open to those that it reaches")
   own_passes = offer.passes.filter(pass => pass.sender_id == person_id)
-  sent = own_passes.map(pass => as_sent(pass, cost, name_of(pass.recipient_id)))
+  sent = own_passes.map(pass => as_sent(pass, cost, name_of))
   if is_own {
     return Listing { id, space, is_own, standing: :selling(cost), sent }
   }
 
   source = paths.best_pass(prices, offer.passes, person_id) else panic("a pass gave that price")
-  seller = Neighbor { id: source.sender_id, name: name_of(source.sender_id) }
+  seller = Neighbor(source.sender_id, name_of)
   standing = Standing.offered(Quote { offer_id: id, seller, price: cost })
   Listing { id, space, is_own, standing, received_at: source.sent_at, sent }
 }
@@ -155,10 +159,9 @@ spec fn is_own_part(part: Part, person_id: Str, deal: Deal, name_of: fn(Str) -> 
   has_purchase and has_sale and part.made_at == deal.made_at
 }
 
-fn as_sent(pass: Pass, cost: Price, name: Str) -> Sent {
-  to = Neighbor { id: pass.recipient_id, name }
+fn as_sent(pass: Pass, cost: Price, name_of: fn(Str) -> Text) -> Sent {
   Sent {
-    to,
+    to: Neighbor(pass.recipient_id, name_of),
     commission: pass.commission,
     fee: pass.fee(cost),
     price: pass.price(cost),
@@ -172,15 +175,15 @@ pub fn part_for(person_id: Str, deal: Deal, name_of: fn(Str) -> Text) -> Part {
 
   (purchase, sale) = (deal.purchase_by(person_id), deal.sale_by(person_id))
   Part {
-    bought: purchase.map(link => side(link.seller_id, name_of(link.seller_id), link.price)),
-    sold: sale.map(link => side(link.buyer_id, name_of(link.buyer_id), link.price)),
+    bought: purchase.map(link => side(link.seller_id, link.price, name_of)),
+    sold: sale.map(link => side(link.buyer_id, link.price, name_of)),
     commission: sale?.fee else 0,
     made_at: deal.made_at,
   }
 }
 
-fn side(id: Str, name: Str, price: Price) -> Side {
-  Side { neighbor: Neighbor { id, name }, price }
+fn side(id: Str, price: Price, name_of: fn(Str) -> Text) -> Side {
+  Side { neighbor: Neighbor(id, name_of), price }
 }
 
 // The harm that must never happen: someone in a deal is left out of pocket, or is shown figures

@@ -151,8 +151,6 @@ export mutation withdraw(edit db: State, edit tx: Tx, id: Text) {
   db.save_offer(id, changed)
 }
 
-// `seen` comes from the browser, so it's only compared with what the user would be shown now. If
-// the offer is no longer open to them, `accept` says why.
 export mutation accept(edit db: State, edit tx: Tx, seen: Seen<Quote>) {
   // The trader pays the price that they saw, to the contact that they saw.
   claim if succeeds {
@@ -174,11 +172,8 @@ export mutation accept(edit db: State, edit tx: Tx, seen: Seen<Quote>) {
     db.has_only_sold(old db, seen.value.offer_id, tx.now, was => was.deal_for(tx.user_id, tx.now))
   }
 
+  db.check_quote(tx, seen)
   id = seen.value.offer_id
-  if db.listing_to_decide(tx, id).standing is :offered(quote) {
-    seen.check_unchanged(quote, message: "The price or the seller has changed. Look again first.")
-  }
-
   var changed = db.offer_to_change(tx, id)
   deal = changed.accept(tx.user_id, tx.now)
   db.save_offer(id, changed)

@@ -122,6 +122,13 @@ fn State.has_asked(self, asker_id: Str, person_id: Str) -> Bool {
 
 // ## Offers
 
+// A new offer is judged as a change to a blank one that only the caller has, with no passes or bids.
+// So posting is held to the same rules as sending. The blank is the caller's own because only a
+// captain may post, which `offer_rules` sees to.
+fn offer_before(old_row: Private<Offer>?, offer: Offer, tx: Tx) -> Offer {
+  inside(old_row) else Offer(tx.user_id, offer.space, offer.price)
+}
+
 fn offer_rules(before: State, after: State, edit tx: Tx) {
   // This is why an offer is only accepted once, and never after it's withdrawn.
   was_open = after.offers.all_changes(before.offers, (_, old_row, new_row) => {
@@ -166,7 +173,7 @@ fn is_by_bid(deal: Deal, was: Offer, tx: Tx) -> Bool {
 fn pass_rules(before: State, after: State, edit tx: Tx) {
   may_add = after.offers.all_changes(before.offers, (_, old_row, new_row) => {
     offer = inside(new_row) else return true
-    was = inside(old_row) else Offer(tx.user_id, offer.space, offer.price)
+    was = offer_before(old_row, offer, tx)
     before.may_add_passes(tx.user_id, was, offer)
   })
 
@@ -196,7 +203,7 @@ fn pass_rules(before: State, after: State, edit tx: Tx) {
   // A row can only be opened under its own id, and only by its audience.
   stays_listed = after.offers.all_changes(before.offers, (id, old_row, new_row) => {
     offer = inside(new_row) else return true
-    was = inside(old_row) else Offer(tx.user_id, offer.space, offer.price)
+    was = offer_before(old_row, offer, tx)
     new_row?.owner == id and keeps_audience(was, offer)
   })
 
@@ -267,7 +274,7 @@ spec fn has_right_audience(was: Offer, offer: Offer) -> Bool {
 fn bid_rules(before: State, after: State, edit tx: Tx) {
   are_own = after.offers.all_changes(before.offers, (_, old_row, new_row) => {
     offer = inside(new_row) else return true
-    was = inside(old_row) else Offer(tx.user_id, offer.space, offer.price)
+    was = offer_before(old_row, offer, tx)
     offer.bids.may_follow(was.bids, tx.user_id)
   })
 
@@ -276,7 +283,7 @@ fn bid_rules(before: State, after: State, edit tx: Tx) {
 
   are_current = after.offers.all_changes(before.offers, (_, old_row, new_row) => {
     offer = inside(new_row) else return true
-    was = inside(old_row) else Offer(tx.user_id, offer.space, offer.price)
+    was = offer_before(old_row, offer, tx)
     keeps_bids_current(was, offer)
   })
 
@@ -301,7 +308,7 @@ fn keeps_bids_current(was: Offer, offer: Offer) -> Bool {
 fn tally_rules(before: State, after: State, edit tx: Tx) {
   are_counted = after.offers.all_changes(before.offers, (id, old_row, new_row) => {
     offer = inside(new_row) else return true
-    was = inside(old_row) else Offer(tx.user_id, offer.space, offer.price)
+    was = offer_before(old_row, offer, tx)
     offer.audience.all(person_id => was.audience.has(person_id))
       or (after.tallies.get(tx.user_id) is some(own) and own.offers.has((offer.space.sails_at, id)))
   })

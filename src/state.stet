@@ -7,7 +7,7 @@ part saving
 part severing
 part state_specs
 
-import calls
+import calls { Seen }
 import system
 import server/backend { Staff, User }
 import server/members
@@ -19,7 +19,7 @@ import ./bid { Bid }
 import ./bidding { Bidding }
 import ./deal { Deal, Link }
 import ./handover { Handover }
-import ./listing { Listing, Opening, Part }
+import ./listing { Listing, Opening, Part, Quote }
 import ./offer { Offer, Space }
 import ./pass_order
 import ./paths { Pass }
