@@ -80,35 +80,36 @@ fn State.offer_ids(self, person_id: Str, sailing_from: Moment) -> List<Text> {
   @offers.all_by(it => it.audience).under(person_id).from((person_id, sailing_from)).keys()
 }
 
-fn State.listing_of(self, person_id: Str, id: Str, now: Moment) -> Listing {
-  named_listing(@profiles, person_id, id, @offer_for(person_id, id), now)
-}
-
-// This is given no other table, so privacy.stet can prove that a listing depends on none.
-pub fn named_listing(
+// This is given no other table, so privacy.stet can prove that a position depends on none.
+pub fn named_position(
   profiles: Profiles,
   person_id: Str,
   id: Str,
   offer: Offer,
   now: Moment,
-) -> Listing {
-  listing.listing_for(person_id, id, offer, now, other => profile_in(profiles, other).name)
+) -> Position {
+  listing.position_for(person_id, id, offer, now, other => profile_in(profiles, other).name)
+}
+
+fn State.position_of(self, person_id: Str, id: Str, now: Moment) -> Position {
+  named_position(@profiles, person_id, id, @offer_for(person_id, id), now)
+}
+
+pub fn State.position_to_decide(self, tx: Tx, id: Str) -> Position {
+  @position_of(tx.user_id, id, tx.now)
 }
 
 pub fn State.listing(self, user: User, id: Str, now: Moment) -> Listing {
-  var shown = @listing_of(user.id, id, now)
-  shown.opened_count = @openings_in(shown, user.id).size
-  shown
+  saved = @offer_for(user.id, id)
+  position = named_position(@profiles, user.id, id, saved, now)
+  opened = @openings_among(position.sent, id, user.id)
+  listing.listing_for(user.id, id, saved, position, opened)
 }
 
-pub fn State.listing_to_decide(self, tx: Tx, id: Str) -> Listing {
-  @listing_of(tx.user_id, id, tx.now)
-}
-
-// `seen` comes from the browser, so it's only compared with what the user would be shown now. If it's
-// no longer on offer to them, this passes, and accepting or bidding then says why.
+// `seen` comes from the browser, so it's only compared with what the user would be shown now. If
+// it's no longer on offer to them, this passes, and accepting or bidding then says why.
 pub fn State.check_quote(self, tx: Tx, seen: Seen<Quote>) {
-  if @listing_to_decide(tx, seen.value.offer_id).standing is :offered(quote) {
+  if @position_to_decide(tx, seen.value.offer_id).standing is :offered(quote) {
     seen.check_unchanged(quote, message: "The price or the seller has changed. Look again first.")
   }
 }
@@ -117,7 +118,7 @@ pub fn State.listings(self, user: User, sailing_from: Moment, now: Moment) -> Li
   @offer_ids(user.id, sailing_from).map(id => @listing(user, id, now))
 }
 
-// Like a listing, this is given no other table.
+// Like a position, this is given no other table.
 pub fn named_bidding(
   profiles: Profiles,
   person_id: Str,
@@ -199,14 +200,14 @@ pub fn State.mark_opened(edit self, tx: Tx, id: Str) {
   }
 }
 
+// A position has no passes once the offer has closed for that person, and so it has no marks.
 pub fn State.openings_shown(self, user: User, id: Str, now: Moment) -> List<Opening> {
-  @openings_in(@listing_of(user.id, id, now), user.id)
+  @openings_among(@position_of(user.id, id, now).sent, id, user.id)
 }
 
-// A listing has no passes once the offer has closed for that person, and so it has no marks.
-fn State.openings_in(self, shown: Listing, person_id: Str) -> List<Opening> {
-  shown.sent.filter_map(sent => {
-    at = try @openings.get((shown.id, person_id, sent.to.id))
+fn State.openings_among(self, passes: [Sent], id: Str, sender_id: Str) -> List<Opening> {
+  passes.filter_map(sent => {
+    at = try @openings.get((id, sender_id, sent.to.id))
     Opening { contact_id: sent.to.id, at }
   })
 }

@@ -32,7 +32,7 @@ export mutation place(edit db: State, edit tx: Tx, seen: Seen<Quote>, amount: Pr
       and (bid.amount == amount and bid.rests_on is none)
   }
 
-  claim if (old db).listing_to_decide(old tx, seen.value.offer_id) returns shown {
+  claim if (old db).position_to_decide(old tx, seen.value.offer_id) returns shown {
     succeeds == (shown.standing == :offered(seen.value) and amount < seen.value.price)
   }
 

@@ -38,27 +38,48 @@ pub data Sent {
 // When one of the contacts in `sent` first opened the offer.
 pub data Opening { contact_id: Text, at: Moment }
 
+// Where one person stands in an offer. It's all that a decision needs, and depends on no mark.
+pub data Position { standing: Standing, received_at: Moment? = none, sent: List<Sent> = [] }
+
+// A position as the page gets it.
 pub data Listing {
   key id: Text,
   space: Space,
   is_own: Bool,
   standing: Standing,
-  received_at: Moment? = none,
-  sent: List<Sent> = [],
-  opened_count: Int = 0,  // how many of those have opened it, which `State.listing` fills in
+  received_at: Moment?,
+  sent: List<Sent>,
+  opened_count: Int,  // how many of those have opened it
 }
 
+// `opened` has the marks of those in the position's `sent`.
 pub fn listing_for(
+  person_id: Str,
+  id: Str,
+  offer: Offer,
+  take position: Position,
+  opened: [Opening],
+) -> Listing {
+  claim result.id == id and result.space == offer.space
+  claim result.is_own == (person_id == offer.captain_id)
+  claim result.standing == position.standing and result.received_at == position.received_at
+  claim result.sent == position.sent and result.opened_count == opened.size
+
+  Position { standing, received_at, sent } = take position
+  (space, is_own) = (offer.space, person_id == offer.captain_id)
+  Listing { id, space, is_own, standing, received_at, sent, opened_count: opened.size }
+}
+
+pub fn position_for(
   person_id: Str,
   id: Str,
   offer: Offer,
   now: Moment,
   name_of: fn(Str) -> Text,
-) -> Listing {
+) -> Position {
   spec is_captain = person_id == offer.captain_id
   spec is_open = offer.stage is :open and now < offer.space.sails_at
   spec best = offer.prices().get(person_id)
-  claim result.id == id and result.space == offer.space and result.is_own == is_captain
 
   // Only its captain is shown the captain's price as that.
   claim (result.standing is :selling(_)) == (is_open and is_captain)
@@ -102,27 +123,24 @@ pub fn listing_for(
     result.sent.is_empty()
   }
 
-  (space, is_own) = (offer.space, person_id == offer.captain_id)
   if offer.stage is :sold(deal) and deal.includes(person_id) {
-    return Listing { id, space, is_own, standing: :dealt(part_for(person_id, deal, name_of)) }
+    return Position { standing: :dealt(part_for(person_id, deal, name_of)) }
   }
 
   prices = offer.prices()
   if offer.ending_for(prices, person_id, now) is some(ending) {
-    return Listing { id, space, is_own, standing: :gone(ending) }
+    return Position { standing: :gone(ending) }
   }
 
   cost = prices.get(person_id) else panic("an offer is only open to those that it reaches")
   own_passes = offer.passes.filter(pass => pass.sender_id == person_id)
   sent = own_passes.map(pass => as_sent(pass, cost, name_of))
-  if is_own {
-    return Listing { id, space, is_own, standing: :selling(cost), sent }
-  }
+  if person_id == offer.captain_id { return Position { standing: :selling(cost), sent } }
 
   source = paths.best_pass(prices, offer.passes, person_id) else panic("a pass gave that price")
   seller = Neighbor(source.sender_id, name_of)
   standing = Standing.offered(Quote { offer_id: id, seller, price: cost })
-  Listing { id, space, is_own, standing, received_at: source.sent_at, sent }
+  Position { standing, received_at: source.sent_at, sent }
 }
 
 spec fn shows(sent: Sent, pass: Pass, cost: Price, name_of: fn(Str) -> Text) -> Bool {

@@ -24,7 +24,7 @@ fn old_offer(stage: Stage) -> Offer {
 }
 
 fn standing_for(name: Str, saved: Offer) -> Standing {
-  listing.listing_for(name, "id", saved, now, id => Text(id)).standing
+  listing.position_for(name, "id", saved, now, id => Text(id)).standing
 }
 
 test "a broker's old pass is paused at any price, until it's sent again" {

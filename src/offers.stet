@@ -141,7 +141,7 @@ export mutation withdraw(edit db: State, edit tx: Tx, id: Text) {
   }
 
   // The captain of an open offer can always withdraw it.
-  claim if (old db).listing_to_decide(old tx, id) returns shown {
+  claim if (old db).position_to_decide(old tx, id) returns shown {
     succeeds == (shown.standing is :selling(_))
   }
 
@@ -163,7 +163,7 @@ export mutation accept(edit db: State, edit tx: Tx, seen: Seen<Quote>) {
   }
 
   // A quote that's still what they'd be shown is never refused.
-  claim if (old db).listing_to_decide(old tx, seen.value.offer_id) returns shown {
+  claim if (old db).position_to_decide(old tx, seen.value.offer_id) returns shown {
     succeeds == (shown.standing == :offered(seen.value))
   }
 

@@ -36,7 +36,7 @@ export mutation record(edit db: State, edit tx: Tx, id: Text) {
   }
 
   // Nobody who can see its page is refused, even once it has closed.
-  claim if (old db).listing_to_decide(old tx, id) returns _ { succeeds }
+  claim if (old db).position_to_decide(old tx, id) returns _ { succeeds }
 
   db.mark_opened(tx, id)
 }

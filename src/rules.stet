@@ -122,9 +122,9 @@ fn State.has_asked(self, asker_id: Str, person_id: Str) -> Bool {
 
 // ## Offers
 
-// A new offer is judged as a change to a blank one that only the caller has, with no passes or bids.
-// So posting is held to the same rules as sending. The blank is the caller's own because only a
-// captain may post, which `offer_rules` sees to.
+// A new offer is judged as a change to a blank one that only the caller has, with no passes or
+// bids. So posting is held to the same rules as sending. The blank is the caller's own because only
+// a captain may post, which `offer_rules` sees to.
 fn offer_before(old_row: Private<Offer>?, offer: Offer, tx: Tx) -> Offer {
   inside(old_row) else Offer(tx.user_id, offer.space, offer.price)
 }

@@ -1,5 +1,5 @@
-// Ending passes and bids in many offers at once, as removing a contact or disabling an account does.
-// access.stet says which of them end.
+// Ending passes and bids in many offers at once, as removing a contact or disabling an account
+// does. access.stet says which of them end.
 part of state
 
 // In each open offer that one of these people has, removes the passes and lapses the waiting

@@ -19,7 +19,7 @@ import ./bid { Bid }
 import ./bidding { Bidding }
 import ./deal { Deal, Link }
 import ./handover { Handover }
-import ./listing { Listing, Opening, Part, Quote }
+import ./listing { Listing, Opening, Part, Position, Quote, Sent }
 import ./offer { Offer, Space }
 import ./pass_order
 import ./paths { Pass }

@@ -87,30 +87,36 @@ pub spec fn State.has_only_marked(
   }
 }
 
-proof fn same_openings_in(one: State, other: State, shown: Listing, person_id: Str) {
-  require one.has_same_openings(other, shown.id, person_id)
-  claim identical(one.openings_in(shown, person_id), other.openings_in(shown, person_id))
-  decreases shown.sent.size
+proof fn same_openings_among(one: State, other: State, passes: [Sent], id: Str, sender_id: Str) {
+  require one.has_same_openings(other, id, sender_id)
+  claim identical(
+    one.openings_among(passes, id, sender_id),
+    other.openings_among(passes, id, sender_id),
+  )
+  decreases passes.size
 
-  if not shown.sent.is_empty() {
-    shorter = Listing { ..shown, sent: shown.sent[..shown.sent.size - 1] }
-    same_openings_in(one, other, shorter, person_id)
+  if not passes.is_empty() {
+    same_openings_among(one, other, passes[..passes.size - 1], id, sender_id)
   }
 }
 
 // This lets privacy.stet prove that a reply depends on nobody else's marks.
-pub proof fn same_openings_are_shown(one: State, other: State, id: Str, person_id: Str) {
-  require one.has_same_openings(other, id, person_id)
-  claim every shown: Listing {
-    shown.id != id
-      or identical(one.openings_in(shown, person_id), other.openings_in(shown, person_id))
+pub proof fn same_openings_are_shown(one: State, other: State, id: Str, sender_id: Str) {
+  require one.has_same_openings(other, id, sender_id)
+  claim every passes: List<Sent> {
+    identical(
+      one.openings_among(passes, id, sender_id),
+      other.openings_among(passes, id, sender_id),
+    )
   }
 
-  prove every shown: Listing {
-    shown.id != id
-      or identical(one.openings_in(shown, person_id), other.openings_in(shown, person_id))
+  prove every passes: List<Sent> {
+    identical(
+      one.openings_among(passes, id, sender_id),
+      other.openings_among(passes, id, sender_id),
+    )
   } by {
-    if shown.id == id { same_openings_in(one, other, shown, person_id) }
+    same_openings_among(one, other, passes, id, sender_id)
   }
 }
 
