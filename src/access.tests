@@ -3,13 +3,13 @@ import server/access_test { Customer }
 import server/request_search
 import server/scenarios { TestClient, anonymous }
 import server/two_worlds
-import ./account { joined, signed_in }
-import ./main { play }
-import ./people { invited }
-import ./wharf { Hand, address_of, arrives, space_to }
+import ./arrivals { address_of, invited, joined, signed_in }
 import ./contacts
-import ./offers
 import ./handovers
+import ./main { play }
+import ./offers
+import ./people
+import ./wharf { Hand, arrives, space_to }
 
 // This fails if a user can see or change what's another's, or use what's only for staff. It finds
 // each export by itself.

@@ -1,11 +1,11 @@
 // Carrying a bid up the chain.
 import server/scenarios { kill, start }
-import ./account { signed_in }
+import ./arrivals { signed_in }
 import ./bidding { Bidding }
+import ./ledger
 import ./main { play }
 import ./people
 import ./wharf { Hand, arrives, chain_of_three, reprice, take_back }
-import ./ledger
 
 with scenarios
 

@@ -1,8 +1,10 @@
 import test_tabs { BrowserTab, css, open_tab }
 import server/scenarios { TestClient, anonymous, becomes_true, checkpoint, wait }
-import ./account { join_by_form, joined, mailed_code, sign_in_by_form, signed_in }
+import ./arrivals {
+  address_of, join_by_form, joined, joined_as, mailed_code, sign_in_by_form, signed_in,
+}
 import ./main { play }
-import ./wharf { address_of, arrives, introduce }
+import ./wharf { arrives, introduce }
 
 with scenarios
 
@@ -117,14 +119,14 @@ test "each form for an account takes such an address too" with test_tabs {
     tab.visit("/forgot-password")
     tab.type("Email", "zoë@example.com")
     tab.press("enter")
-    _ = mailed_code("zoë", since)
+    _ = mailed_code("zoë@example.com", since)
 
     office = signed_in("admin").open_tab("/account")
     office.click("People")
     office.type("Their name", "zoé")
     office.type("Their email", "zoé@example.com")
     office.click("Invite")
-    _ = mailed_code("zoé", since)
+    _ = mailed_code("zoé@example.com", since)
   })
 }
 
@@ -168,7 +170,7 @@ test "an address is found however it's spelled, but not by a sign that only look
   )
 
   play(() => {
-    (ann, member) = (joined("ann"), joined(name, domain))
+    (ann, member) = (joined("ann"), joined_as(name, "{name}@{domain}"))
     ann.send(Server.contacts.ask(asked))
     received = member.send(Server.contacts.requests()).received
     expect received.size == if is_found { 1 } else { 0 }

@@ -3,12 +3,12 @@
 import calls { Seen }
 import server/backend { fake_user }
 import server/saved_state
+import ./arrivals { address_of }
 import ./contacts
 import ./offer { Space }
 import ./offers
 import ./paths
 import ./state { Profile, State }
-import ./wharf { address_of }
 
 data Quay { db: State, now: Moment = Moment.epoch() }
 

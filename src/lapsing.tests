@@ -1,9 +1,9 @@
 // When a waiting bid lapses, and when it doesn't.
 import server/scenarios
-import ./account { signed_in }
+import ./arrivals { invited, signed_in }
 import ./contacts
 import ./main { play }
-import ./people { invited }
+import ./people
 import ./roles { Role }
 import ./wharf { Hand, arrives, chain_of_three, introduce, reprice, take_back }
 

@@ -1,6 +1,6 @@
 // Scenes run the real main on a simulated network, disk and clock.
 import server/scenarios
-import ./account { joined }  // so that stet eval has it
+import ./arrivals { joined }  // so that stet eval has it
 import ./spellings { earlier_release }
 
 // Starts the server and runs a scene. Put any settings that the server needs here, as in "LIMIT=5".

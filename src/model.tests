@@ -6,6 +6,7 @@ import random
 import server/backend { fake_user }
 import server/saved_state
 import ../share/money { Commission, Money, Price }
+import ./arrivals { address_of }
 import ./bidding { Bidding, ReceivedBid }
 import ./bids
 import ./contacts
@@ -15,7 +16,6 @@ import ./offer { Space }
 import ./offers
 import ./openings
 import ./state { Profile, State }
-import ./wharf { address_of }
 
 const names: List<Text> = ["ann", "bo", "cy", "di", "ed"]
 

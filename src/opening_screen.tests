@@ -2,7 +2,7 @@
 import test_tabs { BrowserTab, css, open_tab, role }
 import time
 import server/scenarios { becomes_true, kill, set_disk_fault, start, wait }
-import ./account { sign_in_by_form }
+import ./arrivals { sign_in_by_form }
 import ./main { play }
 import ./wharf { Hand, arrives, chain_of_three, introduce, reprice, take_back }
 

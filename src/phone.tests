@@ -1,10 +1,10 @@
 // What fits on a phone's screen. These run in Chromium, since they need a layout.
 import test_tabs { BrowserTab, css }
 import server/scenarios { TestClient, becomes_true, wait }
-import ./account { joined, joined_as, signed_in }
+import ./arrivals { joined, joined_as, signed_in }
+import ./contacts
 import ./main { play }
 import ./wharf { Hand, arrives, chain_of_three, introduce, space_to }
-import ./contacts
 
 with scenarios, test_tabs
 

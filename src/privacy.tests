@@ -4,17 +4,15 @@ import calls { Edit, Seen }
 import server/scenarios { Reply, anonymous, checkpoint }
 import server/two_worlds
 import ../share/money { Commission, Price }
-import ./account { signed_in }
+import ./arrivals { address_of, invited, signed_in }
 import ./bids
 import ./contacts
 import ./handovers
 import ./main { play }
 import ./offers
 import ./openings
-import ./people { invited }
-import ./wharf {
-  Hand, address_of, arrives, chain_of_three, introduce, reprice, space_to, take_back,
-}
+import ./people
+import ./wharf { Hand, arrives, chain_of_three, introduce, reprice, space_to, take_back }
 
 with scenarios
 

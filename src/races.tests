@@ -9,16 +9,16 @@ import server/members
 import server/rules
 import server/saved_state
 import server/scenarios { Reply, wait }
-import ./account { signed_in }
+import ./arrivals { address_of, signed_in }
 import ./bidding { Bidding }
 import ./bids
 import ./listing { Quote, Standing }
 import ./main { play }
 import ./offers
 import ./openings
-import ./state { database, Profile, State }
-import ./wharf { Hand, address_of, arrives, chain_of_three, introduce, space_to }
 import ./people
+import ./state { database, Profile, State }
+import ./wharf { Hand, arrives, chain_of_three, introduce, space_to }
 
 // ## On the store alone
 

@@ -5,16 +5,15 @@ import unicode
 import server/members
 import server/rules
 import server/saved_state
-import server/scenarios {
-  Call, anonymous, becomes_true, checkpoint, kill, run_command, start, wait,
-}
+import server/scenarios { anonymous, becomes_true, checkpoint, kill, run_command, start, wait }
 import server/store
-import ./account { code_mailed_to, joined, joined_as, signed_in }
+import ./account
+import ./arrivals { asks_to_join, joined, joined_as, mailed_code, signed_in }
 import ./contacts { in_chromium }
 import ./main { play }
 import ./people
-import ./state { Profile, store_options }
 import ./reset
+import ./state { Profile, store_options }
 
 with scenarios, test_tabs
 
@@ -50,7 +49,7 @@ test "either spelling signs in, and gets a link to reset the password" {
     tab.visit("/forgot-password")
     tab.type("Email", typed)
     tab.click("Send a link")
-    code = code_mailed_to("{name}@xn--mller-kva.de", since)
+    code = mailed_code("{name}@xn--mller-kva.de", since)
     anonymous().send(Server.reset.set_password(code, "another-password"))
     expect who_signs_in(tab, typed, "another-password") == name
   })
@@ -67,7 +66,7 @@ test "the other spelling can't join or be invited again" {
     tab.type("Name", "mu")
     tab.type("Password", "another-password")
     tab.click("Join")
-    tab.type("Code", code_mailed_to("mu@xn--mller-kva.de", since))
+    tab.type("Code", mailed_code("mu@xn--mller-kva.de", since))
     tab.click("Join")
     expect tab.is_visible("That email address already has an account. If it's yours, sign in.")
 
@@ -117,17 +116,10 @@ test "whoever types their own address is signed in to their own account, and nev
   })
 }
 
-// The first step of joining, which returns the second.
-fn asks_to_join(email: Str) -> Call {
-  since = checkpoint()
-  _ = anonymous().post_call(Server.account.join("mu", email, "a-password", none))
-  anonymous().new_call(Server.account.join("mu", email, "a-password", code_mailed_to("", since)))
-}
-
 test "two people who join under the two spellings at once make one account" {
   is_together = each(true, false)
   play(() => {
-    (one, other) = (asks_to_join("mu@müller.de"), asks_to_join("mu@xn--mller-kva.de"))
+    (one, other) = (asks_to_join("mu", "mu@müller.de"), asks_to_join("mu", "mu@xn--mller-kva.de"))
     (first, second) = if is_together {
       tasks.all(() => one.send(), () => other.send())
     } else {
@@ -144,11 +136,12 @@ test "an invitation is the same one under either spelling" {
     admin = signed_in("admin")
     admin.send(Server.people.invite("mu", "mu@müller.de", :member))
     wait(1m)
-    expect asks_to_join("mu@xn--mller-kva.de").send().contains("You've already been invited.")
+    expect asks_to_join("mu", "mu@xn--mller-kva.de").send().contains("You've already been invited.")
 
     since = checkpoint()
     admin.send(Server.people.invite("Mu", "mu@xn--mller-kva.de", :member))
-    anonymous().send(Server.reset.set_password(code_mailed_to("", since), "a-password"))
+    code = mailed_code("mu@xn--mller-kva.de", since)
+    anonymous().send(Server.reset.set_password(code, "a-password"))
     expect who_signs_in(open_tab("/"), "mu@müller.de") == "Mu" and account_count() == 2
   })
 }
@@ -157,7 +150,7 @@ test "spaces around an address don't stop anyone from joining or being invited" 
   play(() => {
     signed_in("admin").send(Server.people.invite("nu", " nu@müller.de ", :member))
     wait(1m)
-    expect asks_to_join(" mu@müller.de ").send().status() == 200 and account_count() == 3
+    expect asks_to_join("mu", " mu@müller.de ").send().status() == 200 and account_count() == 3
   })
 }
 
@@ -165,7 +158,7 @@ test "spaces around an address don't stop a link to reset its password" {
   play(() => {
     (_, since) = (joined_as("mu", "mu@müller.de"), checkpoint())
     anonymous().send(Server.reset.send_link(each(" mu@müller.de ", " mu@xn--mller-kva.de ")))
-    _ = code_mailed_to("mu@xn--mller-kva.de", since)
+    _ = mailed_code("mu@xn--mller-kva.de", since)
   })
 }
 

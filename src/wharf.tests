@@ -3,17 +3,15 @@ import calls { Edit, Seen }
 import time
 import server/scenarios { TestClient }
 import ../share/money { Commission, Price }
-import ./account { joined }
+import ./arrivals { address_of, joined }
 import ./bidding { Bidding, ReceivedBid }
 import ./bids
+import ./contacts
 import ./handovers
 import ./listing { Listing, Quote }
 import ./offer { Space }
 import ./offers
 import ./openings
-import ./contacts
-
-pub fn address_of(name: Str) -> Text { "{name}@example.com" }
 
 pub data Hand { name: Text, client: TestClient }
 

@@ -2,12 +2,12 @@
 import calls { Edit, Seen }
 import test_tabs { css }
 import server/scenarios { becomes_true }
-import ./account { signed_in }
+import ./arrivals { invited, signed_in }
+import ./contacts
 import ./main { play }
 import ./offers
+import ./people
 import ./wharf { Hand, arrives, introduce }
-import ./contacts
-import ./people { invited }
 
 with scenarios
 
