@@ -3,8 +3,8 @@ import calls { Seen }
 import test_tabs { css }
 import server/scenarios { becomes_true, kill, start, wait }
 import ./main { play }
-import ./wharf { arrives, space_to }
 import ./offers
+import ./wharf { arrives, space_to }
 
 with scenarios
 
@@ -86,7 +86,7 @@ test "a trader's acceptance goes through, whatever the network does" with test_t
   play(() => {
     (ann, bo) = (arrives("ann"), arrives("bo"))
     id = ann.posts(1_000, [bo])
-    tab = bo.client.open_tab("/offers/{id}")
+    tab = bo.views(id)
     tab.click("Accept this offer")
     expect tab.is_visible("You'll owe ann AED 1,000.00. This can't be undone.")
     tab.set_network(each(:lost_request(1), :lost_reply(1), :repeat(5s)))
@@ -101,7 +101,7 @@ test "a trader who is a moment too late is told so" with test_tabs {
   play(() => {
     (ann, bo, cy) = (arrives("ann"), arrives("bo"), arrives("cy"))
     id = ann.posts(1_000, [bo, cy])
-    tab = cy.client.open_tab("/offers/{id}")
+    tab = cy.views(id)
     tab.click("Accept this offer")
     tab.set_network(:late_request(2s))
     tab.click("Accept")
@@ -116,7 +116,7 @@ test "a price that rises while the trader is confirming isn't accepted" with tes
     (ann, bo, cy) = (arrives("ann"), arrives("bo"), arrives("cy"))
     id = ann.posts(1_000, [bo])
     bo.passes(id, :fixed(50), [cy])
-    tab = cy.client.open_tab("/offers/{id}")
+    tab = cy.views(id)
     tab.click("Accept this offer")
     bo.passes(id, :fixed(500), [cy])
     wait(5s)

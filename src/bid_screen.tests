@@ -1,10 +1,9 @@
 // Bidding and answering bids, through an offer's screen.
 import test_tabs { BrowserTab, css, role }
 import server/scenarios { becomes_true, wait }
-import ./board { choose_contact }
-import ./carrying { carried }
+import ./browser { choose_contact }
 import ./main { play }
-import ./wharf { arrives, chain_of_three, introduce, reprice }
+import ./wharf { arrives, carried, chain_of_three, introduce, reprice }
 
 with scenarios, test_tabs
 
@@ -20,7 +19,7 @@ fn shows_bid(tab: BrowserTab, amount: Str, status: Str) -> Bool {
 test "a bidder is told that a bid is firm, and sees what becomes of theirs" {
   play(() => {
     (ann, bo, cy, id) = chain_of_three()
-    tab = cy.client.open_tab("/offers/{id}")
+    tab = cy.views(id)
     expect tab.has_text(css(".own-bid"), "A bid is firm. Accepting it makes the deal")
     bid(tab, "0.00")
     expect tab.is_visible("Enter an amount from 0.01 to 999,999,999.99.")
@@ -44,7 +43,7 @@ test "a bidder is told that a bid is firm, and sees what becomes of theirs" {
     bid(tab, "970")
     reprice(ann, id, 990)
     expect shows_bid(tab, "AED 970.00 to bo", "Lapsed")
-    expect ann.client.open_tab("/offers/{id}").count(css(".own-bid")) == 0
+    expect ann.views(id).count(css(".own-bid")) == 0
   })
 }
 
@@ -52,7 +51,7 @@ test "someone with nobody to pass it to is told so, and a refused bid gives thei
   play(() => {
     (ann, bo) = (arrives("ann"), arrives("bo"))
     id = ann.posts(1_234_567.05, [bo])
-    tab = bo.client.open_tab("/offers/{id}")
+    tab = bo.views(id)
     expect tab.has_text(css("main"), "You have nobody else to pass it to.")
     bid(tab, "1,234,567.05")
     expect tab.is_visible("Bid less than your price of AED 1,234,567.05.")
@@ -63,7 +62,7 @@ test "someone with nobody to pass it to is told so, and a refused bid gives thei
 test "a price that changes while someone types their bid stops their next press" {
   play(() => {
     (ann, bo, cy, id) = chain_of_three()
-    tab = cy.client.open_tab("/offers/{id}")
+    tab = cy.views(id)
     tab.type("Your bid, in AED", "900")
     reprice(ann, id, 860)
     wait(5s)
@@ -84,13 +83,13 @@ test "a broker is offered Accept only for a bid over their price, and is told wh
     cy.bids(id, 1_000)
     di.bids(id, 1_000.01)
     ed.bids(id, 0.01)
-    tab = bo.client.open_tab("/offers/{id}")
+    tab = bo.views(id)
     expect tab.texts(css(".received .who")) == ["di", "cy", "ed"]
     expect tab.texts(css(".received .amount")) == ["AED 1,000.01", "AED 1,000.00", "AED 0.01"]
     expect not tab.is_visible("Accept cy's bid")
     tab.click("Decline ed's bid")
     expect tab.texts(css(".received .who")) == ["di", "cy"]
-    expect ann.client.open_tab("/offers/{id}").count(css(".received")) == 0
+    expect ann.views(id).count(css(".received")) == 0
 
     tab.click("Accept di's bid")
     expect tab.is_visible(
@@ -106,7 +105,7 @@ test "a broker is shown the difference as they carry a bid, and the captain acce
   play(() => {
     (ann, bo, cy, id) = chain_of_three()
     cy.bids(id, 950)
-    (tab, anns) = (bo.client.open_tab("/offers/{id}"), ann.client.open_tab("/offers/{id}"))
+    (tab, anns) = (bo.views(id), ann.views(id))
     tab.click("Carry cy's bid")
     expect tab.has_text(css(".carry"), "A bid is firm.")
     tab.type("Your bid to ann, in AED", "950")
@@ -136,7 +135,7 @@ test "a bid that falls or goes while the captain is confirming isn't accepted" {
   (is_withdrawn, is_offline) = (each(false, true), each(false, true))
   play(() => {
     (ann, bo, cy, id) = carried()
-    tab = ann.client.open_tab("/offers/{id}")
+    tab = ann.views(id)
     tab.click("Accept bo's bid")
     if is_offline { tab.set_network(:offline) }
     if is_withdrawn { cy.withdraws_bid(id) } else { bo.bids(id, 1) }
@@ -153,7 +152,7 @@ test "a bid that falls while a broker fills in the form stops their next press" 
   play(() => {
     (ann, bo, cy, id) = chain_of_three()
     cy.bids(id, 950)
-    tab = bo.client.open_tab("/offers/{id}")
+    tab = bo.views(id)
     tab.click("Carry cy's bid")
     tab.type("Your bid to ann, in AED", "920")
     cy.bids(id, 920.01)
@@ -170,7 +169,7 @@ test "a captain is warned before sending lapses her bid, and can think again" {
   play(() => {
     (ann, bo, cy, id) = carried()
     introduce(ann, cy)
-    tab = ann.client.open_tab("/offers/{id}")
+    tab = ann.views(id)
     choose_contact(tab, "cy")
     tab.click("Send")
     expect tab.is_visible("Send it, and let 1 bid lapse?")
@@ -193,7 +192,7 @@ test "a broker is warned too, whether they pass it on or send a paused pass agai
     bo.passes(id, :fixed(50), [di, ed])
     for bidder in [di, ed] { bidder.bids(id, 950) }
 
-    tab = bo.client.open_tab("/offers/{id}")
+    tab = bo.views(id)
     tab.type("Your commission, in percent", "5")
     choose_contact(tab, "cy")
     for answer in ["Cancel", "Send anyway"] {

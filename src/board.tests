@@ -1,17 +1,13 @@
 // The board and the form for posting, read back from the page.
 import test_tabs { BrowserTab, css, role }
 import server/scenarios { becomes_true, wait }
+import ./browser { choose_contact }
 import ./main { play }
 import ./offer { Space }
 import ./offers
 import ./wharf { arrives, chain_of_three, introduce, reprice, space_to }
 
 with scenarios, test_tabs
-
-pub fn choose_contact(tab: BrowserTab, name: Str) {
-  tab.type("Send to", name)
-  tab.click(css("[role=option] span", text: name))
-}
 
 fn destinations(tab: BrowserTab) -> List<Text> { tab.texts(css(".ticket h2")) }
 

@@ -5,17 +5,9 @@ import ./bidding { Bidding }
 import ./ledger
 import ./main { play }
 import ./people
-import ./wharf { Hand, arrives, chain_of_three, reprice, take_back }
+import ./wharf { Hand, arrives, carried, chain_of_three, reprice, take_back }
 
 with scenarios
-
-// Cy bids 950.00, and Bo carries it at 920.00.
-pub fn carried() -> (Hand, Hand, Hand, Text) {
-  (ann, bo, cy, id) = chain_of_three()
-  cy.bids(id, 950)
-  bo.carries(bo.bid_from(id, cy), 920)
-  (ann, bo, cy, id)
-}
 
 test "a carried bid looks like any other, and accepting it makes both sales" {
   play(() => {

@@ -3,6 +3,7 @@ import server/scenarios { TestClient, anonymous, becomes_true, checkpoint, wait 
 import ./arrivals {
   address_of, join_by_form, joined, joined_as, mailed_code, sign_in_by_form, signed_in,
 }
+import ./browser { in_chromium }
 import ./main { play }
 import ./wharf { arrives, introduce }
 
@@ -85,12 +86,6 @@ test "nobody has more than 50 requests waiting" {
 }
 
 // ## Addresses that aren't ASCII
-
-// Only a real browser judges what's in an email field, and asking for a layout moves a test to one.
-pub fn in_chromium(tab: BrowserTab) -> BrowserTab {
-  _ = tab.bounding_box(css("h1"))
-  tab
-}
 
 test "zoë can be asked, and the asker can't tell her from zoé, who has no account" with test_tabs {
   play(() => {

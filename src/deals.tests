@@ -7,7 +7,7 @@ import ./wharf { Hand, arrives }
 with scenarios, test_tabs
 
 fn drawing(person: Hand, id: Str) -> List<Text> {
-  person.client.open_tab("/offers/{id}").texts(css(".chain strong, .chain .payment"))
+  person.views(id).texts(css(".chain strong, .chain .payment"))
 }
 
 test "each person in a chain of four sees their own part, and the coins add up" {
@@ -34,6 +34,6 @@ test "a broker who takes the space themselves pays no commission to themselves" 
     bo.passes(id, :fixed(50), [cy])
     bo.accepts(bo.quote(id))
     expect drawing(bo, id) == ["ann", "You pay AED 1,000.00", "You, the trader"]
-    expect cy.client.open_tab("/offers/{id}").is_visible("Taken")
+    expect cy.views(id).is_visible("Taken")
   })
 }

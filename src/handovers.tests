@@ -23,7 +23,7 @@ test "a broker hears from the captain and tells the trader, who can't read the o
   play(() => {
     (ann, bo, cy, id) = make_deal()
     ann.client.send(Server.handovers.write(id, ann.id_of(bo), "Al Noor, berth 4"))
-    (tab, cys) = (bo.client.open_tab("/offers/{id}"), cy.client.open_tab("/offers/{id}"))
+    (tab, cys) = (bo.views(id), cy.views(id))
     tab.type("Message to cy", "Bring it to my shed")
     tab.click("Send to cy")
     expect tab.texts(css(".message p")) == ["Al Noor, berth 4", "Bring it to my shed"]
@@ -39,7 +39,7 @@ test "a broker hears from the captain and tells the trader, who can't read the o
 test "only the person who is owed marks a payment as received, and can undo it" with test_tabs {
   play(() => {
     (_, bo, cy, id) = make_deal()
-    (tab, cys) = (bo.client.open_tab("/offers/{id}"), cy.client.open_tab("/offers/{id}"))
+    (tab, cys) = (bo.views(id), cy.views(id))
     expect tab.texts(css(".status")) == ["You owe ann AED 1,000.00", "cy owes you AED 1,050.00"]
     expect not cys.is_visible("Mark as received")
     expect cy.client.send(Server.handovers.set_paid(id, cy.id_of(bo), true)) fails e
@@ -58,7 +58,7 @@ test "a deal or a message is news until it's been opened" with test_tabs {
   play(() => {
     (ann, bo, cy, id) = make_deal()
     expect news_counts([ann, bo, cy]) == [1, 1, 0]
-    tab = bo.client.open_tab("/offers/{id}")
+    tab = bo.views(id)
     expect becomes_true(3s, () => news_counts([ann, bo, cy]) == [1, 0, 0])
     tab.close()
     cy.client.send(Server.handovers.write(id, cy.id_of(bo), "Which berth?"))
@@ -69,7 +69,7 @@ test "a deal or a message is news until it's been opened" with test_tabs {
 test "a message is still news if it came after the reader last looked" with test_tabs {
   play(() => {
     (_, bo, cy, id) = make_deal()
-    tab = cy.client.open_tab("/offers/{id}")
+    tab = cy.views(id)
     tab.set_network(:late_request(5s))
     bo.client.send(Server.handovers.write(id, bo.id_of(cy), "Berth 4"))
     expect becomes_true(2s, () => tab.texts(css(".message p")) == ["Berth 4"])
@@ -78,7 +78,7 @@ test "a message is still news if it came after the reader last looked" with test
     wait(20s)
     expect news_counts([cy]) == [1]
 
-    _ = cy.client.open_tab("/offers/{id}")
+    _ = cy.views(id)
     expect becomes_true(3s, () => news_counts([cy]) == [0])
   })
 }
@@ -88,7 +88,7 @@ test "a message can have 1,000 characters, and no more" with test_tabs {
     (ann, bo) = (arrives("ann"), arrives("bo"))
     id = ann.posts(1_000, [bo])
     bo.accepts(bo.quote(id))
-    (tab, thread) = (bo.client.open_tab("/offers/{id}"), Server.handovers.thread(id, ann.id_of(bo)))
+    (tab, thread) = (bo.views(id), Server.handovers.thread(id, ann.id_of(bo)))
     tab.type("Message to ann", "é".repeat(1_001))
     tab.click("Send to ann")
     expect tab.is_visible("Write a message of up to 1,000 characters.")

@@ -3,7 +3,7 @@ import calls { Edit, Seen }
 import test_tabs { css, role }
 import server/scenarios { becomes_true, wait }
 import ../share/money { Price }
-import ./board { choose_contact }
+import ./browser { choose_contact }
 import ./listing { Quote }
 import ./main { play }
 import ./offers
@@ -148,7 +148,7 @@ test "a pass from an old screen is refused, and the broker is shown the new pric
     (ann, bo, cy) = (arrives("ann"), arrives("bo"), arrives("cy"))
     introduce(bo, cy)
     id = ann.posts(1_000, [bo])
-    tab = bo.client.open_tab("/offers/{id}")
+    tab = bo.views(id)
     tab.type("Your commission, in percent", "5")
     choose_contact(tab, "cy")
     tab.set_network(:offline)
@@ -170,7 +170,7 @@ test "a price that changes while a broker fills in the form stops their next pre
     (ann, bo, cy) = (arrives("ann"), arrives("bo"), arrives("cy"))
     introduce(bo, cy)
     id = ann.posts(1_000, [bo])
-    tab = bo.client.open_tab("/offers/{id}")
+    tab = bo.views(id)
     tab.type("Your commission, in percent", "5")
     choose_contact(tab, "cy")
     reprice(ann, id, 1_200)
@@ -233,7 +233,7 @@ test "on an open screen, sending again takes one press, unless the price has mov
     (ann, bo, cy, di) = (arrives("ann"), arrives("bo"), arrives("cy"), arrives("di"))
     id = ann.posts(1_000, [bo])
     bo.passes(id, :fixed(50), [cy, di])
-    tab = bo.client.open_tab("/offers/{id}")
+    tab = bo.views(id)
     reprice(ann, id, 1_200)
     wait(5s)
     tab.click("Send again to cy")
@@ -255,7 +255,7 @@ test "a paused pass to the broker's own seller can only be taken back" with test
     bo.passes(id, :fixed(50), [di])
     di.passes(id, :fixed(100), [bo])
     take_back(ann, id, bo)
-    tab = bo.client.open_tab("/offers/{id}")
+    tab = bo.views(id)
     expect tab.has_text(css(".pause"), "It can't go back to whoever is offering it to you.")
     expect not tab.is_visible("Send again to di") and tab.is_visible("Take back from di")
   })

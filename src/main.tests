@@ -1,10 +1,14 @@
-// Scenes run the real main on a simulated network, disk and clock.
+// Scenes run the real main on a simulated network, disk and clock. The helpers that they share are
+// in arrivals.tests, wharf.tests and browser.tests.
 import server/scenarios
 import ./arrivals { joined }  // so that stet eval has it
-import ./spellings { earlier_release }
 
-// Starts the server and runs a scene. Put any settings that the server needs here, as in "LIMIT=5".
-pub fn play(scene: fn()) {
+// Starts the server and runs a scene.
+pub fn play(scene: fn()) { play_beside(scenarios.no_other_programs, scene) }
+
+// The same, for a scene that runs other programs too. Put any settings that the server needs here,
+// as in "LIMIT=5".
+pub fn play_beside(other_programs: concurrent fn(Str) -> u8, scene: fn()) {
   settings: [Str] = [
     "ADMIN_EMAIL=admin@example.com",
     "ADMIN_PASSWORD=a-password",
@@ -13,5 +17,5 @@ pub fn play(scene: fn()) {
     "SITE_URL=https://app.example",
   ]
 
-  scenarios.run(main, settings: settings, other_programs: _ => earlier_release(), scene)
+  scenarios.run(main, settings: settings, other_programs: other_programs, scene)
 }

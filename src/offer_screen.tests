@@ -1,7 +1,7 @@
 // One offer's screen, as a broker and as its captain.
 import test_tabs { css, role }
 import server/scenarios { becomes_true }
-import ./board { choose_contact }
+import ./browser { choose_contact }
 import ./main { play }
 import ./offer { Space }
 import ./wharf { arrives, introduce, space_to }
@@ -17,7 +17,7 @@ test "an offer's page gives its space and its price a tonne, where a half coin g
   play(() => {
     (ann, bo) = (arrives("ann"), arrives("bo"))
     id = ann.posts(1_000.20, [bo], Space { ..space_to("Sur"), tonnes })
-    tab = bo.client.open_tab("/offers/{id}")
+    tab = bo.views(id)
     expect tab.texts(css("h1")) == [heading] and tab.is_visible(rate)
   })
 }
@@ -57,7 +57,7 @@ test "a commission that's out of range is explained, and choosing all leaves out
     (ann, bo, cy, di) = (arrives("ann"), arrives("bo"), arrives("cy"), arrives("di"))
     introduce(bo, cy)
     introduce(bo, di)
-    tab = bo.client.open_tab("/offers/{ann.posts(1_000, [bo])}")
+    tab = bo.views(ann.posts(1_000, [bo]))
     tab.click("Choose all 2")
     tab.type("Your commission, in percent", each("0", "-5", "101"))
     tab.click(role(:button, "Pass it on"))
@@ -74,7 +74,7 @@ test "a captain tells more people, and an open screen follows the better price" 
     introduce(ann, cy)
     id = ann.posts(1_000, [bo])
     bo.passes(id, :fixed(50), [cy])
-    (tab, cys) = (ann.client.open_tab("/offers/{id}"), cy.client.open_tab("/offers/{id}"))
+    (tab, cys) = (ann.views(id), cy.views(id))
     expect tab.texts(css(".sent .who")) == ["bo"]
     expect cys.texts(css(".big-price .amount")) == ["AED 1,050.00"]
 

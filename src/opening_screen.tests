@@ -17,8 +17,6 @@ fn marks(tab: BrowserTab) -> List<Text> { tab.texts(css(".sent .mark")) }
 
 fn counts(tab: BrowserTab) -> List<Text> { tab.texts(css(".ticket .opened")) }
 
-fn Hand.views(self, id: Str) -> BrowserTab { @client.open_tab("/offers/{id}") }
-
 test "a contact is marked when they first open the page, and not by seeing its card" {
   play(() => {
     (ann, bo, ed) = (arrives("ann"), arrives("bo"), arrives("ed"))

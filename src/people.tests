@@ -57,7 +57,7 @@ test "an admin deletes an invitation, and someone who is enabled has to send the
     office.click("Enable ann@example.com")
     returned = Hand { name: "ann", client: signed_in("ann") }
     expect returned.sees(id).standing == :selling(1_000) and returned.sees(id).sent.is_empty()
-    tab = bo.client.open_tab("/offers/{id}")
+    tab = bo.views(id)
     expect tab.is_visible("Withdrawn")
     returned.passes(id, none, [bo])
     expect becomes_true(3s, () => tab.texts(css(".big-price .amount")) == ["AED 1,000.00"])

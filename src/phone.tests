@@ -12,7 +12,7 @@ test "a long destination fits in its offer's heading" {
   play(() => {
     (ann, bo) = (arrives("ann"), arrives("bo"))
     id = ann.posts(1_000, [bo], space_to("Berbera/Bosaso/Mogadishu/Kismayo/Mombasa/Zanzibar"))
-    tab = bo.client.open_tab("/offers/{id}")
+    tab = bo.views(id)
     tab.resize(390, 800)
     expect not tab.overflows_horizontally(css("h1, html"))
   })
@@ -64,7 +64,7 @@ test "the largest bids fit on a phone, and leave room for the bidder's name" {
     bo.passes(id, :fixed(9.99), [cy])
     cy.bids(id, 999_999_999.98)
     bo.carries(bo.bid_from(id, cy), 100_000_000)
-    tab = bo.client.open_tab("/offers/{id}")
+    tab = bo.views(id)
     tab.click("Carry {cy.name}'s bid")
     tab.type("Your bid to {ann.name}, in AED", "0.01")
     for width in [320, 390] {
@@ -82,7 +82,7 @@ test "a mark fits on a phone, and moves no button as it changes" {
   play(() => {
     (_, bo, cy, id) = chain_of_three()
     bo.passes(id, :fixed(50), [arrives("di")])
-    tab = bo.client.open_tab("/offers/{id}")
+    tab = bo.views(id)
     tab.resize(width, 800)
     tab.hover("Take back from di")
     buttons = tab.bounding_boxes(css("main button"))
@@ -103,7 +103,7 @@ test "a long name pushes no amount off a phone's screen" {
     bo.client.send(Server.contacts.ask("ann@example.com"))
     ann.client.send(Server.contacts.ask("bo@example.com"))
     id = bo.posts(1_000, [ann])
-    tab = ann.client.open_tab("/offers/{id}")
+    tab = ann.views(id)
     tab.resize(320, 800)
     tab.click("Accept this offer")
     expect not tab.overflows_horizontally(css("html, dialog, dialog p"))

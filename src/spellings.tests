@@ -9,8 +9,9 @@ import server/scenarios { anonymous, becomes_true, checkpoint, kill, run_command
 import server/store
 import ./account
 import ./arrivals { asks_to_join, joined, joined_as, mailed_code, signed_in }
-import ./contacts { in_chromium }
-import ./main { play }
+import ./browser { in_chromium }
+import ./contacts
+import ./main { play, play_beside }
 import ./people
 import ./reset
 import ./state { Profile, store_options }
@@ -207,7 +208,7 @@ const earlier_accounts = [
 ]
 
 // Saves those accounts and İpek's, each with a password of its own.
-pub fn earlier_release() -> u8 {
+fn save_earlier_accounts() {
   with saved_state.Store = earlier_database.open(store_options) {
     for (name, email) in earlier_accounts[..] + [("ipek", "İpek@müller.de")] {
       password = members.hash_password("{name}'s password", earlier_database)
@@ -224,20 +225,25 @@ pub fn earlier_release() -> u8 {
       })
     }
   }
+}
 
+fn earlier_release(_name: Str) -> u8 {
+  save_earlier_accounts() catch e { panic("{e}") }
   0
 }
 
-fn restart_on_earlier_data() {
-  kill()
-  expect run_command("DATA=earlier", program: "earlier release").exit_code == 0
-  start(["DATA=earlier"])
+fn play_on_earlier_data(scene: fn()) {
+  play_beside(earlier_release, () => {
+    kill()
+    expect run_command("DATA=earlier", program: "earlier release").exit_code == 0
+    start(["DATA=earlier"])
+    scene()
+  })
 }
 
 test "accounts under both spellings stay, and each is reached only by its own" {
   set_time_limit(2m)
-  play(() => {
-    restart_on_earlier_data()
+  play_on_earlier_data(() => {
     tab = in_chromium(open_tab("/"))
     for (name, email) in earlier_accounts {
       for (other, _) in earlier_accounts {
@@ -249,8 +255,7 @@ test "accounts under both spellings stay, and each is reached only by its own" {
 }
 
 test "an account is found even if its profile was saved in a lower case that's another address" {
-  play(() => {
-    restart_on_earlier_data()
+  play_on_earlier_data(() => {
     (tab, email) = (open_tab("/"), each("İpek@müller.de", "İpek@xn--mller-kva.de"))
     expect who_signs_in(tab, email, "ipek's password") == "ipek"
     expect who_signs_in(tab, "i\u{307}pek@müller.de", "ipek's password") == refused

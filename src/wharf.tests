@@ -1,5 +1,6 @@
 // What the scenes share: people who have joined, who knows whom, and the offers that they send.
 import calls { Edit, Seen }
+import test_tabs { BrowserTab }
 import time
 import server/scenarios { TestClient }
 import ../share/money { Commission, Price }
@@ -64,6 +65,9 @@ pub fn Hand.seen_price(self, id: Str) -> Seen<Price?> {
 
 pub fn Hand.sees(self, id: Str) -> Listing { @client.send(Server.offers.one(id)) }
 
+// Opens the offer's page.
+pub fn Hand.views(self, id: Str) -> BrowserTab { @client.open_tab("/offers/{id}") }
+
 pub fn Hand.quote(self, id: Str) -> Quote {
   :offered(quote) = @sees(id).standing else panic("it isn't on offer to them")
   quote
@@ -83,8 +87,6 @@ pub fn take_back(sender: Hand, id: Str, recipient: Hand) {
   sender.client.send(Server.offers.take_back(id, sender.id_of(recipient)))
 }
 
-// ## Bids
-
 // Ann posts at 1,000.00 and sends it to Bo, who passes it to Cy for a fixed 50.00.
 pub fn chain_of_three() -> (Hand, Hand, Hand, Text) {
   (ann, bo, cy) = (arrives("ann"), arrives("bo"), arrives("cy"))
@@ -92,6 +94,8 @@ pub fn chain_of_three() -> (Hand, Hand, Hand, Text) {
   bo.passes(id, :fixed(50), [cy])
   (ann, bo, cy, id)
 }
+
+// ## Bids
 
 pub fn Hand.bids(self, id: Str, amount: Price) {
   @client.send(Server.bids.place(Seen.of(@quote(id)), amount))
@@ -106,6 +110,14 @@ pub fn Hand.carries(self, bid: ReceivedBid, amount: Price) {
 }
 
 pub fn Hand.accepts_bid(self, bid: ReceivedBid) { @client.send(Server.bids.accept(Seen.of(bid))) }
+
+// In that chain of three, Cy bids 950.00, and Bo carries it at 920.00.
+pub fn carried() -> (Hand, Hand, Hand, Text) {
+  (ann, bo, cy, id) = chain_of_three()
+  cy.bids(id, 950)
+  bo.carries(bo.bid_from(id, cy), 920)
+  (ann, bo, cy, id)
+}
 
 pub fn Hand.bidding(self, id: Str) -> Bidding { @client.send(Server.bids.on_offer(id)) }
 

@@ -16,7 +16,7 @@ test "a withdrawn offer can't be accepted from an old screen" with test_tabs {
     (ann, bo, cy) = (arrives("ann"), arrives("bo"), arrives("cy"))
     id = ann.posts(1_000, [bo])
     bo.passes(id, :fixed(50), [cy])
-    (tab, cys) = (ann.client.open_tab("/offers/{id}"), cy.client.open_tab("/offers/{id}"))
+    (tab, cys) = (ann.views(id), cy.views(id))
     cys.click("Accept this offer")
     cys.set_network(:offline)
     tab.click("Withdraw")
@@ -59,7 +59,7 @@ test "a broker takes an offer back, and the next best path takes over" with test
     di.passes(id, :percent(10), [ed])
     as_it_was = ed.quote(id)
 
-    tab = bo.client.open_tab("/offers/{id}")
+    tab = bo.views(id)
     tab.click("Take back from di")
     tab.click("Take it back")
     expect tab.count(css(".sent li")) == 0 and di.is_asked(id) == "1100.00 from cy"
@@ -81,7 +81,7 @@ test "the captain changes the price, and every price down the chain follows" wit
     (ann, bo, cy) = (arrives("ann"), arrives("bo"), arrives("cy"))
     id = ann.posts(1_000, [bo])
     bo.passes(id, :percent(10), [cy])
-    tab = ann.client.open_tab("/offers/{id}")
+    tab = ann.views(id)
     tab.click("Change price")
     expect tab.has_text(css("form"), "A rise pauses brokers' passes until they agree to it.")
     tab.type("New price, in AED", "800")
@@ -93,7 +93,7 @@ test "the captain changes the price, and every price down the chain follows" wit
     // A path that would cost more than a price can be isn't offered.
     _ = ann.client.send(Server.offers.set_price(id, Edit.of(800, 999_999_999)))
     expect cy.sees(id).standing == :gone(:withdrawn)
-    expect bo.client.open_tab("/offers/{id}").is_visible("Too high to offer")
+    expect bo.views(id).is_visible("Too high to offer")
   })
 }
 
@@ -145,7 +145,7 @@ test "the question goes away if an offer is withdrawn while the trader is confir
   play(() => {
     (ann, bo) = (arrives("ann"), arrives("bo"))
     id = ann.posts(1_000, [bo])
-    tab = bo.client.open_tab("/offers/{id}")
+    tab = bo.views(id)
     tab.click("Accept this offer")
     ann.client.send(Server.offers.withdraw(id))
     expect becomes_true(5s, () => tab.count(css(".big-price")) == 0)
