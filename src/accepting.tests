@@ -4,7 +4,7 @@ import test_tabs { css }
 import server/scenarios { becomes_true, kill, start, wait }
 import ./main { play }
 import ./offers
-import ./wharf { arrives, space_to }
+import ./wharf { arrives, chain_of_three, space_to }
 
 with scenarios
 
@@ -25,9 +25,8 @@ test "only those in the cheapest chain are in the deal" {
 
 test "nobody accepts at a price or from a seller that they haven't been offered" {
   play(() => {
-    (ann, bo, cy, di) = (arrives("ann"), arrives("bo"), arrives("cy"), arrives("di"))
-    id = ann.posts(1_000, [bo])
-    bo.passes(id, :fixed(50), [cy])
+    (ann, bo, cy, id) = chain_of_three()
+    di = arrives("di")
     as_it_was = cy.quote(id)
     expect cy.accepts(bo.quote(id)) fails e and e.code == "changed_elsewhere"
     expect di.accepts(as_it_was) fails e and e.kind is :not_found
@@ -113,9 +112,7 @@ test "a trader who is a moment too late is told so" with test_tabs {
 
 test "a price that rises while the trader is confirming isn't accepted" with test_tabs {
   play(() => {
-    (ann, bo, cy) = (arrives("ann"), arrives("bo"), arrives("cy"))
-    id = ann.posts(1_000, [bo])
-    bo.passes(id, :fixed(50), [cy])
+    (_, bo, cy, id) = chain_of_three()
     tab = cy.views(id)
     tab.click("Accept this offer")
     bo.passes(id, :fixed(500), [cy])

@@ -2,7 +2,7 @@
 import test_tabs { css }
 import server/scenarios
 import ./main { play }
-import ./wharf { Hand, arrives }
+import ./wharf { Hand, arrives, chain_of_three }
 
 with scenarios, test_tabs
 
@@ -29,9 +29,7 @@ test "each person in a chain of four sees their own part, and the coins add up" 
 
 test "a broker who takes the space themselves pays no commission to themselves" {
   play(() => {
-    (ann, bo, cy) = (arrives("ann"), arrives("bo"), arrives("cy"))
-    id = ann.posts(1_000, [bo])
-    bo.passes(id, :fixed(50), [cy])
+    (_, bo, cy, id) = chain_of_three()
     bo.accepts(bo.quote(id))
     expect drawing(bo, id) == ["ann", "You pay AED 1,000.00", "You, the trader"]
     expect cy.views(id).is_visible("Taken")

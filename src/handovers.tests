@@ -1,15 +1,13 @@
 import test_tabs { css }
 import server/scenarios { becomes_true, wait }
 import ./main { play }
-import ./wharf { Hand, arrives }
+import ./wharf { Hand, arrives, chain_of_three }
 
 with scenarios
 
 // Ann sells to Bo for 1,000, and Bo to Cy for 1,050.
 fn make_deal() -> (Hand, Hand, Hand, Text) {
-  (ann, bo, cy) = (arrives("ann"), arrives("bo"), arrives("cy"))
-  id = ann.posts(1_000, [bo])
-  bo.passes(id, :fixed(50), [cy])
+  (ann, bo, cy, id) = chain_of_three()
   cy.accepts(cy.quote(id))
   (ann, bo, cy, id)
 }

@@ -7,7 +7,7 @@ import ./browser { choose_contact }
 import ./listing { Quote }
 import ./main { play }
 import ./offers
-import ./wharf { Hand, arrives, introduce, reprice, take_back }
+import ./wharf { Hand, arrives, chain_of_three, introduce, reprice, take_back }
 
 with scenarios
 
@@ -23,9 +23,7 @@ fn passes_of(person: Hand, id: Str) -> List<Text> {
 
 test "a broker who is cut off and sent the offer again isn't bound at its new price" {
   play(() => {
-    (ann, bo, cy) = (arrives("ann"), arrives("bo"), arrives("cy"))
-    id = ann.posts(1_000, [bo])
-    bo.passes(id, :fixed(50), [cy])
+    (ann, bo, cy, id) = chain_of_three()
     as_it_was = cy.quote(id)
     take_back(ann, id, bo)
     reprice(ann, id, 900_000)
@@ -43,9 +41,7 @@ test "a broker who is cut off and sent the offer again isn't bound at its new pr
 
 test "a rise of one coin pauses a pass, which follows the price again at or under its limit" {
   play(() => {
-    (ann, bo, cy) = (arrives("ann"), arrives("bo"), arrives("cy"))
-    id = ann.posts(1_000, [bo])
-    bo.passes(id, :fixed(50), [cy])
+    (ann, bo, cy, id) = chain_of_three()
     reprice(ann, id, 1_000.01)
     expect is_withdrawn(cy, id)
     reprice(ann, id, 900)
@@ -98,9 +94,7 @@ test "losing their cheapest source pauses a broker's pass, and the next best pat
 
 test "a pass is live again when the offer returns to its broker within the limit" {
   play(() => {
-    (ann, bo, cy) = (arrives("ann"), arrives("bo"), arrives("cy"))
-    id = ann.posts(1_000, [bo])
-    bo.passes(id, :fixed(50), [cy])
+    (ann, bo, cy, id) = chain_of_three()
     take_back(ann, id, bo)
     ann.passes(id, none, [bo])
     expect cy.is_asked(id) == "1050.00 from bo"
@@ -127,9 +121,7 @@ test "sending it again sets only that pass's limit, even lower, and keeps its pl
 
 test "a broker can't send without their present price, though a captain needs none" {
   play(() => {
-    (ann, bo, cy) = (arrives("ann"), arrives("bo"), arrives("cy"))
-    id = ann.posts(1_000, [bo])
-    bo.passes(id, :fixed(50), [cy])
+    (ann, bo, cy, id) = chain_of_three()
     reprice(ann, id, 1_200.05)
     seen: Price? = each(some(1_000), some(1_200.06), none)
     sending = Server.offers.send(id, Seen.of(seen), :fixed(50), [bo.id_of(cy)])

@@ -4,7 +4,7 @@ import server/scenarios { becomes_true }
 import ./browser { choose_contact }
 import ./main { play }
 import ./offer { Space }
-import ./wharf { arrives, introduce, space_to }
+import ./wharf { arrives, chain_of_three, introduce, space_to }
 
 with scenarios, test_tabs
 
@@ -70,10 +70,8 @@ test "a commission that's out of range is explained, and choosing all leaves out
 
 test "a captain tells more people, and an open screen follows the better price" {
   play(() => {
-    (ann, bo, cy) = (arrives("ann"), arrives("bo"), arrives("cy"))
+    (ann, _, cy, id) = chain_of_three()
     introduce(ann, cy)
-    id = ann.posts(1_000, [bo])
-    bo.passes(id, :fixed(50), [cy])
     (tab, cys) = (ann.views(id), cy.views(id))
     expect tab.texts(css(".sent .who")) == ["bo"]
     expect cys.texts(css(".big-price .amount")) == ["AED 1,050.00"]

@@ -1,7 +1,7 @@
 // Posting offers and passing them on, by calling the server as anyone could.
 import server/scenarios { wait }
 import ./main { play }
-import ./wharf { arrives, introduce, space_to }
+import ./wharf { arrives, chain_of_three, introduce, space_to }
 
 with scenarios
 
@@ -42,9 +42,7 @@ test "sending it again replaces the commission, and keeps its place in a tie" {
 
 test "an offer that comes round to its captain changes nothing" {
   play(() => {
-    (ann, bo, cy) = (arrives("ann"), arrives("bo"), arrives("cy"))
-    id = ann.posts(1_000, [bo])
-    bo.passes(id, :fixed(50), [cy])
+    (ann, _, cy, id) = chain_of_three()
     before = ann.client.send(Server.offers.board())
     cy.passes(id, :fixed(5), [ann])
     expect ann.client.send(Server.offers.board()) == before

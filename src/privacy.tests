@@ -84,9 +84,7 @@ test "a trader can't tell who is behind their broker, how many, or what they add
 test "a captain can't tell whether their contact took the space or sold it on" {
   set_time_limit(5m)
   two_worlds.run(play, worlds => {
-    (ann, bo, cy) = (arrives("ann"), arrives("bo"), arrives("cy"))
-    id = ann.posts(1_000, [bo])
-    bo.passes(id, :fixed(50), [cy])
+    (ann, bo, cy, id) = chain_of_three()
     _ = worlds.secretly_either(
       owner: bo.client,
       outsiders: [ann.client],
@@ -117,9 +115,7 @@ test "nobody else can tell that a broker has passed an offer on, even by sending
 test "a trader can't tell a broker's taking an offer back from the captain's withdrawing it" {
   set_time_limit(5m)
   two_worlds.run(play, worlds => {
-    (ann, bo, cy) = (arrives("ann"), arrives("bo"), arrives("cy"))
-    id = ann.posts(1_000, [bo])
-    bo.passes(id, :fixed(50), [cy])
+    (ann, bo, cy, id) = chain_of_three()
     (quote, cy_id) = (cy.quote(id), bo.id_of(cy))
     _ = worlds.secretly_either(
       owner: bo.client,
@@ -157,9 +153,7 @@ test "those below a paused pass can't tell it from a withdrawal, or learn the ne
 test "a captain can't tell whether a broker has agreed to a rise" {
   set_time_limit(5m)
   two_worlds.run(play, worlds => {
-    (ann, bo, cy) = (arrives("ann"), arrives("bo"), arrives("cy"))
-    id = ann.posts(1_000, [bo])
-    bo.passes(id, :fixed(50), [cy])
+    (ann, bo, cy, id) = chain_of_three()
     _ = ann.client.send(Server.offers.set_price(id, Edit.of(1_000, 1_200)))
     _ = worlds.secretly(
       owner: bo.client,
@@ -172,9 +166,7 @@ test "a captain can't tell whether a broker has agreed to a rise" {
 test "the rest of a chain, and the admin, can't tell what two neighbors write or have paid" {
   set_time_limit(5m)
   two_worlds.run(play, worlds => {
-    (ann, bo, cy) = (arrives("ann"), arrives("bo"), arrives("cy"))
-    id = ann.posts(1_000, [bo])
-    bo.passes(id, :fixed(50), [cy])
+    (ann, bo, cy, id) = chain_of_three()
     cy.accepts(cy.quote(id))
     _ = worlds.secretly(owner: ann.client, outsiders: [cy.client, signed_in("admin")], () => {
       ann.client.send(Server.handovers.set_paid(id, ann.id_of(bo), true))
@@ -371,9 +363,7 @@ test "asking for a contact doesn't show whether that address has an account" {
 
 test "someone who has been cut off isn't told that the offer lived on" {
   play(() => {
-    (ann, bo, cy) = (arrives("ann"), arrives("bo"), arrives("cy"))
-    id = ann.posts(1_000, [bo])
-    bo.passes(id, :fixed(50), [cy])
+    (_, bo, cy, id) = chain_of_three()
     bo.client.send(Server.offers.take_back(id, bo.id_of(cy)))
     bo.accepts(bo.quote(id))
     expect cy.sees(id).standing == :gone(:withdrawn)

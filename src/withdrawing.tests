@@ -7,15 +7,13 @@ import ./contacts
 import ./main { play }
 import ./offers
 import ./people
-import ./wharf { Hand, arrives, introduce }
+import ./wharf { Hand, arrives, chain_of_three, introduce }
 
 with scenarios
 
 test "a withdrawn offer can't be accepted from an old screen" with test_tabs {
   play(() => {
-    (ann, bo, cy) = (arrives("ann"), arrives("bo"), arrives("cy"))
-    id = ann.posts(1_000, [bo])
-    bo.passes(id, :fixed(50), [cy])
+    (ann, bo, cy, id) = chain_of_three()
     (tab, cys) = (ann.views(id), cy.views(id))
     cys.click("Accept this offer")
     cys.set_network(:offline)
