@@ -219,6 +219,34 @@ test "four traders race for one offer, and exactly one gets it" with scenarios {
   })
 }
 
+// Sends two calls, and returns whether each worked. A negative head start is the second's.
+fn cross(
+  head_start_in_ms: Int,
+  first: concurrent fn() -> Reply,
+  second: concurrent fn() -> Reply,
+) -> (Bool, Bool) {
+  delays = [max(0, -head_start_in_ms), max(0, head_start_in_ms)]
+  worked = race(delays, i => if i == 0 { first() } else { second() })
+  (worked[0], worked[1])
+}
+
+// There's a round for each of these. Each call is sure to come first in one of them.
+const head_starts = [-5_000, -2, -1, 0, 1, 2, 5_000]
+
+fn offer_for_each_round(captain: Hand, broker: Hand) -> List<Text> {
+  head_starts.map(_ => captain.posts(1_000, [broker]))
+}
+
+// Each of the two calls is given the round's number.
+fn cross_in_each_round(
+  first: concurrent fn(Int) -> Reply,
+  second: concurrent fn(Int) -> Reply,
+) -> List<(Bool, Bool)> {
+  simulate(only: [], () => List.filled_by(head_starts.size, round => {
+    cross(head_starts[round], () => first(round), () => second(round))
+  }))
+}
+
 // What someone up the chain may do while a trader is accepting.
 type Rival = withdraw | take_back | raise_price | lower_price | raise_commission
 
@@ -227,18 +255,14 @@ test "if an acceptance crosses a change up the chain, exactly one of them happen
   rival = each(Rival.all)
   play(() => {
     (ann, bo, cy) = (arrives("ann"), arrives("bo"), arrives("cy"))
-    head_starts = [-5_000, -2, -1, 0, 1, 2, 5_000]
-    ids = head_starts.map(_ => ann.posts(1_000, [bo]))
+    ids = offer_for_each_round(ann, bo)
     for id in ids { bo.passes(id, :fixed(50), [cy]) }
     (bo_id, cy_id) = (ann.id_of(bo), bo.id_of(cy))
     quotes = ids.map(id => cy.quote(id))
-    results = simulate(only: [], () => List.filled_by(ids.size, round => {
-      (id, head_start) = (ids[round], head_starts[round])
-      race([max(0, -head_start), max(0, head_start)], i => {
-        if i == 0 {
-          return cy.client.post_call(Server.offers.accept(Seen.of(quotes[round])))
-        }
-
+    results = cross_in_each_round(
+      round => cy.client.post_call(Server.offers.accept(Seen.of(quotes[round]))),
+      round => {
+        id = ids[round]
         match rival {
           :withdraw => ann.client.post_call(Server.offers.withdraw(id))
           :take_back => ann.client.post_call(Server.offers.take_back(id, bo_id))
@@ -247,14 +271,14 @@ test "if an acceptance crosses a change up the chain, exactly one of them happen
           :raise_commission =>
             bo.client.post_call(Server.offers.send(id, Seen.of(1_000), :fixed(150), [cy_id]))
         }
-      })
-    }))
+      },
+    )
 
-    expect results.any(worked => worked[0]) and results.any(worked => worked[1])
-    for round, worked in results {
-      expect worked[0] != worked[1]
+    expect results.any(worked => worked.0) and results.any(worked => worked.1)
+    for round, (is_accepted, is_changed) in results {
+      expect is_accepted != is_changed
       standing = cy.sees(ids[round]).standing
-      if worked[0] {
+      if is_accepted {
         expect standing is :dealt(part) and part.bought?.price == some(1_050)
       } else if rival is :withdraw | :take_back | :raise_price {
         expect standing == :gone(:withdrawn)
@@ -271,23 +295,19 @@ test "if a pass crosses a rise, it's refused or paused, and never goes out at th
   set_time_limit(2m)
   play(() => {
     (ann, bo, cy) = (arrives("ann"), arrives("bo"), arrives("cy"))
-    head_starts = [-5_000, -2, -1, 0, 1, 2, 5_000]
-    ids = head_starts.map(_ => ann.posts(1_000, [bo]))
+    ids = offer_for_each_round(ann, bo)
     introduce(bo, cy)
     cy_id = bo.id_of(cy)
-    results = simulate(only: [], () => List.filled_by(ids.size, round => {
-      (id, head_start) = (ids[round], head_starts[round])
-      race([max(0, -head_start), max(0, head_start)], i => if i == 0 {
-        bo.client.post_call(Server.offers.send(id, Seen.of(1_000), :fixed(50), [cy_id]))
-      } else {
-        ann.client.post_call(Server.offers.set_price(id, Edit.of(1_000, 1_200)))
-      })
-    }))
+    sends = ids.map(id => Server.offers.send(id, Seen.of(1_000), :fixed(50), [cy_id]))
+    results = cross_in_each_round(
+      round => bo.client.post_call(sends[round]),
+      round => ann.client.post_call(Server.offers.set_price(ids[round], Edit.of(1_000, 1_200))),
+    )
 
-    expect results.any(worked => worked[0]) and results.any(worked => not worked[0])
-    for round, worked in results {
-      expect worked[1]
-      if worked[0] {
+    expect results.any(worked => worked.0) and results.any(worked => not worked.0)
+    for round, (is_sent, is_raised) in results {
+      expect is_raised
+      if is_sent {
         expect cy.sees(ids[round]).standing == :gone(:withdrawn)
       } else {
         expect cy.sees(ids[round]) fails e and e.kind is :not_found
@@ -305,36 +325,30 @@ test "if accepting a carried bid crosses a move down the chain, exactly one of t
   second = each(Second.all)
   play(() => {
     (ann, bo, cy) = (arrives("ann"), arrives("bo"), arrives("cy"))
-    head_starts = [-5_000, -2, -1, 0, 1, 2, 5_000]
-    ids = head_starts.map(_ => ann.posts(1_000, [bo]))
+    ids = offer_for_each_round(ann, bo)
     for id in ids {
       bo.passes(id, :fixed(50), [cy])
       cy.bids(id, 950)
       bo.carries(bo.bid_from(id, cy), 920)
     }
 
-    screens = ids.map(id => (ann.bid_from(id, bo), bo.bid_from(id, cy), cy.quote(id)))
-    results = simulate(only: [], () => List.filled_by(ids.size, round => {
-      (anns, bos, quote) = screens[round]
-      race([max(0, -head_starts[round]), max(0, head_starts[round])], i => {
-        if i == 0 {
-          return ann.client.post_call(Server.bids.accept(Seen.of(anns)))
-        }
+    (anns, bos) = (ids.map(id => ann.bid_from(id, bo)), ids.map(id => bo.bid_from(id, cy)))
+    quotes = ids.map(id => cy.quote(id))
+    results = cross_in_each_round(
+      round => ann.client.post_call(Server.bids.accept(Seen.of(anns[round]))),
+      round => match second {
+        :bidder_withdraws => cy.client.post_call(Server.bids.withdraw(ids[round]))
+        :bidder_bids_again => cy.client.post_call(Server.bids.place(Seen.of(quotes[round]), 930))
+        :bidder_accepts => cy.client.post_call(Server.offers.accept(Seen.of(quotes[round])))
+        :broker_declines => bo.client.post_call(Server.bids.decline(Seen.of(bos[round])))
+      },
+    )
 
-        match second {
-          :bidder_withdraws => cy.client.post_call(Server.bids.withdraw(ids[round]))
-          :bidder_bids_again => cy.client.post_call(Server.bids.place(Seen.of(quote), 930))
-          :bidder_accepts => cy.client.post_call(Server.offers.accept(Seen.of(quote)))
-          :broker_declines => bo.client.post_call(Server.bids.decline(Seen.of(bos)))
-        }
-      })
-    }))
-
-    expect results.any(worked => worked[0]) and results.any(worked => worked[1])
-    for round, worked in results {
-      expect worked[0] != worked[1]
+    expect results.any(worked => worked.0) and results.any(worked => worked.1)
+    for round, (is_accepted, has_moved) in results {
+      expect is_accepted != has_moved
       expect bo.part(ids[round])
-        == if worked[0] {
+        == if is_accepted {
           "pays ann 920.00, keeps 30.00, collects 950.00 from cy"
         } else if second is :bidder_accepts {
           "pays ann 1000.00, keeps 50.00, collects 1050.00 from cy"
@@ -352,15 +366,15 @@ test "a bid that crosses its bidder's being disabled is refused or lapses" with 
     (_, bo, cy, id) = chain_of_three()
     admin = signed_in("admin")
     (quote, cy_id) = (cy.quote(id), bo.id_of(cy))
-    worked = simulate(
+    (_, is_disabled) = simulate(
       only: [],
-      () => race([max(0, -head_start), max(0, head_start)], i => if i == 0 {
-        cy.client.post_call(Server.bids.place(Seen.of(quote), 1_020))
-      } else {
-        admin.post_call(Server.people.set_disabled(cy_id, true))
-      }),
+      () => cross(
+        head_start,
+        () => cy.client.post_call(Server.bids.place(Seen.of(quote), 1_020)),
+        () => admin.post_call(Server.people.set_disabled(cy_id, true)),
+      ),
     )
 
-    expect worked[1] and bo.bids_received(id).is_empty()
+    expect is_disabled and bo.bids_received(id).is_empty()
   })
 }
