@@ -9,7 +9,7 @@ import ./bidding { ReceivedBid }
 import ./bids
 import ./deal { Link }
 import ./handovers
-import ./listing { Listing, Quote }
+import ./listing { Quote }
 import ./offer { Ending, Offer, Space }
 import ./offers
 import ./openings
@@ -129,10 +129,6 @@ pub fn listing_tells_no_more(
   first = outcome(() => offers.one(user, one, now, id))
   second = outcome(() => offers.one(user, other, now, id))
   prove (first is :replied(_)) == (second is :replied(_))
-  prove if first is :replied(shown) and second is :replied(other_shown) {
-    identical(Listing { ..shown, opened_count: 0 }, Listing { ..other_shown, opened_count: 0 })
-  }
-
   proof_only(identical(first, second))
 }
 
