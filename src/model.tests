@@ -1,6 +1,6 @@
 // Plays long random games of the whole trade through the real mutations and rules, and compares
-// each refusal, board and ledger with a plain model. The model is written from NOTES.md, and calls
-// none of the code that it checks.
+// each refusal, board and ledger with a plain model. The model is written from README.md and
+// NOTES.md, and calls none of the code that it checks.
 import calls { Edit, Seen }
 import random
 import server/backend { fake_user }
