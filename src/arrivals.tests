@@ -36,8 +36,10 @@ pub fn joined_as(name: Str, email: Str) -> TestClient {
   as_user(email).with_login(asks_to_join(name, email).send())
 }
 
+// The client has the person's own name, without which access.tests gets to try fewer routes.
 pub fn joined(name: Str) -> TestClient {
-  if anyone_may_join { joined_as(name, address_of(name)) } else { invited(name).0 }
+  if not anyone_may_join { return invited(name).0 }
+  as_user(name).with_login(asks_to_join(name, address_of(name)).send())
 }
 
 // The settings in `play` add an admin, who is `signed_in("admin")`.
